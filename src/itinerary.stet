@@ -1,0 +1,54 @@
+// An order for a tour that has been checked against the rules. Only this module can make one, so
+// whatever the search proposes, nothing that breaks them is printed.
+import ./tour { City, Journey, Money, Tour }
+
+// `order` has each concert's city, and `legs[i]` is the journey after concert i.
+pub type Itinerary {
+  pub readonly order: List<City>,
+  pub readonly legs: List<Journey>,
+  pub readonly total: Money,
+}
+  claim @total == @legs.sum(leg => leg.cost)
+
+// Returns none if the order breaks a rule.
+pub fn Itinerary.of(plan: Tour, order: [City]) -> Itinerary? {
+  claim if result is some(found) { found.order == order and found.legs.size == order.size - 1 }
+
+  // There's a concert on every date, and every city has exactly one.
+  claim if result is not none {
+    order.size == plan.dates.size
+      and every city in 0..plan.cities.size { order.count(each => each == city) == 1 }
+  }
+
+  // Nobody else has the hall.
+  claim if result is not none {
+    every concert in 0..order.size { plan.halls[order[concert]][concert] is :free }
+  }
+
+  // Each leg is a listed journey between its two cities, and the cheapest that arrives in time.
+  claim if result is some(found) {
+    every concert in 0..found.legs.size {
+      tour.is_cheapest_in_time(
+        found.legs[concert],
+        plan.journeys[order[concert]][order[concert + 1]],
+        plan.hours_after(concert),
+      )
+    }
+  }
+
+  if order.size != plan.dates.size { return none }
+  for city in 0..plan.cities.size {
+    if order.count(each => each == city) != 1 { return none }
+  }
+
+  for concert, city in order {
+    if not plan.is_free(city, concert) { return none }
+  }
+
+  var legs = List<Journey>()
+  for concert in 0..order.size - 1 {
+    legs.push(try plan.journey_after(concert, order[concert], order[concert + 1]))
+  }
+
+  Itinerary { order: copy order, total: legs.sum(leg => leg.cost), legs }
+}

@@ -1,0 +1,70 @@
+// What the travel manager knows: the cities, the dates, the halls' bookings and the journeys.
+import time
+import ./subsets
+
+pub const max_cities = subsets.max_items
+
+// With this limit, the longest tour's total in cents fits in 62 bits.
+pub const max_cost = 1_000_000_000_000_000
+
+pub type Money = Decimal(2)
+pub type Cost = Money where 0 <= it <= max_cost
+pub type Hours = Decimal(2)
+pub type Span = Hours where it >= 0
+
+// A position in a Tour's `cities`.
+pub type City = Int
+
+// `by` says how the orchestra travels, and may be empty.
+pub data Journey { cost: Cost, hours: Span, by: Text = "" }
+
+// The text is what the manager calls the booking.
+pub type Hall = free | booked(Text)
+
+// There's a concert on each date, and concerts are numbered from 0 in the order of their dates.
+pub data Tour {
+  cities: List<Text>,
+  dates: List<time.Date>,
+  halls: List<List<Hall>>,              // By city, and then by concert.
+  journeys: List<List<List<Journey>>>,  // By the city that they leave, and then the one they reach.
+  reserve: Span = 0,                    // The time between two concerts that isn't for travel.
+}
+  where 1 <= cities.size <= max_cities
+    and dates.size == cities.size
+    and is_square(halls, cities.size)
+    and is_square(journeys, cities.size)
+
+fn is_square<T>(rows: [List<T>], side: Int) -> Bool {
+  rows.size == side and rows.all(row => row.size == side)
+}
+
+pub fn Tour.is_free(self, city: City, concert: Int) -> Bool { @halls[city][concert] is :free }
+
+// Returns the time there is for travel after a concert, which may be less than none.
+pub fn Tour.hours_after(self, concert: Int) -> Hours {
+  claim result.units
+    == 2400 * (@dates[concert + 1].day_number() - @dates[concert].day_number()) - @reserve.units
+
+  day: Hours = 24
+  day * time.days_between(@dates[concert], @dates[concert + 1]) - @reserve
+}
+
+// Returns the cheapest way to get from a concert in one city to the next concert in another. Of
+// those that cost the same, it's the quickest, and then the first.
+pub fn Tour.journey_after(self, concert: Int, from: City, to: City) -> Journey? {
+  claim match result {
+    some(chosen) => is_cheapest_in_time(chosen, @journeys[from][to], @hours_after(concert))
+    none => every journey in @journeys[from][to] { journey.hours > @hours_after(concert) }
+  }
+
+  allowed = @hours_after(concert)
+  @journeys[from][to]
+    .filter(journey => journey.hours <= allowed)
+    .min_by(journey => (journey.cost, journey.hours))
+}
+
+pub spec fn is_cheapest_in_time(chosen: Journey, choices: [Journey], allowed: Hours) -> Bool {
+  choices.has(chosen)
+    and chosen.hours <= allowed
+    and every other in choices { other.hours > allowed or other.cost >= chosen.cost }
+}
