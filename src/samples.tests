@@ -1,6 +1,7 @@
 // Tours for the tests.
+import random
 import time
-import ./tour { City, Cost, Journey, Tour }
+import ./tour { City, Cost, Hours, Journey, Money, Tour }
 
 pub fn day(offset: Int) -> time.Date {
   time.Date { year: 2027, month: 5, day: 1 }.plus_days(offset) else panic("it's before 9999")
@@ -23,6 +24,29 @@ pub fn connected(size: Int, cost: fn(City, City) -> Cost) -> Tour {
     for to in 0..size {
       if from != to {
         plan.journeys[from][to].push(Journey { cost: cost(from, to), hours: 1 })
+      }
+    }
+  }
+
+  plan
+}
+
+// Returns a tour in which bookings, missing journeys and the time between concerts all matter.
+// Costs are a few multiples of `unit`, so ties are common.
+pub fn drawn(size: Int, seed: u64, unit: Cost = 0.01) -> Tour {
+  var rng = random.new(seed), plan = without_journeys(size), days = 0
+  booked_in_eight = rng.below(5)
+  prices = [2, 5, 1000][rng.below(3)]
+  plan.reserve = Hours.units(1200 * rng.below(2))
+  for city in 0..size {
+    days += 1 + rng.below(3)
+    plan.dates[city] = day(days)
+    for other in 0..size {
+      if rng.below(8) < booked_in_eight { plan.halls[city][other] = :booked("opera") }
+      if other == city { continue }
+      for _ in 0..rng.below(4) {
+        hours = Hours.units(1200 * rng.below(5))
+        plan.journeys[city][other].push(Journey { cost: unit * rng.below(prices), hours })
       }
     }
   }

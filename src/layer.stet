@@ -1,0 +1,72 @@
+// One layer of the Held-Karp table, and the step from each layer to the next.
+//
+// A layer has a row for each subset of `played` cities, at that subset's rank. The row has a cell
+// for each city outside the subset, with the least that it costs to play all of the subset and then
+// travel to that city. Whether that last city's hall is free is left to the next step.
+import ./subsets { Count, Item, Subset, max_items }
+
+// A cost in cents, or `unreachable`. Any two can be added without overflow.
+pub type Cell = Int where 0 <= it <= unreachable
+pub const unreachable = (1 << 62) - 1
+
+// What one step costs, by the city that's played and then the city that comes next. The rows have
+// the same width for any tour, so that each one is a few vectors.
+pub type Fares = [[Cell; max_items]; max_items]
+
+pub type Layer { city_count: Count, played: Count, cells: List<Cell> } where played < city_count
+
+// Returns the layer in which nothing has been played. A tour can start anywhere, at no cost.
+pub fn Layer.first(city_count: Count) -> Layer {
+  Layer { city_count, played: 0, cells: List.filled(city_count, 0) }
+}
+
+// Returns the least cost in cents of playing a subset and going on to a city outside it.
+pub fn Layer.cents(self, played: Subset, city: Item) -> Int? {
+  require played.count_ones() == @played, (played >> city) & 1 == 0
+
+  played_below = (played & subsets.first_items(city)).count_ones()
+  cell = @cell(subsets.rank(played), city, played_below)
+  if cell == unreachable { none } else { cell }
+}
+
+// A row leaves out the cities that were played, so a city's column is lower by those below it.
+inline fn Layer.cell(self, rank: Int, city: Item, played_below: Int) -> Cell {
+  @cells[rank * (@city_count - @played) + city - played_below]
+}
+
+// Returns the layer in which one more city has been played. Threads take equal ranges of its rows.
+// A cell is a minimum over this layer, which none of them changes, so their order doesn't matter.
+pub fn Layer.next(self, fares: Fares, rows_per_range: Int) -> Layer {
+  require @played + 1 < @city_count, rows_per_range > 0
+
+  played = @played + 1
+  width = @city_count - played
+  var cells = List<Cell>.filled(subsets.choose(@city_count, played) * width, 0)
+  cells.parallel_chunks(rows_per_range * width, (start, edit range) => {
+    @fill_next(fares, subsets.at_rank(played, start / width), edit range)
+  })
+
+  Layer { city_count: @city_count, played, cells }
+}
+
+// Fills consecutive rows of the next layer, starting with the row for `first`.
+simd fn Layer.fill_next(self, fares: Fares, first: Subset, edit rows: [Cell]) {
+  everywhere = subsets.first_items(@city_count)
+  width = @city_count - @played - 1
+  var subset = first
+  for start in 0..rows.size by width {
+    if start > 0 {
+      subset = subsets.next(subset) else panic("each row has a subset")
+    }
+
+    // Try each member as the last one played, for all destinations at once.
+    var best: [Cell; max_items] = [unreachable; max_items]
+    subsets.each_removal(subset, (position, last, rank_before) => {
+      arrival = @cell(rank_before, last, position)
+      for city in 0..max_items { best[city] = min(best[city], arrival + fares[last][city]) }
+    })
+
+    edit row = rows[start..start + width]
+    subsets.each_member(everywhere ^ subset, (column, city) => { row[column] = best[city] })
+  }
+}

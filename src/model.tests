@@ -1,0 +1,35 @@
+// The spec, worked out the slow and obvious way. It uses a Tour's fields and none of its methods.
+import time
+import ./tour { City, Money, Tour }
+
+pub data Best { total: Money, order: List<City> }
+
+// Tries every order, lowest cities first, and keeps the first of the cheapest.
+pub fn cheapest(plan: Tour) -> Best? { best_completion(plan, Best { total: 0, order: [] }) }
+
+fn best_completion(plan: Tour, start: Best) -> Best? {
+  if start.order.size == plan.cities.size { return start }
+
+  var best: Best? = none
+  for city in 0..plan.cities.size {
+    if start.order.has(city) or plan.halls[city][start.order.size] is :booked(_) { continue }
+    cost = cost_to_reach(plan, start.order, city) else continue
+    longer = Best { total: start.total + cost, order: start.order + [city] }
+    found = best_completion(plan, longer) else continue
+    if best is some(earlier) and earlier.total <= found.total { continue }
+    best = found
+  }
+
+  best
+}
+
+fn cost_to_reach(plan: Tour, order: [City], city: City) -> Money? {
+  from = order.last() else return 0
+  days = time.days_between(plan.dates[order.size - 1], plan.dates[order.size])
+  var costs = List<Money>()
+  for journey in plan.journeys[from][city] {
+    if journey.hours.units + plan.reserve.units <= days * 2400 { costs.push(journey.cost) }
+  }
+
+  costs.min()
+}

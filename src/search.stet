@@ -1,0 +1,84 @@
+// Finds the cheapest order for a tour by the Held-Karp method.
+//
+// The table is built from the last concert back to the first, so that it gives the cost of
+// finishing the tour from any point. The order is then read off from the first concert on, by one
+// thread, which is the only place where a tie is broken.
+import ./itinerary { Itinerary }
+import ./layer { Fares, Layer }
+import ./subsets
+import ./tour { City, Tour }
+
+// A range of this many rows is enough work to hand to a thread, and small enough to keep them all
+// busy.
+const default_rows_per_range = 2048
+
+// Returns the cheapest itinerary, or none if the tour is impossible. Of those that tie, it's the
+// one that has the lower city at the first concert where they differ.
+pub fn cheapest(plan: Tour, rows_per_range: Int = default_rows_per_range) -> Itinerary? {
+  read_itinerary(plan, finishing_layers(plan, rows_per_range))
+}
+
+// Layer i has the cost of going from a city to the last i concerts, for each subset that plays
+// them.
+fn finishing_layers(plan: Tour, rows_per_range: Int) -> List<Layer> {
+  size = plan.cities.size
+  var layers: List<Layer> = [Layer.first(size)]
+  for played in 0..size - 1 {
+    concert = size - 1 - played
+    step = fares(plan, concert, (city, earlier) => leg_cents(plan, concert - 1, earlier, city))
+    layers.push(layers[played].next(step, rows_per_range))
+  }
+
+  layers
+}
+
+// Returns the fares for a step that plays this concert. A city whose hall is booked leads nowhere.
+fn fares(plan: Tour, concert: Int, cents: fn(City, City) -> Int?) -> Fares {
+  var step: Fares = [[layer.unreachable; tour.max_cities]; tour.max_cities]
+  for city in 0..plan.cities.size {
+    if not plan.is_free(city, concert) { continue }
+    for other in 0..plan.cities.size {
+      if cents(city, other) is some(fare) { step[city][other] = fare }
+    }
+  }
+
+  step
+}
+
+fn leg_cents(plan: Tour, concert: Int, from: City, to: City) -> Int? {
+  plan.journey_after(concert, from, to).map(journey => journey.cost.units)
+}
+
+// One way to fill the next concert, and the least that the tour costs from the concert before it.
+data Choice { city: City, cents: Int }
+
+fn read_itinerary(plan: Tour, finishing: [Layer]) -> Itinerary? {
+  opening = try best_choice(plan, finishing, [])
+  var order: List<City> = [opening.city]
+  while order.size < plan.cities.size {
+    choice = best_choice(plan, finishing, order) else panic("the table has a way to finish")
+    order.push(choice.city)
+  }
+
+  found = Itinerary.of(plan, order) else panic("the table's order keeps the rules")
+  if found.total.units != opening.cents { panic("the journeys add up to the table's minimum") }
+  found
+}
+
+// Returns the lowest of the cities that can follow `order` most cheaply.
+fn best_choice(plan: Tour, finishing: [Layer], order: [City]) -> Choice? {
+  concert = order.size
+  var unplayed = subsets.first_items(plan.cities.size)
+  for city in order { unplayed ^= u32(1) << city }
+
+  var choices = List<Choice>()
+  subsets.each_member(unplayed, (_, city) => {
+    if not plan.is_free(city, concert) { return }
+    later = unplayed ^ (u32(1) << city)
+    onward = finishing[later.count_ones()].cents(later, city) else return
+    arrival = if order.last() is some(from) { leg_cents(plan, concert - 1, from, city) } else { 0 }
+    if arrival is some(cents) { choices.push(Choice { city, cents: cents + onward }) }
+  })
+
+  choices.min_by(choice => (choice.cents, choice.city))
+}

@@ -1,0 +1,43 @@
+import ./model { Best }
+import ./samples
+import ./tour { Money }
+
+type SmallSize = Int where 1 <= it <= 7
+type RangeRows = Int where 1 <= it <= 12
+
+fn summary(found: Itinerary?) -> Best? {
+  found.map(it => Best { total: it.total, order: it.order })
+}
+
+test "it agrees with trying every order, however the layers are divided" (
+  size: SmallSize,
+  seed: u64,
+  rows_per_range: RangeRows,
+) {
+  plan = samples.drawn(size, seed)
+  expect summary(cheapest(plan, rows_per_range)) == model.cheapest(plan)
+}
+
+test "the drawn tours include both possible and impossible ones" {
+  possible = List
+    .filled_by(60, seed => samples.drawn(5, u64(seed)))
+    .count(plan => cheapest(plan) is not none)
+  expect 15 <= possible <= 55
+}
+
+test "when every order ties, the cities keep their own order" {
+  found = cheapest(samples.connected(6, (_, _) => 10), each(1, 2, 7, 2048))
+  expect summary(found) == Best { total: 50, order: [0, 1, 2, 3, 4, 5] }
+}
+
+test "one city needs only a free hall" {
+  var plan = samples.without_journeys(1)
+  expect summary(cheapest(plan)) == Best { total: 0, order: [0] }
+  plan.halls[0][0] = :booked("opera")
+  expect cheapest(plan) is none
+}
+
+test "a cent decides between the dearest tours" {
+  plan = samples.connected(5, (from, to) => Money.units(100 * tour.max_cost - Int(from == to + 1)))
+  expect summary(cheapest(plan)) == Best { total: 3_999_999_999_999_999.96, order: [4, 3, 2, 1, 0] }
+}
