@@ -1,0 +1,89 @@
+const two_halls = "city,2027-05-01,2027-05-03\nZürich,free,Tosca\nLyon,free,free\n"
+
+fn with_journeys(sheet: Str, both_ways: Bool = false) -> Tour {
+  var plan = read_halls(two_halls)
+  read_journeys(edit plan, sheet, both_ways)
+  plan
+}
+
+fn halls_mistake(sheet: Str) -> Text {
+  _ = read_halls(sheet) catch e { return "{e.line}: {e.message}" }
+  "accepted"
+}
+
+fn journeys_mistake(sheet: Str) -> Text {
+  _ = with_journeys(sheet) catch e { return "{e.line}: {e.message}" }
+  "accepted"
+}
+
+fn row_mistake(row: Str) -> Text { journeys_mistake("from,to,cost,hours\n{row}") }
+
+test "it reads halls as a spreadsheet saves them" {
+  plan = read_halls(
+    "\u{feff}City, 2027-05-01,2027-05-03\r\n,,\r\n\"Halle, Saale\", FREE ,Tosca\r\n\r\nLyon,x,free"
+  )
+  expect plan.cities == ["Halle, Saale", "Lyon"]
+  expect plan.dates.map(date => "{date}") == ["2027-05-01", "2027-05-03"]
+  expect plan.halls == [[:free, :booked("Tosca")], [:booked("x"), :free]]
+}
+
+test "it finds columns by heading and cities in any case" {
+  plan =
+    with_journeys("Hours,note,To,From,Cost,By\n2.5,ask Jo,lyon,ZÜRICH,10.05,air\n9,,Lyon,Zürich,3,")
+  expect plan.journeys[0][1]
+    == [Journey { cost: 10.05, hours: 2.5, by: "air" }, Journey { cost: 3, hours: 9 }]
+  expect plan.journeys[1][0].is_empty()
+}
+
+test "a journey can go both ways" {
+  plan = with_journeys("from,to,cost,hours\nLyon,Zürich,7,4", both_ways: true)
+  expect plan.journeys[1][0] == [Journey { cost: 7, hours: 4 }]
+  expect plan.journeys[0][1] == plan.journeys[1][0]
+}
+
+test halls_mistake {
+  ""                                => "1: the sheet is empty"
+  "city;2027-05-01\nA;free"         => `1: expected "city" and then the dates, with commas between`
+  "city,2027-02-30\nA,free"         => `1: "2027-02-30" isn't a date such as 2027-05-31`
+  "city,2027-05-02,2027-05-01"      => "1: the dates have to rise, but 2027-05-01 follows 2027-05-02"
+  "city,2027-05-01,2027-05-01"      => "1: the dates have to rise, but 2027-05-01 follows 2027-05-01"
+  "city,2027-05-01"                 => "1: each city needs one date, but the sheet has 1 date and 0 cities"
+  "city,2027-05-01\nA,x\nB,x"       => "1: each city needs one date, but the sheet has 1 date and 2 cities"
+  "city,2027-05-01\n\nA,free,free"  => "3: expected 2 cells as in the header, but found 3"
+  "city,2027-05-01\n,free"          => "2: the city has no name"
+  "city,2027-05-01\nA,free\na,free" => `3: "a" is listed twice`
+  "city,2027-05-01\nA,"             => `2: 2027-05-01 is empty: write "free", or what the hall is booked for`
+}
+
+test "a quote that's never closed is reported with its line" {
+  expect read_halls("city,2027-05-01\n\"A,free") fails Mistake { line: 2, .. }
+}
+
+test "a tour can have 32 cities and no more" {
+  size = each(32, 33)
+  dates = List.filled_by(size, year => ",{2000 + year}-01-01").join("")
+  rows = List.filled_by(size, city => "\nCity {city}{",free".repeat(size)}").join("")
+  expected = if size == 32 { "accepted" } else { "34: a tour can have at most 32 cities" }
+  expect halls_mistake("city{dates}{rows}") == expected
+}
+
+test journeys_mistake {
+  "from,to,cost,hours"      => "accepted"
+  "from,to,cost"            => `1: no column is headed "hours"`
+  "from,to,cost,hours,Cost" => `1: more than one column is headed "cost"`
+}
+
+test row_mistake {
+  "Lyon,Zürich,1000000000000000,0" => "accepted"
+  "Lyon,Zurich,1,1"                => `2: "Zurich" isn't a city in the sheet of halls`
+  "Lyon,lyon,1,1"                  => "2: the journey ends where it starts"
+  "Lyon,Zürich,1,200,5"            => "2: expected 4 cells as in the header, but found 5"
+  "Lyon,Zürich,1,-1"               => `2: "-1" isn't a number of hours such as 7 or 2.25`
+  "Lyon,Zürich,1,2:30"             => `2: "2:30" isn't a number of hours such as 7 or 2.25`
+}
+
+test "a cost is never rounded or guessed" {
+  cost = each("", "-0.01", "1.005", "1.500", "£5", "1000000000000000.01", "99999999999999999999")
+  expect row_mistake("Lyon,Zürich,{cost},1")
+    == "2: \"{cost}\" isn't a cost from 0 to 1000000000000000, with at most two decimals"
+}
