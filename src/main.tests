@@ -1,0 +1,74 @@
+// These tests run the real main on a simulated machine.
+import server/scenarios { CommandResult, run_command, start_command, write_file }
+
+const example_halls: Str = embed "../examples/halls.csv"
+const example_journeys: Str = embed "../examples/journeys.csv"
+
+fn with_tool(scene: fn()) {
+  files = [("halls", example_halls), ("journeys", example_journeys)]
+  scenarios.run(main, autostart: false, files: files.map(x => (x.0, x.1.bytes)), scene)
+}
+
+fn refusal(message: Str) -> CommandResult {
+  CommandResult { exit_code: 2, stderr: "tour: {message}\n" }
+}
+
+test "it prints the cheapest itinerary" with scenarios {
+  with_tool(() => {
+    expected = """
+      Date        City         Cost  Hours  Allowed  By
+      2027-05-01  Vienna
+      2027-05-02  Berlin   8,300.00      9       10  coach
+      2027-05-04  Prague   4,400.00    4.5       34  coach
+      2027-05-05  Munich   4,750.50      5       10  coach
+      2027-05-08  Paris    9,900.00   12.5       58  coach
+      Total               27,350.50
+
+      """
+    expect run_command("halls journeys --both-ways --reserve 14")
+      == CommandResult { stdout: expected }
+  })
+}
+
+test "it says when the tour is impossible" with scenarios {
+  with_tool(() => {
+    expect run_command("halls journeys --both-ways --reserve 20")
+      == CommandResult { exit_code: 1, stdout: "The tour is impossible.\n" }
+  })
+}
+
+test "a mistake is reported with its file and line" with scenarios {
+  with_tool(() => {
+    write_file("typo", "from,to,cost,hours\nVienna,Praha,1,1\n")
+    expect run_command("halls typo")
+      == refusal(`typo:2: "Praha" isn't a city in the sheet of halls`)
+    expect run_command("journeys halls")
+      == refusal(`journeys:1: "to" isn't a date such as 2027-05-31`)
+    expect run_command("halls missing") == refusal("missing: no such file or folder")
+  })
+}
+
+test "a bad command line is refused" with scenarios {
+  with_tool(() => {
+    for arguments in ["halls", "halls journeys -j 0", "halls journeys --reserve -1"] {
+      result = run_command(arguments)
+      expect result.exit_code == 2 and result.stdout.is_empty()
+    }
+  })
+}
+
+test "a name can't send control codes to the terminal" with scenarios {
+  with_tool(() => {
+    write_file("halls", "city,2027-05-01\nRome\u{1b}[2J,free\n")
+    write_file("journeys", "from,to,cost,hours\n")
+    expect run_command("halls journeys").stdout.contains("2027-05-01  Rome\u{fffd}[2J\n")
+  })
+}
+
+test "a reader that goes away ends the tool with 141" with scenarios {
+  with_tool(() => {
+    process = start_command("halls journeys")
+    process.close_output()
+    expect process.wait_for_exit(1m) == 141
+  })
+}
