@@ -3,6 +3,7 @@
 // A layer has a row for each subset of `played` cities, at that subset's rank. The row has a cell
 // for each city outside the subset, with the least that it costs to play all of the subset and then
 // travel to that city. Whether that last city's hall is free is left to the next step.
+import parallel
 import ./subsets { Count, Item, Subset, max_items }
 
 // A cost in cents, or `unreachable`. Any two can be added without overflow.
@@ -25,7 +26,10 @@ pub fn Layer.cents(self, played: Subset, city: Item) -> Int? {
   require played.count_ones() == @played, (played >> city) & 1 == 0
 
   played_below = (played & subsets.first_items(city)).count_ones()
-  cell = @cell(subsets.rank(played), city, played_below)
+  cents_in(@cell(subsets.rank(played), city, played_below))
+}
+
+fn cents_in(cell: Cell) -> Int? {
   if cell == unreachable { none } else { cell }
 }
 
@@ -69,4 +73,40 @@ simd fn Layer.fill_next(self, fares: Fares, first: Subset, edit rows: [Cell]) {
     edit row = rows[start..start + width]
     subsets.each_member(everywhere ^ subset, (column, city) => { row[column] = best[city] })
   }
+}
+
+// Joins a layer that was built from one end of the tour to one from the other, with a single
+// concert between them. Returns the least cost of a whole tour with each city at that concert.
+pub fn Layer.meet(self, other: Layer, rows_per_range: Int) -> List<Int?> {
+  require other.city_count == @city_count, @played + 1 + other.played == @city_count
+  require rows_per_range > 0
+
+  rows = subsets.choose(@city_count, @played)
+  by_range = parallel.filled_by(rows.ceil_div(rows_per_range), range => {
+    start = range * rows_per_range
+    @meet_range(other, start, min(start + rows_per_range, rows))
+  })
+
+  List.filled_by(@city_count, city => by_range.filter_map(best => cents_in(best[city])).min())
+}
+
+// The range is of the ranks of the subsets that this layer has left to play.
+simd fn Layer.meet_range(self, other: Layer, start: Int, end: Int) -> [Cell; max_items] {
+  width = @city_count - @played
+  last_row = subsets.choose(@city_count, @played) - 1
+  var best: [Cell; max_items] = [unreachable; max_items]
+  var unplayed = subsets.at_rank(width, start)
+  for rank in start..end {
+    if rank > start {
+      unplayed = subsets.next(unplayed) else panic("each row has a subset")
+    }
+
+    // Complements are ranked in reverse order.
+    row = @cells.chunk(last_row - rank, width)
+    subsets.each_removal(unplayed, (column, city, rank_beyond) => {
+      best[city] = min(best[city], row[column] + other.cell(rank_beyond, city, column))
+    })
+  }
+
+  best
 }

@@ -1,6 +1,6 @@
 // tour HALLS JOURNEYS
 //
-// Reads the two sheets, and prints the cheapest itinerary.
+// Reads the two sheets, and prints the cheapest itinerary and the bookings that constrain it.
 import cli
 import cores
 import io
@@ -51,12 +51,12 @@ fn main() -> u8 {
 fn run(options: Options) -> Exit {
   if options.threads is some(count) { cores.at_most(count) }
   plan = read_tour(options)
-  best = search.cheapest(plan)
-  io.with_stdout(add => add(report.itinerary_text(plan, best))) catch e {
+  solution = search.solve(plan)
+  io.with_stdout(add => add(report.text(plan, solution))) catch e {
     fail Failure { exit: :output_lost, message: "the output is incomplete: {e.text()}" }
   }
 
-  if best is none { :impossible } else { :found }
+  if solution.best is none { :impossible } else { :found }
 }
 
 fn read_tour(options: Options) -> Tour {

@@ -13,7 +13,7 @@ fn refusal(message: Str) -> CommandResult {
   CommandResult { exit_code: 2, stderr: "tour: {message}\n" }
 }
 
-test "it prints the cheapest itinerary" with scenarios {
+test "it prints the cheapest itinerary, and what each booking costs" with scenarios {
   with_tool(() => {
     expected = """
       Date        City         Cost  Hours  Allowed  By
@@ -24,6 +24,12 @@ test "it prints the cheapest itinerary" with scenarios {
       2027-05-08  Paris    9,900.00   12.5       58  coach
       Total               27,350.50
 
+      Moving any one of these bookings would make the tour cheaper:
+      Date        City    Booking           Total    Saving
+      2027-05-04  Vienna  Opera gala    23,600.00  3,750.50
+      2027-05-04  Berlin  Recording     25,400.00  1,950.50
+      2027-05-02  Vienna  Philharmonic  27,150.50    200.00
+
       """
     expect run_command("halls journeys --both-ways --reserve 14")
       == CommandResult { stdout: expected }
@@ -32,8 +38,24 @@ test "it prints the cheapest itinerary" with scenarios {
 
 test "it says when the tour is impossible" with scenarios {
   with_tool(() => {
-    expect run_command("halls journeys --both-ways --reserve 20")
-      == CommandResult { exit_code: 1, stdout: "The tour is impossible.\n" }
+    expect run_command("halls journeys --both-ways --reserve 20") == CommandResult {
+      exit_code: 1,
+      stdout: "The tour is impossible.\n\nMoving one booking can't make the tour possible.\n",
+    }
+  })
+}
+
+test "it names the booking that makes a tour impossible" with scenarios {
+  with_tool(() => {
+    expected = """
+      The tour is impossible.
+
+      Moving any one of these bookings would make the tour possible:
+      Date        City    Booking        Total
+      2027-05-04  Berlin  Recording  25,400.00
+
+      """
+    expect run_command("halls journeys") == CommandResult { exit_code: 1, stdout: expected }
   })
 }
 

@@ -33,3 +33,22 @@ fn cost_to_reach(plan: Tour, order: [City], city: City) -> Money? {
 
   costs.min()
 }
+
+// Frees each booked hall in turn and starts again. Returns the total, the concert and the city for
+// those that help, in that order.
+pub fn constraints(plan: Tour) -> List<(Money, Int, City)> {
+  best = cheapest(plan)
+  var helpful = List<(Money, Int, City)>()
+  for city, row in plan.halls {
+    for concert, hall in row {
+      if hall is :free { continue }
+      var freed = copy plan
+      freed.halls[city][concert] = :free
+      found = cheapest(freed) else continue
+      if best is some(before) and before.total <= found.total { continue }
+      helpful.push((found.total, concert, city))
+    }
+  }
+
+  helpful.sorted()
+}

@@ -3,14 +3,31 @@
 // The table is built from the last concert back to the first, so that it gives the cost of
 // finishing the tour from any point. The order is then read off from the first concert on, by one
 // thread, which is the only place where a tie is broken.
+//
+// A second table, built from the first concert on, meets the first at each concert. That gives the
+// cost of the best tour with any city on any date, and so the worth of every booking at once.
 import ./itinerary { Itinerary }
 import ./layer { Fares, Layer }
 import ./subsets
-import ./tour { City, Tour }
+import ./tour { City, Money, Tour }
 
 // A range of this many rows is enough work to hand to a thread, and small enough to keep them all
 // busy.
 const default_rows_per_range = 2048
+
+// A booking, and what the cheapest tour would cost if it alone were moved.
+pub data Constraint { city: City, concert: Int, total_without: Money }
+
+// `constraints` has each booking that by itself makes the tour dearer or impossible. The costliest
+// is first, and ties go by date and then by city.
+pub data Solution { best: Itinerary?, constraints: List<Constraint> }
+
+pub fn solve(plan: Tour, rows_per_range: Int = default_rows_per_range) -> Solution {
+  finishing = finishing_layers(plan, rows_per_range)
+  best = read_itinerary(plan, finishing)
+  best_cents = best.map(found => found.total.units)
+  Solution { best, constraints: find_constraints(plan, take finishing, best_cents, rows_per_range) }
+}
 
 // Returns the cheapest itinerary, or none if the tour is impossible. Of those that tie, it's the
 // one that has the lower city at the first concert where they differ.
@@ -81,4 +98,35 @@ fn best_choice(plan: Tour, finishing: [Layer], order: [City]) -> Choice? {
   })
 
   choices.min_by(choice => (choice.cents, choice.city))
+}
+
+// Only the latest layer from the start is kept, and each finishing layer is dropped once it's met.
+fn find_constraints(
+  plan: Tour,
+  take finishing: List<Layer>,
+  best_cents: Int?,
+  rows_per_range: Int,
+) -> List<Constraint> {
+  size = plan.cities.size
+  var constraints = List<Constraint>(), starting = Layer.first(size)
+  for concert in 0..size {
+    opposite = finishing.pop() else panic("there's a layer for each concert")
+    var cheapest_free: Int? = none
+    for city, through in starting.meet(opposite, rows_per_range) {
+      cents = through else continue
+      if plan.is_free(city, concert) {
+        cheapest_free = min(cents, cheapest_free else cents)
+      } else if not (best_cents is some(limit) and cents >= limit) {
+        constraints.push(Constraint { city, concert, total_without: Money.units(cents) })
+      }
+    }
+
+    if cheapest_free != best_cents { panic("the tables from both ends agree on the minimum") }
+    if concert + 1 < size {
+      step = fares(plan, concert, (city, later) => leg_cents(plan, concert, city, later))
+      starting = starting.next(step, rows_per_range)
+    }
+  }
+
+  constraints.sorted_by(found => (found.total_without, found.concert, found.city))
 }

@@ -41,3 +41,32 @@ test "a cent decides between the dearest tours" {
   plan = samples.connected(5, (from, to) => Money.units(100 * tour.max_cost - Int(from == to + 1)))
   expect summary(cheapest(plan)) == Best { total: 3_999_999_999_999_999.96, order: [4, 3, 2, 1, 0] }
 }
+
+fn constraints_in(solution: Solution) -> List<(Money, Int, City)> {
+  solution.constraints.map(found => (found.total_without, found.concert, found.city))
+}
+
+test "the constraints are the bookings that help when each is freed in turn" (
+  size: SmallSize,
+  seed: u64,
+  rows_per_range: RangeRows,
+) {
+  plan = samples.drawn(size, seed)
+  solution = solve(plan, rows_per_range)
+  expect summary(solution.best) == model.cheapest(plan)
+  expect constraints_in(solution) == model.constraints(plan)
+}
+
+test "a booking that only stands in the way of a tie isn't a constraint" {
+  var plan = samples.connected(3, (_, _) => 10)
+  plan.halls[0][0] = :booked("opera")
+  expect solve(plan).constraints.is_empty()
+}
+
+test "when a hall is never free, each of its bookings is a constraint" {
+  var plan = samples.connected(3, (from, _) => if from == 1 { 50 } else { 10 })
+  plan.halls[1] = List.filled(3, tour.Hall.booked("repairs"))
+  solution = solve(plan)
+  expect solution.best is none
+  expect constraints_in(solution) == [(20, 2, 1), (60, 0, 1), (60, 1, 1)]
+}
