@@ -30,6 +30,8 @@ test "it prints the cheapest itinerary, and what each booking costs" with scenar
       2027-05-04  Berlin  Recording     25,400.00  1,950.50
       2027-05-02  Vienna  Philharmonic  27,150.50    200.00
 
+      With every hall free, it would cost 23,600.00.
+
       """
     expect run_command("halls journeys --both-ways --reserve 14")
       == CommandResult { stdout: expected }
@@ -40,7 +42,7 @@ test "it says when the tour is impossible" with scenarios {
   with_tool(() => {
     expect run_command("halls journeys --both-ways --reserve 20") == CommandResult {
       exit_code: 1,
-      stdout: "The tour is impossible.\n\nMoving one booking can't make the tour possible.\n",
+      stdout: "The tour is impossible.\n\nNo order fits the journeys into the time between concerts, even with every hall free.\n",
     }
   })
 }
@@ -54,8 +56,36 @@ test "it names the booking that makes a tour impossible" with scenarios {
       Date        City    Booking        Total
       2027-05-04  Berlin  Recording  25,400.00
 
+      With every hall free, it would cost 25,400.00.
+
       """
     expect run_command("halls journeys") == CommandResult { exit_code: 1, stdout: expected }
+  })
+}
+
+test "it names bookings that only matter together" with scenarios {
+  with_tool(() => {
+    write_file("halls", "city,2027-05-01,2027-05-02\nRome,free,Aida\nPisa,Tosca,free\n")
+    write_file("journeys", "from,to,cost,hours\nRome,Pisa,9,1\nPisa,Rome,5,1\n")
+    expected = """
+      Date        City  Cost  Hours  Allowed  By
+      2027-05-01  Rome
+      2027-05-02  Pisa  9.00      1       24
+      Total             9.00
+
+      Moving just one booking can't make the tour cheaper.
+      With every hall free, it would cost 5.00. Moving all of these would be enough for that:
+      Date        City  Booking
+      2027-05-01  Pisa  Tosca
+      2027-05-02  Rome  Aida
+
+      """
+    expect run_command("halls journeys") == CommandResult { stdout: expected }
+
+    write_file("journeys", "from,to,cost,hours\nRome,Pisa,5,1\nPisa,Rome,5,1\n")
+    expect run_command("halls journeys").stdout.ends_with(
+      "5.00\n\nNo booking constrains the tour: it would cost the same with every hall free.\n"
+    )
   })
 }
 

@@ -5,7 +5,7 @@ import ./search { Solution }
 import ./tour { City, Hours, Money, Tour }
 
 pub fn text(plan: Tour, solution: Solution) -> Text {
-  "{itinerary_text(plan, solution.best)}\n{constraints_text(plan, solution)}"
+  "{itinerary_text(plan, solution.best)}\n{bookings_text(plan, solution)}"
 }
 
 fn itinerary_text(plan: Tour, best: Itinerary?) -> Text {
@@ -26,10 +26,26 @@ fn itinerary_text(plan: Tour, best: Itinerary?) -> Text {
   unicode.format_table(rows, [:left, :left, :right, :right, :right])
 }
 
-fn constraints_text(plan: Tour, solution: Solution) -> Text {
-  goal = if solution.best is none { "possible" } else { "cheaper" }
-  if solution.constraints.is_empty() { return "Moving one booking can't make the tour {goal}.\n" }
+fn bookings_text(plan: Tour, solution: Solution) -> Text {
+  ideal = solution.ideal
+    else return "No order fits the journeys into the time between concerts, even with every hall free.\n"
+  if solution.best is some(best) and best.total == ideal.total {
+    return "No booking constrains the tour: it would cost the same with every hall free.\n"
+  }
 
+  goal = if solution.best is none { "possible" } else { "cheaper" }
+  with_all_free = "With every hall free, it would cost {money(ideal.total)}."
+  if solution.constraints.is_empty() {
+    "Moving just one booking can't make the tour {goal}.\n"
+      + "{with_all_free} Moving all of these would be enough for that:\n"
+      + clashes_table(plan, ideal)
+  } else {
+    "Moving any one of these bookings would make the tour {goal}:\n"
+      + "{constraints_table(plan, solution)}\n{with_all_free}\n"
+  }
+}
+
+fn constraints_table(plan: Tour, solution: Solution) -> Text {
   var rows: List<List<Text>> = [["Date", "City", "Booking", "Total"]]
   if solution.best is not none { rows[0].push("Saving") }
   for constraint in solution.constraints {
@@ -39,8 +55,17 @@ fn constraints_text(plan: Tour, solution: Solution) -> Text {
     rows.push(row)
   }
 
-  listing = unicode.format_table(rows, [:left, :left, :left, :right, :right])
-  "Moving any one of these bookings would make the tour {goal}:\n{listing}"
+  unicode.format_table(rows, [:left, :left, :left, :right, :right])
+}
+
+// Lists the bookings that are in the way of an itinerary.
+fn clashes_table(plan: Tour, wanted: Itinerary) -> Text {
+  var rows: List<List<Text>> = [["Date", "City", "Booking"]]
+  for concert, city in wanted.order {
+    if not plan.is_free(city, concert) { rows.push(booking_cells(plan, city, concert)) }
+  }
+
+  unicode.format_table(rows, [])
 }
 
 fn booking_cells(plan: Tour, city: City, concert: Int) -> List<Text> {

@@ -20,18 +20,21 @@ pub data Constraint { city: City, concert: Int, total_without: Money }
 
 // `constraints` has each booking that by itself makes the tour dearer or impossible. The costliest
 // is first, and ties go by date and then by city.
-pub data Solution { best: Itinerary?, constraints: List<Constraint> }
+// `ideal` is the cheapest itinerary if every hall were free, which shows whether several bookings
+// matter together.
+pub data Solution { best: Itinerary?, constraints: List<Constraint>, ideal: Itinerary? }
 
 pub fn solve(plan: Tour, rows_per_range: Int = default_rows_per_range) -> Solution {
   finishing = finishing_layers(plan, rows_per_range)
   best = read_itinerary(plan, finishing)
   best_cents = best.map(found => found.total.units)
-  Solution { best, constraints: find_constraints(plan, take finishing, best_cents, rows_per_range) }
+  constraints = find_constraints(plan, take finishing, best_cents, rows_per_range)
+  Solution { best, constraints, ideal: cheapest(plan.without_bookings(), rows_per_range) }
 }
 
 // Returns the cheapest itinerary, or none if the tour is impossible. Of those that tie, it's the
 // one that has the lower city at the first concert where they differ.
-pub fn cheapest(plan: Tour, rows_per_range: Int = default_rows_per_range) -> Itinerary? {
+fn cheapest(plan: Tour, rows_per_range: Int = default_rows_per_range) -> Itinerary? {
   read_itinerary(plan, finishing_layers(plan, rows_per_range))
 }
 

@@ -55,6 +55,10 @@ test "the constraints are the bookings that help when each is freed in turn" (
   solution = solve(plan, rows_per_range)
   expect summary(solution.best) == model.cheapest(plan)
   expect constraints_in(solution) == model.constraints(plan)
+
+  var all_free = copy plan
+  for edit row in all_free.halls { row.fill(:free) }
+  expect summary(solution.ideal) == model.cheapest(all_free)
 }
 
 test "a booking that only stands in the way of a tie isn't a constraint" {

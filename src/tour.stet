@@ -40,6 +40,10 @@ fn is_square<T>(rows: [List<T>], side: Int) -> Bool {
 
 pub fn Tour.is_free(self, city: City, concert: Int) -> Bool { @halls[city][concert] is :free }
 
+pub fn Tour.without_bookings(self) -> Tour {
+  Tour { ..self, halls: List.filled(@cities.size, List.filled(@cities.size, Hall.free)) }
+}
+
 // Returns the time there is for travel after a concert, which may be less than none.
 pub fn Tour.hours_after(self, concert: Int) -> Hours {
   claim result.units
