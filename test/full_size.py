@@ -1,0 +1,113 @@
+#!/usr/bin/env python3
+"""Runs the built program, $PROGRAM, on full-size tours and on real threads."""
+import datetime
+import os
+import random
+import re
+import subprocess
+
+
+def date(concert):
+    """The gaps between concerts are one day and two days in turn."""
+    return datetime.date(2027, 5, 1) + datetime.timedelta(days=concert * 3 // 2)
+
+
+def write_sheets(size, booked, journeys):
+    """`booked` has (city, concert) pairs, and `journeys` maps (from, to) to (cost, hours) pairs."""
+    with open("halls.csv", "w") as sheet:
+        print("city", *map(date, range(size)), sep=",", file=sheet)
+        for city in range(size):
+            cells = ["taken" if (city, concert) in booked else "free" for concert in range(size)]
+            print(f"C{city}", *cells, sep=",", file=sheet)
+    with open("journeys.csv", "w") as sheet:
+        print("from,to,cost,hours", file=sheet)
+        for (start, end), choices in journeys.items():
+            for cost, hours in choices:
+                print(f"C{start},C{end},{cost},{hours}", file=sheet)
+
+
+def run(*options, **variables):
+    command = [os.environ["PROGRAM"], "halls.csv", "journeys.csv", *options]
+    return subprocess.run(command, capture_output=True, text=True, env=os.environ | variables)
+
+
+def total_and_order(result):
+    assert result.returncode == 0, result
+    itinerary = result.stdout.split("\n\n")[0]
+    total = re.search(r"^Total +([\d,]+)\.00$", itinerary, re.M)[1]
+    return int(total.replace(",", "")), [int(city) for city in re.findall(r" C(\d+)", itinerary)]
+
+
+def drawn_tour(size, seed, share_booked, prices):
+    rng = random.Random(seed)
+    pairs = [(a, b) for a in range(size) for b in range(size)]
+    booked = {pair for pair in pairs if rng.random() < share_booked}
+    journeys = {
+        (a, b): [(rng.choice(prices), rng.randrange(1, 60)) for _ in range(2)]
+        for a, b in pairs
+        if a != b
+    }
+    return booked, journeys
+
+
+def plain_held_karp(size, booked, journeys):
+    """Keeps the least (total, order) for each set of cities and last city, in a dictionary."""
+    states = {(1 << city, city): (0, [city]) for city in range(size) if (city, 0) not in booked}
+    for concert in range(1, size):
+        allowed = 24 * (date(concert) - date(concert - 1)).days
+        onward = [[] for _ in range(size)]
+        for (start, end), choices in journeys.items():
+            costs = [cost for cost, hours in choices if hours <= allowed]
+            if costs and (end, concert) not in booked:
+                onward[start].append((end, min(costs)))
+        following = {}
+        for (played, last), (total, order) in states.items():
+            for city, cost in onward[last]:
+                if not played >> city & 1:
+                    key, value = (played | 1 << city, city), (total + cost, order + [city])
+                    following[key] = min(value, following.get(key, value))
+        states = following
+    return min(states.values())
+
+
+def twenty_cities_match_a_plain_version():
+    booked, journeys = drawn_tour(20, seed=1, share_booked=0.7, prices=range(1000, 30000))
+    write_sheets(20, booked, journeys)
+    assert total_and_order(run()) == plain_held_karp(20, booked, journeys)
+
+
+def each_booking_saves_what_was_promised():
+    booked, journeys = drawn_tour(20, seed=2, share_booked=0.15, prices=range(1000, 30000))
+    write_sheets(20, booked, journeys)
+    result = run()
+    total, _ = total_and_order(result)
+    rows = re.findall(r"^(\S+) +C(\d+) +taken +([\d,]+)\.00", result.stdout, re.M)
+    promised = {(int(city), day): int(cost.replace(",", "")) for day, city, cost in rows}
+    assert promised
+    for city, concert in booked:
+        write_sheets(20, booked - {(city, concert)}, journeys)
+        assert total_and_order(run())[0] == promised.get((city, str(date(concert))), total)
+
+
+def ties_resolve_alike_on_any_number_of_threads():
+    write_sheets(20, *drawn_tour(20, seed=3, share_booked=0.4, prices=[1, 2, 3, 4, 5]))
+    alone = run("--threads", "1")
+    assert alone.returncode == 0, alone
+    for threads in ["2", "3", "4", "7", "16"]:
+        # The variable lets there be more threads than this machine has cores.
+        assert run("--threads", threads, STET_CORES=threads).stdout == alone.stdout
+
+
+def cities_along_a_road_are_played_in_order():
+    road = random.Random(4).sample(range(23), 23)
+    journeys = {
+        (a, b): [(abs(road.index(a) - road.index(b)), 1)] for a in road for b in road if a != b
+    }
+    write_sheets(23, set(), journeys)
+    assert total_and_order(run()) == (22, min(road, road[::-1]))
+
+
+twenty_cities_match_a_plain_version()
+each_booking_saves_what_was_promised()
+ties_resolve_alike_on_any_number_of_threads()
+cities_along_a_road_are_played_in_order()
