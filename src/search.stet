@@ -6,6 +6,7 @@
 //
 // A second table, built from the first concert on, meets the first at each concert. That gives the
 // cost of the best tour with any city on any date, and so the worth of every booking at once.
+import ./cell { Cell, Narrow, Wide }
 import ./itinerary { Itinerary }
 import ./layer { Fares, Layer }
 import ./subsets
@@ -25,27 +26,41 @@ pub data Constraint { city: City, concert: Int, total_without: Money }
 pub data Solution { best: Itinerary?, constraints: List<Constraint>, ideal: Itinerary? }
 
 pub fn solve(plan: Tour, rows_per_range: Int = default_rows_per_range) -> Solution {
-  finishing = finishing_layers(plan, rows_per_range)
+  if fits_narrow_cells(plan) {
+    solve_in<Narrow>(plan, rows_per_range)
+  } else {
+    solve_in<Wide>(plan, rows_per_range)
+  }
+}
+
+// Returns true if no total can be mistaken for an unreachable narrow cell, even if it takes the
+// dearest journey every time.
+fn fits_narrow_cells(plan: Tour) -> Bool {
+  legs = plan.cities.size - 1
+  plan.journeys.all(
+    row => row.all(choices => choices.all(journey => journey.cost.units * legs < cell.narrow_limit))
+  )
+}
+
+fn solve_in<C: Cell + Plain>(plan: Tour, rows_per_range: Int) -> Solution {
+  finishing = finishing_layers<C>(plan, rows_per_range)
   best = read_itinerary(plan, finishing)
   best_cents = best.map(found => found.total.units)
   constraints = find_constraints(plan, take finishing, best_cents, rows_per_range)
-  Solution { best, constraints, ideal: cheapest(plan.without_bookings(), rows_per_range) }
-}
 
-// Returns the cheapest itinerary, or none if the tour is impossible. Of those that tie, it's the
-// one that has the lower city at the first concert where they differ.
-fn cheapest(plan: Tour, rows_per_range: Int = default_rows_per_range) -> Itinerary? {
-  read_itinerary(plan, finishing_layers(plan, rows_per_range))
+  all_free = plan.without_bookings()
+  ideal = read_itinerary(all_free, finishing_layers<C>(all_free, rows_per_range))
+  Solution { best, constraints, ideal }
 }
 
 // Layer i has the cost of going from a city to the last i concerts, for each subset that plays
 // them.
-fn finishing_layers(plan: Tour, rows_per_range: Int) -> List<Layer> {
+fn finishing_layers<C: Cell + Plain>(plan: Tour, rows_per_range: Int) -> List<Layer<C>> {
   size = plan.cities.size
-  var layers: List<Layer> = [Layer.first(size)]
+  var layers: List<Layer<C>> = [Layer<C>.first(size)]
   for played in 0..size - 1 {
     concert = size - 1 - played
-    step = fares(plan, concert, (city, earlier) => leg_cents(plan, concert - 1, earlier, city))
+    step = fares<C>(plan, concert, (city, earlier) => leg_cents(plan, concert - 1, earlier, city))
     layers.push(layers[played].next(step, rows_per_range))
   }
 
@@ -53,12 +68,12 @@ fn finishing_layers(plan: Tour, rows_per_range: Int) -> List<Layer> {
 }
 
 // Returns the fares for a step that plays this concert. A city whose hall is booked leads nowhere.
-fn fares(plan: Tour, concert: Int, cents: fn(City, City) -> Int?) -> Fares {
-  var step: Fares = [[layer.unreachable; tour.max_cities]; tour.max_cities]
+fn fares<C: Cell + Plain>(plan: Tour, concert: Int, cents: fn(City, City) -> Int?) -> Fares<C> {
+  var step = [[C.unreachable(); tour.max_cities]; tour.max_cities]
   for city in 0..plan.cities.size {
     if not plan.is_free(city, concert) { continue }
     for other in 0..plan.cities.size {
-      if cents(city, other) is some(fare) { step[city][other] = fare }
+      if cents(city, other) is some(fare) { step[city][other] = C.of_cents(fare) }
     }
   }
 
@@ -72,7 +87,9 @@ fn leg_cents(plan: Tour, concert: Int, from: City, to: City) -> Int? {
 // One way to fill the next concert, and the least that the tour costs from the concert before it.
 data Choice { city: City, cents: Int }
 
-fn read_itinerary(plan: Tour, finishing: [Layer]) -> Itinerary? {
+// Returns the cheapest itinerary, or none if the tour is impossible. Of those that tie, it's the
+// one that has the lower city at the first concert where they differ.
+fn read_itinerary<C: Cell + Plain>(plan: Tour, finishing: [Layer<C>]) -> Itinerary? {
   opening = try best_choice(plan, finishing, [])
   var order: List<City> = [opening.city]
   while order.size < plan.cities.size {
@@ -86,7 +103,7 @@ fn read_itinerary(plan: Tour, finishing: [Layer]) -> Itinerary? {
 }
 
 // Returns the lowest of the cities that can follow `order` most cheaply.
-fn best_choice(plan: Tour, finishing: [Layer], order: [City]) -> Choice? {
+fn best_choice<C: Cell + Plain>(plan: Tour, finishing: [Layer<C>], order: [City]) -> Choice? {
   concert = order.size
   var unplayed = subsets.first_items(plan.cities.size)
   for city in order { unplayed ^= u32(1) << city }
@@ -104,14 +121,14 @@ fn best_choice(plan: Tour, finishing: [Layer], order: [City]) -> Choice? {
 }
 
 // Only the latest layer from the start is kept, and each finishing layer is dropped once it's met.
-fn find_constraints(
+fn find_constraints<C: Cell + Plain>(
   plan: Tour,
-  take finishing: List<Layer>,
+  take finishing: List<Layer<C>>,
   best_cents: Int?,
   rows_per_range: Int,
 ) -> List<Constraint> {
   size = plan.cities.size
-  var constraints = List<Constraint>(), starting = Layer.first(size)
+  var constraints = List<Constraint>(), starting = Layer<C>.first(size)
   for concert in 0..size {
     opposite = finishing.pop() else panic("there's a layer for each concert")
     var cheapest_free: Int? = none
@@ -126,7 +143,7 @@ fn find_constraints(
 
     if cheapest_free != best_cents { panic("the tables from both ends agree on the minimum") }
     if concert + 1 < size {
-      step = fares(plan, concert, (city, later) => leg_cents(plan, concert, city, later))
+      step = fares<C>(plan, concert, (city, later) => leg_cents(plan, concert, city, later))
       starting = starting.next(step, rows_per_range)
     }
   }

@@ -2,8 +2,13 @@ import ./model { Best }
 import ./samples
 import ./tour { Money }
 
+// The second unit is large enough to need wide cells.
+const units: [Money; 2] = [0.01, 30_000_000.01]
+
 type SmallSize = Int where 1 <= it <= 7
 type RangeRows = Int where 1 <= it <= 12
+
+fn cheapest(plan: Tour, rows_per_range: Int = 5) -> Itinerary? { solve(plan, rows_per_range).best }
 
 fn summary(found: Itinerary?) -> Best? {
   found.map(it => Best { total: it.total, order: it.order })
@@ -14,7 +19,7 @@ test "it agrees with trying every order, however the layers are divided" (
   seed: u64,
   rows_per_range: RangeRows,
 ) {
-  plan = samples.drawn(size, seed)
+  plan = samples.drawn(size, seed, each(units))
   expect summary(cheapest(plan, rows_per_range)) == model.cheapest(plan)
 }
 
@@ -51,7 +56,7 @@ test "the constraints are the bookings that help when each is freed in turn" (
   seed: u64,
   rows_per_range: RangeRows,
 ) {
-  plan = samples.drawn(size, seed)
+  plan = samples.drawn(size, seed, each(units))
   solution = solve(plan, rows_per_range)
   expect summary(solution.best) == model.cheapest(plan)
   expect constraints_in(solution) == model.constraints(plan)
@@ -73,4 +78,16 @@ test "when a hall is never free, each of its bookings is a constraint" {
   solution = solve(plan)
   expect solution.best is none
   expect constraints_in(solution) == [(20, 2, 1), (60, 0, 1), (60, 1, 1)]
+}
+
+test "totals are exact on both sides of the narrow cells' limit" {
+  (size, fare) = each((2, cell.narrow_limit), (5, cell.narrow_limit / 4))
+  cents = fare + each(-1, 0, 1)
+  found = cheapest(samples.connected(size, (_, _) => Money.units(cents)))
+  expect found?.total == Money.units(cents * (size - 1))
+}
+
+test "both widths of cell give the same solution" (seed: u64) {
+  plan = samples.drawn(9, seed)
+  expect solve_in<Narrow>(plan, 16) == solve_in<Wide>(plan, 16)
 }
