@@ -4,6 +4,7 @@
 import cli
 import cores
 import io
+import runtime
 import system
 import ./report
 import ./search
@@ -35,6 +36,7 @@ table Exit    | code: u8 {
   impossible  | 1
   bad_input   | 2
   output_lost | 3
+  too_large   | 4
 }
 
 type Failure { exit: Exit, message: Text }
@@ -51,12 +53,25 @@ fn main() -> u8 {
 fn run(options: Options) -> Exit {
   if options.threads is some(count) { cores.at_most(count) }
   plan = read_tour(options)
+  check_memory(plan)
   solution = search.solve(plan)
   io.with_stdout(add => add(report.text(plan, solution))) catch e {
     fail Failure { exit: :output_lost, message: "the output is incomplete: {e.text()}" }
   }
 
   if solution.best is none { :impossible } else { :found }
+}
+
+// Each city more than doubles the table, so a few too many would get the program killed without a
+// word.
+fn check_memory(plan: Tour) {
+  bytes = search.table_bytes(plan)
+  if runtime.reserve(bytes, is_lasting: false) is not none { return }
+  megabytes = bytes.ceil_div(1_000_000).with_commas()
+  fail Failure {
+    exit: :too_large,
+    message: "{plan.cities.size} cities need {megabytes} MB of memory, which is more than there is room for",
+  }
 }
 
 fn read_tour(options: Options) -> Tour {

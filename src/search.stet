@@ -33,6 +33,13 @@ pub fn solve(plan: Tour, rows_per_range: Int = default_rows_per_range) -> Soluti
   }
 }
 
+// Returns the size of the finishing layers, which is nearly all the memory that `solve` needs. They
+// have a cell for each city and each subset of the others.
+pub fn table_bytes(plan: Tour) -> Size {
+  bytes_per_cell = if fits_narrow_cells(plan) { 4 } else { 8 }
+  (plan.cities.size << (plan.cities.size - 1)) * bytes_per_cell
+}
+
 // Returns true if no total can be mistaken for an unreachable narrow cell, even if it takes the
 // dearest journey every time.
 fn fits_narrow_cells(plan: Tour) -> Bool {

@@ -91,3 +91,11 @@ test "both widths of cell give the same solution" (seed: u64) {
   plan = samples.drawn(9, seed)
   expect solve_in<Narrow>(plan, 16) == solve_in<Wide>(plan, 16)
 }
+
+test "the table's size is known in advance" {
+  size = each(1, 2, 8)
+  plan = samples.connected(size, (_, _) => 1)
+  cells = List.filled_by(size, played => subsets.choose(size, played) * (size - played)).sum()
+  expect table_bytes(plan) == 4 * cells
+  expect table_bytes(samples.connected(32, (_, _) => tour.max_cost)) == 1 << 39
+}

@@ -107,7 +107,15 @@ def cities_along_a_road_are_played_in_order():
     assert total_and_order(run()) == (22, min(road, road[::-1]))
 
 
+def a_tour_too_large_for_memory_is_refused():
+    write_sheets(32, set(), {})
+    result = run(STET_MEMORY="1G")
+    message = "tour: 32 cities need 274,878 MB of memory, which is more than there is room for\n"
+    assert (result.returncode, result.stdout, result.stderr) == (4, "", message), result
+
+
 twenty_cities_match_a_plain_version()
 each_booking_saves_what_was_promised()
 ties_resolve_alike_on_any_number_of_threads()
 cities_along_a_road_are_played_in_order()
+a_tour_too_large_for_memory_is_refused()
