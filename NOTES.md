@@ -19,3 +19,20 @@
 6. The same files give the same answer on any number of threads, even when tours tie.
 7. If we're told that moving a booking would save some amount, it saves exactly that, and no booking
    that would save money by itself is left out.
+
+## Other rules
+- Dates are written as 2027-05-31, and each must be later than the one before.
+- An empty cell in the halls sheet is refused, since it could mean either free or booked.
+- `free`, column headings and city names match in any case, but accents count. Spaces around a cell,
+  blank rows and extra columns in the journeys sheet are ignored.
+- A journey that names an unknown city, or ends where it starts, is refused.
+- A cost is from 0 to 10^15, with at most two decimals and no thousands mark. `1.500` is refused,
+  since it may mean 1500. Hours go to hundredths.
+- A journey that takes exactly the time allowed fits.
+- Of journeys that fit and cost the same, the quickest is taken, and then the first listed.
+- Bookings are listed by the total that moving them gives, then by date, then by city. One that only
+  stands in the way of an equally cheap tour isn't listed.
+- If bookings matter only together, it lists those in the way of the cheapest tour with every hall
+  free. Moving them all is enough, but fewer may do.
+- A tour has at most 32 cities. One whose table doesn't fit the machine's memory, or its container's,
+  is refused before the search. Memory that other programs are using isn't taken into account.
