@@ -7,20 +7,25 @@ import ./tour { City, Cost, Hall, Hours, Journey, Money, Span, Tour }
 // What's wrong with a sheet, in words for the person who wrote it.
 pub data Mistake { line: Int, message: Text }
 
-// A row that isn't blank, with its cells trimmed.
-data Row { line: Int, cells: List<Text> }
+// A row that isn't blank.
+data Row { line: Int, untrimmed: [Text] }
+
+inline fn Row.cell(self, column: Int) -> Str { unicode.trim(@untrimmed[column]) }
 
 // Returns a tour that has no journeys yet.
 pub fn read_halls(sheet: Str) -> Tour {
-  (header, rows) = read_rows(sheet)
+  var lines = List<(Int, List<Text>)>()
+  each_row(sheet, row => lines.push((row.line, copy row.untrimmed)))
+  rows = lines.map(each => Row { line: each.0, untrimmed: each.1 })
+  header = rows[0]
   dates = read_dates(header)
   var cities = List<Text>(), halls = List<List<Hall>>()
-  for row in rows {
+  for row in rows[1..] {
     if cities.size == tour.max_cities {
       row.refuse("a tour can have at most {tour.max_cities} cities")
     }
 
-    name = row.cells[0]
+    name = row.cell(0)
     if name.is_empty() { row.refuse("the city has no name") }
     if find_city(cities, name) is not none { row.refuse("\"{name}\" is listed twice") }
     cities.push(name)
@@ -38,7 +43,8 @@ pub fn read_halls(sheet: Str) -> Tour {
 
 fn read_dates(header: Row) -> List<time.Date> {
   var dates = List<time.Date>()
-  for cell in header.cells[1..] {
+  for column in 1..header.untrimmed.size {
+    cell = header.cell(column)
     date = time.Date.parse(cell) else header.refuse("\"{cell}\" isn't a date such as 2027-05-31")
     if dates.last() is some(previous) and date <= previous {
       header.refuse("the dates have to rise, but {date} follows {previous}")
@@ -57,7 +63,7 @@ fn read_dates(header: Row) -> List<time.Date> {
 // An empty cell is refused, since some people leave the free dates empty and others the booked
 // ones.
 fn read_hall(row: Row, concert: Int, date: time.Date) -> Hall {
-  cell = row.cells[concert + 1]
+  cell = row.cell(concert + 1)
   if cell.is_empty() {
     row.refuse("{date} is empty: write \"free\", or what the hall is booked for")
   }
@@ -67,30 +73,54 @@ fn read_hall(row: Row, concert: Int, date: time.Date) -> Hall {
 
 // Adds a sheet's journeys to a tour. With `both_ways`, each is also added in reverse.
 pub fn read_journeys(edit plan: Tour, sheet: Str, both_ways: Bool) {
-  (header, rows) = read_rows(sheet)
-  from_column = header.required_column("from")
-  to_column = header.required_column("to")
-  cost_column = header.required_column("cost")
-  hours_column = header.required_column("hours")
-  by_column = header.column("by")
-  for row in rows {
-    from = read_city(row, from_column, plan.cities)
-    to = read_city(row, to_column, plan.cities)
+  add_journeys(edit plan, sheet, both_ways) catch mistake {
+    // A mistake in the sheet's shape is reported first, even if it's on a later line.
+    each_row(sheet, _ => {})
+    fail mistake
+  }
+}
+
+data Columns { from: Int, to: Int, cost: Int, hours: Int, by: Int? }
+
+fn read_columns(header: Row) -> Columns {
+  Columns {
+    from: header.required_column("from"),
+    to: header.required_column("to"),
+    cost: header.required_column("cost"),
+    hours: header.required_column("hours"),
+    by: header.column("by"),
+  }
+}
+
+fn add_journeys(edit plan: Tour, sheet: Str, both_ways: Bool) {
+  var header: Columns? = none, spellings = Map<Text, City>()
+  each_row(sheet, row => {
+    columns = header else {
+      header = read_columns(row)
+      return
+    }
+
+    from = read_city(row, columns.from, plan.cities, edit spellings)
+    to = read_city(row, columns.to, plan.cities, edit spellings)
     if from == to { row.refuse("the journey ends where it starts") }
     journey = Journey {
-      cost: read_cost(row, cost_column),
-      hours: read_hours(row, hours_column),
-      by: if by_column is some(column) { row.cells[column] } else { "" },
+      cost: read_cost(row, columns.cost),
+      hours: read_hours(row, columns.hours),
+      by: if columns.by is some(column) { row.cell(column) } else { "" },
     }
 
     if both_ways { plan.journeys[to][from].push(journey) }
     plan.journeys[from][to].push(journey)
-  }
+  })
 }
 
-fn read_city(row: Row, column: Int, cities: [Text]) -> City {
-  name = row.cells[column]
-  find_city(cities, name) else row.refuse("\"{name}\" isn't a city in the sheet of halls")
+// Matching names in any case is slow, so it's only done once for each spelling.
+fn read_city(row: Row, column: Int, cities: [Text], edit spellings: Map<Text, City>) -> City {
+  name = row.cell(column)
+  if spellings.get(name) is some(city) { return city }
+  city = find_city(cities, name) else row.refuse("\"{name}\" isn't a city in the sheet of halls")
+  spellings[name] = city
+  city
 }
 
 fn find_city(cities: [Text], name: Str) -> City? {
@@ -99,7 +129,7 @@ fn find_city(cities: [Text], name: Str) -> City? {
 }
 
 fn read_cost(row: Row, column: Int) -> Cost {
-  cell = row.cells[column]
+  cell = row.cell(column)
 
   // Money would read 1.500 as 1.50, but in much of Europe it means 1500.
   has_long_fraction = cell.cut('.').1 is some(fraction) and fraction.size > 2
@@ -111,35 +141,35 @@ fn read_cost(row: Row, column: Int) -> Cost {
 }
 
 fn read_hours(row: Row, column: Int) -> Span {
-  cell = row.cells[column]
+  cell = row.cell(column)
   if Hours.read(cell) is some(hours) and Span.of(hours) is some(span) { return span }
   row.refuse("\"{cell}\" isn't a number of hours such as 7 or 2.25")
 }
 
-// Returns the header and the other rows, which all have as many cells as it does.
-fn read_rows(sheet: Str) -> (Row, List<Row>) {
-  var reader = csv.reader(sheet, ','), rows = List<Row>()
+// Visits the header and then the other rows, which all have as many cells as it does.
+fn each_row(sheet: Str, visit: fn(Row) fails Mistake) {
+  var reader = csv.reader(sheet, ','), header_size: Int? = none
   while reader.next() catch e { fail Mistake { line: e.line, message: "{e.kind.message()}" } } {
-    row = Row { line: reader.line, cells: reader.row.map(cell => copy unicode.trim(cell)) }
-    if row.cells.all(cell => cell.is_empty()) { continue }
-    if rows.first() is some(header) and row.cells.size != header.cells.size {
-      row.refuse("expected {header.cells.size} cells as in the header, but found {row.cells.size}")
+    if reader.row.all(cell => unicode.trim(cell).is_empty()) { continue }
+    row = Row { line: reader.line, untrimmed: reader.row }
+    if header_size is some(size) and reader.row.size != size {
+      row.refuse("expected {size} cells as in the header, but found {reader.row.size}")
     }
 
-    rows.push(row)
+    header_size = reader.row.size
+    visit(row)
   }
 
-  if rows.is_empty() { fail Mistake { line: 1, message: "the sheet is empty" } }
-  header = rows.remove(0)
-  (header, rows)
+  if header_size is none { fail Mistake { line: 1, message: "the sheet is empty" } }
 }
 
 fn Row.column(self, heading: Str) -> Int? {
-  if @cells.count(cell => cell.equals_no_case_ascii(heading)) > 1 {
+  matches = @untrimmed.map(cell => unicode.trim(cell).equals_no_case_ascii(heading))
+  if matches.count(is_match => is_match) > 1 {
     @refuse("more than one column is headed \"{heading}\"")
   }
 
-  @cells.find_where(cell => cell.equals_no_case_ascii(heading))
+  matches.find(true)
 }
 
 fn Row.required_column(self, heading: Str) -> Int {

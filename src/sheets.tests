@@ -87,3 +87,13 @@ test "a cost is never rounded or guessed" {
   expect row_mistake("Lyon,Zürich,{cost},1")
     == "2: \"{cost}\" isn't a cost from 0 to 1000000000000000, with at most two decimals"
 }
+
+test "a mistake in a sheet's shape is reported before an earlier one in a cell" {
+  expect row_mistake("Lyon,Bern,1,1\nLyon") == "3: expected 4 cells as in the header, but found 1"
+  expect journeys_mistake("from,to\nLyon") == "2: expected 2 cells as in the header, but found 1"
+}
+
+test "a city can be spelled in several ways in one sheet" {
+  plan = with_journeys("from,to,cost,hours\nLyon,Zürich,1,1\n LYON ,zürich,2,1\nLyon,zürich,3,1")
+  expect plan.journeys[1][0].size == 3
+}
