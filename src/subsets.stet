@@ -30,6 +30,10 @@ pub inline fn choose(n: Count, size: Count) -> Size { binomials[n][size] }
 // Returns the set of items 0 to n - 1.
 pub inline fn first_items(n: Count) -> Subset { u32((u64(1) << n) - 1) }
 
+pub inline fn has(subset: Subset, item: Item) -> Bool { (subset >> item) & 1 == 1 }
+
+pub inline fn only(item: Item) -> Subset { u32(1) << item }
+
 // Returns the subset of this size that has this rank.
 pub fn at_rank(size: Count, rank: Size) -> Subset {
   require rank < choose(max_items, size)

@@ -1,0 +1,67 @@
+// A tour reduced to what the search needs: which halls are free, and what each leg costs.
+import ./subsets { Count, Item, Subset, max_items }
+import ./tour { Hours, Tour }
+
+// This is more than any tour costs, and small enough to add to one.
+pub const no_way = 1 << 62
+
+// Cents, by the city that's reached and then the one that's left.
+pub type Prices = [[Int; max_items]; max_items]
+
+// Each concert has a leg after it. The last one stands for the end of the tour, and leads to any
+// city at no cost. Legs that allow the same time share their prices.
+pub type Fares {
+  pub readonly size: Count,
+  pub readonly free: List<Subset>,  // The cities whose halls are free, by concert.
+  pub readonly kinds: List<Int>,    // A position in `prices`, by concert.
+  pub readonly prices: List<Prices>,
+  pub readonly base: Int = 0,  // What every tour costs on top of its legs.
+}
+
+pub fn Fares.of(plan: Tour) -> Fares {
+  size = plan.cities.size
+  var allowances = List<Hours>(), kinds = List<Int>()
+  for concert in 0..size - 1 {
+    allowed = plan.hours_after(concert)
+    kinds.push(allowances.find(allowed) else allowances.size)
+    allowances.push_unique(allowed)
+  }
+
+  ending = allowances.size
+  kinds.push(ending)
+  var prices = List.filled(ending + 1, [[no_way; max_items]; max_items])
+  for from, row in plan.journeys {
+    for to, choices in row {
+      prices[ending][to][from] = 0
+      for kind, allowed in allowances {
+        var cents = no_way
+        for journey in choices {
+          if journey.hours <= allowed { cents = min(cents, journey.cost.units) }
+        }
+
+        prices[kind][to][from] = cents
+      }
+    }
+  }
+
+  Fares { size, free: List.filled_by(size, concert => free_cities(plan, concert)), kinds, prices }
+}
+
+fn free_cities(plan: Tour, concert: Int) -> Subset {
+  var free: Subset = 0
+  for city in 0..plan.cities.size { free |= u32(plan.is_free(city, concert)) << city }
+  free
+}
+
+pub fn Fares.cities(self) -> Subset { subsets.first_items(@size) }
+
+pub fn Fares.without_bookings(self) -> Fares {
+  Fares { ..self, free: List.filled(@size, @cities()) }
+}
+
+pub fn Fares.after(self, concert: Int) -> read Prices { @prices[@kinds[concert]] }
+
+pub fn Fares.cents(self, concert: Int, from: Item, to: Item) -> Int? {
+  cents = @after(concert)[to][from]
+  if cents == no_way { none } else { cents }
+}

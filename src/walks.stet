@@ -1,0 +1,69 @@
+// The cheapest walks, which are quick to find and never cost more than the cheapest tour.
+//
+// A walk has a city for each concert, like a tour, but it may skip some cities and repeat others.
+// It just can't go straight back to the city that it came from.
+import cpu/simd512
+import ./fares { Fares }
+import ./subsets { Item, Subset, max_items }
+
+// A number for each city, which together fill one or two vectors.
+pub type Row = [u16; max_items]
+
+// Sums stop here, so this stands for any larger cost, and for no way at all.
+pub const ceiling: u16 = 65_535
+
+// A unit is 2^shift cents.
+pub type Shift = Int where 0 <= it < 47
+
+// Returns the finest unit in which `cents` is within the ceiling.
+pub fn shift_for(cents: Int) -> Shift { max(cents.bit_width() - 16, 0) }
+
+// This rounds down, so a lower bound in cents is still one in units.
+pub inline fn in_units(cents: Int, shift: Shift) -> u16 { u16(min(cents >> shift, Int(ceiling))) }
+
+// Units, by the city that's left and then the one that's reached.
+pub type Departures = [Row; max_items]
+
+// Returns the departures for each kind of leg.
+pub fn departures(legs: Fares, shift: Shift) -> List<Departures> {
+  var kinds = List.filled(legs.prices.size, [[ceiling; max_items]; max_items])
+  for kind, edit units in kinds {
+    prices = legs.prices[kind]
+    for to in 0..legs.size {
+      for from in 0..legs.size { units[from][to] = in_units(prices[to][from], shift) }
+    }
+  }
+
+  kinds
+}
+
+// For each city, the cheapest walk that arrives there for some concert, the city that it comes
+// from, and the cheapest that comes from any other.
+pub data Arrivals { best: Row, previous: Row, second: Row }
+
+const nowhere = [u16(max_items); max_items]
+
+pub inline fn Arrivals.at_start() -> Arrivals {
+  Arrivals { best: [0; max_items], previous: nowhere, second: [0; max_items] }
+}
+
+pub inline fn Arrivals.unreachable() -> Arrivals {
+  Arrivals { best: [ceiling; max_items], previous: nowhere, second: [ceiling; max_items] }
+}
+
+// Adds the walks that play the concert before in one of `cities`, and then travel on.
+pub inline fn Arrivals.add_from(edit self, cities: Subset, before: Arrivals, leg: Departures) {
+  simd512.enable()
+  var rest = cities
+  while rest != 0 {
+    from: Item = rest.trailing_zeros()
+    rest &= rest - 1
+    (best, previous, second) = (before.best[from], before.previous[from], before.second[from])
+    for to in 0..max_items {
+      units = leg[from][to].saturating_add(if u16(to) == previous { second } else { best })
+      @second[to] = min(@second[to], max(@best[to], units))
+      @previous[to] = if units < @best[to] { u16(from) } else { @previous[to] }
+      @best[to] = min(@best[to], units)
+    }
+  }
+}
