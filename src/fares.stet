@@ -65,3 +65,51 @@ pub fn Fares.cents(self, concert: Int, from: Item, to: Item) -> Int? {
   cents = @after(concert)[to][from]
   if cents == no_way { none } else { cents }
 }
+
+// Calls `visit(from, cents)` for each fare between two cities.
+pub inline fn Fares.each_fare(self, visit: fn(Item, Int)) {
+  for prices in @prices[..@prices.size - 1] {
+    for to in 0..@size {
+      for from in 0..@size {
+        if prices[to][from] != no_way { visit(from, prices[to][from]) }
+      }
+    }
+  }
+}
+
+// Charges a toll for leaving each city, and then lowers each leg's fares until its cheapest is 0.
+// Every tour leaves each city once, so `base` can make up the difference, and no total changes.
+pub fn Fares.add_tolls(edit self, tolls: [Int; max_items]) {
+  size = @size
+  @base -= tolls[..size].sum()
+  for kind, edit prices in @prices {
+    var cheapest = no_way
+    for to in 0..size {
+      for from in 0..size {
+        if prices[to][from] != no_way { cheapest = min(cheapest, prices[to][from] + tolls[from]) }
+      }
+    }
+
+    if cheapest == no_way { continue }
+    @base += cheapest * @kinds.count(each => each == kind)
+    for to in 0..size {
+      for from in 0..size {
+        if prices[to][from] != no_way { prices[to][from] += tolls[from] - cheapest }
+      }
+    }
+  }
+}
+
+// Returns roughly the geometric mean of the fares that aren't 0, which a few huge ones barely move.
+pub fn Fares.typical(self) -> Int {
+  var bits = 0, count = 0
+  @each_fare((_, cents) => {
+    bits += cents.bit_width()
+    count += Int(cents > 0)
+  })
+
+  // This is a straight line between two powers of two.
+  count = max(count, 1)
+  power = 1 << (bits / count)
+  (power + power / count * (bits % count)).ceil_div(2)
+}

@@ -67,3 +67,14 @@ pub inline fn Arrivals.add_from(edit self, cities: Subset, before: Arrivals, leg
     }
   }
 }
+
+// Returns which of `cities` the cheapest of these walks plays, if it's to travel on to `to`.
+pub fn Arrivals.cheapest_origin(self, cities: Subset, leg: Departures, to: Item) -> Item {
+  var least = Int.max_value()
+  subsets.each_member(cities, (_, from) => {
+    before = max(@best[from], @second[from] * u16(@previous[from] == to))
+    least = min(least, (Int(before) + leg[from][to]) * max_items + from)
+  })
+
+  least % max_items
+}

@@ -1,0 +1,39 @@
+import random
+import ./samples
+
+fn total(legs: Fares, order: [Int]) -> Int? {
+  var cents = legs.base
+  for concert, city in order {
+    cents += try legs.cents(concert, city, order.get(concert + 1) else 0)
+  }
+
+  cents
+}
+
+test "tolls don't change what any order costs" (seed: u64) {
+  size = each(1, 2, 5)
+  plain = Fares.of(samples.drawn(size, seed, each(0.01, 2_000_000_000)))
+  var tolled = copy plain, order = List.filled_by(size, city => city), rng = random.new(seed)
+  balance(edit tolled)
+  for _ in 0..20 {
+    rng.shuffle(edit order)
+    expect total(tolled, order) == total(plain, order)
+  }
+}
+
+fn bound(legs: Fares) -> Int {
+  kinds = walks.departures(legs, 0)
+  var arrivals = List.filled(legs.size, Arrivals.at_start())
+  fill_arrivals(legs, kinds, [0; max_items], edit arrivals)
+  walk = cheapest_walk(legs, kinds, arrivals) else panic("there's a walk")
+  legs.base + walk.units
+}
+
+test "tolls stop a walk from circling three cheap cities" {
+  var legs = Fares.of(samples.connected(8, (from, to) => if from < 3 and to < 3 { 1 } else { 10 }))
+  expect bound(legs) == 700
+  balance(edit legs)
+
+  // No tolls can beat 3/8 of that walk and 5/8 of one that circles the rest, for 7,000.
+  expect 4600 <= bound(legs) <= 4637
+}
