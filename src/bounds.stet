@@ -16,6 +16,8 @@ pub type Bounds {
   pub readonly shift: Shift,
   pub readonly max_moves: Moves,
   pub readonly marks: Landmarks,
+  // Fares in units, by kind, city reached and city left.
+  pub readonly fares_to: List<[Row; max_items]>,
   tables: List<List<Row>>,  // By group, and then by concert, moves and the subset's landmarks.
 }
 
@@ -35,7 +37,16 @@ pub fn Bounds.new(
     parallel.map(marks.cities, cities => table_for(legs, kinds, cities, concerts, max_moves))
   }
 
-  Bounds { shift, max_moves, marks, tables }
+  Bounds { shift, max_moves, marks, fares_to: kinds.map(transposed), tables }
+}
+
+fn transposed(leg: Departures) -> [Row; max_items] {
+  var rows = leg
+  for from in 0..max_items {
+    for to in 0..max_items { rows[to][from] = leg[from][to] }
+  }
+
+  rows
 }
 
 // Returns a bound in units for each city of `opening`, as the one that's played last, at `concert`.

@@ -10,14 +10,11 @@ import ./cell { Cell, Narrow, Wide }
 import ./itinerary { Itinerary }
 import ./layer { Fares, Layer }
 import ./subsets
-import ./tour { City, Money, Tour }
+import ./tour { City, Constraint, Money, Tour }
 
 // A range of this many rows is enough work to hand to a thread, and small enough to keep them all
 // busy.
 const default_rows_per_range = 2048
-
-// A booking, and what the cheapest tour would cost if it alone were moved.
-pub data Constraint { city: City, concert: Int, total_without: Money }
 
 // `constraints` has each booking that by itself makes the tour dearer or impossible. The costliest
 // is first, and ties go by date and then by city.

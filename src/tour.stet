@@ -21,6 +21,9 @@ pub data Journey { cost: Cost, hours: Span, by: Text = "" }
 // The text is what the manager calls the booking.
 pub type Hall = free | booked(Text)
 
+// A booking, and what the cheapest tour would cost if it alone were moved.
+pub data Constraint { city: City, concert: Int, total_without: Money }
+
 // There's a concert on each date, and concerts are numbered from 0 in the order of their dates.
 pub data Tour {
   cities: List<Text>,

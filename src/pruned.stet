@@ -1,0 +1,139 @@
+// Held-Karp without the cells that can't matter.
+//
+// A pass builds the table from the last concert back to the first, and drops each cell whose cost
+// and lower bound come to more than a limit. So it finds every tour within the limit, exactly. The
+// limit starts at the bound for the whole tour, and rises until a pass finds one.
+import ./bounds { Bounds, Moves }
+import ./fares { Fares }
+import ./frontier { Finish, Frontier, Step, no_booking }
+import ./landmarks
+import ./subsets
+import ./tolls
+import ./tour { City, Constraint, Money }
+import ./walks { ceiling }
+
+// The bounds rule out too little of this tour's table, as when it's impossible or most orders tie.
+pub data Ineffective {}
+
+// These were chosen by timing. A group gets more landmarks whenever a layer has this many cells for
+// each subset of them.
+const first_landmarks = 4
+const more_landmarks = 2
+const cells_per_code = 192
+
+// `budget` is how many more cells may be tried.
+pub type Search { legs: Fares, bounds: Bounds, layer: Frontier, budget: Int, blocks_per_range: Int }
+
+pub fn Search.new(take legs: Fares, budget: Int, blocks_per_range: Int) -> Search {
+  var dearest = 0
+  legs.each_fare((_, cents) => { dearest = max(dearest, cents) })
+  if dearest >= tolls.fare_limit { fail Ineffective {} }
+
+  tolls.balance(edit legs)
+  max_moves = Int(legs.free.any(free => free != legs.cities()))
+  shift = walks.shift_for((legs.size + 8) * legs.typical())
+  first = Bounds(legs, legs.size, min(first_landmarks, legs.size), max_moves, shift)
+  Search { legs, bounds: first, layer: Frontier(), budget, blocks_per_range }
+}
+
+pub data Route { order: List<City>, cents: Int }
+
+// Of the routes that tie, returns the one that has the lower city where they first differ.
+pub fn Search.cheapest(edit self) -> Route {
+  highest = (Int(ceiling) << @bounds.shift) - 1
+  var limit = @lowest_possible(), rise = @legs.typical() / 16 + 1, tried_before = 0
+  while limit < highest {
+    limit = min(limit + rise, highest)
+    budget_before = @budget
+    if @route_within(limit) is some(route) { return route }
+
+    // Aim to double the work each time, so that the last pass takes about half of it.
+    tried = budget_before - @budget
+    if tried <= 2 * tried_before { rise += rise.ceil_div(2) }
+    tried_before = tried
+  }
+
+  fail Ineffective {}
+}
+
+fn Search.lowest_possible(self) -> Int {
+  last = @legs.size - 1
+  least = @bounds.row(last, @legs.cities(), 0)
+  var lowest = fares.no_way
+  subsets.each_member(@legs.free[last], (_, city) => {
+    lowest = min(lowest, (Int(least[city]) << @bounds.shift) + @legs.after(last)[0][city])
+  })
+
+  lowest
+}
+
+fn Search.route_within(edit self, limit: Int) -> Route? {
+  var layers = List<List<Finish>>()
+  @layer.restart(@legs.cities())
+  for concert in reverse 0..@legs.size {
+    @sharpen(@legs.size)
+    @advance(concert, 0, limit)
+    if @layer.size == 0 { return none }
+    layers.push(copy @layer.cells())
+  }
+
+  layers.reverse()
+  read_route(@legs, layers)
+}
+
+// Takes the lowest of the cheapest cities for each concert in turn. No tie is broken anywhere else.
+fn read_route(legs: Fares, layers: [List<Finish>]) -> Route {
+  first = layers[0].min_by(cell => (cell.cents, cell.city)) else panic("no layer is empty")
+  var order: List<City> = [first.city], last = first
+  for concert in 1..legs.size {
+    played = last.opening | subsets.only(last.city)
+    prices = legs.after(concert - 1)
+    onward = layers[concert].filter(cell => {
+      cell.opening == played and prices[cell.city][last.city] + cell.cents == last.cents
+    })
+
+    last = onward.min_by(cell => cell.city) else panic("each cell was made from a later one")
+    order.push(last.city)
+  }
+
+  Route { order, cents: legs.base + first.cents }
+}
+
+// Returns each booking that alone stands in the way of a tour that's cheaper than the best route.
+pub fn Search.constraints(edit self, best: Route) -> List<Constraint> {
+  if @bounds.max_moves == 0 { return [] }
+  limit = best.cents - @legs.base
+  @layer.restart(@legs.cities())
+  for concert in reverse 0..@legs.size {
+    @sharpen(concert + 1)
+    @advance(concert, 1, limit)
+  }
+
+  tours = @layer.cells().sorted_by(cell => (cell.cents, cell.moved))
+  if tours.first_where(cell => cell.moved == no_booking)?.cents != limit {
+    panic("both passes agree on the minimum")
+  }
+
+  var found = List<Constraint>(), is_listed = [false; no_booking]
+  for cell in tours {
+    if cell.cents == limit { break }
+    if replace(edit is_listed[cell.moved], true) { continue }
+    (concert, city) = frontier.concert_and_city(cell.moved)
+    found.push(Constraint { city, concert, total_without: Money.units(@legs.base + cell.cents) })
+  }
+
+  found
+}
+
+fn Search.advance(edit self, concert: Int, moves: Moves, limit: Int) {
+  step = Step { legs: @legs, bounds: @bounds, concert, moves, limit }
+  if not @layer.advance(step, @blocks_per_range, edit @budget) { fail Ineffective {} }
+}
+
+// Makes tighter bounds for the first `concerts`, if the layer has grown enough to repay that.
+fn Search.sharpen(edit self, concerts: Int) {
+  per_group = @bounds.marks.per_group
+  if @layer.size < cells_per_code << per_group { return }
+  if per_group + more_landmarks > min(@legs.size, landmarks.max_per_group) { return }
+  @bounds = Bounds(@legs, concerts, per_group + more_landmarks, @bounds.max_moves, @bounds.shift)
+}
