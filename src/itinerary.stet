@@ -1,6 +1,6 @@
 // An order for a tour that has been checked against the rules. Only this module can make one, so
 // whatever the search proposes, nothing that breaks them is printed.
-import ./tour { City, Journey, Money, Tour }
+import ./tour { City, Constraint, Journey, Money, Tour }
 
 // `order` has each concert's city, and `legs[i]` is the journey after concert i.
 pub type Itinerary {
@@ -9,6 +9,10 @@ pub type Itinerary {
   pub readonly total: Money,
 }
   claim @total == @legs.sum(leg => leg.cost)
+
+// `constraints` has each booking that by itself makes the tour dearer or impossible. The costliest
+// is first, and ties go by date and then by city.
+pub data Priced { best: Itinerary?, constraints: List<Constraint> }
 
 // Returns none if the order breaks a rule.
 pub fn Itinerary.of(plan: Tour, order: [City]) -> Itinerary? {

@@ -6,6 +6,7 @@ import cores
 import io
 import runtime
 import system
+import ./full_table
 import ./report
 import ./search
 import ./sheets
@@ -65,7 +66,7 @@ fn run(options: Options) -> Exit {
 // Each city more than doubles the table, so a few too many would get the program killed without a
 // word.
 fn check_memory(plan: Tour) {
-  bytes = search.table_bytes(plan)
+  bytes = full_table.table_bytes(plan)
   if runtime.reserve(bytes, is_lasting: false) is not none { return }
   megabytes = bytes.ceil_div(1_000_000).with_commas()
   fail Failure {

@@ -53,3 +53,26 @@ pub fn drawn(size: Int, seed: u64, unit: Cost = 0.01) -> Tour {
 
   plan
 }
+
+// Returns a tour with a third of its halls booked, and a coach and a flight between any two cities,
+// whose costs and hours grow with the distance. They're the same both ways.
+pub fn on_a_map(size: Int, seed: u64) -> Tour {
+  var rng = random.new(seed), plan = without_journeys(size), days = 0
+  places = List.filled_by(size, _ => (rng.below(2000), rng.below(2000)))
+  plan.reserve = 16
+  for city, (x, y) in places {
+    days += 1 + rng.below(3)
+    plan.dates[city] = day(days)
+    for other, place in places {
+      if rng.below(3) == 0 { plan.halls[city][other] = :booked("opera") }
+      if other == city { continue }
+      km = ((place.0 - x).pow(2) + (place.1 - y).pow(2)).isqrt()
+      plan.journeys[city][other] = [
+        Journey { cost: Money.units(280_000 + 601 * km), hours: Hours.units(km * 10 / 7) },
+        Journey { cost: Money.units(1_300_000 + 751 * km), hours: Hours.units(300 + km / 7) },
+      ]
+    }
+  }
+
+  plan
+}

@@ -1,156 +1,70 @@
-// Finds the cheapest order for a tour by the Held-Karp method.
-//
-// The table is built from the last concert back to the first, so that it gives the cost of
-// finishing the tour from any point. The order is then read off from the first concert on, by one
-// thread, which is the only place where a tie is broken.
-//
-// A second table, built from the first concert on, meets the first at each concert. That gives the
-// cost of the best tour with any city on any date, and so the worth of every booking at once.
-import ./cell { Cell, Narrow, Wide }
-import ./itinerary { Itinerary }
-import ./layer { Fares, Layer }
-import ./subsets
-import ./tour { City, Constraint, Money, Tour }
+// Solves a tour by Held-Karp: with the pruned table if that works, and otherwise with the full one.
+import parallel
+import ./fares { Fares }
+import ./full_table
+import ./itinerary { Itinerary, Priced }
+import ./pruned { Route, Search }
+import ./tour { Constraint, Tour }
 
-// A range of this many rows is enough work to hand to a thread, and small enough to keep them all
-// busy.
-const default_rows_per_range = 2048
-
-// `constraints` has each booking that by itself makes the tour dearer or impossible. The costliest
-// is first, and ties go by date and then by city.
-// `ideal` is the cheapest itinerary if every hall were free, which shows whether several bookings
-// matter together.
+// `best` and `constraints` are as in Priced. `ideal` is the cheapest itinerary if every hall were
+// free, which shows whether several bookings matter together.
 pub data Solution { best: Itinerary?, constraints: List<Constraint>, ideal: Itinerary? }
 
-pub fn solve(plan: Tour, rows_per_range: Int = default_rows_per_range) -> Solution {
-  if fits_narrow_cells(plan) {
-    solve_in<Narrow>(plan, rows_per_range)
-  } else {
-    solve_in<Wide>(plan, rows_per_range)
-  }
-}
+// With fewer cities, the full table takes less time than the bounds would.
+const min_cities_to_prune = 9
 
-// Returns the size of the finishing layers, which is nearly all the memory that `solve` needs. They
-// have a cell for each city and each subset of the others.
-pub fn table_bytes(plan: Tour) -> Size {
-  bytes_per_cell = if fits_narrow_cells(plan) { 4 } else { 8 }
-  (plan.cities.size << (plan.cities.size - 1)) * bytes_per_cell
-}
+// A range of this many blocks is enough work to hand to a thread.
+const default_blocks_per_range = 16
 
-// Returns true if no total can be mistaken for an unreachable narrow cell, even if it takes the
-// dearest journey every time.
-fn fits_narrow_cells(plan: Tour) -> Bool {
-  legs = plan.cities.size - 1
-  plan.journeys.all(
-    row => row.all(choices => choices.all(journey => journey.cost.units * legs < cell.narrow_limit))
+pub fn solve(plan: Tour, blocks_per_range: Int = default_blocks_per_range) -> Solution {
+  if plan.cities.size < min_cities_to_prune { return complete(plan, none, none) }
+
+  legs = Fares.of(plan)
+  (priced, ideal) = parallel.both_complete(
+    () => pruned_solve(plan, legs, blocks_per_range),
+    () => pruned_cheapest(legs.without_bookings(), blocks_per_range),
   )
+
+  complete(plan, priced, ideal)
 }
 
-fn solve_in<C: Cell + Plain>(plan: Tour, rows_per_range: Int) -> Solution {
-  finishing = finishing_layers<C>(plan, rows_per_range)
-  best = read_itinerary(plan, finishing)
-  best_cents = best.map(found => found.total.units)
-  constraints = find_constraints(plan, take finishing, best_cents, rows_per_range)
-
+// Finds what's missing with full tables, one at a time, since there may only be room for one.
+fn complete(plan: Tour, take priced: Priced?, ideal: Route?) -> Solution {
+  Priced { best, constraints } = (priced else full_table.solve(plan))
   all_free = plan.without_bookings()
-  ideal = read_itinerary(all_free, finishing_layers<C>(all_free, rows_per_range))
-  Solution { best, constraints, ideal }
-}
-
-// Layer i has the cost of going from a city to the last i concerts, for each subset that plays
-// them.
-fn finishing_layers<C: Cell + Plain>(plan: Tour, rows_per_range: Int) -> List<Layer<C>> {
-  size = plan.cities.size
-  var layers: List<Layer<C>> = [Layer<C>.first(size)]
-  for played in 0..size - 1 {
-    concert = size - 1 - played
-    step = fares<C>(plan, concert, (city, earlier) => leg_cents(plan, concert - 1, earlier, city))
-    layers.push(layers[played].next(step, rows_per_range))
+  Solution {
+    best,
+    constraints,
+    ideal: if ideal is some(route) {
+      checked(all_free, route)
+    } else {
+      full_table.cheapest(all_free)
+    },
   }
-
-  layers
 }
 
-// Returns the fares for a step that plays this concert. A city whose hall is booked leads nowhere.
-fn fares<C: Cell + Plain>(plan: Tour, concert: Int, cents: fn(City, City) -> Int?) -> Fares<C> {
-  var step = [[C.unreachable(); tour.max_cities]; tour.max_cities]
-  for city in 0..plan.cities.size {
-    if not plan.is_free(city, concert) { continue }
-    for other in 0..plan.cities.size {
-      if cents(city, other) is some(fare) { step[city][other] = C.of_cents(fare) }
-    }
+fn pruned_solve(plan: Tour, take legs: Fares, blocks_per_range: Int) -> Priced? {
+  {
+    var search = Search(legs, budget(plan.cities.size), blocks_per_range)
+    route = search.cheapest()
+    Priced { best: checked(plan, route), constraints: search.constraints(route) }
+  } catch pruned.Ineffective(_) {
+    none
   }
-
-  step
 }
 
-fn leg_cents(plan: Tour, concert: Int, from: City, to: City) -> Int? {
-  plan.journey_after(concert, from, to).map(journey => journey.cost.units)
+fn pruned_cheapest(take legs: Fares, blocks_per_range: Int) -> Route? {
+  cells = budget(legs.size)
+  var search = Search(legs, cells, blocks_per_range) catch pruned.Ineffective(_) { return none }
+  search.cheapest() catch pruned.Ineffective(_) { none }
 }
 
-// One way to fill the next concert, and the least that the tour costs from the concert before it.
-data Choice { city: City, cents: Int }
+// Returns how many cells a pruned search may try. If it gives up, it has then wasted only a small
+// share of the time and the memory that the full table takes.
+fn budget(cities: Int) -> Int { 4096 + (1 << cities) / 2 }
 
-// Returns the cheapest itinerary, or none if the tour is impossible. Of those that tie, it's the
-// one that has the lower city at the first concert where they differ.
-fn read_itinerary<C: Cell + Plain>(plan: Tour, finishing: [Layer<C>]) -> Itinerary? {
-  opening = try best_choice(plan, finishing, [])
-  var order: List<City> = [opening.city]
-  while order.size < plan.cities.size {
-    choice = best_choice(plan, finishing, order) else panic("the table has a way to finish")
-    order.push(choice.city)
-  }
-
-  found = Itinerary.of(plan, order) else panic("the table's order keeps the rules")
-  if found.total.units != opening.cents { panic("the journeys add up to the table's minimum") }
+fn checked(plan: Tour, route: Route) -> Itinerary {
+  found = Itinerary.of(plan, route.order) else panic("the table's order keeps the rules")
+  if found.total.units != route.cents { panic("the journeys add up to the table's minimum") }
   found
-}
-
-// Returns the lowest of the cities that can follow `order` most cheaply.
-fn best_choice<C: Cell + Plain>(plan: Tour, finishing: [Layer<C>], order: [City]) -> Choice? {
-  concert = order.size
-  var unplayed = subsets.first_items(plan.cities.size)
-  for city in order { unplayed ^= u32(1) << city }
-
-  var choices = List<Choice>()
-  subsets.each_member(unplayed, (_, city) => {
-    if not plan.is_free(city, concert) { return }
-    later = unplayed ^ (u32(1) << city)
-    onward = finishing[later.count_ones()].cents(later, city) else return
-    arrival = if order.last() is some(from) { leg_cents(plan, concert - 1, from, city) } else { 0 }
-    if arrival is some(cents) { choices.push(Choice { city, cents: cents + onward }) }
-  })
-
-  choices.min_by(choice => (choice.cents, choice.city))
-}
-
-// Only the latest layer from the start is kept, and each finishing layer is dropped once it's met.
-fn find_constraints<C: Cell + Plain>(
-  plan: Tour,
-  take finishing: List<Layer<C>>,
-  best_cents: Int?,
-  rows_per_range: Int,
-) -> List<Constraint> {
-  size = plan.cities.size
-  var constraints = List<Constraint>(), starting = Layer<C>.first(size)
-  for concert in 0..size {
-    opposite = finishing.pop() else panic("there's a layer for each concert")
-    var cheapest_free: Int? = none
-    for city, through in starting.meet(opposite, rows_per_range) {
-      cents = through else continue
-      if plan.is_free(city, concert) {
-        cheapest_free = min(cents, cheapest_free else cents)
-      } else if not (best_cents is some(limit) and cents >= limit) {
-        constraints.push(Constraint { city, concert, total_without: Money.units(cents) })
-      }
-    }
-
-    if cheapest_free != best_cents { panic("the tables from both ends agree on the minimum") }
-    if concert + 1 < size {
-      step = fares<C>(plan, concert, (city, later) => leg_cents(plan, concert, city, later))
-      starting = starting.next(step, rows_per_range)
-    }
-  }
-
-  constraints.sorted_by(found => (found.total_without, found.concert, found.city))
 }

@@ -1,101 +1,40 @@
-import ./model { Best }
 import ./samples
-import ./tour { Money }
 
-// The second unit is large enough to need wide cells.
-const units: [Money; 2] = [0.01, 30_000_000.01]
+type MediumSize = Int where min_cities_to_prune <= it <= 12
 
-type SmallSize = Int where 1 <= it <= 7
-type RangeRows = Int where 1 <= it <= 12
+fn plain_solve(plan: Tour) -> Solution { complete(plan, none, none) }
 
-fn cheapest(plan: Tour, rows_per_range: Int = 5) -> Itinerary? { solve(plan, rows_per_range).best }
-
-fn summary(found: Itinerary?) -> Best? {
-  found.map(it => Best { total: it.total, order: it.order })
+test "it agrees with the full table on drawn tours" (size: MediumSize, seed: u64) {
+  // Costs in the last unit are too large to prune with.
+  plan = samples.drawn(size, seed, each(0.01, 12.34, 30_000_000.01, 1_000_000_000_000))
+  expect solve(plan, 1) == plain_solve(plan)
 }
 
-test "it agrees with trying every order, however the layers are divided" (
-  size: SmallSize,
+test "it agrees with the full table on a map, however the layers are divided" (
+  size: MediumSize,
   seed: u64,
-  rows_per_range: RangeRows,
 ) {
-  plan = samples.drawn(size, seed, each(units))
-  expect summary(cheapest(plan, rows_per_range)) == model.cheapest(plan)
+  plan = samples.on_a_map(size, seed)
+  expected = plain_solve(plan)
+  for blocks_per_range in [1, 2, default_blocks_per_range] {
+    expect solve(plan, blocks_per_range) == expected
+  }
 }
 
-test "the drawn tours include both possible and impossible ones" {
-  possible = List
-    .filled_by(60, seed => samples.drawn(5, u64(seed)))
-    .count(plan => cheapest(plan) is not none)
-  expect 15 <= possible <= 55
+test "a tour on a map needs no full table" {
+  plan = samples.on_a_map(16, u64(each(0..4)))
+  expect pruned_solve(plan, Fares.of(plan), 1) is not none
+  expect pruned_cheapest(Fares.of(plan).without_bookings(), 1) is not none
 }
 
-test "when every order ties, the cities keep their own order" {
-  found = cheapest(samples.connected(6, (_, _) => 10), each(1, 2, 7, 2048))
-  expect summary(found) == Best { total: 50, order: [0, 1, 2, 3, 4, 5] }
+test "the full table takes over when every order ties, or a hall is never free" {
+  var plan = samples.connected(11, (_, _) => 10)
+  if each(false, true) { plan.halls[3].fill(:booked("repairs")) }
+  expect pruned_solve(plan, Fares.of(plan), 1) is none
+  expect solve(plan) == plain_solve(plan)
 }
 
-test "one city needs only a free hall" {
-  var plan = samples.without_journeys(1)
-  expect summary(cheapest(plan)) == Best { total: 0, order: [0] }
-  plan.halls[0][0] = :booked("opera")
-  expect cheapest(plan) is none
-}
-
-test "a cent decides between the dearest tours" {
-  plan = samples.connected(5, (from, to) => Money.units(100 * tour.max_cost - Int(from == to + 1)))
-  expect summary(cheapest(plan)) == Best { total: 3_999_999_999_999_999.96, order: [4, 3, 2, 1, 0] }
-}
-
-fn constraints_in(solution: Solution) -> List<(Money, Int, City)> {
-  solution.constraints.map(found => (found.total_without, found.concert, found.city))
-}
-
-test "the constraints are the bookings that help when each is freed in turn" (
-  size: SmallSize,
-  seed: u64,
-  rows_per_range: RangeRows,
-) {
-  plan = samples.drawn(size, seed, each(units))
-  solution = solve(plan, rows_per_range)
-  expect summary(solution.best) == model.cheapest(plan)
-  expect constraints_in(solution) == model.constraints(plan)
-
-  var all_free = copy plan
-  for edit row in all_free.halls { row.fill(:free) }
-  expect summary(solution.ideal) == model.cheapest(all_free)
-}
-
-test "a booking that only stands in the way of a tie isn't a constraint" {
-  var plan = samples.connected(3, (_, _) => 10)
-  plan.halls[0][0] = :booked("opera")
-  expect solve(plan).constraints.is_empty()
-}
-
-test "when a hall is never free, each of its bookings is a constraint" {
-  var plan = samples.connected(3, (from, _) => if from == 1 { 50 } else { 10 })
-  plan.halls[1] = List.filled(3, tour.Hall.booked("repairs"))
-  solution = solve(plan)
-  expect solution.best is none
-  expect constraints_in(solution) == [(20, 2, 1), (60, 0, 1), (60, 1, 1)]
-}
-
-test "totals are exact on both sides of the narrow cells' limit" {
-  (size, fare) = each((2, cell.narrow_limit), (5, cell.narrow_limit / 4))
-  cents = fare + each(-1, 0, 1)
-  found = cheapest(samples.connected(size, (_, _) => Money.units(cents)))
-  expect found?.total == Money.units(cents * (size - 1))
-}
-
-test "both widths of cell give the same solution" (seed: u64) {
-  plan = samples.drawn(9, seed)
-  expect solve_in<Narrow>(plan, 16) == solve_in<Wide>(plan, 16)
-}
-
-test "the table's size is known in advance" {
-  size = each(1, 2, 8)
-  plan = samples.connected(size, (_, _) => 1)
-  cells = List.filled_by(size, played => subsets.choose(size, played) * (size - played)).sum()
-  expect table_bytes(plan) == 4 * cells
-  expect table_bytes(samples.connected(32, (_, _) => tour.max_cost)) == 1 << 39
+test "a tour with no journeys is impossible" {
+  expect solve(samples.without_journeys(10))
+    == Solution { best: none, constraints: [], ideal: none }
 }
