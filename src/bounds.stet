@@ -71,8 +71,6 @@ simd fn table_for(
   max_moves: Moves,
 ) -> List<Row> {
   codes = 1 << marks.size
-  var unmarked = legs.cities()
-  for city in marks { unmarked ^= subsets.only(city) }
 
   // These are by moves, and then by the landmarks that were played before the concert.
   var arrivals = List.filled((max_moves + 1) * codes, Arrivals.unreachable())
@@ -82,16 +80,15 @@ simd fn table_for(
   push_rows(edit rows, arrivals, marks)
   for concert in 1..concerts {
     swap(edit arrivals, edit before)
-    free = legs.free[concert - 1]
+    free = Origins(legs.free[concert - 1], marks)
+    booked = Origins(legs.cities() ^ legs.free[concert - 1], marks)
     leg = kinds[legs.kinds[concert - 1]]
     for index, edit slot in arrivals {
       code = index & (codes - 1)
       var next = Arrivals.unreachable()
       if marks.size - (legs.size - concert) <= code.count_ones() <= concert {
-        add_walks(edit next, free, unmarked, marks, before, index, leg)
-        if index != code {
-          add_walks(edit next, ~free, unmarked, marks, before, code, leg)
-        }
+        add_walks(edit next, free, marks, before, index, leg)
+        if index != code { add_walks(edit next, booked, marks, before, code, leg) }
       }
 
       slot = next
@@ -103,22 +100,35 @@ simd fn table_for(
   rows
 }
 
-// Adds the walks that come from `cities`, and have then played just the landmarks in `index`.
+// Some cities, as the landmarks among them and the rest.
+data Origins { code: u32, unmarked: Subset }
+
+fn Origins.new(cities: Subset, marks: [Item]) -> Origins {
+  var origins = Origins { code: 0, unmarked: cities }
+  for position, city in marks {
+    origins.code |= u32(subsets.has(cities, city)) << position
+    origins.unmarked &= ~subsets.only(city)
+  }
+
+  origins
+}
+
+// Adds the walks that come from `origins`, and have then played just the landmarks in `index`.
 inline fn add_walks(
   edit next: Arrivals,
-  cities: Subset,
-  unmarked: Subset,
+  origins: Origins,
   marks: [Item],
   before: [Arrivals],
   index: Int,
   leg: Departures,
 ) {
-  next.add_from(cities & unmarked, before[index], leg)
-  for position, city in marks {
-    if (index >> position) & 1 == 1 {
-      next.add_from(cities & subsets.only(city), before[index ^ (1 << position)], leg)
-    }
+  var rest = index & Int(origins.code)
+  while rest != 0 {
+    next.add_from(marks[rest.trailing_zeros()], before[index ^ (rest & -rest)], leg)
+    rest &= rest - 1
   }
+
+  next.add_from_each(origins.unmarked, before[index], leg)
 }
 
 // A row's landmarks include the city that's arrived at, which the arrivals' don't.

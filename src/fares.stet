@@ -5,7 +5,7 @@ import ./tour { Hours, Tour }
 // This is more than any tour costs, and small enough to add to one.
 pub const no_way = 1 << 62
 
-// Cents, by the city that's reached and then the one that's left.
+// Cents, by the city that's left and then the one that's reached.
 pub type Prices = [[Int; max_items]; max_items]
 
 // Each concert has a leg after it. The last one stands for the end of the tour, and leads to any
@@ -32,14 +32,14 @@ pub fn Fares.of(plan: Tour) -> Fares {
   var prices = List.filled(ending + 1, [[no_way; max_items]; max_items])
   for from, row in plan.journeys {
     for to, choices in row {
-      prices[ending][to][from] = 0
+      prices[ending][from][to] = 0
       for kind, allowed in allowances {
         var cents = no_way
         for journey in choices {
           if journey.hours <= allowed { cents = min(cents, journey.cost.units) }
         }
 
-        prices[kind][to][from] = cents
+        prices[kind][from][to] = cents
       }
     }
   }
@@ -62,16 +62,16 @@ pub fn Fares.without_bookings(self) -> Fares {
 pub fn Fares.after(self, concert: Int) -> read Prices { @prices[@kinds[concert]] }
 
 pub fn Fares.cents(self, concert: Int, from: Item, to: Item) -> Int? {
-  cents = @after(concert)[to][from]
+  cents = @after(concert)[from][to]
   if cents == no_way { none } else { cents }
 }
 
 // Calls `visit(from, cents)` for each fare between two cities.
 pub inline fn Fares.each_fare(self, visit: fn(Item, Int)) {
   for prices in @prices[..@prices.size - 1] {
-    for to in 0..@size {
-      for from in 0..@size {
-        if prices[to][from] != no_way { visit(from, prices[to][from]) }
+    for from in 0..@size {
+      for to in 0..@size {
+        if prices[from][to] != no_way { visit(from, prices[from][to]) }
       }
     }
   }
@@ -84,17 +84,17 @@ pub fn Fares.add_tolls(edit self, tolls: [Int; max_items]) {
   @base -= tolls[..size].sum()
   for kind, edit prices in @prices {
     var cheapest = no_way
-    for to in 0..size {
-      for from in 0..size {
-        if prices[to][from] != no_way { cheapest = min(cheapest, prices[to][from] + tolls[from]) }
+    for from in 0..size {
+      for to in 0..size {
+        if prices[from][to] != no_way { cheapest = min(cheapest, prices[from][to] + tolls[from]) }
       }
     }
 
     if cheapest == no_way { continue }
     @base += cheapest * @kinds.count(each => each == kind)
-    for to in 0..size {
-      for from in 0..size {
-        if prices[to][from] != no_way { prices[to][from] += tolls[from] - cheapest }
+    for from in 0..size {
+      for to in 0..size {
+        if prices[from][to] != no_way { prices[from][to] += tolls[from] - cheapest }
       }
     }
   }

@@ -129,7 +129,7 @@ simd fn starts_by_city(blocks: [Block]) -> [Int; max_items + 1] {
 // has room for them all, and the result is how many were kept.
 simd fn Step.extend(self, cells: [Finish], blocks: [Block], city: Item, edit out: [Finish]) -> Int {
   if out.is_empty() { return 0 }
-  prices = @legs.after(@concert)
+  prices = @legs.after(@concert)[city]
   is_free = subsets.has(@legs.free[@concert], city)
   booking = if is_free { no_booking } else { u16(@concert * max_items + city) }
 
@@ -142,7 +142,7 @@ simd fn Step.extend(self, cells: [Finish], blocks: [Block], city: Item, edit out
       later = cells[index * block_size + marked.trailing_zeros()]
       marked &= marked - 1
       cell = Finish {
-        cents: later.cents + prices[later.city][city],
+        cents: later.cents + prices[later.city],
         opening: later.opening ^ subsets.only(city),
         moved: min(later.moved, booking),
         city: u8(city),

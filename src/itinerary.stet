@@ -14,8 +14,8 @@ pub type Itinerary {
 // is first, and ties go by date and then by city.
 pub data Priced { best: Itinerary?, constraints: List<Constraint> }
 
-// Returns none if the order breaks a rule.
-pub fn Itinerary.of(plan: Tour, order: [City]) -> Itinerary? {
+// Returns none if the order breaks a rule. With `all_free`, it's as if no hall were booked.
+pub fn Itinerary.of(plan: Tour, order: [City], all_free: Bool = false) -> Itinerary? {
   claim if result is some(found) { found.order == order and found.legs.size == order.size - 1 }
 
   // There's a concert on every date, and every city has exactly one.
@@ -25,7 +25,7 @@ pub fn Itinerary.of(plan: Tour, order: [City]) -> Itinerary? {
   }
 
   // Nobody else has the hall.
-  claim if result is not none {
+  claim if result is not none and not all_free {
     every concert in 0..order.size { plan.halls[order[concert]][concert] is :free }
   }
 
@@ -46,7 +46,7 @@ pub fn Itinerary.of(plan: Tour, order: [City]) -> Itinerary? {
   }
 
   for concert, city in order {
-    if not plan.is_free(city, concert) { return none }
+    if not all_free and not plan.is_free(city, concert) { return none }
   }
 
   var legs = List<Journey>()

@@ -31,3 +31,10 @@ test "a journey has to arrive in time" {
   expect Itinerary.of(plan, [0, 1, 2]) is none
   expect Itinerary.of(plan, [2, 1, 0]) is not none
 }
+
+test "with every hall free, the other rules still hold" {
+  var plan = three_cities()
+  plan.halls[0][0] = :booked("opera")
+  expect Itinerary.of(plan, [0, 1, 2], all_free: true) == Itinerary.of(three_cities(), [0, 1, 2])
+  expect Itinerary.of(plan, [0, 1, 0], all_free: true) is none
+}

@@ -61,7 +61,7 @@ fn Search.lowest_possible(self) -> Int {
   least = @bounds.row(last, @legs.cities(), 0)
   var lowest = fares.no_way
   subsets.each_member(@legs.free[last], (_, city) => {
-    lowest = min(lowest, (Int(least[city]) << @bounds.shift) + @legs.after(last)[0][city])
+    lowest = min(lowest, (Int(least[city]) << @bounds.shift) + @legs.after(last)[city][0])
   })
 
   lowest
@@ -89,7 +89,7 @@ fn read_route(legs: Fares, layers: [List<Finish>]) -> Route {
     played = last.opening | subsets.only(last.city)
     prices = legs.after(concert - 1)
     onward = layers[concert].filter(cell => {
-      cell.opening == played and prices[cell.city][last.city] + cell.cents == last.cents
+      cell.opening == played and prices[last.city][cell.city] + cell.cents == last.cents
     })
 
     last = onward.min_by(cell => cell.city) else panic("each cell was made from a later one")

@@ -29,18 +29,14 @@ pub fn solve(plan: Tour, blocks_per_range: Int = default_blocks_per_range) -> So
 }
 
 // Finds what's missing with full tables, one at a time, since there may only be room for one.
-fn complete(plan: Tour, take priced: Priced?, ideal: Route?) -> Solution {
+fn complete(plan: Tour, take priced: Priced?, ideal_route: Route?) -> Solution {
   Priced { best, constraints } = (priced else full_table.solve(plan))
-  all_free = plan.without_bookings()
-  Solution {
-    best,
-    constraints,
-    ideal: if ideal is some(route) {
-      checked(all_free, route)
-    } else {
-      full_table.cheapest(all_free)
-    },
+  ideal: Itinerary? = match ideal_route {
+    some(route) => checked(plan, route, all_free: true)
+    none => full_table.cheapest(plan.without_bookings())
   }
+
+  Solution { best, constraints, ideal }
 }
 
 fn pruned_solve(plan: Tour, take legs: Fares, blocks_per_range: Int) -> Priced? {
@@ -63,8 +59,8 @@ fn pruned_cheapest(take legs: Fares, blocks_per_range: Int) -> Route? {
 // share of the time and the memory that the full table takes.
 fn budget(cities: Int) -> Int { 4096 + (1 << cities) / 2 }
 
-fn checked(plan: Tour, route: Route) -> Itinerary {
-  found = Itinerary.of(plan, route.order) else panic("the table's order keeps the rules")
+fn checked(plan: Tour, route: Route, all_free: Bool = false) -> Itinerary {
+  found = Itinerary.of(plan, route.order, all_free) else panic("the table's order keeps the rules")
   if found.total.units != route.cents { panic("the journeys add up to the table's minimum") }
   found
 }

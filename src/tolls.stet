@@ -67,7 +67,11 @@ simd fn fill_arrivals(legs: Fares, kinds: [Departures], tolls: Row, edit arrival
     var next = Arrivals.at_start()
     if concert > 0 {
       next = Arrivals.unreachable()
-      next.add_from(legs.free[concert - 1], arrivals[concert - 1], kinds[legs.kinds[concert - 1]])
+      next.add_from_each(
+        legs.free[concert - 1],
+        arrivals[concert - 1],
+        kinds[legs.kinds[concert - 1]],
+      )
     }
 
     for city in 0..max_items {

@@ -25,12 +25,12 @@ pub inline fn in_units(cents: Int, shift: Shift) -> u16 { u16(min(cents >> shift
 pub type Departures = [Row; max_items]
 
 // Returns the departures for each kind of leg.
-pub fn departures(legs: Fares, shift: Shift) -> List<Departures> {
+pub simd fn departures(legs: Fares, shift: Shift) -> List<Departures> {
   var kinds = List.filled(legs.prices.size, [[ceiling; max_items]; max_items])
   for kind, edit units in kinds {
     prices = legs.prices[kind]
-    for to in 0..legs.size {
-      for from in 0..legs.size { units[from][to] = in_units(prices[to][from], shift) }
+    for from in 0..legs.size {
+      for to in 0..max_items { units[from][to] = in_units(prices[from][to], shift) }
     }
   }
 
@@ -51,20 +51,23 @@ pub inline fn Arrivals.unreachable() -> Arrivals {
   Arrivals { best: [ceiling; max_items], previous: nowhere, second: [ceiling; max_items] }
 }
 
-// Adds the walks that play the concert before in one of `cities`, and then travel on.
-pub inline fn Arrivals.add_from(edit self, cities: Subset, before: Arrivals, leg: Departures) {
+// Adds the walks that play the concert before in `from`, and then travel on.
+pub inline fn Arrivals.add_from(edit self, from: Item, before: Arrivals, leg: Departures) {
   simd512.enable()
+  (best, previous, second) = (before.best[from], before.previous[from], before.second[from])
+  for to in 0..max_items {
+    units = leg[from][to].saturating_add(if u16(to) == previous { second } else { best })
+    @second[to] = min(@second[to], max(@best[to], units))
+    @previous[to] = if units < @best[to] { u16(from) } else { @previous[to] }
+    @best[to] = min(@best[to], units)
+  }
+}
+
+pub inline fn Arrivals.add_from_each(edit self, cities: Subset, before: Arrivals, leg: Departures) {
   var rest = cities
   while rest != 0 {
-    from: Item = rest.trailing_zeros()
+    @add_from(rest.trailing_zeros(), before, leg)
     rest &= rest - 1
-    (best, previous, second) = (before.best[from], before.previous[from], before.second[from])
-    for to in 0..max_items {
-      units = leg[from][to].saturating_add(if u16(to) == previous { second } else { best })
-      @second[to] = min(@second[to], max(@best[to], units))
-      @previous[to] = if units < @best[to] { u16(from) } else { @previous[to] }
-      @best[to] = min(@best[to], units)
-    }
   }
 }
 

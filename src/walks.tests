@@ -19,7 +19,7 @@ test "arrivals are the cheapest walks that never turn straight back" (seed: u64)
   var arrivals = Arrivals.at_start()
   for concert in 1..5 {
     var next = Arrivals.unreachable()
-    next.add_from(legs.free[concert - 1], arrivals, kinds[legs.kinds[concert - 1]])
+    next.add_from_each(legs.free[concert - 1], arrivals, kinds[legs.kinds[concert - 1]])
     for city in 0..5 {
       expect Int(next.best[city]) == plain_walk(legs, concert, city, -1)
       expect Int(next.second[city]) == plain_walk(legs, concert, city, next.previous[city])
