@@ -10,7 +10,7 @@ import ./walks { Arrivals, Departures, Row, Shift, ceiling }
 pub type Moves = Int where 0 <= it <= 1
 
 // Smaller tables are made faster than threads can be woken.
-const min_rows_for_threads = 1024
+const min_rows_for_threads = 768
 
 pub type Bounds {
   pub readonly shift: Shift,

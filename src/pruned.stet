@@ -41,7 +41,8 @@ pub data Route { order: List<City>, cents: Int }
 // Of the routes that tie, returns the one that has the lower city where they first differ.
 pub fn Search.cheapest(edit self) -> Route {
   highest = (Int(ceiling) << @bounds.shift) - 1
-  var limit = @lowest_possible(), rise = @legs.typical() / 16 + 1, tried_before = 0
+  var rise = @legs.typical() / 16 + 1, tried_before = 0
+  var limit = @lowest_possible() + 2 * rise  // The cheapest tour is seldom any closer to the bound.
   while limit < highest {
     limit = min(limit + rise, highest)
     budget_before = @budget

@@ -13,17 +13,25 @@ pub data Solution { best: Itinerary?, constraints: List<Constraint>, ideal: Itin
 // With fewer cities, the full table takes less time than the bounds would.
 const min_cities_to_prune = 9
 
+// With fewer cities, the ideal tour is found in about the time that it takes to start a thread.
+const min_cities_to_overlap = 23
+
 // A range of this many blocks is enough work to hand to a thread.
-const default_blocks_per_range = 16
+const default_blocks_per_range = 32
 
 pub fn solve(plan: Tour, blocks_per_range: Int = default_blocks_per_range) -> Solution {
   if plan.cities.size < min_cities_to_prune { return complete(plan, none, none) }
 
   legs = Fares.of(plan)
-  (priced, ideal) = parallel.both_complete(
-    () => pruned_solve(plan, legs, blocks_per_range),
-    () => pruned_cheapest(legs.without_bookings(), blocks_per_range),
-  )
+  all_free = legs.without_bookings()
+  (priced, ideal) = if legs.size < min_cities_to_overlap {
+    (pruned_solve(plan, legs, blocks_per_range), pruned_cheapest(all_free, blocks_per_range))
+  } else {
+    parallel.both_complete(
+      () => pruned_solve(plan, legs, blocks_per_range),
+      () => pruned_cheapest(all_free, blocks_per_range),
+    )
+  }
 
   complete(plan, priced, ideal)
 }
