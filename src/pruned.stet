@@ -21,8 +21,14 @@ const first_landmarks = 4
 const more_landmarks = 2
 const cells_per_code = 192
 
-// `budget` is how many more cells may be tried.
-pub type Search { legs: Fares, bounds: Bounds, layer: Frontier, budget: Int, blocks_per_range: Int }
+pub type Search {
+  legs: Fares,
+  max_total: Int,  // No tour costs more.
+  bounds: Bounds,
+  layer: Frontier,
+  budget: Int,  // How many more cells may be tried.
+  blocks_per_range: Int,
+}
 
 pub fn Search.new(take legs: Fares, budget: Int, blocks_per_range: Int) -> Search {
   var dearest = 0
@@ -33,28 +39,37 @@ pub fn Search.new(take legs: Fares, budget: Int, blocks_per_range: Int) -> Searc
   max_moves = Int(legs.free.any(free => free != legs.cities()))
   shift = walks.shift_for((legs.size + 8) * legs.typical())
   first = Bounds(legs, legs.size, min(first_landmarks, legs.size), max_moves, shift)
-  Search { legs, bounds: first, layer: Frontier(), budget, blocks_per_range }
+  Search {
+    max_total: dearest * (legs.size - 1),
+    legs,
+    bounds: first,
+    layer: Frontier(),
+    budget,
+    blocks_per_range,
+  }
 }
 
 pub data Route { order: List<City>, cents: Int }
 
 // Of the routes that tie, returns the one that has the lower city where they first differ.
 pub fn Search.cheapest(edit self) -> Route {
-  highest = (Int(ceiling) << @bounds.shift) - 1
+  highest = @max_total - @legs.base
   var rise = @legs.typical() / 16 + 1, tried_before = 0
-  var limit = @lowest_possible() + 2 * rise  // The cheapest tour is seldom any closer to the bound.
-  while limit < highest {
-    limit = min(limit + rise, highest)
+
+  // The cheapest tour is seldom any closer to the bound than this.
+  var limit = min(@lowest_possible() + 3 * rise, highest)
+  loop {
+    @coarsen(limit)
     budget_before = @budget
     if @route_within(limit) is some(route) { return route }
+    if limit == highest { fail Ineffective {} }
 
     // Aim to double the work each time, so that the last pass takes about half of it.
     tried = budget_before - @budget
     if tried <= 2 * tried_before { rise += rise.ceil_div(2) }
     tried_before = tried
+    limit = min(limit + rise, highest)
   }
-
-  fail Ineffective {}
 }
 
 fn Search.lowest_possible(self) -> Int {
@@ -129,6 +144,13 @@ pub fn Search.constraints(edit self, best: Route) -> List<Constraint> {
 fn Search.advance(edit self, concert: Int, moves: Moves, limit: Int) {
   step = Step { legs: @legs, bounds: @bounds, concert, moves, limit }
   if not @layer.advance(step, @blocks_per_range, edit @budget) { fail Ineffective {} }
+}
+
+// Remakes the bounds in a larger unit, if they can't count as far as the limit.
+fn Search.coarsen(edit self, limit: Int) {
+  if limit >> @bounds.shift < ceiling { return }
+  shift = walks.shift_for(2 * limit)
+  @bounds = Bounds(@legs, @legs.size, @bounds.marks.per_group, @bounds.max_moves, shift)
 }
 
 // Makes tighter bounds for the first `concerts`, if the layer has grown enough to repay that.

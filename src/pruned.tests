@@ -5,10 +5,17 @@ type SmallSize = Int where 1 <= it <= 7
 
 const plenty = 1 << 30
 
-test "it agrees with trying every order, unless it gives up" (size: SmallSize, seed: u64) {
+test "it agrees with trying every order, and only gives up if there's none" (
+  size: SmallSize,
+  seed: u64,
+) {
   plan = samples.drawn(size, seed, each(0.01, 30_000_000.01))
   var search = Search(Fares.of(plan), plenty, 1)
-  route = search.cheapest() catch _ { return }
+  route = search.cheapest() catch _ {
+    expect model.cheapest(plan) is none
+    return
+  }
+
   expect model.cheapest(plan) == model.Best { total: Money.units(route.cents), order: route.order }
   expect search.constraints(route).map(found => (found.total_without, found.concert, found.city))
     == model.constraints(plan)
@@ -27,4 +34,21 @@ test "on these drawn tours, it only gives up on the impossible ones" {
 test "it gives up when its budget is spent" {
   var search = Search(Fares.of(samples.connected(8, (_, _) => 10)), 1000, 1)
   expect search.cheapest() fails Ineffective {}
+}
+
+test "a tour can need a journey that costs far more than the rest" {
+  var plan = samples.connected(7, (from, to) => {
+    if (from < 3) == (to < 3) { Money.units(from + to) } else { 500_000_000_000 }
+  })
+
+  plan.halls[0][0] = :booked("opera")
+  var search = Search(Fares.of(plan), plenty, 1)
+  expect search.cheapest().order == model.cheapest(plan)?.order
+}
+
+test "fares just below the limit don't overflow" (seed: u64) {
+  plan = samples.drawn(7, seed, Money.units((tolls.fare_limit - 1) / each(1, 4, 999)))
+  var search = Search(Fares.of(plan), plenty, 1) catch _ { return }
+  route: Route? = search.cheapest() catch _ { none }
+  expect route?.order == model.cheapest(plan)?.order
 }

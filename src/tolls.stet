@@ -13,7 +13,7 @@ const stride_decay: F32 = 0.935
 const momentum: F32 = 0.7
 
 // With fares below this, no sum of fares and tolls can overflow.
-pub const fare_limit = 1 << 48
+pub const fare_limit = 1 << 46
 
 pub fn balance(edit legs: Fares) {
   // Start by making each city's cheapest departure cost the same.
