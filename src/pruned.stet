@@ -21,6 +21,9 @@ const first_landmarks = 4
 const more_landmarks = 2
 const cells_per_code = 192
 
+// Trying this many cells takes too little time to matter.
+pub const small_pass = 4096
+
 pub type Search {
   legs: Fares,
   max_total: Int,  // No tour costs more.
@@ -58,14 +61,20 @@ pub fn Search.cheapest(edit self) -> Route {
 
   // The cheapest tour is seldom any closer to the bound than this.
   var limit = min(@lowest_possible() + 3 * rise, highest)
+
+  // If even the first pass is large, most orders tie, and it's better to give up early.
+  var withheld = max(@budget - @budget / 16 - small_pass, 0)
+  @budget -= withheld
   loop {
     @coarsen(limit)
     budget_before = @budget
-    if @route_within(limit) is some(route) { return route }
+    found = @route_within(limit)
+    tried = budget_before - @budget
+    @budget += replace(edit withheld, 0)
+    if found is some(route) { return route }
     if limit == highest { fail Ineffective {} }
 
     // Aim to double the work each time, so that the last pass takes about half of it.
-    tried = budget_before - @budget
     if tried <= 2 * tried_before { rise += rise.ceil_div(2) }
     tried_before = tried
     limit = min(limit + rise, highest)

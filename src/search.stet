@@ -58,14 +58,14 @@ fn pruned_solve(plan: Tour, take legs: Fares, blocks_per_range: Int) -> Priced? 
 }
 
 fn pruned_cheapest(take legs: Fares, blocks_per_range: Int) -> Route? {
-  cells = budget(legs.size)
+  cells = budget(legs.size) / 4  // There are no bookings to price.
   var search = Search(legs, cells, blocks_per_range) catch pruned.Ineffective(_) { return none }
   search.cheapest() catch pruned.Ineffective(_) { none }
 }
 
-// Returns how many cells a pruned search may try. If it gives up, it has then wasted only a small
-// share of the time and the memory that the full table takes.
-fn budget(cities: Int) -> Int { 4096 + (1 << cities) / 2 }
+// Returns how many cells a pruned search may try. If it gives up, it has then used less time
+// and memory than the full table will.
+fn budget(cities: Int) -> Int { pruned.small_pass + (1 << cities) }
 
 fn checked(plan: Tour, route: Route, all_free: Bool = false) -> Itinerary {
   found = Itinerary.of(plan, route.order, all_free) else panic("the table's order keeps the rules")
