@@ -1,3 +1,4 @@
+import ./full_table
 import ./model
 import ./samples
 
@@ -51,4 +52,35 @@ test "fares just below the limit don't overflow" (seed: u64) {
   var search = Search(Fares.of(plan), plenty, 1) catch _ { return }
   route: Route? = search.cheapest() catch _ { none }
   expect route?.order == model.cheapest(plan)?.order
+}
+
+test "the answers hold when the bounds are sharpened partway through" {
+  set_time_limit(120s)
+
+  // Only the journeys out of cities 0 and 1 differ, so the layers are large.
+  var plan = samples.connected(13, (from, to) => Money.units(1000 + Int(from < 2) * (7 + to % 2)))
+  plan.halls[0][12] = :booked("opera")
+  plan.halls[1][12] = :booked("opera")
+  expected = full_table.solve(plan)
+  expect expected.constraints.size == 2
+
+  var finder = Search(Fares.of(plan), plenty, 3), pricer = copy finder
+  route = finder.cheapest()
+  expect route.order == expected.best?.order
+  expect pricer.constraints(route) == expected.constraints
+  for search in [finder, pricer] { expect search.bounds.marks.per_group > first_landmarks }
+}
+
+test "it can use all 32 bits of a subset" {
+  var plan = samples.connected(32, (from, to) => if to == (from + 31) % 32 {
+    1 + Money.units(from)
+  } else {
+    9
+  })
+
+  plan.halls[31][31] = :booked("opera")
+  var search = Search(Fares.of(plan), plenty, 1)
+  route = search.cheapest()
+  expect route.order == List.filled_by(32, concert => (61 - concert) % 32)
+  expect search.constraints(route) == [Constraint { city: 31, concert: 31, total_without: 35.65 }]
 }

@@ -1,6 +1,7 @@
 #!/usr/bin/env python3
 """Runs the built program, $PROGRAM, on full-size tours and on real threads."""
 import datetime
+import math
 import os
 import random
 import re
@@ -36,6 +37,11 @@ def total_and_order(result):
     itinerary = result.stdout.split("\n\n")[0]
     total = re.search(r"^Total +([\d,]+)\.00$", itinerary, re.M)[1]
     return int(total.replace(",", "")), [int(city) for city in re.findall(r" C(\d+)", itinerary)]
+
+
+def promised_totals(result):
+    rows = re.findall(r"^(\S+) +C(\d+) +taken +([\d,]+)\.00", result.stdout, re.M)
+    return {(int(city), day): int(cost.replace(",", "")) for day, city, cost in rows}
 
 
 def drawn_tour(size, seed, share_booked, prices):
@@ -81,21 +87,56 @@ def each_booking_saves_what_was_promised():
     write_sheets(20, booked, journeys)
     result = run()
     total, _ = total_and_order(result)
-    rows = re.findall(r"^(\S+) +C(\d+) +taken +([\d,]+)\.00", result.stdout, re.M)
-    promised = {(int(city), day): int(cost.replace(",", "")) for day, city, cost in rows}
+    promised = promised_totals(result)
     assert promised
     for city, concert in booked:
         write_sheets(20, booked - {(city, concert)}, journeys)
         assert total_and_order(run())[0] == promised.get((city, str(date(concert))), total)
 
 
-def ties_resolve_alike_on_any_number_of_threads():
-    write_sheets(20, *drawn_tour(20, seed=3, share_booked=0.4, prices=[1, 2, 3, 4, 5]))
+def same_on_any_number_of_threads():
     alone = run("--threads", "1")
     assert alone.returncode == 0, alone
     for threads in ["2", "3", "4", "7", "16"]:
         # The variable lets there be more threads than this machine has cores.
         assert run("--threads", threads, STET_CORES=threads).stdout == alone.stdout
+    return alone
+
+
+def ties_resolve_alike_on_any_number_of_threads():
+    # With two prices, so many orders tie that it takes the full table.
+    for prices in [[1, 2, 3, 4, 5], [1, 2]]:
+        write_sheets(20, *drawn_tour(20, seed=3, share_booked=0.4, prices=prices))
+        same_on_any_number_of_threads()
+
+
+def tour_on_a_map(size, seed):
+    rng = random.Random(seed)
+    places = [(rng.randrange(2000), rng.randrange(2000)) for _ in range(size)]
+    pairs = [(a, b) for a in range(size) for b in range(size)]
+    kms = {(a, b): int(math.dist(places[a], places[b])) for a, b in pairs if a != b}
+    journeys = {pair: [(2800 + 6 * km, km // 20), (13000 + 7 * km, 5)] for pair, km in kms.items()}
+    return {pair for pair in pairs if rng.random() < 1 / 3}, journeys
+
+
+def twenty_six_cities_match_the_full_table():
+    """The expected answers came from the full table, which takes 3.5 GB for them."""
+    write_sheets(26, *tour_on_a_map(26, seed=5))
+    result = same_on_any_number_of_threads()
+    assert total_and_order(result) == (135543, [
+        16, 6, 21, 23, 13, 17, 11, 25, 18, 0, 14, 15, 24, 1, 8, 10, 22, 9, 20, 5, 3, 19, 2, 4, 7,
+        12,
+    ])
+    assert promised_totals(result) == {
+        (22, "2027-05-22"): 132755, (14, "2027-05-14"): 132809, (1, "2027-05-23"): 133281,
+        (8, "2027-05-19"): 133754, (20, "2027-05-08"): 133931, (24, "2027-05-25"): 134058,
+        (14, "2027-05-17"): 134099, (20, "2027-05-11"): 134225, (20, "2027-05-05"): 134621,
+        (15, "2027-05-14"): 134704, (19, "2027-05-10"): 134705, (22, "2027-05-23"): 134732,
+        (1, "2027-05-25"): 134751, (9, "2027-05-20"): 134801, (0, "2027-05-28"): 134813,
+        (10, "2027-05-08"): 135023, (10, "2027-05-16"): 135049, (3, "2027-05-10"): 135071,
+        (0, "2027-05-29"): 135161, (0, "2027-05-16"): 135263, (20, "2027-05-17"): 135485,
+        (16, "2027-05-02"): 135513, (14, "2027-05-22"): 135521, (10, "2027-05-26"): 135533,
+    }
 
 
 def cities_along_a_road_are_played_in_order():
@@ -117,5 +158,6 @@ def a_tour_too_large_for_memory_is_refused():
 twenty_cities_match_a_plain_version()
 each_booking_saves_what_was_promised()
 ties_resolve_alike_on_any_number_of_threads()
+twenty_six_cities_match_the_full_table()
 cities_along_a_road_are_played_in_order()
 a_tour_too_large_for_memory_is_refused()
