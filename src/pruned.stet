@@ -56,11 +56,13 @@ pub data Route { order: List<City>, cents: Int }
 
 // Of the routes that tie, returns the one that has the lower city where they first differ.
 pub fn Search.cheapest(edit self) -> Route {
+  lowest = @lowest_possible()
   highest = @max_total - @legs.base
+  if lowest > highest { fail Ineffective {} }
   var rise = @legs.typical() / 16 + 1, tried_before = 0
 
   // The cheapest tour is seldom any closer to the bound than this.
-  var limit = min(@lowest_possible() + 3 * rise, highest)
+  var limit = min(lowest + 3 * rise, highest)
 
   // If even the first pass is large, most orders tie, and it's better to give up early.
   var withheld = max(@budget - @budget / 16 - small_pass, 0)
@@ -125,6 +127,7 @@ fn read_route(legs: Fares, layers: [List<Finish>]) -> Route {
 }
 
 // Returns each booking that alone stands in the way of a tour that's cheaper than the best route.
+// Call it last, since it may leave bounds for only the first concerts.
 pub fn Search.constraints(edit self, best: Route) -> List<Constraint> {
   if @bounds.max_moves == 0 { return [] }
   limit = best.cents - @legs.base
@@ -164,8 +167,12 @@ fn Search.coarsen(edit self, limit: Int) {
 
 // Makes tighter bounds for the first `concerts`, if the layer has grown enough to repay that.
 fn Search.sharpen(edit self, concerts: Int) {
-  per_group = @bounds.marks.per_group
-  if @layer.size < cells_per_code << per_group { return }
-  if per_group + more_landmarks > min(@legs.size, landmarks.max_per_group) { return }
-  @bounds = Bounds(@legs, concerts, per_group + more_landmarks, @bounds.max_moves, @bounds.shift)
+  if @layer.size < cells_per_code << @bounds.marks.per_group { return }
+  per_group = @bounds.marks.per_group + more_landmarks
+  if per_group > min(@legs.size, landmarks.max_per_group) { return }
+
+  // A row of bounds takes about the time and the memory of four cells.
+  rows = (landmarks.groups * concerts * (@bounds.max_moves + 1)) << per_group
+  if 4 * rows > @budget { return }
+  @bounds = Bounds(@legs, concerts, per_group, @bounds.max_moves, @bounds.shift)
 }

@@ -1,16 +1,14 @@
+import random
 import ./full_table
 import ./model
 import ./samples
+import ./tour { Tour }
 
 type SmallSize = Int where 1 <= it <= 7
 
 const plenty = 1 << 30
 
-test "it agrees with trying every order, and only gives up if there's none" (
-  size: SmallSize,
-  seed: u64,
-) {
-  plan = samples.drawn(size, seed, each(0.01, 30_000_000.01))
+fn expect_agreement(plan: Tour) {
   var search = Search(Fares.of(plan), plenty, 1)
   route = search.cheapest() catch _ {
     expect model.cheapest(plan) is none
@@ -20,6 +18,25 @@ test "it agrees with trying every order, and only gives up if there's none" (
   expect model.cheapest(plan) == model.Best { total: Money.units(route.cents), order: route.order }
   expect search.constraints(route).map(found => (found.total_without, found.concert, found.city))
     == model.constraints(plan)
+}
+
+test "it agrees with trying every order, and only gives up if there's none" (
+  size: SmallSize,
+  seed: u64,
+) {
+  expect_agreement(samples.drawn(size, seed, each(0.01, 30_000_000.01)))
+}
+
+test "it still agrees when many journeys are missing" (size: SmallSize, seed: u64) {
+  var plan = samples.drawn(size, seed, 12.34), rng = random.new(~seed)
+  for edit row in plan.journeys {
+    missing_in_four = rng.below(5)
+    for edit choices in row {
+      if rng.below(4) < missing_in_four { choices.clear() }
+    }
+  }
+
+  expect_agreement(plan)
 }
 
 test "on these drawn tours, it only gives up on the impossible ones" {
@@ -83,4 +100,18 @@ test "it can use all 32 bits of a subset" {
   route = search.cheapest()
   expect route.order == List.filled_by(32, concert => (61 - concert) % 32)
   expect search.constraints(route) == [Constraint { city: 31, concert: 31, total_without: 35.65 }]
+}
+
+test "it gives up on a tour whose tolls alone show that it's impossible" {
+  var plan = samples.connected(6, (_, _) => 100)
+  for edit row in plan.journeys {
+    for edit choices in row {
+      for edit journey in choices { journey.hours = 30 }
+    }
+  }
+
+  plan.dates[5] = samples.day(6)
+  plan.journeys[0][1] = [tour.Journey { cost: 0, hours: 30 }, tour.Journey { cost: 100, hours: 1 }]
+  var search = Search(Fares.of(plan), plenty, 1)
+  expect search.cheapest() fails Ineffective {}
 }
