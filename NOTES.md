@@ -9,6 +9,11 @@
   between the two dates, less whatever the manager reserves, which by default is nothing.
 - **Which bookings "constrain" a tour?** They're read as other people's bookings of the halls that
   make the tour dearer, or impossible.
+- **Must the table have every subset?** It's read as enough that the answer is Held-Karp's. A layer
+  leaves out the cells that a lower bound rules out, and numbers the rest densely. One that's too
+  small to gain from threads isn't divided.
+- **Should a tour be tried if its full table wouldn't fit in memory?** Most never need that table,
+  but it's refused anyway, so that a search that starts can always finish.
 
 ## Rules that must always hold
 1. We play every city exactly once, and have one concert on every date.
@@ -34,5 +39,6 @@
   stands in the way of an equally cheap tour isn't listed.
 - If bookings matter only together, it lists those in the way of the cheapest tour with every hall
   free. Moving them all is enough, but fewer may do.
-- A tour has at most 32 cities. One whose table doesn't fit the machine's memory, or its container's,
-  is refused before the search. Memory that other programs are using isn't taken into account.
+- A tour has at most 32 cities. One whose full table doesn't fit the machine's memory, or its
+  container's, is refused before the search. Memory that other programs are using isn't taken into
+  account.

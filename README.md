@@ -47,24 +47,37 @@ It exits with 0 if there's a tour, 1 if it's impossible, 2 for bad input, 3 if o
 4 if the tour is too large for the machine's memory.
 
 ## Size and speed
-The table has one 4-byte cell for each city and each subset of the others. Cells take 8 bytes if
-the dearest journey, taken on every leg, would come to over 21 million. On four cores of an AMD EPYC:
+Held-Karp's table has a cell for each city and each subset of the others, but few of them can be
+part of the cheapest tour. So the search works out a lower bound for the rest of the tour from each
+cell, and keeps only the cells that could still matter. The answer is still exact.
+[src/pruned.stet](src/pruned.stet) is the place to start reading.
 
-| Cities | Time | Memory |
-|-:|-:|-:|
-| 20 | 0.04 s (0.12 s on one thread) | 50 MB |
-| 24 | 0.6 s | 0.8 GB |
-| 28 | 16 s | 15 GB |
+These are typical of the tours in `bench/european_tours.py`, on four cores of an Intel Xeon. A tour
+whose cities lie in tight clusters can take fifty times as long.
+
+| Cities | Time | On one thread | Memory | With the full table |
+|-:|-:|-:|-:|-:|
+| 20 | 2.6 ms | 2.6 ms | 3 MB | 0.06 s, 50 MB |
+| 26 | 4 ms | 5 ms | 4 MB | 5 s, 3.6 GB |
+
+The full table is used when the bounds don't rule out enough, as when the tour is impossible or very
+many orders tie. It's also used for fewer than 9 cities, and for journeys that cost over 700 billion.
+Its cells take 4 bytes, or 8 if the dearest journey, taken on every leg, would come to over 21
+million. That's 15 GB for 28 cities. Any tour might need it, so one whose full table wouldn't fit is
+refused.
 
 ## How sure the answer is
 **Proved:** the time allowed for a journey follows the rule above. The journey chosen between two
 cities is the cheapest listed one that fits, and none is chosen only if none fits.
 
 **Checked on every run:** the itinerary plays each city once, on a date when its hall is free, with
-journeys that fit and a total that's their sum. That check is proved to pass nothing else. The
-minimum is also worked out from each end of the tour, and both have to equal that total.
+journeys that fit and a total that's their sum. That check is proved to pass nothing else. If any
+hall is booked, the pass that prices the bookings finds the minimum again, and has to agree. It
+shares the first pass's bounds, so that wouldn't catch a wrong bound.
 
-**Only tested:** that no tour is cheaper, that "impossible" is right, the tie rule, and the bookings
-and their savings. These are compared with trying every order for up to 7 cities. At 20 cities, the
-itinerary is compared with a separate plain program, each saving with a run that frees that booking,
-and the whole output across 1 to 16 threads. Reading the sheets and printing are only tested too.
+**Only tested:** that no tour is cheaper, that "impossible" is right, the tie rule, the lower bounds,
+and the bookings and their savings. These are compared with trying every order for up to 7 cities,
+and the pruned table with the full one for 9 to 13 cities and one tour of 26. At 20 cities, the
+itinerary is compared with a separate plain program, and each saving with a run that frees that
+booking. At 20 and 26, the whole output is compared across 1 to 16 threads. Reading the sheets and
+printing are only tested too.

@@ -10,7 +10,7 @@ import cpu/simd512
 import ./bounds { Bounds, Moves }
 import ./fares { Fares }
 import ./subsets { Item, Subset, max_items }
-import ./walks { Row }
+import ./walks
 
 // A concert and a city in one number.
 pub type Booking = u16

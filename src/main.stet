@@ -63,8 +63,8 @@ fn run(options: Options) -> Exit {
   if solution.best is none { :impossible } else { :found }
 }
 
-// Each city more than doubles the table, so a few too many would get the program killed without a
-// word.
+// Each city more than doubles the full table, which any tour might need, so a few too many could
+// get the program killed without a word.
 fn check_memory(plan: Tour) {
   bytes = full_table.table_bytes(plan)
   if runtime.reserve(bytes, is_lasting: false) is not none { return }

@@ -63,8 +63,8 @@ fn pruned_cheapest(take legs: Fares, blocks_per_range: Int) -> Route? {
   search.cheapest() catch pruned.Ineffective(_) { none }
 }
 
-// Returns how many cells a pruned search may try. If it gives up, it has then used less time
-// and memory than the full table will.
+// Returns how many cells a pruned search may try. That many take less time and memory than the
+// full table does, which limits what's lost if it gives up.
 fn budget(cities: Int) -> Int { pruned.small_pass + (1 << cities) }
 
 fn checked(plan: Tour, route: Route, all_free: Bool = false) -> Itinerary {
