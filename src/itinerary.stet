@@ -40,6 +40,13 @@ pub fn Itinerary.of(plan: Tour, order: [City], all_free: Bool = false) -> Itiner
     }
   }
 
+  // Of those that cost the same, it's the quickest, and then the first listed.
+  claim if result is some(found) {
+    every concert in 0..found.legs.size {
+      tour.wins_ties(found.legs[concert], plan.journeys[order[concert]][order[concert + 1]])
+    }
+  }
+
   if order.size != plan.dates.size { return none }
   for city in 0..plan.cities.size {
     if order.count(each => each == city) != 1 { return none }

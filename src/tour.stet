@@ -64,6 +64,8 @@ pub fn Tour.journey_after(self, concert: Int, from: City, to: City) -> Journey? 
     none => every journey in @journeys[from][to] { journey.hours > @hours_after(concert) }
   }
 
+  claim if result is some(chosen) { wins_ties(chosen, @journeys[from][to]) }
+
   allowed = @hours_after(concert)
   @journeys[from][to]
     .filter(journey => journey.hours <= allowed)
@@ -74,4 +76,15 @@ pub spec fn is_cheapest_in_time(chosen: Journey, choices: [Journey], allowed: Ho
   choices.has(chosen)
     and chosen.hours <= allowed
     and every other in choices { other.hours > allowed or other.cost >= chosen.cost }
+}
+
+// Any other journey at the same cost is slower, or else is as quick and is listed later.
+pub spec fn wins_ties(chosen: Journey, choices: [Journey]) -> Bool {
+  any place in 0..choices.size {
+    choices[place] == chosen and every other_place, other in choices {
+      other.cost != chosen.cost
+        or other.hours > chosen.hours
+        or (other.hours == chosen.hours and other_place >= place)
+    }
+  }
 }
