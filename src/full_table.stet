@@ -25,6 +25,8 @@ pub fn cheapest(plan: Tour, rows_per_range: Int = default_rows_per_range) -> Iti
 }
 
 pub fn solve(plan: Tour, rows_per_range: Int = default_rows_per_range) -> Priced {
+  claim if result.best is some(found) { found.keeps_rules(plan) }
+
   if fits_narrow_cells(plan) {
     solve_in<Narrow>(plan, rows_per_range)
   } else {
@@ -92,6 +94,8 @@ data Choice { city: City, cents: Int }
 // Returns the cheapest itinerary, or none if the tour is impossible. Of those that tie, it's the
 // one that has the lower city at the first concert where they differ.
 fn read_itinerary<C: Cell + Plain>(plan: Tour, finishing: [Layer<C>]) -> Itinerary? {
+  claim if result is some(found) { found.keeps_rules(plan) }
+
   opening = try best_choice(plan, finishing, [])
   var order: List<City> = [opening.city]
   while order.size < plan.cities.size {

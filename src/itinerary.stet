@@ -10,6 +10,23 @@ pub type Itinerary {
 }
   claim @total == @legs.sum(leg => leg.cost)
 
+// Rules 1 to 3 of NOTES.md, and the choice of each journey. An itinerary that was made with
+// `all_free`, or for another tour, can't be shown to keep them.
+pub spec fn Itinerary.keeps_rules(self, plan: Tour) -> Bool {
+  opaque
+
+  size = plan.cities.size
+  @order.size == size
+    and @legs.size == size - 1
+    and (every city in 0..size { @order.count(each => each == city) == 1 })
+    and (every concert, city in @order { 0 <= city < size and plan.halls[city][concert] is :free })
+    and every concert, leg in @legs {
+      choices = plan.journeys[@order[concert]][@order[concert + 1]]
+      tour.is_cheapest_in_time(leg, choices, plan.hours_after(concert))
+        and tour.wins_ties(leg, choices)
+    }
+}
+
 // `constraints` has each booking that by itself makes the tour dearer or impossible. The costliest
 // is first, and ties go by date and then by city.
 pub data Priced { best: Itinerary?, constraints: List<Constraint> }
@@ -46,6 +63,8 @@ pub fn Itinerary.of(plan: Tour, order: [City], all_free: Bool = false) -> Itiner
       tour.wins_ties(found.legs[concert], plan.journeys[order[concert]][order[concert + 1]])
     }
   }
+
+  claim if result is some(found) and not all_free { found.keeps_rules(plan) }
 
   if order.size != plan.dates.size { return none }
   for city in 0..plan.cities.size {

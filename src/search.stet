@@ -20,6 +20,8 @@ const min_cities_to_overlap = 23
 const default_blocks_per_range = 32
 
 pub fn solve(plan: Tour, blocks_per_range: Int = default_blocks_per_range) -> Solution {
+  claim if result.best is some(found) { found.keeps_rules(plan) }
+
   if plan.cities.size < min_cities_to_prune { return complete(plan, none, none) }
 
   legs = Fares.of(plan)
@@ -48,6 +50,8 @@ fn complete(plan: Tour, take priced: Priced?, ideal_route: Route?) -> Solution {
 }
 
 fn pruned_solve(plan: Tour, take legs: Fares, blocks_per_range: Int) -> Priced? {
+  claim if result is some(priced) and priced.best is some(found) { found.keeps_rules(plan) }
+
   {
     var search = Search(legs, budget(plan.cities.size), blocks_per_range)
     route = search.cheapest()
