@@ -1,6 +1,7 @@
 // A tour reduced to what the search needs: which halls are free, and what each leg costs.
+import ./rivals
 import ./subsets { Count, Item, Subset, max_items }
-import ./tour { Hours, Tour }
+import ./tour { Hours, Journey, Tour }
 
 // This is more than any tour costs, and small enough to add to one.
 pub const no_way = 1 << 62
@@ -17,39 +18,108 @@ pub type Fares {
   pub readonly prices: List<Prices>,
   pub readonly base: Int = 0,  // What every tour costs on top of its legs.
 }
+  claim @size >= 1 and @free.size == @size and @kinds.size == @size
+  claim every kind in @kinds { 0 <= kind < @prices.size }
+
+pub spec fn Fares.fare(self, concert: Int, from: Item, to: Item) -> Int {
+  if 0 <= concert < @size { @prices[@kinds[concert]][from][to] } else { 0 }
+}
+
+pub spec fn Fares.is_free(self, city: Item, concert: Int) -> Bool {
+  0 <= concert < @size and subsets.has(@free[concert], city)
+}
+
+// They have the tour's bookings, and the cost of each journey that it would take.
+pub spec fn Fares.are_of(self, plan: Tour) -> Bool {
+  opaque
+
+  @size == plan.cities.size and every concert in 0..@size {
+    every from in 0..@size {
+      @is_free(from, concert) == rivals.is_free(plan, from, concert) and every to in 0..@size {
+        @fare(concert, from, to)
+          == if concert == @size - 1 { 0 } else { rivals.fare(plan, concert, from, to) }
+      }
+    }
+  }
+}
 
 pub fn Fares.of(plan: Tour) -> Fares {
+  claim result.are_of(plan) and result.base == 0
+
   size = plan.cities.size
   var allowances = List<Hours>(), kinds = List<Int>()
   for concert in 0..size - 1 {
+    invariant kinds.size == concert
+    invariant every earlier, kind in kinds {
+      0 <= kind < allowances.size and allowances[kind].units == rivals.allowance(plan, earlier)
+    }
+
     allowed = plan.hours_after(concert)
     kinds.push(allowances.find(allowed) else allowances.size)
     allowances.push_unique(allowed)
   }
 
-  ending = allowances.size
-  kinds.push(ending)
-  var prices = List.filled(ending + 1, [[no_way; max_items]; max_items])
-  for from, row in plan.journeys {
-    for to, choices in row {
-      prices[ending][from][to] = 0
-      for kind, allowed in allowances {
-        var cents = no_way
-        for journey in choices {
-          if journey.hours <= allowed { cents = min(cents, journey.cost.units) }
-        }
-
-        prices[kind][from][to] = cents
-      }
-    }
-  }
-
+  kinds.push(allowances.size)
+  var prices = allowances.map(allowed => prices_within(plan, allowed))
+  prices.push(ending_prices(size))
   Fares { size, free: List.filled_by(size, concert => free_cities(plan, concert)), kinds, prices }
 }
 
+fn prices_within(plan: Tour, allowed: Hours) -> Prices {
+  claim every from in 0..plan.cities.size {
+    every to in 0..plan.cities.size {
+      result[from][to] == rivals.least_cost(plan.journeys[from][to], allowed.units)
+    }
+  }
+
+  var prices = [[no_way; max_items]; max_items]
+  for from, row in plan.journeys {
+    for to, choices in row { prices[from][to] = cheapest_within(choices, allowed) }
+  }
+
+  prices
+}
+
+inline fn cheapest_within(choices: [Journey], allowed: Hours) -> Int {
+  claim result == rivals.least_cost(choices, allowed.units)
+
+  var cents = no_way
+  for done, journey in choices {
+    invariant cents == rivals.least_cost(choices[..done], allowed.units)
+
+    if journey.hours <= allowed { cents = min(cents, journey.cost.units) }
+  }
+
+  cents
+}
+
+fn ending_prices(size: Count) -> Prices {
+  claim every from in 0..size {
+    every to in 0..size { result[from][to] == 0 }
+  }
+
+  var prices = [[no_way; max_items]; max_items]
+  for from in 0..size {
+    for to in 0..size { prices[from][to] = 0 }
+  }
+
+  prices
+}
+
 fn free_cities(plan: Tour, concert: Int) -> Subset {
+  claim every city in 0..plan.cities.size {
+    subsets.has(result, city) == rivals.is_free(plan, city, concert)
+  }
+
   var free: Subset = 0
-  for city in 0..plan.cities.size { free |= u32(plan.is_free(city, concert)) << city }
+  for city in 0..plan.cities.size {
+    invariant every other in 0..max_items {
+      subsets.has(free, other) == (other < city and rivals.is_free(plan, other, concert))
+    }
+
+    free |= u32(plan.is_free(city, concert)) << city
+  }
+
   free
 }
 

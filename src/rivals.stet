@@ -1,0 +1,104 @@
+// The orders that the answer has to beat, and what each costs. Only claims use these, and they
+// share no code with the searches.
+
+import ./fares { no_way }
+import ./subsets { Item, max_items }
+import ./tour { Journey, Tour }
+
+// `order` has each concert's city. `clash` is the one concert whose hall is booked, if there is
+// one.
+pub spec data Rival { order: List<Int>, clash: Int }
+
+pub const no_clash = -1
+
+// Past the end of the tour this is city 0, so that it has a value for any concert.
+pub spec fn Rival.city(self, concert: Int) -> Item {
+  opaque
+
+  if @order.get(concert) is some(city) and 0 <= city < max_items { city } else { 0 }
+}
+
+pub spec fn Rival.plays_each_once(self, size: Int) -> Bool {
+  opaque
+
+  @order.size == size and every concert, city in @order {
+    0 <= city < size and every earlier in 0..concert { @order[earlier] != city }
+  }
+}
+
+// It keeps rules 1 to 3 of NOTES.md, once the booking at its clash is moved.
+pub spec fn Rival.is_possible(self, plan: Tour) -> Bool {
+  opaque
+
+  size = plan.cities.size
+  @plays_each_once(size)
+    and no_clash <= @clash < size
+    and (every concert in 0..size {
+      is_free(plan, @city(concert), concert) == (concert != @clash)
+    })
+    and every concert in 0..size - 1 { @leg(plan, concert) != no_way }
+}
+
+// In cents.
+pub spec fn Rival.total(self, plan: Tour) -> Int { @cost_to(plan, plan.cities.size - 1) }
+
+// What it has cost by the time that it arrives for a concert.
+pub spec fn Rival.cost_to(self, plan: Tour, concert: Int) -> Int {
+  claim result >= 0
+
+  if concert <= 0 { 0 } else { @cost_to(plan, concert - 1) + @leg(plan, concert - 1) }
+}
+
+pub spec fn Rival.leg(self, plan: Tour, concert: Int) -> Int {
+  fare(plan, concert, @city(concert), @city(concert + 1))
+}
+
+pub spec fn is_free(plan: Tour, city: Int, concert: Int) -> Bool {
+  plan.halls.get(city) is some(row) and row.get(concert) is some(:free)
+}
+
+// The cost in cents of the cheapest journey that fits after a concert, or else `no_way`.
+pub spec fn fare(plan: Tour, concert: Int, from: Int, to: Int) -> Int {
+  opaque
+
+  claim 0 <= result <= no_way
+
+  size = plan.cities.size
+  if not (0 <= concert < size - 1 and 0 <= from < size and 0 <= to < size) { return no_way }
+  least_cost(plan.journeys[from][to], allowance(plan, concert))
+}
+
+// In hundredths of an hour.
+pub spec fn allowance(plan: Tour, concert: Int) -> Int {
+  opaque
+
+  require 0 <= concert < plan.dates.size - 1
+
+  days = plan.dates[concert + 1].day_number() - plan.dates[concert].day_number()
+  2400 * days - plan.reserve.units
+}
+
+pub spec fn least_cost(choices: [Journey], allowed: Int) -> Int {
+  claim 0 <= result <= no_way
+  claim every journey in choices {
+    journey.hours.units > allowed or result <= journey.cost.units
+  }
+
+  claim result == no_way or any journey in choices {
+    journey.hours.units <= allowed and journey.cost.units == result
+  }
+
+  last = choices.last() else return no_way
+  others = least_cost(choices[..choices.size - 1], allowed)
+  if last.hours.units <= allowed { min(others, last.cost.units) } else { others }
+}
+
+// A fare is the cost of the journey that the itinerary takes.
+pub proof fn fare_is_the_chosen_journeys(plan: Tour, concert: Int, from: Int, to: Int) {
+  require 0 <= concert < plan.cities.size - 1
+  require 0 <= from < plan.cities.size, 0 <= to < plan.cities.size
+  claim fare(plan, concert, from, to) == match plan.journey_after(concert, from, to) {
+    some(journey) => journey.cost.units
+    none => no_way
+  }
+}
