@@ -1,5 +1,7 @@
 // A tour reduced to what the search needs: which halls are free, and what each leg costs.
-import ./rivals
+part proofs/fares
+
+import ./rivals { Rival, no_clash }
 import ./subsets { Count, Item, Subset, max_items }
 import ./tour { Hours, Journey, Tour }
 
@@ -7,7 +9,8 @@ import ./tour { Hours, Journey, Tour }
 pub const no_way = 1 << 62
 
 // Cents, by the city that's left and then the one that's reached.
-pub type Prices = [[Int; max_items]; max_items]
+pub type Prices = [[Price; max_items]; max_items]
+pub type Price = Int where 0 <= it <= no_way
 
 // Each concert has a leg after it. The last one stands for the end of the tour, and leads to any
 // city at no cost. Legs that allow the same time share their prices.
@@ -21,7 +24,7 @@ pub type Fares {
   claim @size >= 1 and @free.size == @size and @kinds.size == @size
   claim every kind in @kinds { 0 <= kind < @prices.size }
 
-pub spec fn Fares.fare(self, concert: Int, from: Item, to: Item) -> Int {
+pub spec fn Fares.fare(self, concert: Int, from: Item, to: Item) -> Price {
   if 0 <= concert < @size { @prices[@kinds[concert]][from][to] } else { 0 }
 }
 
@@ -43,8 +46,51 @@ pub spec fn Fares.are_of(self, plan: Tour) -> Bool {
   }
 }
 
+pub spec fn Fares.leg(self, rival: Rival, concert: Int) -> Price {
+  @fare(concert, rival.city(concert), rival.city(concert + 1))
+}
+
+pub spec fn Fares.cost_to(self, rival: Rival, concert: Int) -> Int {
+  claim result >= 0
+
+  if concert <= 0 { 0 } else { @cost_to(rival, concert - 1) + @leg(rival, concert - 1) }
+}
+
+// This leaves out `base`.
+pub spec fn Fares.cost(self, rival: Rival) -> Int { @cost_to(rival, @size) }
+
+pub spec fn Fares.allow(self, rival: Rival) -> Bool {
+  opaque
+
+  rival.plays_each_once(@size) and no_clash <= rival.clash < @size and every concert in 0..@size {
+    @is_free(rival.city(concert), concert) == (concert != rival.clash)
+      and @leg(rival, concert) != no_way
+  }
+}
+
+// They allow the same orders as the tour does, at the same totals.
+pub spec fn Fares.stand_for(self, plan: Tour) -> Bool {
+  opaque
+
+  @size == plan.cities.size and every rival: Rival {
+    @allow(rival) == rival.is_possible(plan)
+      and (not @allow(rival) or @base + @cost(rival) == rival.total(plan))
+  }
+}
+
+// They allow the same orders as the others do, at the same totals.
+pub spec fn Fares.agree_with(self, others: Fares) -> Bool {
+  opaque
+
+  @size == others.size and every rival: Rival {
+    @allow(rival) == others.allow(rival)
+      and (not @allow(rival) or @base + @cost(rival) == others.base + others.cost(rival))
+  }
+}
+
 pub fn Fares.of(plan: Tour) -> Fares {
   claim result.are_of(plan) and result.base == 0
+  claim result.stand_for(plan) by { same_fares_give_same_totals(result, plan) }
 
   size = plan.cities.size
   var allowances = List<Hours>(), kinds = List<Int>()
@@ -72,7 +118,7 @@ fn prices_within(plan: Tour, allowed: Hours) -> Prices {
     }
   }
 
-  var prices = [[no_way; max_items]; max_items]
+  var prices: Prices = [[no_way; max_items]; max_items]
   for from, row in plan.journeys {
     for to, choices in row { prices[from][to] = cheapest_within(choices, allowed) }
   }
@@ -98,7 +144,7 @@ fn ending_prices(size: Count) -> Prices {
     every to in 0..size { result[from][to] == 0 }
   }
 
-  var prices = [[no_way; max_items]; max_items]
+  var prices: Prices = [[no_way; max_items]; max_items]
   for from in 0..size {
     for to in 0..size { prices[from][to] = 0 }
   }
@@ -150,23 +196,53 @@ pub inline fn Fares.each_fare(self, visit: fn(Item, Int)) {
 // Charges a toll for leaving each city, and then lowers each leg's fares until its cheapest is 0.
 // Every tour leaves each city once, so `base` can make up the difference, and no total changes.
 pub fn Fares.add_tolls(edit self, tolls: [Int; max_items]) {
-  size = @size
-  @base -= tolls[..size].sum()
-  for kind, edit prices in @prices {
-    var cheapest = no_way
-    for from in 0..size {
-      for to in 0..size {
-        if prices[from][to] != no_way { cheapest = min(cheapest, prices[from][to] + tolls[from]) }
-      }
+  claim @agree_with(old self)
+
+  spec before = self
+  spec var cuts = List<Int>()
+  @base -= tolls[..@size].sum()
+  for kind in 0..@prices.size {
+    invariant cuts.size == kind and @prices.size == before.prices.size
+    invariant every done in 0..kind {
+      is_tolled(@prices[done], before.prices[done], @size, tolls, cuts[done])
     }
 
-    if cheapest == no_way { continue }
-    @base += cheapest * @kinds.count(each => each == kind)
-    for from in 0..size {
-      for to in 0..size {
-        if prices[from][to] != no_way { prices[from][to] += tolls[from] - cheapest }
-      }
+    invariant every later in kind..@prices.size { @prices[later] == before.prices[later] }
+    invariant @base == before.base - tolls[..@size].sum() + all_cuts(@kinds, cuts)
+
+    cut = toll_and_cut(edit @prices[kind], @size, tolls)
+    @base += cut * @kinds.count(each => each == kind)
+    proof one_more_cut(@kinds, cuts, cut)
+    spec cuts = cuts + [cut]
+  }
+
+  proof tolls_keep_totals(self, before, tolls, cuts)
+}
+
+// A leg that can be made mustn't come to look like one that can't.
+type Payable = Int where 0 <= it < no_way
+
+// Adds the tolls, and then cuts the cheapest price from them all. Returns that cut.
+fn toll_and_cut(edit prices: Prices, size: Count, tolls: [Int; max_items]) -> Int {
+  claim is_tolled(prices, old prices, size, tolls, result)
+
+  var cheapest = no_way
+  for from in 0..size {
+    for to in 0..size {
+      if prices[from][to] != no_way { cheapest = min(cheapest, prices[from][to] + tolls[from]) }
     }
+  }
+
+  cut = if cheapest == no_way { 0 } else { cheapest }
+  for from in 0..size { raise(edit prices[from], size, tolls[from] - cut) }
+  cut
+}
+
+inline fn raise(edit row: [Price; max_items], size: Count, rise: Int) {
+  claim is_raised(row, old row, size, rise)
+
+  for to in 0..size {
+    if row[to] != no_way { row[to] = Payable(row[to] + rise) }
   }
 }
 

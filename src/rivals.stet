@@ -1,8 +1,9 @@
 // The orders that the answer has to beat, and what each costs. Only claims use these, and they
 // share no code with the searches.
+part proofs/rivals
 
 import ./fares { no_way }
-import ./subsets { Item, max_items }
+import ./subsets { Count, Item, max_items }
 import ./tour { Journey, Tour }
 
 // `order` has each concert's city. `clash` is the one concert whose hall is booked, if there is

@@ -16,6 +16,8 @@ const momentum: F32 = 0.7
 pub const fare_limit = 1 << 46
 
 pub fn balance(edit legs: Fares) {
+  claim legs.agree_with(old legs)
+
   // Start by making each city's cheapest departure cost the same.
   var tolls = [no_way; max_items]
   legs.each_fare((from, cents) => { tolls[from] = min(tolls[from], cents) })

@@ -1,0 +1,153 @@
+part of fares
+
+proof fn same_fares_give_same_totals(legs: Fares, plan: Tour) {
+  require legs.are_of(plan), legs.base == 0
+  claim legs.stand_for(plan)
+
+  prove every rival: Rival {
+    legs.allow(rival) == rival.is_possible(plan)
+      and (not legs.allow(rival) or legs.cost(rival) == rival.total(plan))
+  } by {
+    if rival.plays_each_once(legs.size) {
+      same_legs(legs, plan, rival)
+      same_cost(legs, plan, rival, legs.size - 1)
+    }
+  }
+}
+
+proof fn same_legs(legs: Fares, plan: Tour, rival: Rival) {
+  require legs.are_of(plan), rival.plays_each_once(legs.size)
+  claim every concert in 0..legs.size - 1 { legs.leg(rival, concert) == rival.leg(plan, concert) }
+  claim legs.leg(rival, legs.size - 1) == 0
+  claim legs.allow(rival) == rival.is_possible(plan)
+
+  rivals.stays_on_the_map(rival, legs.size)
+}
+
+proof fn same_cost(legs: Fares, plan: Tour, rival: Rival, concert: Int) {
+  require every earlier in 0..concert { legs.leg(rival, earlier) == rival.leg(plan, earlier) }
+  claim legs.cost_to(rival, concert) == rival.cost_to(plan, concert)
+
+  if concert > 0 { same_cost(legs, plan, rival, concert - 1) }
+}
+
+spec fn is_raised(
+  row: [Price; max_items],
+  before: [Price; max_items],
+  size: Count,
+  rise: Int,
+) -> Bool {
+  every to in 0..size {
+    if before[to] == no_way {
+      row[to] == no_way
+    } else {
+      row[to] == before[to] + rise and row[to] != no_way
+    }
+  }
+}
+
+spec fn is_tolled(
+  prices: Prices,
+  before: Prices,
+  size: Count,
+  tolls: [Int; max_items],
+  cut: Int,
+) -> Bool {
+  every from in 0..size {
+    is_raised(prices[from], before[from], size, tolls[from] - cut)
+  }
+}
+
+// What has been cut from some legs, given the cuts of the first few kinds.
+spec fn all_cuts(kinds: [Int], cuts: [Int]) -> Int {
+  claim if cuts.size == 0 { result == 0 }
+
+  last = kinds.last() else return 0
+  all_cuts(kinds[..kinds.size - 1], cuts) + (cuts.get(last) else 0)
+}
+
+proof fn one_more_cut(kinds: [Int], cuts: [Int], cut: Int) {
+  claim all_cuts(kinds, cuts + [cut])
+    == all_cuts(kinds, cuts) + cut * kinds.count(each => each == cuts.size)
+
+  if kinds.size > 0 { one_more_cut(kinds[..kinds.size - 1], cuts, cut) }
+}
+
+spec fn Fares.are_tolled(self, before: Fares, tolls: [Int; max_items], cuts: [Int]) -> Bool {
+  @size == before.size
+    and @free == before.free
+    and @kinds == before.kinds
+    and @prices.size == before.prices.size
+    and cuts.size == @prices.size
+    and every kind, cut in cuts {
+      is_tolled(@prices[kind], before.prices[kind], @size, tolls, cut)
+    }
+}
+
+proof fn tolled_leg(
+  legs: Fares,
+  before: Fares,
+  tolls: [Int; max_items],
+  cuts: [Int],
+  rival: Rival,
+  concert: Int,
+) {
+  require legs.are_tolled(before, tolls, cuts),
+    rival.plays_each_once(legs.size),
+    0 <= concert < legs.size
+  claim (legs.leg(rival, concert) == no_way) == (before.leg(rival, concert) == no_way)
+  claim legs.leg(rival, concert) == no_way
+    or legs.leg(rival, concert)
+      == before.leg(rival, concert) + tolls[rival.city(concert)] - cuts[legs.kinds[concert]]
+
+  rivals.stays_on_the_map(rival, legs.size)
+}
+
+proof fn tolled_cost(
+  legs: Fares,
+  before: Fares,
+  tolls: [Int; max_items],
+  cuts: [Int],
+  rival: Rival,
+  concert: Int,
+) {
+  require legs.are_tolled(before, tolls, cuts), before.allow(rival), 0 <= concert <= legs.size
+  require rival.order.size == legs.size
+  claim legs.cost_to(rival, concert)
+    == before.cost_to(rival, concert)
+      + rival.order[..concert].sum(city => tolls.get(city) else 0)
+      - all_cuts(legs.kinds[..concert], cuts)
+
+  if concert > 0 {
+    tolled_cost(legs, before, tolls, cuts, rival, concert - 1)
+    tolled_leg(legs, before, tolls, cuts, rival, concert - 1)
+    prove rival.city(concert - 1) == rival.order[concert - 1]
+  }
+}
+
+proof fn tolls_keep_totals(legs: Fares, before: Fares, tolls: [Int; max_items], cuts: [Int]) {
+  require legs.are_tolled(before, tolls, cuts)
+  require legs.base == before.base - tolls[..legs.size].sum() + all_cuts(legs.kinds, cuts)
+  claim legs.agree_with(before)
+
+  prove range_list(0, legs.size).sum(city => tolls.get(city) else 0) == tolls[..legs.size].sum()
+  prove every rival: Rival { legs.allow(rival) == before.allow(rival) } by {
+    if rival.plays_each_once(legs.size) {
+      prove every concert in 0..legs.size {
+        (legs.leg(rival, concert) == no_way) == (before.leg(rival, concert) == no_way)
+      } by {
+        tolled_leg(legs, before, tolls, cuts, rival, concert)
+      }
+    }
+  }
+
+  prove every rival: Rival {
+    if before.allow(rival) {
+      legs.base + legs.cost(rival) == before.base + before.cost(rival)
+    }
+  } by {
+    rivals.is_a_permutation(rival, legs.size)
+    tolled_cost(legs, before, tolls, cuts, rival, legs.size)
+    permutation_sum(rival.order, range_list(0, legs.size), city => tolls.get(city) else 0)
+  }
+}
