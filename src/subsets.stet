@@ -3,6 +3,7 @@
 // A subset's rank is its position among those of its size, in the order of their bit patterns. If
 // its members are m0 < m1 < …, that's choose(m0, 1) + choose(m1, 2) + …. The rank doesn't depend on
 // how many items there are to choose from, and taking complements reverses the order.
+part proofs/subsets
 
 pub const max_items = 32
 

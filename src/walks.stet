@@ -24,8 +24,21 @@ pub inline fn in_units(cents: Int, shift: Shift) -> u16 { u16(min(cents >> shift
 // Units, by the city that's left and then the one that's reached.
 pub type Departures = [Row; max_items]
 
+// No departure is more than its fare.
+pub spec fn are_departures(kinds: [Departures], legs: Fares, shift: Shift) -> Bool {
+  opaque
+
+  kinds.size == legs.prices.size and every kind, units in kinds {
+    every from in 0..legs.size {
+      every to in 0..max_items { units[from][to] <= legs.prices[kind][from][to] >> shift }
+    }
+  }
+}
+
 // Returns the departures for each kind of leg.
 pub simd fn departures(legs: Fares, shift: Shift) -> List<Departures> {
+  claim are_departures(result, legs, shift)
+
   var kinds = List.filled(legs.prices.size, [[ceiling; max_items]; max_items])
   for kind, edit units in kinds {
     prices = legs.prices[kind]
@@ -41,6 +54,44 @@ pub simd fn departures(legs: Fares, shift: Shift) -> List<Departures> {
 // from, and the cheapest that comes from any other.
 pub data Arrivals { best: Row, previous: Row, second: Row }
 
+// A bound for the walks that arrive at `to` from one city.
+pub spec fn Arrivals.via(self, from: Int, to: Item) -> Int {
+  if @previous[to] == from { @best[to] } else { max(@best[to], @second[to]) }
+}
+
+// A bound for the walks that arrive at `from`, and may go on to `to`.
+pub spec fn Arrivals.onward(self, from: Item, to: Item) -> Int {
+  if @previous[from] == to { @second[from] } else { @best[from] }
+}
+
+// They're bounds for all the walks in `before` that play `from`, and then travel on.
+pub spec fn Arrivals.cover(self, from: Item, before: Arrivals, leg: Departures) -> Bool {
+  opaque
+
+  every to in 0..max_items { @via(from, to) <= before.onward(from, to) + leg[from][to] }
+}
+
+pub spec fn Arrivals.are_within(self, earlier: Arrivals) -> Bool {
+  opaque
+
+  every from in 0..max_items {
+    every to in 0..max_items { @via(from, to) <= earlier.via(from, to) }
+  }
+}
+
+proof fn lower_arrivals_still_cover(
+  later: Arrivals,
+  earlier: Arrivals,
+  from: Item,
+  before: Arrivals,
+  leg: Departures,
+) {
+  about later.are_within(earlier), earlier.cover(from, before, leg)
+  claim if later.are_within(earlier) and earlier.cover(from, before, leg) {
+    later.cover(from, before, leg)
+  }
+}
+
 const nowhere = [u16(max_items); max_items]
 
 pub inline fn Arrivals.at_start() -> Arrivals {
@@ -53,6 +104,8 @@ pub inline fn Arrivals.unreachable() -> Arrivals {
 
 // Adds the walks that play the concert before in `from`, and then travel on.
 pub inline fn Arrivals.add_from(edit self, from: Item, before: Arrivals, leg: Departures) {
+  claim @cover(from, before, leg) and @are_within(old self)
+
   simd512.enable()
   (best, previous, second) = (before.best[from], before.previous[from], before.second[from])
   for to in 0..max_items {
@@ -64,8 +117,19 @@ pub inline fn Arrivals.add_from(edit self, from: Item, before: Arrivals, leg: De
 }
 
 pub inline fn Arrivals.add_from_each(edit self, cities: Subset, before: Arrivals, leg: Departures) {
+  claim every from in 0..max_items {
+    if subsets.has(cities, from) { @cover(from, before, leg) }
+  }
+
+  claim @are_within(old self)
+
   var rest = cities
   while rest != 0 {
+    invariant @are_within(old self)
+    invariant every from in 0..max_items {
+      if subsets.has(cities, from) and not subsets.has(rest, from) { @cover(from, before, leg) }
+    }
+
     @add_from(rest.trailing_zeros(), before, leg)
     rest &= rest - 1
   }
