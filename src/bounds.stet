@@ -1,8 +1,11 @@
 // Lower bounds on the cost of a tour's opening: playing a subset of the cities on the first dates,
 // up to the arrival at the last of them.
+part proofs/bounds
+
 import parallel
 import ./fares { Fares }
-import ./landmarks { GroupSize, Landmarks, groups }
+import ./landmarks { GroupSize, Landmarks, code_of, groups }
+import ./rivals { Rival }
 import ./subsets { Item, Subset, max_items }
 import ./walks { Arrivals, Departures, Row, Shift, ceiling }
 
@@ -21,6 +24,66 @@ pub type Bounds {
   tables: List<List<Row>>,  // By group, and then by concert, moves and the subset's landmarks.
 }
 
+// Where a group's row for some subset is in its table.
+spec fn row_index(
+  marks: [Item],
+  max_moves: Moves,
+  concert: Int,
+  moves: Moves,
+  subset: Subset,
+) -> Int {
+  concert * slot_count(marks, max_moves) + slot(marks, moves, subset)
+}
+
+// In units, for playing `opening` with `city` last.
+pub spec fn Bounds.is_within(
+  self,
+  concert: Int,
+  opening: Subset,
+  moves: Moves,
+  city: Item,
+  units: Int,
+) -> Bool {
+  opaque
+
+  every group, marks in @marks.cities {
+    @tables.get(group) is some(rows)
+      and rows.get(row_index(marks, @max_moves, concert, moves, opening)) is some(row)
+      and row[city] <= units
+  }
+}
+
+// No bound is too high: no order arrives for any of the first `concerts` for less.
+pub spec fn Bounds.hold(self, legs: Fares, concerts: Int) -> Bool {
+  opaque
+
+  @have_fares(legs) and every rival: Rival {
+    every concert in 0..concerts {
+      every moves in 0..=@max_moves {
+        if legs.allow(rival) and rival.moves_before(concert) <= moves {
+          @is_within(
+            concert,
+            rival.opening(concert + 1),
+            moves,
+            rival.city(concert),
+            legs.cost_to(rival, concert) >> @shift,
+          )
+        }
+      }
+    }
+  }
+}
+
+pub spec fn Bounds.have_fares(self, legs: Fares) -> Bool {
+  opaque
+
+  @fares_to.size == legs.prices.size and every kind, units in @fares_to {
+    every from in 0..legs.size {
+      every to in 0..max_items { units[to][from] <= legs.prices[kind][from][to] >> @shift }
+    }
+  }
+}
+
 // Returns bounds for openings of up to `concerts` concerts.
 pub fn Bounds.new(
   legs: Fares,
@@ -29,6 +92,9 @@ pub fn Bounds.new(
   max_moves: Moves,
   shift: Shift,
 ) -> Bounds {
+  require 1 <= concerts <= legs.size
+  claim result.hold(legs, concerts) and result.max_moves == max_moves
+
   marks = Landmarks.choose(legs, per_group)
   kinds = walks.departures(legs, shift)
   tables = if (concerts * (max_moves + 1)) << per_group < min_rows_for_threads {
@@ -37,10 +103,16 @@ pub fn Bounds.new(
     parallel.map(marks.cities, cities => table_for(legs, kinds, cities, concerts, max_moves))
   }
 
-  Bounds { shift, max_moves, marks, fares_to: kinds.map(transposed), tables }
+  made = Bounds { shift, max_moves, marks, fares_to: kinds.map(transposed), tables }
+  proof tables_make_bounds(made, legs, kinds, concerts)
+  made
 }
 
 fn transposed(leg: Departures) -> [Row; max_items] {
+  claim every from in 0..max_items {
+    every to in 0..max_items { result[to][from] == leg[from][to] }
+  }
+
   var rows = leg
   for from in 0..max_items {
     for to in 0..max_items { rows[to][from] = leg[from][to] }
@@ -51,10 +123,19 @@ fn transposed(leg: Departures) -> [Row; max_items] {
 
 // Returns a bound in units for each city of `opening`, as the one that's played last, at `concert`.
 pub inline fn Bounds.row(self, concert: Item, opening: Subset, moves: Moves) -> Row {
+  claim every city in 0..max_items {
+    result[city] == 0 or not @is_within(concert, opening, moves, city, result[city] - 1)
+  }
+
   codes = @marks.codes(opening)
   start = (concert * (@max_moves + 1) + moves) << @marks.per_group
   var highest: Row = [0; max_items]
   for group in 0..groups {
+    invariant every city in 0..max_items {
+      highest[city] == 0 or not @is_within(concert, opening, moves, city, highest[city] - 1)
+    }
+
+    proof row_index_by_shifting(@marks.cities[group], @max_moves, concert, moves, opening)
     row = @tables[group][start + codes.of_group(group)]
     for city in 0..max_items { highest[city] = max(highest[city], row[city]) }
   }
@@ -70,42 +151,84 @@ simd fn table_for(
   concerts: Int,
   max_moves: Moves,
 ) -> List<Row> {
+  spec group = Group { legs, kinds, marks, max_moves }
+  proved require group.is_valid(), 1 <= concerts <= legs.size
+  claim group.rows_hold(result, concerts)
+
   codes = 1 << marks.size
 
   // These are by moves, and then by the landmarks that were played before the concert.
   var arrivals = List.filled((max_moves + 1) * codes, Arrivals.unreachable())
   var before = copy arrivals, rows = List<Row>()
-  for moves in 0..=max_moves { arrivals[moves * codes] = Arrivals.at_start() }
+  arrivals[0] = Arrivals.at_start()
+  arrivals[max_moves * codes] = Arrivals.at_start()
+  proof first_arrivals_hold(group, arrivals)
   rows.reserve_exact(concerts * arrivals.size)
-  push_rows(edit rows, arrivals, marks)
-  for concert in 1..concerts {
-    swap(edit arrivals, edit before)
-    free = Origins(legs.free[concert - 1], marks)
-    booked = Origins(legs.cities() ^ legs.free[concert - 1], marks)
-    leg = kinds[legs.kinds[concert - 1]]
-    for index, edit slot in arrivals {
-      code = index & (codes - 1)
-      var next = Arrivals.unreachable()
-      if marks.size - (legs.size - concert) <= code.count_ones() <= concert {
-        add_walks(edit next, free, marks, before, index, leg)
-        if index != code { add_walks(edit next, booked, marks, before, code, leg) }
-      }
+  for concert in 0..concerts {
+    invariant arrivals.size == slot_count(marks, max_moves) and before.size == arrivals.size
+    invariant group.arrivals_hold(arrivals, max(concert - 1, 0)) and group.rows_hold(rows, concert)
 
-      slot = next
+    if concert > 0 {
+      swap(edit arrivals, edit before)
+      travel(legs, marks, concert, kinds[legs.kinds[concert - 1]], before, edit arrivals)
+      proof next_arrivals_hold(group, concert, before, arrivals)
     }
 
+    spec earlier = rows
     push_rows(edit rows, arrivals, marks)
+    proof more_rows_hold(group, concert, arrivals, earlier, rows)
   }
 
   rows
+}
+
+// Finds the arrivals for a concert from those for the one before.
+inline fn travel(
+  legs: Fares,
+  marks: [Item],
+  concert: Int,
+  leg: Departures,
+  before: [Arrivals],
+  edit arrivals: [Arrivals],
+) {
+  proved require marks.size <= landmarks.max_per_group, 1 <= concert < legs.size
+  proved require arrivals.size <= 1 << 17
+  claim every index, next in arrivals { is_next(next, legs, marks, concert, leg, before, index) }
+
+  free = Origins(legs.free[concert - 1], marks)
+  booked = Origins(legs.cities() ^ legs.free[concert - 1], marks)
+  for index, edit arrival in arrivals {
+    invariant every done in 0..index {
+      is_next(arrivals[done], legs, marks, concert, leg, before, done)
+    }
+
+    code = index & ((1 << marks.size) - 1)
+    var next = Arrivals.unreachable()
+    if marks.size - (legs.size - concert) <= code.count_ones() <= concert {
+      add_walks(edit next, free, marks, before, index, leg)
+      spec without_moving = next
+      if index != code {
+        add_walks(edit next, booked, marks, before, code, leg)
+        proof keeps_walks(next, without_moving, free, marks, before, index, leg)
+      }
+    }
+
+    prove is_next(next, legs, marks, concert, leg, before, index)
+    arrival = next
+  }
 }
 
 // Some cities, as the landmarks among them and the rest.
 data Origins { code: u32, unmarked: Subset }
 
 fn Origins.new(cities: Subset, marks: [Item]) -> Origins {
+  proved require marks.size <= landmarks.max_per_group
+  claim result == origins_of(cities, marks)
+
   var origins = Origins { code: 0, unmarked: cities }
   for position, city in marks {
+    invariant origins == origins_of(cities, marks[..position])
+
     origins.code |= u32(subsets.has(cities, city)) << position
     origins.unmarked &= ~subsets.only(city)
   }
@@ -122,9 +245,22 @@ inline fn add_walks(
   index: Int,
   leg: Departures,
 ) {
-  var rest = index & Int(origins.code)
+  proved require 0 <= index < 1 << 17
+  claim has_walks(next, origins, marks, before, index, leg) and next.are_within(old next)
+
+  var rest = u32(index) & origins.code
   while rest != 0 {
-    next.add_from(marks[rest.trailing_zeros()], before[index ^ (rest & -rest)], leg)
+    invariant next.are_within(old next)
+    invariant every position in 0..max_items {
+      if subsets.has(u32(index), position)
+          and subsets.has(origins.code, position)
+          and not subsets.has(rest, position) {
+        has_walks_from(next, marks, before, index, leg, position)
+      }
+    }
+
+    position = rest.trailing_zeros()
+    next.add_from(marks[position], before[u32(index) ^ subsets.only(position)], leg)
     rest &= rest - 1
   }
 
@@ -133,10 +269,36 @@ inline fn add_walks(
 
 // A row's landmarks include the city that's arrived at, which the arrivals' don't.
 inline fn push_rows(edit rows: List<Row>, arrivals: [Arrivals], marks: [Item]) {
+  proved require landmarks.is_group(marks, max_items), arrivals.size <= 1 << 17
+  claim are_pushed(rows, old rows, arrivals, marks)
+
   start = rows.size
-  for each in arrivals { rows.push(each.best) }
-  edit added = rows[start..]
+  for done, each in arrivals {
+    invariant rows.size == start + done and rows[..start] == old rows
+    invariant every index in 0..done { rows[start + index] == arrivals[index].best }
+
+    rows.push(each.best)
+  }
+
   for position, city in marks {
-    for index, edit row in added { row[city] = arrivals[index ^ (1 << position)].best[city] }
+    invariant are_pushed(rows, old rows, arrivals, marks[..position])
+
+    count_landmark(edit rows[start..], arrivals, position, city)
+  }
+}
+
+inline fn count_landmark(edit rows: [Row], arrivals: [Arrivals], position: Item, city: Item) {
+  proved require rows.size <= 1 << 17
+  claim every index, row in rows {
+    arrivals.get(u32(index) ^ subsets.only(position)) is some(other)
+      and row[city] == other.best[city]
+  }
+
+  claim every index, row in rows {
+    every other in 0..max_items { other == city or row[other] == (old rows)[index][other] }
+  }
+
+  for index, edit row in rows {
+    row[city] = arrivals[u32(index) ^ subsets.only(position)].best[city]
   }
 }

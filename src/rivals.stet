@@ -3,7 +3,7 @@
 part proofs/rivals
 
 import ./fares { no_way }
-import ./subsets { Count, Item, max_items }
+import ./subsets { Count, Item, Subset, max_items }
 import ./tour { Journey, Tour }
 
 // `order` has each concert's city. `clash` is the one concert whose hall is booked, if there is

@@ -21,6 +21,11 @@ pub fn shift_for(cents: Int) -> Shift { max(cents.bit_width() - 16, 0) }
 // This rounds down, so a lower bound in cents is still one in units.
 pub inline fn in_units(cents: Int, shift: Shift) -> u16 { u16(min(cents >> shift, Int(ceiling))) }
 
+pub proof fn rounding_loses(a: Int, b: Int, total: Int, shift: Shift) {
+  require a >= 0, b >= 0, a + b <= total
+  claim (a >> shift) + (b >> shift) <= total >> shift
+}
+
 // Units, by the city that's left and then the one that's reached.
 pub type Departures = [Row; max_items]
 

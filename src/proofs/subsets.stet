@@ -8,3 +8,18 @@ pub proof fn same_members(a: Subset, b: Subset) {
     prove has(a, (a ^ b).trailing_zeros()) != has(b, (a ^ b).trailing_zeros())
   }
 }
+
+pub proof fn with_member(subset: Subset, item: Item) {
+  require not has(subset, item)
+  claim every other in 0..max_items {
+    has(subset | only(item), other) == (other == item or has(subset, other))
+  }
+
+  claim (subset | only(item)) ^ only(item) == subset
+  claim (subset | only(item)).count_ones() == subset.count_ones() + 1
+}
+
+pub proof fn members_of_first(n: Count) {
+  claim every item in 0..max_items { has(first_items(n), item) == (item < n) }
+  claim first_items(n).count_ones() == n
+}

@@ -1,0 +1,485 @@
+// Every order is one of the walks that a group's table takes the cheapest of.
+part of bounds
+
+// What one group's table is made from.
+spec data Group { legs: Fares, kinds: List<Departures>, marks: List<Item>, max_moves: Moves }
+
+spec fn Group.is_valid(self) -> Bool {
+  landmarks.is_group(@marks, @legs.size) and @kinds.size == @legs.prices.size
+}
+
+// What an order has cost by a concert, if each fare is rounded down to whole units.
+spec fn Group.units_to(self, rival: Rival, concert: Int) -> Int {
+  claim result >= 0
+
+  if not (@is_valid() and 0 < concert <= @legs.size) { return 0 }
+  @units_to(rival, concert - 1)
+    + @kinds[@legs.kinds[concert - 1]][rival.city(concert - 1)][rival.city(concert)]
+}
+
+spec fn slot_count(marks: [Item], max_moves: Moves) -> Int {
+  codes = 1 << min(marks.size, landmarks.max_per_group)
+  if max_moves == 0 { codes } else { 2 * codes }
+}
+
+// A position among one concert's arrivals or rows.
+spec fn slot(marks: [Item], moves: Moves, subset: Subset) -> u32 {
+  opaque
+
+  code = code_of(marks, subset)
+  if moves == 0 {
+    code
+  } else {
+    code | subsets.only(min(marks.size, landmarks.max_per_group))
+  }
+}
+
+spec fn origins_of(cities: Subset, marks: [Item]) -> Origins {
+  Origins { code: code_of(marks, cities), unmarked: without(cities, marks) }
+}
+
+spec fn without(cities: Subset, marks: [Item]) -> Subset {
+  claim every city in 0..max_items {
+    subsets.has(result, city) == (subsets.has(cities, city) and not marks.has(city))
+  }
+
+  last = marks.last() else return cities
+  without(cities, marks[..marks.size - 1]) & ~subsets.only(last)
+}
+
+spec fn has_walks_from(
+  next: Arrivals,
+  marks: [Item],
+  before: [Arrivals],
+  index: Int,
+  leg: Departures,
+  position: Item,
+) -> Bool {
+  0 <= index < 1 << 17
+    and position < marks.size
+    and before.get(u32(index) ^ subsets.only(position)) is some(earlier)
+    and next.cover(marks[position], earlier, leg)
+}
+
+spec fn has_walks(
+  next: Arrivals,
+  origins: Origins,
+  marks: [Item],
+  before: [Arrivals],
+  index: Int,
+  leg: Departures,
+) -> Bool {
+  opaque
+
+  0 <= index < min(before.size, 1 << 17)
+    and (every position in 0..max_items {
+      if subsets.has(u32(index), position) and subsets.has(origins.code, position) {
+        has_walks_from(next, marks, before, index, leg, position)
+      }
+    })
+    and every city in 0..max_items {
+      if subsets.has(origins.unmarked, city) { next.cover(city, before[index], leg) }
+    }
+}
+
+proof fn keeps_walks(
+  next: Arrivals,
+  earlier: Arrivals,
+  origins: Origins,
+  marks: [Item],
+  before: [Arrivals],
+  index: Int,
+  leg: Departures,
+) {
+  require next.are_within(earlier), has_walks(earlier, origins, marks, before, index, leg)
+  claim has_walks(next, origins, marks, before, index, leg)
+}
+
+spec fn is_next(
+  next: Arrivals,
+  legs: Fares,
+  marks: [Item],
+  concert: Int,
+  leg: Departures,
+  before: [Arrivals],
+  index: Int,
+) -> Bool {
+  opaque
+
+  require 1 <= concert < legs.size, marks.size <= landmarks.max_per_group, 0 <= index < 1 << 17
+
+  code = index & ((1 << marks.size) - 1)
+  free = legs.free[concert - 1]
+  not (marks.size - (legs.size - concert) <= code.count_ones() <= concert)
+    or (has_walks(next, origins_of(free, marks), marks, before, index, leg)
+      and (index == code
+        or has_walks(next, origins_of(legs.cities() ^ free, marks), marks, before, code, leg)))
+}
+
+spec fn are_pushed(rows: [Row], earlier: [Row], arrivals: [Arrivals], marks: [Item]) -> Bool {
+  require marks.size <= landmarks.max_per_group, arrivals.size <= 1 << 17
+
+  rows.size == earlier.size + arrivals.size
+    and rows[..earlier.size] == earlier
+    and every index, row in rows[earlier.size..] {
+      (every city in 0..max_items { marks.has(city) or row[city] == arrivals[index].best[city] })
+        and every position, city in marks {
+          arrivals.get(u32(index) ^ subsets.only(position)) is some(other)
+            and row[city] == other.best[city]
+        }
+    }
+}
+
+spec fn Group.admits(self, rival: Rival, concert: Int, moves: Moves) -> Bool {
+  @legs.allow(rival) and rival.moves_before(concert) <= moves <= @max_moves
+}
+
+spec fn Group.arrival_holds(
+  self,
+  arrivals: [Arrivals],
+  concert: Int,
+  rival: Rival,
+  moves: Moves,
+) -> Bool {
+  opaque
+
+  from = if concert == 0 { -1 } else { rival.city(concert - 1) }
+  arrivals.get(slot(@marks, moves, rival.opening(concert))) is some(arrival)
+    and arrival.via(from, rival.city(concert)) <= @units_to(rival, concert)
+}
+
+spec fn Group.arrivals_hold(self, arrivals: [Arrivals], concert: Int) -> Bool {
+  opaque
+
+  every rival: Rival {
+    every moves in 0..2 {
+      if @admits(rival, concert, moves) { @arrival_holds(arrivals, concert, rival, moves) }
+    }
+  }
+}
+
+spec fn Group.row_holds(self, rows: [Row], concert: Int, rival: Rival, moves: Moves) -> Bool {
+  opaque
+
+  rows.get(row_index(@marks, @max_moves, concert, moves, rival.opening(concert + 1))) is some(row)
+    and row[rival.city(concert)] <= @units_to(rival, concert)
+}
+
+spec fn Group.rows_hold(self, rows: [Row], concerts: Int) -> Bool {
+  opaque
+
+  rows.size == concerts * slot_count(@marks, @max_moves) and every rival: Rival {
+    every concert in 0..concerts {
+      every moves in 0..2 {
+        if @admits(rival, concert, moves) { @row_holds(rows, concert, rival, moves) }
+      }
+    }
+  }
+}
+
+proof fn slot_splits(marks: [Item], moves: Moves, subset: Subset) {
+  spec code = code_of(marks, subset)
+
+  require marks.size <= landmarks.max_per_group
+
+  claim code < 1 << marks.size and slot(marks, 0, subset) == code
+  claim slot(marks, moves, subset) == code + if moves == 0 { 0 } else { 1 << marks.size }
+  claim Int(slot(marks, moves, subset)) & ((1 << marks.size) - 1) == code
+
+  subsets.members_of_first(marks.size)
+  subsets.same_members(code, code & subsets.first_items(marks.size))
+}
+
+proof fn row_index_by_shifting(
+  marks: [Item],
+  max_moves: Moves,
+  concert: Int,
+  moves: Moves,
+  subset: Subset,
+) {
+  require marks.size <= landmarks.max_per_group
+  claim row_index(marks, max_moves, concert, moves, subset)
+    == ((concert * (max_moves + 1) + moves) << marks.size) + code_of(marks, subset)
+
+  slot_splits(marks, moves, subset)
+}
+
+proof fn slot_with_other_city(marks: [Item], moves: Moves, subset: Subset, city: Item) {
+  require not marks.has(city), not subsets.has(subset, city)
+  claim code_of(marks, subset | subsets.only(city)) == code_of(marks, subset)
+  claim slot(marks, moves, subset | subsets.only(city)) == slot(marks, moves, subset)
+
+  subsets.with_member(subset, city)
+  subsets.same_members(code_of(marks, subset | subsets.only(city)), code_of(marks, subset))
+}
+
+proof fn slot_with_landmark(marks: [Item], moves: Moves, subset: Subset, position: Item) {
+  spec more = subset | subsets.only(marks[position])
+
+  require landmarks.is_group(marks, max_items),
+    position < marks.size,
+    not subsets.has(subset, marks[position])
+
+  claim code_of(marks, more).count_ones() == code_of(marks, subset).count_ones() + 1
+  claim subsets.has(slot(marks, moves, more), position)
+  claim slot(marks, moves, more) ^ subsets.only(position) == slot(marks, moves, subset)
+
+  subsets.with_member(subset, marks[position])
+  subsets.with_member(code_of(marks, subset), position)
+  subsets.same_members(code_of(marks, more), code_of(marks, subset) | subsets.only(position))
+}
+
+// Each concert plays at most one more landmark.
+proof fn landmarks_played(marks: [Item], rival: Rival, size: subsets.Count, from: Int, to: Int) {
+  require landmarks.is_group(marks, size), rival.plays_each_once(size), 0 <= from <= to <= size
+  decreases to
+  claim code_of(marks, rival.opening(to)).count_ones()
+    <= code_of(marks, rival.opening(from)).count_ones() + to - from
+
+  if from < to {
+    landmarks_played(marks, rival, size, from, to - 1)
+    rivals.opening_grows(rival, size, to - 1)
+    if marks.find(rival.city(to - 1)) is some(position) {
+      slot_with_landmark(marks, 0, rival.opening(to - 1), position)
+    } else {
+      slot_with_other_city(marks, 0, rival.opening(to - 1), rival.city(to - 1))
+    }
+  }
+}
+
+// No order has one of the codes that `travel` skips.
+proof fn code_is_not_skipped(marks: [Item], rival: Rival, size: subsets.Count, concert: Int) {
+  require landmarks.is_group(marks, size), rival.plays_each_once(size), 0 <= concert <= size
+  claim marks.size - (size - concert)
+    <= Int(code_of(marks, rival.opening(concert))).count_ones()
+    <= concert
+
+  landmarks_played(marks, rival, size, 0, concert)
+  landmarks_played(marks, rival, size, concert, size)
+  rivals.opening_ends_whole(rival, size)
+  subsets.members_of_first(size)
+  subsets.members_of_first(marks.size)
+  subsets.same_members(code_of(marks, rival.opening(0)), 0)
+  subsets.same_members(code_of(marks, rival.opening(size)), subsets.first_items(marks.size))
+}
+
+proof fn first_arrivals_hold(group: Group, arrivals: [Arrivals]) {
+  require group.is_valid(), arrivals.size == slot_count(group.marks, group.max_moves)
+  require arrivals[0] == Arrivals.at_start()
+  require group.max_moves == 0 or arrivals[1 << group.marks.size] == Arrivals.at_start()
+  claim group.arrivals_hold(arrivals, 0)
+
+  subsets.same_members(code_of(group.marks, 0), 0)
+  slot_splits(group.marks, 1, 0)
+}
+
+// The walks that were added from some cities include those that play `from` after `subset`.
+proof fn walk_is_added(
+  next: Arrivals,
+  cities: Subset,
+  marks: [Item],
+  before: [Arrivals],
+  leg: Departures,
+  moves: Moves,
+  subset: Subset,
+  from: Item,
+) {
+  require landmarks.is_group(marks, max_items),
+    subsets.has(cities, from),
+    not subsets.has(subset, from)
+  require has_walks(
+    next,
+    origins_of(cities, marks),
+    marks,
+    before,
+    slot(marks, moves, subset | subsets.only(from)),
+    leg,
+  )
+  claim before.get(slot(marks, moves, subset)) is some(earlier) and next.cover(from, earlier, leg)
+
+  if marks.find(from) is some(position) {
+    slot_with_landmark(marks, moves, subset, position)
+    prove subsets.has(code_of(marks, cities), position)
+  } else {
+    slot_with_other_city(marks, moves, subset, from)
+    prove subsets.has(without(cities, marks), from)
+  }
+}
+
+spec fn Group.are_next(self, concert: Int, before: [Arrivals], arrivals: [Arrivals]) -> Bool {
+  @is_valid()
+    and 1 <= concert < @legs.size
+    and arrivals.size == slot_count(@marks, @max_moves)
+    and every index, next in arrivals {
+      is_next(next, @legs, @marks, concert, @kinds[@legs.kinds[concert - 1]], before, index)
+    }
+}
+
+proof fn next_arrival_holds(
+  group: Group,
+  concert: Int,
+  before: [Arrivals],
+  arrivals: [Arrivals],
+  rival: Rival,
+  moves: Moves,
+) {
+  require group.are_next(concert, before, arrivals), group.arrivals_hold(before, concert - 1)
+  require group.admits(rival, concert, moves)
+  claim group.arrival_holds(arrivals, concert, rival, moves)
+
+  (legs, marks) = (group.legs, group.marks)
+  (played, from) = (rival.opening(concert - 1), rival.city(concert - 1))
+  (free, leg) = (legs.free[concert - 1], group.kinds[legs.kinds[concert - 1]])
+  rivals.opening_grows(rival, legs.size, concert - 1)
+  code_is_not_skipped(marks, rival, legs.size, concert)
+  slot_splits(marks, moves, rival.opening(concert))
+  index = slot(marks, moves, rival.opening(concert))
+  prove is_next(arrivals[index], legs, marks, concert, leg, before, index)
+  prove subsets.has(free, from) == (rival.clash != concert - 1)
+  if concert > 1 { rivals.cities_differ(rival, legs.size, concert - 2, concert) }
+  if rival.clash == concert - 1 {
+    subsets.members_of_first(legs.size)
+    walk_is_added(arrivals[index], legs.cities() ^ free, marks, before, leg, 0, played, from)
+    prove group.arrival_holds(before, concert - 1, rival, 0)
+  } else {
+    walk_is_added(arrivals[index], free, marks, before, leg, moves, played, from)
+    prove group.arrival_holds(before, concert - 1, rival, moves)
+  }
+}
+
+proof fn next_arrivals_hold(group: Group, concert: Int, before: [Arrivals], arrivals: [Arrivals]) {
+  require group.are_next(concert, before, arrivals), group.arrivals_hold(before, concert - 1)
+  claim group.arrivals_hold(arrivals, concert)
+
+  prove every rival: Rival {
+    every moves in 0..2 {
+      if group.admits(rival, concert, moves) {
+        group.arrival_holds(arrivals, concert, rival, moves)
+      }
+    }
+  } by {
+    next_arrival_holds(group, concert, before, arrivals, rival, moves)
+  }
+}
+
+spec fn Group.gain_rows(
+  self,
+  concert: Int,
+  arrivals: [Arrivals],
+  earlier: [Row],
+  rows: [Row],
+) -> Bool {
+  @is_valid()
+    and 0 <= concert < @legs.size
+    and arrivals.size == slot_count(@marks, @max_moves)
+    and @arrivals_hold(arrivals, concert)
+    and @rows_hold(earlier, concert)
+    and are_pushed(rows, earlier, arrivals, @marks)
+}
+
+proof fn new_row_holds(
+  group: Group,
+  concert: Int,
+  arrivals: [Arrivals],
+  earlier: [Row],
+  rows: [Row],
+  rival: Rival,
+  moves: Moves,
+) {
+  require group.gain_rows(concert, arrivals, earlier, rows), group.admits(rival, concert, moves)
+  claim group.row_holds(rows, concert, rival, moves)
+
+  (marks, city) = (group.marks, rival.city(concert))
+  rivals.opening_grows(rival, group.legs.size, concert)
+  slot_splits(marks, moves, rival.opening(concert + 1))
+  prove group.arrival_holds(arrivals, concert, rival, moves)
+  row = rows[earlier.size..][slot(marks, moves, rival.opening(concert + 1))]
+  prove row[city] == arrivals[slot(marks, moves, rival.opening(concert))].best[city] by {
+    if marks.find(city) is some(position) {
+      slot_with_landmark(marks, moves, rival.opening(concert), position)
+    } else {
+      slot_with_other_city(marks, moves, rival.opening(concert), city)
+    }
+  }
+}
+
+proof fn more_rows_hold(
+  group: Group,
+  concert: Int,
+  arrivals: [Arrivals],
+  earlier: [Row],
+  rows: [Row],
+) {
+  require group.gain_rows(concert, arrivals, earlier, rows)
+  claim group.rows_hold(rows, concert + 1)
+
+  prove every rival: Rival {
+    every each in 0..concert + 1 {
+      every moves in 0..2 {
+        if group.admits(rival, each, moves) { group.row_holds(rows, each, rival, moves) }
+      }
+    }
+  } by {
+    if each == concert {
+      new_row_holds(group, concert, arrivals, earlier, rows, rival, moves)
+    } else {
+      prove group.row_holds(earlier, each, rival, moves)
+    }
+  }
+}
+
+proof fn units_are_at_most_cents(group: Group, shift: Shift, rival: Rival, concert: Int) {
+  require group.is_valid(), walks.are_departures(group.kinds, group.legs, shift)
+  require group.legs.allow(rival), 0 <= concert <= group.legs.size
+  claim group.units_to(rival, concert) <= group.legs.cost_to(rival, concert) >> shift
+
+  if concert > 0 {
+    units_are_at_most_cents(group, shift, rival, concert - 1)
+    rivals.opening_grows(rival, group.legs.size, concert - 1)
+    walks.rounding_loses(
+      group.legs.cost_to(rival, concert - 1),
+      group.legs.leg(rival, concert - 1),
+      group.legs.cost_to(rival, concert),
+      shift,
+    )
+  }
+}
+
+proof fn tables_make_bounds(made: Bounds, legs: Fares, kinds: [Departures], concerts: Int) {
+  require walks.are_departures(kinds, legs, made.shift),
+    made.have_fares(legs),
+    concerts <= legs.size
+  require made.tables.size == groups
+  require every number, marks in made.marks.cities {
+    group = Group { legs, kinds, marks, max_moves: made.max_moves }
+    group.is_valid() and group.rows_hold(made.tables[number], concerts)
+  }
+
+  claim made.hold(legs, concerts)
+
+  prove every rival: Rival {
+    every concert in 0..concerts {
+      every moves in 0..=made.max_moves {
+        if legs.allow(rival) and rival.moves_before(concert) <= moves {
+          made.is_within(
+            concert,
+            rival.opening(concert + 1),
+            moves,
+            rival.city(concert),
+            legs.cost_to(rival, concert) >> made.shift,
+          )
+        }
+      }
+    }
+  } by {
+    prove every number, marks in made.marks.cities {
+      made.tables[number].get(
+        row_index(marks, made.max_moves, concert, moves, rival.opening(concert + 1))
+      ) is some(row) and row[rival.city(concert)] <= legs.cost_to(rival, concert) >> made.shift
+    } by {
+      group = Group { legs, kinds, marks, max_moves: made.max_moves }
+      units_are_at_most_cents(group, made.shift, rival, concert)
+      prove group.row_holds(made.tables[number], concert, rival, moves)
+    }
+  }
+}
