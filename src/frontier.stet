@@ -4,11 +4,13 @@
 // The cells are numbered with no gaps. Threads first take equal ranges of them, and mark the cities
 // that each could be reached from. They then take a city each, and make its cells of the next
 // layer.
+part proofs/frontier
+
 import masks
 import parallel
 import cpu/simd512
 import ./bounds { Bounds, Moves }
-import ./fares { Fares }
+import ./fares { Fares, no_way }
 import ./subsets { Item, Subset, max_items }
 import ./walks
 
@@ -31,7 +33,13 @@ type Block = [u64; max_items]
 const block_size = 64
 
 // What one layer is made by. `limit` is the most that a tour's legs may cost.
-pub data Step { legs: read Fares, bounds: read Bounds, concert: Item, moves: Moves, limit: Int }
+pub data Step {
+  legs: read Fares,
+  bounds: read Bounds,
+  concert: Item,
+  moves: Moves,
+  limit: Int where it < no_way,
+}
 
 // The lists are longer than `size`, since each layer reuses the memory of those before it.
 pub type Frontier {
@@ -40,6 +48,7 @@ pub type Frontier {
   spare: List<Finish> = [],
   blocks: List<Block> = [],
 }
+  claim @size <= @current.size
 
 pub fn Frontier.new() -> Frontier { Frontier {} }
 
@@ -55,13 +64,16 @@ pub fn Frontier.cells(self) -> [Finish] { @current[..@size] }
 // Becomes the layer for one concert earlier, and takes the cells that it tried from `budget`.
 // Returns false, and stays as it was, if that would be more than the budget.
 pub fn Frontier.advance(edit self, step: Step, blocks_per_range: Int, edit budget: Int) -> Bool {
+  proved require step.is_valid()
+  claim if result {
+    step.makes(old @current[..old @size], @current[..@size], step.legs.size)
+  }
+
   cells = @current[..@size]
   block_count = cells.size.ceil_div(block_size)
   @blocks.grow_to(block_count, [0; max_items])
   edit blocks = @blocks[..block_count]
-  blocks.parallel_chunks(blocks_per_range, (start, edit range) => {
-    step.mark(cells[start * block_size..], edit range)
-  })
+  step.mark_on_threads(cells, edit blocks, blocks_per_range)
 
   starts = starts_by_city(blocks)
   tried = starts[max_items]
@@ -69,21 +81,10 @@ pub fn Frontier.advance(edit self, step: Step, blocks_per_range: Int, edit budge
   budget -= tried
 
   @spare.grow_to(tried, blank)
-  var size = 0
-  if block_count <= blocks_per_range {
-    for city in 0..step.legs.size {
-      end = size + starts[city + 1] - starts[city]
-      size += step.extend(cells, blocks, city, edit @spare[size..end])
-    }
+  size = if block_count <= blocks_per_range {
+    step.extend_in_turn(cells, blocks, starts, edit @spare)
   } else {
-    counts = parallel.map_parts(edit @spare, starts[..=step.legs.size], (city, edit part) => {
-      step.extend(cells, blocks, city, edit part)
-    })
-
-    for city, count in counts {
-      @spare.copy_items(starts[city], size, count)
-      size += count
-    }
+    step.extend_on_threads(cells, blocks, starts[..=step.legs.size], edit @spare)
   }
 
   swap(edit @current, edit @spare)
@@ -91,26 +92,87 @@ pub fn Frontier.advance(edit self, step: Step, blocks_per_range: Int, edit budge
   true
 }
 
-// Fills the blocks for the first of `cells`.
-simd fn Step.mark(self, cells: [Finish], edit blocks: [Block]) {
+fn Step.mark_on_threads(self, cells: [Finish], edit blocks: [Block], blocks_per_range: Int) {
+  proved require @is_valid(), cells.size <= blocks.size * block_size
+  claim @are_marks(cells, blocks)
+
+  blocks.parallel_chunks(blocks_per_range, (start, edit range) => {
+    invariant every index in 0..min(start, blocks.size) { @is_block(cells, index, blocks[index]) }
+
+    @mark(cells, start, edit range)
+  })
+}
+
+// Fills a range of the blocks, from number `start`.
+simd fn Step.mark(self, cells: [Finish], start: Size, edit blocks: [Block]) {
+  proved require @is_valid()
+  claim every index, block in blocks { @is_block(cells, start + index, block) }
+
   simd512.enable()
+  for index, edit block in blocks {
+    invariant every done in 0..index { @is_block(cells, start + done, blocks[done]) }
+
+    by_city(@origins(cells.chunk_up_to(start + index, block_size)), @legs.size, edit block)
+    prove @is_block(cells, start + index, block)
+  }
+}
+
+// Returns the cities that it's worth coming from, for each of a block's cells.
+inline fn Step.origins(self, cells: [Finish]) -> [Subset; block_size] {
+  proved require @is_valid(), cells.size <= block_size
+  claim every position, cell in cells {
+    every city in 0..@legs.size { @is_mark(cell, city, subsets.has(result[position], city)) }
+  }
+
   fares_to = @bounds.fares_to[@legs.kinds[@concert]]
   free = @legs.free[@concert]
-  for index, edit block in blocks {
-    var origins = [u32(0); block_size]
-    for position, cell in cells.chunk_up_to(index, block_size) {
-      moves: Moves = @moves & Int(cell.moved == no_booking)
-      least = @bounds.row(@concert, cell.opening, moves)
-      fare = fares_to[cell.city]
-      slack = walks.in_units(@limit - cell.cents, @bounds.shift)
-      affordable = masks.bitmask_x32(city => least[city].saturating_add(fare[city]) <= slack)
-      origins[position] = affordable & cell.opening & (free | (u32.max_value() * u32(moves)))
+  var origins = [u32(0); block_size]
+  for position, cell in cells {
+    invariant every done in 0..position {
+      every city in 0..@legs.size {
+        @is_mark(cells[done], city, subsets.has(origins[done], city))
+      }
     }
 
-    for city in 0..@legs.size {
-      bit = subsets.only(city)
-      block[city] = masks.bitmask_x64(position => origins[position] & bit != 0)
+    moves: Moves = @moves & Int(cell.moved == no_booking)
+    least = @bounds.row(@concert, cell.opening, moves)
+    fare = fares_to[cell.city]
+    slack = walks.in_units(@limit - cell.cents, @bounds.shift)
+    affordable = masks.bitmask_x32(city => least[city].saturating_add(fare[city]) <= slack)
+    origins[position] = affordable & cell.opening & (free | (u32.max_value() * u32(moves)))
+    prove every city in 0..@legs.size {
+      @is_mark(cell, city, subsets.has(origins[position], city))
+    } by {
+      prove moves == @moves_left(cell)
+      prove subsets.has(affordable, city) == (least[city].saturating_add(fare[city]) <= slack)
+      prove fare[city] <= @fare_to(cell, city) >> @bounds.shift
+      prove if @can_afford(cell, city) { subsets.has(affordable, city) }
+      prove subsets.has(origins[position], city)
+          == (subsets.has(affordable, city) and @may_precede(cell, city)) by {
+        cases moves
+      }
     }
+  }
+
+  origins
+}
+
+inline fn by_city(origins: [Subset; block_size], size: subsets.Count, edit block: Block) {
+  claim every city in 0..size {
+    every position in 0..block_size {
+      has_bit(block[city], position) == subsets.has(origins[position], city)
+    }
+  }
+
+  for city in 0..size {
+    invariant every done in 0..city {
+      every position in 0..block_size {
+        has_bit(block[done], position) == subsets.has(origins[position], done)
+      }
+    }
+
+    bit = subsets.only(city)
+    block[city] = masks.bitmask_x64(position => origins[position] & bit != 0)
   }
 }
 
@@ -125,21 +187,108 @@ simd fn starts_by_city(blocks: [Block]) -> [Int; max_items + 1] {
   starts
 }
 
+// Writes the next layer at the start of `out`, and returns its size.
+fn Step.extend_in_turn(
+  self,
+  cells: [Finish],
+  blocks: [Block],
+  starts: [Int],
+  edit out: [Finish],
+) -> Size {
+  proved require @is_valid(), @are_marks(cells, blocks)
+  claim result <= out.size and @makes(cells, out[..result], @legs.size)
+
+  var size: Size = 0
+  for city in 0..@legs.size {
+    invariant size <= out.size and @makes(cells, out[..size], city)
+
+    end = size + starts[city + 1] - starts[city]
+    spec made = out[..size]
+    count = @extend(cells, blocks, city, edit out[size..end])
+    proof one_more_city(self, cells, city, made, out[size..end][..count], out[..size + count])
+    size += count
+  }
+
+  size
+}
+
+// The same, but each city has its own part of `out`, and the gaps are closed afterward.
+fn Step.extend_on_threads(
+  self,
+  cells: [Finish],
+  blocks: [Block],
+  starts: [Int],
+  edit out: [Finish],
+) -> Size {
+  proved require @is_valid(), @are_marks(cells, blocks), starts.size == @legs.size + 1
+  claim result <= out.size and @makes(cells, out[..result], @legs.size)
+
+  counts = parallel.map_parts(
+    edit out,
+    starts,
+    (city, edit part) => @extend(cells, blocks, city, edit part),
+  )
+  spec parts = out
+  prove every city, count in counts { @is_part(cells, city, parts, starts, count) }
+
+  var size: Size = 0
+  for city, count in counts {
+    invariant size <= starts[city] <= out.size and out[starts[city]..] == parts[starts[city]..]
+    invariant @makes(cells, out[..size], city)
+
+    spec made = out[..size]
+    out.copy_items(starts[city], size, count)
+    proof one_more_city(
+      self,
+      cells,
+      city,
+      made,
+      parts[starts[city]..starts[city + 1]][..count],
+      out[..size + count],
+    )
+    size += count
+  }
+
+  size
+}
+
 // Puts `city` before each cell that's marked for it, and keeps the cheapest for each subset. `out`
 // has room for them all, and the result is how many were kept.
-simd fn Step.extend(self, cells: [Finish], blocks: [Block], city: Item, edit out: [Finish]) -> Int {
-  if out.is_empty() { return 0 }
+simd fn Step.extend(
+  self,
+  cells: [Finish],
+  blocks: [Block],
+  city: Item,
+  edit out: [Finish],
+) -> Size {
+  proved require @is_valid(), @are_marks(cells, blocks), city < @legs.size
+  claim result <= out.size and @makes_for(city, cells, out[..result])
+
   prices = @legs.after(@concert)[city]
   is_free = subsets.has(@legs.free[@concert], city)
   booking = if is_free { no_booking } else { u16(@concert * max_items + city) }
 
   // This is a hash table by subset. A slot has 0, or 1 more than a position in `out`.
   bits = out.size.bit_width() + 2
-  var slots = List.filled(1 << bits, u32(0)), count = 0
+  var slots = List.filled(if out.is_empty() { 0 } else { 1 << bits }, u32(0)), count: Size = 0
   for index, block in blocks {
+    invariant is_table(slots, out, count, city) and @only_extends(cells, out[..count])
+    invariant every done in 0..min(index * block_size, cells.size) {
+      @keeps(cells[done], city, out[..count])
+    }
+
     var marked = block[city]
+    prove @is_block(cells, index, block)
     while marked != 0 {
+      invariant is_table(slots, out, count, city) and @only_extends(cells, out[..count])
+      invariant marked & ~block[city] == 0
+      invariant every done in 0..min((index + 1) * block_size, cells.size) {
+        has_bit(marked, done - index * block_size) or @keeps(cells[done], city, out[..count])
+      }
+
       later = cells[index * block_size + marked.trailing_zeros()]
+      prove has_bit(block[city], marked.trailing_zeros()) and @may_precede(later, city)
+      proof lowest_bit_goes(marked)
       marked &= marked - 1
       cell = Finish {
         cents: later.cents + prices[later.city],
@@ -149,27 +298,52 @@ simd fn Step.extend(self, cells: [Finish], blocks: [Block], city: Item, edit out
       }
 
       if cell.cents > @limit { continue }
-      var slot = Int((u64(cell.opening) *% 0x9e37_79b9_7f4a_7c15) >> (64 - bits))
-      loop {
-        if slots[slot] == 0 {
-          out[count] = cell
-          count += 1
-          slots[slot] = u32(count)
-          break
-        }
-
-        if out[slots[slot] - 1].absorb(cell) { break }
-        slot = (slot + 1) & (slots.size - 1)
-      }
+      spec before = out[..count]
+      count = insert(cell, edit slots, bits, edit out, count)
+      proof one_more_cell(self, cells, later, cell, before, out[..count])
     }
   }
 
   count
 }
 
+// Returns the new count of the cells in `out`.
+inline fn insert(
+  cell: Finish,
+  edit slots: [u32],
+  bits: Int,
+  edit out: [Finish],
+  count: Size,
+) -> Size {
+  proved require is_table(slots, out, count, cell.city)
+  claim is_table(slots, out, result, cell.city)
+    and is_inserted(cell, (old out)[..count], out[..result])
+
+  var slot = Int((u64(cell.opening) *% 0x9e37_79b9_7f4a_7c15) >> (64 - bits))
+  while slots[slot] != 0 {
+    invariant out == old out
+
+    if out[slots[slot] - 1].absorb(cell) {
+      prove out[..count][slots[slot] - 1].covers(cell)
+      return count
+    }
+
+    slot = (slot + 1) & (slots.size - 1)
+  }
+
+  out[count] = cell
+  slots[slot] = u32(count + 1)
+  prove out[..count + 1][count].covers(cell)
+  count + 1
+}
+
 // If one of two cells for a city makes the other needless, this becomes that one and returns true.
 // A booking is only worth moving if that's cheaper than moving none.
 inline fn Finish.absorb(edit self, other: Finish) -> Bool {
+  proved require @city == other.city
+  claim self == old self or (result and self == other)
+  claim if result { @covers(old self) and @covers(other) }
+
   if @opening != other.opening { return false }
   if @moved == other.moved {
     @cents = min(@cents, other.cents)
