@@ -4,13 +4,14 @@
 // The cells are numbered with no gaps. Threads first take equal ranges of them, and mark the cities
 // that each could be reached from. They then take a city each, and make its cells of the next
 // layer.
-part proofs/frontier
+part proofs/frontier, proofs/endings
 
 import masks
 import parallel
 import cpu/simd512
 import ./bounds { Bounds, Moves }
 import ./fares { Fares, no_way }
+import ./rivals { Rival, no_clash }
 import ./subsets { Item, Subset, max_items }
 import ./walks
 
@@ -53,9 +54,15 @@ pub type Frontier {
 pub fn Frontier.new() -> Frontier { Frontier {} }
 
 // Goes back to the end of the tour, where nothing is left to play.
-pub fn Frontier.restart(edit self, cities: Subset) {
+pub fn Frontier.restart(edit self, legs: Fares) {
+  claim every moves: Moves {
+    every limit: Int { is_layer(@cells(), legs, legs.size, moves, limit) }
+  } by {
+    last_layer(@cells(), legs, moves, limit)
+  }
+
   @current.grow_to(1, blank)
-  @current[0] = Finish { ..blank, opening: cities }
+  @current[0] = Finish { ..blank, opening: legs.cities() }
   @size = 1
 }
 
@@ -65,9 +72,7 @@ pub fn Frontier.cells(self) -> [Finish] { @current[..@size] }
 // Returns false, and stays as it was, if that would be more than the budget.
 pub fn Frontier.advance(edit self, step: Step, blocks_per_range: Int, edit budget: Int) -> Bool {
   proved require step.is_valid()
-  claim if result {
-    step.makes(old @current[..old @size], @current[..@size], step.legs.size)
-  }
+  claim if result { step.makes((old self).cells(), @cells(), step.legs.size) }
 
   cells = @current[..@size]
   block_count = cells.size.ceil_div(block_size)

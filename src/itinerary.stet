@@ -1,5 +1,7 @@
 // An order for a tour that has been checked against the rules. Only this module can make one, so
 // whatever the search proposes, nothing that breaks them is printed.
+import ./answers
+import ./fares { no_way }
 import ./tour { City, Constraint, Journey, Money, Tour }
 
 // `order` has each concert's city, and `legs[i]` is the journey after concert i.
@@ -25,6 +27,20 @@ pub spec fn Itinerary.keeps_rules(self, plan: Tour) -> Bool {
       tour.is_cheapest_in_time(leg, choices, plan.hours_after(concert))
         and tour.wins_ties(leg, choices)
     }
+}
+
+// It's the one right itinerary, or else there's none and the tour is impossible.
+pub spec fn is_best(plan: Tour, best: Itinerary?) -> Bool {
+  match best {
+    some(found) =>
+      found.keeps_rules(plan) and answers.is_cheapest(plan, found.order, found.total.units)
+    none => answers.is_impossible(plan)
+  }
+}
+
+pub spec fn is_priced(plan: Tour, best: Itinerary?, constraints: [Constraint]) -> Bool {
+  cents = if best is some(found) { found.total.units } else { no_way }
+  is_best(plan, best) and answers.are_constraints(plan, cents, constraints)
 }
 
 // `constraints` has each booking that by itself makes the tour dearer or impossible. The costliest

@@ -3,13 +3,17 @@
 // A pass builds the table from the last concert back to the first, and drops each cell whose cost
 // and lower bound come to more than a limit. So it finds every tour within the limit, exactly. The
 // limit starts at the bound for the whole tour, and rises until a pass finds one.
+part proofs/pruned
+
+import ./answers { begins, wins_tie }
 import ./bounds { Bounds, Moves }
 import ./fares { Fares }
-import ./frontier { Finish, Frontier, Step, no_booking }
+import ./frontier { Finish, Frontier, Step, is_layer, no_booking }
 import ./landmarks
-import ./subsets
+import ./rivals { Rival, no_clash }
+import ./subsets { Item, Subset }
 import ./tolls
-import ./tour { City, Constraint, Money }
+import ./tour { City, Constraint, Money, Tour }
 import ./walks { ceiling }
 
 // The bounds rule out too little of this tour's table, as when it's impossible or most orders tie.
@@ -25,7 +29,7 @@ const cells_per_code = 192
 pub const small_pass = 4096
 
 pub type Search {
-  legs: Fares,
+  pub readonly legs: Fares,
   max_total: Int,  // No tour costs more.
   bounds: Bounds,
   layer: Frontier,
@@ -34,6 +38,8 @@ pub type Search {
 }
 
 pub fn Search.new(take legs: Fares, budget: Int, blocks_per_range: Int) -> Search {
+  claim if succeeds { result.is_ready() and result.legs.agree_with(legs) }
+
   var dearest = 0
   legs.each_fare((_, cents) => { dearest = max(dearest, cents) })
   if dearest >= tolls.fare_limit { fail Ineffective {} }
@@ -56,6 +62,10 @@ pub data Route { order: List<City>, cents: Int }
 
 // Of the routes that tie, returns the one that has the lower city where they first differ.
 pub fn Search.cheapest(edit self) -> Route {
+  proved require @is_ready()
+  claim @legs == old @legs
+  claim if succeeds { @is_ready() and result.is_cheapest(@legs) }
+
   lowest = @lowest_possible()
   highest = @max_total - @legs.base
   if lowest > highest { fail Ineffective {} }
@@ -68,6 +78,8 @@ pub fn Search.cheapest(edit self) -> Route {
   var withheld = max(@budget - @budget / 16 - small_pass, 0)
   @budget -= withheld
   loop {
+    invariant @is_ready() and @legs == old @legs
+
     @coarsen(limit)
     budget_before = @budget
     found = @route_within(limit)
@@ -95,9 +107,22 @@ fn Search.lowest_possible(self) -> Int {
 }
 
 fn Search.route_within(edit self, limit: Int) -> Route? {
+  proved require @is_ready()
+  claim @legs == old @legs
+  claim if succeeds { @is_ready() }
+  claim if succeeds and result is some(route) { route.is_cheapest(@legs) }
+
   var layers = List<List<Finish>>()
-  @layer.restart(@legs.cities())
+  @layer.restart(@legs)
   for concert in reverse 0..@legs.size {
+    invariant @is_ready()
+      and @legs == old @legs
+      and is_layer(@layer.cells(), @legs, concert, 0, limit)
+    invariant layers.size == @legs.size - concert
+    invariant every done, cells in layers {
+      is_layer(cells, @legs, @legs.size - 1 - done, 0, limit)
+    }
+
     @sharpen(@legs.size)
     @advance(concert, 0, limit)
     if @layer.size == 0 { return none }
@@ -105,22 +130,30 @@ fn Search.route_within(edit self, limit: Int) -> Route? {
   }
 
   layers.reverse()
-  read_route(@legs, layers)
+  read_route(@legs, layers, proof_only(limit))
 }
 
 // Takes the lowest of the cheapest cities for each concert in turn. No tie is broken anywhere else.
-fn read_route(legs: Fares, layers: [List<Finish>]) -> Route {
-  first = layers[0].min_by(cell => (cell.cents, cell.city)) else panic("no layer is empty")
-  var order: List<City> = [first.city], last = first
-  for concert in 1..legs.size {
-    played = last.opening | subsets.only(last.city)
-    prices = legs.after(concert - 1)
-    onward = layers[concert].filter(cell => {
-      cell.opening == played and prices[last.city][cell.city] + cell.cents == last.cents
-    })
+fn read_route(legs: Fares, layers: [List<Finish>], limit: ProofOnly<Int>) -> Route {
+  proved require layers.size == legs.size
+  proved require every concert, cells in layers { is_layer(cells, legs, concert, 0, limit) }
+  claim result.is_cheapest(legs)
 
-    last = onward.min_by(cell => cell.city) else panic("each cell was made from a later one")
-    order.push(last.city)
+  first = layers[0].min_by(cell => (cell.cents, cell.city)) else panic("no layer is empty")
+  var order: List<City> = [first.city], played = subsets.only(first.city), left = first.cents
+  proof reading_starts(legs, layers[0], limit, first)
+  for concert in 1..legs.size {
+    invariant order.size == concert and is_read(order, legs, first.cents, played, left)
+
+    prices = legs.after(concert - 1)[order[concert - 1]]
+    onward = layers[concert].filter(
+      cell => cell.opening == played and prices[cell.city] + cell.cents <= left
+    )
+    next = onward.min_by(cell => cell.city) else panic("each cell was made from a later one")
+    proof reading_goes_on(order, legs, first.cents, played, left, layers[concert], limit, next.city)
+    order.push(next.city)
+    played |= subsets.only(next.city)
+    left -= prices[next.city]
   }
 
   Route { order, cents: legs.base + first.cents }
@@ -129,37 +162,79 @@ fn read_route(legs: Fares, layers: [List<Finish>]) -> Route {
 // Returns each booking that alone stands in the way of a tour that's cheaper than the best route.
 // Call it last, since it may leave bounds for only the first concerts.
 pub fn Search.constraints(edit self, best: Route) -> List<Constraint> {
-  if @bounds.max_moves == 0 { return [] }
+  proved require @is_ready()
+  claim if succeeds { are_savings(result, old @legs, best.cents - old @legs.base) }
+
+  if @bounds.max_moves == 0 {
+    proof nothing_to_move(@legs)
+    return []
+  }
+
   limit = best.cents - @legs.base
-  @layer.restart(@legs.cities())
+  @layer.restart(@legs)
   for concert in reverse 0..@legs.size {
+    invariant @legs == old @legs and @bounds.hold(@legs, concert) and @bounds.max_moves == 1
+    invariant is_layer(@layer.cells(), @legs, concert, 1, limit)
+
     @sharpen(concert + 1)
     @advance(concert, 1, limit)
   }
 
   tours = @layer.cells().sorted_by(cell => (cell.cents, cell.moved))
+  proof sorting_keeps_a_layer(@layer.cells(), tours, @legs, limit)
   if tours.first_where(cell => cell.moved == no_booking)?.cents != limit {
     panic("both passes agree on the minimum")
   }
 
+  found = first_of_each_booking(tours, @legs.base, limit)
+  proof firsts_are_savings(found, tours, @legs, limit)
+  found
+}
+
+fn first_of_each_booking(tours: [Finish], base: Int, limit: Int) -> List<Constraint> {
+  proved require every at, cell in tours {
+    every earlier in 0..at { tours[earlier].cents <= cell.cents }
+  }
+
+  claim are_firsts(result, tours, tours.size, base, limit)
+
   var found = List<Constraint>(), is_listed = [false; no_booking]
-  for cell in tours {
-    if cell.cents == limit { break }
-    if replace(edit is_listed[cell.moved], true) { continue }
+  for at, cell in tours {
+    invariant are_firsts(found, tours, at, base, limit)
+    invariant every moved, is_set in is_listed {
+      is_set == any booking in found { is_numbered(booking, moved) }
+    }
+
+    if cell.cents >= limit or is_listed[cell.moved] { continue }
+    is_listed[cell.moved] = true
     (concert, city) = frontier.concert_and_city(cell.moved)
-    found.push(Constraint { city, concert, total_without: Money.units(@legs.base + cell.cents) })
+    spec before = found
+    found.push(Constraint { city, concert, total_without: Money.units(base + cell.cents) })
+    prove every place, booking in before { found[place] == booking }
+    prove is_numbered(found[before.size], cell.moved)
   }
 
   found
 }
 
 fn Search.advance(edit self, concert: Int, moves: Moves, limit: Int) {
+  proved require 0 <= concert < @legs.size,
+    @bounds.hold(@legs, concert + 1),
+    moves <= @bounds.max_moves
+  proved require is_layer(@layer.cells(), @legs, concert + 1, moves, limit)
+  claim if succeeds { is_layer(@layer.cells(), @legs, concert, moves, limit) }
+
+  spec later = @layer.cells()
   step = Step { legs: @legs, bounds: @bounds, concert, moves, limit }
   if not @layer.advance(step, @blocks_per_range, edit @budget) { fail Ineffective {} }
+  proof frontier.next_layer(step, later, @layer.cells())
 }
 
 // Remakes the bounds in a larger unit, if they can't count as far as the limit.
 fn Search.coarsen(edit self, limit: Int) {
+  proved require @is_ready()
+  claim @is_ready()
+
   if limit >> @bounds.shift < ceiling { return }
   shift = walks.shift_for(2 * limit)
   @bounds = Bounds(@legs, @legs.size, @bounds.marks.per_group, @bounds.max_moves, shift)
@@ -167,6 +242,9 @@ fn Search.coarsen(edit self, limit: Int) {
 
 // Makes tighter bounds for the first `concerts`, if the layer has grown enough to repay that.
 fn Search.sharpen(edit self, concerts: Int) {
+  proved require @bounds.hold(@legs, concerts)
+  claim @bounds.hold(@legs, concerts) and @bounds.max_moves == old @bounds.max_moves
+
   if @layer.size < cells_per_code << @bounds.marks.per_group { return }
   per_group = @bounds.marks.per_group + more_landmarks
   if per_group > min(@legs.size, landmarks.max_per_group) { return }

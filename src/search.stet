@@ -1,5 +1,6 @@
 // Solves a tour by Held-Karp: with the pruned table if that works, and otherwise with the full one.
 import parallel
+import ./answers
 import ./fares { Fares }
 import ./full_table
 import ./itinerary { Itinerary, Priced }
@@ -50,12 +51,18 @@ fn complete(plan: Tour, take priced: Priced?, ideal_route: Route?) -> Solution {
 }
 
 fn pruned_solve(plan: Tour, take legs: Fares, blocks_per_range: Int) -> Priced? {
-  claim if result is some(priced) and priced.best is some(found) { found.keeps_rules(plan) }
+  proved require legs.stand_for(plan)
+  claim if result is some(priced) { itinerary.is_priced(plan, priced.best, priced.constraints) }
 
   {
     var search = Search(legs, budget(plan.cities.size), blocks_per_range)
     route = search.cheapest()
-    Priced { best: checked(plan, route), constraints: search.constraints(route) }
+    spec tolled = search.legs
+    constraints = search.constraints(route)
+    prove tolled.stand_for(plan)
+    proof pruned.route_is_the_answer(route, tolled, plan)
+    proof pruned.savings_are_the_answer(constraints, tolled, route.cents, plan)
+    Priced { best: checked(plan, route), constraints }
   } catch pruned.Ineffective(_) {
     none
   }

@@ -151,3 +151,12 @@ proof fn tolls_keep_totals(legs: Fares, before: Fares, tolls: [Int; max_items], 
     permutation_sum(rival.order, range_list(0, legs.size), city => tolls.get(city) else 0)
   }
 }
+
+pub proof fn same_cities_cost_the_same(legs: Fares, a: Rival, b: Rival, from: Int, to: Int) {
+  require 0 <= from <= to, a.matches(b, from, to + 1)
+  decreases to
+  claim legs.cost_to(a, to) - legs.cost_to(a, from) == legs.cost_to(b, to) - legs.cost_to(b, from)
+  claim every concert in from..to { legs.leg(a, concert) == legs.leg(b, concert) }
+
+  if from < to { same_cities_cost_the_same(legs, a, b, from, to - 1) }
+}

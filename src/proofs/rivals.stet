@@ -83,3 +83,72 @@ pub proof fn opening_ends_whole(rival: Rival, size: Count) {
   subsets.members_of_first(size)
   subsets.same_members(rival.opening(size), subsets.first_items(size))
 }
+
+pub spec fn Rival.has_size(self, size: Int) -> Bool {
+  @order.size == size
+    and @city(size) == 0
+    and every concert, city in @order { @city(concert) == city }
+}
+
+// At some of its concerts, it plays different members of `cities`.
+pub spec fn Rival.plays(self, from: Int, to: Int, cities: Subset) -> Bool {
+  opaque
+
+  every concert in from..to {
+    subsets.has(cities, @city(concert))
+      and every earlier in from..concert { @city(earlier) != @city(concert) }
+  }
+}
+
+pub spec fn Rival.matches(self, other: Rival, from: Int, to: Int) -> Bool {
+  every concert in from..to { @city(concert) == other.city(concert) }
+}
+
+// It follows `early` up to a concert, plays that in `city`, and then follows `late`.
+pub spec fn spliced(
+  early: Rival,
+  concert: Int,
+  city: Item,
+  late: Rival,
+  size: Count,
+  clash: Int,
+) -> Rival {
+  opaque
+
+  require 0 <= concert < size
+  claim result.has_size(size) and result.clash == clash and result.city(concert) == city
+  claim result.matches(early, 0, concert) and result.matches(late, concert + 1, size)
+
+  order = range_list(0, size).map(
+    at => Int(
+      if at < concert { early.city(at) } else if at == concert { city } else { late.city(at) }
+    )
+  )
+  Rival { order, clash }
+}
+
+pub proof fn plays_one_earlier(
+  longer: Rival,
+  ending: Rival,
+  concert: Int,
+  size: Int,
+  cities: Subset,
+) {
+  require ending.plays(concert + 1, size, cities), longer.matches(ending, concert + 1, size)
+  require not subsets.has(cities, longer.city(concert))
+  claim longer.plays(concert, size, cities | subsets.only(longer.city(concert)))
+
+  subsets.with_member(cities, longer.city(concert))
+}
+
+pub proof fn plays_everywhere(rival: Rival, size: Count, cities: Subset) {
+  require rival.has_size(size),
+    rival.plays(0, size, cities),
+    cities & ~subsets.first_items(size) == 0
+  claim rival.plays_each_once(size)
+
+  subsets.members_of_first(size)
+  prove every city in 0..max_items {
+    if subsets.has(cities, city) { subsets.has(subsets.first_items(size), city) }
+  }
+}

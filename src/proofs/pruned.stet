@@ -1,0 +1,238 @@
+part of pruned
+
+// Its bounds hold for every concert, and allow for moving a booking if there is one.
+pub spec fn Search.is_ready(self) -> Bool {
+  @bounds.hold(@legs, @legs.size)
+    and (@bounds.max_moves == 1 or every free in @legs.free { free == @legs.cities() })
+}
+
+pub spec fn Route.is_cheapest(self, legs: Fares) -> Bool {
+  opaque
+
+  every rival: Rival {
+    if frontier.is_wanted(rival, legs, 0, @cents - legs.base) {
+      legs.base + legs.cost(rival) == @cents and wins_tie(@order, rival)
+    }
+  }
+}
+
+pub proof fn route_is_the_answer(route: Route, legs: Fares, plan: Tour) {
+  require route.is_cheapest(legs), legs.stand_for(plan)
+  claim answers.is_cheapest(plan, route.order, route.cents)
+}
+
+// No order is cheaper than `cents`, or ties and is ahead so far. One that's level has played
+// the same cities, and has `left` to spend.
+spec fn is_read(order: [City], legs: Fares, cents: Int, played: Subset, left: Int) -> Bool {
+  opaque
+
+  every rival: Rival {
+    if frontier.is_wanted(rival, legs, 0, cents) {
+      is_behind_or_level(rival, order, legs, cents, played, left)
+    }
+  }
+}
+
+spec fn is_behind_or_level(
+  rival: Rival,
+  order: [City],
+  legs: Fares,
+  cents: Int,
+  played: Subset,
+  left: Int,
+) -> Bool {
+  concert = order.size - 1
+  legs.cost(rival) == cents
+    and wins_tie(order, rival)
+    and (not begins(order, rival)
+      or (played == rival.opening(order.size) and left == cents - legs.cost_to(rival, concert)))
+}
+
+proof fn reading_starts(legs: Fares, cells: [Finish], limit: Int, first: Finish) {
+  require is_layer(cells, legs, 0, 0, limit), cells.has(first)
+  require every cell in cells {
+    first.cents < cell.cents or (first.cents == cell.cents and first.city <= cell.city)
+  }
+
+  claim first.cents <= limit
+    and is_read([first.city], legs, first.cents, subsets.only(first.city), first.cents)
+
+  prove every rival: Rival {
+    if frontier.is_wanted(rival, legs, 0, first.cents) {
+      is_behind_or_level(
+        rival,
+        [first.city],
+        legs,
+        first.cents,
+        subsets.only(first.city),
+        first.cents,
+      )
+    }
+  } by {
+    prove any cell in cells { cell.stands_for(legs, 0, rival) }
+  }
+}
+
+proof fn reading_goes_on(
+  order: [City],
+  legs: Fares,
+  cents: Int,
+  played: Subset,
+  left: Int,
+  cells: [Finish],
+  limit: Int,
+  next: Item,
+) {
+  spec last = order[order.size - 1]
+
+  require is_read(order, legs, cents, played, left), 1 <= order.size < legs.size
+  require is_layer(cells, legs, order.size, 0, limit), cents <= limit, 0 <= last < subsets.max_items
+  require every cell in cells {
+    if cell.opening == played and legs.fare(order.size - 1, last, cell.city) + cell.cents <= left {
+      next <= cell.city
+    }
+  }
+
+  claim is_read(
+    order + [next],
+    legs,
+    cents,
+    played | subsets.only(next),
+    left - legs.fare(order.size - 1, last, next),
+  )
+
+  still_left = left - legs.fare(order.size - 1, last, next)
+  prove every rival: Rival {
+    if frontier.is_wanted(rival, legs, 0, cents) {
+      is_behind_or_level(
+        rival,
+        order + [next],
+        legs,
+        cents,
+        played | subsets.only(next),
+        still_left,
+      )
+    }
+  } by {
+    prove is_behind_or_level(rival, order, legs, cents, played, left)
+    prove any cell in cells { cell.stands_for(legs, order.size, rival) }
+    rivals.opening_grows(rival, legs.size, order.size - 1)
+    answers.tie_with_one_more(order, next, rival)
+  }
+}
+
+// This is `answers.are_constraints`, in terms of fares. `limit` leaves out their base.
+pub spec fn are_savings(listed: [Constraint], legs: Fares, limit: Int) -> Bool {
+  (every rival: Rival {
+    if legs.allow(rival) and rival.clash != no_clash and legs.cost(rival) < limit {
+      lists(listed, legs, rival)
+    }
+  })
+    and (every booking in listed {
+      booking.total_without.units < legs.base + limit and can_be_had(booking, legs)
+    })
+    and listed.all_distinct(booking => (booking.concert, booking.city))
+}
+
+spec fn lists(listed: [Constraint], legs: Fares, rival: Rival) -> Bool {
+  any booking in listed {
+    answers.is_moved_by(booking, rival)
+      and booking.total_without.units <= legs.base + legs.cost(rival)
+  }
+}
+
+spec fn can_be_had(booking: Constraint, legs: Fares) -> Bool {
+  opaque
+
+  any rival: Rival {
+    legs.allow(rival)
+      and answers.is_moved_by(booking, rival)
+      and legs.base + legs.cost(rival) == booking.total_without.units
+  }
+}
+
+pub proof fn savings_are_the_answer(listed: [Constraint], legs: Fares, best: Int, plan: Tour) {
+  require are_savings(listed, legs, best - legs.base), legs.stand_for(plan)
+  claim answers.are_constraints(plan, best, listed)
+
+  prove answers.misses_no_saving(plan, best, listed)
+  prove every booking in listed { answers.can_be_had(plan, booking) } by {
+    prove can_be_had(booking, legs)
+  }
+}
+
+proof fn nothing_to_move(legs: Fares) {
+  require every free in legs.free { free == legs.cities() }
+  claim every rival: Rival {
+    if legs.allow(rival) { rival.clash == no_clash }
+  } by {
+    rivals.stays_on_the_map(rival, legs.size)
+    subsets.members_of_first(legs.size)
+    prove rival.clash == no_clash or legs.is_free(rival.city(rival.clash), rival.clash)
+  }
+}
+
+proof fn sorting_keeps_a_layer(cells: [Finish], tours: [Finish], legs: Fares, limit: Int) {
+  require is_layer(cells, legs, 0, 1, limit), is_permutation(tours, cells)
+  claim is_layer(tours, legs, 0, 1, limit)
+
+  permutation_has_same_items(tours, cells)
+}
+
+spec fn is_numbered(booking: Constraint, moved: Int) -> Bool {
+  0 <= booking.city < subsets.max_items
+    and moved == booking.concert * subsets.max_items + booking.city
+}
+
+// Of the first `count` tours, the cheapest for each booking is listed, if it's below the limit.
+spec fn are_firsts(
+  listed: [Constraint],
+  tours: [Finish],
+  count: Int,
+  base: Int,
+  limit: Int,
+) -> Bool {
+  require count <= tours.size
+
+  (every at in 0..count {
+    tours[at].cents >= limit or any booking in listed {
+      is_numbered(booking, tours[at].moved)
+        and booking.total_without.units <= base + tours[at].cents
+    }
+  })
+    and (every booking in listed {
+      any at in 0..count {
+        is_numbered(booking, tours[at].moved)
+          and tours[at].cents < limit
+          and booking.total_without.units == base + tours[at].cents
+      }
+    })
+    and listed.all_distinct(booking => (booking.concert, booking.city))
+}
+
+proof fn firsts_are_savings(listed: [Constraint], tours: [Finish], legs: Fares, limit: Int) {
+  require are_firsts(listed, tours, tours.size, legs.base, limit),
+    is_layer(tours, legs, 0, 1, limit)
+  require every cell in tours { cell.moved != no_booking or cell.cents >= limit }
+  claim are_savings(listed, legs, limit)
+
+  prove every rival: Rival {
+    if legs.allow(rival) and rival.clash != no_clash and legs.cost(rival) < limit {
+      lists(listed, legs, rival)
+    }
+  } by {
+    prove any cell in tours { cell.stands_for(legs, 0, rival) }
+  }
+
+  prove every booking in listed {
+    every cell in tours {
+      if is_numbered(booking, cell.moved)
+          and cell.cents < limit
+          and booking.total_without.units == legs.base + cell.cents {
+        can_be_had(booking, legs)
+      }
+    }
+  } by {
+    frontier.whole_tour(cell, legs)
+  }
+}
