@@ -23,3 +23,12 @@ pub proof fn members_of_first(n: Count) {
   claim every item in 0..max_items { has(first_items(n), item) == (item < n) }
   claim first_items(n).count_ones() == n
 }
+
+pub proof fn without_member(subset: Subset, member: Item) {
+  require has(subset, member)
+  claim every other in 0..max_items {
+    has(subset ^ only(member), other) == (other != member and has(subset, other))
+  }
+
+  claim (subset ^ only(member)) | only(member) == subset
+}
