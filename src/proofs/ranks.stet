@@ -292,3 +292,37 @@ pub proof fn complement(subset: Subset, n: Count) {
     complement_below(subset, others, item)
   }
 }
+
+pub spec fn subset_at(size: Int, rank: Int) -> Subset {
+  opaque
+
+  if 0 <= rank < binomial(max_items, size) { unranked(max_items, size, rank) } else { 0 }
+}
+
+pub proof fn found_by_rank(subset: Subset) {
+  claim subset_at(size_of(subset), rank_of(subset)) == subset
+
+  ranks_differ(subset, unranked(max_items, size_of(subset), rank_of(subset)))
+}
+
+pub proof fn each_rank_has_a_subset(n: Count, size: Int, rank: Int) {
+  spec subset = subset_at(size, rank)
+
+  require 0 <= rank < binomial(n, size)
+
+  claim size_of(subset) == size and rank_of(subset) == rank and is_within(subset, n)
+
+  binomial_grows(n, max_items, size)
+  ranks_are_dense(subset, n)
+}
+
+pub proof fn counted_by_bits(subset: Subset, n: Count) {
+  claim (subset & first_items(n)).count_ones() == count_below(subset, n)
+
+  if n > 0 {
+    counted_by_bits(subset, n - 1)
+    lower = subset & first_items(n - 1)
+    with_member(lower, n - 1)
+    prove subset & first_items(n) == if has(subset, n - 1) { lower | only(n - 1) } else { lower }
+  }
+}
