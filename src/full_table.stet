@@ -6,10 +6,15 @@
 //
 // A second table, built from the first concert on, meets the first at each concert. That gives the
 // cost of the best tour with any city on any date, and so the worth of every booking at once.
+part proofs/full_table
+
+import ./answers { begins, wins_tie }
 import ./cell { Cell, Narrow, Wide }
+import ./fares { no_way }
 import ./itinerary { Itinerary, Priced }
 import ./layer { Fares, Layer }
-import ./subsets
+import ./rivals { Rival, no_clash }
+import ./subsets { Item, Subset, max_items }
 import ./tour { City, Constraint, Money, Tour }
 
 // A range of this many rows is enough work to hand to a thread, and small enough to keep them all
@@ -17,6 +22,8 @@ import ./tour { City, Constraint, Money, Tour }
 const default_rows_per_range = 2048
 
 pub fn cheapest(plan: Tour, rows_per_range: Int = default_rows_per_range) -> Itinerary? {
+  claim itinerary.is_best(plan, result)
+
   if fits_narrow_cells(plan) {
     read_itinerary(plan, finishing_layers<Narrow>(plan, rows_per_range))
   } else {
@@ -25,7 +32,7 @@ pub fn cheapest(plan: Tour, rows_per_range: Int = default_rows_per_range) -> Iti
 }
 
 pub fn solve(plan: Tour, rows_per_range: Int = default_rows_per_range) -> Priced {
-  claim if result.best is some(found) { found.keeps_rules(plan) }
+  claim itinerary.is_best(plan, result.best)
 
   if fits_narrow_cells(plan) {
     solve_in<Narrow>(plan, rows_per_range)
@@ -44,6 +51,16 @@ pub fn table_bytes(plan: Tour) -> Size {
 // Returns true if no total can be mistaken for an unreachable narrow cell, even if it takes the
 // dearest journey every time.
 fn fits_narrow_cells(plan: Tour) -> Bool {
+  claim has_room(
+    plan,
+    if result { Narrow.unreachable().number() } else { Wide.unreachable().number() },
+  ) by {
+    journeys_leave_room(
+      plan,
+      if result { Narrow.unreachable().number() } else { Wide.unreachable().number() },
+    )
+  }
+
   legs = plan.cities.size - 1
   plan.journeys.all(
     row => row.all(choices => choices.all(journey => journey.cost.units * legs < cell.narrow_limit))
@@ -51,6 +68,9 @@ fn fits_narrow_cells(plan: Tour) -> Bool {
 }
 
 fn solve_in<C: Cell + Plain>(plan: Tour, rows_per_range: Int) -> Priced {
+  proved require has_room(plan, C.unreachable().number())
+  claim itinerary.is_best(plan, result.best)
+
   finishing = finishing_layers<C>(plan, rows_per_range)
   best = read_itinerary(plan, finishing)
   best_cents = best.map(found => found.total.units)
@@ -60,70 +80,152 @@ fn solve_in<C: Cell + Plain>(plan: Tour, rows_per_range: Int) -> Priced {
 // Layer i has the cost of going from a city to the last i concerts, for each subset that plays
 // them.
 fn finishing_layers<C: Cell + Plain>(plan: Tour, rows_per_range: Int) -> List<Layer<C>> {
+  claim result.size == plan.cities.size and are_finishing(result, plan)
+
   size = plan.cities.size
   var layers: List<Layer<C>> = [Layer<C>.first(size)]
+  proof nothing_is_left(layers[0], plan)
   for played in 0..size - 1 {
+    invariant layers.size == played + 1 and are_finishing(layers, plan)
+
     concert = size - 1 - played
-    step = fares<C>(plan, concert, (city, earlier) => leg_cents(plan, concert - 1, earlier, city))
-    layers.push(layers[played].next(step, rows_per_range))
+    step = step_fares<C>(plan, concert, is_backward: true)
+    next = layers[played].next(step, rows_per_range)
+    proof finishing_goes_on(next, layers[played], step, plan)
+    layers.push(next)
   }
 
   layers
 }
 
 // Returns the fares for a step that plays this concert. A city whose hall is booked leads nowhere.
-fn fares<C: Cell + Plain>(plan: Tour, concert: Int, cents: fn(City, City) -> Int?) -> Fares<C> {
-  var step = [[C.unreachable(); tour.max_cities]; tour.max_cities]
+fn step_fares<C: Cell + Plain>(plan: Tour, concert: Int, is_backward: Bool) -> Fares<C> {
+  claim are_fares(result, plan, concert, is_backward)
+
+  var step = [[C.unreachable(); max_items]; max_items]
   for city in 0..plan.cities.size {
-    if not plan.is_free(city, concert) { continue }
-    for other in 0..plan.cities.size {
-      if cents(city, other) is some(fare) { step[city][other] = C.of_cents(fare) }
+    invariant every done in 0..city {
+      is_row(step[done], plan, concert, is_backward, done, plan.cities.size)
     }
+
+    var row = [C.unreachable(); max_items]
+    for other in 0..plan.cities.size {
+      invariant is_row(row, plan, concert, is_backward, city, other)
+
+      cents = if is_backward {
+        leg_cents(plan, concert - 1, other, city)
+      } else {
+        leg_cents(plan, concert, city, other)
+      }
+
+      row[other] = if plan.is_free(city, concert) and cents is some(fare) {
+        C.of_cents(fare)
+      } else {
+        C.unreachable()
+      }
+    }
+
+    step[city] = row
   }
 
   step
 }
 
 fn leg_cents(plan: Tour, concert: Int, from: City, to: City) -> Int? {
+  claim (result else no_way) == rivals.fare(plan, concert, from, to) and result != no_way
+
   plan.journey_after(concert, from, to).map(journey => journey.cost.units)
 }
 
-// One way to fill the next concert, and the least that the tour costs from the concert before it.
-data Choice { city: City, cents: Int }
+// One way to fill the next concert, and the least that the tour costs from the concert before it,
+// and `onward` from this one.
+data Choice { city: Item, cents: Int, onward: Int }
 
 // Returns the cheapest itinerary, or none if the tour is impossible. Of those that tie, it's the
 // one that has the lower city at the first concert where they differ.
 fn read_itinerary<C: Cell + Plain>(plan: Tour, finishing: [Layer<C>]) -> Itinerary? {
-  claim if result is some(found) { found.keeps_rules(plan) }
+  proved require are_finishing(finishing, plan), has_room(plan, C.unreachable().number())
+  claim itinerary.is_best(plan, result)
 
-  opening = try best_choice(plan, finishing, [])
-  var order: List<City> = [opening.city]
-  while order.size < plan.cities.size {
-    choice = best_choice(plan, finishing, order) else panic("the table has a way to finish")
+  var unplayed = subsets.first_items(plan.cities.size), order = List<City>()
+  opening = best_choice(plan, finishing, 0, 0, unplayed)
+  proof reading_starts(plan, opening)
+  minimum = (try opening).cents
+  var left = minimum, last: Item = 0
+  for concert in 0..plan.cities.size {
+    invariant order.size == concert and is_read(plan, minimum, order, last, unplayed, left)
+
+    choice = best_choice(plan, finishing, concert, last, unplayed)
+      else panic("the table has a way to finish")
+    if choice.cents != left { panic("each layer agrees with the one before") }
+    proof reading_goes_on(plan, minimum, order, last, unplayed, choice)
     order.push(choice.city)
+    unplayed ^= subsets.only(choice.city)
+    (last, left) = (choice.city, choice.onward)
   }
 
   found = Itinerary.of(plan, order) else panic("the table's order keeps the rules")
-  if found.total.units != opening.cents { panic("the journeys add up to the table's minimum") }
+  if found.total.units != minimum { panic("the journeys add up to the table's minimum") }
+  prove answers.is_cheapest(plan, order, minimum)
   found
 }
 
-// Returns the lowest of the cities that can follow `order` most cheaply.
-fn best_choice<C: Cell + Plain>(plan: Tour, finishing: [Layer<C>], order: [City]) -> Choice? {
-  concert = order.size
-  var unplayed = subsets.first_items(plan.cities.size)
-  for city in order { unplayed ^= u32(1) << city }
+// Returns the lowest of the cities that can play a concert most cheaply. `last` played the one
+// before, if there was one.
+fn best_choice<C: Cell + Plain>(
+  plan: Tour,
+  finishing: [Layer<C>],
+  concert: Int,
+  last: Item,
+  unplayed: Subset,
+) -> Choice? {
+  proved require are_finishing(finishing, plan), has_room(plan, C.unreachable().number())
+  claim is_best_choice(result, plan, concert, last, unplayed)
 
-  var choices = List<Choice>()
-  subsets.each_member(unplayed, (_, city) => {
-    if not plan.is_free(city, concert) { return }
-    later = unplayed ^ (u32(1) << city)
-    onward = finishing[later.count_ones()].cents(later, city) else return
-    arrival = if order.last() is some(from) { leg_cents(plan, concert - 1, from, city) } else { 0 }
-    if arrival is some(cents) { choices.push(Choice { city, cents: cents + onward }) }
-  })
+  var best: Choice? = none
+  for city in 0..plan.cities.size {
+    invariant if best is some(choice) { choice.city < city and choice.adds_up(plan, concert, last) }
+    invariant every rival: Rival {
+      if is_level(rival, plan, concert, last, unplayed) and rival.city(concert) < city {
+        beats(best, rival, plan, concert)
+      }
+    }
 
-  choices.min_by(choice => (choice.cents, choice.city))
+    choice = choice_of(plan, finishing, concert, last, unplayed, city) else continue
+    if not (best is some(earlier) and earlier.cents <= choice.cents) { best = choice }
+  }
+
+  prove every rival: Rival {
+    if is_level(rival, plan, concert, last, unplayed) { rival.city(concert) < plan.cities.size }
+  } by {
+    rivals.opening_grows(rival, plan.cities.size, concert)
+  }
+
+  best
+}
+
+fn choice_of<C: Cell + Plain>(
+  plan: Tour,
+  finishing: [Layer<C>],
+  concert: Int,
+  last: Item,
+  unplayed: Subset,
+  city: Item,
+) -> Choice? {
+  proved require are_finishing(finishing, plan), has_room(plan, C.unreachable().number())
+  claim if result is some(choice) { choice.city == city and choice.adds_up(plan, concert, last) }
+  claim every rival: Rival {
+    if is_level(rival, plan, concert, last, unplayed) and rival.city(concert) == city {
+      beats(result, rival, plan, concert)
+    }
+  } by {
+    level_rival_can_go_on(rival, plan, finishing, concert, last, unplayed)
+  }
+
+  if not subsets.has(unplayed, city) or not plan.is_free(city, concert) { return none }
+  onward = try finishing[plan.cities.size - 1 - concert].cents(unplayed ^ subsets.only(city), city)
+  arrival = if concert == 0 { 0 } else { try leg_cents(plan, concert - 1, last, city) }
+  Choice { city, cents: arrival + onward, onward }
 }
 
 // Only the latest layer from the start is kept, and each finishing layer is dropped once it's met.
@@ -149,7 +251,7 @@ fn find_constraints<C: Cell + Plain>(
 
     if cheapest_free != best_cents { panic("the tables from both ends agree on the minimum") }
     if concert + 1 < size {
-      step = fares<C>(plan, concert, (city, later) => leg_cents(plan, concert, city, later))
+      step = step_fares<C>(plan, concert, is_backward: false)
       starting = starting.next(step, rows_per_range)
     }
   }

@@ -152,3 +152,76 @@ pub proof fn plays_everywhere(rival: Rival, size: Count, cities: Subset) {
     if subsets.has(cities, city) { subsets.has(subsets.first_items(size), city) }
   }
 }
+
+// The cities that it plays from this concert on.
+pub spec fn Rival.closing(self, size: Count, concert: Int) -> Subset {
+  subsets.first_items(size) ^ @opening(concert)
+}
+
+pub proof fn opening_has_a_size(rival: Rival, size: Count, concert: Int) {
+  require rival.plays_each_once(size), 0 <= concert <= size
+  decreases size - concert
+  claim subsets.is_within(rival.opening(concert), size)
+    and subsets.size_of(rival.opening(concert)) == concert
+  claim subsets.is_within(rival.closing(size, concert), size)
+    and subsets.size_of(rival.closing(size, concert)) == size - concert
+
+  if concert < size {
+    opening_has_a_size(rival, size, concert + 1)
+    opening_grows(rival, size, concert)
+    subsets.one_fewer(rival.opening(concert + 1), rival.city(concert), size)
+  } else {
+    opening_ends_whole(rival, size)
+    subsets.members_of_first(size)
+    subsets.counted_by_bits(subsets.first_items(size), max_items)
+  }
+
+  subsets.complement(rival.opening(concert), size)
+}
+
+pub proof fn closing_shrinks(rival: Rival, size: Count, concert: Int) {
+  require rival.plays_each_once(size), 0 <= concert < size
+  claim subsets.has(rival.closing(size, concert), rival.city(concert))
+  claim rival.closing(size, concert) ^ subsets.only(rival.city(concert))
+    == rival.closing(size, concert + 1)
+
+  opening_grows(rival, size, concert)
+  subsets.members_of_first(size)
+}
+
+// The legs between two of its concerts can be made, and cost this much.
+pub spec fn Rival.travels(self, plan: Tour, from: Int, to: Int, cents: Int) -> Bool {
+  opaque
+
+  @cost_to(plan, to) - @cost_to(plan, from) == cents
+    and every concert in from..to { @leg(plan, concert) != no_way }
+}
+
+pub spec fn Rival.finds_halls_free(self, plan: Tour, from: Int, to: Int) -> Bool {
+  every concert in from..to { is_free(plan, @city(concert), concert) }
+}
+
+pub proof fn same_cities_travel_alike(
+  plan: Tour,
+  a: Rival,
+  b: Rival,
+  from: Int,
+  to: Int,
+  cents: Int,
+) {
+  require 0 <= from <= to, a.matches(b, from, to + 1), b.travels(plan, from, to, cents)
+  decreases to
+  claim a.travels(plan, from, to, cents)
+
+  if from < to {
+    same_cities_travel_alike(plan, a, b, from, to - 1, cents - b.leg(plan, to - 1))
+  }
+}
+
+pub proof fn cost_grows(plan: Tour, rival: Rival, from: Int, to: Int) {
+  require from <= to
+  decreases to - from
+  claim rival.cost_to(plan, from) <= rival.cost_to(plan, to)
+
+  if from < to { cost_grows(plan, rival, from, to - 1) }
+}
