@@ -6,7 +6,7 @@
 //
 // A second table, built from the first concert on, meets the first at each concert. That gives the
 // cost of the best tour with any city on any date, and so the worth of every booking at once.
-part proofs/full_table
+part proofs/full_table, proofs/meeting
 
 import ./answers { begins, wins_tie }
 import ./cell { Cell, Narrow, Wide }
@@ -32,7 +32,7 @@ pub fn cheapest(plan: Tour, rows_per_range: Int = default_rows_per_range) -> Iti
 }
 
 pub fn solve(plan: Tour, rows_per_range: Int = default_rows_per_range) -> Priced {
-  claim itinerary.is_best(plan, result.best)
+  claim itinerary.is_priced(plan, result.best, result.constraints)
 
   if fits_narrow_cells(plan) {
     solve_in<Narrow>(plan, rows_per_range)
@@ -69,7 +69,7 @@ fn fits_narrow_cells(plan: Tour) -> Bool {
 
 fn solve_in<C: Cell + Plain>(plan: Tour, rows_per_range: Int) -> Priced {
   proved require has_room(plan, C.unreachable().number())
-  claim itinerary.is_best(plan, result.best)
+  claim itinerary.is_priced(plan, result.best, result.constraints)
 
   finishing = finishing_layers<C>(plan, rows_per_range)
   best = read_itinerary(plan, finishing)
@@ -235,26 +235,72 @@ fn find_constraints<C: Cell + Plain>(
   best_cents: Int?,
   rows_per_range: Int,
 ) -> List<Constraint> {
+  proved require finishing.size == plan.cities.size,
+    are_finishing(finishing, plan),
+    has_room(plan, C.unreachable().number())
+  claim answers.are_constraints(plan, best_cents else no_way, result)
+
   size = plan.cities.size
   var constraints = List<Constraint>(), starting = Layer<C>.first(size)
+  proof nothing_is_played(starting, plan)
   for concert in 0..size {
+    invariant finishing.size == size - concert and are_finishing(finishing, plan)
+    invariant starting.played == min(concert, size - 1) and is_starting(starting, plan)
+    invariant are_listed_before(constraints, plan, best_cents else no_way, concert, 0)
+
     opposite = finishing.pop() else panic("there's a layer for each concert")
-    var cheapest_free: Int? = none
-    for city, through in starting.meet(opposite, rows_per_range) {
-      cents = through else continue
+    totals = starting.meet(opposite, rows_per_range)
+    prove every city, total in totals { is_least_with(total, plan, concert, city) } by {
+      layers_meet(starting, opposite, plan, city, total)
+    }
+
+    add_constraints(edit constraints, plan, best_cents, concert, totals)
+    if concert + 1 < size {
+      step = step_fares<C>(plan, concert, is_backward: false)
+      next = starting.next(step, rows_per_range)
+      proof starting_goes_on(next, starting, step, plan)
+      starting = next
+    }
+  }
+
+  spec listed = constraints
+  in_order = constraints.sorted_by(found => (found.total_without, found.concert, found.city))
+  proof all_are_listed(in_order, listed, plan, best_cents else no_way)
+  in_order
+}
+
+// `totals` has the least that a tour costs with each city at this concert, booked or not.
+fn add_constraints(
+  edit constraints: List<Constraint>,
+  plan: Tour,
+  best_cents: Int?,
+  concert: Size,
+  totals: [Int?],
+) {
+  spec best = best_cents else no_way
+  proved require totals.size == plan.cities.size,
+    concert < plan.cities.size,
+    are_listed_before(constraints, plan, best, concert, 0)
+  proved require every city, total in totals { is_least_with(total, plan, concert, city) }
+  claim are_listed_before(constraints, plan, best, concert + 1, 0) by {
+    concert_is_listed(constraints, plan, best, concert)
+  }
+
+  var cheapest_free: Int? = none
+  for city, total in totals {
+    invariant are_listed_before(constraints, plan, best, concert, city)
+
+    spec before = constraints
+    if total is some(cents) {
       if plan.is_free(city, concert) {
         cheapest_free = min(cents, cheapest_free else cents)
-      } else if not (best_cents is some(limit) and cents >= limit) {
+      } else if cents < (best_cents else no_way) {
         constraints.push(Constraint { city, concert, total_without: Money.units(cents) })
       }
     }
 
-    if cheapest_free != best_cents { panic("the tables from both ends agree on the minimum") }
-    if concert + 1 < size {
-      step = step_fares<C>(plan, concert, is_backward: false)
-      starting = starting.next(step, rows_per_range)
-    }
+    proof booking_is_listed(constraints, before, plan, best, concert, city, total)
   }
 
-  constraints.sorted_by(found => (found.total_without, found.concert, found.city))
+  if cheapest_free != best_cents { panic("the tables from both ends agree on the minimum") }
 }
