@@ -97,7 +97,7 @@ pub fn Fares.of(plan: Tour) -> Fares {
   for concert in 0..size - 1 {
     invariant kinds.size == concert
     invariant every earlier, kind in kinds {
-      0 <= kind < allowances.size and allowances[kind].units == rivals.allowance(plan, earlier)
+      0 <= kind < allowances.size and allowances[kind].units == plan.allowance(earlier)
     }
 
     allowed = plan.hours_after(concert)

@@ -1,7 +1,10 @@
 // An order for a tour that has been checked against the rules. Only this module can make one, so
 // whatever the search proposes, nothing that breaks them is printed.
+part proofs/itinerary
+
 import ./answers
 import ./fares { no_way }
+import ./rivals { Rival, no_clash }
 import ./tour { City, Constraint, Journey, Money, Tour }
 
 // `order` has each concert's city, and `legs[i]` is the journey after concert i.
@@ -24,7 +27,7 @@ pub spec fn Itinerary.keeps_rules(self, plan: Tour) -> Bool {
     and (every concert, city in @order { 0 <= city < size and plan.halls[city][concert] is :free })
     and every concert, leg in @legs {
       choices = plan.journeys[@order[concert]][@order[concert + 1]]
-      tour.is_cheapest_in_time(leg, choices, plan.hours_after(concert))
+      tour.is_cheapest_in_time(leg, choices, plan.allowance(concert))
         and tour.wins_ties(leg, choices)
     }
 }
@@ -36,6 +39,26 @@ pub spec fn is_best(plan: Tour, best: Itinerary?) -> Bool {
       found.keeps_rules(plan) and answers.is_cheapest(plan, found.order, found.total.units)
     none => answers.is_impossible(plan)
   }
+}
+
+// This says what `is_best` is for without a Rival, so it would fail if those left out a real tour.
+// Given any itinerary that keeps the rules, we aren't told that the tour is impossible, or sent on
+// a dearer one.
+pub proof fn nobody_can_do_better(plan: Tour, best: Itinerary?, other: Itinerary) {
+  require is_best(plan, best), other.keeps_rules(plan)
+  claim best is some(found) and found.total <= other.total
+
+  is_a_rival(other, plan)
+}
+
+// The rules leave no choice of order, so nor can threads or the kind of table.
+pub proof fn only_one_is_best(plan: Tour, a: Itinerary, b: Itinerary) {
+  require is_best(plan, a), is_best(plan, b)
+  claim a.order == b.order and a.total == b.total
+
+  is_a_rival(a, plan)
+  is_a_rival(b, plan)
+  neither_is_ahead(a.as_rival(), b.as_rival(), plan.cities.size, plan.cities.size)
 }
 
 pub spec fn is_priced(plan: Tour, best: Itinerary?, constraints: [Constraint]) -> Bool {
@@ -68,7 +91,7 @@ pub fn Itinerary.of(plan: Tour, order: [City], all_free: Bool = false) -> Itiner
       tour.is_cheapest_in_time(
         found.legs[concert],
         plan.journeys[order[concert]][order[concert + 1]],
-        plan.hours_after(concert),
+        plan.allowance(concert),
       )
     }
   }
@@ -81,6 +104,7 @@ pub fn Itinerary.of(plan: Tour, order: [City], all_free: Bool = false) -> Itiner
   }
 
   claim if result is some(found) and not all_free { found.keeps_rules(plan) }
+  claim if result is some(found) and all_free { found.keeps_rules(plan.without_bookings()) }
 
   if order.size != plan.dates.size { return none }
   for city in 0..plan.cities.size {

@@ -52,11 +52,23 @@ fn main() -> u8 {
 }
 
 fn run(options: Options) -> Exit {
+  // It prints just the report of the right solution for the tour that it read, and exits to match.
+  claim if succeeds {
+    any report.text(plan, solution) returned text {
+      last read_tour returned given
+        and given == plan
+        and solution.is_right_for(plan)
+        and io.printed() == text.bytes
+        and result == if solution.best is none { Exit.impossible } else { Exit.found }
+    }
+  }
+
   if options.threads is some(count) { cores.at_most(count) }
   plan = read_tour(options)
   check_memory(plan)
   solution = search.solve(plan)
-  io.with_stdout(add => add(report.text(plan, solution))) catch e {
+  text = report.text(plan, solution)
+  io.with_stdout(add => add(text)) catch e {
     fail Failure { exit: :output_lost, message: "the output is incomplete: {e.text()}" }
   }
 

@@ -5,13 +5,13 @@ import ./search { Solution }
 import ./tour { City, Hours, Money, Tour }
 
 pub fn text(plan: Tour, solution: Solution) -> Text {
-  proved require if solution.best is some(found) { found.keeps_rules(plan) }
+  proved require solution.is_right_for(plan)
 
   "{itinerary_text(plan, solution.best)}\n{bookings_text(plan, solution)}"
 }
 
 fn itinerary_text(plan: Tour, best: Itinerary?) -> Text {
-  proved require if best is some(found) { found.keeps_rules(plan) }
+  proved require itinerary.is_best(plan, best)
 
   found = best else return "The tour is impossible.\n"
   var rows: List<List<Text>> = [["Date", "City", "Cost", "Hours", "Allowed", "By"]]

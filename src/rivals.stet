@@ -66,17 +66,7 @@ pub spec fn fare(plan: Tour, concert: Int, from: Int, to: Int) -> Int {
 
   size = plan.cities.size
   if not (0 <= concert < size - 1 and 0 <= from < size and 0 <= to < size) { return no_way }
-  least_cost(plan.journeys[from][to], allowance(plan, concert))
-}
-
-// In hundredths of an hour.
-pub spec fn allowance(plan: Tour, concert: Int) -> Int {
-  opaque
-
-  require 0 <= concert < plan.dates.size - 1
-
-  days = plan.dates[concert + 1].day_number() - plan.dates[concert].day_number()
-  2400 * days - plan.reserve.units
+  least_cost(plan.journeys[from][to], plan.allowance(concert))
 }
 
 pub spec fn least_cost(choices: [Journey], allowed: Int) -> Int {

@@ -11,6 +11,12 @@ import ./tour { Constraint, Tour }
 // free, which shows whether several bookings matter together.
 pub data Solution { best: Itinerary?, constraints: List<Constraint>, ideal: Itinerary? }
 
+// Rules 1 to 7 of NOTES.md.
+pub spec fn Solution.is_right_for(self, plan: Tour) -> Bool {
+  itinerary.is_priced(plan, @best, @constraints)
+    and itinerary.is_best(plan.without_bookings(), @ideal)
+}
+
 // With fewer cities, the full table takes less time than the bounds would.
 const min_cities_to_prune = 9
 
@@ -21,12 +27,14 @@ const min_cities_to_overlap = 23
 const default_blocks_per_range = 32
 
 pub fn solve(plan: Tour, blocks_per_range: Int = default_blocks_per_range) -> Solution {
-  claim if result.best is some(found) { found.keeps_rules(plan) }
+  claim result.is_right_for(plan)
 
   if plan.cities.size < min_cities_to_prune { return complete(plan, none, none) }
 
   legs = Fares.of(plan)
   all_free = legs.without_bookings()
+  proof fares.freed_alike(legs, plan)
+  spec ideal_legs = all_free
   (priced, ideal) = if legs.size < min_cities_to_overlap {
     (pruned_solve(plan, legs, blocks_per_range), pruned_cheapest(all_free, blocks_per_range))
   } else {
@@ -36,11 +44,25 @@ pub fn solve(plan: Tour, blocks_per_range: Int = default_blocks_per_range) -> So
     )
   }
 
+  proof if ideal is some(route) {
+    pruned.route_is_the_answer(route, ideal_legs, plan.without_bookings())
+  }
+
   complete(plan, priced, ideal)
 }
 
 // Finds what's missing with full tables, one at a time, since there may only be room for one.
 fn complete(plan: Tour, take priced: Priced?, ideal_route: Route?) -> Solution {
+  proved require if priced is some(found) {
+    itinerary.is_priced(plan, found.best, found.constraints)
+  }
+
+  proved require if ideal_route is some(route) {
+    answers.is_cheapest(plan.without_bookings(), route.order, route.cents)
+  }
+
+  claim result.is_right_for(plan)
+
   Priced { best, constraints } = (priced else full_table.solve(plan))
   ideal: Itinerary? = match ideal_route {
     some(route) => checked(plan, route, all_free: true)
@@ -69,6 +91,8 @@ fn pruned_solve(plan: Tour, take legs: Fares, blocks_per_range: Int) -> Priced? 
 }
 
 fn pruned_cheapest(take legs: Fares, blocks_per_range: Int) -> Route? {
+  claim if result is some(route) { route.is_cheapest(legs) }
+
   cells = budget(legs.size) / 4  // There are no bookings to price.
   var search = Search(legs, cells, blocks_per_range) catch pruned.Ineffective(_) { return none }
   search.cheapest() catch pruned.Ineffective(_) { none }

@@ -123,11 +123,17 @@ pub fn at_rank(size: Count, rank: Size) -> Subset {
 pub inline fn rank(subset: Subset) -> Int {
   claim result == rank_of(subset) by { terms_make_rank(subset, max_items) }
 
+  sum_terms(subset, 1)
+}
+
+inline fn sum_terms(subset: Subset, lift: Int) -> Int {
+  claim result == terms(subset, size_of(subset), lift)
+
   var total = 0
   each_member(subset, (position, member) => {
-    invariant total == terms(subset, position, 1)
+    invariant total == terms(subset, position, lift)
 
-    total += choose(member, position + 1)
+    total += choose(member, position + lift)
   })
 
   total
@@ -170,23 +176,22 @@ pub inline fn each_member(subset: Subset, visit: fn(Int, Item)) {
 // subset that's left without it. Each rank comes from the one before, in constant time.
 pub inline fn each_removal(subset: Subset, visit: fn(Int, Item, Int)) {
   // The members above the one that's removed each move down a position.
-  var rank_of_rest = 0
-  each_member(subset, (position, member) => {
-    invariant rank_of_rest == terms(subset, position, 0)
-
-    rank_of_rest += choose(member, position)
-  })
-
-  spec lowered = terms(subset, size_of(subset), 0)
-  each_member(subset, (position, member) => {
+  var rank_of_rest = sum_terms(subset, 0), rest = subset, position = 0
+  spec lowered = rank_of_rest
+  proof all_are_left(subset)
+  while rest != 0 {
+    invariant is_rest(subset, rest, position)
     invariant rank_of_rest == terms(subset, position, 1) + lowered - terms(subset, position, 0)
 
+    proof lowest_goes(subset, rest, position)
+    member: Item = rest.trailing_zeros()
     rank_of_rest -= choose(member, position)
-    prove rank_of_rest == rank_of(subset ^ only(member)) by {
-      rank_without(subset, member, max_items)
-    }
-
+    proof rank_without(subset, member, max_items)
     visit(position, member, rank_of_rest)
     rank_of_rest += choose(member, position + 1)
-  })
+    rest &= rest - 1
+    position += 1
+  }
+
+  proof none_are_left(subset, position)
 }

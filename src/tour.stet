@@ -44,13 +44,30 @@ fn is_square<T>(rows: [List<T>], side: Int) -> Bool {
 pub fn Tour.is_free(self, city: City, concert: Int) -> Bool { @halls[city][concert] is :free }
 
 pub fn Tour.without_bookings(self) -> Tour {
+  claim every row in result.halls {
+    every hall in row { hall is :free }
+  }
+
+  claim result.cities == @cities
+    and result.dates == @dates
+    and result.journeys == @journeys
+    and result.reserve == @reserve
+
   Tour { ..self, halls: List.filled(@cities.size, List.filled(@cities.size, Hall.free)) }
+}
+
+// In hundredths of an hour: 24 hours for each day until the next concert, less the reserve.
+pub spec fn Tour.allowance(self, concert: Int) -> Int {
+  opaque
+
+  require 0 <= concert < @dates.size - 1
+
+  2400 * (@dates[concert + 1].day_number() - @dates[concert].day_number()) - @reserve.units
 }
 
 // Returns the time there is for travel after a concert, which may be less than none.
 pub fn Tour.hours_after(self, concert: Int) -> Hours {
-  claim result.units
-    == 2400 * (@dates[concert + 1].day_number() - @dates[concert].day_number()) - @reserve.units
+  claim 0 <= concert < @dates.size - 1 and result.units == @allowance(concert)
 
   day: Hours = 24
   day * time.days_between(@dates[concert], @dates[concert + 1]) - @reserve
@@ -60,8 +77,8 @@ pub fn Tour.hours_after(self, concert: Int) -> Hours {
 // those that cost the same, it's the quickest, and then the first.
 pub fn Tour.journey_after(self, concert: Int, from: City, to: City) -> Journey? {
   claim match result {
-    some(chosen) => is_cheapest_in_time(chosen, @journeys[from][to], @hours_after(concert))
-    none => every journey in @journeys[from][to] { journey.hours > @hours_after(concert) }
+    some(chosen) => is_cheapest_in_time(chosen, @journeys[from][to], @allowance(concert))
+    none => every journey in @journeys[from][to] { journey.hours.units > @allowance(concert) }
   }
 
   claim if result is some(chosen) { wins_ties(chosen, @journeys[from][to]) }
@@ -72,10 +89,10 @@ pub fn Tour.journey_after(self, concert: Int, from: City, to: City) -> Journey? 
     .min_by(journey => (journey.cost, journey.hours))
 }
 
-pub spec fn is_cheapest_in_time(chosen: Journey, choices: [Journey], allowed: Hours) -> Bool {
+pub spec fn is_cheapest_in_time(chosen: Journey, choices: [Journey], allowed: Int) -> Bool {
   choices.has(chosen)
-    and chosen.hours <= allowed
-    and every other in choices { other.hours > allowed or other.cost >= chosen.cost }
+    and chosen.hours.units <= allowed
+    and every other in choices { other.hours.units > allowed or other.cost >= chosen.cost }
 }
 
 // Any other journey at the same cost is slower, or else is as quick and is listed later.
