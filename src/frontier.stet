@@ -117,7 +117,20 @@ simd fn Step.mark(self, cells: [Finish], start: Size, edit blocks: [Block]) {
   for index, edit block in blocks {
     invariant every done in 0..index { @is_block(cells, start + done, blocks[done]) }
 
-    by_city(@origins(cells.chunk_up_to(start + index, block_size)), @legs.size, edit block)
+    origins = @origins(cells.chunk_up_to(start + index, block_size))
+
+    // In a function of its own, this loop is vectorized across cities, which is slower.
+    for city in 0..@legs.size {
+      invariant every done in 0..city {
+        every position in 0..block_size {
+          has_bit(block[done], position) == subsets.has(origins[position], done)
+        }
+      }
+
+      bit = subsets.only(city)
+      block[city] = masks.bitmask_x64(position => origins[position] & bit != 0)
+    }
+
     prove @is_block(cells, start + index, block)
   }
 }
@@ -160,25 +173,6 @@ inline fn Step.origins(self, cells: [Finish]) -> [Subset; block_size] {
   }
 
   origins
-}
-
-inline fn by_city(origins: [Subset; block_size], size: subsets.Count, edit block: Block) {
-  claim every city in 0..size {
-    every position in 0..block_size {
-      has_bit(block[city], position) == subsets.has(origins[position], city)
-    }
-  }
-
-  for city in 0..size {
-    invariant every done in 0..city {
-      every position in 0..block_size {
-        has_bit(block[done], position) == subsets.has(origins[position], done)
-      }
-    }
-
-    bit = subsets.only(city)
-    block[city] = masks.bitmask_x64(position => origins[position] & bit != 0)
-  }
 }
 
 // Returns where each city's marks start, if they're listed by city, and then their total.
