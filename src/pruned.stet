@@ -23,7 +23,7 @@ pub data Ineffective {}
 // each subset of them.
 const first_landmarks = 4
 const more_landmarks = 2
-const cells_per_code = 192
+const default_cells_per_code = 192
 
 // Trying this many cells takes too little time to matter.
 pub const small_pass = 4096
@@ -35,6 +35,7 @@ pub type Search {
   layer: Frontier,
   budget: Int,  // How many more cells may be tried.
   blocks_per_range: Int,
+  cells_per_code: Size = default_cells_per_code,  // Tests lower this, to sharpen small tours.
 }
 
 pub fn Search.new(take legs: Fares, budget: Int, blocks_per_range: Int) -> Search {
@@ -245,7 +246,7 @@ fn Search.sharpen(edit self, concerts: Int) {
   proved require @bounds.hold(@legs, concerts)
   claim @bounds.hold(@legs, concerts) and @bounds.max_moves == old @bounds.max_moves
 
-  if @layer.size < cells_per_code << @bounds.marks.per_group { return }
+  if @layer.size < @cells_per_code << @bounds.marks.per_group { return }
   per_group = @bounds.marks.per_group + more_landmarks
   if per_group > min(@legs.size, landmarks.max_per_group) { return }
 

@@ -115,3 +115,34 @@ test "it gives up on a tour whose tolls alone show that it's impossible" {
   var search = Search(Fares.of(plan), plenty, 1)
   expect search.cheapest() fails Ineffective {}
 }
+
+type MediumSize = Int where 8 <= it <= 10
+
+test "the answers hold when the bounds are sharpened at every chance" (
+  size: MediumSize,
+  seed: u64,
+) {
+  plan = match each(0..3) {
+    0 => samples.on_a_map(size, seed)
+    1 => samples.drawn(size, seed)
+    else => samples.drawn(size, seed, 30_000_000.01)
+  }
+
+  expected = full_table.solve(plan)
+  var finder = Search(Fares.of(plan), plenty, 1)
+  finder.cells_per_code = 0
+  var pricer = copy finder
+  best = expected.best else {
+    expect finder.cheapest() fails Ineffective {}
+    return
+  }
+
+  route = finder.cheapest()
+  expect route == Route { order: best.order, cents: best.total.units }
+  expect pricer.constraints(route) == expected.constraints
+
+  // Each layer sharpens them once at most, so the second time was partway through.
+  twice = first_landmarks + 2 * more_landmarks
+  expect finder.bounds.marks.per_group >= twice
+  if plan != plan.without_bookings() { expect pricer.bounds.marks.per_group >= twice }
+}
