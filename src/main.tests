@@ -1,5 +1,8 @@
 // These tests run the real main on a simulated machine.
 import server/scenarios { CommandResult, run_command, start_command, write_file }
+import ./model
+import ./samples
+import ./tour { Money }
 
 const example_halls: Str = embed "../examples/halls.csv"
 const example_journeys: Str = embed "../examples/journeys.csv"
@@ -122,5 +125,95 @@ test "a reader that goes away ends the tool with 141" with scenarios {
     process = start_command("halls journeys")
     process.close_output()
     expect process.wait_for_exit(1m) == 141
+  })
+}
+
+fn write_sheets(plan: Tour) {
+  var halls = "city", journeys = "from,to,cost,hours"
+  for date in plan.dates { halls.add(",{date}") }
+  for city, name in plan.cities {
+    halls.add("\n{name}")
+    for concert, hall in plan.halls[city] {
+      halls.add(if hall is :free { ",free" } else { ",show-{city}-{concert}" })
+    }
+
+    for to, choices in plan.journeys[city] {
+      for journey in choices {
+        journeys.add("\n{name},{plan.cities[to]},{journey.cost},{journey.hours}")
+      }
+    }
+  }
+
+  write_file("halls", halls)
+  write_file("journeys", journeys)
+}
+
+// Returns the rows that start with a date, with single spaces and no thousands marks.
+fn dated_rows(part: Str) -> List<Text> {
+  part.replace(",", "")
+    .lines()
+    .filter(line => line.starts_with("2027-"))
+    .map(line => line.words().list().join(" "))
+}
+
+fn expected_itinerary(plan: Tour, order: [Int]) -> List<Text> {
+  List.filled_by(order.size, concert => {
+    start = "{plan.dates[concert]} {plan.cities[order[concert]]}"
+    if concert == 0 { return start }
+    days = plan.dates[concert].day_number() - plan.dates[concert - 1].day_number()
+    allowed = tour.Hours.units(2400 * days) - plan.reserve
+    in_time =
+      plan.journeys[order[concert - 1]][order[concert]].filter(journey => journey.hours <= allowed)
+    (cost, hours) = in_time.map(journey => (journey.cost, journey.hours)).sorted()[0]
+    "{start} {cost} {hours.units / 100} {allowed.units / 100}"  // Drawn hours are whole.
+  })
+}
+
+fn booking_row(plan: Tour, city: Int, concert: Int) -> Text {
+  "{plan.dates[concert]} {plan.cities[city]} show-{city}-{concert}"
+}
+
+fn expected_bookings(plan: Tour, best: Money?, ideal: model.Best?) -> List<Text> {
+  var rows = model.constraints(plan).map(((total, concert, city)) => {
+    saving = if best is some(before) { " {before - total}" } else { "" }
+    "{booking_row(plan, city, concert)} {total}{saving}"
+  })
+
+  if rows.is_empty() and ideal is some(wanted) and best != wanted.total {
+    for concert, city in wanted.order {
+      if plan.halls[city][concert] is not :free { rows.push(booking_row(plan, city, concert)) }
+    }
+  }
+
+  rows
+}
+
+type SmallSize = Int where 1 <= it <= 6
+
+// The proofs start after the sheets are read, and stop before the answer is put into words.
+test "from the sheets to the printed rows, it agrees with trying every order" (
+  size: SmallSize,
+  seed: u64,
+) with scenarios {
+  plan = samples.drawn(size, seed, 1234.56)
+  (best, ideal) = (model.cheapest(plan), model.cheapest(plan.without_bookings()))
+  with_tool(() => {
+    write_sheets(plan)
+    result = run_command("halls journeys --reserve {plan.reserve}")
+    expect result.exit_code == if best is none { 1 } else { 0 }
+    (itinerary, some(bookings)) = result.stdout.cut_text("\n\n") else panic("there are two parts")
+    if best is some(found) {
+      expect dated_rows(itinerary) == expected_itinerary(plan, found.order)
+      expect itinerary.replace(",", "").ends_with(" {found.total}")
+    } else {
+      expect itinerary == "The tour is impossible."
+    }
+
+    expect dated_rows(bookings) == expected_bookings(plan, best?.total, ideal)
+    expect bookings.replace(",", "").contains(match ideal {
+      none => "No order fits"
+      some(wanted) if wanted.total == best?.total => "No booking constrains"
+      some(wanted) => "it would cost {wanted.total}."
+    })
   })
 }

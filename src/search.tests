@@ -1,4 +1,7 @@
+import random
 import ./samples
+import ./tolls
+import ./tour { Money }
 
 type MediumSize = Int where min_cities_to_prune <= it <= 12
 
@@ -37,4 +40,27 @@ test "the full table takes over when every order ties, or a hall is never free" 
 test "a tour with no journeys is impossible" {
   expect solve(samples.without_journeys(10))
     == Solution { best: none, constraints: [], ideal: none }
+}
+
+// No proof rules out an overflow in the tolls or the limits.
+test "it doesn't panic when costs are far apart, up to the largest that it prunes with" (
+  size: MediumSize,
+  seed: u64,
+) {
+  var plan = samples.drawn(size, seed), rng = random.new(~seed)
+  (spread, most) = (each(0..4), tolls.fare_limit - 1)
+  for from, edit row in plan.journeys {
+    for to, edit choices in row {
+      for edit journey in choices {
+        journey.cost = Money.units(match spread {
+          0 => most * rng.below(2)
+          1 => most >> rng.below(46)
+          2 => most - rng.below(50)
+          else => if from % 3 == to % 3 { rng.below(10) } else { most }
+        })
+      }
+    }
+  }
+
+  expect solve(plan, 1) == plain_solve(plan)
 }
