@@ -165,7 +165,6 @@ simd fn table_for(
   proof first_arrivals_hold(group, arrivals)
   rows.reserve_exact(concerts * arrivals.size)
   for concert in 0..concerts {
-    invariant arrivals.size == slot_count(marks, max_moves) and before.size == arrivals.size
     invariant group.arrivals_hold(arrivals, max(concert - 1, 0)) and group.rows_hold(rows, concert)
 
     if concert > 0 {
@@ -213,7 +212,6 @@ inline fn travel(
       }
     }
 
-    prove is_next(next, legs, marks, concert, leg, before, index)
     arrival = next
   }
 }
@@ -250,7 +248,6 @@ inline fn add_walks(
 
   var rest = u32(index) & origins.code
   while rest != 0 {
-    invariant next.are_within(old next)
     invariant every position in 0..max_items {
       if subsets.has(u32(index), position)
           and subsets.has(origins.code, position)
@@ -275,7 +272,6 @@ inline fn push_rows(edit rows: List<Row>, arrivals: [Arrivals], marks: [Item]) {
   start = rows.size
   for done, each in arrivals {
     invariant rows.size == start + done and rows[..start] == old rows
-    invariant every index in 0..done { rows[start + index] == arrivals[index].best }
 
     rows.push(each.best)
   }

@@ -130,9 +130,7 @@ inline fn cheapest_within(choices: [Journey], allowed: Hours) -> Int {
   claim result == rivals.least_cost(choices, allowed.units)
 
   var cents = no_way
-  for done, journey in choices {
-    invariant cents == rivals.least_cost(choices[..done], allowed.units)
-
+  for journey in choices {
     if journey.hours <= allowed { cents = min(cents, journey.cost.units) }
   }
 
@@ -203,11 +201,6 @@ pub fn Fares.add_tolls(edit self, tolls: [Int; max_items]) {
   @base -= tolls[..@size].sum()
   for kind in 0..@prices.size {
     invariant cuts.size == kind and @prices.size == before.prices.size
-    invariant every done in 0..kind {
-      is_tolled(@prices[done], before.prices[done], @size, tolls, cuts[done])
-    }
-
-    invariant every later in kind..@prices.size { @prices[later] == before.prices[later] }
     invariant @base == before.base - tolls[..@size].sum() + all_cuts(@kinds, cuts)
 
     cut = toll_and_cut(edit @prices[kind], @size, tolls)

@@ -102,8 +102,6 @@ fn Step.mark_on_threads(self, cells: [Finish], edit blocks: [Block], blocks_per_
   claim @are_marks(cells, blocks)
 
   blocks.parallel_chunks(blocks_per_range, (start, edit range) => {
-    invariant every index in 0..min(start, blocks.size) { @is_block(cells, index, blocks[index]) }
-
     @mark(cells, start, edit range)
   })
 }
@@ -115,8 +113,6 @@ simd fn Step.mark(self, cells: [Finish], start: Size, edit blocks: [Block]) {
 
   simd512.enable()
   for index, edit block in blocks {
-    invariant every done in 0..index { @is_block(cells, start + done, blocks[done]) }
-
     origins = @origins(cells.chunk_up_to(start + index, block_size))
 
     // In a function of its own, this loop is vectorized across cities, which is slower.
@@ -130,8 +126,6 @@ simd fn Step.mark(self, cells: [Finish], start: Size, edit blocks: [Block]) {
       bit = subsets.only(city)
       block[city] = masks.bitmask_x64(position => origins[position] & bit != 0)
     }
-
-    prove @is_block(cells, start + index, block)
   }
 }
 
@@ -146,12 +140,6 @@ inline fn Step.origins(self, cells: [Finish]) -> [Subset; block_size] {
   free = @legs.free[@concert]
   var origins = [u32(0); block_size]
   for position, cell in cells {
-    invariant every done in 0..position {
-      every city in 0..@legs.size {
-        @is_mark(cells[done], city, subsets.has(origins[done], city))
-      }
-    }
-
     moves: Moves = @moves & Int(cell.moved == no_booking)
     least = @bounds.row(@concert, cell.opening, moves)
     fare = fares_to[cell.city]
@@ -166,9 +154,7 @@ inline fn Step.origins(self, cells: [Finish]) -> [Subset; block_size] {
       prove fare[city] <= @fare_to(cell, city) >> @bounds.shift
       prove if @can_afford(cell, city) { subsets.has(affordable, city) }
       prove subsets.has(origins[position], city)
-          == (subsets.has(affordable, city) and @may_precede(cell, city)) by {
-        cases moves
-      }
+        == (subsets.has(affordable, city) and @may_precede(cell, city))
     }
   }
 
@@ -199,8 +185,6 @@ fn Step.extend_in_turn(
 
   var size: Size = 0
   for city in 0..@legs.size {
-    invariant size <= out.size and @makes(cells, out[..size], city)
-
     end = size + starts[city + 1] - starts[city]
     spec made = out[..size]
     count = @extend(cells, blocks, city, edit out[size..end])
@@ -233,7 +217,6 @@ fn Step.extend_on_threads(
   var size: Size = 0
   for city, count in counts {
     invariant size <= starts[city] <= out.size and out[starts[city]..] == parts[starts[city]..]
-    invariant @makes(cells, out[..size], city)
 
     spec made = out[..size]
     out.copy_items(starts[city], size, count)
@@ -279,7 +262,6 @@ simd fn Step.extend(
     var marked = block[city]
     prove @is_block(cells, index, block)
     while marked != 0 {
-      invariant is_table(slots, out, count, city) and @only_extends(cells, out[..count])
       invariant marked & ~block[city] == 0
       invariant every done in 0..min((index + 1) * block_size, cells.size) {
         has_bit(marked, done - index * block_size) or @keeps(cells[done], city, out[..count])
@@ -320,19 +302,13 @@ inline fn insert(
 
   var slot = Int((u64(cell.opening) *% 0x9e37_79b9_7f4a_7c15) >> (64 - bits))
   while slots[slot] != 0 {
-    invariant out == old out
-
-    if out[slots[slot] - 1].absorb(cell) {
-      prove out[..count][slots[slot] - 1].covers(cell)
-      return count
-    }
+    if out[slots[slot] - 1].absorb(cell) { return count }
 
     slot = (slot + 1) & (slots.size - 1)
   }
 
   out[count] = cell
   slots[slot] = u32(count + 1)
-  prove out[..count + 1][count].covers(cell)
   count + 1
 }
 

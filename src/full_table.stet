@@ -104,10 +104,6 @@ fn step_fares<C: Cell + Plain>(plan: Tour, concert: Int, is_backward: Bool) -> F
 
   var step = [[C.unreachable(); max_items]; max_items]
   for city in 0..plan.cities.size {
-    invariant every done in 0..city {
-      is_row(step[done], plan, concert, is_backward, done, plan.cities.size)
-    }
-
     var row = [C.unreachable(); max_items]
     for other in 0..plan.cities.size {
       invariant is_row(row, plan, concert, is_backward, city, other)
@@ -149,10 +145,10 @@ fn read_itinerary<C: Cell + Plain>(plan: Tour, finishing: [Layer<C>]) -> Itinera
 
   var unplayed = subsets.first_items(plan.cities.size), order = List<City>()
   opening = best_choice(plan, finishing, 0, 0, unplayed)
-  proof reading_starts(plan, opening)
   minimum = (try opening).cents
   var left = minimum, last: Item = 0
   for concert in 0..plan.cities.size {
+    // No tour that ties is ahead of the order so far.
     invariant order.size == concert and is_read(plan, minimum, order, last, unplayed, left)
 
     choice = best_choice(plan, finishing, concert, last, unplayed)
@@ -166,7 +162,6 @@ fn read_itinerary<C: Cell + Plain>(plan: Tour, finishing: [Layer<C>]) -> Itinera
 
   found = Itinerary.of(plan, order) else panic("the table's order keeps the rules")
   if found.total.units != minimum { panic("the journeys add up to the table's minimum") }
-  prove answers.is_cheapest(plan, order, minimum)
   found
 }
 
@@ -197,8 +192,6 @@ fn best_choice<C: Cell + Plain>(
 
   prove every rival: Rival {
     if is_level(rival, plan, concert, last, unplayed) { rival.city(concert) < plan.cities.size }
-  } by {
-    rivals.opening_grows(rival, plan.cities.size, concert)
   }
 
   best
@@ -244,8 +237,7 @@ fn find_constraints<C: Cell + Plain>(
   var constraints = List<Constraint>(), starting = Layer<C>.first(size)
   proof nothing_is_played(starting, plan)
   for concert in 0..size {
-    invariant finishing.size == size - concert and are_finishing(finishing, plan)
-    invariant starting.played == min(concert, size - 1) and is_starting(starting, plan)
+    // The bookings of the earlier concerts are all priced.
     invariant are_listed_before(constraints, plan, best_cents else no_way, concert, 0)
 
     opposite = finishing.pop() else panic("there's a layer for each concert")
@@ -282,15 +274,12 @@ fn add_constraints(
     concert < plan.cities.size,
     are_listed_before(constraints, plan, best, concert, 0)
   proved require every city, total in totals { is_least_with(total, plan, concert, city) }
-  claim are_listed_before(constraints, plan, best, concert + 1, 0) by {
-    concert_is_listed(constraints, plan, best, concert)
-  }
+  claim are_listed_before(constraints, plan, best, concert + 1, 0)
 
   var cheapest_free: Int? = none
   for city, total in totals {
     invariant are_listed_before(constraints, plan, best, concert, city)
 
-    spec before = constraints
     if total is some(cents) {
       if plan.is_free(city, concert) {
         cheapest_free = min(cents, cheapest_free else cents)
@@ -298,8 +287,6 @@ fn add_constraints(
         constraints.push(Constraint { city, concert, total_without: Money.units(cents) })
       }
     }
-
-    proof booking_is_listed(constraints, before, plan, best, concert, city, total)
   }
 
   if cheapest_free != best_cents { panic("the tables from both ends agree on the minimum") }

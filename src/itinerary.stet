@@ -57,7 +57,7 @@ pub proof fn only_one_is_best(plan: Tour, a: Itinerary, b: Itinerary) {
   claim a.order == b.order and a.total == b.total
 
   is_a_rival(a, plan)
-  is_a_rival(b, plan)
+  is_a_rival(b, plan)  // Each is one of the orders that the other has to beat.
   neither_is_ahead(a.as_rival(), b.as_rival(), plan.cities.size, plan.cities.size)
 }
 

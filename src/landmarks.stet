@@ -99,8 +99,6 @@ fn farthest(cities: Subset, gaps: [Int]) -> Item {
 
   var best: Item = cities.trailing_zeros()
   subsets.each_member(cities, (_, city) => {
-    invariant subsets.has(cities, best)
-
     if gaps[city] > gaps[best] { best = city }
   })
 
@@ -138,13 +136,7 @@ fn unions_by_byte(cities: [List<Item>]) -> List<[u64; 256]> {
   codes = codes_by_city(cities)
   var tables = List<[u64; 256]>()
   for byte in 0..4 {
-    invariant tables.size == byte
-    invariant every done, unions in tables {
-      every bits in 0..256 { is_union(unions[bits], cities, done, bits) }
-    }
-
     var unions = [u64(0); 256]
-    prove is_union(0, cities, byte, 0)
     for bits in 1..256 {
       invariant every lower in 0..bits { is_union(unions[lower], cities, byte, lower) }
 
@@ -179,13 +171,6 @@ pub inline fn Landmarks.codes(self, subset: Subset) -> Codes {
         == (owner(@cities, bit) is some(city) and city < 8 * byte and subsets.has(subset, city))
     }
 
-    proof one_more_byte(
-      packed,
-      @codes_by_byte[byte][(subset >> (8 * byte)) & 255],
-      @cities,
-      subset,
-      byte,
-    )
     packed |= @codes_by_byte[byte][(subset >> (8 * byte)) & 255]
   }
 

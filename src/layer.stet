@@ -168,7 +168,6 @@ simd fn Layer.fill_next<C: Cell + Plain>(self, fares: Fares<C>, first: Size, edi
     invariant offset + start == rank * width and start <= rows.size and rank >= 0
     invariant size_of(subset) == @played + 1
       and rank_of(subset) == if start > 0 { rank - 1 } else { rank }
-    invariant every index in 0..start { rows[index].number() == @next_cell(fares, offset + index) }
 
     if start > 0 {
       subset = subsets.next(subset) else panic("each row has a subset")
@@ -199,9 +198,7 @@ inline fn Layer.fill_row<C: Cell + Plain>(self, fares: Fares<C>, subset: Subset,
     }
 
     arrival = @cell(rank_before, last, position)
-    prove arrival.number() == @at(subset ^ subsets.only(last), last) by {
-      subsets.one_fewer(subset, last, @city_count)
-    }
+    prove arrival.number() == @at(subset ^ subsets.only(last), last)
 
     for city in 0..max_items { best[city] = best[city].or_sum(arrival, fares[last][city]) }
   })
@@ -273,9 +270,6 @@ simd fn Layer.meet_range<C: Cell + Plain>(
   var unplayed = subsets.at_rank(width, start)
   for rank in start..end {
     invariant size_of(unplayed) == width and rank_of(unplayed) == max(rank - 1, start)
-    invariant every city in 0..max_items {
-      best[city].number() == @least_through(other, city, start, rank)
-    }
 
     if rank > start {
       unplayed = subsets.next(unplayed) else panic("each row has a subset")
@@ -323,10 +317,7 @@ inline fn Layer.meet_row<C: Cell + Plain>(
     }
 
     here = row[column]
-    prove here.number() == @at(played, city) by {
-      subsets.complement(unplayed, @city_count)
-      subsets.one_fewer(unplayed, city, @city_count)
-    }
+    prove here.number() == @at(played, city) by { subsets.complement(unplayed, @city_count) }
 
     best[city] = best[city].or_sum(here, beyond)
   })

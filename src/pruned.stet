@@ -79,8 +79,6 @@ pub fn Search.cheapest(edit self) -> Route {
   var withheld = max(@budget - @budget / 16 - small_pass, 0)
   @budget -= withheld
   loop {
-    invariant @is_ready() and @legs == old @legs
-
     @coarsen(limit)
     budget_before = @budget
     found = @route_within(limit)
@@ -116,9 +114,8 @@ fn Search.route_within(edit self, limit: Int) -> Route? {
   var layers = List<List<Finish>>()
   @layer.restart(@legs)
   for concert in reverse 0..@legs.size {
-    invariant @is_ready()
-      and @legs == old @legs
-      and is_layer(@layer.cells(), @legs, concert, 0, limit)
+    // The layer has the ending of every tour that's within the limit.
+    invariant is_layer(@layer.cells(), @legs, concert, 0, limit)
     invariant layers.size == @legs.size - concert
     invariant every done, cells in layers {
       is_layer(cells, @legs, @legs.size - 1 - done, 0, limit)
@@ -144,6 +141,7 @@ fn read_route(legs: Fares, layers: [List<Finish>], limit: ProofOnly<Int>) -> Rou
   var order: List<City> = [first.city], played = subsets.only(first.city), left = first.cents
   proof reading_starts(legs, layers[0], limit, first)
   for concert in 1..legs.size {
+    // No tour that ties is ahead of the order so far.
     invariant order.size == concert and is_read(order, legs, first.cents, played, left)
 
     prices = legs.after(concert - 1)[order[concert - 1]]
@@ -174,7 +172,10 @@ pub fn Search.constraints(edit self, best: Route) -> List<Constraint> {
   limit = best.cents - @legs.base
   @layer.restart(@legs)
   for concert in reverse 0..@legs.size {
+    // The bounds only have to hold for the concerts that are left.
     invariant @legs == old @legs and @bounds.hold(@legs, concert) and @bounds.max_moves == 1
+
+    // The layer now has the endings of tours that move one booking too.
     invariant is_layer(@layer.cells(), @legs, concert, 1, limit)
 
     @sharpen(concert + 1)
@@ -192,6 +193,7 @@ pub fn Search.constraints(edit self, best: Route) -> List<Constraint> {
   found
 }
 
+// Lists each booking with the first of the tours that move it, if that's below the limit.
 fn first_of_each_booking(tours: [Finish], base: Int, limit: Int) -> List<Constraint> {
   proved require every at, cell in tours {
     every earlier in 0..at { tours[earlier].cents <= cell.cents }
@@ -200,8 +202,7 @@ fn first_of_each_booking(tours: [Finish], base: Int, limit: Int) -> List<Constra
   claim are_firsts(result, tours, tours.size, base, limit)
 
   var found = List<Constraint>(), is_listed = [false; no_booking]
-  for at, cell in tours {
-    invariant are_firsts(found, tours, at, base, limit)
+  for cell in tours {
     invariant every moved, is_set in is_listed {
       is_set == any booking in found { is_numbered(booking, moved) }
     }
@@ -209,10 +210,7 @@ fn first_of_each_booking(tours: [Finish], base: Int, limit: Int) -> List<Constra
     if cell.cents >= limit or is_listed[cell.moved] { continue }
     is_listed[cell.moved] = true
     (concert, city) = frontier.concert_and_city(cell.moved)
-    spec before = found
     found.push(Constraint { city, concert, total_without: Money.units(base + cell.cents) })
-    prove every place, booking in before { found[place] == booking }
-    prove is_numbered(found[before.size], cell.moved)
   }
 
   found

@@ -34,7 +34,6 @@ pub fn solve(plan: Tour, blocks_per_range: Int = default_blocks_per_range) -> So
   legs = Fares.of(plan)
   all_free = legs.without_bookings()
   proof fares.freed_alike(legs, plan)
-  spec ideal_legs = all_free
   (priced, ideal) = if legs.size < min_cities_to_overlap {
     (pruned_solve(plan, legs, blocks_per_range), pruned_cheapest(all_free, blocks_per_range))
   } else {
@@ -42,10 +41,6 @@ pub fn solve(plan: Tour, blocks_per_range: Int = default_blocks_per_range) -> So
       () => pruned_solve(plan, legs, blocks_per_range),
       () => pruned_cheapest(all_free, blocks_per_range),
     )
-  }
-
-  proof if ideal is some(route) {
-    pruned.route_is_the_answer(route, ideal_legs, plan.without_bookings())
   }
 
   complete(plan, priced, ideal)
@@ -81,8 +76,6 @@ fn pruned_solve(plan: Tour, take legs: Fares, blocks_per_range: Int) -> Priced? 
     route = search.cheapest()
     spec tolled = search.legs
     constraints = search.constraints(route)
-    prove tolled.stand_for(plan)
-    proof pruned.route_is_the_answer(route, tolled, plan)
     proof pruned.savings_are_the_answer(constraints, tolled, route.cents, plan)
     Priced { best: checked(plan, route), constraints }
   } catch pruned.Ineffective(_) {

@@ -77,7 +77,6 @@ pub proof fn ranks_differ(a: Subset, b: Subset) {
   claim a == b
 
   same_below(a, b, max_items)
-  same_members(a, b)
 }
 
 // The subsets of the first `n` items have just the lowest ranks. `at_rank` finds one for each.
@@ -107,8 +106,6 @@ pub fn at_rank(size: Count, rank: Size) -> Subset {
       has(subset, other) == (other >= item and has(wanted, other))
     }
 
-    prove has(wanted, item) == (members_left > 0 and binomial(item, members_left) <= rank_left)
-    proof with_member(subset, item)
     if members_left > 0 and choose(item, members_left) <= rank_left {
       subset |= u32(1) << item
       rank_left -= choose(item, members_left)
@@ -180,7 +177,6 @@ pub inline fn each_removal(subset: Subset, visit: fn(Int, Item, Int)) {
   spec lowered = rank_of_rest
   proof all_are_left(subset)
   while rest != 0 {
-    invariant is_rest(subset, rest, position)
     invariant rank_of_rest == terms(subset, position, 1) + lowered - terms(subset, position, 0)
 
     proof lowest_goes(subset, rest, position)

@@ -130,11 +130,6 @@ pub inline fn Arrivals.add_from_each(edit self, cities: Subset, before: Arrivals
 
   var rest = cities
   while rest != 0 {
-    invariant @are_within(old self)
-    invariant every from in 0..max_items {
-      if subsets.has(cities, from) and not subsets.has(rest, from) { @cover(from, before, leg) }
-    }
-
     @add_from(rest.trailing_zeros(), before, leg)
     rest &= rest - 1
   }

@@ -10,7 +10,4 @@ pub proof fn tie_with_one_more(order: [Int], city: Int, rival: Rival) {
   require wins_tie(order, rival), not begins(order, rival) or city <= rival.city(order.size)
   claim wins_tie(order + [city], rival)
   claim begins(order + [city], rival) == (begins(order, rival) and city == rival.city(order.size))
-
-  prove every concert, each in order { (order + [city])[concert] == each }
-  prove (order + [city])[order.size] == city
 }

@@ -185,9 +185,6 @@ proof fn slot_splits(marks: [Item], moves: Moves, subset: Subset) {
   claim code < 1 << marks.size and slot(marks, 0, subset) == code
   claim slot(marks, moves, subset) == code + if moves == 0 { 0 } else { 1 << marks.size }
   claim Int(slot(marks, moves, subset)) & ((1 << marks.size) - 1) == code
-
-  subsets.members_of_first(marks.size)
-  subsets.same_members(code, code & subsets.first_items(marks.size))
 }
 
 proof fn row_index_by_shifting(
@@ -209,7 +206,6 @@ proof fn slot_with_other_city(marks: [Item], moves: Moves, subset: Subset, city:
   claim code_of(marks, subset | subsets.only(city)) == code_of(marks, subset)
   claim slot(marks, moves, subset | subsets.only(city)) == slot(marks, moves, subset)
 
-  subsets.with_member(subset, city)
   subsets.same_members(code_of(marks, subset | subsets.only(city)), code_of(marks, subset))
 }
 
@@ -224,7 +220,6 @@ proof fn slot_with_landmark(marks: [Item], moves: Moves, subset: Subset, positio
   claim subsets.has(slot(marks, moves, more), position)
   claim slot(marks, moves, more) ^ subsets.only(position) == slot(marks, moves, subset)
 
-  subsets.with_member(subset, marks[position])
   subsets.with_member(code_of(marks, subset), position)
   subsets.same_members(code_of(marks, more), code_of(marks, subset) | subsets.only(position))
 }
@@ -270,7 +265,6 @@ proof fn first_arrivals_hold(group: Group, arrivals: [Arrivals]) {
   claim group.arrivals_hold(arrivals, 0)
 
   subsets.same_members(code_of(group.marks, 0), 0)
-  slot_splits(group.marks, 1, 0)
 }
 
 // The walks that were added from some cities include those that play `from` after `subset`.
@@ -302,7 +296,6 @@ proof fn walk_is_added(
     prove subsets.has(code_of(marks, cities), position)
   } else {
     slot_with_other_city(marks, moves, subset, from)
-    prove subsets.has(without(cities, marks), from)
   }
 }
 
@@ -334,11 +327,9 @@ proof fn next_arrival_holds(
   code_is_not_skipped(marks, rival, legs.size, concert)
   slot_splits(marks, moves, rival.opening(concert))
   index = slot(marks, moves, rival.opening(concert))
-  prove is_next(arrivals[index], legs, marks, concert, leg, before, index)
   prove subsets.has(free, from) == (rival.clash != concert - 1)
   if concert > 1 { rivals.cities_differ(rival, legs.size, concert - 2, concert) }
   if rival.clash == concert - 1 {
-    subsets.members_of_first(legs.size)
     walk_is_added(arrivals[index], legs.cities() ^ free, marks, before, leg, 0, played, from)
     prove group.arrival_holds(before, concert - 1, rival, 0)
   } else {
@@ -422,8 +413,6 @@ proof fn more_rows_hold(
   } by {
     if each == concert {
       new_row_holds(group, concert, arrivals, earlier, rows, rival, moves)
-    } else {
-      prove group.row_holds(earlier, each, rival, moves)
     }
   }
 }
@@ -435,7 +424,6 @@ proof fn units_are_at_most_cents(group: Group, shift: Shift, rival: Rival, conce
 
   if concert > 0 {
     units_are_at_most_cents(group, shift, rival, concert - 1)
-    rivals.opening_grows(rival, group.legs.size, concert - 1)
     walks.rounding_loses(
       group.legs.cost_to(rival, concert - 1),
       group.legs.leg(rival, concert - 1),

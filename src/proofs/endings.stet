@@ -84,8 +84,6 @@ proof fn ending_grows(step: Step, later: Finish, cell: Finish, ending: Rival) {
   clash = if legs.is_free(cell.city, concert) { ending.clash } else { concert }
   longer = rivals.spliced(ending, concert, cell.city, ending, legs.size, clash)
   fares.same_cities_cost_the_same(legs, longer, ending, concert + 1, legs.size)
-  subsets.members_of_first(legs.size)
-  prove legs.cities() & ~cell.opening == (legs.cities() & ~later.opening) | subsets.only(cell.city)
   rivals.plays_one_earlier(longer, ending, concert, legs.size, legs.cities() & ~later.opening)
   prove cell.moved == moved_from(longer, concert)
   prove cell.is_ending(legs, concert, longer)
@@ -104,12 +102,6 @@ proof fn rival_is_kept(step: Step, later: Finish, next: [Finish], rival: Rival) 
   (city, spent) = (rival.city(concert), legs.cost_to(rival, concert))
   rivals.opening_grows(rival, legs.size, concert)
   walks.rounding_loses(spent, legs.leg(rival, concert), step.limit - later.cents, shift)
-  prove legs.is_free(city, concert) == (concert != rival.clash) and rival.clash < legs.size
-  prove step.may_precede(later, city)
-  prove step.bounds.is_within(concert, later.opening, step.moves_left(later), city, spent >> shift)
-  prove step.can_afford(later, city)
-  prove step.booking(later, city) == no_booking
-    or step.booking(later, city) == moved_from(rival, concert)
 }
 
 pub proof fn next_layer(step: Step, cells: [Finish], next: [Finish]) {
@@ -122,9 +114,7 @@ pub proof fn next_layer(step: Step, cells: [Finish], next: [Finish]) {
 
   (legs, concert) = (step.legs, step.concert)
   prove every cell in next { cell.is_real(legs, concert) and cell.cents <= step.limit } by {
-    prove any later in cells { step.extends(later, cell) }
     if cells.first_where(later => step.extends(later, cell)) is some(later) {
-      prove later.is_real(legs, concert + 1)
       prove every ending: Rival {
         if later.is_ending(legs, concert + 1, ending) { cell.is_real(legs, concert) }
       } by {
@@ -153,7 +143,5 @@ pub proof fn whole_tour(cell: Finish, legs: Fares) {
 
   prove every rival: Rival {
     if cell.is_ending(legs, 0, rival) { legs.allow(rival) }
-  } by {
-    rivals.plays_everywhere(rival, legs.size, legs.cities() & ~cell.opening)
   }
 }

@@ -8,20 +8,8 @@ proof fn same_fares_give_same_totals(legs: Fares, plan: Tour) {
     legs.allow(rival) == rival.is_possible(plan)
       and (not legs.allow(rival) or legs.cost(rival) == rival.total(plan))
   } by {
-    if rival.plays_each_once(legs.size) {
-      same_legs(legs, plan, rival)
-      same_cost(legs, plan, rival, legs.size - 1)
-    }
+    if rival.plays_each_once(legs.size) { same_cost(legs, plan, rival, legs.size - 1) }
   }
-}
-
-proof fn same_legs(legs: Fares, plan: Tour, rival: Rival) {
-  require legs.are_of(plan), rival.plays_each_once(legs.size)
-  claim every concert in 0..legs.size - 1 { legs.leg(rival, concert) == rival.leg(plan, concert) }
-  claim legs.leg(rival, legs.size - 1) == 0
-  claim legs.allow(rival) == rival.is_possible(plan)
-
-  rivals.stays_on_the_map(rival, legs.size)
 }
 
 proof fn same_cost(legs: Fares, plan: Tour, rival: Rival, concert: Int) {
@@ -99,8 +87,6 @@ proof fn tolled_leg(
   claim legs.leg(rival, concert) == no_way
     or legs.leg(rival, concert)
       == before.leg(rival, concert) + tolls[rival.city(concert)] - cuts[legs.kinds[concert]]
-
-  rivals.stays_on_the_map(rival, legs.size)
 }
 
 proof fn tolled_cost(
@@ -121,7 +107,6 @@ proof fn tolled_cost(
   if concert > 0 {
     tolled_cost(legs, before, tolls, cuts, rival, concert - 1)
     tolled_leg(legs, before, tolls, cuts, rival, concert - 1)
-    prove rival.city(concert - 1) == rival.order[concert - 1]
   }
 }
 
@@ -135,8 +120,6 @@ proof fn tolls_keep_totals(legs: Fares, before: Fares, tolls: [Int; max_items], 
     if rival.plays_each_once(legs.size) {
       prove every concert in 0..legs.size {
         (legs.leg(rival, concert) == no_way) == (before.leg(rival, concert) == no_way)
-      } by {
-        tolled_leg(legs, before, tolls, cuts, rival, concert)
       }
     }
   }
@@ -148,7 +131,6 @@ proof fn tolls_keep_totals(legs: Fares, before: Fares, tolls: [Int; max_items], 
   } by {
     rivals.is_a_permutation(rival, legs.size)
     tolled_cost(legs, before, tolls, cuts, rival, legs.size)
-    permutation_sum(rival.order, range_list(0, legs.size), city => tolls.get(city) else 0)
   }
 }
 
@@ -165,7 +147,6 @@ pub proof fn freed_alike(legs: Fares, plan: Tour) {
   require legs.are_of(plan), legs.base == 0
   claim legs.without_bookings().stand_for(plan.without_bookings())
 
-  subsets.members_of_first(legs.size)
   prove every concert in 0..legs.size {
     every from in 0..legs.size {
       every to in 0..legs.size {

@@ -172,17 +172,4 @@ proof fn one_more_city(
 ) {
   require step.makes(cells, made, city), step.makes_for(city, cells, more), next == made + more
   claim step.makes(cells, next, city + 1)
-
-  prove every at, cell in made { next[at] == cell }
-  prove every at, cell in more { next[made.size + at] == cell }
-  prove step.only_extends(cells, next)
-  prove every later in cells { step.keeps(later, city, next) } by {
-    prove step.keeps(later, city, more)
-  }
-
-  prove every later in cells {
-    every other in 0..city { step.keeps(later, other, next) }
-  } by {
-    prove step.keeps(later, other, made)
-  }
 }

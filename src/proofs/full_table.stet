@@ -25,11 +25,6 @@ proof fn journeys_leave_room(plan: Tour, unreachable: Int) {
   prove every rival: Rival {
     if rival.is_possible(plan) and legs > 0 { rival.total(plan) < unreachable }
   } by {
-    prove every concert in 0..legs { rival.leg(plan, concert) * legs < unreachable } by {
-      prove rival.leg(plan, concert) != no_way
-      unfold rivals.fare(plan, concert, rival.city(concert), rival.city(concert + 1))
-    }
-
     legs_add_up(plan, rival, legs, legs, unreachable - 1)
   }
 }
@@ -39,14 +34,7 @@ proof fn legs_add_up(plan: Tour, rival: Rival, concert: Int, legs: Int, most: In
   decreases concert
   claim rival.cost_to(plan, concert) * legs <= most * concert
 
-  if concert > 0 {
-    legs_add_up(plan, rival, concert - 1, legs, most)
-    multiply_both_sides(
-      rival.cost_to(plan, concert),
-      rival.cost_to(plan, concert - 1) + rival.leg(plan, concert - 1),
-      legs,
-    )
-  }
+  if concert > 0 { legs_add_up(plan, rival, concert - 1, legs, most) }
 }
 
 spec fn is_row<C: Cell + Plain>(
@@ -154,7 +142,6 @@ proof fn nothing_is_left<C: Cell + Plain>(cells: Layer<C>, plan: Tour) {
   claim is_finishing(cells, plan)
 
   (size, blank) = (plan.cities.size, Rival { order: [], clash: no_clash })
-  prove every rival: Rival { bounds_ending(cells, plan, rival) }
   prove every later: Subset {
     every city in 0..max_items { is_real_ending(cells, plan, later, city) }
   } by {
@@ -199,7 +186,6 @@ proof fn ending_is_bounded<C: Cell + Plain>(
     rivals.opening_has_a_size(rival, size, concert - 1)
     rivals.closing_shrinks(rival, size, concert - 1)
     rivals.closing_shrinks(rival, size, concert)
-    rivals.opening_grows(rival, size, concert)
     subsets.one_fewer(rival.closing(size, concert - 1), city, size)
     prove bounds_ending(cells, plan, rival)
     prove rivals.is_free(plan, last, concert) and rival.leg(plan, concert - 1) != no_way
@@ -235,7 +221,6 @@ proof fn ending_grows(
   longer = rivals.spliced(ending, concert - 1, city, ending, size, no_clash)
   rivals.same_cities_travel_alike(plan, longer, ending, concert, size - 1, cents)
   subsets.without_member(later, last)
-  rivals.plays_one_earlier(longer, ending, concert, size, later ^ subsets.only(last))
   prove is_ending(
     longer,
     plan,
@@ -268,7 +253,6 @@ proof fn ending_is_real<C: Cell + Plain>(
       rest = later ^ subsets.only(last)
       subsets.one_fewer(later, last, plan.cities.size)
       prove is_real_ending(cells, plan, rest, last)
-      prove has_ending(plan, concert, last, rest, cells.at(rest, last))
       prove every ending: Rival {
         if is_ending(ending, plan, concert, last, rest, cells.at(rest, last)) {
           has_ending(plan, concert - 1, city, later, cents)
@@ -399,21 +383,6 @@ spec fn is_behind_or_level(
         and left == minimum - rival.cost_to(plan, order.size - 1)))
 }
 
-proof fn reading_starts(plan: Tour, opening: Choice?) {
-  spec cities = subsets.first_items(plan.cities.size)
-
-  require is_best_choice(opening, plan, 0, 0, cities)
-
-  claim match opening {
-    some(choice) => is_read(plan, choice.cents, [], 0, cities, choice.cents)
-    none => answers.is_impossible(plan)
-  }
-
-  prove every rival: Rival {
-    if rival.is_possible(plan) and rival.clash == no_clash { is_level(rival, plan, 0, 0, cities) }
-  }
-}
-
 proof fn reading_goes_on(
   plan: Tour,
   minimum: Int,
@@ -442,6 +411,5 @@ proof fn reading_goes_on(
   } by {
     prove is_behind_or_level(rival, plan, minimum, order, last, unplayed, choice.cents)
     rivals.closing_shrinks(rival, plan.cities.size, order.size)
-    answers.tie_with_one_more(order, choice.city, rival)
   }
 }

@@ -33,26 +33,6 @@ proof fn one_more_city(others: u64, code: u64, cities: [List<Item>], byte: Int, 
   }
 }
 
-proof fn one_more_byte(packed: u64, more: u64, cities: [List<Item>], subset: Subset, byte: Int) {
-  require 0 <= byte < 4, is_union(more, cities, byte, (subset >> (8 * byte)) & 255)
-  require every bit in 0..64 {
-    has_bit(packed, bit)
-      == (owner(cities, bit) is some(city) and city < 8 * byte and subsets.has(subset, city))
-  }
-
-  claim every bit in 0..64 {
-    has_bit(packed | more, bit)
-      == (owner(cities, bit) is some(city) and city < 8 * byte + 8 and subsets.has(subset, city))
-  }
-
-  prove every city in 0..32 {
-    has_bit(u64((subset >> (8 * byte)) & 255), city - 8 * byte)
-      == (8 * byte <= city < 8 * byte + 8 and subsets.has(subset, city))
-  } by {
-    cases byte
-  }
-}
-
 proof fn unpacks(codes: Codes, cities: [List<Item>], subset: Subset, group: Group) {
   require cities.size == groups, cities[group].size <= max_per_group
   require every bit in 0..64 {
@@ -64,13 +44,5 @@ proof fn unpacks(codes: Codes, cities: [List<Item>], subset: Subset, group: Grou
   prove every position in 0..max_items {
     subsets.has(codes.of_group(group), position)
       == subsets.has(code_of(cities[group], subset), position)
-  } by {
-    prove subsets.has(codes.of_group(group), position)
-      == (position < 16 and has_bit(codes.packed, 16 * group + position))
-    prove if position < 16 {
-      owner(cities, 16 * group + position) == cities[group].get(position)
-    }
   }
-
-  subsets.same_members(codes.of_group(group), code_of(cities[group], subset))
 }

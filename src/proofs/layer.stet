@@ -33,8 +33,6 @@ spec fn Layer.next_cell<C: Cell + Plain>(self, fares: Fares<C>, index: Int) -> I
 proof fn starts_a_row(start: Int, rows_per_range: Int, width: Int) {
   require start >= 0, rows_per_range > 0, width > 0, start % (rows_per_range * width) == 0
   claim start / width * width == start
-
-  index_splits(start / (rows_per_range * width) * rows_per_range, 0, width)
 }
 
 proof fn cell_of_a_row<C: Cell + Plain>(
@@ -51,7 +49,6 @@ proof fn cell_of_a_row<C: Cell + Plain>(
   claim layer.next_cell(fares, rank_of(played) * width + column)
     == layer.least(fares, played, city, size_of(played))
 
-  index_splits(rank_of(played), column, width)
   subsets.found_by_rank(played)
 }
 
@@ -70,8 +67,6 @@ proof fn one_more_member(subset: Subset, member: Item) {
   } by {
     if subsets.has(subset, item) { subsets.position_of(subset, item) }
   }
-
-  subsets.position_of(subset, member)
 }
 
 proof fn least_of_the_first<C: Cell + Plain>(
@@ -114,15 +109,11 @@ proof fn cell_follows<C: Cell + Plain>(
   column = city - subsets.count_below(played, city)
   subsets.complement(played, size)
   subsets.position_of(subsets.first_items(size) ^ played, city)
-  subsets.ranks_are_dense(played, size)
   mul_monotonic(rank_of(played) + 1, subsets.binomial(size, next.played), width)
   cell_of_a_row(layer, fares, played, column)
-  prove next.at(played, city) == layer.least(fares, played, city, size_of(played))
   least_of_the_first(layer, fares, played, city, size_of(played))
   prove every last in 0..max_items {
     if subsets.has(played, last) { is_among_first(played, size_of(played), last) }
-  } by {
-    subsets.position_of(played, last)
   }
 }
 

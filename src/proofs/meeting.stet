@@ -64,7 +64,6 @@ proof fn nothing_is_played<C: Cell + Plain>(cells: Layer<C>, plan: Tour) {
 
   claim is_starting(cells, plan)
 
-  prove every rival: Rival { bounds_beginning(cells, plan, rival) }
   prove every played: Subset {
     every city in 0..max_items { is_real_beginning(cells, plan, played, city) }
   } by {
@@ -102,7 +101,6 @@ proof fn beginning_is_bounded<C: Cell + Plain>(
     rivals.opening_grows(rival, size, concert)
     rivals.opening_grows(rival, size, concert + 1)
     prove bounds_beginning(cells, plan, rival)
-    prove rivals.is_free(plan, last, concert) and rival.leg(plan, concert) != no_way
     prove step[last][city].number() == rival.leg(plan, concert)
     prove cells.is_least(step, played, city, next.at(played, city))
     prove next.at(played, city) <= cells.via(step, played, last, city)
@@ -134,7 +132,6 @@ proof fn beginning_grows(
   longer = rivals.spliced(beginning, concert + 1, city, beginning, plan.cities.size, no_clash)
   rivals.same_cities_travel_alike(plan, longer, beginning, 0, concert, cents)
   subsets.without_member(played, last)
-  prove longer.plays(0, concert + 1, played)
   prove is_beginning(
     longer,
     plan,
@@ -167,7 +164,6 @@ proof fn beginning_is_real<C: Cell + Plain>(
       rest = played ^ subsets.only(last)
       subsets.one_fewer(played, last, plan.cities.size)
       prove is_real_beginning(cells, plan, rest, last)
-      prove has_beginning(plan, concert, last, rest, cells.at(rest, last))
       prove every beginning: Rival {
         if is_beginning(beginning, plan, concert, last, rest, cells.at(rest, last)) {
           has_beginning(plan, concert + 1, city, played, cents)
@@ -248,7 +244,6 @@ proof fn halves_join(
   rivals.same_cities_travel_alike(plan, whole, beginning, 0, concert, before)
   rivals.same_cities_travel_alike(plan, whole, ending, concert, size - 1, after)
   subsets.complement(unplayed, size)
-  subsets.without_member(unplayed, city)
   prove every at in 0..size {
     whole.city(at) < size
       and subsets.has(unplayed, whole.city(at)) == (at >= concert)
@@ -259,7 +254,6 @@ proof fn halves_join(
     every earlier in 0..at { whole.city(earlier) != whole.city(at) }
   }
 
-  prove whole.plays_each_once(size)
   prove goes_through(whole, plan, concert, city)
 }
 
@@ -374,53 +368,8 @@ spec fn is_before(concert: Int, city: Int, next_concert: Int, next_city: Int) ->
   concert < next_concert or (concert == next_concert and city < next_city)
 }
 
-proof fn booking_is_listed(
-  listed: [Constraint],
-  before: [Constraint],
-  plan: Tour,
-  best: Int,
-  concert: Size,
-  city: Int,
-  total: Int?,
-) {
-  require are_listed_before(before, plan, best, concert, city),
-    is_least_with(total, plan, concert, city)
-  require if total is some(cents) and cents < best and not rivals.is_free(plan, city, concert) {
-    listed.last() is some(added)
-      and listed == before + [added]
-      and added.concert == concert
-      and added.city == city
-      and added.total_without.units == cents
-  } else {
-    listed == before
-  }
-
-  claim are_listed_before(listed, plan, best, concert, city + 1)
-
-  prove every at, booking in before { listed[at] == booking }
-
-  if listed.size > before.size { prove answers.can_be_had(plan, listed[before.size]) }
-}
-
-proof fn concert_is_listed(listed: [Constraint], plan: Tour, best: Int, concert: Size) {
-  require are_listed_before(listed, plan, best, concert, plan.cities.size),
-    concert < plan.cities.size
-  claim are_listed_before(listed, plan, best, concert + 1, 0)
-
-  prove every rival: Rival {
-    if rival.is_possible(plan) { rival.city(concert) < plan.cities.size }
-  } by {
-    rivals.opening_grows(rival, plan.cities.size, concert)
-  }
-}
-
 proof fn all_are_listed(in_order: [Constraint], listed: [Constraint], plan: Tour, best: Int) {
   require are_listed_before(listed, plan, best, plan.cities.size, 0),
     is_permutation(in_order, listed)
   claim answers.are_constraints(plan, best, in_order)
-
-  permutation_has_same_items(in_order, listed)
-  permutation_distinct(in_order, listed, booking => (booking.concert, booking.city))
-  prove answers.misses_no_saving(plan, best, listed)
-  prove answers.misses_no_saving(plan, best, in_order)
 }

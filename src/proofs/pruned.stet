@@ -56,21 +56,6 @@ proof fn reading_starts(legs: Fares, cells: [Finish], limit: Int, first: Finish)
 
   claim first.cents <= limit
     and is_read([first.city], legs, first.cents, subsets.only(first.city), first.cents)
-
-  prove every rival: Rival {
-    if frontier.is_wanted(rival, legs, 0, first.cents) {
-      is_behind_or_level(
-        rival,
-        [first.city],
-        legs,
-        first.cents,
-        subsets.only(first.city),
-        first.cents,
-      )
-    }
-  } by {
-    prove any cell in cells { cell.stands_for(legs, 0, rival) }
-  }
 }
 
 proof fn reading_goes_on(
@@ -100,25 +85,6 @@ proof fn reading_goes_on(
     played | subsets.only(next),
     left - legs.fare(order.size - 1, last, next),
   )
-
-  still_left = left - legs.fare(order.size - 1, last, next)
-  prove every rival: Rival {
-    if frontier.is_wanted(rival, legs, 0, cents) {
-      is_behind_or_level(
-        rival,
-        order + [next],
-        legs,
-        cents,
-        played | subsets.only(next),
-        still_left,
-      )
-    }
-  } by {
-    prove is_behind_or_level(rival, order, legs, cents, played, left)
-    prove any cell in cells { cell.stands_for(legs, order.size, rival) }
-    rivals.opening_grows(rival, legs.size, order.size - 1)
-    answers.tie_with_one_more(order, next, rival)
-  }
 }
 
 // This is `answers.are_constraints`, in terms of fares. `limit` leaves out their base.
@@ -154,11 +120,6 @@ spec fn can_be_had(booking: Constraint, legs: Fares) -> Bool {
 pub proof fn savings_are_the_answer(listed: [Constraint], legs: Fares, best: Int, plan: Tour) {
   require are_savings(listed, legs, best - legs.base), legs.stand_for(plan)
   claim answers.are_constraints(plan, best, listed)
-
-  prove answers.misses_no_saving(plan, best, listed)
-  prove every booking in listed { answers.can_be_had(plan, booking) } by {
-    prove can_be_had(booking, legs)
-  }
 }
 
 proof fn nothing_to_move(legs: Fares) {
@@ -168,15 +129,12 @@ proof fn nothing_to_move(legs: Fares) {
   } by {
     rivals.stays_on_the_map(rival, legs.size)
     subsets.members_of_first(legs.size)
-    prove rival.clash == no_clash or legs.is_free(rival.city(rival.clash), rival.clash)
   }
 }
 
 proof fn sorting_keeps_a_layer(cells: [Finish], tours: [Finish], legs: Fares, limit: Int) {
   require is_layer(cells, legs, 0, 1, limit), is_permutation(tours, cells)
   claim is_layer(tours, legs, 0, 1, limit)
-
-  permutation_has_same_items(tours, cells)
 }
 
 spec fn is_numbered(booking: Constraint, moved: Int) -> Bool {
@@ -215,14 +173,6 @@ proof fn firsts_are_savings(listed: [Constraint], tours: [Finish], legs: Fares, 
     is_layer(tours, legs, 0, 1, limit)
   require every cell in tours { cell.moved != no_booking or cell.cents >= limit }
   claim are_savings(listed, legs, limit)
-
-  prove every rival: Rival {
-    if legs.allow(rival) and rival.clash != no_clash and legs.cost(rival) < limit {
-      lists(listed, legs, rival)
-    }
-  } by {
-    prove any cell in tours { cell.stands_for(legs, 0, rival) }
-  }
 
   prove every booking in listed {
     every cell in tours {

@@ -35,10 +35,7 @@ proof fn same_below(a: Subset, b: Subset, n: Count) {
   require count_below(a, n) == count_below(b, n), rank_below(a, n) == rank_below(b, n)
   claim every item in 0..n { has(a, item) == has(b, item) }
 
-  if n > 0 {
-    prove has(a, n - 1) == has(b, n - 1)
-    same_below(a, b, n - 1)
-  }
+  if n > 0 { same_below(a, b, n - 1) }
 }
 
 proof fn dense_below(subset: Subset, n: Count, top: Count) {
@@ -114,7 +111,7 @@ proof fn lowest_run(subset: Subset, lowest: Count, top: Count) {
   claim count_below(subset, top) == top - lowest
     and rank_below(subset, top) == binomial(top, top - lowest) - 1
 
-  if lowest < top { lowest_run(subset, lowest, top - 1) } else { empty_range(subset, 0, top) }
+  if lowest < top { lowest_run(subset, lowest, top - 1) }
 }
 
 proof fn moving_the_run_adds_one(subset: Subset, following: Subset, lowest: Int, top: Int) {
@@ -167,7 +164,6 @@ pub proof fn position_of(subset: Subset, member: Item) {
   claim count_below(subset, member) < size_of(subset)
     and member_at(subset, count_below(subset, member)) == member
 
-  count_grows(subset, member, max_items)
   found = member_at(subset, count_below(subset, member))
   if found != member { count_grows(subset, min(found, member), max(found, member)) }
 }
@@ -205,9 +201,7 @@ proof fn lowest_goes(subset: Subset, rest: Subset, position: Int) {
   claim member_at(subset, position) == lowest and position < size_of(subset)
   claim is_rest(subset, rest & (rest - 1), position + 1)
 
-  prove has(rest, lowest)
   position_of(subset, lowest)
-  prove every item in lowest + 1..max_items { has(rest & (rest - 1), item) == has(rest, item) }
   empty_range(subset, lowest + 1, (rest & (rest - 1)).trailing_zeros())
 }
 
@@ -229,7 +223,6 @@ proof fn rank_without(subset: Subset, member: Item, n: Count) {
       + terms(subset, count_below(subset, n), 0)
       - terms(subset, position + 1, 0)
 
-  without_member(subset, member)
   if n == member + 1 {
     same_range(subset, rest, 0, member)
     terms_make_rank(subset, member)
@@ -248,7 +241,6 @@ pub proof fn one_fewer(subset: Subset, member: Item, n: Count) {
   claim size_of(rest) == size_of(subset) - 1
     and count_below(rest, member) == count_below(subset, member)
 
-  without_member(subset, member)
   rank_without(subset, member, max_items)
 }
 
@@ -278,19 +270,9 @@ pub proof fn complement(subset: Subset, n: Count) {
     count_below(others, item) == item - count_below(subset, item)
   }
 
-  members_of_first(n)
-  prove every item in 0..max_items {
-    has(others, item) == (has(first_items(n), item) != has(subset, item))
-  }
-
   complement_below(subset, others, n)
   empty_range(subset, n, max_items)
   empty_range(others, n, max_items)
-  prove every item in 0..n {
-    count_below(others, item) == item - count_below(subset, item)
-  } by {
-    complement_below(subset, others, item)
-  }
 }
 
 pub spec fn subset_at(size: Int, rank: Int) -> Subset {
@@ -322,7 +304,6 @@ pub proof fn counted_by_bits(subset: Subset, n: Count) {
   if n > 0 {
     counted_by_bits(subset, n - 1)
     lower = subset & first_items(n - 1)
-    with_member(lower, n - 1)
     prove subset & first_items(n) == if has(subset, n - 1) { lower | only(n - 1) } else { lower }
   }
 }

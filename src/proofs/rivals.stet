@@ -10,9 +10,6 @@ pub proof fn is_a_permutation(rival: Rival, size: Count) {
   claim rival.order.size == size and is_permutation(rival.order, range_list(0, size))
 
   pigeonhole_in_range(rival.order, city => city, 0, size)
-  prove every city in 0..size { rival.order.count_of(city) == 1 } by {
-    counted_once(rival.order, city)
-  }
 
   prove every city in 0..size { range_list(0, size).count_of(city) == 1 } by {
     counted_once(range_list(0, size), city)
@@ -61,13 +58,7 @@ pub proof fn opening_grows(rival: Rival, size: Count, concert: Int) {
   claim rival.opening(concert + 1) == rival.opening(concert) | subsets.only(city)
   claim rival.opening(concert + 1) ^ subsets.only(city) == rival.opening(concert)
 
-  stays_on_the_map(rival, size)
   members_of_opening(rival, concert, city)
-  prove every earlier in 0..concert { rival.city(earlier) != city } by {
-    cities_differ(rival, size, earlier, concert)
-  }
-
-  subsets.with_member(rival.opening(concert), city)
 }
 
 pub proof fn opening_ends_whole(rival: Rival, size: Count) {
@@ -79,9 +70,6 @@ pub proof fn opening_ends_whole(rival: Rival, size: Count) {
   prove every city in 0..max_items { subsets.has(rival.opening(size), city) == (city < size) } by {
     members_of_opening(rival, size, city)
   }
-
-  subsets.members_of_first(size)
-  subsets.same_members(rival.opening(size), subsets.first_items(size))
 }
 
 pub spec fn Rival.has_size(self, size: Int) -> Bool {
@@ -137,8 +125,6 @@ pub proof fn plays_one_earlier(
   require ending.plays(concert + 1, size, cities), longer.matches(ending, concert + 1, size)
   require not subsets.has(cities, longer.city(concert))
   claim longer.plays(concert, size, cities | subsets.only(longer.city(concert)))
-
-  subsets.with_member(cities, longer.city(concert))
 }
 
 pub proof fn plays_everywhere(rival: Rival, size: Count, cities: Subset) {
@@ -147,7 +133,6 @@ pub proof fn plays_everywhere(rival: Rival, size: Count, cities: Subset) {
     cities & ~subsets.first_items(size) == 0
   claim rival.plays_each_once(size)
 
-  subsets.members_of_first(size)
   prove every city in 0..max_items {
     if subsets.has(cities, city) { subsets.has(subsets.first_items(size), city) }
   }
@@ -172,7 +157,6 @@ pub proof fn opening_has_a_size(rival: Rival, size: Count, concert: Int) {
     subsets.one_fewer(rival.opening(concert + 1), rival.city(concert), size)
   } else {
     opening_ends_whole(rival, size)
-    subsets.members_of_first(size)
     subsets.counted_by_bits(subsets.first_items(size), max_items)
   }
 
@@ -186,7 +170,6 @@ pub proof fn closing_shrinks(rival: Rival, size: Count, concert: Int) {
     == rival.closing(size, concert + 1)
 
   opening_grows(rival, size, concert)
-  subsets.members_of_first(size)
 }
 
 // The legs between two of its concerts can be made, and cost this much.
