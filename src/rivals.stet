@@ -93,3 +93,11 @@ pub proof fn fare_is_the_chosen_journeys(plan: Tour, concert: Int, from: Int, to
     none => no_way
   }
 }
+
+// So `no_way` can stand for the minimum of an impossible tour, and hides no saving.
+pub proof fn totals_are_below_no_way(plan: Tour, rival: Rival) {
+  require rival.is_possible(plan)
+  claim rival.total(plan) < no_way
+
+  cost_is_limited(plan, rival, plan.cities.size - 1)
+}

@@ -201,10 +201,9 @@ pub proof fn same_cities_travel_alike(
   }
 }
 
-pub proof fn cost_grows(plan: Tour, rival: Rival, from: Int, to: Int) {
-  require from <= to
-  decreases to - from
-  claim rival.cost_to(plan, from) <= rival.cost_to(plan, to)
+proof fn cost_is_limited(plan: Tour, rival: Rival, concert: Int) {
+  require rival.is_possible(plan), 0 <= concert < plan.cities.size
+  claim rival.cost_to(plan, concert) <= concert * 100 * tour.max_cost
 
-  if from < to { cost_grows(plan, rival, from, to - 1) }
+  if concert > 0 { cost_is_limited(plan, rival, concert - 1) }
 }
