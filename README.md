@@ -67,17 +67,39 @@ million. That's 15 GB for 28 cities. Any tour might need it, so one whose full t
 refused.
 
 ## How sure the answer is
-**Proved:** the time allowed for a journey follows the rule above. The journey chosen between two
-cities is the cheapest listed one that fits, and none is chosen only if none fits.
+**Proved,** for any tour, and whichever table finds the answer:
+- The itinerary plays each city once, on a date when its hall is free, and its total is the sum of
+  its journeys.
+- Each journey is the cheapest listed one that fits the time allowed. Of those that cost the same,
+  it's the quickest, and then the first listed.
+- No tour costs less, and of those that tie, it's the one that the rule above picks. That leaves only
+  one right order, so threads can't change it.
+- A tour is called impossible only if it is.
+- A listed booking's total is exactly the minimum if it alone is moved. Each booking that by itself
+  makes the tour dearer or impossible is listed once, and no other is.
+- The cost with every hall free is the minimum too.
 
-**Checked on every run:** the itinerary plays each city once, on a date when its hall is free, with
-journeys that fit and a total that's their sum. That check is proved to pass nothing else. If any
-hall is booked, the pass that prices the bookings finds the minimum again, and has to agree. It
-shares the first pass's bounds, so that wouldn't catch a wrong bound.
+Those rest on proofs that no lower bound is too high, that the search's fares are the journeys'
+costs, that its tolls change no tour's total, that subsets are numbered with no gaps or repeats, and
+that the threads' ranges cover each layer. To see just what's claimed, start at
+`Solution.is_right_for` in [src/search.stet](src/search.stet), and read the definitions that it leads
+to in itinerary.stet, answers.stet, rivals.stet and tour.stet. You can skip src/proofs/.
 
-**Only tested:** that no tour is cheaper, that "impossible" is right, the tie rule, the lower bounds,
-and the bookings and their savings. These are compared with trying every order for up to 7 cities,
-and the pruned table with the full one for 9 to 13 cities and one tour of 26. At 20 cities, the
-itinerary is compared with a separate plain program, and each saving with a run that frees that
-booking. At 20 and 26, the whole output is compared across 1 to 16 threads. Reading the sheets and
-printing are only tested too.
+**Where the proofs stop:** they start with the tour as it was read, and end with the answer that's
+put into words. They're about runs that finish, and don't rule out a crash or say how long a run
+takes. They take Stet's word that work on threads gives what a plain loop would.
+
+**Checked on every run:** the order that a table gives keeps the rules, and its journeys add up to
+the table's minimum. Pricing the bookings has to find that minimum again, and the full table's layers
+have to agree along the order. The proofs rely on these checks, and a run that failed one would crash
+without an answer. That they always pass is only tested.
+
+**Only tested:** reading the sheets, putting the answer into words (which includes subtracting two
+totals for a saving), the order in which bookings are listed, which ones are named when they matter
+only together, and the check on memory.
+
+The printed rows are compared with trying every order for up to 6 cities, and each table's answer
+for up to 7. The two tables are compared for 8 to 13 cities and one tour of 26, and the bounds are
+tried on up to 32. At 20 cities, the itinerary is compared with a separate plain program, and each
+saving with a run that frees that booking. At 20 and 26, the whole output is compared across 1 to 16
+real threads.
