@@ -270,17 +270,9 @@ inline fn push_rows(edit rows: List<Row>, arrivals: [Arrivals], marks: [Item]) {
   claim are_pushed(rows, old rows, arrivals, marks)
 
   start = rows.size
-  for done, each in arrivals {
-    invariant rows.size == start + done and rows[..start] == old rows
+  for each in arrivals { rows.push(each.best) }
 
-    rows.push(each.best)
-  }
-
-  for position, city in marks {
-    invariant are_pushed(rows, old rows, arrivals, marks[..position])
-
-    count_landmark(edit rows[start..], arrivals, position, city)
-  }
+  for position, city in marks { count_landmark(edit rows[start..], arrivals, position, city) }
 }
 
 inline fn count_landmark(edit rows: [Row], arrivals: [Arrivals], position: Item, city: Item) {

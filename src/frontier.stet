@@ -150,11 +150,7 @@ inline fn Step.origins(self, cells: [Finish]) -> [Subset; block_size] {
       @is_mark(cell, city, subsets.has(origins[position], city))
     } by {
       prove moves == @moves_left(cell)
-      prove subsets.has(affordable, city) == (least[city].saturating_add(fare[city]) <= slack)
-      prove fare[city] <= @fare_to(cell, city) >> @bounds.shift
       prove if @can_afford(cell, city) { subsets.has(affordable, city) }
-      prove subsets.has(origins[position], city)
-        == (subsets.has(affordable, city) and @may_precede(cell, city))
     }
   }
 

@@ -139,7 +139,6 @@ fn read_route(legs: Fares, layers: [List<Finish>], limit: ProofOnly<Int>) -> Rou
 
   first = layers[0].min_by(cell => (cell.cents, cell.city)) else panic("no layer is empty")
   var order: List<City> = [first.city], played = subsets.only(first.city), left = first.cents
-  proof reading_starts(legs, layers[0], limit, first)
   for concert in 1..legs.size {
     // No tour that ties is ahead of the order so far.
     invariant order.size == concert and is_read(order, legs, first.cents, played, left)

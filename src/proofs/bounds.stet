@@ -422,15 +422,7 @@ proof fn units_are_at_most_cents(group: Group, shift: Shift, rival: Rival, conce
   require group.legs.allow(rival), 0 <= concert <= group.legs.size
   claim group.units_to(rival, concert) <= group.legs.cost_to(rival, concert) >> shift
 
-  if concert > 0 {
-    units_are_at_most_cents(group, shift, rival, concert - 1)
-    walks.rounding_loses(
-      group.legs.cost_to(rival, concert - 1),
-      group.legs.leg(rival, concert - 1),
-      group.legs.cost_to(rival, concert),
-      shift,
-    )
-  }
+  if concert > 0 { units_are_at_most_cents(group, shift, rival, concert - 1) }
 }
 
 proof fn tables_make_bounds(made: Bounds, legs: Fares, kinds: [Departures], concerts: Int) {

@@ -243,7 +243,6 @@ proof fn halves_join(
   whole = rivals.spliced(beginning, concert, city, ending, size, clash)
   rivals.same_cities_travel_alike(plan, whole, beginning, 0, concert, before)
   rivals.same_cities_travel_alike(plan, whole, ending, concert, size - 1, after)
-  subsets.complement(unplayed, size)
   prove every at in 0..size {
     whole.city(at) < size
       and subsets.has(unplayed, whole.city(at)) == (at >= concert)

@@ -48,16 +48,6 @@ spec fn is_behind_or_level(
       or (played == rival.opening(order.size) and left == cents - legs.cost_to(rival, concert)))
 }
 
-proof fn reading_starts(legs: Fares, cells: [Finish], limit: Int, first: Finish) {
-  require is_layer(cells, legs, 0, 0, limit), cells.has(first)
-  require every cell in cells {
-    first.cents < cell.cents or (first.cents == cell.cents and first.city <= cell.city)
-  }
-
-  claim first.cents <= limit
-    and is_read([first.city], legs, first.cents, subsets.only(first.city), first.cents)
-}
-
 proof fn reading_goes_on(
   order: [City],
   legs: Fares,

@@ -301,9 +301,5 @@ pub proof fn each_rank_has_a_subset(n: Count, size: Int, rank: Int) {
 pub proof fn counted_by_bits(subset: Subset, n: Count) {
   claim (subset & first_items(n)).count_ones() == count_below(subset, n)
 
-  if n > 0 {
-    counted_by_bits(subset, n - 1)
-    lower = subset & first_items(n - 1)
-    prove subset & first_items(n) == if has(subset, n - 1) { lower | only(n - 1) } else { lower }
-  }
+  if n > 0 { counted_by_bits(subset, n - 1) }
 }

@@ -132,10 +132,6 @@ pub proof fn plays_everywhere(rival: Rival, size: Count, cities: Subset) {
     rival.plays(0, size, cities),
     cities & ~subsets.first_items(size) == 0
   claim rival.plays_each_once(size)
-
-  prove every city in 0..max_items {
-    if subsets.has(cities, city) { subsets.has(subsets.first_items(size), city) }
-  }
 }
 
 // The cities that it plays from this concert on.
