@@ -75,8 +75,8 @@ refused.
 - No tour costs less, and of those that tie, it's the one that the rule above picks. That leaves only
   one right order, so threads can't change it.
 - A tour is called impossible only if it is.
-- A listed booking's total is exactly the minimum if it alone is moved. Each booking that by itself
-  makes the tour dearer or impossible is listed once, and no other is.
+- A listed booking's total is exactly the minimum if it alone is moved. A booking is listed, once,
+  just if moving it alone would make the tour cheaper, or possible.
 - The cost with every hall free is the minimum too.
 
 Those rest on proofs that no lower bound is too high, that the search's fares are the journeys'
