@@ -155,9 +155,23 @@ def a_tour_too_large_for_memory_is_refused():
     assert (result.returncode, result.stdout, result.stderr) == (4, "", message), result
 
 
+def a_tour_with_room_for_only_its_table_is_refused():
+    """The table takes 84 MiB, and the whole run about 100."""
+    write_sheets(21, set(), {})
+    assert run(STET_MEMORY="95M").returncode == 4
+    assert run(STET_MEMORY="120M").returncode == 1
+
+
+def a_small_tour_runs_in_the_least_memory_that_can_be_set():
+    write_sheets(16, set(), {})
+    assert run(STET_MEMORY="16M").returncode == 1
+
+
 twenty_cities_match_a_plain_version()
 each_booking_saves_what_was_promised()
 ties_resolve_alike_on_any_number_of_threads()
 twenty_six_cities_match_the_full_table()
 cities_along_a_road_are_played_in_order()
 a_tour_too_large_for_memory_is_refused()
+a_tour_with_room_for_only_its_table_is_refused()
+a_small_tour_runs_in_the_least_memory_that_can_be_set()
