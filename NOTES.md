@@ -39,6 +39,6 @@
   stands in the way of an equally cheap tour isn't listed.
 - If bookings matter only together, it lists those in the way of the cheapest tour with every hall
   free. Moving them all is enough, but fewer may do.
-- A tour has at most 32 cities. One whose full table doesn't fit the machine's memory, or its
-  container's, is refused before the search. Memory that other programs are using isn't taken into
-  account.
+- A tour has at most 32 cities. One whose full table, with room to work, doesn't fit in about 90% of
+  the machine's memory, or its container's, is refused once the sheets are read. Memory that other
+  programs are using isn't taken into account.

@@ -8,6 +8,7 @@
 // cost of the best tour with any city on any date, and so the worth of every booking at once.
 part proofs/full_table, proofs/meeting
 
+import bytes
 import ./answers { begins, wins_tie }
 import ./cell { Cell, Narrow, Wide }
 import ./fares { no_way }
@@ -41,9 +42,20 @@ pub fn solve(plan: Tour, rows_per_range: Int = default_rows_per_range) -> Priced
   }
 }
 
-// Returns the size of the finishing layers, which is nearly all the memory that `solve` needs. They
-// have a cell for each city and each subset of the others.
-pub fn table_bytes(plan: Tour) -> Size {
+// A search also holds a starting layer, and pages that it has freed. Past this much, they fit in
+// the share of memory that the runtime keeps back. slow/peak_memory.py measures that.
+const max_working_bytes = 16 << 20
+
+// Returns the memory to set aside for a search. The ideal tour's takes a copy of the plan.
+pub fn bytes_needed(plan: Tour) -> Size {
+  layers = table_bytes(plan)
+  plan_copy = bytes.memory_size(plan) else panic("a tour can be measured")
+  layers + min(layers / 2, max_working_bytes) + plan_copy
+}
+
+// Returns the size of the finishing layers, which have a cell for each city and each subset of the
+// others.
+fn table_bytes(plan: Tour) -> Size {
   bytes_per_cell = if fits_narrow_cells(plan) { 4 } else { 8 }
   (plan.cities.size << (plan.cities.size - 1)) * bytes_per_cell
 }

@@ -78,7 +78,7 @@ fn run(options: Options) -> Exit {
 // Each city more than doubles the full table, which any tour might need, so a few too many could
 // get the program killed without a word.
 fn check_memory(plan: Tour) {
-  bytes = full_table.table_bytes(plan)
+  bytes = full_table.bytes_needed(plan)
   if runtime.reserve(bytes, is_lasting: false) is not none { return }
   megabytes = bytes.ceil_div(1_000_000).with_commas()
   fail Failure {

@@ -151,7 +151,7 @@ def cities_along_a_road_are_played_in_order():
 def a_tour_too_large_for_memory_is_refused():
     write_sheets(32, set(), {})
     result = run(STET_MEMORY="1G")
-    message = "tour: 32 cities need 274,878 MB of memory, which is more than there is room for\n"
+    message = "tour: 32 cities need 274,895 MB of memory, which is more than there is room for\n"
     assert (result.returncode, result.stdout, result.stderr) == (4, "", message), result
 
 
