@@ -97,3 +97,13 @@ test "a city can be spelled in several ways in one sheet" {
   plan = with_journeys("from,to,cost,hours\nLyon,Zürich,1,1\n LYON ,zürich,2,1\nLyon,zürich,3,1")
   expect plan.journeys[1][0].size == 3
 }
+
+test "two ditto marks don't hide the cheaper journey" {
+  sheet = """
+    from,to,cost,hours,note
+    Zürich,Lyon,900,1,ask Jo
+    Lyon,Zürich,800,1,"
+    Lyon,Zürich,100,1,"
+    """
+  expect journeys_mistake(sheet) == "3: a quote takes in the next row: is it a stray one?"
+}
