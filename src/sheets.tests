@@ -1,3 +1,5 @@
+import random
+
 const two_halls = "city,2027-05-01,2027-05-03\nZürich,free,Tosca\nLyon,free,free\n"
 
 fn with_journeys(sheet: Str, both_ways: Bool = false) -> Tour {
@@ -106,4 +108,39 @@ test "two ditto marks don't hide the cheaper journey" {
     Lyon,Zürich,100,1,"
     """
   expect journeys_mistake(sheet) == "3: a quote takes in the next row: is it a stray one?"
+}
+
+// Returns a header and five journeys, which cost 1 to 5, with the columns in a drawn order.
+fn drawn_cells(edit rng: random.Rng, note: Str) -> List<List<Text>> {
+  var rows: List<List<Text>> = [["from", "to", "cost", "hours", "by", "note"]]
+  for cost in 1..=5 { rows.push(["Lyon", "ZÜRICH", "{cost}", "2.5", "air", note]) }
+  var columns = List.filled_by(rows[0].size, column => column)
+  rng.shuffle(edit columns)
+  rows.map(row => columns.map(column => row[column]))
+}
+
+fn has_drawn_journeys(plan: Tour) -> Bool {
+  plan.journeys[1][0].map(journey => journey.cost.units) == [100, 200, 300, 400, 500]
+}
+
+test "wherever two stray quotes are, no journey is lost without a word" (seed: u64) {
+  var rng = random.new(seed), rows = drawn_cells(edit rng, "")
+  opened = rng.below(rows.size - 1)
+  closed = opened + 1 + rng.below(rows.size - 1 - opened)
+  rows[opened][each(0..6)].insert(0, `"`)
+  rows[closed][each(0..6)].add(`"`)
+  sheet = rows.map(row => row.join([",", ", "][rng.below(2)])).join(each("\n", "\r\n"))
+  plan = with_journeys(sheet) catch _ { return }
+  expect has_drawn_journeys(plan)
+}
+
+test "a note can have several lines" (seed: u64) {
+  note = each(
+    "Stops:\nLyon\nZürich",
+    "Jo, 1, rue Neuve,\nLyon, Rhône, France, EU",
+    "a,Lyon,Zürich,b,c,d",
+  )
+  var rng = random.new(seed)
+  rows = drawn_cells(edit rng, "\"{note}\"")
+  expect has_drawn_journeys(with_journeys(rows.map(row => row.join(",")).join("\n")))
 }
