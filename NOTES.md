@@ -31,6 +31,8 @@
 - `free`, column headings and city names match in any case, but accents count. Spaces around a cell,
   blank rows and extra columns in the journeys sheet are ignored.
 - A journey that names an unknown city, or ends where it starts, is refused.
+- A cell of the journeys sheet may have several lines, unless two cities and two numbers stand alone
+  between its commas and line breaks. That's refused, as a row that was caught between stray quotes.
 - A cost is from 0 to 10^15, with at most two decimals and no thousands mark. `1.500` is refused,
   since it may mean 1500. Hours go to hundredths.
 - A journey that takes exactly the time allowed fits.

@@ -95,6 +95,10 @@ fn read_columns(header: Row) -> Columns {
 fn add_journeys(edit plan: Tour, sheet: Str, both_ways: Bool) {
   var header: Columns? = none, spellings = Map<Text, City>()
   each_row(sheet, row => {
+    if row.untrimmed.any(cell => hides_a_journey(cell, plan.cities)) {
+      row.refuse("a quote takes in the next row: is it a stray one?")
+    }
+
     columns = header else {
       header = read_columns(row)
       return
@@ -112,6 +116,17 @@ fn add_journeys(edit plan: Tour, sheet: Str, both_ways: Bool) {
     if both_ways { plan.journeys[to][from].push(journey) }
     plan.journeys[from][to].push(journey)
   })
+}
+
+const cell_breaks = ascii_set(",\n")
+
+// Two stray quotes, such as ditto marks, make one cell of the rows between them. That's valid CSV,
+// like a note of several lines, but it has a journey's two cities and two numbers.
+fn hides_a_journey(cell: Str, cities: [Text]) -> Bool {
+  if not cell.has('\n') { return false }
+  parts = cell.split_in(cell_breaks).map(part => unicode.trim(part))
+  parts.count(part => find_city(cities, part) is not none) >= 2
+    and parts.count(part => Money.read(part) is not none) >= 2
 }
 
 // Matching names in any case is slow, so it's only done once for each spelling.

@@ -130,8 +130,7 @@ test "wherever two stray quotes are, no journey is lost without a word" (seed: u
   rows[opened][each(0..6)].insert(0, `"`)
   rows[closed][each(0..6)].add(`"`)
   sheet = rows.map(row => row.join([",", ", "][rng.below(2)])).join(each("\n", "\r\n"))
-  plan = with_journeys(sheet) catch _ { return }
-  expect has_drawn_journeys(plan)
+  expect with_journeys(sheet) fails Mistake { .. }
 }
 
 test "a note can have several lines" (seed: u64) {
