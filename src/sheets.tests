@@ -143,3 +143,8 @@ test "a note can have several lines" (seed: u64) {
   rows = drawn_cells(edit rng, "\"{note}\"")
   expect has_drawn_journeys(with_journeys(rows.map(row => row.join(",")).join("\n")))
 }
+
+test "a quoted cell can have a space before it" {
+  plan = with_journeys("from, to, cost, hours, by\nLyon, Zürich, 7, 4, \"coach, then ferry\"")
+  expect plan.journeys[1][0] == [Journey { cost: 7, hours: 4, by: "coach, then ferry" }]
+}
