@@ -163,7 +163,8 @@ fn read_hours(row: Row, column: Int) -> Span {
 
 // Visits the header and then the other rows, which all have as many cells as it does.
 fn each_row(sheet: Str, visit: fn(Row) fails Mistake) {
-  var reader = csv.reader(sheet, ','), header_size: Int? = none
+  strict = csv.repair(sheet, ',', csv.Leniency { trim_around_quotes: true })
+  var reader = csv.reader(strict, ','), header_size: Int? = none
   while reader.next() catch e { fail Mistake { line: e.line, message: "{e.kind.message()}" } } {
     if reader.row.all(cell => unicode.trim(cell).is_empty()) { continue }
     row = Row { line: reader.line, untrimmed: reader.row }

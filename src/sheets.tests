@@ -148,3 +148,31 @@ test "a quoted cell can have a space before it" {
   plan = with_journeys("from, to, cost, hours, by\nLyon, Zürich, 7, 4, \"coach, then ferry\"")
   expect plan.journeys[1][0] == [Journey { cost: 7, hours: 4, by: "coach, then ferry" }]
 }
+
+// Writes the same cells with drawn quotes, spaces and line endings.
+fn retyped(sheet: Str, edit rng: random.Rng) -> Text {
+  spaces = ["", " ", "\t "]
+  var text: Text = ["", "\u{feff}"][rng.below(2)]
+  for line in sheet.lines() {
+    cells = line.split(',').map(cell => {
+      quote = ["", `"`][rng.below(2)]
+      "{spaces[rng.below(3)]}{quote}{cell}{quote}{spaces[rng.below(3)]}"
+    })
+
+    text.add(cells.join(",") + ["\n", "\r\n"][rng.below(2)])
+  }
+
+  text
+}
+
+test "quotes and the spaces around cells change nothing" (seed: u64) {
+  journeys = "from,to,cost,hours,by\nLyon,Zürich,7.25,4.5,night train\nZürich,Lyon,8,3,"
+  var rng = random.new(seed), plan = read_halls(retyped(two_halls, edit rng))
+  read_journeys(edit plan, retyped(journeys, edit rng), false)
+  expect plan == with_journeys(journeys)
+}
+
+test "a quote inside a cell, or text after one, is refused" {
+  expect row_mistake(`Lyon,Zürich,1,1"`) == "2: an unquoted cell contains a quote"
+  expect row_mistake(`Lyon,Zürich, "1" 0,1`) == "2: there's text after a cell's closing quote"
+}
