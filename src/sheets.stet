@@ -94,8 +94,9 @@ fn read_columns(header: Row) -> Columns {
 
 fn add_journeys(edit plan: Tour, sheet: Str, both_ways: Bool) {
   var header: Columns? = none, spellings = Map<Text, City>()
+  has_quotes = sheet.has('"')
   each_row(sheet, row => {
-    if row.untrimmed.any(cell => hides_a_journey(cell, plan.cities)) {
+    if has_quotes and row.untrimmed.any(cell => hides_a_journey(cell, plan.cities)) {
       row.refuse("a quote takes in the next row: is it a stray one?")
     }
 
@@ -163,7 +164,9 @@ fn read_hours(row: Row, column: Int) -> Span {
 
 // Visits the header and then the other rows, which all have as many cells as it does.
 fn each_row(sheet: Str, visit: fn(Row) fails Mistake) {
-  strict = csv.repair(sheet, ',', csv.Leniency { trim_around_quotes: true })
+  // Repairing is slow, and most sheets have no quotes.
+  leniency = csv.Leniency { trim_around_quotes: true }
+  strict: Text = if sheet.has('"') { csv.repair(sheet, ',', leniency) } else { sheet }
   var reader = csv.reader(strict, ','), header_size: Int? = none
   while reader.next() catch e { fail Mistake { line: e.line, message: "{e.kind.message()}" } } {
     if reader.row.all(cell => unicode.trim(cell).is_empty()) { continue }
