@@ -76,7 +76,8 @@ refused.
   one right order, so threads can't change it.
 - A tour is called impossible only if it is.
 - A listed booking's total is exactly the minimum if it alone is moved. A booking is listed, once,
-  just if moving it alone would make the tour cheaper, or possible.
+  just if moving it alone would make the tour cheaper, or possible. They're listed by total, then by
+  date, then by city.
 - The cost with every hall free is the minimum too.
 
 Those rest on proofs that no lower bound is too high, that the search's fares are the journeys'
@@ -95,8 +96,8 @@ have to agree along the order. The proofs rely on these checks, and a run that f
 without an answer. That they always pass is only tested.
 
 **Only tested:** reading the sheets, putting the answer into words (which includes subtracting two
-totals for a saving), the order in which bookings are listed, which ones are named when they matter
-only together, and the check on memory.
+totals for a saving), which bookings are named when they matter only together, and the check on
+memory.
 
 The printed rows are compared with trying every order for up to 6 cities, and each table's answer
 for up to 7. The two tables are compared for 8 to 13 cities and one tour of 26, and the bounds are

@@ -42,6 +42,15 @@ pub spec fn are_constraints(plan: Tour, best: Int, listed: [Constraint]) -> Bool
     and listed.all_distinct(booking => (booking.concert, booking.city))
 }
 
+// The costliest booking is first, and ties go by date and then by city.
+pub spec fn are_in_order(listed: [Constraint]) -> Bool {
+  every at in 1..listed.size { may_precede(listed[at - 1], listed[at]) }
+}
+
+spec fn may_precede(a: Constraint, b: Constraint) -> Bool {
+  (a.total_without.units, a.concert, a.city) <= (b.total_without.units, b.concert, b.city)
+}
+
 // If moving one booking allows a cheaper tour, it's listed with that total or a lower one.
 pub spec fn misses_no_saving(plan: Tour, best: Int, listed: [Constraint]) -> Bool {
   every rival: Rival {

@@ -244,6 +244,7 @@ fn find_constraints<C: Cell + Plain>(
     are_finishing(finishing, plan),
     has_room(plan, C.unreachable().number())
   claim answers.are_constraints(plan, best_cents else no_way, result)
+  claim answers.are_in_order(result)
 
   size = plan.cities.size
   var constraints = List<Constraint>(), starting = Layer<C>.first(size)

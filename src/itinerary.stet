@@ -63,7 +63,9 @@ pub proof fn only_one_is_best(plan: Tour, a: Itinerary, b: Itinerary) {
 
 pub spec fn is_priced(plan: Tour, best: Itinerary?, constraints: [Constraint]) -> Bool {
   cents = if best is some(found) { found.total.units } else { no_way }
-  is_best(plan, best) and answers.are_constraints(plan, cents, constraints)
+  is_best(plan, best)
+    and answers.are_constraints(plan, cents, constraints)
+    and answers.are_in_order(constraints)
 }
 
 // `constraints` has each booking that by itself makes the tour dearer or impossible. The costliest

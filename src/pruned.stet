@@ -162,6 +162,7 @@ fn read_route(legs: Fares, layers: [List<Finish>], limit: ProofOnly<Int>) -> Rou
 pub fn Search.constraints(edit self, best: Route) -> List<Constraint> {
   proved require @is_ready()
   claim if succeeds { are_savings(result, old @legs, best.cents - old @legs.base) }
+  claim if succeeds { answers.are_in_order(result) }
 
   if @bounds.max_moves == 0 {
     proof nothing_to_move(@legs)
@@ -195,10 +196,13 @@ pub fn Search.constraints(edit self, best: Route) -> List<Constraint> {
 // Lists each booking with the first of the tours that move it, if that's below the limit.
 fn first_of_each_booking(tours: [Finish], base: Int, limit: Int) -> List<Constraint> {
   proved require every at, cell in tours {
-    every earlier in 0..at { tours[earlier].cents <= cell.cents }
+    every earlier in 0..at {
+      (tours[earlier].cents, tours[earlier].moved) <= (cell.cents, cell.moved)
+    }
   }
 
   claim are_firsts(result, tours, tours.size, base, limit)
+  claim answers.are_in_order(result)
 
   var found = List<Constraint>(), is_listed = [false; no_booking]
   for cell in tours {
