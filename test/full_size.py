@@ -6,6 +6,7 @@ import os
 import random
 import re
 import subprocess
+import time
 
 
 def date(concert):
@@ -110,6 +111,14 @@ def ties_resolve_alike_on_any_number_of_threads():
         same_on_any_number_of_threads()
 
 
+def one_thread_uses_one_core():
+    write_sheets(21, set(), {})  # It's impossible, so it takes the full table.
+    start, busy_before = time.monotonic(), os.times().children_user
+    assert run("--threads", "1").returncode == 1
+    busy, elapsed = os.times().children_user - busy_before, time.monotonic() - start
+    assert busy <= elapsed + 0.05, (busy, elapsed)  # CPU time is counted in ticks.
+
+
 def tour_on_a_map(size, seed):
     rng = random.Random(seed)
     places = [(rng.randrange(2000), rng.randrange(2000)) for _ in range(size)]
@@ -167,11 +176,23 @@ def a_small_tour_runs_in_the_least_memory_that_can_be_set():
     assert run(STET_MEMORY="16M").returncode == 1
 
 
+def lost_output_is_reported():
+    for journeys in [{}, {(0, 1): [(5, 1)]}]:  # The first tour is impossible.
+        write_sheets(2, set(), journeys)
+        with open(os.devnull) as read_only:
+            command = [os.environ["PROGRAM"], "halls.csv", "journeys.csv"]
+            result = subprocess.run(command, stdout=read_only, stderr=subprocess.PIPE, text=True)
+        assert result.returncode == 3, result
+        assert result.stderr.startswith("tour: the output is incomplete"), result
+
+
 twenty_cities_match_a_plain_version()
 each_booking_saves_what_was_promised()
 ties_resolve_alike_on_any_number_of_threads()
+one_thread_uses_one_core()
 twenty_six_cities_match_the_full_table()
 cities_along_a_road_are_played_in_order()
 a_tour_too_large_for_memory_is_refused()
 a_tour_with_room_for_only_its_table_is_refused()
 a_small_tour_runs_in_the_least_memory_that_can_be_set()
+lost_output_is_reported()
