@@ -13,7 +13,15 @@
   leaves out the cells that a lower bound rules out, and numbers the rest densely. One that's too
   small to gain from threads isn't divided.
 - **Should a tour be tried if its full table wouldn't fit in memory?** Most never need that table,
-  but it's refused anyway, so that a search that starts can always finish.
+  but it's refused anyway, so that a search that starts can always finish. That turns away 29 cities
+  on a 24 GB machine, where 28 usually take milliseconds. One very dear journey doubles the table,
+  even if it's too slow to be taken.
+- **Must each booking that matters only together be needed?** The list is enough, but now and then
+  has one that could stay. Leaving those out would take another search for each.
+- **Should a near miss for `free` be refused?** `fre`, `yes` and `available` are read as the names of
+  bookings, and are only seen if they're listed as constraining the tour.
+- **Should an impossible tour say which journey is missing?** A city with no journeys listed gets
+  the same words as one whose journeys are too slow: "No order fits the journeys into the time".
 
 ## Rules that must always hold
 1. We play every city exactly once, and have one concert on every date.
@@ -28,8 +36,9 @@
 ## Other rules
 - Dates are written as 2027-05-31, and each must be later than the one before.
 - An empty cell in the halls sheet is refused, since it could mean either free or booked.
-- `free`, column headings and city names match in any case, but accents count. Spaces around a cell,
-  blank rows and extra columns in the journeys sheet are ignored.
+- `free`, column headings and city names match in any case, but accents count, and Turkish İ and ı
+  match neither I nor i. Spaces around a cell, blank rows and extra columns in the journeys sheet are
+  ignored.
 - A journey that names an unknown city, or ends where it starts, is refused.
 - A cell of the journeys sheet may have several lines, unless two cities and two numbers stand alone
   between its commas and line breaks. That's refused, as a row that was caught between stray quotes.

@@ -44,7 +44,7 @@ Of tours that tie, it prints the one whose city is higher in the halls sheet, on
 they differ.
 
 It exits with 0 if there's a tour, 1 if it's impossible, 2 for bad input, 3 if output was lost, and
-4 if the tour is too large for the machine's memory.
+4 if the tour is too large for the machine's memory. A closed pipe ends it quietly, with 141.
 
 ## Size and speed
 Held-Karp's table has a cell for each city and each subset of the others, but few of them can be
@@ -87,8 +87,8 @@ that the threads' ranges cover each layer. To see just what's claimed, start at
 to in itinerary.stet, answers.stet, rivals.stet and tour.stet. You can skip src/proofs/.
 
 **Where the proofs stop:** they start with the tour as it was read, and end with the answer that's
-put into words. They're about runs that finish, and don't rule out a crash or say how long a run
-takes. They take Stet's word that work on threads gives what a plain loop would.
+put into words. They're about runs that give an answer, and don't rule out a crash or a wrong refusal,
+or say how long a run takes. They take Stet's word that work on threads gives what a plain loop would.
 
 **Checked on every run:** the order that a table gives keeps the rules, and its journeys add up to
 the table's minimum. Pricing the bookings has to find that minimum again, and the full table's layers
@@ -96,8 +96,8 @@ have to agree along the order. The proofs rely on these checks, and a run that f
 without an answer. That they always pass is only tested.
 
 **Only tested:** reading the sheets, putting the answer into words (which includes subtracting two
-totals for a saving), which bookings are named when they matter only together, and the check on
-memory.
+totals for a saving), which bookings are named when they matter only together, the limit on
+threads, the exit codes' numbers, and the check on memory.
 
 The printed rows are compared with trying every order for up to 6 cities, and each table's answer
 for up to 7. The two tables are compared for 8 to 13 cities and one tour of 26, and the bounds are
