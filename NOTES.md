@@ -1,27 +1,7 @@
 # Notes
 
 ## Open questions about the spec
-- **Can there be more dates than cities?** "A fixed run of concert dates" is read as one concert on
-  every date, so the two counts have to match.
-- **Does the orchestra leave from home, and return there?** The spec has no home, so the total runs
-  from the first concert to the last, and the tour may begin and end anywhere.
-- **How long a journey does the time between concerts allow?** It's read as 24 hours for each day
-  between the two dates, less whatever the manager reserves, which by default is nothing.
-- **Which bookings "constrain" a tour?** They're read as other people's bookings of the halls that
-  make the tour dearer, or impossible.
-- **Must the table have every subset?** It's read as enough that the answer is Held-Karp's. A layer
-  leaves out the cells that a lower bound rules out, and numbers the rest densely. One that's too
-  small to gain from threads isn't divided.
-- **Should a tour be tried if its full table wouldn't fit in memory?** Most never need that table,
-  but it's refused anyway, so that a search that starts can always finish. That turns away 29 cities
-  on a 24 GB machine, where 28 usually take milliseconds. One very dear journey doubles the table,
-  even if it's too slow to be taken.
-- **Must each booking that matters only together be needed?** The list is enough, but now and then
-  has one that could stay. Leaving those out would take another search for each.
-- **Should a near miss for `free` be refused?** `fre`, `yes` and `available` are read as the names of
-  bookings, and are only seen if they're listed as constraining the tour.
-- **Should an impossible tour say which journey is missing?** A city with no journeys listed gets
-  the same words as one whose journeys are too slow: "No order fits the journeys into the time".
+None.
 
 ## Rules that must always hold
 1. We play every city exactly once, and have one concert on every date.
@@ -32,8 +12,15 @@
 6. The same files give the same answer on any number of threads, even when tours tie.
 7. If we're told that moving a booking would save some amount, it saves exactly that, and no booking
    that would save money by itself is left out.
+8. When bookings are listed as mattering together, moving them all does just what we're told, and
+   leaving any one of them in place doesn't.
+9. A tour that runs short of memory is refused, and never given a guess or part of an answer. Trying
+   it stays within the memory.
 
 ## Other rules
+- There's no home city. The total runs from the first concert to the last, and the tour may begin
+  and end anywhere.
+- A layer that's too small to gain from threads isn't divided.
 - Dates are written as 2027-05-31, and each must be later than the one before.
 - An empty cell in the halls sheet is refused, since it could mean either free or booked.
 - `free`, column headings and city names match in any case, but accents count, and Turkish İ and ı
@@ -48,8 +35,12 @@
 - Of journeys that fit and cost the same, the quickest is taken, and then the first listed.
 - Bookings are listed by the total that moving them gives, then by date, then by city. One that only
   stands in the way of an equally cheap tour isn't listed.
-- If bookings matter only together, it lists those in the way of the cheapest tour with every hall
-  free. Moving them all is enough, but fewer may do.
-- A tour has at most 32 cities. One whose full table, with room to work, doesn't fit in about 90% of
-  the machine's memory, or its container's, is refused once the sheets are read. Memory that other
-  programs are using isn't taken into account.
+- If bookings matter only together, it starts from those in the way of the cheapest tour with every
+  hall free. It goes through them once, earliest first, and strikes one off if moving just the others
+  that are still listed would do. For an impossible tour, that means that it becomes possible at any
+  cost, and for a possible one, that it comes down to the cost with every hall free.
+- If a tour has two or more cities, each that's in no row of the journeys sheet is named, in the
+  order of the halls sheet, in place of "No order fits…". A row counts even if it's too slow to take.
+- A tour has at most 32 cities. Each is tried, and is refused only once its search needs more than
+  about 90% of the machine's memory, or its container's. Memory that other programs are using isn't
+  taken into account.
