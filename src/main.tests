@@ -50,6 +50,55 @@ test "it says when the tour is impossible" with scenarios {
   })
 }
 
+fn impossible(explanation: Str) -> CommandResult {
+  CommandResult { exit_code: 1, stdout: "The tour is impossible.\n\n{explanation}\n" }
+}
+
+test "it names each city that's in no row of the journeys" with scenarios {
+  with_tool(() => {
+    write_file("journeys", "from,to,cost,hours\nVienna,Munich,5600,6\nMunich,Paris,9900,999\n")
+    expect run_command("halls journeys") == impossible(
+      "No journey is listed to or from Prague.\nNo journey is listed to or from Berlin."
+    )
+  })
+}
+
+test "a city whose only journey is too slow isn't named" with scenarios {
+  with_tool(() => {
+    write_file("halls", "city,2027-05-01,2027-05-02\nPrague,free,free\nBerlin,free,free\n")
+    write_file("journeys", "from,to,cost,hours\nPrague,Berlin,4800,11\n")
+    expect run_command("halls journeys --reserve 14") == impossible(
+      "No order fits the journeys into the time between concerts, even with every hall free."
+    )
+  })
+}
+
+test "a tour of one city needs no journey" with scenarios {
+  with_tool(() => {
+    write_file("halls", "city,2027-05-01\nVienna,free\n")
+    write_file("journeys", "from,to,cost,hours,by\n")
+    expected = """
+      Date        City    Cost  Hours  Allowed  By
+      2027-05-01  Vienna
+      Total               0.00
+
+      No booking constrains the tour: it would cost the same with every hall free.
+
+      """
+    expect run_command("halls journeys") == CommandResult { stdout: expected }
+
+    write_file("halls", "city,2027-05-01\nVienna,yes\n")
+    explanation = """
+      Moving any one of these bookings would make the tour possible:
+      Date        City    Booking  Total
+      2027-05-01  Vienna  yes       0.00
+
+      With every hall free, it would cost 0.00.
+      """
+    expect run_command("halls journeys") == impossible(explanation)
+  })
+}
+
 test "it names the booking that makes a tour impossible" with scenarios {
   with_tool(() => {
     expected = """
@@ -92,6 +141,125 @@ test "it names bookings that only matter together" with scenarios {
   })
 }
 
+test "it lists just the bookings that an impossible tour needs, and their total" with scenarios {
+  with_tool(() => {
+    halls = """
+      city,2027-05-01,2027-05-02,2027-05-04,2027-05-05,2027-05-08
+      Vienna,free,Recital,free,Opera,Gala
+      Prague,Opera,free,Gala,Recital,Gala
+      Berlin,Opera,Recital,Recital,Gala,free
+      Munich,Gala,free,free,free,Recital
+      Paris,Recital,free,free,Gala,Opera
+      """
+    journeys = """
+      from,to,cost,hours,by
+      Vienna,Prague,3600.00,13,coach
+      Vienna,Berlin,4200.00,13,coach
+      Vienna,Munich,8800.00,4,coach
+      Vienna,Paris,9700.00,9,coach
+      Prague,Berlin,5500.00,13,coach
+      Prague,Munich,5300.00,13,coach
+      Prague,Paris,3300.00,13,coach
+      Berlin,Munich,9800.00,9,coach
+      Berlin,Paris,6200.00,9,coach
+      Munich,Paris,6000.00,4,coach
+      """
+    expected = """
+      The tour is impossible.
+
+      Moving just one booking can't make the tour possible.
+      Moving all of these would, for a total of 31,000.00:
+      Date        City    Booking
+      2027-05-04  Berlin  Recital
+      2027-05-08  Prague  Gala
+
+      With every hall free, it would cost 22,500.00.
+
+      """
+    write_file("halls", halls)
+    write_file("journeys", journeys)
+    expect run_command("halls journeys --both-ways --reserve 14")
+      == CommandResult { exit_code: 1, stdout: expected }
+  })
+}
+
+test "bookings are struck off earliest first" with scenarios {
+  with_tool(() => {
+    halls = """
+      city,2027-05-01,2027-05-02,2027-05-04,2027-05-05
+      Vienna,Gala,Opera,Opera,free
+      Prague,free,Recital,free,Opera
+      Berlin,Gala,Opera,Opera,free
+      Munich,Recital,Opera,Gala,free
+      """
+    journeys = """
+      from,to,cost,hours,by
+      Vienna,Prague,6400.00,4,coach
+      Vienna,Berlin,4800.00,6,coach
+      Vienna,Munich,5100.00,4,coach
+      Prague,Berlin,8700.00,9,coach
+      Prague,Munich,3300.00,6,coach
+      Berlin,Munich,4800.00,4,coach
+      """
+    expected = """
+      The tour is impossible.
+
+      Moving just one booking can't make the tour possible.
+      Moving all of these would, for a total of 18,600.00:
+      Date        City    Booking
+      2027-05-02  Berlin  Opera
+      2027-05-04  Munich  Gala
+
+      With every hall free, it would cost 12,900.00.
+
+      """
+    write_file("halls", halls)
+    write_file("journeys", journeys)
+    expect run_command("halls journeys --both-ways --reserve 14")
+      == CommandResult { exit_code: 1, stdout: expected }
+  })
+}
+
+test "it lists just the bookings that a possible tour needs, to cost the least" with scenarios {
+  with_tool(() => {
+    halls = """
+      city,2027-05-01,2027-05-02,2027-05-04,2027-05-05
+      Vienna,free,free,free,Opera
+      Prague,Recital,free,Opera,Opera
+      Berlin,free,Opera,Gala,free
+      Munich,free,Gala,Opera,Recital
+      """
+    journeys = """
+      from,to,cost,hours,by
+      Vienna,Prague,5000.00,13,coach
+      Vienna,Berlin,9000.00,9,coach
+      Vienna,Munich,4000.00,13,coach
+      Prague,Berlin,9000.00,4,coach
+      Prague,Munich,5000.00,4,coach
+      Berlin,Munich,4000.00,13,coach
+      """
+    expected = """
+      Date        City         Cost  Hours  Allowed  By
+      2027-05-01  Munich
+      2027-05-02  Prague   5,000.00      4       10  coach
+      2027-05-04  Vienna   5,000.00     13       34  coach
+      2027-05-05  Berlin   9,000.00      9       10  coach
+      Total               19,000.00
+
+      Moving just one booking can't make the tour cheaper.
+      With every hall free, it would cost 18,000.00. Moving all of these would be enough for that:
+      Date        City    Booking
+      2027-05-04  Munich  Opera
+      2027-05-05  Prague  Opera
+
+      """
+    write_file("halls", halls)
+    write_file("journeys", journeys)
+    expect run_command("halls journeys --both-ways --reserve 14")
+      == CommandResult { stdout: expected }
+  })
+}
+
 test "a mistake is reported with its file and line" with scenarios {
   with_tool(() => {
     write_file("typo", "from,to,cost,hours\nVienna,Praha,1,1\n")
@@ -117,6 +285,9 @@ test "a name can't send control codes to the terminal" with scenarios {
     write_file("halls", "city,2027-05-01\nRome\u{1b}[2J,free\n")
     write_file("journeys", "from,to,cost,hours\n")
     expect run_command("halls journeys").stdout.contains("2027-05-01  Rome\u{fffd}[2J\n")
+
+    write_file("halls", "city,2027-05-01,2027-05-02\nRome\u{1b}[2J,free,free\nPisa,free,free\n")
+    expect run_command("halls journeys").stdout.contains("to or from Rome\u{fffd}[2J.\n")
   })
 }
 
@@ -173,19 +344,30 @@ fn booking_row(plan: Tour, city: Int, concert: Int) -> Text {
   "{plan.dates[concert]} {plan.cities[city]} show-{city}-{concert}"
 }
 
-fn expected_bookings(plan: Tour, best: Money?, ideal: model.Best?) -> List<Text> {
+fn expected_bookings(plan: Tour, best: Money?) -> List<Text> {
   var rows = model.constraints(plan).map(((total, concert, city)) => {
     saving = if best is some(before) { " {before - total}" } else { "" }
     "{booking_row(plan, city, concert)} {total}{saving}"
   })
 
-  if rows.is_empty() and ideal is some(wanted) and best != wanted.total {
-    for concert, city in wanted.order {
-      if plan.halls[city][concert] is not :free { rows.push(booking_row(plan, city, concert)) }
-    }
+  if model.needed_together(plan) is some((needed, _)) {
+    for (concert, city) in needed { rows.push(booking_row(plan, city, concert)) }
   }
 
   rows
+}
+
+fn expected_blame(plan: Tour) -> Text {
+  var unlisted = copy plan.cities
+  for from, row in plan.journeys {
+    for to, choices in row {
+      if choices.is_empty() { continue }
+      unlisted.retain(name => name != plan.cities[from] and name != plan.cities[to])
+    }
+  }
+
+  if unlisted.is_empty() { return "No order fits" }
+  unlisted.map(name => "No journey is listed to or from {name}.\n").join("")
 }
 
 type SmallSize = Int where 1 <= it <= 6
@@ -209,9 +391,13 @@ test "from the sheets to the printed rows, it agrees with trying every order" (
       expect itinerary == "The tour is impossible."
     }
 
-    expect dated_rows(bookings) == expected_bookings(plan, best?.total, ideal)
+    expect dated_rows(bookings) == expected_bookings(plan, best?.total)
+    if best is none and model.needed_together(plan) is some((_, total)) {
+      expect bookings.replace(",", "").contains("for a total of {total}:")
+    }
+
     expect bookings.replace(",", "").contains(match ideal {
-      none => "No order fits"
+      none => expected_blame(plan)
       some(wanted) if wanted.total == best?.total => "No booking constrains"
       some(wanted) => "it would cost {wanted.total}."
     })

@@ -52,3 +52,23 @@ pub fn constraints(plan: Tour) -> List<(Money, Int, City)> {
 
   helpful.sorted()
 }
+
+// Returns the concert and the city of each booking that's needed, if they matter only together, and
+// the total with those moved. It frees the ideal tour's halls, and tries to book each one again.
+pub fn needed_together(plan: Tour) -> (List<(Int, City)>, Money)? {
+  var all_free = copy plan
+  for edit row in all_free.halls { row.fill(:free) }
+  (best, ideal) = (cheapest(plan), try cheapest(all_free))
+  if best?.total == ideal.total or not constraints(plan).is_empty() { return none }
+
+  var freed = copy plan, needed = List<(Int, City)>()
+  for concert, city in ideal.order { freed.halls[city][concert] = :free }
+  for concert, city in ideal.order {
+    freed.halls[city][concert] = plan.halls[city][concert]
+    if cheapest(freed) is some(found) and (best is none or found.total == ideal.total) { continue }
+    freed.halls[city][concert] = :free
+    needed.push((concert, city))
+  }
+
+  (needed, (try cheapest(freed)).total)
+}

@@ -2,7 +2,7 @@
 import unicode
 import ./itinerary { Itinerary }
 import ./search { Solution }
-import ./tour { City, Hours, Money, Tour }
+import ./tour { Booking, City, Hours, Money, Tour }
 
 pub fn text(plan: Tour, solution: Solution) -> Text {
   proved require solution.is_right_for(plan)
@@ -31,22 +31,38 @@ fn itinerary_text(plan: Tour, best: Itinerary?) -> Text {
 }
 
 fn bookings_text(plan: Tour, solution: Solution) -> Text {
-  ideal = solution.ideal
-    else return "No order fits the journeys into the time between concerts, even with every hall free.\n"
+  ideal = solution.ideal else return journeys_text(plan)
   if solution.best is some(best) and best.total == ideal.total {
     return "No booking constrains the tour: it would cost the same with every hall free.\n"
   }
 
-  goal = if solution.best is none { "possible" } else { "cheaper" }
   with_all_free = "With every hall free, it would cost {money(ideal.total)}."
-  if solution.constraints.is_empty() {
-    "Moving just one booking can't make the tour {goal}.\n"
+  match solution.together {
+    none => {
+      goal = if solution.best is none { "possible" } else { "cheaper" }
+      "Moving any one of these bookings would make the tour {goal}:\n"
+        + "{constraints_table(plan, solution)}\n{with_all_free}\n"
+    }
+    some(needed) if solution.best is none =>
+      "Moving just one booking can't make the tour possible.\n"
+        + "Moving all of these would, for a total of {money(needed.total)}:\n"
+        + "{bookings_table(plan, needed.bookings)}\n{with_all_free}\n"
+    some(needed) => "Moving just one booking can't make the tour cheaper.\n"
       + "{with_all_free} Moving all of these would be enough for that:\n"
-      + clashes_table(plan, ideal)
-  } else {
-    "Moving any one of these bookings would make the tour {goal}:\n"
-      + "{constraints_table(plan, solution)}\n{with_all_free}\n"
+      + bookings_table(plan, needed.bookings)
   }
+}
+
+// Says why a tour is impossible even with every hall free. That takes two cities or more.
+fn journeys_text(plan: Tour) -> Text {
+  var rows = List<List<Text>>()
+  for city, name in plan.cities {
+    if not plan.has_journeys(city) { rows.push(["No journey is listed to or from {name}."]) }
+  }
+
+  // A table makes the names safe to print, as it does everywhere else.
+  if not rows.is_empty() { return unicode.format_table(rows, []) }
+  "No order fits the journeys into the time between concerts, even with every hall free.\n"
 }
 
 fn constraints_table(plan: Tour, solution: Solution) -> Text {
@@ -62,11 +78,10 @@ fn constraints_table(plan: Tour, solution: Solution) -> Text {
   unicode.format_table(rows, [:left, :left, :left, :right, :right])
 }
 
-// Lists the bookings that are in the way of an itinerary.
-fn clashes_table(plan: Tour, wanted: Itinerary) -> Text {
+fn bookings_table(plan: Tour, bookings: [Booking]) -> Text {
   var rows: List<List<Text>> = [["Date", "City", "Booking"]]
-  for concert, city in wanted.order {
-    if not plan.is_free(city, concert) { rows.push(booking_cells(plan, city, concert)) }
+  for booking in bookings {
+    rows.push(booking_cells(plan, booking.city, booking.concert))
   }
 
   unicode.format_table(rows, [])

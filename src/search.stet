@@ -5,11 +5,17 @@ import ./fares { Fares }
 import ./full_table
 import ./itinerary { Itinerary, Priced }
 import ./pruned { Route, Search }
+import ./together { Together }
 import ./tour { Constraint, Tour }
 
 // `best` and `constraints` are as in Priced. `ideal` is the cheapest itinerary if every hall were
-// free, which shows whether several bookings matter together.
-pub data Solution { best: Itinerary?, constraints: List<Constraint>, ideal: Itinerary? }
+// free. If that's better than `best` but there are no constraints, `together` says what to move.
+pub data Solution {
+  best: Itinerary?,
+  constraints: List<Constraint>,
+  ideal: Itinerary?,
+  together: Together?,
+}
 
 // Rules 1 to 7 of NOTES.md.
 pub spec fn Solution.is_right_for(self, plan: Tour) -> Bool {
@@ -64,7 +70,25 @@ fn complete(plan: Tour, take priced: Priced?, ideal_route: Route?) -> Solution {
     none => full_table.cheapest(plan.without_bookings())
   }
 
-  Solution { best, constraints, ideal }
+  var solution = Solution { best, constraints, ideal, together: none }
+  if constraints.is_empty() and ideal is some(wanted) and best?.total != wanted.total {
+    goal = if best is none { fares.no_way } else { wanted.total.units }
+    solution.together = together.needed(plan, wanted, goal)
+  }
+
+  solution
+}
+
+// Returns just the best itinerary, and doesn't price the bookings.
+pub fn cheapest(plan: Tour) -> Itinerary? {
+  claim itinerary.is_best(plan, result)
+
+  if plan.cities.size >= min_cities_to_prune
+      and pruned_cheapest(Fares.of(plan), default_blocks_per_range) is some(route) {
+    return checked(plan, route)
+  }
+
+  full_table.cheapest(plan)
 }
 
 fn pruned_solve(plan: Tour, take legs: Fares, blocks_per_range: Int) -> Priced? {

@@ -10,7 +10,9 @@ fn plain_solve(plan: Tour) -> Solution { complete(plan, none, none) }
 test "it agrees with the full table on drawn tours" (size: MediumSize, seed: u64) {
   // Costs in the last unit are too large to prune with.
   plan = samples.drawn(size, seed, each(0.01, 12.34, 30_000_000.01, 1_000_000_000_000))
-  expect solve(plan, 1) == plain_solve(plan)
+  expected = plain_solve(plan)
+  expect solve(plan, 1) == expected
+  expect cheapest(plan) == expected.best
 }
 
 test "it agrees with the full table on a map, however the layers are divided" (
@@ -39,7 +41,7 @@ test "the full table takes over when every order ties, or a hall is never free" 
 
 test "a tour with no journeys is impossible" {
   expect solve(samples.without_journeys(10))
-    == Solution { best: none, constraints: [], ideal: none }
+    == Solution { best: none, constraints: [], ideal: none, together: none }
 }
 
 // No proof rules out an overflow in the tolls or the limits.

@@ -21,6 +21,8 @@ pub data Journey { cost: Cost, hours: Span, by: Text = "" }
 // The text is what the manager calls the booking.
 pub type Hall = free | booked(Text)
 
+pub data Booking { city: City, concert: Int }
+
 // A booking, and what the cheapest tour would cost if it alone were moved.
 pub data Constraint { city: City, concert: Int, total_without: Money }
 
@@ -43,6 +45,12 @@ fn is_square<T>(rows: [List<T>], side: Int) -> Bool {
 
 pub fn Tour.is_free(self, city: City, concert: Int) -> Bool { @halls[city][concert] is :free }
 
+// Returns true if any journey leaves or reaches the city, however slowly.
+pub fn Tour.has_journeys(self, city: City) -> Bool {
+  @journeys[city].any(choices => not choices.is_empty())
+    or @journeys.any(row => not row[city].is_empty())
+}
+
 pub fn Tour.without_bookings(self) -> Tour {
   claim every row in result.halls {
     every hall in row { hall is :free }
@@ -54,6 +62,13 @@ pub fn Tour.without_bookings(self) -> Tour {
     and result.reserve == @reserve
 
   Tour { ..self, halls: List.filled(@cities.size, List.filled(@cities.size, Hall.free)) }
+}
+
+// Returns the tour as it would be if these bookings were moved.
+pub fn Tour.without(self, moved: [Booking]) -> Tour {
+  var halls = @halls
+  for booking in moved { halls[booking.city][booking.concert] = :free }
+  Tour { ..self, halls }
 }
 
 // In hundredths of an hour: 24 hours for each day until the next concert, less the reserve.

@@ -148,6 +148,22 @@ def twenty_six_cities_match_the_full_table():
     }
 
 
+def an_impossible_tour_lists_only_the_bookings_it_needs():
+    booked, journeys = tour_on_a_map(20, seed=6)
+    booked |= {(city, concert) for city in [3, 11, 17] for concert in range(20)}
+    write_sheets(20, booked, journeys)
+    result = run()
+    assert result.returncode == 1, result
+    days = [str(date(concert)) for concert in range(20)]
+    rows = re.findall(r"^(\S+) +C(\d+) +taken$", result.stdout, re.M)
+    listed = {(int(city), days.index(day)) for day, city in rows}
+    write_sheets(20, booked - listed, journeys)
+    assert f"for a total of {total_and_order(run())[0]:,}.00:" in result.stdout
+    for booking in listed:
+        write_sheets(20, (booked - listed) | {booking}, journeys)
+        assert run().returncode == 1
+
+
 def cities_along_a_road_are_played_in_order():
     road = random.Random(4).sample(range(23), 23)
     journeys = {
@@ -191,6 +207,7 @@ each_booking_saves_what_was_promised()
 ties_resolve_alike_on_any_number_of_threads()
 one_thread_uses_one_core()
 twenty_six_cities_match_the_full_table()
+an_impossible_tour_lists_only_the_bookings_it_needs()
 cities_along_a_road_are_played_in_order()
 a_tour_too_large_for_memory_is_refused()
 a_tour_with_room_for_only_its_table_is_refused()
