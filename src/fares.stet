@@ -191,6 +191,40 @@ pub inline fn Fares.each_fare(self, visit: fn(Item, Int)) {
   }
 }
 
+// Returns a total that no tour exceeds, by taking the dearest fare on every leg.
+pub fn Fares.max_total(self) -> Int {
+  claim every rival: Rival {
+    if @allow(rival) { @base + @cost(rival) <= result }
+  }
+
+  dearest = @prices.map(prices => dearest_of(prices))
+  var cents = 0
+  for concert in 0..@size {
+    invariant every rival: Rival {
+      if @allow(rival) { @cost_to(rival, concert) <= cents }
+    }
+
+    cents += dearest[@kinds[concert]]
+  }
+
+  @base + cents
+}
+
+fn dearest_of(prices: Prices) -> Int {
+  claim every row in prices {
+    every cents in row { cents == no_way or cents <= result }
+  }
+
+  var dearest = 0
+  for row in prices {
+    for cents in row {
+      if cents != no_way { dearest = max(dearest, cents) }
+    }
+  }
+
+  dearest
+}
+
 // Charges a toll for leaving each city, and then lowers each leg's fares until its cheapest is 0.
 // Every tour leaves each city once, so `base` can make up the difference, and no total changes.
 pub fn Fares.add_tolls(edit self, tolls: [Int; max_items]) {

@@ -2,12 +2,13 @@
 //
 // A pass builds the table from the last concert back to the first, and drops each cell whose cost
 // and lower bound come to more than a limit. So it finds every tour within the limit, exactly. The
-// limit starts at the bound for the whole tour, and rises until a pass finds one.
+// limit starts at the bound for the whole tour, and rises until a pass finds one. If it reaches the
+// most that any tour could cost, and still none is found, the tour is impossible.
 part proofs/pruned
 
 import ./answers { begins, wins_tie }
 import ./bounds { Bounds, Moves }
-import ./fares { Fares }
+import ./fares { Fares, no_way }
 import ./frontier { Finish, Frontier, Step, is_layer, no_booking }
 import ./landmarks
 import ./rivals { Rival, no_clash }
@@ -16,7 +17,7 @@ import ./tolls
 import ./tour { City, Constraint, Money, Tour }
 import ./walks { ceiling }
 
-// The bounds rule out too little of this tour's table, as when it's impossible or most orders tie.
+// The bounds rule out too little of this tour's table, as when most orders tie.
 pub data Ineffective {}
 
 // These were chosen by timing. A group gets more landmarks whenever a layer has this many cells for
@@ -45,39 +46,32 @@ pub fn Search.new(take legs: Fares, budget: Int, blocks_per_range: Int) -> Searc
   legs.each_fare((_, cents) => { dearest = max(dearest, cents) })
   if dearest >= tolls.fare_limit { fail Ineffective {} }
 
+  max_total = legs.max_total()
   tolls.balance(edit legs)
   max_moves = Int(legs.free.any(free => free != legs.cities()))
   shift = walks.shift_for((legs.size + 8) * legs.typical())
   first = Bounds(legs, legs.size, min(first_landmarks, legs.size), max_moves, shift)
-  Search {
-    max_total: dearest * (legs.size - 1),
-    legs,
-    bounds: first,
-    layer: Frontier(),
-    budget,
-    blocks_per_range,
-  }
+  Search { max_total, legs, bounds: first, layer: Frontier(), budget, blocks_per_range }
 }
 
 pub data Route { order: List<City>, cents: Int }
 
-// Of the routes that tie, returns the one that has the lower city where they first differ.
-pub fn Search.cheapest(edit self) -> Route {
+// Of the routes that tie, returns the one that has the lower city where they first differ. Returns
+// none if the tour is impossible.
+pub fn Search.cheapest(edit self) -> Route? {
   proved require @is_ready()
   claim @legs == old @legs
-  claim if succeeds { @is_ready() and result.is_cheapest(@legs) }
+  claim if succeeds { @is_ready() and is_best(result, @legs) }
 
   lowest = @lowest_possible()
-  highest = @max_total - @legs.base
-  if lowest > highest { fail Ineffective {} }
+  highest = @highest_limit()
   var rise = @legs.typical() / 16 + 1, tried_before = 0
 
   // The cheapest tour is seldom any closer to the bound than this.
   var limit = min(lowest + 3 * rise, highest)
 
   // If even the first pass is large, most orders tie, and it's better to give up early.
-  var withheld = max(@budget - @budget / 16 - small_pass, 0)
-  @budget -= withheld
+  var withheld = @withhold_most()
   loop {
     @coarsen(limit)
     budget_before = @budget
@@ -85,7 +79,7 @@ pub fn Search.cheapest(edit self) -> Route {
     tried = budget_before - @budget
     @budget += replace(edit withheld, 0)
     if found is some(route) { return route }
-    if limit == highest { fail Ineffective {} }
+    if limit == highest { return none }
 
     // Aim to double the work each time, so that the last pass takes about half of it.
     if tried <= 2 * tried_before { rise += rise.ceil_div(2) }
@@ -94,10 +88,20 @@ pub fn Search.cheapest(edit self) -> Route {
   }
 }
 
+// Takes all but a small share from the budget, and returns how many cells it took.
+fn Search.withhold_most(edit self) -> Int {
+  withheld = max(@budget - @budget / 16 - small_pass, 0)
+  @budget -= withheld
+  withheld
+}
+
+// Every tour costs less. An impossible tour's base can be above its `max_total`.
+fn Search.highest_limit(self) -> Int { max(@max_total - @legs.base, 0) + 1 }
+
 fn Search.lowest_possible(self) -> Int {
   last = @legs.size - 1
   least = @bounds.row(last, @legs.cities(), 0)
-  var lowest = fares.no_way
+  var lowest = no_way
   subsets.each_member(@legs.free[last], (_, city) => {
     lowest = min(lowest, (Int(least[city]) << @bounds.shift) + @legs.after(last)[city][0])
   })
@@ -110,6 +114,7 @@ fn Search.route_within(edit self, limit: Int) -> Route? {
   claim @legs == old @legs
   claim if succeeds { @is_ready() }
   claim if succeeds and result is some(route) { route.is_cheapest(@legs) }
+  claim if succeeds and result is none { none_is_within(@legs, limit) }
 
   var layers = List<List<Finish>>()
   @layer.restart(@legs)
@@ -157,11 +162,15 @@ fn read_route(legs: Fares, layers: [List<Finish>], limit: ProofOnly<Int>) -> Rou
   Route { order, cents: legs.base + first.cents }
 }
 
-// Returns each booking that alone stands in the way of a tour that's cheaper than the best route.
-// Call it last, since it may leave bounds for only the first concerts.
-pub fn Search.constraints(edit self, best: Route) -> List<Constraint> {
+// Returns each booking that alone stands in the way of a tour that's cheaper than the best route,
+// or of any tour if there's none. Call it last, since it may leave bounds for only the first
+// concerts.
+pub fn Search.constraints(edit self, best: Route?) -> List<Constraint> {
   proved require @is_ready()
-  claim if succeeds { are_savings(result, old @legs, best.cents - old @legs.base) }
+  claim if succeeds {
+    are_savings(result, old @legs, (best?.cents else no_way) - old @legs.base)
+  }
+
   claim if succeeds { answers.are_in_order(result) }
 
   if @bounds.max_moves == 0 {
@@ -169,7 +178,10 @@ pub fn Search.constraints(edit self, best: Route) -> List<Constraint> {
     return []
   }
 
-  limit = best.cents - @legs.base
+  // With no tour to beat, no cell is ruled out by its cost, so this is either quick or hopeless.
+  if best is none { _ = @withhold_most() }
+  minimum = best.map(route => route.cents - @legs.base)
+  limit = minimum else @highest_limit()
   @layer.restart(@legs)
   for concert in reverse 0..@legs.size {
     // The bounds only have to hold for the concerts that are left.
@@ -184,7 +196,7 @@ pub fn Search.constraints(edit self, best: Route) -> List<Constraint> {
 
   tours = @layer.cells().sorted_by(cell => (cell.cents, cell.moved))
   proof sorting_keeps_a_layer(@layer.cells(), tours, @legs, limit)
-  if tours.first_where(cell => cell.moved == no_booking)?.cents != limit {
+  if tours.first_where(cell => cell.moved == no_booking)?.cents != minimum {
     panic("both passes agree on the minimum")
   }
 

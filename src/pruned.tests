@@ -10,20 +10,14 @@ const plenty = 1 << 30
 
 fn expect_agreement(plan: Tour) {
   var search = Search(Fares.of(plan), plenty, 1)
-  route = search.cheapest() catch _ {
-    expect model.cheapest(plan) is none
-    return
-  }
-
-  expect model.cheapest(plan) == model.Best { total: Money.units(route.cents), order: route.order }
+  route = search.cheapest()
+  expect model.cheapest(plan)
+    == route.map(found => model.Best { total: Money.units(found.cents), order: found.order })
   expect search.constraints(route).map(found => (found.total_without, found.concert, found.city))
     == model.constraints(plan)
 }
 
-test "it agrees with trying every order, and only gives up if there's none" (
-  size: SmallSize,
-  seed: u64,
-) {
+test "it agrees with trying every order, even if there's none" (size: SmallSize, seed: u64) {
   expect_agreement(samples.drawn(size, seed, each(0.01, 30_000_000.01)))
 }
 
@@ -39,14 +33,10 @@ test "it still agrees when many journeys are missing" (size: SmallSize, seed: u6
   expect_agreement(plan)
 }
 
-test "on these drawn tours, it only gives up on the impossible ones" {
+test "on these drawn tours, it tells which are impossible" {
   plan = samples.drawn(6, u64(each(0..60)), 12.34)
   var search = Search(Fares.of(plan), plenty, 1)
-  if model.cheapest(plan) is some(best) {
-    expect search.cheapest().order == best.order
-  } else {
-    expect search.cheapest() fails Ineffective {}
-  }
+  expect search.cheapest()?.order == model.cheapest(plan)?.order
 }
 
 test "it gives up when its budget is spent" {
@@ -61,7 +51,7 @@ test "a tour can need a journey that costs far more than the rest" {
 
   plan.halls[0][0] = :booked("opera")
   var search = Search(Fares.of(plan), plenty, 1)
-  expect search.cheapest().order == model.cheapest(plan)?.order
+  expect search.cheapest()?.order == model.cheapest(plan)?.order
 }
 
 test "fares just below the limit don't overflow" (seed: u64) {
@@ -83,7 +73,7 @@ test "the answers hold when the bounds are sharpened partway through" {
 
   var finder = Search(Fares.of(plan), plenty, 3), pricer = copy finder
   route = finder.cheapest()
-  expect route.order == expected.best?.order
+  expect route?.order == expected.best?.order
   expect pricer.constraints(route) == expected.constraints
   for search in [finder, pricer] { expect search.bounds.marks.per_group > first_landmarks }
 }
@@ -98,11 +88,11 @@ test "it can use all 32 bits of a subset" {
   plan.halls[31][31] = :booked("opera")
   var search = Search(Fares.of(plan), plenty, 1)
   route = search.cheapest()
-  expect route.order == List.filled_by(32, concert => (61 - concert) % 32)
+  expect route?.order == List.filled_by(32, concert => (61 - concert) % 32)
   expect search.constraints(route) == [Constraint { city: 31, concert: 31, total_without: 35.65 }]
 }
 
-test "it gives up on a tour whose tolls alone show that it's impossible" {
+test "a tour's tolls alone can show that it's impossible" {
   var plan = samples.connected(6, (_, _) => 100)
   for edit row in plan.journeys {
     for edit choices in row {
@@ -113,7 +103,7 @@ test "it gives up on a tour whose tolls alone show that it's impossible" {
   plan.dates[5] = samples.day(6)
   plan.journeys[0][1] = [tour.Journey { cost: 0, hours: 30 }, tour.Journey { cost: 100, hours: 1 }]
   var search = Search(Fares.of(plan), plenty, 1)
-  expect search.cheapest() fails Ineffective {}
+  expect search.cheapest() is none
 }
 
 type MediumSize = Int where 8 <= it <= 10
@@ -133,7 +123,8 @@ test "the answers hold when the bounds are sharpened at every chance" (
   finder.cells_per_code = 0
   var pricer = copy finder
   best = expected.best else {
-    expect finder.cheapest() fails Ineffective {}
+    expect finder.cheapest() is none
+    expect pricer.constraints(none) == expected.constraints
     return
   }
 

@@ -35,7 +35,7 @@ const default_blocks_per_range = 32
 pub fn solve(plan: Tour, blocks_per_range: Int = default_blocks_per_range) -> Solution {
   claim result.is_right_for(plan)
 
-  if plan.cities.size < min_cities_to_prune { return complete(plan, none, none) }
+  if plan.cities.size < min_cities_to_prune { return complete(plan, none, :unknown) }
 
   legs = Fares.of(plan)
   all_free = legs.without_bookings()
@@ -52,22 +52,32 @@ pub fn solve(plan: Tour, blocks_per_range: Int = default_blocks_per_range) -> So
   complete(plan, priced, ideal)
 }
 
+// What the pruned table says of the cheapest tour.
+type Verdict = found(Route) | impossible | unknown
+
+spec fn Verdict.is_right_for(self, plan: Tour) -> Bool {
+  match self {
+    :found(route) => answers.is_cheapest(plan, route.order, route.cents)
+    :impossible => answers.is_impossible(plan)
+    :unknown => true
+  }
+}
+
 // Finds what's missing with full tables, one at a time, since there may only be room for one.
-fn complete(plan: Tour, take priced: Priced?, ideal_route: Route?) -> Solution {
+fn complete(plan: Tour, take priced: Priced?, all_free: Verdict) -> Solution {
   proved require if priced is some(found) {
     itinerary.is_priced(plan, found.best, found.constraints)
   }
 
-  proved require if ideal_route is some(route) {
-    answers.is_cheapest(plan.without_bookings(), route.order, route.cents)
-  }
+  proved require all_free.is_right_for(plan.without_bookings())
 
   claim result.is_right_for(plan)
 
   Priced { best, constraints } = (priced else full_table.solve(plan))
-  ideal: Itinerary? = match ideal_route {
-    some(route) => checked(plan, route, all_free: true)
-    none => full_table.cheapest(plan.without_bookings())
+  ideal: Itinerary? = match all_free {
+    :found(route) => checked(plan, route, all_free: true)
+    :impossible => none
+    :unknown => full_table.cheapest(plan.without_bookings())
   }
 
   var solution = Solution { best, constraints, ideal, together: none }
@@ -83,12 +93,13 @@ fn complete(plan: Tour, take priced: Priced?, ideal_route: Route?) -> Solution {
 pub fn cheapest(plan: Tour) -> Itinerary? {
   claim itinerary.is_best(plan, result)
 
-  if plan.cities.size >= min_cities_to_prune
-      and pruned_cheapest(Fares.of(plan), default_blocks_per_range) is some(route) {
-    return checked(plan, route)
-  }
+  if plan.cities.size < min_cities_to_prune { return full_table.cheapest(plan) }
 
-  full_table.cheapest(plan)
+  match pruned_cheapest(Fares.of(plan), default_blocks_per_range) {
+    :found(route) => checked(plan, route)
+    :impossible => none
+    :unknown => full_table.cheapest(plan)
+  }
 }
 
 fn pruned_solve(plan: Tour, take legs: Fares, blocks_per_range: Int) -> Priced? {
@@ -100,19 +111,21 @@ fn pruned_solve(plan: Tour, take legs: Fares, blocks_per_range: Int) -> Priced? 
     route = search.cheapest()
     spec tolled = search.legs
     constraints = search.constraints(route)
-    proof pruned.savings_are_the_answer(constraints, tolled, route.cents, plan)
-    Priced { best: checked(plan, route), constraints }
+    proof pruned.savings_are_the_answer(constraints, tolled, route?.cents else fares.no_way, plan)
+    Priced { best: route.map(found => checked(plan, found)), constraints }
   } catch pruned.Ineffective(_) {
     none
   }
 }
 
-fn pruned_cheapest(take legs: Fares, blocks_per_range: Int) -> Route? {
-  claim if result is some(route) { route.is_cheapest(legs) }
+fn pruned_cheapest(take legs: Fares, blocks_per_range: Int) -> Verdict {
+  claim if result is :found(route) { route.is_cheapest(legs) }
+  claim if result is :impossible { pruned.is_best(none, legs) }
 
   cells = budget(legs.size) / 4  // There are no bookings to price.
-  var search = Search(legs, cells, blocks_per_range) catch pruned.Ineffective(_) { return none }
-  search.cheapest() catch pruned.Ineffective(_) { none }
+  var search = Search(legs, cells, blocks_per_range) catch pruned.Ineffective(_) { return :unknown }
+  best = search.cheapest() catch pruned.Ineffective(_) { return :unknown }
+  if best is some(route) { :found(route) } else { :impossible }
 }
 
 // Returns how many cells a pruned search may try. That many take less time and memory than the

@@ -5,7 +5,7 @@ import ./tour { Money }
 
 type MediumSize = Int where min_cities_to_prune <= it <= 12
 
-fn plain_solve(plan: Tour) -> Solution { complete(plan, none, none) }
+fn plain_solve(plan: Tour) -> Solution { complete(plan, none, :unknown) }
 
 test "it agrees with the full table on drawn tours" (size: MediumSize, seed: u64) {
   // Costs in the last unit are too large to prune with.
@@ -29,7 +29,7 @@ test "it agrees with the full table on a map, however the layers are divided" (
 test "a tour on a map needs no full table" {
   plan = samples.on_a_map(16, u64(each(0..4)))
   expect pruned_solve(plan, Fares.of(plan), 1) is not none
-  expect pruned_cheapest(Fares.of(plan).without_bookings(), 1) is not none
+  expect pruned_cheapest(Fares.of(plan).without_bookings(), 1) is :found(_)
 }
 
 test "the full table takes over when every order ties, or a hall is never free" {
@@ -37,6 +37,20 @@ test "the full table takes over when every order ties, or a hall is never free" 
   if each(false, true) { plan.halls[3].fill(:booked("repairs")) }
   expect pruned_solve(plan, Fares.of(plan), 1) is none
   expect solve(plan) == plain_solve(plan)
+}
+
+test "a city with no journeys, or a date with no free hall, needs no full table" {
+  var plan = samples.on_a_map(32, 1)
+  missing = each(0, 13, 31)
+  if each(false, true) {
+    for edit choices in plan.journeys[missing] { choices.clear() }
+    for edit row in plan.journeys { row[missing].clear() }
+    expect pruned_solve(plan, Fares.of(plan), 1) == Priced { best: none, constraints: [] }
+  } else {
+    for edit row in plan.halls { row[missing] = :booked("holiday") }
+  }
+
+  expect pruned_cheapest(Fares.of(plan), 1) is :impossible
 }
 
 test "a tour with no journeys is impossible" {

@@ -111,10 +111,15 @@ def ties_resolve_alike_on_any_number_of_threads():
         same_on_any_number_of_threads()
 
 
+def tour_of_ties(size):
+    """Every order costs the same, so nothing can be pruned."""
+    return set(), {(a, b): [(10, 1)] for a in range(size) for b in range(size) if a != b}
+
+
 def one_thread_uses_one_core():
-    write_sheets(21, set(), {})  # It's impossible, so it takes the full table.
+    write_sheets(21, *tour_of_ties(21))
     start, busy_before = time.monotonic(), os.times().children_user
-    assert run("--threads", "1").returncode == 1
+    assert run("--threads", "1").returncode == 0
     busy, elapsed = os.times().children_user - busy_before, time.monotonic() - start
     assert busy <= elapsed + 0.05, (busy, elapsed)  # CPU time is counted in ticks.
 

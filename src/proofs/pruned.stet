@@ -1,9 +1,26 @@
 part of pruned
 
-// Its bounds hold for every concert, and allow for moving a booking if there is one.
+// Its bounds hold for every concert, and allow for moving a booking if there is one. No tour
+// costs more than its `max_total`.
 pub spec fn Search.is_ready(self) -> Bool {
   @bounds.hold(@legs, @legs.size)
     and (@bounds.max_moves == 1 or every free in @legs.free { free == @legs.cities() })
+    and every rival: Rival {
+      if @legs.allow(rival) { @legs.base + @legs.cost(rival) <= @max_total }
+    }
+}
+
+pub spec fn is_best(best: Route?, legs: Fares) -> Bool {
+  match best {
+    some(route) => route.is_cheapest(legs)
+    none => every rival: Rival { not (legs.allow(rival) and rival.clash == no_clash) }
+  }
+}
+
+spec fn none_is_within(legs: Fares, limit: Int) -> Bool {
+  opaque
+
+  every rival: Rival { not frontier.is_wanted(rival, legs, 0, limit) }
 }
 
 pub spec fn Route.is_cheapest(self, legs: Fares) -> Bool {
