@@ -48,7 +48,7 @@ test "an order's bounds hold at any size and cost, and lose only rounding with e
 ) {
   var rng = random.new(seed), order = List.filled_by(size, city => city)
   rng.shuffle(edit order)
-  dearest = each(1000, 5_000_000, tolls.fare_limit)
+  dearest = each(1000, 5_000_000, fares.max_typical, 100 * tour.max_cost)
   var plan = samples.without_journeys(size)
   for from in 0..size {
     for to in 0..size {

@@ -273,7 +273,12 @@ inline fn raise(edit row: [Price; max_items], size: Count, rise: Int) {
   }
 }
 
+// A toll is under 256 typical fares. With this limit, 32 of the dearest fares and tolls still come
+// to less than `no_way`.
+pub const max_typical = 1 << 46
+
 // Returns roughly the geometric mean of the fares that aren't 0, which a few huge ones barely move.
+// It only sets the scale of the search's steps, so limiting it changes no answer.
 pub fn Fares.typical(self) -> Int {
   var bits = 0, count = 0
   @each_fare((_, cents) => {
@@ -284,5 +289,5 @@ pub fn Fares.typical(self) -> Int {
   // This is a straight line between two powers of two.
   count = max(count, 1)
   power = 1 << (bits / count)
-  (power + power / count * (bits % count)).ceil_div(2)
+  min((power + power / count * (bits % count)).ceil_div(2), max_typical)
 }

@@ -40,11 +40,7 @@ pub type Search {
 }
 
 pub fn Search.new(take legs: Fares, budget: Int, blocks_per_range: Int) -> Search {
-  claim if succeeds { result.is_ready() and result.legs.agree_with(legs) }
-
-  var dearest = 0
-  legs.each_fare((_, cents) => { dearest = max(dearest, cents) })
-  if dearest >= tolls.fare_limit { fail Ineffective {} }
+  claim result.is_ready() and result.legs.agree_with(legs)
 
   max_total = legs.max_total()
   tolls.balance(edit legs)
@@ -250,7 +246,7 @@ fn Search.coarsen(edit self, limit: Int) {
   claim @is_ready()
 
   if limit >> @bounds.shift < ceiling { return }
-  shift = walks.shift_for(2 * limit)
+  shift = walks.shift_for(min(2 * limit, no_way - 1))
   @bounds = Bounds(@legs, @legs.size, @bounds.marks.per_group, @bounds.max_moves, shift)
 }
 

@@ -54,11 +54,10 @@ test "a tour can need a journey that costs far more than the rest" {
   expect search.cheapest()?.order == model.cheapest(plan)?.order
 }
 
-test "fares just below the limit don't overflow" (seed: u64) {
-  plan = samples.drawn(7, seed, Money.units((tolls.fare_limit - 1) / each(1, 4, 999)))
-  var search = Search(Fares.of(plan), plenty, 1) catch _ { return }
-  route: Route? = search.cheapest() catch _ { none }
-  expect route?.order == model.cheapest(plan)?.order
+test "the largest fares don't overflow" (seed: u64) {
+  most = fares.max_typical - 1
+  unit = each(most, most / 4, most / 999, 100 * tour.max_cost / 999)
+  expect_agreement(samples.drawn(7, seed, Money.units(unit)))
 }
 
 test "the answers hold when the bounds are sharpened partway through" {
@@ -136,4 +135,21 @@ test "the answers hold when the bounds are sharpened at every chance" (
   twice = first_landmarks + 2 * more_landmarks
   expect finder.bounds.marks.per_group >= twice
   if plan != plan.without_bookings() { expect pricer.bounds.marks.per_group >= twice }
+}
+
+test "32 cities can have the dearest fare on nearly every leg" {
+  var plan = samples.without_journeys(32)
+  cheap_legs = each(0, 1, 16, 30)
+  for city in 0..31 {
+    plan.journeys[city][city + 1] = [tour.Journey { cost: tour.max_cost, hours: 1 }]
+    if city < cheap_legs {
+      plan.journeys[city + 1][city] = [tour.Journey { cost: 0, hours: 1 }]
+    }
+  }
+
+  plan.halls[5][5] = :booked("opera")
+  var search = Search(Fares.of(plan), plenty, 1)
+  expect search.cheapest() is none
+  expect search.constraints(none)
+    == [Constraint { city: 5, concert: 5, total_without: Money.units(3100 * tour.max_cost) }]
 }

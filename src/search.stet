@@ -123,7 +123,7 @@ fn pruned_cheapest(take legs: Fares, blocks_per_range: Int) -> Verdict {
   claim if result is :impossible { pruned.is_best(none, legs) }
 
   cells = budget(legs.size) / 4  // There are no bookings to price.
-  var search = Search(legs, cells, blocks_per_range) catch pruned.Ineffective(_) { return :unknown }
+  var search = Search(legs, cells, blocks_per_range)
   best = search.cheapest() catch pruned.Ineffective(_) { return :unknown }
   if best is some(route) { :found(route) } else { :impossible }
 }

@@ -1,6 +1,5 @@
 import random
 import ./samples
-import ./tolls
 import ./tour { Money }
 
 type MediumSize = Int where min_cities_to_prune <= it <= 12
@@ -8,7 +7,7 @@ type MediumSize = Int where min_cities_to_prune <= it <= 12
 fn plain_solve(plan: Tour) -> Solution { complete(plan, none, :unknown) }
 
 test "it agrees with the full table on drawn tours" (size: MediumSize, seed: u64) {
-  // Costs in the last unit are too large to prune with.
+  // Costs in the last unit are too large for the tolls to keep up with.
   plan = samples.drawn(size, seed, each(0.01, 12.34, 30_000_000.01, 1_000_000_000_000))
   expected = plain_solve(plan)
   expect solve(plan, 1) == expected
@@ -59,18 +58,18 @@ test "a tour with no journeys is impossible" {
 }
 
 // No proof rules out an overflow in the tolls or the limits.
-test "it doesn't panic when costs are far apart, up to the largest that it prunes with" (
+test "it doesn't panic when costs are far apart, up to the largest that's allowed" (
   size: MediumSize,
   seed: u64,
 ) {
   var plan = samples.drawn(size, seed), rng = random.new(~seed)
-  (spread, most) = (each(0..4), tolls.fare_limit - 1)
+  (spread, most) = (each(0..4), each(fares.max_typical - 1, 100 * tour.max_cost))
   for from, edit row in plan.journeys {
     for to, edit choices in row {
       for edit journey in choices {
         journey.cost = Money.units(match spread {
           0 => most * rng.below(2)
-          1 => most >> rng.below(46)
+          1 => most >> rng.below(most.bit_width())
           2 => most - rng.below(50)
           else => if from % 3 == to % 3 { rng.below(10) } else { most }
         })

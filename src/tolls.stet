@@ -12,9 +12,6 @@ const first_stride: F32 = 0.25
 const stride_decay: F32 = 0.935
 const momentum: F32 = 0.7
 
-// With fares below this, no sum of fares and tolls can overflow.
-pub const fare_limit = 1 << 46
-
 pub fn balance(edit legs: Fares) {
   claim legs.agree_with(old legs)
 
