@@ -108,6 +108,15 @@ pub fn Bounds.new(
   made
 }
 
+const bytes_per_row = 2 * max_items
+
+pub fn Bounds.bytes(self) -> Int { @tables.sum(rows => rows.size) * bytes_per_row }
+
+// Returns the most memory that `Bounds.new` holds. Its two lists of arrivals count as six concerts.
+pub fn bytes_to_make(concerts: Int, per_group: GroupSize, max_moves: Moves) -> Int {
+  (groups * (concerts + 6) * (max_moves + 1) * bytes_per_row) << per_group
+}
+
 fn transposed(leg: Departures) -> [Row; max_items] {
   claim every from in 0..max_items {
     every to in 0..max_items { result[to][from] == leg[from][to] }

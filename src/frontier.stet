@@ -33,6 +33,10 @@ const blank = Finish { cents: 0, opening: 0, moved: no_booking, city: 0 }
 type Block = [u64; max_items]
 const block_size = 64
 
+pub const bytes_per_cell = 16
+const bytes_per_block = 8 * max_items
+const bytes_per_slot = 4
+
 // What one layer is made by. `limit` is the most that a tour's legs may cost.
 pub data Step {
   legs: read Fares,
@@ -68,25 +72,42 @@ pub fn Frontier.restart(edit self, legs: Fares) {
 
 pub fn Frontier.cells(self) -> [Finish] { @current[..@size] }
 
+// Returns the memory that it holds, once it has room for this many blocks and new cells.
+pub fn Frontier.bytes(self, blocks: Int = 0, new_cells: Int = 0) -> Int {
+  (@current.size + max(@spare.size, new_cells)) * bytes_per_cell
+    + max(@blocks.size, blocks) * bytes_per_block
+}
+
 // Becomes the layer for one concert earlier, and takes the cells that it tried from `budget`.
-// Returns false, and stays as it was, if that would be more than the budget.
-pub fn Frontier.advance(edit self, step: Step, blocks_per_range: Int, edit budget: Int) -> Bool {
+// Returns false, and stays as it was, if that would be more than the budget, or it would hold more
+// than `room` bytes.
+pub fn Frontier.advance(
+  edit self,
+  step: Step,
+  blocks_per_range: Int,
+  edit budget: Int,
+  room: Int,
+) -> Bool {
   proved require step.is_valid()
   claim if result { step.makes((old self).cells(), @cells(), step.legs.size) }
 
   cells = @current[..@size]
   block_count = cells.size.ceil_div(block_size)
+  if @bytes(block_count) > room { return false }
   @blocks.grow_to(block_count, [0; max_items])
-  edit blocks = @blocks[..block_count]
-  step.mark_on_threads(cells, edit blocks, blocks_per_range)
+  step.mark_on_threads(cells, edit @blocks[..block_count], blocks_per_range)
 
+  blocks = @blocks[..block_count]
   starts = starts_by_city(blocks)
   tried = starts[max_items]
-  if tried > budget { return false }
+  room_for_slots = room - @bytes(block_count, tried)
+  (largest_slots, all_slots) = slot_bytes(starts)
+  if tried > budget or largest_slots > room_for_slots { return false }
   budget -= tried
 
+  // Cities take turns if memory is short, so the number of threads can't decide whether it fits.
   @spare.grow_to(tried, blank)
-  size = if block_count <= blocks_per_range {
+  size = if block_count <= blocks_per_range or all_slots > room_for_slots {
     step.extend_in_turn(cells, blocks, starts, edit @spare)
   } else {
     step.extend_on_threads(cells, blocks, starts[..=step.legs.size], edit @spare)
@@ -168,6 +189,20 @@ simd fn starts_by_city(blocks: [Block]) -> [Int; max_items + 1] {
   starts
 }
 
+// A hash table for this many cells has 2^result slots.
+inline fn slot_bits(cells: Int) -> Int { cells.bit_width() + 2 }
+
+// Returns the memory for the largest of the cities' hash tables, and for all of them.
+fn slot_bytes(starts: [Int; max_items + 1]) -> (Int, Int) {
+  var largest = 0, all = 0
+  for city in 0..max_items {
+    bytes = bytes_per_slot << slot_bits(starts[city + 1] - starts[city])
+    (largest, all) = (max(largest, bytes), all + bytes)
+  }
+
+  (largest, all)
+}
+
 // Writes the next layer at the start of `out`, and returns its size.
 fn Step.extend_in_turn(
   self,
@@ -247,7 +282,7 @@ simd fn Step.extend(
   booking = if is_free { no_booking } else { u16(@concert * max_items + city) }
 
   // This is a hash table by subset. A slot has 0, or 1 more than a position in `out`.
-  bits = out.size.bit_width() + 2
+  bits = slot_bits(out.size)
   var slots = List.filled(if out.is_empty() { 0 } else { 1 << bits }, u32(0)), count: Size = 0
   for index, block in blocks {
     invariant is_table(slots, out, count, city) and @only_extends(cells, out[..count])

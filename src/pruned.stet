@@ -17,7 +17,8 @@ import ./tolls
 import ./tour { City, Constraint, Money, Tour }
 import ./walks { ceiling }
 
-// The bounds rule out too little of this tour's table, as when most orders tie.
+// The bounds rule out too little of this tour's table for its budget or its room, as when most
+// orders tie.
 pub data Ineffective {}
 
 // These were chosen by timing. A group gets more landmarks whenever a layer has this many cells for
@@ -35,11 +36,12 @@ pub type Search {
   bounds: Bounds,
   layer: Frontier,
   budget: Int,  // How many more cells may be tried.
+  room: Int,    // How many bytes its bounds and layers may hold.
   blocks_per_range: Int,
   cells_per_code: Size = default_cells_per_code,  // Tests lower this, to sharpen small tours.
 }
 
-pub fn Search.new(take legs: Fares, budget: Int, blocks_per_range: Int) -> Search {
+pub fn Search.new(take legs: Fares, budget: Int, room: Int, blocks_per_range: Int) -> Search {
   claim result.is_ready() and result.legs.agree_with(legs)
 
   max_total = legs.max_total()
@@ -47,7 +49,7 @@ pub fn Search.new(take legs: Fares, budget: Int, blocks_per_range: Int) -> Searc
   max_moves = Int(legs.free.any(free => free != legs.cities()))
   shift = walks.shift_for((legs.size + 8) * legs.typical())
   first = Bounds(legs, legs.size, min(first_landmarks, legs.size), max_moves, shift)
-  Search { max_total, legs, bounds: first, layer: Frontier(), budget, blocks_per_range }
+  Search { max_total, legs, bounds: first, layer: Frontier(), budget, room, blocks_per_range }
 }
 
 pub data Route { order: List<City>, cents: Int }
@@ -112,7 +114,7 @@ fn Search.route_within(edit self, limit: Int) -> Route? {
   claim if succeeds and result is some(route) { route.is_cheapest(@legs) }
   claim if succeeds and result is none { none_is_within(@legs, limit) }
 
-  var layers = List<List<Finish>>()
+  var layers = List<List<Finish>>(), room = @room
   @layer.restart(@legs)
   for concert in reverse 0..@legs.size {
     // The layer has the ending of every tour that's within the limit.
@@ -122,9 +124,11 @@ fn Search.route_within(edit self, limit: Int) -> Route? {
       is_layer(cells, @legs, @legs.size - 1 - done, 0, limit)
     }
 
-    @sharpen(@legs.size)
-    @advance(concert, 0, limit)
+    @sharpen(@legs.size, room)
+    @advance(concert, 0, limit, room)
     if @layer.size == 0 { return none }
+    room -= @layer.size * frontier.bytes_per_cell
+    if @bytes() > room { fail Ineffective {} }
     layers.push(copy @layer.cells())
   }
 
@@ -186,8 +190,8 @@ pub fn Search.constraints(edit self, best: Route?) -> List<Constraint> {
     // The layer now has the endings of tours that move one booking too.
     invariant is_layer(@layer.cells(), @legs, concert, 1, limit)
 
-    @sharpen(concert + 1)
-    @advance(concert, 1, limit)
+    @sharpen(concert + 1, @room)
+    @advance(concert, 1, limit, @room)
   }
 
   tours = @layer.cells().sorted_by(cell => (cell.cents, cell.moved))
@@ -227,7 +231,9 @@ fn first_of_each_booking(tours: [Finish], base: Int, limit: Int) -> List<Constra
   found
 }
 
-fn Search.advance(edit self, concert: Int, moves: Moves, limit: Int) {
+fn Search.bytes(self) -> Int { @bounds.bytes() + @layer.bytes() }
+
+fn Search.advance(edit self, concert: Int, moves: Moves, limit: Int, room: Int) {
   proved require 0 <= concert < @legs.size,
     @bounds.hold(@legs, concert + 1),
     moves <= @bounds.max_moves
@@ -236,7 +242,10 @@ fn Search.advance(edit self, concert: Int, moves: Moves, limit: Int) {
 
   spec later = @layer.cells()
   step = Step { legs: @legs, bounds: @bounds, concert, moves, limit }
-  if not @layer.advance(step, @blocks_per_range, edit @budget) { fail Ineffective {} }
+  if not @layer.advance(step, @blocks_per_range, edit @budget, room - @bounds.bytes()) {
+    fail Ineffective {}
+  }
+
   proof frontier.next_layer(step, later, @layer.cells())
 }
 
@@ -246,12 +255,14 @@ fn Search.coarsen(edit self, limit: Int) {
   claim @is_ready()
 
   if limit >> @bounds.shift < ceiling { return }
+  bytes = bounds.bytes_to_make(@legs.size, @bounds.marks.per_group, @bounds.max_moves)
+  if @bytes() + bytes > @room { fail Ineffective {} }
   shift = walks.shift_for(min(2 * limit, no_way - 1))
   @bounds = Bounds(@legs, @legs.size, @bounds.marks.per_group, @bounds.max_moves, shift)
 }
 
 // Makes tighter bounds for the first `concerts`, if the layer has grown enough to repay that.
-fn Search.sharpen(edit self, concerts: Int) {
+fn Search.sharpen(edit self, concerts: Int, room: Int) {
   proved require @bounds.hold(@legs, concerts)
   claim @bounds.hold(@legs, concerts) and @bounds.max_moves == old @bounds.max_moves
 
@@ -262,5 +273,8 @@ fn Search.sharpen(edit self, concerts: Int) {
   // A row of bounds takes about the time and the memory of four cells.
   rows = (landmarks.groups * concerts * (@bounds.max_moves + 1)) << per_group
   if 4 * rows > @budget { return }
+
+  // Half of the room that's left is for the layers to grow in.
+  if @bytes() + 2 * bounds.bytes_to_make(concerts, per_group, @bounds.max_moves) > room { return }
   @bounds = Bounds(@legs, concerts, per_group, @bounds.max_moves, @bounds.shift)
 }

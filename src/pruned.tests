@@ -9,7 +9,7 @@ type SmallSize = Int where 1 <= it <= 7
 const plenty = 1 << 30
 
 fn expect_agreement(plan: Tour) {
-  var search = Search(Fares.of(plan), plenty, 1)
+  var search = Search(Fares.of(plan), plenty, plenty, 1)
   route = search.cheapest()
   expect model.cheapest(plan)
     == route.map(found => model.Best { total: Money.units(found.cents), order: found.order })
@@ -35,13 +35,37 @@ test "it still agrees when many journeys are missing" (size: SmallSize, seed: u6
 
 test "on these drawn tours, it tells which are impossible" {
   plan = samples.drawn(6, u64(each(0..60)), 12.34)
-  var search = Search(Fares.of(plan), plenty, 1)
+  var search = Search(Fares.of(plan), plenty, plenty, 1)
   expect search.cheapest()?.order == model.cheapest(plan)?.order
 }
 
 test "it gives up when its budget is spent" {
-  var search = Search(Fares.of(samples.connected(8, (_, _) => 10)), 1000, 1)
+  var search = Search(Fares.of(samples.connected(8, (_, _) => 10)), 1000, plenty, 1)
   expect search.cheapest() fails Ineffective {}
+}
+
+test "in any room, it gives the same answer or gives up, and holds no more" (seed: u64) {
+  legs = Fares.of(samples.on_a_map(12, seed))
+  var roomy = Search(legs, plenty, plenty, 1)
+  roomy.cells_per_code = each(1, default_cells_per_code)
+  var cramped = copy roomy
+  best = roomy.cheapest()
+  constraints = roomy.constraints(best)
+
+  cramped.room = cramped.bytes() + (1 << each(8, 12, 15, 18, 20))
+  {
+    found = (cramped.cheapest(), cramped.constraints(best))
+    expect found == (best, constraints)
+  } catch Ineffective(_) {}
+
+  expect cramped.bytes() <= cramped.room
+}
+
+test "it gives up when its room is full" {
+  legs = Fares.of(samples.connected(12, (_, _) => 10))
+  var cramped = Search(legs, plenty, 300_000, 1), roomy = Search(legs, plenty, 3_000_000, 1)
+  expect cramped.cheapest() fails Ineffective {}
+  expect roomy.cheapest()?.cents == 11_000
 }
 
 test "a tour can need a journey that costs far more than the rest" {
@@ -50,7 +74,7 @@ test "a tour can need a journey that costs far more than the rest" {
   })
 
   plan.halls[0][0] = :booked("opera")
-  var search = Search(Fares.of(plan), plenty, 1)
+  var search = Search(Fares.of(plan), plenty, plenty, 1)
   expect search.cheapest()?.order == model.cheapest(plan)?.order
 }
 
@@ -70,7 +94,7 @@ test "the answers hold when the bounds are sharpened partway through" {
   expected = full_table.solve(plan)
   expect expected.constraints.size == 2
 
-  var finder = Search(Fares.of(plan), plenty, 3), pricer = copy finder
+  var finder = Search(Fares.of(plan), plenty, plenty, 3), pricer = copy finder
   route = finder.cheapest()
   expect route?.order == expected.best?.order
   expect pricer.constraints(route) == expected.constraints
@@ -85,7 +109,7 @@ test "it can use all 32 bits of a subset" {
   })
 
   plan.halls[31][31] = :booked("opera")
-  var search = Search(Fares.of(plan), plenty, 1)
+  var search = Search(Fares.of(plan), plenty, plenty, 1)
   route = search.cheapest()
   expect route?.order == List.filled_by(32, concert => (61 - concert) % 32)
   expect search.constraints(route) == [Constraint { city: 31, concert: 31, total_without: 35.65 }]
@@ -101,7 +125,7 @@ test "a tour's tolls alone can show that it's impossible" {
 
   plan.dates[5] = samples.day(6)
   plan.journeys[0][1] = [tour.Journey { cost: 0, hours: 30 }, tour.Journey { cost: 100, hours: 1 }]
-  var search = Search(Fares.of(plan), plenty, 1)
+  var search = Search(Fares.of(plan), plenty, plenty, 1)
   expect search.cheapest() is none
 }
 
@@ -118,7 +142,7 @@ test "the answers hold when the bounds are sharpened at every chance" (
   }
 
   expected = full_table.solve(plan)
-  var finder = Search(Fares.of(plan), plenty, 1)
+  var finder = Search(Fares.of(plan), plenty, plenty, 1)
   finder.cells_per_code = 0
   var pricer = copy finder
   best = expected.best else {
@@ -148,7 +172,7 @@ test "32 cities can have the dearest fare on nearly every leg" {
   }
 
   plan.halls[5][5] = :booked("opera")
-  var search = Search(Fares.of(plan), plenty, 1)
+  var search = Search(Fares.of(plan), plenty, plenty, 1)
   expect search.cheapest() is none
   expect search.constraints(none)
     == [Constraint { city: 5, concert: 5, total_without: Money.units(3100 * tour.max_cost) }]

@@ -107,7 +107,7 @@ fn pruned_solve(plan: Tour, take legs: Fares, blocks_per_range: Int) -> Priced? 
   claim if result is some(priced) { itinerary.is_priced(plan, priced.best, priced.constraints) }
 
   {
-    var search = Search(legs, budget(plan.cities.size), blocks_per_range)
+    var search = Search(legs, budget(plan.cities.size), Int.max_value(), blocks_per_range)
     route = search.cheapest()
     spec tolled = search.legs
     constraints = search.constraints(route)
@@ -123,7 +123,7 @@ fn pruned_cheapest(take legs: Fares, blocks_per_range: Int) -> Verdict {
   claim if result is :impossible { pruned.is_best(none, legs) }
 
   cells = budget(legs.size) / 4  // There are no bookings to price.
-  var search = Search(legs, cells, blocks_per_range)
+  var search = Search(legs, cells, Int.max_value(), blocks_per_range)
   best = search.cheapest() catch pruned.Ineffective(_) { return :unknown }
   if best is some(route) { :found(route) } else { :impossible }
 }
