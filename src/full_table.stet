@@ -8,7 +8,6 @@
 // cost of the best tour with any city on any date, and so the worth of every booking at once.
 part proofs/full_table, proofs/meeting
 
-import bytes
 import ./answers { begins, wins_tie }
 import ./cell { Cell, Narrow, Wide }
 import ./fares { no_way }
@@ -46,11 +45,10 @@ pub fn solve(plan: Tour, rows_per_range: Int = default_rows_per_range) -> Priced
 // the share of memory that the runtime keeps back. slow/peak_memory.py measures that.
 const max_working_bytes = 16 << 20
 
-// Returns the memory to set aside for a search. The ideal tour's takes a copy of the plan.
-pub fn bytes_needed(plan: Tour) -> Size {
+// Returns true if a search would stay within `room` bytes.
+pub fn fits(plan: Tour, room: Int) -> Bool {
   layers = table_bytes(plan)
-  plan_copy = bytes.memory_size(plan) else panic("a tour can be measured")
-  layers + min(layers / 2, max_working_bytes) + plan_copy
+  layers + min(layers / 2, max_working_bytes) <= room
 }
 
 // Returns the size of the finishing layers, which have a cell for each city and each subset of the

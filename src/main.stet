@@ -1,12 +1,13 @@
 // tour HALLS JOURNEYS
 //
 // Reads the two sheets, and prints the cheapest itinerary and the bookings that constrain it.
+import bytes
 import cli
 import cores
 import io
 import runtime
+import serving
 import system
-import ./full_table
 import ./report
 import ./search
 import ./sheets
@@ -65,8 +66,13 @@ fn run(options: Options) -> Exit {
 
   if options.threads is some(count) { cores.at_most(count) }
   plan = read_tour(options)
-  check_memory(plan)
-  solution = search.solve(plan)
+  solution = search.solve(plan, room_for_tables(plan)) catch search.TooLarge(_) {
+    fail Failure {
+      exit: :too_large,
+      message: "these {plan.cities.size} cities need more memory than there is room for",
+    }
+  }
+
   text = report.text(plan, solution)
   io.with_stdout(add => add(text)) catch e {
     fail Failure { exit: :output_lost, message: "the output is incomplete: {e.text()}" }
@@ -75,16 +81,13 @@ fn run(options: Options) -> Exit {
   if solution.best is none { :impossible } else { :found }
 }
 
-// Each city more than doubles the full table, which any tour might need, so a few too many could
-// get the program killed without a word.
-fn check_memory(plan: Tour) {
-  bytes = full_table.bytes_needed(plan)
-  if runtime.reserve(bytes, is_lasting: false) is not none { return }
-  megabytes = bytes.ceil_div(1_000_000).with_commas()
-  fail Failure {
-    exit: :too_large,
-    message: "{plan.cities.size} cities need {megabytes} MB of memory, which is more than there is room for",
-  }
+// Nothing else stops a search at the memory limit, and past that it could be killed without a word.
+// Moving bookings takes a copy of the plan.
+fn room_for_tables(plan: Tour) -> Int {
+  limit = runtime.read(:memory_limit) else return Int.max_value()
+  in_use = runtime.read(:memory) else panic("a runtime that has a limit counts its memory")
+  plan_copy = bytes.memory_size(plan) else panic("a tour can be measured")
+  serving.Split.cut.of(limit) - in_use - plan_copy
 }
 
 fn read_tour(options: Options) -> Tour {

@@ -32,24 +32,32 @@ const min_cities_to_overlap = 23
 // A range of this many blocks is enough work to hand to a thread.
 const default_blocks_per_range = 32
 
-pub fn solve(plan: Tour, blocks_per_range: Int = default_blocks_per_range) -> Solution {
-  claim result.is_right_for(plan)
+// The pruned table outgrew the memory, and there's no room for the full one.
+pub data TooLarge {}
 
-  if plan.cities.size < min_cities_to_prune { return complete(plan, none, :unknown) }
+// `room` is how many bytes the tables may take.
+pub fn solve(plan: Tour, room: Int, blocks_per_range: Int = default_blocks_per_range) -> Solution {
+  claim if succeeds { result.is_right_for(plan) }
+
+  if plan.cities.size < min_cities_to_prune { return complete(plan, room, none, :unknown) }
 
   legs = Fares.of(plan)
   all_free = legs.without_bookings()
   proof fares.freed_alike(legs, plan)
-  (priced, ideal) = if legs.size < min_cities_to_overlap {
-    (pruned_solve(plan, legs, blocks_per_range), pruned_cheapest(all_free, blocks_per_range))
+  effort = Effort(plan, room, blocks_per_range)
+  (priced, ideal) = if legs.size < min_cities_to_overlap or effort.is_last_resort {
+    first = pruned_solve(plan, legs, effort)
+    if first is none and effort.is_last_resort { fail TooLarge {} }
+    (first, pruned_cheapest(all_free, effort))
   } else {
+    half = Effort { ..effort, room: effort.room / 2 }
     parallel.both_complete(
-      () => pruned_solve(plan, legs, blocks_per_range),
-      () => pruned_cheapest(all_free, blocks_per_range),
+      () => pruned_solve(plan, legs, half),
+      () => pruned_cheapest(all_free, half),
     )
   }
 
-  complete(plan, priced, ideal)
+  complete(plan, room, priced, ideal)
 }
 
 // What the pruned table says of the cheapest tour.
@@ -64,14 +72,18 @@ spec fn Verdict.is_right_for(self, plan: Tour) -> Bool {
 }
 
 // Finds what's missing with full tables, one at a time, since there may only be room for one.
-fn complete(plan: Tour, take priced: Priced?, all_free: Verdict) -> Solution {
+fn complete(plan: Tour, room: Int, take priced: Priced?, all_free: Verdict) -> Solution {
   proved require if priced is some(found) {
     itinerary.is_priced(plan, found.best, found.constraints)
   }
 
   proved require all_free.is_right_for(plan.without_bookings())
 
-  claim result.is_right_for(plan)
+  claim if succeeds { result.is_right_for(plan) }
+
+  if (priced is none or all_free is :unknown) and not full_table.fits(plan, room) {
+    fail TooLarge {}
+  }
 
   Priced { best, constraints } = (priced else full_table.solve(plan))
   ideal: Itinerary? = match all_free {
@@ -83,31 +95,36 @@ fn complete(plan: Tour, take priced: Priced?, all_free: Verdict) -> Solution {
   var solution = Solution { best, constraints, ideal, together: none }
   if constraints.is_empty() and ideal is some(wanted) and best?.total != wanted.total {
     goal = if best is none { fares.no_way } else { wanted.total.units }
-    solution.together = together.needed(plan, wanted, goal)
+    solution.together = together.needed(plan, wanted, goal, room)
   }
 
   solution
 }
 
 // Returns just the best itinerary, and doesn't price the bookings.
-pub fn cheapest(plan: Tour) -> Itinerary? {
-  claim itinerary.is_best(plan, result)
+pub fn cheapest(plan: Tour, room: Int) -> Itinerary? {
+  claim if succeeds { itinerary.is_best(plan, result) }
 
-  if plan.cities.size < min_cities_to_prune { return full_table.cheapest(plan) }
+  verdict: Verdict = if plan.cities.size < min_cities_to_prune {
+    :unknown
+  } else {
+    pruned_cheapest(Fares.of(plan), Effort(plan, room, default_blocks_per_range))
+  }
 
-  match pruned_cheapest(Fares.of(plan), default_blocks_per_range) {
+  match verdict {
     :found(route) => checked(plan, route)
     :impossible => none
-    :unknown => full_table.cheapest(plan)
+    :unknown if full_table.fits(plan, room) => full_table.cheapest(plan)
+    :unknown => fail TooLarge {}
   }
 }
 
-fn pruned_solve(plan: Tour, take legs: Fares, blocks_per_range: Int) -> Priced? {
+fn pruned_solve(plan: Tour, take legs: Fares, effort: Effort) -> Priced? {
   proved require legs.stand_for(plan)
   claim if result is some(priced) { itinerary.is_priced(plan, priced.best, priced.constraints) }
 
   {
-    var search = Search(legs, budget(plan.cities.size), Int.max_value(), blocks_per_range)
+    var search = Search(legs, effort.budget(legs.size), effort.room, effort.blocks_per_range)
     route = search.cheapest()
     spec tolled = search.legs
     constraints = search.constraints(route)
@@ -118,19 +135,37 @@ fn pruned_solve(plan: Tour, take legs: Fares, blocks_per_range: Int) -> Priced? 
   }
 }
 
-fn pruned_cheapest(take legs: Fares, blocks_per_range: Int) -> Verdict {
+fn pruned_cheapest(take legs: Fares, effort: Effort) -> Verdict {
   claim if result is :found(route) { route.is_cheapest(legs) }
   claim if result is :impossible { pruned.is_best(none, legs) }
 
-  cells = budget(legs.size) / 4  // There are no bookings to price.
-  var search = Search(legs, cells, Int.max_value(), blocks_per_range)
+  cells = effort.budget(legs.size) / 4  // There are no bookings to price.
+  var search = Search(legs, cells, effort.room, effort.blocks_per_range)
   best = search.cheapest() catch pruned.Ineffective(_) { return :unknown }
   if best is some(route) { :found(route) } else { :impossible }
 }
 
-// Returns how many cells a pruned search may try. That many take less time and memory than the
-// full table does, which limits what's lost if it gives up.
-fn budget(cities: Int) -> Int { pruned.small_pass + (1 << cities) }
+// How far a pruned search may go. It's the last resort if the full table wouldn't fit.
+data Effort { is_last_resort: Bool, room: Int, blocks_per_range: Int }
+
+// A pruned search doesn't count its fares, its threads' stacks, or pages that it has freed. This
+// much, and an eighth of the room, is left for those. slow/peak_memory.py measures that it's
+// enough.
+const uncounted_bytes = 4 << 20
+
+fn Effort.new(plan: Tour, room: Int, blocks_per_range: Int) -> Effort {
+  Effort {
+    is_last_resort: not full_table.fits(plan, room),
+    room: room - room / 8 - uncounted_bytes,
+    blocks_per_range,
+  }
+}
+
+// Returns how many cells a pruned search may try. If the full table can take over, they take less
+// time than that does, which limits what's lost by giving up. Otherwise only memory stops it.
+fn Effort.budget(self, cities: Int) -> Int {
+  if @is_last_resort { Int.max_value() } else { pruned.small_pass + (1 << cities) }
+}
 
 fn checked(plan: Tour, route: Route, all_free: Bool = false) -> Itinerary {
   found = Itinerary.of(plan, route.order, all_free) else panic("the table's order keeps the rules")

@@ -4,14 +4,17 @@ import ./tour { Money }
 
 type MediumSize = Int where min_cities_to_prune <= it <= 12
 
-fn plain_solve(plan: Tour) -> Solution { complete(plan, none, :unknown) }
+const plenty = 1 << 30
+const usual = Effort { is_last_resort: false, room: plenty, blocks_per_range: 1 }
+
+fn plain_solve(plan: Tour) -> Solution { complete(plan, plenty, none, :unknown) }
 
 test "it agrees with the full table on drawn tours" (size: MediumSize, seed: u64) {
   // Costs in the last unit are too large for the tolls to keep up with.
   plan = samples.drawn(size, seed, each(0.01, 12.34, 30_000_000.01, 1_000_000_000_000))
   expected = plain_solve(plan)
-  expect solve(plan, 1) == expected
-  expect cheapest(plan) == expected.best
+  expect solve(plan, plenty, 1) == expected
+  expect cheapest(plan, plenty) == expected.best
 }
 
 test "it agrees with the full table on a map, however the layers are divided" (
@@ -21,21 +24,21 @@ test "it agrees with the full table on a map, however the layers are divided" (
   plan = samples.on_a_map(size, seed)
   expected = plain_solve(plan)
   for blocks_per_range in [1, 2, default_blocks_per_range] {
-    expect solve(plan, blocks_per_range) == expected
+    expect solve(plan, plenty, blocks_per_range) == expected
   }
 }
 
 test "a tour on a map needs no full table" {
   plan = samples.on_a_map(16, u64(each(0..4)))
-  expect pruned_solve(plan, Fares.of(plan), 1) is not none
-  expect pruned_cheapest(Fares.of(plan).without_bookings(), 1) is :found(_)
+  expect pruned_solve(plan, Fares.of(plan), usual) is not none
+  expect pruned_cheapest(Fares.of(plan).without_bookings(), usual) is :found(_)
 }
 
 test "the full table takes over when every order ties, or a hall is never free" {
   var plan = samples.connected(11, (_, _) => 10)
   if each(false, true) { plan.halls[3].fill(:booked("repairs")) }
-  expect pruned_solve(plan, Fares.of(plan), 1) is none
-  expect solve(plan) == plain_solve(plan)
+  expect pruned_solve(plan, Fares.of(plan), usual) is none
+  expect solve(plan, plenty) == plain_solve(plan)
 }
 
 test "a city with no journeys, or a date with no free hall, needs no full table" {
@@ -44,16 +47,16 @@ test "a city with no journeys, or a date with no free hall, needs no full table"
   if each(false, true) {
     for edit choices in plan.journeys[missing] { choices.clear() }
     for edit row in plan.journeys { row[missing].clear() }
-    expect pruned_solve(plan, Fares.of(plan), 1) == Priced { best: none, constraints: [] }
+    expect pruned_solve(plan, Fares.of(plan), usual) == Priced { best: none, constraints: [] }
   } else {
     for edit row in plan.halls { row[missing] = :booked("holiday") }
   }
 
-  expect pruned_cheapest(Fares.of(plan), 1) is :impossible
+  expect pruned_cheapest(Fares.of(plan), usual) is :impossible
 }
 
 test "a tour with no journeys is impossible" {
-  expect solve(samples.without_journeys(10))
+  expect solve(samples.without_journeys(10), plenty)
     == Solution { best: none, constraints: [], ideal: none, together: none }
 }
 
@@ -77,5 +80,38 @@ test "it doesn't panic when costs are far apart, up to the largest that's allowe
     }
   }
 
-  expect solve(plan, 1) == plain_solve(plan)
+  expect solve(plan, plenty, 1) == plain_solve(plan)
+}
+
+test "in any room, a tour gets its whole answer or is refused" (seed: u64) {
+  plan = if each(false, true) { samples.drawn(12, seed) } else { samples.on_a_map(12, seed) }
+  room = each(-1, 0, 100_000, 200_000, (uncounted_bytes + 120_000) * 8 / 7)
+  solution = solve(plan, room) catch TooLarge(_) {
+    expect not full_table.fits(plan, room)
+    return
+  }
+
+  expect solution == plain_solve(plan)
+}
+
+test "a tour is tried when its full table wouldn't fit" {
+  (plan, room) = (samples.on_a_map(20, 1), 10 << 20)
+  expect not full_table.fits(plan, room)
+  expect solve(plan, room) == solve(plan, plenty)
+}
+
+test "a tour is refused if any part of its answer runs short of memory" {
+  var plan = samples.connected(32, (_, _) => 10)
+  room = 8 << 20
+  expect solve(plan, room) fails TooLarge {}
+  expect cheapest(plan, room) fails TooLarge {}
+
+  // Now there's one order, but they still all tie with every hall free.
+  for city, edit row in plan.halls {
+    row.fill(:booked("opera"))
+    row[city] = :free
+  }
+
+  expect cheapest(plan, room)?.total == 310
+  expect solve(plan, room) fails TooLarge {}
 }

@@ -7,13 +7,13 @@ import ./tour { Booking, Money, Tour }
 pub data Together { bookings: List<Booking>, total: Money }
 
 // Starts with the bookings in the way of the ideal tour, and strikes off each in turn if moving the
-// others would bring the tour to at most `goal` cents.
-pub fn needed(plan: Tour, ideal: Itinerary, goal: Int) -> Together {
+// others would bring the tour to at most `goal` cents. Each search may take `room` bytes.
+pub fn needed(plan: Tour, ideal: Itinerary, goal: Int, room: Int) -> Together {
   candidates = clashes(plan, ideal)
   var listed = Together { bookings: candidates, total: ideal.total }
   for candidate in candidates {
     others = listed.bookings.filter(booking => booking != candidate)
-    if search.cheapest(plan.without(others)) is some(found) and found.total.units <= goal {
+    if search.cheapest(plan.without(others), room) is some(found) and found.total.units <= goal {
       listed = Together { bookings: others, total: found.total }
     }
   }

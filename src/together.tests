@@ -2,6 +2,8 @@ import random
 import ./model
 import ./samples
 
+const plenty = 1 << 30
+
 // Returns a drawn tour with so many more bookings that they often matter only together.
 fn crowded(size: Int, seed: u64) -> Tour {
   var plan = samples.drawn(size, seed), rng = random.new(~seed)
@@ -18,7 +20,7 @@ type SmallSize = Int where 2 <= it <= 6
 
 test "the list and its total agree with trying every order" (size: SmallSize, seed: u64) {
   plan = crowded(size, seed)
-  found = search.solve(plan).together
+  found = search.solve(plan, plenty).together
   expect found.map(it => (it.bookings.map(booking => (booking.concert, booking.city)), it.total))
     == model.needed_together(plan)
 }
@@ -26,7 +28,7 @@ test "the list and its total agree with trying every order" (size: SmallSize, se
 test "the crowded tours include possible and impossible ones with a booking to strike off" {
   is_possible = each(false, true)
   expect List.filled_by(300, seed => crowded(6, u64(seed))).any(plan => {
-    solution = search.solve(plan)
+    solution = search.solve(plan, plenty)
     (solution.best is not none) == is_possible
       and solution.together is some(listed)
       and solution.ideal is some(ideal)
@@ -38,5 +40,5 @@ test "when every hall is booked on every date, none can be struck off" {
   var plan = samples.connected(10, (_, _) => 0)
   for edit row in plan.halls { row.fill(:booked("repairs")) }
   bookings = List.filled_by(10, city => Booking { city, concert: city })
-  expect search.solve(plan).together == Together { bookings, total: 0 }
+  expect search.solve(plan, plenty).together == Together { bookings, total: 0 }
 }

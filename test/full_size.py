@@ -3,8 +3,10 @@
 import datetime
 import math
 import os
+import pathlib
 import random
 import re
+import shutil
 import subprocess
 import time
 
@@ -178,23 +180,52 @@ def cities_along_a_road_are_played_in_order():
     assert total_and_order(run()) == (22, min(road, road[::-1]))
 
 
+def large_tours_get_their_whole_answer_in_four_gigabytes():
+    for name, options in [("thirty_cities", ["--reserve", "14"]), ("ring_of_towns", [])]:
+        folder = pathlib.Path(__file__).parent / name
+        for sheet in ["halls.csv", "journeys.csv"]:
+            shutil.copyfile(folder / sheet, sheet)
+        result = run("--both-ways", *options, STET_MEMORY="4G")
+        assert (result.returncode, result.stdout) == (0, (folder / "expected.txt").read_text()), result
+
+
+def thirty_two_cities_save_what_was_promised():
+    booked, journeys = tour_on_a_map(32, seed=7)
+    write_sheets(32, booked, journeys)
+    result = same_on_any_number_of_threads()
+    assert run(STET_MEMORY="4G").stdout == result.stdout
+    total, promised = total_and_order(result)[0], promised_totals(result)
+    assert promised
+    for city, concert in random.Random(7).sample(sorted(booked), 40):
+        write_sheets(32, booked - {(city, concert)}, journeys)
+        assert total_and_order(run())[0] == promised.get((city, str(date(concert))), total)
+
+
+def a_large_tour_names_its_forgotten_city():
+    booked, journeys = tour_on_a_map(32, seed=8)
+    write_sheets(32, booked, {pair: journeys[pair] for pair in journeys if 9 not in pair})
+    result = run(STET_MEMORY="64M")
+    expected = "The tour is impossible.\n\nNo journey is listed to or from C9.\n"
+    assert (result.returncode, result.stdout) == (1, expected), result
+
+
 def a_tour_too_large_for_memory_is_refused():
-    write_sheets(32, set(), {})
+    write_sheets(32, *tour_of_ties(32))
     result = run(STET_MEMORY="1G")
-    message = "tour: 32 cities need 274,895 MB of memory, which is more than there is room for\n"
+    message = "tour: these 32 cities need more memory than there is room for\n"
     assert (result.returncode, result.stdout, result.stderr) == (4, "", message), result
 
 
 def a_tour_with_room_for_only_its_table_is_refused():
     """The table takes 84 MiB, and the whole run about 100."""
-    write_sheets(21, set(), {})
+    write_sheets(21, *tour_of_ties(21))
     assert run(STET_MEMORY="95M").returncode == 4
-    assert run(STET_MEMORY="120M").returncode == 1
+    assert run(STET_MEMORY="120M").returncode == 0
 
 
 def a_small_tour_runs_in_the_least_memory_that_can_be_set():
-    write_sheets(16, set(), {})
-    assert run(STET_MEMORY="16M").returncode == 1
+    write_sheets(16, *tour_of_ties(16))
+    assert run(STET_MEMORY="16M").returncode == 0
 
 
 def lost_output_is_reported():
@@ -214,6 +245,9 @@ one_thread_uses_one_core()
 twenty_six_cities_match_the_full_table()
 an_impossible_tour_lists_only_the_bookings_it_needs()
 cities_along_a_road_are_played_in_order()
+large_tours_get_their_whole_answer_in_four_gigabytes()
+thirty_two_cities_save_what_was_promised()
+a_large_tour_names_its_forgotten_city()
 a_tour_too_large_for_memory_is_refused()
 a_tour_with_room_for_only_its_table_is_refused()
 a_small_tour_runs_in_the_least_memory_that_can_be_set()
