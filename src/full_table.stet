@@ -59,22 +59,16 @@ fn table_bytes(plan: Tour) -> Size {
 }
 
 // Returns true if no total can be mistaken for an unreachable narrow cell, even if it takes the
-// dearest journey every time.
+// dearest journey that fits every time.
 fn fits_narrow_cells(plan: Tour) -> Bool {
   claim has_room(
     plan,
     if result { Narrow.unreachable().number() } else { Wide.unreachable().number() },
   ) by {
-    journeys_leave_room(
-      plan,
-      if result { Narrow.unreachable().number() } else { Wide.unreachable().number() },
-    )
+    journeys_leave_room(plan, Wide.unreachable().number())
   }
 
-  legs = plan.cities.size - 1
-  plan.journeys.all(
-    row => row.all(choices => choices.all(journey => journey.cost.units * legs < cell.narrow_limit))
-  )
+  fares.Fares.of(plan).max_total() < cell.narrow_limit
 }
 
 fn solve_in<C: Cell + Plain>(plan: Tour, rows_per_range: Int) -> Priced {

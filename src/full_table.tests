@@ -97,3 +97,17 @@ test "the table's size is known in advance" {
   expect table_bytes(plan) == 4 * cells
   expect table_bytes(samples.connected(32, (_, _) => tour.max_cost)) == 1 << 39
 }
+
+test "a dear journey only doubles the table if there's time to take it" {
+  var plan = samples.connected(26, (_, _) => 1)
+  plan.journeys[0][1] = [tour.Journey { cost: 999_999, hours: 999 }]
+  expect fits(plan, 3_600_000_000)
+  plan.journeys[0][1] = [tour.Journey { cost: 999_999, hours: 24 }]
+  expect not fits(plan, 3_600_000_000)
+}
+
+test "narrow cells needn't hold the cost of a journey that's too slow" {
+  var plan = samples.connected(3, (_, _) => 1)
+  plan.journeys[0][1] = [tour.Journey { cost: tour.max_cost, hours: 25 }]
+  expect summary(solve(plan).best) == Best { total: 2, order: [0, 2, 1] }
+}
