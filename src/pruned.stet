@@ -32,7 +32,7 @@ pub const small_pass = 4096
 
 pub type Search {
   pub readonly legs: Fares,
-  max_total: Int,  // No tour costs more.
+  max_total: Int where it < no_way,  // No tour costs more.
   bounds: Bounds,
   layer: Frontier,
   budget: Int,  // How many more cells may be tried.
@@ -202,6 +202,10 @@ pub fn Search.constraints(edit self, best: Route?) -> List<Constraint> {
 
   found = first_of_each_booking(tours, @legs.base, limit)
   proof firsts_are_savings(found, tours, @legs, limit)
+  prove if best is none { are_savings(found, @legs, no_way - @legs.base) } by {
+    any_limit_above_every_tour(found, @legs, limit, no_way - @legs.base)
+  }
+
   found
 }
 
