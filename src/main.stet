@@ -64,6 +64,9 @@ fn run(options: Options) -> Exit {
     }
   }
 
+  // A tour that's refused gets no part of an answer.
+  claim if fails Failure { exit: :too_large, .. } { io.printed() == "".bytes }
+
   if options.threads is some(count) { cores.at_most(count) }
   plan = read_tour(options)
   solution = search.solve(plan, room_for_tables(plan)) catch search.TooLarge(_) {

@@ -4,7 +4,7 @@ part proofs/rivals
 
 import ./fares { no_way }
 import ./subsets { Count, Item, Subset, max_items }
-import ./tour { Journey, Tour }
+import ./tour { Booking, Journey, Tour }
 
 // `order` has each concert's city. `clash` is the one concert whose hall is booked, if there is
 // one.
@@ -36,6 +36,19 @@ pub spec fn Rival.is_possible(self, plan: Tour) -> Bool {
     and no_clash <= @clash < size
     and (every concert in 0..size {
       is_free(plan, @city(concert), concert) == (concert != @clash)
+    })
+    and every concert in 0..size - 1 { @leg(plan, concert) != no_way }
+}
+
+// It keeps those rules once these bookings are moved, and no other.
+pub spec fn Rival.is_possible_without(self, plan: Tour, moved: [Booking]) -> Bool {
+  opaque
+
+  size = plan.cities.size
+  @plays_each_once(size)
+    and @clash == no_clash
+    and (every concert in 0..size {
+      is_free(plan, @city(concert), concert) or tour.is_listed(moved, @city(concert), concert)
     })
     and every concert in 0..size - 1 { @leg(plan, concert) != no_way }
 }

@@ -5,6 +5,7 @@ import ./fares { Fares }
 import ./full_table
 import ./itinerary { Itinerary, Priced }
 import ./pruned { Route, Search }
+import ./rivals
 import ./together { Together }
 import ./tour { Constraint, Tour }
 
@@ -17,10 +18,24 @@ pub data Solution {
   together: Together?,
 }
 
-// Rules 1 to 7 of NOTES.md.
+// Rules 1 to 8 of NOTES.md.
 pub spec fn Solution.is_right_for(self, plan: Tour) -> Bool {
   itinerary.is_priced(plan, @best, @constraints)
     and itinerary.is_best(plan.without_bookings(), @ideal)
+    and @says_what_to_move(plan)
+}
+
+// There's a list just if bookings matter only together. It makes an impossible tour possible, or
+// brings a possible one down to the ideal total.
+spec fn Solution.says_what_to_move(self, plan: Tour) -> Bool {
+  ideal = @ideal else return @together is none
+  if not @constraints.is_empty() or @best?.total == ideal.total { return @together is none }
+  @together is some(listed)
+    and if @best is none {
+      listed.is_right_for(plan, fares.no_way)
+    } else {
+      listed.is_right_for(plan, ideal.total.units) and listed.total == ideal.total
+    }
 }
 
 // With fewer cities, the full table takes less time than the bounds would.
@@ -95,6 +110,8 @@ fn complete(plan: Tour, room: Int, take priced: Priced?, all_free: Verdict) -> S
   var solution = Solution { best, constraints, ideal, together: none }
   if constraints.is_empty() and ideal is some(wanted) and best?.total != wanted.total {
     goal = if best is none { fares.no_way } else { wanted.total.units }
+    proof itinerary.is_a_rival(wanted, plan.without_bookings())
+    proof rivals.totals_are_below_no_way(plan.without_bookings(), wanted.as_rival())
     solution.together = together.needed(plan, wanted, goal, room)
   }
 

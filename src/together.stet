@@ -1,27 +1,102 @@
 // Finds the bookings to move, when no one of them would help by itself.
+part proofs/together
+
 import ./itinerary { Itinerary }
+import ./rivals { Rival, no_clash }
 import ./search
-import ./tour { Booking, Money, Tour }
+import ./tour { Booking, City, Money, Tour }
 
 // `bookings` is in order of date, and `total` is the minimum with just those moved.
 pub data Together { bookings: List<Booking>, total: Money }
 
+// Rule 8 of NOTES.md, where a tour will do if it costs at most `goal` cents.
+pub spec fn Together.is_right_for(self, plan: Tour, goal: Int) -> Bool {
+  @total.units <= goal
+    and is_minimum(@total.units, plan, @bookings)
+    and every booking in @bookings { is_needed(booking, plan, @bookings, goal) }
+}
+
+// With these bookings moved, some tour costs just this much, and none costs less.
+spec fn is_minimum(cents: Int, plan: Tour, moved: [Booking]) -> Bool {
+  opaque
+
+  (any rival: Rival {
+    rival.is_possible_without(plan, moved) and rival.total(plan) == cents
+  })
+    and every rival: Rival {
+      if rival.is_possible_without(plan, moved) { cents <= rival.total(plan) }
+    }
+}
+
+// The hall really is booked, and every tour that would do plays there on that date.
+spec fn is_needed(booking: Booking, plan: Tour, moved: [Booking], goal: Int) -> Bool {
+  opaque
+
+  not rivals.is_free(plan, booking.city, booking.concert) and every rival: Rival {
+    if rival.is_possible_without(plan, moved) and rival.total(plan) <= goal {
+      rival.city(booking.concert) == booking.city
+    }
+  }
+}
+
 // Starts with the bookings in the way of the ideal tour, and strikes off each in turn if moving the
 // others would bring the tour to at most `goal` cents. Each search may take `room` bytes.
 pub fn needed(plan: Tour, ideal: Itinerary, goal: Int, room: Int) -> Together {
+  proved require itinerary.is_best(plan.without_bookings(), ideal), ideal.total.units <= goal
+  claim if succeeds {
+    result.is_right_for(plan, goal) and result.total >= ideal.total
+  }
+
   candidates = clashes(plan, ideal)
   var listed = Together { bookings: candidates, total: ideal.total }
-  for candidate in candidates {
+  proof clashes_allow_the_ideal(plan, ideal, candidates)
+  for at, candidate in candidates {
+    invariant listed.total.units <= goal and is_minimum(listed.total.units, plan, listed.bookings)
+
+    // A booking that was needed stays needed as the list shrinks, so one pass is enough.
+    invariant every booking in listed.bookings {
+      is_needed(booking, plan, listed.bookings, goal)
+        or any later in at..candidates.size { candidates[later] == booking }
+    }
+
     others = listed.bookings.filter(booking => booking != candidate)
-    if search.cheapest(plan.without(others), room) is some(found) and found.total.units <= goal {
-      listed = Together { bookings: others, total: found.total }
+    if minimum_without(plan, others, room) is some(total) and total.units <= goal {
+      proof fewer_stay_needed(plan, listed.bookings, others, goal)
+      listed = Together { bookings: others, total }
+    } else {
+      proof kept_is_needed(candidate, plan, listed.bookings, others, goal)
     }
   }
 
+  proof nothing_beats_the_ideal(plan, ideal, listed.bookings)
   listed
 }
 
+// Returns none if the tour is impossible even with these bookings moved.
+fn minimum_without(plan: Tour, moved: [Booking], room: Int) -> Money? {
+  claim if succeeds {
+    match result {
+      some(total) => is_minimum(total.units, plan, moved)
+      none => every rival: Rival { not rival.is_possible_without(plan, moved) }
+    }
+  }
+
+  freed = plan.without(moved)
+  best = search.cheapest(freed, room)
+  proof freed_answer(plan, moved, freed, best)
+  best?.total
+}
+
+spec fn are_clashes(bookings: [Booking], plan: Tour, order: [City]) -> Bool {
+  (every booking in bookings { not rivals.is_free(plan, booking.city, booking.concert) })
+    and every concert, city in order {
+      rivals.is_free(plan, city, concert) or tour.is_listed(bookings, city, concert)
+    }
+}
+
 fn clashes(plan: Tour, wanted: Itinerary) -> List<Booking> {
+  claim are_clashes(result, plan, wanted.order)
+
   var bookings = List<Booking>()
   for concert, city in wanted.order {
     if not plan.is_free(city, concert) { bookings.push(Booking { city, concert }) }

@@ -56,19 +56,38 @@ pub fn Tour.without_bookings(self) -> Tour {
     every hall in row { hall is :free }
   }
 
-  claim result.cities == @cities
-    and result.dates == @dates
-    and result.journeys == @journeys
-    and result.reserve == @reserve
+  claim result.differs_only_in_halls(self)
 
   Tour { ..self, halls: List.filled(@cities.size, List.filled(@cities.size, Hall.free)) }
 }
 
 // Returns the tour as it would be if these bookings were moved.
 pub fn Tour.without(self, moved: [Booking]) -> Tour {
+  claim result.is_freed(self, moved)
+
   var halls = @halls
   for booking in moved { halls[booking.city][booking.concert] = :free }
   Tour { ..self, halls }
+}
+
+pub spec fn Tour.is_freed(self, before: Tour, moved: [Booking]) -> Bool {
+  @differs_only_in_halls(before) and every city in 0..@cities.size {
+    every concert in 0..@cities.size {
+      (@halls[city][concert] is :free)
+        == (before.halls[city][concert] is :free or is_listed(moved, city, concert))
+    }
+  }
+}
+
+pub spec fn Tour.differs_only_in_halls(self, other: Tour) -> Bool {
+  @cities == other.cities
+    and @dates == other.dates
+    and @journeys == other.journeys
+    and @reserve == other.reserve
+}
+
+pub spec fn is_listed(bookings: [Booking], city: Int, concert: Int) -> Bool {
+  any booking in bookings { booking.city == city and booking.concert == concert }
 }
 
 // In hundredths of an hour: 24 hours for each day until the next concert, less the reserve.

@@ -1,8 +1,8 @@
 part of itinerary
 
-spec fn Itinerary.as_rival(self) -> Rival { Rival { order: @order, clash: no_clash } }
+pub spec fn Itinerary.as_rival(self) -> Rival { Rival { order: @order, clash: no_clash } }
 
-proof fn is_a_rival(found: Itinerary, plan: Tour) {
+pub proof fn is_a_rival(found: Itinerary, plan: Tour) {
   spec rival = found.as_rival()
 
   require found.keeps_rules(plan)
