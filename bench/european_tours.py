@@ -22,7 +22,8 @@ CITIES = {
     "Copenhagen": (55.7, 12.6), "Stockholm": (59.3, 18.1), "Oslo": (59.9, 10.8),
     "Warsaw": (52.2, 21.0), "Budapest": (47.5, 19.0), "Helsinki": (60.2, 24.9),
     "Dublin": (53.3, -6.3), "Lyon": (45.8, 4.8), "Cologne": (50.9, 7.0), "Zagreb": (45.8, 16.0),
-    "Athens": (38.0, 23.7),
+    "Athens": (38.0, 23.7), "Leipzig": (51.3, 12.4), "Geneva": (46.2, 6.1), "Kraków": (50.1, 19.9),
+    "Ljubljana": (46.1, 14.5), "Frankfurt": (50.1, 8.7), "Turin": (45.1, 7.7),
 }
 
 # Each has a fixed cost, a cost for each km, fixed hours and a speed.
@@ -67,7 +68,7 @@ def timed(command):
 programs = [os.path.abspath(program) for program in sys.argv[1:]]
 with tempfile.TemporaryDirectory() as folder:
     os.chdir(folder)
-    for size, count, options in [(26, 5, []), (26, 5, ["-j", "1"]), (20, 100, [])]:
+    for size, count, options in [(32, 20, []), (26, 5, []), (26, 5, ["-j", "1"]), (20, 100, [])]:
         runs, answers = write_runs(size, count), set()
         print(f"{count} runs of {size} cities", *options)
         for program in programs:

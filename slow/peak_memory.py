@@ -1,9 +1,12 @@
 #!/usr/bin/env python3
 """peak_memory.py PROGRAM
 
-Checks that a tour stays within the least memory that it's accepted with. Run it by hand, on Linux,
-after a change to what the search allocates. The gate doesn't, since the peak depends on the machine.
+Checks that a tour stays within the least memory that it's accepted with, and that one which is
+refused stays within its limit too. Run it by hand, on Linux, after a change to what the search
+allocates. The gate doesn't, since the peak depends on the machine.
 """
+import bisect
+import datetime
 import itertools
 import os
 import random
@@ -15,11 +18,12 @@ TOO_LARGE = 4
 LEAST_LIMIT = 16  # Stet's runtime takes no less.
 
 
-def write_sheets(size, dearest, journeys_per_pair):
+def write_sheets(size, dearest, journeys_per_pair, prices=100):
     """City 0 is dear to leave and can't come last, so pruning is tried before the full table."""
     rng = random.Random(size)
+    dates = [datetime.date(2027, 5, 1) + datetime.timedelta(day) for day in range(size)]
     with open("halls.csv", "w") as sheet:
-        print("city", *(f"2027-05-{day + 1:02}" for day in range(size)), sep=",", file=sheet)
+        print("city", *dates, sep=",", file=sheet)
         for city in range(size):
             cells = [rng.choice(["taken", "free", "free", "free"]) for _ in range(size - 1)]
             print(f"C{city}", *cells, "free" if city else "taken", sep=",", file=sheet)
@@ -27,7 +31,7 @@ def write_sheets(size, dearest, journeys_per_pair):
         print("from,to,cost,hours,by", file=sheet)
         for start, end in itertools.permutations(range(size), 2):
             for _ in range(journeys_per_pair):
-                cost = rng.randrange(100) if start else dearest
+                cost = rng.randrange(prices) if start else dearest
                 print(f"C{start},C{end},{cost},1,chartered coach with a trailer", file=sheet)
 
 
@@ -40,17 +44,43 @@ def run(limit, threads):
     return os.waitstatus_to_exitcode(status), usage.ru_maxrss / 1024
 
 
-def stays_within_its_limit(size, dearest, journeys_per_pair, threads):
+def peak_for_reading(size, dearest, journeys_per_pair):
+    """The limit doesn't cover reading. A mistake on the last line ends the run just after that."""
     write_sheets(size, dearest, journeys_per_pair)
-    smallest_table = 4 * size * 2 ** (size - 1) // 2**20
-    for limit in itertools.count(max(smallest_table, LEAST_LIMIT)):
+    with open("journeys.csv", "a") as sheet:
+        print("C0,C0,1,1,coach", file=sheet)
+    return run(LEAST_LIMIT, 1)[1]
+
+
+def stays_within_its_limit(size, dearest, journeys_per_pair, threads):
+    reading = peak_for_reading(size, dearest, journeys_per_pair)
+    write_sheets(size, dearest, journeys_per_pair)
+
+    def is_accepted(limit):
         code, peak = run(limit, threads)
-        if code != TOO_LARGE:
-            break
+        assert peak <= limit or reading > limit, (size, peak, limit)
+        return code != TOO_LARGE
+
+    smallest_table = 4 * size * 2 ** (size - 1) // 2**20
+    limits = range(max(smallest_table, LEAST_LIMIT), 3 * smallest_table + 100)
+    limit = limits[bisect.bisect_left(limits, True, key=is_accepted)]
+    code, peak = run(limit, threads)
     assert code == 0, code
     tour = f"{size} cities, costs to {dearest}, {journeys_per_pair} a pair, {threads} threads"
     print(f"{tour}: {peak:.0f} of {limit} MiB", "OVER" * (peak > limit), flush=True)
     return peak <= limit
+
+
+def outgrows_no_limit(size, threads):
+    """There's no room for the full table, so the pruned one grows until it's refused."""
+    write_sheets(size, 10_000, 1, prices=4)
+    shares = []
+    for limit in (int(LEAST_LIMIT * 1.2**step) for step in range(1, 21)):
+        code, peak = run(limit, threads)
+        assert code == TOO_LARGE, code
+        shares.append(peak / limit)
+    print(f"{size} cities, {threads} threads: at most {max(shares):.0%} of the limit", flush=True)
+    return max(shares) <= 1
 
 
 program = os.path.abspath(sys.argv[1])
@@ -58,4 +88,5 @@ with tempfile.TemporaryDirectory() as folder:
     os.chdir(folder)
     tours = itertools.product(range(18, 24), [10_000, 10_000_000], [1, 500], [1, 16])
     over = sum(not stays_within_its_limit(*tour) for tour in tours)
+    over += sum(not outgrows_no_limit(*tour) for tour in itertools.product([29, 32], [1, 16]))
     assert not over, f"{over} tours went over their limits"
