@@ -41,6 +41,6 @@ None.
   cost, and for a possible one, that it comes down to the cost with every hall free.
 - If a tour has two or more cities, each that's in no row of the journeys sheet is named, in the
   order of the halls sheet, in place of "No order fits…". A row counts even if it's too slow to take.
-- A tour has at most 32 cities. Each is tried, and is refused only once its search needs more than
-  about 90% of the machine's memory, or its container's. Memory that other programs are using isn't
-  taken into account.
+- A tour has at most 32 cities. Each is tried, and is refused only once its search needs more room
+  than there is. That's about 90% of the machine's memory, or its container's, for the full table,
+  and 80% for a pruned one. Memory that other programs are using isn't taken into account.

@@ -25,11 +25,18 @@ the bookings that make the tour dearer, and what moving each one would save.
 Each row of the itinerary has the journey that arrives for that concert. Each saving is for moving
 that booking alone, so they don't add up.
 
+If no booking helps by itself, it lists some that would together. They'd make an impossible tour
+possible, for the total that's shown, or bring a possible one down to its cost with every hall free.
+Each is needed if you move just the others, but **it needn't be the shortest list there is.**
+
+If a tour is impossible because some cities are in no row of the journeys sheet, it names them.
+
 ## Input
 Both files are CSV, with commas, in UTF-8.
 
 - **[Halls](examples/halls.csv)** has a column for each concert date, in order, and a row for each
   city. There must be as many dates as cities. A cell says `free`, or else names the booking.
+  **Any word but `free` is a booking,** even `yes`, `available` or a misspelled `fre`.
 - **[Journeys](examples/journeys.csv)** has the columns `from`, `to`, `cost` and `hours`, and
   optionally `by`. A row goes one way, and a journey that isn't listed can't be made. If two cities
   have several, the tour takes the cheapest that arrives in time.
@@ -44,7 +51,7 @@ Of tours that tie, it prints the one whose city is higher in the halls sheet, on
 they differ.
 
 It exits with 0 if there's a tour, 1 if it's impossible, 2 for bad input, 3 if output was lost, and
-4 if the tour is too large for the machine's memory. A closed pipe ends it quietly, with 141.
+4 if its search needs more memory than there is. A closed pipe ends it quietly, with 141.
 
 ## Size and speed
 Held-Karp's table has a cell for each city and each subset of the others, but few of them can be
@@ -60,11 +67,17 @@ whose cities lie in tight clusters can take fifty times as long.
 | 20 | 2.6 ms | 2.6 ms | 3 MB | 0.06 s, 50 MB |
 | 26 | 4 ms | 5 ms | 4 MB | 5 s, 3.6 GB |
 
-The full table is used when the bounds don't rule out enough, as when the tour is impossible or very
-many orders tie. It's also used for fewer than 9 cities, and for journeys that cost over 700 billion.
-Its cells take 4 bytes, or 8 if the dearest journey, taken on every leg, would come to over 21
-million. That's 15 GB for 28 cities. Any tour might need it, so one whose full table wouldn't fit is
-refused.
+Those of 32 cities take about three times as long as those of 26. Of 600 with 29 to 32 cities, none
+took over 100 MB.
+
+The full table is used when the bounds don't rule out enough, as when very many orders tie, or the
+tour is impossible but moving one booking would allow very many. It's also used for fewer than 9
+cities. Its cells take 4 bytes, or 8 if the dearest journeys that might be taken on each leg come to
+over 21 million. That's 15 GB for 28 cities.
+
+Every tour is tried. If its full table wouldn't fit, the search goes on with the cells that it can't
+rule out, and the tour is refused only if those outgrow the memory. Filling 4 GB can take half a
+minute. A refusal has no part of an answer, even if it was only the savings that didn't fit.
 
 ## How sure the answer is
 **Proved,** for any tour, and whichever table finds the answer:
@@ -79,12 +92,17 @@ refused.
   just if moving it alone would make the tour cheaper, or possible. They're listed by total, then by
   date, then by city.
 - The cost with every hall free is the minimum too.
+- Bookings are listed together just if none helps alone, and freeing every hall would. The total
+  that's promised is exactly the minimum with just those moved. If any one of them stays, the tour
+  is still impossible, or for a possible tour, costs more than that.
+- A tour that's refused for memory prints nothing on standard output.
 
 Those rest on proofs that no lower bound is too high, that the search's fares are the journeys'
 costs, that its tolls change no tour's total, that subsets are numbered with no gaps or repeats, and
 that the threads' ranges cover each layer. To see just what's claimed, start at
 `Solution.is_right_for` in [src/search.stet](src/search.stet), and read the definitions that it leads
-to in itinerary.stet, answers.stet, rivals.stet and tour.stet. You can skip src/proofs/.
+to in itinerary.stet, answers.stet, together.stet, rivals.stet and tour.stet. You can skip
+src/proofs/.
 
 **Where the proofs stop:** they start with the tour as it was read, and end with the answer that's
 put into words. They're about runs that give an answer, and don't rule out a crash or a wrong refusal,
@@ -96,11 +114,13 @@ have to agree along the order. The proofs rely on these checks, and a run that f
 without an answer. That they always pass is only tested.
 
 **Only tested:** reading the sheets, putting the answer into words (which includes subtracting two
-totals for a saving), which bookings are named when they matter only together, the limit on
-threads, the exit codes' numbers, and the check on memory.
+totals for a saving), which list of bookings is chosen when they matter only together and its order,
+which cities are named as having no journeys, the limit on threads, the exit codes' numbers, and
+when a tour is refused for memory. That a search stays within the memory is only measured, by
+slow/peak_memory.py. The memory for reading the sheets isn't limited.
 
 The printed rows are compared with trying every order for up to 6 cities, and each table's answer
 for up to 7. The two tables are compared for 8 to 13 cities and one tour of 26, and the bounds are
 tried on up to 32. At 20 cities, the itinerary is compared with a separate plain program, and each
-saving with a run that frees that booking. At 20 and 26, the whole output is compared across 1 to 16
-real threads.
+saving with a run that frees that booking. At 20, 26 and 32, the whole output is compared across 1
+to 16 real threads.
