@@ -171,7 +171,6 @@ inline fn Step.origins(self, cells: [Finish]) -> [Subset; block_size] {
       @is_mark(cell, city, subsets.has(origins[position], city))
     } by {
       prove moves == @moves_left(cell)
-      prove if @can_afford(cell, city) { subsets.has(affordable, city) }
     }
   }
 

@@ -51,6 +51,7 @@ pub fn needed(plan: Tour, ideal: Itinerary, goal: Int, room: Int) -> Together {
   var listed = Together { bookings: candidates, total: ideal.total }
   proof clashes_allow_the_ideal(plan, ideal, candidates)
   for at, candidate in candidates {
+    // Moving those that are still listed would do.
     invariant listed.total.units <= goal and is_minimum(listed.total.units, plan, listed.bookings)
 
     // A booking that was needed stays needed as the list shrinks, so one pass is enough.

@@ -129,15 +129,6 @@ pub proof fn savings_are_the_answer(listed: [Constraint], legs: Fares, best: Int
   claim answers.are_constraints(plan, best, listed)
 }
 
-proof fn any_limit_above_every_tour(listed: [Constraint], legs: Fares, limit: Int, other: Int) {
-  require are_savings(listed, legs, limit)
-  require every rival: Rival {
-    if legs.allow(rival) { legs.cost(rival) < min(limit, other) }
-  }
-
-  claim are_savings(listed, legs, other)
-}
-
 proof fn nothing_to_move(legs: Fares) {
   require every free in legs.free { free == legs.cities() }
   claim every rival: Rival {

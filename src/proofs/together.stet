@@ -42,7 +42,6 @@ proof fn clashes_allow_the_ideal(plan: Tour, ideal: Itinerary, moved: [Booking])
 
   itinerary.is_a_rival(ideal, plan.without_bookings())
   halls_change_no_cost(plan, plan.without_bookings(), ideal.as_rival(), plan.cities.size - 1)
-  prove ideal.as_rival().is_possible_without(plan, moved)
   nothing_beats_the_ideal(plan, ideal, moved)
 }
 
@@ -50,10 +49,6 @@ proof fn fewer_stay_needed(plan: Tour, moved: [Booking], fewer: [Booking], goal:
   require every booking in fewer { moved.has(booking) }
   claim every booking in fewer {
     if is_needed(booking, plan, moved, goal) { is_needed(booking, plan, fewer, goal) }
-  }
-
-  prove every rival: Rival {
-    if rival.is_possible_without(plan, fewer) { rival.is_possible_without(plan, moved) }
   }
 }
 
@@ -65,10 +60,4 @@ proof fn kept_is_needed(kept: Booking, plan: Tour, moved: [Booking], others: [Bo
   }
 
   claim is_needed(kept, plan, moved, goal)
-
-  prove every rival: Rival {
-    if rival.is_possible_without(plan, moved) and rival.city(kept.concert) != kept.city {
-      rival.is_possible_without(plan, others)
-    }
-  }
 }
