@@ -4,10 +4,11 @@
 None.
 
 ## Rules that must always hold
-1. We play every city exactly once, and have one concert on every date.
+1. We play every city exactly once, and have at most one concert on a date.
 2. We're never sent to a hall on a date when it's booked.
-3. No journey takes longer than the time between its two concerts allows.
-4. The total is what the journeys cost, to the cent, and no tour that keeps these rules costs less.
+3. No journey takes longer than the time between the two concerts that are really played allows.
+4. The total is what the journeys cost, to the cent, and no choice of dates and order that keeps
+   these rules costs less.
 5. We're told that the tour is impossible only when it is.
 6. The same files give the same answer on any number of threads, even when tours tie.
 7. If we're told that moving a booking would save some amount, it saves exactly that, and no booking
@@ -16,12 +17,16 @@ None.
    leaving any one of them in place doesn't.
 9. A tour that runs short of memory is refused, and never given a guess or part of an answer. Trying
    it stays within the memory.
+10. We never play more nights running than `--in-a-row` allows, and no saving or total that we're
+    promised depends on our doing so.
 
 ## Other rules
 - There's no home city. The total runs from the first concert to the last, and the tour may begin
   and end anywhere.
 - A layer that's too small to gain from threads isn't divided.
 - Dates are written as 2027-05-31, and each must be later than the one before.
+- "These dates can't hold…" comes before any other reason that a tour is impossible, but after a
+  mistake in either sheet. Such a tour is never refused for memory.
 - An empty cell in the halls sheet is refused, since it could mean either free or booked.
 - `free`, column headings and city names match in any case, but accents count, and Turkish İ and ı
   match neither I nor i. Spaces around a cell, blank rows and extra columns in the journeys sheet are
