@@ -11,7 +11,7 @@ import system
 import ./report
 import ./search
 import ./sheets
-import ./tour { Span, Tour }
+import ./tour { RunLength, Span, Tour }
 
 // Finds the cheapest order for a tour. HALLS is a CSV sheet with a row for each city and a column
 // for each date, whose cells say "free" or name a booking. JOURNEYS is a CSV sheet with the columns
@@ -21,6 +21,7 @@ data Options {
   journeys: cli.File,
   both_ways: Bool,        // let each journey be made in reverse too
   reserve: Span = 0,      // keep this many hours between concerts clear of travel
+  in_a_row: RunLength?,   // play at most N concerts on consecutive days
   threads: ThreadCount?,  // use at most N threads, and not one for each core
 }
 
@@ -30,6 +31,7 @@ Options is cli.Cli {
   halls as "HALLS"
   journeys as "JOURNEYS"
   reserve as "--reserve HOURS"
+  in_a_row as "--in-a-row N"
   threads as "-j --threads N"
 }
 
@@ -102,6 +104,7 @@ fn read_tour(options: Options) -> Tour {
   }
 
   plan.reserve = options.reserve
+  plan.in_a_row = options.in_a_row
   plan
 }
 

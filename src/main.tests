@@ -73,6 +73,43 @@ test "a city whose only journey is too slow isn't named" with scenarios {
   })
 }
 
+test "dates that can't keep the limit are blamed before the journeys" with scenarios {
+  with_tool(() => {
+    halls = """
+      city,2027-05-30,2027-05-31,2027-06-01
+      Vienna,free,free,free
+      Prague,free,free,free
+      Oslo,free,free,free
+      """
+    write_file("halls", halls)
+    write_file("journeys", "from,to,cost,hours,by\nVienna,Prague,4200.00,4.5,coach\n")
+    expect run_command("halls journeys --reserve 14 --both-ways --in-a-row 2")
+      == impossible("These dates can't hold 3 concerts with at most 2 in a row.")
+  })
+}
+
+test "a day that isn't in the sheet ends a run" with scenarios {
+  with_tool(() => {
+    unlimited = run_command("halls journeys --both-ways")
+    for most in [2, 5, Int.max_value()] {
+      expect run_command("halls journeys --both-ways --in-a-row {most}") == unlimited
+    }
+
+    expect run_command("halls journeys --both-ways --in-a-row 1")
+      == impossible("These dates can't hold 5 concerts with at most 1 in a row.")
+  })
+}
+
+test "the limit on concerts in a row is a whole number from 1" with scenarios {
+  with_tool(() => {
+    for most in ["0", "-1", "2.5", "three", ""] {
+      result = run_command("halls journeys --in-a-row {most}")
+      expect result.exit_code == 2 and result.stdout.is_empty()
+      expect result.stderr.contains("--in-a-row")
+    }
+  })
+}
+
 test "a tour of one city needs no journey" with scenarios {
   with_tool(() => {
     write_file("halls", "city,2027-05-01\nVienna,free\n")

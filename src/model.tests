@@ -4,6 +4,23 @@ import ./tour { City, Money, Tour }
 
 pub data Best { total: Money, order: List<City> }
 
+// Tries every subset of the dates.
+pub fn choices_of_dates(plan: Tour) -> List<List<Int>> {
+  var choices: List<List<Int>> = [[]]
+  for date in 0..plan.dates.size {
+    shorter = choices.filter(dates => dates.size < plan.cities.size)
+    choices.append(shorter.map(dates => dates + [date]))
+  }
+
+  choices.filter(dates => dates.size == plan.cities.size and lets_us_rest(plan, dates)).sorted()
+}
+
+fn lets_us_rest(plan: Tour, dates: [Int]) -> Bool {
+  most = plan.in_a_row else return true
+  days = dates.map(date => plan.dates[date].day_number())
+  days.all(first => days.count(day => 0 <= day - first <= most) <= most)
+}
+
 // Tries every order, lowest cities first, and keeps the first of the cheapest.
 pub fn cheapest(plan: Tour) -> Best? { best_completion(plan, Best { total: 0, order: [] }) }
 

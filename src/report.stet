@@ -31,6 +31,7 @@ fn itinerary_text(plan: Tour, best: Itinerary?) -> Text {
 }
 
 fn bookings_text(plan: Tour, solution: Solution) -> Text {
+  if not solution.has_enough_dates { return dates_text(plan) }
   ideal = solution.ideal else return journeys_text(plan)
   if solution.best is some(best) and best.total == ideal.total {
     return "No booking constrains the tour: it would cost the same with every hall free.\n"
@@ -51,6 +52,11 @@ fn bookings_text(plan: Tour, solution: Solution) -> Text {
       + "{with_all_free} Moving all of these would be enough for that:\n"
       + bookings_table(plan, needed.bookings)
   }
+}
+
+fn dates_text(plan: Tour) -> Text {
+  most = plan.in_a_row else panic("with no limit, any dates will do")
+  "These dates can't hold {plan.cities.size} concerts with at most {most} in a row.\n"
 }
 
 // Says why a tour is impossible even with every hall free. That takes two cities or more.

@@ -8,11 +8,11 @@ pub fn day(offset: Int) -> time.Date {
 }
 
 // Returns a tour on consecutive days, with every hall free and no journeys.
-pub fn without_journeys(size: Int) -> Tour {
+pub fn without_journeys(size: Int, spare: Int = 0) -> Tour {
   Tour {
     cities: List.filled_by(size, city => "City {city}"),
-    dates: List.filled_by(size, day),
-    halls: List.filled(size, List.filled(size, tour.Hall.free)),
+    dates: List.filled_by(size + spare, day),
+    halls: List.filled(size, List.filled(size + spare, tour.Hall.free)),
     journeys: List.filled(size, List.filled(size, List<Journey>())),
   }
 }
@@ -75,4 +75,25 @@ pub fn on_a_map(size: Int, seed: u64) -> Tour {
   }
 
   plan
+}
+
+// Returns the tour with new bookings and dates, most of them consecutive, and usually with a limit
+// on concerts in a row.
+pub fn with_rest(plan: Tour, spare: Int, seed: u64) -> Tour {
+  var rng = random.new(~seed), dates = List<time.Date>(), days = 0
+  for _ in 0..plan.cities.size + spare {
+    days += [1, 1, 1, 1, 2, 3][rng.below(6)]
+    dates.push(day(days))
+  }
+
+  booked_in_eight = rng.below(7)
+  var halls = List.filled(plan.cities.size, List.filled(dates.size, tour.Hall.free))
+  for edit row in halls {
+    for edit hall in row {
+      if rng.below(8) < booked_in_eight { hall = :booked("opera") }
+    }
+  }
+
+  limits: List<tour.RunLength?> = [none, 1, 2, 2, 3, 3, 4, 1 + rng.below(plan.cities.size)]
+  Tour { ..plan, dates, halls, in_a_row: limits[rng.below(limits.size)] }
 }

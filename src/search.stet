@@ -4,6 +4,7 @@ import ./answers
 import ./fares { Fares }
 import ./full_table
 import ./itinerary { Itinerary, Priced }
+import ./nights
 import ./pruned { Route, Search }
 import ./rivals
 import ./together { Together }
@@ -16,13 +17,15 @@ pub data Solution {
   constraints: List<Constraint>,
   ideal: Itinerary?,
   together: Together?,
+  has_enough_dates: Bool = true,  // Some choice of them keeps the limit on concerts in a row.
 }
 
-// Rules 1 to 8 of NOTES.md.
+// Rules 1 to 8 and 10 of NOTES.md.
 pub spec fn Solution.is_right_for(self, plan: Tour) -> Bool {
   itinerary.is_priced(plan, @best, @constraints)
     and itinerary.is_best(plan.without_bookings(), @ideal)
     and @says_what_to_move(plan)
+    and @has_enough_dates == plan.has_enough_dates()
 }
 
 // There's a list just if bookings matter only together. It makes an impossible tour possible, or
@@ -53,6 +56,16 @@ pub data TooLarge {}
 // `room` is how many bytes the tables may take.
 pub fn solve(plan: Tour, room: Int, blocks_per_range: Int = default_blocks_per_range) -> Solution {
   claim if succeeds { result.is_right_for(plan) }
+
+  if not nights.are_enough(plan) {
+    return Solution {
+      best: none,
+      constraints: [],
+      ideal: none,
+      together: none,
+      has_enough_dates: false,
+    }
+  }
 
   if plan.cities.size < min_cities_to_prune { return complete(plan, room, none, :unknown) }
 
@@ -92,7 +105,7 @@ fn complete(plan: Tour, room: Int, take priced: Priced?, all_free: Verdict) -> S
     itinerary.is_priced(plan, found.best, found.constraints)
   }
 
-  proved require all_free.is_right_for(plan.without_bookings())
+  proved require all_free.is_right_for(plan.without_bookings()), plan.has_enough_dates()
 
   claim if succeeds { result.is_right_for(plan) }
 

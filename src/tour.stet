@@ -3,6 +3,8 @@ import time
 import ./subsets
 
 pub const max_cities = subsets.max_items
+pub const max_spare_dates = 12
+pub const max_dates = max_cities + max_spare_dates
 
 // With this limit, the longest tour's total in cents fits in 62 bits.
 pub const max_cost = 1_000_000_000_000_000
@@ -15,6 +17,12 @@ pub type Span = Hours where it >= 0
 // A position in a Tour's `cities`.
 pub type City = Int
 
+// A position in a Tour's `dates`.
+pub type Date = Int where 0 <= it < max_dates
+
+// A number of concerts on consecutive days.
+pub type RunLength = Int where it >= 1
+
 // `by` says how the orchestra travels, and may be empty.
 pub data Journey { cost: Cost, hours: Span, by: Text = "" }
 
@@ -26,22 +34,25 @@ pub data Booking { city: City, concert: Int }
 // A booking, and what the cheapest tour would cost if it alone were moved.
 pub data Constraint { city: City, concert: Int, total_without: Money }
 
-// There's a concert on each date, and concerts are numbered from 0 in the order of their dates.
+// Each city has a concert on one of the dates. Concerts are numbered from 0, in order of date.
 pub data Tour {
   cities: List<Text>,
   dates: List<time.Date>,
-  halls: List<List<Hall>>,              // By city, and then by concert.
+  halls: List<List<Hall>>,              // By city, and then by date.
   journeys: List<List<List<Journey>>>,  // By the city that they leave, and then the one they reach.
   reserve: Span = 0,                    // The time between two concerts that isn't for travel.
+  in_a_row: RunLength? = none,          // The longest run that may be played.
 }
   where 1 <= cities.size <= max_cities
-    and dates.size == cities.size
-    and is_square(halls, cities.size)
-    and is_square(journeys, cities.size)
+    and cities.size <= dates.size <= cities.size + max_spare_dates
+    and is_grid(halls, cities.size, dates.size)
+    and is_grid(journeys, cities.size, cities.size)
 
-fn is_square<T>(rows: [List<T>], side: Int) -> Bool {
-  rows.size == side and rows.all(row => row.size == side)
+fn is_grid<T>(rows: [List<T>], height: Int, width: Int) -> Bool {
+  rows.size == height and rows.all(row => row.size == width)
 }
+
+pub fn Tour.spare_dates(self) -> Int { @dates.size - @cities.size }
 
 pub fn Tour.is_free(self, city: City, concert: Int) -> Bool { @halls[city][concert] is :free }
 
@@ -58,7 +69,7 @@ pub fn Tour.without_bookings(self) -> Tour {
 
   claim result.differs_only_in_halls(self)
 
-  Tour { ..self, halls: List.filled(@cities.size, List.filled(@cities.size, Hall.free)) }
+  Tour { ..self, halls: List.filled(@cities.size, List.filled(@dates.size, Hall.free)) }
 }
 
 // Returns the tour as it would be if these bookings were moved.
@@ -84,10 +95,43 @@ pub spec fn Tour.differs_only_in_halls(self, other: Tour) -> Bool {
     and @dates == other.dates
     and @journeys == other.journeys
     and @reserve == other.reserve
+    and @in_a_row == other.in_a_row
 }
 
 pub spec fn is_listed(bookings: [Booking], city: Int, concert: Int) -> Bool {
   any booking in bookings { booking.city == city and booking.concert == concert }
+}
+
+// Rule 10 of NOTES.md, given each concert's date: any run that would be too long has a gap in it.
+pub spec fn Tour.may_play_on(self, dates: [Date]) -> Bool {
+  opaque
+
+  most = @in_a_row else dates.size
+  dates.size == @cities.size
+    and (every date in dates { date < @dates.size })
+    and (every concert in 1..dates.size { dates[concert - 1] < dates[concert] })
+    and every first in 0..dates.size - most {
+      any concert in first..first + most { @days_apart(dates[concert], dates[concert + 1]) != 1 }
+    }
+}
+
+pub spec fn Tour.has_enough_dates(self) -> Bool {
+  opaque
+
+  any dates: List<Date> { @may_play_on(dates) }
+}
+
+pub spec fn Tour.days_apart(self, date: Date, later: Date) -> Int {
+  opaque
+
+  if max(date, later) >= @dates.size { return 0 }
+  @dates[later].day_number() - @dates[date].day_number()
+}
+
+pub fn Tour.days_between(self, date: Date, later: Date) -> Int {
+  claim result == @days_apart(date, later)
+
+  time.days_between(@dates[date], @dates[later])
 }
 
 // In hundredths of an hour: 24 hours for each day until the next concert, less the reserve.

@@ -1,0 +1,115 @@
+// The nights on which each concert could be played, whatever the halls and journeys.
+//
+// A night has all that the later concerts need to know about the earlier ones' dates. So a search
+// keeps the limit on concerts in a row just by checking that each night may follow the one before.
+import ./tour { Date, Tour }
+
+// `stamina` is how many more concerts could follow without a day's rest. It's never more than are
+// left, so a limit that can't be reached doesn't make two nights of one date.
+pub data Night { date: Date, stamina: Int }
+
+// The stamina at a concert that has none on the day before.
+pub spec fn rested(plan: Tour, concert: Int) -> Int {
+  min(plan.in_a_row else plan.cities.size, plan.cities.size - concert) - 1
+}
+
+pub spec fn may_open(plan: Tour, night: Night) -> Bool {
+  night.date < plan.dates.size and night.stamina == rested(plan, 0)
+}
+
+// If a concert is on `night`, the one after it may be on `next`.
+pub spec fn may_follow(plan: Tour, concert: Int, night: Night, next: Night) -> Bool {
+  night.date < next.date < plan.dates.size
+    and next.stamina >= 0
+    and next.stamina
+      == if plan.days_apart(night.date, next.date) == 1 {
+        night.stamina - 1
+      } else {
+        rested(plan, concert + 1)
+      }
+}
+
+// It has a night for each concert.
+pub spec fn is_schedule(schedule: [Night], plan: Tour) -> Bool {
+  opaque
+
+  schedule.size == plan.cities.size
+    and may_open(plan, schedule[0])
+    and every concert in 0..schedule.size - 1 {
+      may_follow(plan, concert, schedule[concert], schedule[concert + 1])
+    }
+}
+
+// Returns the night of the concert after this one, if it can be played on `date`.
+pub fn Night.next_on(self, plan: Tour, concert: Int, date: Date) -> Night? {
+  claim every next: Night {
+    (result == next) == (next.date == date and may_follow(plan, concert, self, next))
+  }
+
+  if not @date < date < plan.dates.size { return none }
+  stamina = if plan.days_between(@date, date) == 1 {
+    @stamina - 1
+  } else {
+    full_stamina(plan, concert + 1)
+  }
+
+  if stamina < 0 { none } else { Night { date, stamina } }
+}
+
+pub fn Night.leads_to(self, plan: Tour, concert: Int, next: Night) -> Bool {
+  claim result == may_follow(plan, concert, self, next)
+
+  @next_on(plan, concert, next.date) == next
+}
+
+fn full_stamina(plan: Tour, concert: Int) -> Int {
+  left = plan.cities.size - 1 - concert
+  if plan.in_a_row is some(most) { min(most - 1, left) } else { left }
+}
+
+// Returns each concert's nights, in order of date. They're just those that some schedule has.
+pub fn by_concert(plan: Tour) -> List<List<Night>> {
+  var choices = reachable(plan)
+  for concert in reverse 0..plan.cities.size - 1 {
+    choices[concert] = choices[concert].filter(
+      night => choices[concert + 1].any(next => night.leads_to(plan, concert, next))
+    )
+  }
+
+  choices
+}
+
+// The same, but with those that leave too few rest days for the later concerts.
+fn reachable(plan: Tour) -> List<List<Night>> {
+  stamina = full_stamina(plan, 0)
+  var choices: List<List<Night>> = [
+    List.filled_by(plan.spare_dates() + 1, date => Night { date, stamina }),
+  ]
+
+  for concert in 0..plan.cities.size - 1 {
+    choices.push(following(plan, concert, choices[concert]))
+  }
+
+  choices
+}
+
+// Returns the nights that may follow any of a concert's, and leave a date for each later one.
+fn following(plan: Tour, concert: Int, earlier: [Night]) -> List<Night> {
+  var found = List<Night>()
+  for skipped in 0..plan.spare_dates() + 1 {
+    for night in earlier {
+      if night.next_on(plan, concert, concert + 1 + skipped) is some(next) {
+        found.push_unique(next)
+      }
+    }
+  }
+
+  found
+}
+
+// Returns true if some choice of dates keeps the limit on concerts in a row.
+pub fn are_enough(plan: Tour) -> Bool {
+  claim result == plan.has_enough_dates()
+
+  not reachable(plan)[plan.cities.size - 1].is_empty()
+}
