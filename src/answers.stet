@@ -2,10 +2,10 @@
 part proofs/answers
 
 import ./rivals { Rival, no_clash }
-import ./tour { Constraint, Tour }
+import ./tour { Constraint, Stop, Tour }
 
 // No tour costs less than `cents`, and none that costs the same is ahead of `order`.
-pub spec fn is_cheapest(plan: Tour, order: [Int], cents: Int) -> Bool {
+pub spec fn is_cheapest(plan: Tour, order: [Stop], cents: Int) -> Bool {
   opaque
 
   every rival: Rival {
@@ -15,14 +15,19 @@ pub spec fn is_cheapest(plan: Tour, order: [Int], cents: Int) -> Bool {
   }
 }
 
-// If the two differ, `order` has the lower city on the first date where they do.
-pub spec fn wins_tie(order: [Int], rival: Rival) -> Bool {
+// At the first concert where the two differ, if any, `order` plays on an earlier date, which the
+// other leaves unused, or else plays a lower city on the same date.
+pub spec fn wins_tie(order: [Stop], rival: Rival) -> Bool {
   opaque
 
-  every concert, city in order {
-    city <= rival.city(concert)
-      or any earlier in 0..concert { order[earlier] != rival.city(earlier) }
+  every concert, stop in order {
+    is_no_later(stop, rival.stop(concert))
+      or any earlier in 0..concert { order[earlier] != rival.stop(earlier) }
   }
+}
+
+pub spec fn is_no_later(a: Stop, b: Stop) -> Bool {
+  a.date < b.date or (a.date == b.date and a.city <= b.city)
 }
 
 pub spec fn is_impossible(plan: Tour) -> Bool {
@@ -39,7 +44,7 @@ pub spec fn are_constraints(plan: Tour, best: Int, listed: [Constraint]) -> Bool
     and (every booking in listed {
       booking.total_without.units < best and can_be_had(plan, booking)
     })
-    and listed.all_distinct(booking => (booking.concert, booking.city))
+    and listed.all_distinct(booking => (booking.date, booking.city))
 }
 
 // The costliest booking is first, and ties go by date and then by city.
@@ -48,7 +53,7 @@ pub spec fn are_in_order(listed: [Constraint]) -> Bool {
 }
 
 spec fn may_precede(a: Constraint, b: Constraint) -> Bool {
-  (a.total_without.units, a.concert, a.city) <= (b.total_without.units, b.concert, b.city)
+  (a.total_without.units, a.date, a.city) <= (b.total_without.units, b.date, b.city)
 }
 
 // If moving one booking allows a cheaper tour, it's listed with that total or a lower one.
@@ -75,6 +80,6 @@ pub spec fn can_be_had(plan: Tour, booking: Constraint) -> Bool {
 
 pub spec fn is_moved_by(booking: Constraint, rival: Rival) -> Bool {
   rival.clash != no_clash
-    and booking.concert == rival.clash
+    and booking.date == rival.date(rival.clash)
     and booking.city == rival.city(rival.clash)
 }

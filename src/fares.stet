@@ -97,10 +97,10 @@ pub fn Fares.of(plan: Tour) -> Fares {
   for concert in 0..size - 1 {
     invariant kinds.size == concert
     invariant every earlier, kind in kinds {
-      0 <= kind < allowances.size and allowances[kind].units == plan.allowance(earlier)
+      0 <= kind < allowances.size and allowances[kind].units == plan.allowance(earlier, earlier + 1)
     }
 
-    allowed = plan.hours_after(concert)
+    allowed = plan.hours_between(concert, concert + 1)
     kinds.push(allowances.find(allowed) else allowances.size)
     allowances.push_unique(allowed)
   }

@@ -10,7 +10,10 @@ test "each fare is the cost of the journey that the tour would take" (seed: u64)
         expected: Int? = if concert == 5 {
           0
         } else {
-          plan.journey_after(concert, from, to).map(it => it.cost.units)
+          plan.journey_between(
+            tour.Stop { date: concert, city: from },
+            tour.Stop { date: concert + 1, city: to },
+          ).map(it => it.cost.units)
         }
 
         expect fares.cents(concert, from, to) == expected

@@ -15,7 +15,7 @@ import ./itinerary { Itinerary, Priced }
 import ./layer { Fares, Layer }
 import ./rivals { Rival, no_clash }
 import ./subsets { Item, Subset, max_items }
-import ./tour { City, Constraint, Money, Tour }
+import ./tour { City, Constraint, Money, Stop, Tour }
 
 // A range of this many rows is enough work to hand to a thread, and small enough to keep them all
 // busy.
@@ -134,7 +134,8 @@ fn step_fares<C: Cell + Plain>(plan: Tour, concert: Int, is_backward: Bool) -> F
 fn leg_cents(plan: Tour, concert: Int, from: City, to: City) -> Int? {
   claim (result else no_way) == rivals.fare(plan, concert, from, to) and result != no_way
 
-  plan.journey_after(concert, from, to).map(journey => journey.cost.units)
+  plan.journey_between(Stop { date: concert, city: from }, Stop { date: concert + 1, city: to })
+    .map(journey => journey.cost.units)
 }
 
 // One way to fill the next concert, and the least that the tour costs from the concert before it,
@@ -147,7 +148,7 @@ fn read_itinerary<C: Cell + Plain>(plan: Tour, finishing: [Layer<C>]) -> Itinera
   proved require are_finishing(finishing, plan), has_room(plan, C.unreachable().number())
   claim itinerary.is_best(plan, result)
 
-  var unplayed = subsets.first_items(plan.cities.size), order = List<City>()
+  var unplayed = subsets.first_items(plan.cities.size), order = List<Stop>()
   opening = best_choice(plan, finishing, 0, 0, unplayed)
   minimum = (try opening).cents
   var left = minimum, last: Item = 0
@@ -159,7 +160,7 @@ fn read_itinerary<C: Cell + Plain>(plan: Tour, finishing: [Layer<C>]) -> Itinera
       else panic("the table has a way to finish")
     if choice.cents != left { panic("each layer agrees with the one before") }
     proof reading_goes_on(plan, minimum, order, last, unplayed, choice)
-    order.push(choice.city)
+    order.push(Stop { date: concert, city: choice.city })
     unplayed ^= subsets.only(choice.city)
     (last, left) = (choice.city, choice.onward)
   }
@@ -261,7 +262,7 @@ fn find_constraints<C: Cell + Plain>(
   }
 
   spec listed = constraints
-  in_order = constraints.sorted_by(found => (found.total_without, found.concert, found.city))
+  in_order = constraints.sorted_by(found => (found.total_without, found.date, found.city))
   proof all_are_listed(in_order, listed, plan, best_cents else no_way)
   in_order
 }
@@ -289,7 +290,7 @@ fn add_constraints(
       if plan.is_free(city, concert) {
         cheapest_free = min(cents, cheapest_free else cents)
       } else if cents < (best_cents else no_way) {
-        constraints.push(Constraint { city, concert, total_without: Money.units(cents) })
+        constraints.push(Constraint { city, date: concert, total_without: Money.units(cents) })
       }
     }
   }

@@ -1,5 +1,5 @@
 import ./model { Best }
-import ./samples
+import ./samples { daily }
 import ./tour { Money }
 
 // The second unit is large enough to need wide cells.
@@ -30,23 +30,24 @@ test "the drawn tours include both possible and impossible ones" {
 
 test "when every order ties, the cities keep their own order" {
   found = cheapest(samples.connected(6, (_, _) => 10), each(1, 2, 7, 2048))
-  expect summary(found) == Best { total: 50, order: [0, 1, 2, 3, 4, 5] }
+  expect summary(found) == Best { total: 50, order: daily([0, 1, 2, 3, 4, 5]) }
 }
 
 test "one city needs only a free hall" {
   var plan = samples.without_journeys(1)
-  expect summary(cheapest(plan)) == Best { total: 0, order: [0] }
+  expect summary(cheapest(plan)) == Best { total: 0, order: daily([0]) }
   plan.halls[0][0] = :booked("opera")
   expect cheapest(plan) is none
 }
 
 test "a cent decides between the dearest tours" {
   plan = samples.connected(5, (from, to) => Money.units(100 * tour.max_cost - Int(from == to + 1)))
-  expect summary(cheapest(plan)) == Best { total: 3_999_999_999_999_999.96, order: [4, 3, 2, 1, 0] }
+  expect summary(cheapest(plan))
+    == Best { total: 3_999_999_999_999_999.96, order: daily([4, 3, 2, 1, 0]) }
 }
 
 fn constraints_in(solution: Priced) -> List<(Money, Int, City)> {
-  solution.constraints.map(found => (found.total_without, found.concert, found.city))
+  solution.constraints.map(found => (found.total_without, found.date, found.city))
 }
 
 test "the constraints are the bookings that help when each is freed in turn" (
@@ -109,5 +110,5 @@ test "a dear journey only doubles the table if there's time to take it" {
 test "narrow cells needn't hold the cost of a journey that's too slow" {
   var plan = samples.connected(3, (_, _) => 1)
   plan.journeys[0][1] = [tour.Journey { cost: tour.max_cost, hours: 25 }]
-  expect summary(solve(plan).best) == Best { total: 2, order: [0, 2, 1] }
+  expect summary(solve(plan).best) == Best { total: 2, order: daily([0, 2, 1]) }
 }

@@ -5,17 +5,17 @@ part proofs/itinerary
 import ./answers
 import ./fares { no_way }
 import ./rivals { Rival, no_clash }
-import ./tour { City, Constraint, Journey, Money, Tour }
+import ./tour { Constraint, Date, Journey, Money, Stop, Tour }
 
-// `order` has each concert's city, and `legs[i]` is the journey after concert i.
+// `order` has each concert's date and city, and `legs[i]` is the journey after concert i.
 pub type Itinerary {
-  pub readonly order: List<City>,
+  pub readonly order: List<Stop>,
   pub readonly legs: List<Journey>,
   pub readonly total: Money,
 }
   claim @total == @legs.sum(leg => leg.cost)
 
-// Rules 1 to 3 of NOTES.md, and the choice of each journey. An itinerary that was made with
+// Rules 1 to 3 and 10 of NOTES.md, and the choice of each journey. An itinerary that was made with
 // `all_free`, or for another tour, can't be shown to keep them.
 pub spec fn Itinerary.keeps_rules(self, plan: Tour) -> Bool {
   opaque
@@ -23,11 +23,17 @@ pub spec fn Itinerary.keeps_rules(self, plan: Tour) -> Bool {
   size = plan.cities.size
   @order.size == size
     and @legs.size == size - 1
-    and (every city in 0..size { @order.count(each => each == city) == 1 })
-    and (every concert, city in @order { 0 <= city < size and plan.halls[city][concert] is :free })
+    and (every city in 0..size { @order.count(stop => stop.city == city) == 1 })
+    and plan.may_play_on(@order.map(stop => stop.date))
+    and (every stop in @order {
+      0 <= stop.city < size
+        and stop.date < plan.dates.size
+        and plan.halls[stop.city][stop.date] is :free
+    })
     and every concert, leg in @legs {
-      choices = plan.journeys[@order[concert]][@order[concert + 1]]
-      tour.is_cheapest_in_time(leg, choices, plan.allowance(concert))
+      (from, to) = (@order[concert], @order[concert + 1])
+      choices = plan.journeys[from.city][to.city]
+      tour.is_cheapest_in_time(leg, choices, plan.allowance(from.date, to.date))
         and tour.wins_ties(leg, choices)
     }
 }
@@ -58,7 +64,7 @@ pub proof fn only_one_is_best(plan: Tour, a: Itinerary, b: Itinerary) {
 
   is_a_rival(a, plan)
   is_a_rival(b, plan)  // Each is one of the orders that the other has to beat.
-  neither_is_ahead(a.as_rival(), b.as_rival(), plan.cities.size, plan.cities.size)
+  neither_is_ahead(a.order, b.order, a.as_rival(), b.as_rival(), plan.cities.size)
 }
 
 pub spec fn is_priced(plan: Tour, best: Itinerary?, constraints: [Constraint]) -> Bool {
@@ -73,18 +79,21 @@ pub spec fn is_priced(plan: Tour, best: Itinerary?, constraints: [Constraint]) -
 pub data Priced { best: Itinerary?, constraints: List<Constraint> }
 
 // Returns none if the order breaks a rule. With `all_free`, it's as if no hall were booked.
-pub fn Itinerary.of(plan: Tour, order: [City], all_free: Bool = false) -> Itinerary? {
+pub fn Itinerary.of(plan: Tour, order: [Stop], all_free: Bool = false) -> Itinerary? {
   claim if result is some(found) { found.order == order and found.legs.size == order.size - 1 }
 
-  // There's a concert on every date, and every city has exactly one.
+  // Every city has exactly one concert.
   claim if result is not none {
-    order.size == plan.dates.size
-      and every city in 0..plan.cities.size { order.count(each => each == city) == 1 }
+    order.size == plan.cities.size
+      and every city in 0..plan.cities.size { order.count(stop => stop.city == city) == 1 }
   }
+
+  // No date has two concerts, and no run is too long.
+  claim if result is not none { plan.may_play_on(order.map(stop => stop.date)) }
 
   // Nobody else has the hall.
   claim if result is not none and not all_free {
-    every concert in 0..order.size { plan.halls[order[concert]][concert] is :free }
+    every stop in order { plan.halls[stop.city][stop.date] is :free }
   }
 
   // Each leg is a listed journey between its two cities, and the cheapest that arrives in time.
@@ -92,8 +101,8 @@ pub fn Itinerary.of(plan: Tour, order: [City], all_free: Bool = false) -> Itiner
     every concert in 0..found.legs.size {
       tour.is_cheapest_in_time(
         found.legs[concert],
-        plan.journeys[order[concert]][order[concert + 1]],
-        plan.allowance(concert),
+        plan.journeys[order[concert].city][order[concert + 1].city],
+        plan.allowance(order[concert].date, order[concert + 1].date),
       )
     }
   }
@@ -101,26 +110,43 @@ pub fn Itinerary.of(plan: Tour, order: [City], all_free: Bool = false) -> Itiner
   // Of those that cost the same, it's the quickest, and then the first listed.
   claim if result is some(found) {
     every concert in 0..found.legs.size {
-      tour.wins_ties(found.legs[concert], plan.journeys[order[concert]][order[concert + 1]])
+      tour.wins_ties(
+        found.legs[concert],
+        plan.journeys[order[concert].city][order[concert + 1].city],
+      )
     }
   }
 
   claim if result is some(found) and not all_free { found.keeps_rules(plan) }
   claim if result is some(found) and all_free { found.keeps_rules(plan.without_bookings()) }
 
-  if order.size != plan.dates.size { return none }
+  if not are_playable(order.map(stop => stop.date), plan) { return none }
   for city in 0..plan.cities.size {
-    if order.count(each => each == city) != 1 { return none }
+    if order.count(stop => stop.city == city) != 1 { return none }
   }
 
-  for concert, city in order {
-    if not all_free and not plan.is_free(city, concert) { return none }
+  for stop in order {
+    if not all_free and not plan.is_free(stop.city, stop.date) { return none }
   }
 
   var legs = List<Journey>()
   for concert in 0..order.size - 1 {
-    legs.push(try plan.journey_after(concert, order[concert], order[concert + 1]))
+    legs.push(try plan.journey_between(order[concert], order[concert + 1]))
   }
 
   Itinerary { order: copy order, total: legs.sum(leg => leg.cost), legs }
+}
+
+fn are_playable(dates: [Date], plan: Tour) -> Bool {
+  claim if result { plan.may_play_on(dates) }
+
+  if dates.size != plan.cities.size or dates.any(date => date >= plan.dates.size) { return false }
+  var run = 1
+  for concert in 1..dates.size {
+    if dates[concert - 1] >= dates[concert] { return false }
+    run = if plan.days_between(dates[concert - 1], dates[concert]) == 1 { run + 1 } else { 1 }
+    if plan.in_a_row is some(most) and run > most { return false }
+  }
+
+  true
 }

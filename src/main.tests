@@ -2,7 +2,7 @@
 import server/scenarios { CommandResult, run_command, start_command, write_file }
 import ./model
 import ./samples
-import ./tour { Money }
+import ./tour { Money, Stop }
 
 const example_halls: Str = embed "../examples/halls.csv"
 const example_journeys: Str = embed "../examples/journeys.csv"
@@ -341,8 +341,8 @@ fn write_sheets(plan: Tour) {
   for date in plan.dates { halls.add(",{date}") }
   for city, name in plan.cities {
     halls.add("\n{name}")
-    for concert, hall in plan.halls[city] {
-      halls.add(if hall is :free { ",free" } else { ",show-{city}-{concert}" })
+    for date, hall in plan.halls[city] {
+      halls.add(if hall is :free { ",free" } else { ",show-{city}-{date}" })
     }
 
     for to, choices in plan.journeys[city] {
@@ -364,31 +364,35 @@ fn dated_rows(part: Str) -> List<Text> {
     .map(line => line.words().list().join(" "))
 }
 
-fn expected_itinerary(plan: Tour, order: [Int]) -> List<Text> {
-  List.filled_by(order.size, concert => {
-    start = "{plan.dates[concert]} {plan.cities[order[concert]]}"
-    if concert == 0 { return start }
-    days = plan.dates[concert].day_number() - plan.dates[concert - 1].day_number()
+fn expected_itinerary(plan: Tour, order: [Stop]) -> List<Text> {
+  var rows = plan.dates.map(date => "{date} (no concert)")
+  for concert, to in order {
+    rows[to.date] = "{plan.dates[to.date]} {plan.cities[to.city]}"
+    from = order.get(concert - 1) else continue
+    days = plan.dates[to.date].day_number() - plan.dates[from.date].day_number()
     allowed = tour.Hours.units(2400 * days) - plan.reserve
-    in_time =
-      plan.journeys[order[concert - 1]][order[concert]].filter(journey => journey.hours <= allowed)
+    in_time = plan.journeys[from.city][to.city].filter(journey => journey.hours <= allowed)
     (cost, hours) = in_time.map(journey => (journey.cost, journey.hours)).sorted()[0]
-    "{start} {cost} {hours.units / 100} {allowed.units / 100}"  // Drawn hours are whole.
-  })
+
+    // Drawn hours are whole.
+    rows[to.date].add(" {cost} {hours.units / 100} {allowed.units / 100}")
+  }
+
+  rows
 }
 
-fn booking_row(plan: Tour, city: Int, concert: Int) -> Text {
-  "{plan.dates[concert]} {plan.cities[city]} show-{city}-{concert}"
+fn booking_row(plan: Tour, city: Int, date: Int) -> Text {
+  "{plan.dates[date]} {plan.cities[city]} show-{city}-{date}"
 }
 
 fn expected_bookings(plan: Tour, best: Money?) -> List<Text> {
-  var rows = model.constraints(plan).map(((total, concert, city)) => {
+  var rows = model.constraints(plan).map(((total, date, city)) => {
     saving = if best is some(before) { " {before - total}" } else { "" }
-    "{booking_row(plan, city, concert)} {total}{saving}"
+    "{booking_row(plan, city, date)} {total}{saving}"
   })
 
   if model.needed_together(plan) is some((needed, _)) {
-    for (concert, city) in needed { rows.push(booking_row(plan, city, concert)) }
+    for (date, city) in needed { rows.push(booking_row(plan, city, date)) }
   }
 
   rows

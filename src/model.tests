@@ -1,8 +1,8 @@
 // The spec, worked out the slow and obvious way. It uses a Tour's fields and none of its methods.
 import time
-import ./tour { City, Money, Tour }
+import ./tour { City, Money, Stop, Tour }
 
-pub data Best { total: Money, order: List<City> }
+pub data Best { total: Money, order: List<Stop> }
 
 // Tries every subset of the dates.
 pub fn choices_of_dates(plan: Tour) -> List<List<Int>> {
@@ -21,18 +21,23 @@ fn lets_us_rest(plan: Tour, dates: [Int]) -> Bool {
   days.all(first => days.count(day => 0 <= day - first <= most) <= most)
 }
 
-// Tries every order, lowest cities first, and keeps the first of the cheapest.
-pub fn cheapest(plan: Tour) -> Best? { best_completion(plan, Best { total: 0, order: [] }) }
+// Tries each city on each date, lowest first, and then no concert. It keeps the first of the
+// cheapest.
+pub fn cheapest(plan: Tour) -> Best? { best_completion(plan, Best { total: 0, order: [] }, 0) }
 
-fn best_completion(plan: Tour, start: Best) -> Best? {
+fn best_completion(plan: Tour, start: Best, date: Int) -> Best? {
   if start.order.size == plan.cities.size { return start }
+  if plan.dates.size - date < plan.cities.size - start.order.size { return none }
 
   var best: Best? = none
-  for city in 0..plan.cities.size {
-    if start.order.has(city) or plan.halls[city][start.order.size] is :booked(_) { continue }
-    cost = cost_to_reach(plan, start.order, city) else continue
-    longer = Best { total: start.total + cost, order: start.order + [city] }
-    found = best_completion(plan, longer) else continue
+  for city in 0..=plan.cities.size {
+    next = if city == plan.cities.size {
+      start
+    } else {
+      with_concert(plan, start, Stop { date, city }) else continue
+    }
+
+    found = best_completion(plan, next, date + 1) else continue
     if best is some(earlier) and earlier.total <= found.total { continue }
     best = found
   }
@@ -40,37 +45,45 @@ fn best_completion(plan: Tour, start: Best) -> Best? {
   best
 }
 
-fn cost_to_reach(plan: Tour, order: [City], city: City) -> Money? {
+fn with_concert(plan: Tour, start: Best, stop: Stop) -> Best? {
+  if start.order.any(earlier => earlier.city == stop.city) { return none }
+  if plan.halls[stop.city][stop.date] is :booked(_) { return none }
+  order = start.order + [stop]
+  if not lets_us_rest(plan, order.map(it => Int(it.date))) { return none }
+  Best { total: start.total + try cost_to_reach(plan, start.order, stop), order }
+}
+
+fn cost_to_reach(plan: Tour, order: [Stop], to: Stop) -> Money? {
   from = order.last() else return 0
-  days = time.days_between(plan.dates[order.size - 1], plan.dates[order.size])
+  days = time.days_between(plan.dates[from.date], plan.dates[to.date])
   var costs = List<Money>()
-  for journey in plan.journeys[from][city] {
+  for journey in plan.journeys[from.city][to.city] {
     if journey.hours.units + plan.reserve.units <= days * 2400 { costs.push(journey.cost) }
   }
 
   costs.min()
 }
 
-// Frees each booked hall in turn and starts again. Returns the total, the concert and the city for
+// Frees each booked hall in turn and starts again. Returns the total, the date and the city for
 // those that help, in that order.
 pub fn constraints(plan: Tour) -> List<(Money, Int, City)> {
   best = cheapest(plan)
   var helpful = List<(Money, Int, City)>()
   for city, row in plan.halls {
-    for concert, hall in row {
+    for date, hall in row {
       if hall is :free { continue }
       var freed = copy plan
-      freed.halls[city][concert] = :free
+      freed.halls[city][date] = :free
       found = cheapest(freed) else continue
       if best is some(before) and before.total <= found.total { continue }
-      helpful.push((found.total, concert, city))
+      helpful.push((found.total, date, city))
     }
   }
 
   helpful.sorted()
 }
 
-// Returns the concert and the city of each booking that's needed, if they matter only together, and
+// Returns the date and the city of each booking that's needed, if they matter only together, and
 // the total with those moved. It frees the ideal tour's halls, and tries to book each one again.
 pub fn needed_together(plan: Tour) -> (List<(Int, City)>, Money)? {
   var all_free = copy plan
@@ -79,12 +92,12 @@ pub fn needed_together(plan: Tour) -> (List<(Int, City)>, Money)? {
   if best?.total == ideal.total or not constraints(plan).is_empty() { return none }
 
   var freed = copy plan, needed = List<(Int, City)>()
-  for concert, city in ideal.order { freed.halls[city][concert] = :free }
-  for concert, city in ideal.order {
-    freed.halls[city][concert] = plan.halls[city][concert]
+  for Stop { date, city } in ideal.order { freed.halls[city][date] = :free }
+  for Stop { date, city } in ideal.order {
+    freed.halls[city][date] = plan.halls[city][date]
     if cheapest(freed) is some(found) and (best is none or found.total == ideal.total) { continue }
-    freed.halls[city][concert] = :free
-    needed.push((concert, city))
+    freed.halls[city][date] = :free
+    needed.push((date, city))
   }
 
   (needed, (try cheapest(freed)).total)

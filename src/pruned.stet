@@ -14,7 +14,7 @@ import ./landmarks
 import ./rivals { Rival, no_clash }
 import ./subsets { Item, Subset }
 import ./tolls
-import ./tour { City, Constraint, Money, Tour }
+import ./tour { Constraint, Money, Stop, Tour }
 import ./walks { ceiling }
 
 // The bounds rule out too little of this tour's table for its budget or its room, as when most
@@ -52,7 +52,7 @@ pub fn Search.new(take legs: Fares, budget: Int, room: Int, blocks_per_range: In
   Search { max_total, legs, bounds: first, layer: Frontier(), budget, room, blocks_per_range }
 }
 
-pub data Route { order: List<City>, cents: Int }
+pub data Route { order: List<Stop>, cents: Int }
 
 // Of the routes that tie, returns the one that has the lower city where they first differ. Returns
 // none if the tour is impossible.
@@ -143,18 +143,19 @@ fn read_route(legs: Fares, layers: [List<Finish>], limit: ProofOnly<Int>) -> Rou
   claim result.is_cheapest(legs)
 
   first = layers[0].min_by(cell => (cell.cents, cell.city)) else panic("no layer is empty")
-  var order: List<City> = [first.city], played = subsets.only(first.city), left = first.cents
+  var order: List<Stop> = [Stop { date: 0, city: first.city }]
+  var played = subsets.only(first.city), left = first.cents
   for concert in 1..legs.size {
     // No tour that ties is ahead of the order so far.
     invariant order.size == concert and is_read(order, legs, first.cents, played, left)
 
-    prices = legs.after(concert - 1)[order[concert - 1]]
+    prices = legs.after(concert - 1)[order[concert - 1].city]
     onward = layers[concert].filter(
       cell => cell.opening == played and prices[cell.city] + cell.cents <= left
     )
     next = onward.min_by(cell => cell.city) else panic("each cell was made from a later one")
     proof reading_goes_on(order, legs, first.cents, played, left, layers[concert], limit, next.city)
-    order.push(next.city)
+    order.push(Stop { date: concert, city: next.city })
     played |= subsets.only(next.city)
     left -= prices[next.city]
   }
@@ -227,7 +228,7 @@ fn first_of_each_booking(tours: [Finish], base: Int, limit: Int) -> List<Constra
     if cell.cents >= limit or is_listed[cell.moved] { continue }
     is_listed[cell.moved] = true
     (concert, city) = frontier.concert_and_city(cell.moved)
-    found.push(Constraint { city, concert, total_without: Money.units(base + cell.cents) })
+    found.push(Constraint { city, date: concert, total_without: Money.units(base + cell.cents) })
   }
 
   found

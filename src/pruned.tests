@@ -13,7 +13,7 @@ fn expect_agreement(plan: Tour) {
   route = search.cheapest()
   expect model.cheapest(plan)
     == route.map(found => model.Best { total: Money.units(found.cents), order: found.order })
-  expect search.constraints(route).map(found => (found.total_without, found.concert, found.city))
+  expect search.constraints(route).map(found => (found.total_without, found.date, found.city))
     == model.constraints(plan)
 }
 
@@ -111,8 +111,8 @@ test "it can use all 32 bits of a subset" {
   plan.halls[31][31] = :booked("opera")
   var search = Search(Fares.of(plan), plenty, plenty, 1)
   route = search.cheapest()
-  expect route?.order == List.filled_by(32, concert => (61 - concert) % 32)
-  expect search.constraints(route) == [Constraint { city: 31, concert: 31, total_without: 35.65 }]
+  expect route?.order == samples.daily(List.filled_by(32, concert => (61 - concert) % 32))
+  expect search.constraints(route) == [Constraint { city: 31, date: 31, total_without: 35.65 }]
 }
 
 test "a tour's tolls alone can show that it's impossible" {
@@ -175,5 +175,5 @@ test "32 cities can have the dearest fare on nearly every leg" {
   var search = Search(Fares.of(plan), plenty, plenty, 1)
   expect search.cheapest() is none
   expect search.constraints(none)
-    == [Constraint { city: 5, concert: 5, total_without: Money.units(3100 * tour.max_cost) }]
+    == [Constraint { city: 5, date: 5, total_without: Money.units(3100 * tour.max_cost) }]
 }

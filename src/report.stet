@@ -2,7 +2,7 @@
 import unicode
 import ./itinerary { Itinerary }
 import ./search { Solution }
-import ./tour { Booking, City, Hours, Money, Tour }
+import ./tour { Booking, City, Date, Hours, Money, Tour }
 
 pub fn text(plan: Tour, solution: Solution) -> Text {
   proved require solution.is_right_for(plan)
@@ -15,19 +15,24 @@ fn itinerary_text(plan: Tour, best: Itinerary?) -> Text {
 
   found = best else return "The tour is impossible.\n"
   var rows: List<List<Text>> = [["Date", "City", "Cost", "Hours", "Allowed", "By"]]
-  for concert, city in found.order {
-    var row: List<Text> = ["{plan.dates[concert]}", plan.cities[city]]
-    if concert > 0 {
-      leg = found.legs[concert - 1]
-      row.append([money(leg.cost), hours(leg.hours), hours(plan.hours_after(concert - 1))])
-      if not leg.by.is_empty() { row.push(leg.by) }
-    }
-
-    rows.push(row)
-  }
+  for date in 0..plan.dates.size { rows.push(itinerary_row(plan, found, date)) }
 
   rows.push(["Total", "", money(found.total)])
   unicode.format_table(rows, [:left, :left, :right, :right, :right])
+}
+
+fn itinerary_row(plan: Tour, found: Itinerary, date: Date) -> List<Text> {
+  concert = found.order.find_where(stop => stop.date == date)
+    else return ["{plan.dates[date]}", "(no concert)"]
+  var row: List<Text> = ["{plan.dates[date]}", plan.cities[found.order[concert].city]]
+  if concert > 0 {
+    leg = found.legs[concert - 1]
+    allowed = plan.hours_between(found.order[concert - 1].date, date)
+    row.append([money(leg.cost), hours(leg.hours), hours(allowed)])
+    if not leg.by.is_empty() { row.push(leg.by) }
+  }
+
+  row
 }
 
 fn bookings_text(plan: Tour, solution: Solution) -> Text {
@@ -75,7 +80,7 @@ fn constraints_table(plan: Tour, solution: Solution) -> Text {
   var rows: List<List<Text>> = [["Date", "City", "Booking", "Total"]]
   if solution.best is not none { rows[0].push("Saving") }
   for constraint in solution.constraints {
-    var row = booking_cells(plan, constraint.city, constraint.concert)
+    var row = booking_cells(plan, constraint.city, constraint.date)
     row.push(money(constraint.total_without))
     if solution.best is some(best) { row.push(money(best.total - constraint.total_without)) }
     rows.push(row)
@@ -86,16 +91,14 @@ fn constraints_table(plan: Tour, solution: Solution) -> Text {
 
 fn bookings_table(plan: Tour, bookings: [Booking]) -> Text {
   var rows: List<List<Text>> = [["Date", "City", "Booking"]]
-  for booking in bookings {
-    rows.push(booking_cells(plan, booking.city, booking.concert))
-  }
+  for booking in bookings { rows.push(booking_cells(plan, booking.city, booking.date)) }
 
   unicode.format_table(rows, [])
 }
 
-fn booking_cells(plan: Tour, city: City, concert: Int) -> List<Text> {
-  :booked(booking) = plan.halls[city][concert] else panic("only booked halls are listed")
-  ["{plan.dates[concert]}", plan.cities[city], booking]
+fn booking_cells(plan: Tour, city: City, date: Date) -> List<Text> {
+  :booked(booking) = plan.halls[city][date] else panic("only booked halls are listed")
+  ["{plan.dates[date]}", plan.cities[city], booking]
 }
 
 fn money(amount: Money) -> Text { amount.text().with_commas() }

@@ -4,7 +4,7 @@ part proofs/rivals
 
 import ./fares { no_way }
 import ./subsets { Count, Item, Subset, max_items }
-import ./tour { Booking, Journey, Tour }
+import ./tour { Booking, Date, Journey, Stop, Tour }
 
 // `order` has each concert's city. `clash` is the one concert whose hall is booked, if there is
 // one.
@@ -17,6 +17,12 @@ pub spec fn Rival.city(self, concert: Int) -> Item {
   opaque
 
   if @order.get(concert) is some(city) and 0 <= city < max_items { city } else { 0 }
+}
+
+pub spec fn Rival.date(self, concert: Int) -> Date { concert.clamp(0, max_items) }
+
+pub spec fn Rival.stop(self, concert: Int) -> Stop {
+  Stop { date: @date(concert), city: @city(concert) }
 }
 
 pub spec fn Rival.plays_each_once(self, size: Int) -> Bool {
@@ -79,7 +85,7 @@ pub spec fn fare(plan: Tour, concert: Int, from: Int, to: Int) -> Int {
 
   size = plan.cities.size
   if not (0 <= concert < size - 1 and 0 <= from < size and 0 <= to < size) { return no_way }
-  least_cost(plan.journeys[from][to], plan.allowance(concert))
+  least_cost(plan.journeys[from][to], plan.allowance(concert, concert + 1))
 }
 
 pub spec fn least_cost(choices: [Journey], allowed: Int) -> Int {
@@ -101,10 +107,14 @@ pub spec fn least_cost(choices: [Journey], allowed: Int) -> Int {
 pub proof fn fare_is_the_chosen_journeys(plan: Tour, concert: Int, from: Int, to: Int) {
   require 0 <= concert < plan.cities.size - 1
   require 0 <= from < plan.cities.size, 0 <= to < plan.cities.size
-  claim fare(plan, concert, from, to) == match plan.journey_after(concert, from, to) {
-    some(journey) => journey.cost.units
-    none => no_way
-  }
+  claim fare(plan, concert, from, to)
+    == match plan.journey_between(
+      Stop { date: concert, city: from },
+      Stop { date: concert + 1, city: to },
+    ) {
+      some(journey) => journey.cost.units
+      none => no_way
+    }
 }
 
 // So `no_way` can stand for the minimum of an impossible tour, and hides no saving.

@@ -1,10 +1,15 @@
 // Tours for the tests.
 import random
 import time
-import ./tour { City, Cost, Hours, Journey, Money, Tour }
+import ./tour { City, Cost, Hours, Journey, Money, Stop, Tour }
 
 pub fn day(offset: Int) -> time.Date {
   time.Date { year: 2027, month: 5, day: 1 }.plus_days(offset) else panic("it's before 9999")
+}
+
+// Returns an order that plays these cities on the first dates.
+pub fn daily(cities: [City]) -> List<Stop> {
+  List.filled_by(cities.size, date => Stop { date, city: cities[date] })
 }
 
 // Returns a tour on consecutive days, with every hall free and no journeys.

@@ -4,7 +4,7 @@ part proofs/together
 import ./itinerary { Itinerary }
 import ./rivals { Rival, no_clash }
 import ./search
-import ./tour { Booking, City, Money, Tour }
+import ./tour { Booking, Money, Stop, Tour }
 
 // `bookings` is in order of date, and `total` is the minimum with just those moved.
 pub data Together { bookings: List<Booking>, total: Money }
@@ -32,9 +32,11 @@ spec fn is_minimum(cents: Int, plan: Tour, moved: [Booking]) -> Bool {
 spec fn is_needed(booking: Booking, plan: Tour, moved: [Booking], goal: Int) -> Bool {
   opaque
 
-  not rivals.is_free(plan, booking.city, booking.concert) and every rival: Rival {
+  not rivals.is_free(plan, booking.city, booking.date) and every rival: Rival {
     if rival.is_possible_without(plan, moved) and rival.total(plan) <= goal {
-      rival.city(booking.concert) == booking.city
+      any concert in 0..plan.cities.size {
+        rival.date(concert) == booking.date and rival.city(concert) == booking.city
+      }
     }
   }
 }
@@ -88,10 +90,10 @@ fn minimum_without(plan: Tour, moved: [Booking], room: Int) -> Money? {
   best?.total
 }
 
-spec fn are_clashes(bookings: [Booking], plan: Tour, order: [City]) -> Bool {
-  (every booking in bookings { not rivals.is_free(plan, booking.city, booking.concert) })
-    and every concert, city in order {
-      rivals.is_free(plan, city, concert) or tour.is_listed(bookings, city, concert)
+spec fn are_clashes(bookings: [Booking], plan: Tour, order: [Stop]) -> Bool {
+  (every booking in bookings { not rivals.is_free(plan, booking.city, booking.date) })
+    and every stop in order {
+      rivals.is_free(plan, stop.city, stop.date) or tour.is_listed(bookings, stop.city, stop.date)
     }
 }
 
@@ -99,8 +101,8 @@ fn clashes(plan: Tour, wanted: Itinerary) -> List<Booking> {
   claim are_clashes(result, plan, wanted.order)
 
   var bookings = List<Booking>()
-  for concert, city in wanted.order {
-    if not plan.is_free(city, concert) { bookings.push(Booking { city, concert }) }
+  for Stop { date, city } in wanted.order {
+    if not plan.is_free(city, date) { bookings.push(Booking { city, date }) }
   }
 
   bookings

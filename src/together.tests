@@ -21,7 +21,7 @@ type SmallSize = Int where 2 <= it <= 6
 test "the list and its total agree with trying every order" (size: SmallSize, seed: u64) {
   plan = crowded(size, seed)
   found = search.solve(plan, plenty).together
-  expect found.map(it => (it.bookings.map(booking => (booking.concert, booking.city)), it.total))
+  expect found.map(it => (it.bookings.map(booking => (booking.date, booking.city)), it.total))
     == model.needed_together(plan)
 }
 
@@ -39,6 +39,6 @@ test "the crowded tours include possible and impossible ones with a booking to s
 test "when every hall is booked on every date, none can be struck off" {
   var plan = samples.connected(10, (_, _) => 0)
   for edit row in plan.halls { row.fill(:booked("repairs")) }
-  bookings = List.filled_by(10, city => Booking { city, concert: city })
+  bookings = List.filled_by(10, city => Booking { city, date: city })
   expect search.solve(plan, plenty).together == Together { bookings, total: 0 }
 }

@@ -29,10 +29,13 @@ pub data Journey { cost: Cost, hours: Span, by: Text = "" }
 // The text is what the manager calls the booking.
 pub type Hall = free | booked(Text)
 
-pub data Booking { city: City, concert: Int }
+// When and where a concert is played.
+pub data Stop { date: Date, city: City }
+
+pub data Booking { city: City, date: Int }
 
 // A booking, and what the cheapest tour would cost if it alone were moved.
-pub data Constraint { city: City, concert: Int, total_without: Money }
+pub data Constraint { city: City, date: Int, total_without: Money }
 
 // Each city has a concert on one of the dates. Concerts are numbered from 0, in order of date.
 pub data Tour {
@@ -54,7 +57,7 @@ fn is_grid<T>(rows: [List<T>], height: Int, width: Int) -> Bool {
 
 pub fn Tour.spare_dates(self) -> Int { @dates.size - @cities.size }
 
-pub fn Tour.is_free(self, city: City, concert: Int) -> Bool { @halls[city][concert] is :free }
+pub fn Tour.is_free(self, city: City, date: Int) -> Bool { @halls[city][date] is :free }
 
 // Returns true if any journey leaves or reaches the city, however slowly.
 pub fn Tour.has_journeys(self, city: City) -> Bool {
@@ -77,15 +80,15 @@ pub fn Tour.without(self, moved: [Booking]) -> Tour {
   claim result.is_freed(self, moved)
 
   var halls = @halls
-  for booking in moved { halls[booking.city][booking.concert] = :free }
+  for booking in moved { halls[booking.city][booking.date] = :free }
   Tour { ..self, halls }
 }
 
 pub spec fn Tour.is_freed(self, before: Tour, moved: [Booking]) -> Bool {
   @differs_only_in_halls(before) and every city in 0..@cities.size {
-    every concert in 0..@cities.size {
-      (@halls[city][concert] is :free)
-        == (before.halls[city][concert] is :free or is_listed(moved, city, concert))
+    every date in 0..@dates.size {
+      (@halls[city][date] is :free)
+        == (before.halls[city][date] is :free or is_listed(moved, city, date))
     }
   }
 }
@@ -98,8 +101,8 @@ pub spec fn Tour.differs_only_in_halls(self, other: Tour) -> Bool {
     and @in_a_row == other.in_a_row
 }
 
-pub spec fn is_listed(bookings: [Booking], city: Int, concert: Int) -> Bool {
-  any booking in bookings { booking.city == city and booking.concert == concert }
+pub spec fn is_listed(bookings: [Booking], city: Int, date: Int) -> Bool {
+  any booking in bookings { booking.city == city and booking.date == date }
 }
 
 // Rule 10 of NOTES.md, given each concert's date: any run that would be too long has a gap in it.
@@ -134,35 +137,34 @@ pub fn Tour.days_between(self, date: Date, later: Date) -> Int {
   time.days_between(@dates[date], @dates[later])
 }
 
-// In hundredths of an hour: 24 hours for each day until the next concert, less the reserve.
-pub spec fn Tour.allowance(self, concert: Int) -> Int {
+// In hundredths of an hour: 24 hours for each day between two concerts, less the reserve.
+pub spec fn Tour.allowance(self, date: Date, later: Date) -> Int {
   opaque
 
-  require 0 <= concert < @dates.size - 1
-
-  2400 * (@dates[concert + 1].day_number() - @dates[concert].day_number()) - @reserve.units
+  2400 * @days_apart(date, later) - @reserve.units
 }
 
-// Returns the time there is for travel after a concert, which may be less than none.
-pub fn Tour.hours_after(self, concert: Int) -> Hours {
-  claim 0 <= concert < @dates.size - 1 and result.units == @allowance(concert)
+// Returns the time there is for travel between concerts on two dates, which may be less than none.
+pub fn Tour.hours_between(self, date: Date, later: Date) -> Hours {
+  claim result.units == @allowance(date, later)
 
   day: Hours = 24
-  day * time.days_between(@dates[concert], @dates[concert + 1]) - @reserve
+  day * @days_between(date, later) - @reserve
 }
 
-// Returns the cheapest way to get from a concert in one city to the next concert in another. Of
-// those that cost the same, it's the quickest, and then the first.
-pub fn Tour.journey_after(self, concert: Int, from: City, to: City) -> Journey? {
+// Returns the cheapest way to get from one concert to the next. Of those that cost the same, it's
+// the quickest, and then the first.
+pub fn Tour.journey_between(self, from: Stop, to: Stop) -> Journey? {
+  spec choices = @journeys[from.city][to.city]
   claim match result {
-    some(chosen) => is_cheapest_in_time(chosen, @journeys[from][to], @allowance(concert))
-    none => every journey in @journeys[from][to] { journey.hours.units > @allowance(concert) }
+    some(chosen) => is_cheapest_in_time(chosen, choices, @allowance(from.date, to.date))
+    none => every journey in choices { journey.hours.units > @allowance(from.date, to.date) }
   }
 
-  claim if result is some(chosen) { wins_ties(chosen, @journeys[from][to]) }
+  claim if result is some(chosen) { wins_ties(chosen, choices) }
 
-  allowed = @hours_after(concert)
-  @journeys[from][to]
+  allowed = @hours_between(from.date, to.date)
+  @journeys[from.city][to.city]
     .filter(journey => journey.hours <= allowed)
     .min_by(journey => (journey.cost, journey.hours))
 }

@@ -13,7 +13,8 @@ fn two_cities(days_apart: Int, reserve: Span, journeys: [Journey]) -> Tour {
 }
 
 fn chosen(days_apart: Int, reserve: Span) -> Journey? {
-  two_cities(days_apart, reserve, [flight, coach, train]).journey_after(0, 0, 1)
+  two_cities(days_apart, reserve, [flight, coach, train])
+    .journey_between(Stop { date: 0, city: 0 }, Stop { date: 1, city: 1 })
 }
 
 test "it takes the cheapest journey that arrives in time, even with none to spare" {
@@ -29,9 +30,21 @@ test "it takes the cheapest journey that arrives in time, even with none to spar
 test "of journeys that cost the same, it takes the quickest and then the first" {
   express = Journey { ..train, hours: 20, by: "express" }
   sleeper = Journey { ..express, by: "sleeper" }
-  expect two_cities(1, 0, [train, express, sleeper]).journey_after(0, 0, 1) == express
+  expect two_cities(1, 0, [train, express, sleeper])
+      .journey_between(Stop { date: 0, city: 0 }, Stop { date: 1, city: 1 })
+    == express
 }
 
 test "a journey goes one way" {
-  expect two_cities(1, 0, [flight]).journey_after(0, 1, 0) is none
+  expect two_cities(1, 0, [flight])
+      .journey_between(Stop { date: 0, city: 1 }, Stop { date: 1, city: 0 })
+    is none
+}
+
+test "skipping a date adds a day for travel, and the reserve is taken off once" {
+  var plan = Tour { ..samples.without_journeys(2, spare: 1), reserve: 18 }
+  plan.journeys[0][1] = [flight, coach]
+  start = Stop { date: 0, city: 0 }
+  expect plan.journey_between(start, Stop { date: 1, city: 1 }) == flight
+  expect plan.journey_between(start, Stop { date: 2, city: 1 }) == coach
 }

@@ -350,7 +350,7 @@ proof fn level_rival_can_go_on<C: Cell + Plain>(
 spec fn is_read(
   plan: Tour,
   minimum: Int,
-  order: [City],
+  order: [Stop],
   last: Item,
   unplayed: Subset,
   left: Int,
@@ -366,7 +366,7 @@ spec fn is_behind_or_level(
   rival: Rival,
   plan: Tour,
   minimum: Int,
-  order: [City],
+  order: [Stop],
   last: Item,
   unplayed: Subset,
   left: Int,
@@ -386,7 +386,7 @@ spec fn is_behind_or_level(
 proof fn reading_goes_on(
   plan: Tour,
   minimum: Int,
-  order: [City],
+  order: [Stop],
   last: Item,
   unplayed: Subset,
   choice: Choice,
@@ -396,14 +396,21 @@ proof fn reading_goes_on(
   require is_read(plan, minimum, order, last, unplayed, choice.cents), order.size < plan.cities.size
   require is_best_choice(choice, plan, order.size, last, unplayed)
 
-  claim is_read(plan, minimum, order + [choice.city], choice.city, later, choice.onward)
+  claim is_read(
+    plan,
+    minimum,
+    order + [Stop { date: order.size, city: choice.city }],
+    choice.city,
+    later,
+    choice.onward,
+  )
 
   prove every rival: Rival {
     is_behind_or_level(
       rival,
       plan,
       minimum,
-      order + [choice.city],
+      order + [Stop { date: order.size, city: choice.city }],
       choice.city,
       later,
       choice.onward,

@@ -1,6 +1,8 @@
 part of itinerary
 
-pub spec fn Itinerary.as_rival(self) -> Rival { Rival { order: @order, clash: no_clash } }
+pub spec fn Itinerary.as_rival(self) -> Rival {
+  Rival { order: @order.map(stop => stop.city), clash: no_clash }
+}
 
 pub proof fn is_a_rival(found: Itinerary, plan: Tour) {
   spec rival = found.as_rival()
@@ -11,20 +13,20 @@ pub proof fn is_a_rival(found: Itinerary, plan: Tour) {
     and rival.is_possible(plan)
     and rival.total(plan) == found.total.units
 
-  prove every concert, city in found.order {
-    every earlier in 0..concert { found.order[earlier] != city }
+  prove every concert, city in rival.order {
+    every earlier in 0..concert { rival.order[earlier] != city }
   } by {
-    prove found.order.count_of(city) == found.order.count(each => each == city)
+    prove rival.order.count_of(city) == found.order.count(stop => stop.city == city)
   }
 
   prove every concert, leg in found.legs { rival.leg(plan, concert) == leg.cost.units }
 }
 
-proof fn neither_is_ahead(a: Rival, b: Rival, size: Int, concerts: Int) {
-  require a.has_size(size), b.has_size(size), concerts <= size
-  require answers.wins_tie(a.order, b), answers.wins_tie(b.order, a)
+proof fn neither_is_ahead(a: [Stop], b: [Stop], as_a: Rival, as_b: Rival, concerts: Int) {
+  require answers.begins(a, as_a), answers.begins(b, as_b), concerts <= a.size == b.size
+  require answers.wins_tie(a, as_b), answers.wins_tie(b, as_a)
   decreases concerts
-  claim a.matches(b, 0, concerts)
+  claim every concert in 0..concerts { a[concert] == b[concert] }
 
-  if concerts > 0 { neither_is_ahead(a, b, size, concerts - 1) }
+  if concerts > 0 { neither_is_ahead(a, b, as_a, as_b, concerts - 1) }
 }

@@ -358,9 +358,9 @@ spec fn are_listed_before(
     and (every booking in listed {
       booking.total_without.units < best
         and answers.can_be_had(plan, booking)
-        and is_before(booking.concert, booking.city, concert, city)
+        and is_before(booking.date, booking.city, concert, city)
     })
-    and listed.all_distinct(booking => (booking.concert, booking.city))
+    and listed.all_distinct(booking => (booking.date, booking.city))
 }
 
 spec fn is_before(concert: Int, city: Int, next_concert: Int, next_city: Int) -> Bool {

@@ -40,7 +40,7 @@ pub proof fn route_is_the_answer(route: Route, legs: Fares, plan: Tour) {
 
 // No order is cheaper than `cents`, or ties and is ahead so far. One that's level has played
 // the same cities, and has `left` to spend.
-spec fn is_read(order: [City], legs: Fares, cents: Int, played: Subset, left: Int) -> Bool {
+spec fn is_read(order: [Stop], legs: Fares, cents: Int, played: Subset, left: Int) -> Bool {
   opaque
 
   every rival: Rival {
@@ -52,7 +52,7 @@ spec fn is_read(order: [City], legs: Fares, cents: Int, played: Subset, left: In
 
 spec fn is_behind_or_level(
   rival: Rival,
-  order: [City],
+  order: [Stop],
   legs: Fares,
   cents: Int,
   played: Subset,
@@ -66,7 +66,7 @@ spec fn is_behind_or_level(
 }
 
 proof fn reading_goes_on(
-  order: [City],
+  order: [Stop],
   legs: Fares,
   cents: Int,
   played: Subset,
@@ -75,7 +75,7 @@ proof fn reading_goes_on(
   limit: Int,
   next: Item,
 ) {
-  spec last = order[order.size - 1]
+  spec last = order[order.size - 1].city
 
   require is_read(order, legs, cents, played, left), 1 <= order.size < legs.size
   require is_layer(cells, legs, order.size, 0, limit), cents <= limit, 0 <= last < subsets.max_items
@@ -86,7 +86,7 @@ proof fn reading_goes_on(
   }
 
   claim is_read(
-    order + [next],
+    order + [Stop { date: order.size, city: next }],
     legs,
     cents,
     played | subsets.only(next),
@@ -104,7 +104,7 @@ pub spec fn are_savings(listed: [Constraint], legs: Fares, limit: Int) -> Bool {
     and (every booking in listed {
       booking.total_without.units < legs.base + limit and can_be_had(booking, legs)
     })
-    and listed.all_distinct(booking => (booking.concert, booking.city))
+    and listed.all_distinct(booking => (booking.date, booking.city))
 }
 
 spec fn lists(listed: [Constraint], legs: Fares, rival: Rival) -> Bool {
@@ -145,8 +145,7 @@ proof fn sorting_keeps_a_layer(cells: [Finish], tours: [Finish], legs: Fares, li
 }
 
 spec fn is_numbered(booking: Constraint, moved: Int) -> Bool {
-  0 <= booking.city < subsets.max_items
-    and moved == booking.concert * subsets.max_items + booking.city
+  0 <= booking.city < subsets.max_items and moved == booking.date * subsets.max_items + booking.city
 }
 
 // Of the first `count` tours, the cheapest for each booking is listed, if it's below the limit.
@@ -172,7 +171,7 @@ spec fn are_firsts(
           and booking.total_without.units == base + tours[at].cents
       }
     })
-    and listed.all_distinct(booking => (booking.concert, booking.city))
+    and listed.all_distinct(booking => (booking.date, booking.city))
 }
 
 proof fn firsts_are_savings(listed: [Constraint], tours: [Finish], legs: Fares, limit: Int) {

@@ -53,7 +53,7 @@ proof fn fewer_stay_needed(plan: Tour, moved: [Booking], fewer: [Booking], goal:
 }
 
 proof fn kept_is_needed(kept: Booking, plan: Tour, moved: [Booking], others: [Booking], goal: Int) {
-  require not rivals.is_free(plan, kept.city, kept.concert)
+  require not rivals.is_free(plan, kept.city, kept.date)
   require every booking in moved { booking == kept or others.has(booking) }
   require every rival: Rival {
     if rival.is_possible_without(plan, others) { rival.total(plan) > goal }
