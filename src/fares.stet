@@ -40,7 +40,11 @@ pub spec fn Fares.are_of(self, plan: Tour) -> Bool {
     every from in 0..@size {
       @is_free(from, concert) == rivals.is_free(plan, from, concert) and every to in 0..@size {
         @fare(concert, from, to)
-          == if concert == @size - 1 { 0 } else { rivals.fare(plan, concert, from, to) }
+          == if concert == @size - 1 {
+            0
+          } else {
+            rivals.least_cost(plan.journeys[from][to], plan.allowance(concert, concert + 1))
+          }
       }
     }
   }

@@ -95,8 +95,8 @@ test "the table's size is known in advance" {
   size = each(1, 2, 8)
   plan = samples.connected(size, (_, _) => 1)
   cells = List.filled_by(size, played => subsets.choose(size, played) * (size - played)).sum()
-  expect table_bytes(plan) == 4 * cells
-  expect table_bytes(samples.connected(32, (_, _) => tour.max_cost)) == 1 << 39
+  expect table_bytes(plan) == (4 * cells, 0)
+  expect table_bytes(samples.connected(32, (_, _) => tour.max_cost)) == (1 << 39, 0)
 }
 
 test "a dear journey only doubles the table if there's time to take it" {
@@ -111,4 +111,26 @@ test "narrow cells needn't hold the cost of a journey that's too slow" {
   var plan = samples.connected(3, (_, _) => 1)
   plan.journeys[0][1] = [tour.Journey { cost: tour.max_cost, hours: 25 }]
   expect summary(solve(plan).best) == Best { total: 2, order: daily([0, 2, 1]) }
+}
+
+type FewCities = Int where 1 <= it <= 5
+type FewSpare = Int where 0 <= it <= 3
+
+test "it agrees with trying every choice of dates and order" (
+  size: FewCities,
+  spare: FewSpare,
+  seed: u64,
+  rows_per_range: RangeRows,
+) {
+  plan = samples.with_rest(samples.drawn(size, seed, each(units)), spare, seed)
+  solution = solve(plan, rows_per_range)
+  expect summary(solution.best) == model.cheapest(plan)
+  expect constraints_in(solution) == model.constraints(plan)
+}
+
+test "the table's size is known in advance with spare dates too" (spare: FewSpare, seed: u64) {
+  plan = samples.with_rest(samples.connected(6, (_, _) => tour.max_cost), spare, seed)
+  cells = finishing_layers<Wide>(plan, 16).layers
+    .sum(layers => layers.sum(layer => subsets.choose(6, layer.played) * (6 - layer.played)))
+  expect table_bytes(plan).0 == 8 * cells
 }

@@ -214,6 +214,31 @@ inline fn Layer.fill_row<C: Cell + Plain>(self, fares: Fares<C>, subset: Subset,
   })
 }
 
+// Keeps the smaller of each cell and the other layer's.
+pub fn Layer.lower_to<C: Cell + Plain>(edit self, other: Layer<C>, rows_per_range: Int) {
+  require other.city_count == @city_count, other.played == @played, other.cells.size == @cells.size
+  require rows_per_range > 0
+  claim @city_count == other.city_count and @played == other.played
+  claim every played: Subset {
+    every city in 0..max_items {
+      @at(played, city) == min((old self).at(played, city), other.at(played, city))
+    }
+  }
+
+  @cells.parallel_chunks(rows_per_range * (@city_count - @played), (start, edit range) => {
+    lower_range(edit range, other.cells[start..start + range.size])
+  })
+}
+
+simd fn lower_range<C: Cell + Plain>(edit cells: [C], others: [C]) {
+  require others.size == cells.size
+  claim every index, cell in cells {
+    cell.number() == min((old cells)[index].number(), others[index].number())
+  }
+
+  for index, edit cell in cells { cell = cell.or_sum(others[index], C.of_cents(0)) }
+}
+
 // Joins a layer that was built from one end of the tour to one from the other, with a single
 // concert between them. Returns the least cost of a whole tour with each city at that concert.
 pub fn Layer.meet<C: Cell + Plain>(self, other: Layer<C>, rows_per_range: Int) -> List<Int?> {

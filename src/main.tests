@@ -73,6 +73,194 @@ test "a city whose only journey is too slow isn't named" with scenarios {
   })
 }
 
+test "it chooses the dates, with or without a limit on concerts in a row" with scenarios {
+  with_tool(() => {
+    halls = """
+      city,2027-05-01,2027-05-02,2027-05-03,2027-05-04,2027-05-05,2027-05-06,2027-05-07
+      Vienna,free,Opera,Opera,free,Gala,Gala,Gala
+      Prague,Recital,free,free,Recital,Recital,free,free
+      Berlin,Ballet,free,free,Ballet,Ballet,free,Ballet
+      Munich,free,Gala,free,free,free,Ballet,free
+      Paris,Recital,Recital,Recital,Recital,free,free,free
+      """
+    journeys = """
+      from,to,cost,hours,by
+      Vienna,Prague,4200.00,4.5,coach
+      Vienna,Munich,5100.00,5,coach
+      Vienna,Berlin,8300.00,9,coach
+      Vienna,Paris,21000.00,5.5,air
+      Prague,Berlin,4400.00,4.5,coach
+      Prague,Munich,4750.50,5,coach
+      Prague,Paris,19500.00,5,air
+      Berlin,Munich,6900.00,7.5,coach
+      Berlin,Paris,11800.00,14,coach
+      Berlin,Paris,18500.00,5,air
+      Munich,Paris,9900.00,12.5,coach
+      Munich,Paris,14200.00,6,train
+      """
+    write_file("halls", halls)
+    write_file("journeys", journeys)
+    expected = """
+      Date        City               Cost  Hours  Allowed  By
+      2027-05-01  (no concert)
+      2027-05-02  Berlin
+      2027-05-03  Prague         4,400.00    4.5       10  coach
+      2027-05-04  Vienna         4,200.00    4.5       10  coach
+      2027-05-05  Munich         5,100.00      5       10  coach
+      2027-05-06  (no concert)
+      2027-05-07  Paris          9,900.00   12.5       34  coach
+      Total                     23,600.00
+
+      No booking constrains the tour: it would cost the same with every hall free.
+
+      """
+    expect run_command("halls journeys --reserve 14 --both-ways")
+      == CommandResult { stdout: expected }
+
+    rested = """
+      Date        City               Cost  Hours  Allowed  By
+      2027-05-01  Vienna
+      2027-05-02  Prague         4,200.00    4.5       10  coach
+      2027-05-03  (no concert)
+      2027-05-04  Munich         4,750.50      5       34  coach
+      2027-05-05  (no concert)
+      2027-05-06  Berlin         6,900.00    7.5       34  coach
+      2027-05-07  Paris         18,500.00      5       10  air
+      Total                     34,350.50
+
+      Moving any one of these bookings would make the tour cheaper:
+      Date        City    Booking      Total     Saving
+      2027-05-01  Berlin  Ballet   23,600.00  10,750.50
+      2027-05-04  Berlin  Ballet   25,400.00   8,950.50
+      2027-05-04  Prague  Recital  27,350.50   7,000.00
+      2027-05-05  Berlin  Ballet   27,650.50   6,700.00
+      2027-05-01  Prague  Recital  27,700.00   6,650.50
+      2027-05-01  Paris   Recital  27,700.00   6,650.50
+
+      With every hall free, it would cost 23,600.00.
+
+      """
+    expect run_command("halls journeys --reserve 14 --both-ways --in-a-row 2")
+      == CommandResult { stdout: rested }
+  })
+}
+
+test "in a tie a concert beats no concert, and a run goes on into the new year" with scenarios {
+  with_tool(() => {
+    halls = """
+      city,2027-12-29,2027-12-31,2028-01-01,2028-01-02,2028-01-03,2028-01-04,2028-01-05
+      Vienna,Opera,free,free,free,free,free,free
+      Prague,Recital,free,free,free,free,free,free
+      Berlin,free,free,free,free,free,free,free
+      Munich,free,free,free,free,free,free,free
+      """
+    journeys = """
+      from,to,cost,hours,by
+      Vienna,Prague,1000.00,3,coach
+      Vienna,Berlin,1000.00,3,coach
+      Vienna,Munich,1000.00,3,coach
+      Prague,Berlin,1000.00,3,coach
+      Prague,Munich,1000.00,3,coach
+      Berlin,Munich,1000.00,3,coach
+      """
+    write_file("halls", halls)
+    write_file("journeys", journeys)
+    expected = """
+      Date        City              Cost  Hours  Allowed  By
+      2027-12-29  Berlin
+      2027-12-31  Vienna        1,000.00      3       34  coach
+      2028-01-01  Prague        1,000.00      3       10  coach
+      2028-01-02  (no concert)
+      2028-01-03  Munich        1,000.00      3       34  coach
+      2028-01-04  (no concert)
+      2028-01-05  (no concert)
+      Total                     3,000.00
+
+      No booking constrains the tour: it would cost the same with every hall free.
+
+      """
+    expect run_command("halls journeys --reserve 14 --both-ways --in-a-row 2")
+      == CommandResult { stdout: expected }
+  })
+}
+
+test "bookings that matter together are found within the limit" with scenarios {
+  with_tool(() => {
+    halls = """
+      city,2027-05-01,2027-05-02,2027-05-03,2027-05-04,2027-05-05
+      Vienna,free,Opera,Opera,Opera,Opera
+      Prague,Recital,free,Recital,Recital,Recital
+      Berlin,Ballet,Ballet,free,Ballet,Ballet
+      Munich,Gala,Gala,free,Gala,Gala
+      """
+    journeys = """
+      from,to,cost,hours,by
+      Vienna,Prague,4200.00,4.5,coach
+      Vienna,Munich,5100.00,5,coach
+      Vienna,Berlin,8300.00,9,coach
+      Prague,Berlin,4400.00,4.5,coach
+      Prague,Munich,4750.50,5,coach
+      Berlin,Munich,6900.00,7.5,coach
+      """
+    write_file("halls", halls)
+    write_file("journeys", journeys)
+    expected = """
+      The tour is impossible.
+
+      Moving just one booking can't make the tour possible.
+      Moving all of these would, for a total of 13,700.00:
+      Date        City    Booking
+      2027-05-01  Berlin  Ballet
+      2027-05-04  Vienna  Opera
+      2027-05-05  Munich  Gala
+
+      With every hall free, it would cost 13,700.00.
+
+      """
+    expect run_command("halls journeys --reserve 14 --both-ways --in-a-row 2")
+      == CommandResult { exit_code: 1, stdout: expected }
+  })
+}
+
+test "the first twelve dates can go unused" with scenarios {
+  with_tool(() => {
+    halls = """
+      city,2027-05-01,2027-05-02,2027-05-03,2027-05-04,2027-05-05,2027-05-06,2027-05-07,2027-05-08,2027-05-09,2027-05-10,2027-05-11,2027-05-12,2027-05-13,2027-05-14
+      Vienna,Opera,Opera,Opera,Opera,Opera,Opera,Opera,Opera,Opera,Opera,Opera,Opera,free,Opera
+      Prague,Recital,Recital,Recital,Recital,Recital,Recital,Recital,Recital,Recital,Recital,Recital,Recital,Recital,free
+      """
+    journeys = """
+      from,to,cost,hours,by
+      Vienna,Prague,4200.00,4.5,coach
+      """
+    write_file("halls", halls)
+    write_file("journeys", journeys)
+    expected = """
+      Date        City              Cost  Hours  Allowed  By
+      2027-05-01  (no concert)
+      2027-05-02  (no concert)
+      2027-05-03  (no concert)
+      2027-05-04  (no concert)
+      2027-05-05  (no concert)
+      2027-05-06  (no concert)
+      2027-05-07  (no concert)
+      2027-05-08  (no concert)
+      2027-05-09  (no concert)
+      2027-05-10  (no concert)
+      2027-05-11  (no concert)
+      2027-05-12  (no concert)
+      2027-05-13  Vienna
+      2027-05-14  Prague        4,200.00    4.5       10  coach
+      Total                     4,200.00
+
+      No booking constrains the tour: it would cost the same with every hall free.
+
+      """
+    expect run_command("halls journeys --reserve 14 --both-ways")
+      == CommandResult { stdout: expected }
+  })
+}
+
 test "dates that can't keep the limit are blamed before the journeys" with scenarios {
   with_tool(() => {
     halls = """
@@ -399,6 +587,10 @@ fn expected_bookings(plan: Tour, best: Money?) -> List<Text> {
 }
 
 fn expected_blame(plan: Tour) -> Text {
+  if plan.in_a_row is some(most) and model.choices_of_dates(plan).is_empty() {
+    return "These dates can't hold {plan.cities.size} concerts with at most {most} in a row.\n"
+  }
+
   var unlisted = copy plan.cities
   for from, row in plan.journeys {
     for to, choices in row {
@@ -411,18 +603,12 @@ fn expected_blame(plan: Tour) -> Text {
   unlisted.map(name => "No journey is listed to or from {name}.\n").join("")
 }
 
-type SmallSize = Int where 1 <= it <= 6
-
-// The proofs start after the sheets are read, and stop before the answer is put into words.
-test "from the sheets to the printed rows, it agrees with trying every order" (
-  size: SmallSize,
-  seed: u64,
-) with scenarios {
-  plan = samples.drawn(size, seed, 1234.56)
+fn expect_printed_rows(plan: Tour) {
   (best, ideal) = (model.cheapest(plan), model.cheapest(plan.without_bookings()))
   with_tool(() => {
     write_sheets(plan)
-    result = run_command("halls journeys --reserve {plan.reserve}")
+    limit = if plan.in_a_row is some(most) { " --in-a-row {most}" } else { "" }
+    result = run_command("halls journeys --reserve {plan.reserve}{limit}")
     expect result.exit_code == if best is none { 1 } else { 0 }
     (itinerary, some(bookings)) = result.stdout.cut_text("\n\n") else panic("there are two parts")
     if best is some(found) {
@@ -443,4 +629,25 @@ test "from the sheets to the printed rows, it agrees with trying every order" (
       some(wanted) => "it would cost {wanted.total}."
     })
   })
+}
+
+type SmallSize = Int where 1 <= it <= 6
+
+// The proofs start after the sheets are read, and stop before the answer is put into words.
+test "from the sheets to the printed rows, it agrees with trying every order" (
+  size: SmallSize,
+  seed: u64,
+) with scenarios {
+  expect_printed_rows(samples.drawn(size, seed, 1234.56))
+}
+
+type FewCities = Int where 1 <= it <= 5
+type FewSpare = Int where 0 <= it <= 3
+
+test "the printed rows agree with trying every choice of dates too" (
+  size: FewCities,
+  spare: FewSpare,
+  seed: u64,
+) with scenarios {
+  expect_printed_rows(samples.with_rest(samples.drawn(size, seed, 1234.56), spare, seed))
 }

@@ -40,6 +40,24 @@ pub spec fn is_schedule(schedule: [Night], plan: Tour) -> Bool {
     }
 }
 
+// They have every schedule's night for each concert, and have none twice.
+pub spec fn are_choices(choices: [List<Night>], plan: Tour) -> Bool {
+  choices.size == plan.cities.size
+    and every concert, listed in choices { are_choices_for(concert, listed, plan) }
+}
+
+pub spec fn are_choices_for(concert: Int, listed: [Night], plan: Tour) -> Bool {
+  opaque
+
+  listed.all_distinct(night => night)
+    and (every night in listed {
+      night.date < plan.dates.size and (concert != 0 or may_open(plan, night))
+    })
+    and every schedule: List<Night> {
+      if is_schedule(schedule, plan) and schedule.get(concert) is some(night) { listed.has(night) }
+    }
+}
+
 // Returns the night of the concert after this one, if it can be played on `date`.
 pub fn Night.next_on(self, plan: Tour, concert: Int, date: Date) -> Night? {
   claim every next: Night {
@@ -69,6 +87,8 @@ fn full_stamina(plan: Tour, concert: Int) -> Int {
 
 // Returns each concert's nights, in order of date. They're just those that some schedule has.
 pub fn by_concert(plan: Tour) -> List<List<Night>> {
+  claim are_choices(result, plan)
+
   var choices = reachable(plan)
   for concert in reverse 0..plan.cities.size - 1 {
     choices[concert] = choices[concert].filter(

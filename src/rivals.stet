@@ -3,12 +3,13 @@
 part proofs/rivals
 
 import ./fares { no_way }
+import ./nights { Night }
 import ./subsets { Count, Item, Subset, max_items }
 import ./tour { Booking, Date, Journey, Stop, Tour }
 
-// `order` has each concert's city. `clash` is the one concert whose hall is booked, if there is
-// one.
-pub spec data Rival { order: List<Int>, clash: Int }
+// `order` has each concert's city, and `nights` says when it's played. `clash` is the one concert
+// whose hall is booked, if there is one.
+pub spec data Rival { order: List<Int>, nights: List<Night> = [], clash: Int }
 
 pub const no_clash = -1
 
@@ -19,7 +20,13 @@ pub spec fn Rival.city(self, concert: Int) -> Item {
   if @order.get(concert) is some(city) and 0 <= city < max_items { city } else { 0 }
 }
 
-pub spec fn Rival.date(self, concert: Int) -> Date { concert.clamp(0, max_items) }
+pub spec fn Rival.night(self, concert: Int) -> Night {
+  opaque
+
+  @nights.get(concert) else Night { date: 0, stamina: 0 }
+}
+
+pub spec fn Rival.date(self, concert: Int) -> Date { @night(concert).date }
 
 pub spec fn Rival.stop(self, concert: Int) -> Stop {
   Stop { date: @date(concert), city: @city(concert) }
@@ -33,15 +40,16 @@ pub spec fn Rival.plays_each_once(self, size: Int) -> Bool {
   }
 }
 
-// It keeps rules 1 to 3 of NOTES.md, once the booking at its clash is moved.
+// It keeps rules 1 to 3 and 10 of NOTES.md, once the booking at its clash is moved.
 pub spec fn Rival.is_possible(self, plan: Tour) -> Bool {
   opaque
 
   size = plan.cities.size
   @plays_each_once(size)
+    and nights.may_open(plan, @night(0))
     and no_clash <= @clash < size
     and (every concert in 0..size {
-      is_free(plan, @city(concert), concert) == (concert != @clash)
+      is_free(plan, @city(concert), @date(concert)) == (concert != @clash)
     })
     and every concert in 0..size - 1 { @leg(plan, concert) != no_way }
 }
@@ -52,9 +60,11 @@ pub spec fn Rival.is_possible_without(self, plan: Tour, moved: [Booking]) -> Boo
 
   size = plan.cities.size
   @plays_each_once(size)
+    and nights.may_open(plan, @night(0))
     and @clash == no_clash
     and (every concert in 0..size {
-      is_free(plan, @city(concert), concert) or tour.is_listed(moved, @city(concert), concert)
+      is_free(plan, @city(concert), @date(concert))
+        or tour.is_listed(moved, @city(concert), @date(concert))
     })
     and every concert in 0..size - 1 { @leg(plan, concert) != no_way }
 }
@@ -70,22 +80,24 @@ pub spec fn Rival.cost_to(self, plan: Tour, concert: Int) -> Int {
 }
 
 pub spec fn Rival.leg(self, plan: Tour, concert: Int) -> Int {
-  fare(plan, concert, @city(concert), @city(concert + 1))
+  fare(plan, concert, @night(concert), @night(concert + 1), @city(concert), @city(concert + 1))
 }
 
-pub spec fn is_free(plan: Tour, city: Int, concert: Int) -> Bool {
-  plan.halls.get(city) is some(row) and row.get(concert) is some(:free)
+pub spec fn is_free(plan: Tour, city: Int, date: Int) -> Bool {
+  plan.halls.get(city) is some(row) and row.get(date) is some(:free)
 }
 
-// The cost in cents of the cheapest journey that fits after a concert, or else `no_way`.
-pub spec fn fare(plan: Tour, concert: Int, from: Int, to: Int) -> Int {
+// The cost in cents of the cheapest journey that fits between a concert and the next. It's `no_way`
+// if there's none, or if their nights would break the limit on concerts in a row.
+pub spec fn fare(plan: Tour, concert: Int, night: Night, next: Night, from: Int, to: Int) -> Int {
   opaque
 
   claim 0 <= result <= no_way
 
   size = plan.cities.size
-  if not (0 <= concert < size - 1 and 0 <= from < size and 0 <= to < size) { return no_way }
-  least_cost(plan.journeys[from][to], plan.allowance(concert, concert + 1))
+  if not (0 <= from < size and 0 <= to < size) { return no_way }
+  if not nights.may_follow(plan, concert, night, next) { return no_way }
+  least_cost(plan.journeys[from][to], plan.allowance(night.date, next.date))
 }
 
 pub spec fn least_cost(choices: [Journey], allowed: Int) -> Int {
@@ -104,17 +116,24 @@ pub spec fn least_cost(choices: [Journey], allowed: Int) -> Int {
 }
 
 // A fare is the cost of the journey that the itinerary takes.
-pub proof fn fare_is_the_chosen_journeys(plan: Tour, concert: Int, from: Int, to: Int) {
-  require 0 <= concert < plan.cities.size - 1
+pub proof fn fare_is_the_chosen_journeys(
+  plan: Tour,
+  concert: Int,
+  night: Night,
+  next: Night,
+  from: Int,
+  to: Int,
+) {
+  spec start = Stop { date: night.date, city: from }
+  spec end = Stop { date: next.date, city: to }
+
+  require nights.may_follow(plan, concert, night, next)
   require 0 <= from < plan.cities.size, 0 <= to < plan.cities.size
-  claim fare(plan, concert, from, to)
-    == match plan.journey_between(
-      Stop { date: concert, city: from },
-      Stop { date: concert + 1, city: to },
-    ) {
-      some(journey) => journey.cost.units
-      none => no_way
-    }
+
+  claim fare(plan, concert, night, next, from, to) == match plan.journey_between(start, end) {
+    some(journey) => journey.cost.units
+    none => no_way
+  }
 }
 
 // So `no_way` can stand for the minimum of an impossible tour, and hides no saving.

@@ -67,7 +67,9 @@ pub fn solve(plan: Tour, room: Int, blocks_per_range: Int = default_blocks_per_r
     }
   }
 
-  if plan.cities.size < min_cities_to_prune { return complete(plan, room, none, :unknown) }
+  if plan.cities.size < min_cities_to_prune or plan.spare_dates() > 0 {
+    return complete(plan, room, none, :unknown)
+  }
 
   legs = Fares.of(plan)
   all_free = legs.without_bookings()
@@ -135,7 +137,7 @@ fn complete(plan: Tour, room: Int, take priced: Priced?, all_free: Verdict) -> S
 pub fn cheapest(plan: Tour, room: Int) -> Itinerary? {
   claim if succeeds { itinerary.is_best(plan, result) }
 
-  verdict: Verdict = if plan.cities.size < min_cities_to_prune {
+  verdict: Verdict = if plan.cities.size < min_cities_to_prune or plan.spare_dates() > 0 {
     :unknown
   } else {
     pruned_cheapest(Fares.of(plan), Effort(plan, room, default_blocks_per_range))

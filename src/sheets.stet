@@ -29,12 +29,13 @@ pub fn read_halls(sheet: Str) -> Tour {
     if name.is_empty() { row.refuse("the city has no name") }
     if find_city(cities, name) is not none { row.refuse("\"{name}\" is listed twice") }
     cities.push(name)
-    halls.push(List.filled_by(dates.size, concert => read_hall(row, concert, dates[concert])))
+    halls.push(List.filled_by(dates.size, at => read_hall(row, at + 1, dates[at])))
   }
 
-  if cities.size != dates.size {
+  if cities.is_empty() or not 0 <= dates.size - cities.size <= tour.max_spare_dates {
     counts = "{dates.size.with_noun("date", "dates")} and {cities.size.with_noun("city", "cities")}"
-    header.refuse("each city needs one date, but the sheet has {counts}")
+    rule = "each city needs one date, and up to {tour.max_spare_dates} more may be spare"
+    header.refuse("{rule}, but the sheet has {counts}")
   }
 
   journeys = List.filled(cities.size, List.filled(cities.size, List<Journey>()))
@@ -62,8 +63,8 @@ fn read_dates(header: Row) -> List<time.Date> {
 
 // An empty cell is refused, since some people leave the free dates empty and others the booked
 // ones.
-fn read_hall(row: Row, concert: Int, date: time.Date) -> Hall {
-  cell = row.cell(concert + 1)
+fn read_hall(row: Row, column: Int, date: time.Date) -> Hall {
+  cell = row.cell(column)
   if cell.is_empty() {
     row.refuse("{date} is empty: write \"free\", or what the hall is booked for")
   }

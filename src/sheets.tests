@@ -49,8 +49,8 @@ test halls_mistake {
   "city,2027-02-30\nA,free"         => `1: "2027-02-30" isn't a date such as 2027-05-31`
   "city,2027-05-02,2027-05-01"      => "1: the dates have to rise, but 2027-05-01 follows 2027-05-02"
   "city,2027-05-01,2027-05-01"      => "1: the dates have to rise, but 2027-05-01 follows 2027-05-01"
-  "city,2027-05-01"                 => "1: each city needs one date, but the sheet has 1 date and 0 cities"
-  "city,2027-05-01\nA,x\nB,x"       => "1: each city needs one date, but the sheet has 1 date and 2 cities"
+  "city,2027-05-01"                 => "1: each city needs one date, and up to 12 more may be spare, but the sheet has 1 date and 0 cities"
+  "city,2027-05-01\nA,x\nB,x"       => "1: each city needs one date, and up to 12 more may be spare, but the sheet has 1 date and 2 cities"
   "city,2027-05-01\n\nA,free,free"  => "3: expected 2 cells as in the header, but found 3"
   "city,2027-05-01\n,free"          => "2: the city has no name"
   "city,2027-05-01\nA,free\na,free" => `3: "a" is listed twice`
@@ -67,6 +67,19 @@ test "a tour can have 32 cities and no more" {
   rows = List.filled_by(size, city => "\nCity {city}{",free".repeat(size)}").join("")
   expected = if size == 32 { "accepted" } else { "34: a tour can have at most 32 cities" }
   expect halls_mistake("city{dates}{rows}") == expected
+}
+
+test "a tour can have 12 spare dates and no more" {
+  (size, spare) = (each(2, 32), each(-1, 1, 12, 13))
+  dates = List.filled_by(size + spare, year => ",{2000 + year}-01-01").join("")
+  rows = List.filled_by(size, city => "\nCity {city}{",free".repeat(size + spare)}").join("")
+  counts = "{(size + spare).with_noun("date", "dates")} and {size} cities"
+  expect halls_mistake("city{dates}{rows}")
+    == if spare is 1 | 12 {
+      "accepted"
+    } else {
+      "1: each city needs one date, and up to 12 more may be spare, but the sheet has {counts}"
+    }
 }
 
 test journeys_mistake {

@@ -82,7 +82,8 @@ proof fn ending_grows(step: Step, later: Finish, cell: Finish, ending: Rival) {
 
   (legs, concert) = (step.legs, step.concert)
   clash = if legs.is_free(cell.city, concert) { ending.clash } else { concert }
-  longer = rivals.spliced(ending, concert, cell.city, ending, legs.size, clash)
+  longer =
+    rivals.spliced(ending, concert, ending.night(concert), cell.city, ending, legs.size, clash)
   fares.same_cities_cost_the_same(legs, longer, ending, concert + 1, legs.size)
   rivals.plays_one_earlier(longer, ending, concert, legs.size, legs.cities() & ~later.opening)
   prove cell.moved == moved_from(longer, concert)

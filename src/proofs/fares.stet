@@ -147,14 +147,5 @@ pub proof fn freed_alike(legs: Fares, plan: Tour) {
   require legs.are_of(plan), legs.base == 0
   claim legs.without_bookings().stand_for(plan.without_bookings())
 
-  prove every concert in 0..legs.size {
-    every from in 0..legs.size {
-      every to in 0..legs.size {
-        rivals.fare(plan.without_bookings(), concert, from, to)
-          == rivals.fare(plan, concert, from, to)
-      }
-    }
-  }
-
   same_fares_give_same_totals(legs.without_bookings(), plan.without_bookings())
 }

@@ -6,6 +6,7 @@ spec fn is_beginning(
   beginning: Rival,
   plan: Tour,
   concert: Int,
+  night: Night,
   city: Item,
   played: Subset,
   cents: Int,
@@ -13,15 +14,26 @@ spec fn is_beginning(
   opaque
 
   beginning.city(concert) == city
+    and beginning.night(concert) == night
+    and nights.may_open(plan, beginning.night(0))
     and beginning.plays(0, concert, played)
     and beginning.finds_halls_free(plan, 0, concert)
     and beginning.travels(plan, 0, concert, cents)
 }
 
-spec fn has_beginning(plan: Tour, concert: Int, city: Item, played: Subset, cents: Int) -> Bool {
+spec fn has_beginning(
+  plan: Tour,
+  concert: Int,
+  night: Night,
+  city: Item,
+  played: Subset,
+  cents: Int,
+) -> Bool {
   opaque
 
-  any beginning: Rival { is_beginning(beginning, plan, concert, city, played, cents) }
+  any beginning: Rival {
+    is_beginning(beginning, plan, concert, night, city, played, cents)
+  }
 }
 
 spec fn bounds_beginning<C: Cell + Plain>(cells: Layer<C>, plan: Tour, rival: Rival) -> Bool {
@@ -35,6 +47,7 @@ spec fn bounds_beginning<C: Cell + Plain>(cells: Layer<C>, plan: Tour, rival: Ri
 spec fn is_real_beginning<C: Cell + Plain>(
   cells: Layer<C>,
   plan: Tour,
+  night: Night,
   played: Subset,
   city: Item,
 ) -> Bool {
@@ -43,179 +56,238 @@ spec fn is_real_beginning<C: Cell + Plain>(
   cents = cells.at(played, city)
   not cells.has_cell(played, city)
     or cents == C.unreachable().number()
-    or has_beginning(plan, cells.played, city, played, cents)
+    or has_beginning(plan, cells.played, night, city, played, cents)
 }
 
-spec fn is_starting<C: Cell + Plain>(cells: Layer<C>, plan: Tour) -> Bool {
+spec fn is_starting<C: Cell + Plain>(cells: Layer<C>, plan: Tour, night: Night) -> Bool {
   opaque
 
   cells.city_count == plan.cities.size
-    and (every rival: Rival { bounds_beginning(cells, plan, rival) })
+    and (every rival: Rival {
+      rival.night(cells.played) != night or bounds_beginning(cells, plan, rival)
+    })
     and every played: Subset {
-      every city in 0..max_items { is_real_beginning(cells, plan, played, city) }
+      every city in 0..max_items { is_real_beginning(cells, plan, night, played, city) }
     }
 }
 
-proof fn nothing_is_played<C: Cell + Plain>(cells: Layer<C>, plan: Tour) {
-  require cells.city_count == plan.cities.size, cells.played == 0
+spec fn are_starting_on<C: Cell + Plain>(
+  choices: [Night],
+  layers: [Layer<C>],
+  plan: Tour,
+  played: Int,
+) -> Bool {
+  opaque
+
+  layers.size == choices.size and every pick, cells in layers {
+    cells.city_count == plan.cities.size
+      and cells.played == played
+      and is_starting(cells, plan, choices[pick])
+  }
+}
+
+proof fn nothing_is_played<C: Cell + Plain>(cells: Layer<C>, plan: Tour, night: Night) {
+  require cells.city_count == plan.cities.size, cells.played == 0, nights.may_open(plan, night)
   require every played: Subset {
     every city in 0..max_items { cells.at(played, city) == 0 }
   }
 
-  claim is_starting(cells, plan)
+  claim is_starting(cells, plan, night)
 
   prove every played: Subset {
-    every city in 0..max_items { is_real_beginning(cells, plan, played, city) }
+    every city in 0..max_items { is_real_beginning(cells, plan, night, played, city) }
   } by {
-    prove is_beginning(Rival { order: [city], clash: no_clash }, plan, 0, city, played, 0)
+    prove is_beginning(
+      Rival { order: [city], nights: [night], clash: no_clash },
+      plan,
+      0,
+      night,
+      city,
+      played,
+      0,
+    )
   }
 }
 
 spec fn steps_on<C: Cell + Plain>(
   next: Layer<C>,
-  cells: Layer<C>,
-  step: Fares<C>,
-  plan: Tour,
+  layers: [Layer<C>],
+  step: Step,
+  target: Night,
 ) -> Bool {
-  is_starting(cells, plan)
-    and next.follows(cells, step)
-    and next.city_count == plan.cities.size
-    and next.played == cells.played + 1
-    and are_fares(step, plan, cells.played, false)
+  not step.is_backward
+    and are_starting_on(step.nights, layers, step.plan, step.concert)
+    and step.is_least(next, layers, target, step.nights.size)
+    and next.city_count == step.plan.cities.size
+    and next.played == step.concert + 1
 }
 
 proof fn beginning_is_bounded<C: Cell + Plain>(
   next: Layer<C>,
-  cells: Layer<C>,
-  step: Fares<C>,
-  plan: Tour,
+  layers: [Layer<C>],
+  step: Step,
   rival: Rival,
+  pick: Int,
 ) {
-  require steps_on(next, cells, step, plan)
-  claim bounds_beginning(next, plan, rival)
+  require steps_on(next, layers, step, rival.night(step.concert + 1))
+  require 0 <= pick < step.nights.size, step.nights[pick] == rival.night(step.concert)
+  claim bounds_beginning(next, step.plan, rival)
 
-  (size, concert) = (plan.cities.size, cells.played)
+  (plan, concert) = (step.plan, step.concert)
+  (size, target) = (plan.cities.size, rival.night(concert + 1))
   (played, last, city) = (rival.opening(concert + 1), rival.city(concert), rival.city(concert + 1))
   if rival.is_possible(plan) and rival.moves_before(concert + 1) == 0 {
     rivals.opening_has_a_size(rival, size, concert + 1)
     rivals.opening_grows(rival, size, concert)
     rivals.opening_grows(rival, size, concert + 1)
-    prove bounds_beginning(cells, plan, rival)
-    prove step[last][city].number() == rival.leg(plan, concert)
-    prove cells.is_least(step, played, city, next.at(played, city))
-    prove next.at(played, city) <= cells.via(step, played, last, city)
+    prove bounds_beginning(layers[pick], plan, rival)
+    prove rivals.is_free(plan, last, rival.date(concert)) and rival.leg(plan, concert) != no_way
+    prove step.is_least_cell(next.at(played, city), layers, target, played, city, step.nights.size)
+    cents = layers[pick].at(played ^ subsets.only(last), last) + rival.leg(plan, concert)
+    prove step.via(layers, target, played, city, pick, last) == cents
+    prove next.at(played, city) <= cents
   }
 }
 
 proof fn beginning_grows(
   beginning: Rival,
-  plan: Tour,
-  concert: Int,
+  step: Step,
+  night: Night,
+  target: Night,
   last: Item,
   city: Item,
   played: Subset,
   cents: Int,
 ) {
-  require is_beginning(beginning, plan, concert, last, played ^ subsets.only(last), cents),
-    0 <= concert < plan.cities.size - 1
-  require subsets.has(played, last),
-    rivals.is_free(plan, last, concert),
-    rivals.fare(plan, concert, last, city) != no_way
-  claim has_beginning(
-    plan,
-    concert + 1,
-    city,
-    played,
-    cents + rivals.fare(plan, concert, last, city),
-  )
+  spec fare = step.fare(night, target, last, city)
 
-  longer = rivals.spliced(beginning, concert + 1, city, beginning, plan.cities.size, no_clash)
+  require is_beginning(
+    beginning,
+    step.plan,
+    step.concert,
+    night,
+    last,
+    played ^ subsets.only(last),
+    cents,
+  )
+  require not step.is_backward, step.concert < step.plan.cities.size - 1
+  require subsets.has(played, last), fare != no_way
+
+  claim has_beginning(step.plan, step.concert + 1, target, city, played, cents + fare)
+
+  (plan, concert) = (step.plan, step.concert)
+  longer =
+    rivals.spliced(beginning, concert + 1, target, city, beginning, plan.cities.size, no_clash)
   rivals.same_cities_travel_alike(plan, longer, beginning, 0, concert, cents)
   subsets.without_member(played, last)
-  prove is_beginning(
-    longer,
-    plan,
-    concert + 1,
-    city,
-    played,
-    cents + rivals.fare(plan, concert, last, city),
-  )
+  prove longer.leg(plan, concert) == fare
+  prove is_beginning(longer, plan, concert + 1, target, city, played, cents + fare)
 }
 
 proof fn beginning_is_real<C: Cell + Plain>(
   next: Layer<C>,
-  cells: Layer<C>,
-  step: Fares<C>,
-  plan: Tour,
+  layers: [Layer<C>],
+  step: Step,
+  target: Night,
   played: Subset,
   city: Item,
 ) {
-  require steps_on(next, cells, step, plan)
-  claim is_real_beginning(next, plan, played, city)
+  require steps_on(next, layers, step, target)
+  claim is_real_beginning(next, step.plan, target, played, city)
 
-  (concert, cents) = (cells.played, next.at(played, city))
+  (plan, concert, cents) = (step.plan, step.concert, next.at(played, city))
   if next.has_cell(played, city) and cents != C.unreachable().number() {
-    prove cells.is_least(step, played, city, cents)
-    prove every last in 0..max_items {
-      if subsets.has(played, last) and cents == cells.via(step, played, last, city) {
-        has_beginning(plan, concert + 1, city, played, cents)
+    prove step.is_least_cell(cents, layers, target, played, city, step.nights.size)
+    prove every pick, night in step.nights {
+      every last in 0..max_items {
+        if step.via(layers, target, played, city, pick, last) == cents {
+          has_beginning(plan, concert + 1, target, city, played, cents)
+        }
       }
     } by {
-      rest = played ^ subsets.only(last)
+      (cells, rest) = (layers[pick], played ^ subsets.only(last))
       subsets.one_fewer(played, last, plan.cities.size)
-      prove is_real_beginning(cells, plan, rest, last)
+      prove is_real_beginning(cells, plan, night, rest, last)
+      prove cents == cells.at(rest, last) + step.fare(night, target, last, city)
+      prove has_beginning(plan, concert, night, last, rest, cells.at(rest, last))
       prove every beginning: Rival {
-        if is_beginning(beginning, plan, concert, last, rest, cells.at(rest, last)) {
-          has_beginning(plan, concert + 1, city, played, cents)
+        if is_beginning(beginning, plan, concert, night, last, rest, cells.at(rest, last)) {
+          has_beginning(plan, concert + 1, target, city, played, cents)
         }
       } by {
-        beginning_grows(beginning, plan, concert, last, city, played, cells.at(rest, last))
+        beginning_grows(beginning, step, night, target, last, city, played, cells.at(rest, last))
       }
     }
   }
 }
 
 proof fn starting_goes_on<C: Cell + Plain>(
-  next: Layer<C>,
-  cells: Layer<C>,
-  step: Fares<C>,
-  plan: Tour,
+  next: [Layer<C>],
+  layers: [Layer<C>],
+  step: Step,
+  targets: [Night],
 ) {
-  require steps_on(next, cells, step, plan)
-  claim is_starting(next, plan)
+  require not step.is_backward, step.makes(next, layers, targets)
+  require are_starting_on(step.nights, layers, step.plan, step.concert)
+  require nights.are_choices_for(step.concert, step.nights, step.plan)
+  claim are_starting_on(targets, next, step.plan, step.concert + 1)
 
-  prove every rival: Rival { bounds_beginning(next, plan, rival) } by {
-    beginning_is_bounded(next, cells, step, plan, rival)
+  prove every pick, cells in next { is_starting(cells, step.plan, targets[pick]) } by {
+    layer_is_starting(cells, layers, step, targets[pick])
+  }
+}
+
+proof fn layer_is_starting<C: Cell + Plain>(
+  next: Layer<C>,
+  layers: [Layer<C>],
+  step: Step,
+  target: Night,
+) {
+  require steps_on(next, layers, step, target)
+  require nights.are_choices_for(step.concert, step.nights, step.plan)
+  claim is_starting(next, step.plan, target)
+
+  prove every rival: Rival {
+    if rival.night(step.concert + 1) == target { bounds_beginning(next, step.plan, rival) }
+  } by {
+    if rival.is_possible(step.plan) {
+      rivals.night_is_listed(step.nights, step.plan, rival, step.concert)
+    }
+
+    if step.nights.find(rival.night(step.concert)) is some(pick) {
+      beginning_is_bounded(next, layers, step, rival, pick)
+    }
   }
 
   prove every played: Subset {
-    every city in 0..max_items { is_real_beginning(next, plan, played, city) }
+    every city in 0..max_items { is_real_beginning(next, step.plan, target, played, city) }
   } by {
-    beginning_is_real(next, cells, step, plan, played, city)
+    beginning_is_real(next, layers, step, target, played, city)
   }
 }
 
 // It plays a concert in `city`, and needs no other booking to be moved.
-spec fn goes_through(rival: Rival, plan: Tour, concert: Int, city: Int) -> Bool {
+spec fn goes_through(rival: Rival, plan: Tour, concert: Int, night: Night, city: Int) -> Bool {
   rival.is_possible(plan)
     and rival.city(concert) == city
-    and rival.clash == if rivals.is_free(plan, city, concert) { no_clash } else { concert }
+    and rival.night(concert) == night
+    and rival.clash == if rivals.is_free(plan, city, night.date) { no_clash } else { concert }
 }
 
-spec fn has_tour_through(plan: Tour, concert: Int, city: Int, cents: Int) -> Bool {
+spec fn has_tour_through(plan: Tour, concert: Int, night: Night, city: Int, cents: Int) -> Bool {
   opaque
 
   any rival: Rival {
-    goes_through(rival, plan, concert, city) and rival.total(plan) == cents
+    goes_through(rival, plan, concert, night, city) and rival.total(plan) == cents
   }
 }
 
-spec fn is_least_with(total: Int?, plan: Tour, concert: Int, city: Int) -> Bool {
+spec fn is_least_with(total: Int?, plan: Tour, concert: Int, night: Night, city: Int) -> Bool {
   opaque
 
-  (if total is some(cents) { has_tour_through(plan, concert, city, cents) } else { true })
+  (if total is some(cents) { has_tour_through(plan, concert, night, city, cents) } else { true })
     and every rival: Rival {
-      if goes_through(rival, plan, concert, city) {
+      if goes_through(rival, plan, concert, night, city) {
         total is some(cents) and cents <= rival.total(plan)
       }
     }
@@ -226,6 +298,7 @@ proof fn halves_join(
   ending: Rival,
   plan: Tour,
   concert: Int,
+  night: Night,
   city: Item,
   unplayed: Subset,
   before: Int,
@@ -234,13 +307,21 @@ proof fn halves_join(
   spec size = plan.cities.size
 
   require 0 <= concert < size, subsets.is_within(unplayed, size), subsets.has(unplayed, city)
-  require is_beginning(beginning, plan, concert, city, subsets.first_items(size) ^ unplayed, before)
-  require is_ending(ending, plan, concert, city, unplayed ^ subsets.only(city), after)
+  require is_beginning(
+    beginning,
+    plan,
+    concert,
+    night,
+    city,
+    subsets.first_items(size) ^ unplayed,
+    before,
+  )
+  require is_ending(ending, plan, concert, night, city, unplayed ^ subsets.only(city), after)
 
-  claim has_tour_through(plan, concert, city, before + after)
+  claim has_tour_through(plan, concert, night, city, before + after)
 
-  clash = if rivals.is_free(plan, city, concert) { no_clash } else { concert }
-  whole = rivals.spliced(beginning, concert, city, ending, size, clash)
+  clash = if rivals.is_free(plan, city, night.date) { no_clash } else { concert }
+  whole = rivals.spliced(beginning, concert, night, city, ending, size, clash)
   rivals.same_cities_travel_alike(plan, whole, beginning, 0, concert, before)
   rivals.same_cities_travel_alike(plan, whole, ending, concert, size - 1, after)
   prove every at in 0..size {
@@ -253,29 +334,30 @@ proof fn halves_join(
     every earlier in 0..at { whole.city(earlier) != whole.city(at) }
   }
 
-  prove goes_through(whole, plan, concert, city)
+  prove goes_through(whole, plan, concert, night, city)
 }
 
 proof fn layers_meet<C: Cell + Plain>(
   starting: Layer<C>,
   finishing: Layer<C>,
   plan: Tour,
+  night: Night,
   city: Item,
   total: Int?,
 ) {
   spec size = plan.cities.size
   spec concert = starting.played
 
-  require is_starting(starting, plan),
-    is_finishing(finishing, plan),
+  require is_starting(starting, plan, night),
+    is_finishing(finishing, plan, night),
     finishing.played == size - 1 - concert
   require has_room(plan, C.unreachable().number()),
     starting.is_least_through(finishing, city, total)
 
-  claim is_least_with(total, plan, concert, city)
+  claim is_least_with(total, plan, concert, night, city)
 
   prove every rival: Rival {
-    if goes_through(rival, plan, concert, city) {
+    if goes_through(rival, plan, concert, night, city) {
       total is some(cents) and cents <= rival.total(plan)
     }
   } by {
@@ -290,10 +372,10 @@ proof fn layers_meet<C: Cell + Plain>(
   if total is some(cents) {
     prove every unplayed: Subset {
       if starting.could_leave(unplayed) and cents == starting.through(finishing, unplayed, city) {
-        has_tour_through(plan, concert, city, cents)
+        has_tour_through(plan, concert, night, city, cents)
       }
     } by {
-      meeting_is_real(starting, finishing, plan, city, unplayed)
+      meeting_is_real(starting, finishing, plan, night, city, unplayed)
     }
   }
 }
@@ -302,6 +384,7 @@ proof fn meeting_is_real<C: Cell + Plain>(
   starting: Layer<C>,
   finishing: Layer<C>,
   plan: Tour,
+  night: Night,
   city: Item,
   unplayed: Subset,
 ) {
@@ -309,66 +392,168 @@ proof fn meeting_is_real<C: Cell + Plain>(
   spec concert = starting.played
   spec cents = starting.through(finishing, unplayed, city)
 
-  require is_starting(starting, plan),
-    is_finishing(finishing, plan),
+  require is_starting(starting, plan, night),
+    is_finishing(finishing, plan, night),
     finishing.played == size - 1 - concert
   require starting.could_leave(unplayed), cents < C.unreachable().number()
 
-  claim has_tour_through(plan, concert, city, cents)
+  claim has_tour_through(plan, concert, night, city, cents)
 
   (played, later) = (subsets.first_items(size) ^ unplayed, unplayed ^ subsets.only(city))
   (before, after) = (starting.at(played, city), finishing.at(later, city))
   subsets.complement(unplayed, size)
   subsets.one_fewer(unplayed, city, size)
-  prove is_real_beginning(starting, plan, played, city)
-    and is_real_ending(finishing, plan, later, city)
-  prove has_beginning(plan, concert, city, played, before)
-    and has_ending(plan, concert, city, later, after)
+  prove is_real_beginning(starting, plan, night, played, city)
+    and is_real_ending(finishing, plan, night, later, city)
+  prove has_beginning(plan, concert, night, city, played, before)
+    and has_ending(plan, concert, night, city, later, after)
   prove every beginning: Rival {
     every ending: Rival {
-      if is_beginning(beginning, plan, concert, city, played, before)
-          and is_ending(ending, plan, concert, city, later, after) {
-        has_tour_through(plan, concert, city, cents)
+      if is_beginning(beginning, plan, concert, night, city, played, before)
+          and is_ending(ending, plan, concert, night, city, later, after) {
+        has_tour_through(plan, concert, night, city, cents)
       }
     }
   } by {
-    halves_join(beginning, ending, plan, concert, city, unplayed, before, after)
+    halves_join(beginning, ending, plan, concert, night, city, unplayed, before, after)
   }
 }
 
+spec fn are_distinct(listed: [Constraint]) -> Bool {
+  listed.all_distinct(booking => (booking.date, booking.city))
+}
+
+// The booking is listed, with this total or a lower one.
+spec fn promises(listed: [Constraint], date: Int, city: Int, cents: Int) -> Bool {
+  any booking in listed {
+    booking.date == date and booking.city == city and booking.total_without.units <= cents
+  }
+}
+
+spec fn keeps_promises(listed: [Constraint], before: [Constraint]) -> Bool {
+  before.size <= listed.size and every at, booking in before {
+    listed[at].date == booking.date
+      and listed[at].city == booking.city
+      and listed[at].total_without <= booking.total_without
+  }
+}
+
+// The first `count` cities' bookings have been added, if their totals are below `best`.
+spec fn are_added(
+  listed: [Constraint],
+  before: [Constraint],
+  plan: Tour,
+  best: Int,
+  date: Int,
+  totals: [Int?],
+  count: Int,
+) -> Bool {
+  are_distinct(listed)
+    and keeps_promises(listed, before)
+    and (every city, total in totals {
+      if city < count and total is some(cents) and cents < best {
+        rivals.is_free(plan, city, date) or promises(listed, date, city, cents)
+      }
+    })
+    and every booking in listed {
+      before.has(booking)
+        or (booking.date == date
+          and not rivals.is_free(plan, booking.city, date)
+          and 0 <= booking.city < totals.size
+          and totals[booking.city] == booking.total_without.units
+          and booking.total_without.units < best)
+    }
+}
+
+// `done` has the nights of this concert that have been priced too.
 spec fn are_listed_before(
   listed: [Constraint],
   plan: Tour,
   best: Int,
   concert: Int,
-  city: Int,
+  done: [Night],
 ) -> Bool {
   opaque
 
   (every rival: Rival {
     if rival.is_possible(plan)
-        and rival.clash >= 0
         and rival.total(plan) < best
-        and is_before(rival.clash, rival.city(rival.clash), concert, city) {
-      any booking in listed {
-        answers.is_moved_by(booking, rival) and booking.total_without.units <= rival.total(plan)
-      }
+        and clashes_before(rival, concert, done) {
+      promises(listed, rival.date(rival.clash), rival.city(rival.clash), rival.total(plan))
     }
   })
     and (every booking in listed {
-      booking.total_without.units < best
-        and answers.can_be_had(plan, booking)
-        and is_before(booking.date, booking.city, concert, city)
+      booking.total_without.units < best and answers.can_be_had(plan, booking)
     })
-    and listed.all_distinct(booking => (booking.date, booking.city))
+    and are_distinct(listed)
 }
 
-spec fn is_before(concert: Int, city: Int, next_concert: Int, next_city: Int) -> Bool {
-  concert < next_concert or (concert == next_concert and city < next_city)
+spec fn clashes_before(rival: Rival, concert: Int, done: [Night]) -> Bool {
+  0 <= rival.clash < concert or (rival.clash == concert and done.has(rival.night(concert)))
+}
+
+proof fn night_is_priced(
+  listed: [Constraint],
+  before: [Constraint],
+  plan: Tour,
+  best: Int,
+  concert: Int,
+  choices: [Night],
+  pick: Int,
+  totals: [Int?],
+) {
+  require 0 <= pick < choices.size, 0 <= concert < plan.cities.size, totals.size == plan.cities.size
+  require are_listed_before(before, plan, best, concert, choices[..pick])
+  require every city, total in totals { is_least_with(total, plan, concert, choices[pick], city) }
+  require are_added(listed, before, plan, best, choices[pick].date, totals, totals.size)
+  claim are_listed_before(listed, plan, best, concert, choices[..pick + 1])
+
+  night = choices[pick]
+  prove every booking in listed {
+    booking.total_without.units < best and answers.can_be_had(plan, booking)
+  } by {
+    if not before.has(booking) {
+      prove has_tour_through(plan, concert, night, booking.city, booking.total_without.units)
+    }
+  }
+
+  prove every rival: Rival {
+    if rival.is_possible(plan)
+        and rival.total(plan) < best
+        and clashes_before(rival, concert, choices[..pick + 1]) {
+      promises(listed, rival.date(rival.clash), rival.city(rival.clash), rival.total(plan))
+    }
+  } by {
+    city = rival.city(rival.clash)
+    if clashes_before(rival, concert, choices[..pick]) {
+      prove promises(before, rival.date(rival.clash), city, rival.total(plan))
+    } else {
+      prove city < totals.size and goes_through(rival, plan, concert, night, city)
+      prove totals[city] is some(cents) and cents <= rival.total(plan)
+    }
+  }
+}
+
+proof fn concert_is_priced(
+  listed: [Constraint],
+  plan: Tour,
+  best: Int,
+  concert: Int,
+  choices: [List<Night>],
+) {
+  require nights.are_choices(choices, plan), 0 <= concert < plan.cities.size
+  require are_listed_before(listed, plan, best, concert, choices[concert])
+  claim are_listed_before(listed, plan, best, concert + 1, [])
+
+  prove every rival: Rival {
+    if rival.is_possible(plan) { choices[concert].has(rival.night(concert)) }
+  } by {
+    rivals.night_is_listed(choices[concert], plan, rival, concert)
+  }
 }
 
 proof fn all_are_listed(in_order: [Constraint], listed: [Constraint], plan: Tour, best: Int) {
-  require are_listed_before(listed, plan, best, plan.cities.size, 0),
+  require are_listed_before(listed, plan, best, plan.cities.size, []),
     is_permutation(in_order, listed)
   claim answers.are_constraints(plan, best, in_order)
 }

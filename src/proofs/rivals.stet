@@ -89,13 +89,16 @@ pub spec fn Rival.plays(self, from: Int, to: Int, cities: Subset) -> Bool {
 }
 
 pub spec fn Rival.matches(self, other: Rival, from: Int, to: Int) -> Bool {
-  every concert in from..to { @city(concert) == other.city(concert) }
+  every concert in from..to {
+    @city(concert) == other.city(concert) and @night(concert) == other.night(concert)
+  }
 }
 
-// It follows `early` up to a concert, plays that in `city`, and then follows `late`.
+// It follows `early` up to a concert, plays that on `night` in `city`, and then follows `late`.
 pub spec fn spliced(
   early: Rival,
   concert: Int,
+  night: Night,
   city: Item,
   late: Rival,
   size: Count,
@@ -104,7 +107,8 @@ pub spec fn spliced(
   opaque
 
   require 0 <= concert < size
-  claim result.has_size(size) and result.clash == clash and result.city(concert) == city
+  claim result.has_size(size) and result.clash == clash
+  claim result.city(concert) == city and result.night(concert) == night
   claim result.matches(early, 0, concert) and result.matches(late, concert + 1, size)
 
   order = range_list(0, size).map(
@@ -112,7 +116,15 @@ pub spec fn spliced(
       if at < concert { early.city(at) } else if at == concert { city } else { late.city(at) }
     )
   )
-  Rival { order, clash }
+  schedule = range_list(0, size).map(at => if at < concert {
+    early.night(at)
+  } else if at == concert {
+    night
+  } else {
+    late.night(at)
+  })
+
+  Rival { order, nights: schedule, clash }
 }
 
 pub proof fn plays_one_earlier(
@@ -177,7 +189,7 @@ pub spec fn Rival.travels(self, plan: Tour, from: Int, to: Int, cents: Int) -> B
 }
 
 pub spec fn Rival.finds_halls_free(self, plan: Tour, from: Int, to: Int) -> Bool {
-  every concert in from..to { is_free(plan, @city(concert), concert) }
+  every concert in from..to { is_free(plan, @city(concert), @date(concert)) }
 }
 
 pub proof fn same_cities_travel_alike(
@@ -202,4 +214,28 @@ proof fn cost_is_limited(plan: Tour, rival: Rival, concert: Int) {
   claim rival.cost_to(plan, concert) <= concert * 100 * tour.max_cost
 
   if concert > 0 { cost_is_limited(plan, rival, concert - 1) }
+}
+
+pub spec fn Rival.schedule(self, size: Int) -> [Night] {
+  opaque
+
+  claim result.size == max(size, 0) and every concert, night in result { night == @night(concert) }
+
+  range_list(0, size).map(concert => @night(concert))
+}
+
+pub proof fn has_a_schedule(plan: Tour, rival: Rival) {
+  require nights.may_open(plan, rival.night(0))
+  require every concert in 0..plan.cities.size - 1 { rival.leg(plan, concert) != no_way }
+  claim nights.is_schedule(rival.schedule(plan.cities.size), plan)
+}
+
+pub proof fn night_is_listed(listed: [Night], plan: Tour, rival: Rival, concert: Int) {
+  require nights.are_choices_for(concert, listed, plan),
+    rival.is_possible(plan),
+    0 <= concert < plan.cities.size
+  claim listed.has(rival.night(concert))
+
+  has_a_schedule(plan, rival)
+  prove rival.schedule(plan.cities.size)[concert] == rival.night(concert)
 }
