@@ -178,7 +178,7 @@ simd fn table_for(
 
     if concert > 0 {
       swap(edit arrivals, edit before)
-      travel(legs, marks, concert, kinds[legs.kinds[concert - 1]], before, edit arrivals)
+      travel(legs, marks, concert, kinds[legs.only_kind(concert - 1)], before, edit arrivals)
       proof next_arrivals_hold(group, concert, before, arrivals)
     }
 

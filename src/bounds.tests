@@ -12,7 +12,7 @@ fn cheapest_opening(legs: Fares, opening: Subset, last: Item, moves: Int) -> Int
   subsets.each_member(earlier, (_, from) => {
     moves_left = moves - Int(not subsets.has(legs.free[concert], from))
     if moves_left < 0 { return }
-    fare = legs.cents(concert, from, last) else return
+    fare = legs.cents(concert, 0, 0, from, last) else return
     if cheapest_opening(legs, earlier, from, moves_left) is some(cents) {
       totals.push(cents + fare)
     }
@@ -70,7 +70,10 @@ test "an order's bounds hold at any size and cost, and lose only rounding with e
   (concerts, per_group) = (1 + rng.below(size), min(1 + rng.below(7), size))
   found = Bounds(legs, concerts, per_group, moves, shift)
   for concert, city in order[..concerts] {
-    if concert > 0 { cents += legs.after(concert - 1)[order[concert - 1]][city] }
+    if concert > 0 {
+      cents += legs.prices[legs.only_kind(concert - 1)][order[concert - 1]][city]
+    }
+
     opening |= subsets.only(city)
     units = Int(found.row(concert, opening, moves)[city])
     expect units << shift <= cents

@@ -1,6 +1,7 @@
 // A tour reduced to what the search needs: which halls are free, and what each leg costs.
 part proofs/fares
 
+import ./calendar { Calendar }
 import ./rivals { Rival, no_clash }
 import ./subsets { Count, Item, Subset, max_items }
 import ./tour { Hours, Journey, Tour }
@@ -13,45 +14,52 @@ pub type Prices = [[Price; max_items]; max_items]
 pub type Price = Int where 0 <= it <= no_way
 
 // Each concert has a leg after it. The last one stands for the end of the tour, and leads to any
-// city at no cost. Legs that allow the same time share their prices.
+// city at no cost.
 pub type Fares {
   pub readonly size: Count,
-  pub readonly free: List<Subset>,  // The cities whose halls are free, by concert.
-  pub readonly kinds: List<Int>,    // A position in `prices`, by concert.
-  pub readonly prices: List<Prices>,
-  pub readonly base: Int = 0,  // What every tour costs on top of its legs.
+  pub readonly calendar: Calendar,
+  pub readonly free: List<Subset>,    // The cities whose halls are free, by date.
+  pub readonly prices: List<Prices>,  // By the kind of leg.
+  pub readonly base: Int = 0,         // What every tour costs on top of its legs.
 }
-  claim @size >= 1 and @free.size == @size and @kinds.size == @size
-  claim every kind in @kinds { 0 <= kind < @prices.size }
+  claim @size >= 1 and @calendar.nights.size == @size
+  claim @prices.size == @calendar.allowances.size + 1
 
-pub spec fn Fares.fare(self, concert: Int, from: Item, to: Item) -> Price {
-  if 0 <= concert < @size { @prices[@kinds[concert]][from][to] } else { 0 }
-}
-
-pub spec fn Fares.is_free(self, city: Item, concert: Int) -> Bool {
-  0 <= concert < @size and subsets.has(@free[concert], city)
+pub spec fn Fares.fare(self, concert: Int, pick: Int, next: Int, from: Item, to: Item) -> Price {
+  if not 0 <= concert < @size { return 0 }
+  kind = @calendar.link(concert, pick, next) else return no_way
+  if kind < @prices.size { @prices[kind][from][to] } else { no_way }
 }
 
-// They have the tour's bookings, and the cost of each journey that it would take.
+pub spec fn Fares.is_free(self, city: Item, date: Int) -> Bool {
+  0 <= date < @free.size and subsets.has(@free[date], city)
+}
+
+// They have the tour's nights and bookings, and the cost of each journey that it would take.
 pub spec fn Fares.are_of(self, plan: Tour) -> Bool {
   opaque
 
-  @size == plan.cities.size and every concert in 0..@size {
-    every from in 0..@size {
-      @is_free(from, concert) == rivals.is_free(plan, from, concert) and every to in 0..@size {
-        @fare(concert, from, to)
-          == if concert == @size - 1 {
-            0
-          } else {
-            rivals.least_cost(plan.journeys[from][to], plan.allowance(concert, concert + 1))
+  @size == plan.cities.size
+    and @free.size == plan.dates.size
+    and @calendar.is_of(plan)
+    and (every date in 0..plan.dates.size {
+      every city in 0..@size { @is_free(city, date) == rivals.is_free(plan, city, date) }
+    })
+    and every kind, prices in @prices {
+      every from in 0..@size {
+        every to in 0..@size {
+          prices[from][to] == match @calendar.allowances.get(kind) {
+            some(allowed) => rivals.least_cost(plan.journeys[from][to], allowed.units)
+            none => 0
           }
+        }
       }
     }
-  }
 }
 
 pub spec fn Fares.leg(self, rival: Rival, concert: Int) -> Price {
-  @fare(concert, rival.city(concert), rival.city(concert + 1))
+  (pick, next) = (@calendar.pick(rival, concert), @calendar.pick(rival, concert + 1))
+  @fare(concert, pick, next, rival.city(concert), rival.city(concert + 1))
 }
 
 pub spec fn Fares.cost_to(self, rival: Rival, concert: Int) -> Int {
@@ -67,7 +75,7 @@ pub spec fn Fares.allow(self, rival: Rival) -> Bool {
   opaque
 
   rival.plays_each_once(@size) and no_clash <= rival.clash < @size and every concert in 0..@size {
-    @is_free(rival.city(concert), concert) == (concert != rival.clash)
+    @is_free(rival.city(concert), rival.date(concert)) == (concert != rival.clash)
       and @leg(rival, concert) != no_way
   }
 }
@@ -97,22 +105,11 @@ pub fn Fares.of(plan: Tour) -> Fares {
   claim result.stand_for(plan) by { same_fares_give_same_totals(result, plan) }
 
   size = plan.cities.size
-  var allowances = List<Hours>(), kinds = List<Int>()
-  for concert in 0..size - 1 {
-    invariant kinds.size == concert
-    invariant every earlier, kind in kinds {
-      0 <= kind < allowances.size and allowances[kind].units == plan.allowance(earlier, earlier + 1)
-    }
-
-    allowed = plan.hours_between(concert, concert + 1)
-    kinds.push(allowances.find(allowed) else allowances.size)
-    allowances.push_unique(allowed)
-  }
-
-  kinds.push(allowances.size)
-  var prices = allowances.map(allowed => prices_within(plan, allowed))
+  dates = Calendar.of(plan)
+  var prices = dates.allowances.map(allowed => prices_within(plan, allowed))
   prices.push(ending_prices(size))
-  Fares { size, free: List.filled_by(size, concert => free_cities(plan, concert)), kinds, prices }
+  free = List.filled_by(plan.dates.size, date => free_cities(plan, date))
+  Fares { size, calendar: dates, free, prices }
 }
 
 fn prices_within(plan: Tour, allowed: Hours) -> Prices {
@@ -154,18 +151,18 @@ fn ending_prices(size: Count) -> Prices {
   prices
 }
 
-fn free_cities(plan: Tour, concert: Int) -> Subset {
+fn free_cities(plan: Tour, date: Int) -> Subset {
   claim every city in 0..plan.cities.size {
-    subsets.has(result, city) == rivals.is_free(plan, city, concert)
+    subsets.has(result, city) == rivals.is_free(plan, city, date)
   }
 
   var free: Subset = 0
   for city in 0..plan.cities.size {
     invariant every other in 0..max_items {
-      subsets.has(free, other) == (other < city and rivals.is_free(plan, other, concert))
+      subsets.has(free, other) == (other < city and rivals.is_free(plan, other, date))
     }
 
-    free |= u32(plan.is_free(city, concert)) << city
+    free |= u32(plan.is_free(city, date)) << city
   }
 
   free
@@ -174,13 +171,25 @@ fn free_cities(plan: Tour, concert: Int) -> Subset {
 pub fn Fares.cities(self) -> Subset { subsets.first_items(@size) }
 
 pub fn Fares.without_bookings(self) -> Fares {
-  Fares { ..self, free: List.filled(@size, @cities()) }
+  Fares { ..self, free: List.filled(@free.size, @cities()) }
 }
 
-pub fn Fares.after(self, concert: Int) -> read Prices { @prices[@kinds[concert]] }
+pub inline fn Fares.free_on(self, concert: Int, pick: Int) -> Subset {
+  @free[@calendar.date(concert, pick)]
+}
 
-pub fn Fares.cents(self, concert: Int, from: Item, to: Item) -> Int? {
-  cents = @after(concert)[from][to]
+// What it costs to end the tour in a city.
+pub fn Fares.ending(self, city: Item) -> Int { @prices[@prices.size - 1][city][0] }
+
+// The kind of the leg after a concert, in a tour with no spare dates.
+pub fn Fares.only_kind(self, concert: Int) -> Int {
+  @calendar.kinds[concert][0][0] else panic("its nights are linked")
+}
+
+pub fn Fares.cents(self, concert: Int, pick: Int, next: Int, from: Item, to: Item) -> Int? {
+  claim (result else no_way) == @fare(concert, pick, next, from, to) and result != no_way
+
+  cents = @prices[try @calendar.kinds[concert][pick][next]][from][to]
   if cents == no_way { none } else { cents }
 }
 
@@ -208,7 +217,7 @@ pub fn Fares.max_total(self) -> Int {
       if @allow(rival) { @cost_to(rival, concert) <= cents }
     }
 
-    cents += dearest[@kinds[concert]]
+    cents += @calendar.kinds_after(concert).map(kind => dearest[kind]).max() else 0
   }
 
   @base + cents
@@ -229,34 +238,46 @@ fn dearest_of(prices: Prices) -> Int {
   dearest
 }
 
-// Charges a toll for leaving each city, and then lowers each leg's fares until its cheapest is 0.
-// Every tour leaves each city once, so `base` can make up the difference, and no total changes.
+// Charges a toll for leaving each city, and then lowers each leg's fares by the cheapest. Every
+// tour leaves each city once, so `base` can make up the difference, and no total changes.
 pub fn Fares.add_tolls(edit self, tolls: [Int; max_items]) {
   claim @agree_with(old self)
 
   spec before = self
-  spec var cuts = List<Int>()
-  @base -= tolls[..@size].sum()
+  cuts = choose_cuts(@calendar, @prices.map(prices => cheapest_tolled(prices, @size, tolls)))
   for kind in 0..@prices.size {
-    invariant cuts.size == kind and @prices.size == before.prices.size
-    invariant @base == before.base - tolls[..@size].sum() + all_cuts(@kinds, cuts)
-
-    cut = toll_and_cut(edit @prices[kind], @size, tolls)
-    @base += cut * @kinds.count(each => each == kind)
-    proof one_more_cut(@kinds, cuts, cut)
-    spec cuts = cuts + [cut]
+    toll_and_cut(edit @prices[kind], @size, tolls, cuts.by_kind[kind])
   }
 
+  @base += cuts.by_concert.sum() - tolls[..@size].sum()
   proof tolls_keep_totals(self, before, tolls, cuts)
 }
 
-// A leg that can be made mustn't come to look like one that can't.
-type Payable = Int where 0 <= it < no_way
+// What's taken off the fares of each kind, and so off the leg after each concert.
+data Cuts { by_kind: List<Int>, by_concert: List<Int> }
 
-// Adds the tolls, and then cuts the cheapest price from them all. Returns that cut.
-fn toll_and_cut(edit prices: Prices, size: Count, tolls: [Int; max_items]) -> Int {
-  claim is_tolled(prices, old prices, size, tolls, result)
+// `cheapest` is by kind. If tours differ in their kinds of leg, all but the last have to share a
+// cut.
+fn choose_cuts(dates: Calendar, cheapest: [Int?]) -> Cuts {
+  proved require cheapest.size == dates.allowances.size + 1
+  claim result.suit(dates)
 
+  kinds = List.filled_by(dates.nights.size, concert => dates.kinds_after(concert))
+  if kinds.all(choices => choices.size == 1) {
+    by_kind = cheapest.map(cents => cents else 0)
+    return Cuts { by_concert: kinds.map(choices => by_kind[choices[0]]), by_kind }
+  }
+
+  last_kind = dates.allowances.size
+  common = cheapest[..last_kind].filter_map(cents => cents).min() else 0
+  ending = cheapest[last_kind] else 0
+  Cuts {
+    by_kind: List.filled(last_kind, common) + [ending],
+    by_concert: List.filled(kinds.size - 1, common) + [ending],
+  }
+}
+
+fn cheapest_tolled(prices: Prices, size: Count, tolls: [Int; max_items]) -> Int? {
   var cheapest = no_way
   for from in 0..size {
     for to in 0..size {
@@ -264,9 +285,16 @@ fn toll_and_cut(edit prices: Prices, size: Count, tolls: [Int; max_items]) -> In
     }
   }
 
-  cut = if cheapest == no_way { 0 } else { cheapest }
+  if cheapest == no_way { none } else { cheapest }
+}
+
+// A leg that can be made mustn't come to look like one that can't.
+type Payable = Int where 0 <= it < no_way
+
+fn toll_and_cut(edit prices: Prices, size: Count, tolls: [Int; max_items], cut: Int) {
+  claim is_tolled(prices, old prices, size, tolls, cut)
+
   for from in 0..size { raise(edit prices[from], size, tolls[from] - cut) }
-  cut
 }
 
 inline fn raise(edit row: [Price; max_items], size: Count, rise: Int) {

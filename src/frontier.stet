@@ -157,7 +157,7 @@ inline fn Step.origins(self, cells: [Finish]) -> [Subset; block_size] {
     every city in 0..@legs.size { @is_mark(cell, city, subsets.has(result[position], city)) }
   }
 
-  fares_to = @bounds.fares_to[@legs.kinds[@concert]]
+  fares_to = @bounds.fares_to[@legs.only_kind(@concert)]
   free = @legs.free[@concert]
   var origins = [u32(0); block_size]
   for position, cell in cells {
@@ -276,7 +276,7 @@ simd fn Step.extend(
   proved require @is_valid(), @are_marks(cells, blocks), city < @legs.size
   claim result <= out.size and @makes_for(city, cells, out[..result])
 
-  prices = @legs.after(@concert)[city]
+  prices = @legs.prices[@legs.only_kind(@concert)][city]
   is_free = subsets.has(@legs.free[@concert], city)
   booking = if is_free { no_booking } else { u16(@concert * max_items + city) }
 

@@ -80,7 +80,7 @@ fn fits_narrow_cells(plan: Tour) -> Bool {
     journeys_leave_room(plan, Wide.unreachable().number())
   }
 
-  plan.spare_dates() == 0 and fares.Fares.of(plan).max_total() < cell.narrow_limit
+  fares.Fares.of(plan).max_total() < cell.narrow_limit
 }
 
 fn solve_in<C: Cell + Plain>(plan: Tour, rows_per_range: Int) -> Priced {

@@ -101,7 +101,10 @@ fn Search.lowest_possible(self) -> Int {
   least = @bounds.row(last, @legs.cities(), 0)
   var lowest = no_way
   subsets.each_member(@legs.free[last], (_, city) => {
-    lowest = min(lowest, (Int(least[city]) << @bounds.shift) + @legs.after(last)[city][0])
+    lowest = min(
+      lowest,
+      (Int(least[city]) << @bounds.shift) + @legs.prices[@legs.only_kind(last)][city][0],
+    )
   })
 
   lowest
@@ -149,7 +152,7 @@ fn read_route(legs: Fares, layers: [List<Finish>], limit: ProofOnly<Int>) -> Rou
     // No tour that ties is ahead of the order so far.
     invariant order.size == concert and is_read(order, legs, first.cents, played, left)
 
-    prices = legs.after(concert - 1)[order[concert - 1].city]
+    prices = legs.prices[legs.only_kind(concert - 1)][order[concert - 1].city]
     onward = layers[concert].filter(
       cell => cell.opening == played and prices[cell.city] + cell.cents <= left
     )

@@ -1,6 +1,7 @@
 // Tours for the tests.
 import random
 import time
+import ./calendar { Calendar }
 import ./tour { City, Cost, Hours, Journey, Money, Stop, Tour }
 
 pub fn day(offset: Int) -> time.Date {
@@ -101,4 +102,17 @@ pub fn with_rest(plan: Tour, spare: Int, seed: u64) -> Tour {
 
   limits: List<tour.RunLength?> = [none, 1, 2, 2, 3, 3, 4, 1 + rng.below(plan.cities.size)]
   Tour { ..plan, dates, halls, in_a_row: limits[rng.below(limits.size)] }
+}
+
+// Returns a pick for each concert and one for the end, each of which may follow the one before.
+pub fn drawn_picks(dates: Calendar, edit rng: random.Rng) -> List<Int>? {
+  if dates.picks(0) == 0 { return none }
+  var picks: List<Int> = [rng.below(dates.picks(0))]
+  for concert, rows in dates.kinds {
+    row = rows[picks[concert]]
+    linked = List.filled_by(row.size, next => next).filter(next => row[next] is not none)
+    picks.push(linked[rng.below(linked.size)])
+  }
+
+  picks
 }

@@ -69,7 +69,7 @@ simd fn fill_arrivals(legs: Fares, kinds: [Departures], tolls: Row, edit arrival
       next.add_from_each(
         legs.free[concert - 1],
         arrivals[concert - 1],
-        kinds[legs.kinds[concert - 1]],
+        kinds[legs.only_kind(concert - 1)],
       )
     }
 
@@ -89,7 +89,7 @@ fn cheapest_walk(legs: Fares, kinds: [Departures], arrivals: [Arrivals]) -> Walk
   last = legs.size - 1
   var units = Int(ceiling), city: Item = 0
   subsets.each_member(legs.free[last], (_, end) => {
-    total = Int(arrivals[last].best[end]) + kinds[legs.kinds[last]][end][0]
+    total = Int(arrivals[last].best[end]) + kinds[legs.only_kind(last)][end][0]
     if total < units { (units, city) = (total, end) }
   })
 
@@ -100,7 +100,8 @@ fn cheapest_walk(legs: Fares, kinds: [Departures], arrivals: [Arrivals]) -> Walk
     var earlier: Item = arrivals[concert].previous[city]
     if earlier == later {
       others = legs.free[concert - 1] & ~subsets.only(later)
-      earlier = arrivals[concert - 1].cheapest_origin(others, kinds[legs.kinds[concert - 1]], city)
+      earlier =
+        arrivals[concert - 1].cheapest_origin(others, kinds[legs.only_kind(concert - 1)], city)
     }
 
     (later, city) = (city, earlier)

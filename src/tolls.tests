@@ -1,10 +1,16 @@
 import random
 import ./samples
 
-fn total(legs: Fares, order: [Int]) -> Int? {
+fn total(legs: Fares, order: [Int], picks: [Int]) -> Int? {
   var cents = legs.base
   for concert, city in order {
-    cents += try legs.cents(concert, city, order.get(concert + 1) else 0)
+    cents += try legs.cents(
+      concert,
+      picks[concert],
+      picks[concert + 1],
+      city,
+      order.get(concert + 1) else 0,
+    )
   }
 
   cents
@@ -12,12 +18,15 @@ fn total(legs: Fares, order: [Int]) -> Int? {
 
 test "tolls don't change what any order costs" (seed: u64) {
   size = each(1, 2, 5)
-  plain = Fares.of(samples.drawn(size, seed, each(0.01, 2_000_000_000)))
+  var plan = samples.drawn(size, seed, each(0.01, 2_000_000_000))
+  if each(false, true) { plan = samples.with_rest(plan, 4, seed) }
+  plain = Fares.of(plan)
   var tolled = copy plain, order = List.filled_by(size, city => city), rng = random.new(seed)
   balance(edit tolled)
   for _ in 0..20 {
     rng.shuffle(edit order)
-    expect total(tolled, order) == total(plain, order)
+    picks = samples.drawn_picks(plain.calendar, edit rng) else panic("there are enough dates")
+    expect total(tolled, order, picks) == total(plain, order, picks)
   }
 }
 

@@ -6,7 +6,7 @@ fn plain_walk(legs: Fares, concert: Int, city: Item, banned: Int) -> Int {
   var least = Int(ceiling)
   for from in 0..legs.size {
     if from == banned or not subsets.has(legs.free[concert - 1], from) { continue }
-    fare = legs.cents(concert - 1, from, city) else continue
+    fare = legs.cents(concert - 1, 0, 0, from, city) else continue
     least = min(least, plain_walk(legs, concert - 1, from, city) + fare)
   }
 
@@ -19,7 +19,7 @@ test "arrivals are the cheapest walks that never turn straight back" (seed: u64)
   var arrivals = Arrivals.at_start()
   for concert in 1..5 {
     var next = Arrivals.unreachable()
-    next.add_from_each(legs.free[concert - 1], arrivals, kinds[legs.kinds[concert - 1]])
+    next.add_from_each(legs.free[concert - 1], arrivals, kinds[legs.only_kind(concert - 1)])
     for city in 0..5 {
       expect Int(next.best[city]) == plain_walk(legs, concert, city, -1)
       expect Int(next.second[city]) == plain_walk(legs, concert, city, next.previous[city])

@@ -14,7 +14,7 @@ spec fn Group.units_to(self, rival: Rival, concert: Int) -> Int {
 
   if not (@is_valid() and 0 < concert <= @legs.size) { return 0 }
   @units_to(rival, concert - 1)
-    + @kinds[@legs.kinds[concert - 1]][rival.city(concert - 1)][rival.city(concert)]
+    + @kinds[@legs.only_kind(concert - 1)][rival.city(concert - 1)][rival.city(concert)]
 }
 
 spec fn slot_count(marks: [Item], max_moves: Moves) -> Int {
@@ -304,7 +304,7 @@ spec fn Group.are_next(self, concert: Int, before: [Arrivals], arrivals: [Arriva
     and 1 <= concert < @legs.size
     and arrivals.size == slot_count(@marks, @max_moves)
     and every index, next in arrivals {
-      is_next(next, @legs, @marks, concert, @kinds[@legs.kinds[concert - 1]], before, index)
+      is_next(next, @legs, @marks, concert, @kinds[@legs.only_kind(concert - 1)], before, index)
     }
 }
 
@@ -322,7 +322,7 @@ proof fn next_arrival_holds(
 
   (legs, marks) = (group.legs, group.marks)
   (played, from) = (rival.opening(concert - 1), rival.city(concert - 1))
-  (free, leg) = (legs.free[concert - 1], group.kinds[legs.kinds[concert - 1]])
+  (free, leg) = (legs.free[concert - 1], group.kinds[legs.only_kind(concert - 1)])
   rivals.opening_grows(rival, legs.size, concert - 1)
   code_is_not_skipped(marks, rival, legs.size, concert)
   slot_splits(marks, moves, rival.opening(concert))

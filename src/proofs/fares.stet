@@ -46,28 +46,26 @@ spec fn is_tolled(
   }
 }
 
-// What has been cut from some legs, given the cuts of the first few kinds.
-spec fn all_cuts(kinds: [Int], cuts: [Int]) -> Int {
-  claim if cuts.size == 0 { result == 0 }
-
-  last = kinds.last() else return 0
-  all_cuts(kinds[..kinds.size - 1], cuts) + (cuts.get(last) else 0)
+// A leg is cut by as much whichever nights it joins.
+spec fn Cuts.suit(self, dates: Calendar) -> Bool {
+  @by_kind.size == dates.allowances.size + 1
+    and @by_concert.size == dates.nights.size
+    and every concert, cut in @by_concert {
+      every pick: Int {
+        every next: Int {
+          if dates.link(concert, pick, next) is some(kind) { @by_kind.get(kind) == cut }
+        }
+      }
+    }
 }
 
-proof fn one_more_cut(kinds: [Int], cuts: [Int], cut: Int) {
-  claim all_cuts(kinds, cuts + [cut])
-    == all_cuts(kinds, cuts) + cut * kinds.count(each => each == cuts.size)
-
-  if kinds.size > 0 { one_more_cut(kinds[..kinds.size - 1], cuts, cut) }
-}
-
-spec fn Fares.are_tolled(self, before: Fares, tolls: [Int; max_items], cuts: [Int]) -> Bool {
+spec fn Fares.are_tolled(self, before: Fares, tolls: [Int; max_items], cuts: Cuts) -> Bool {
   @size == before.size
     and @free == before.free
-    and @kinds == before.kinds
+    and @calendar == before.calendar
     and @prices.size == before.prices.size
-    and cuts.size == @prices.size
-    and every kind, cut in cuts {
+    and cuts.suit(@calendar)
+    and every kind, cut in cuts.by_kind {
       is_tolled(@prices[kind], before.prices[kind], @size, tolls, cut)
     }
 }
@@ -76,7 +74,7 @@ proof fn tolled_leg(
   legs: Fares,
   before: Fares,
   tolls: [Int; max_items],
-  cuts: [Int],
+  cuts: Cuts,
   rival: Rival,
   concert: Int,
 ) {
@@ -86,14 +84,14 @@ proof fn tolled_leg(
   claim (legs.leg(rival, concert) == no_way) == (before.leg(rival, concert) == no_way)
   claim legs.leg(rival, concert) == no_way
     or legs.leg(rival, concert)
-      == before.leg(rival, concert) + tolls[rival.city(concert)] - cuts[legs.kinds[concert]]
+      == before.leg(rival, concert) + tolls[rival.city(concert)] - cuts.by_concert[concert]
 }
 
 proof fn tolled_cost(
   legs: Fares,
   before: Fares,
   tolls: [Int; max_items],
-  cuts: [Int],
+  cuts: Cuts,
   rival: Rival,
   concert: Int,
 ) {
@@ -102,7 +100,7 @@ proof fn tolled_cost(
   claim legs.cost_to(rival, concert)
     == before.cost_to(rival, concert)
       + rival.order[..concert].sum(city => tolls.get(city) else 0)
-      - all_cuts(legs.kinds[..concert], cuts)
+      - cuts.by_concert[..concert].sum()
 
   if concert > 0 {
     tolled_cost(legs, before, tolls, cuts, rival, concert - 1)
@@ -110,9 +108,9 @@ proof fn tolled_cost(
   }
 }
 
-proof fn tolls_keep_totals(legs: Fares, before: Fares, tolls: [Int; max_items], cuts: [Int]) {
+proof fn tolls_keep_totals(legs: Fares, before: Fares, tolls: [Int; max_items], cuts: Cuts) {
   require legs.are_tolled(before, tolls, cuts)
-  require legs.base == before.base - tolls[..legs.size].sum() + all_cuts(legs.kinds, cuts)
+  require legs.base == before.base - tolls[..legs.size].sum() + cuts.by_concert.sum()
   claim legs.agree_with(before)
 
   prove range_list(0, legs.size).sum(city => tolls.get(city) else 0) == tolls[..legs.size].sum()

@@ -8,7 +8,7 @@ spec fn Step.moves_left(self, later: Finish) -> Moves {
 }
 
 spec fn Step.fare_to(self, later: Finish, city: Item) -> Int {
-  @legs.fare(@concert, city, later.city)
+  @legs.fare(@concert, 0, 0, city, later.city)
 }
 
 spec fn Step.booking(self, later: Finish, city: Item) -> Int {

@@ -80,7 +80,8 @@ proof fn reading_goes_on(
   require is_read(order, legs, cents, played, left), 1 <= order.size < legs.size
   require is_layer(cells, legs, order.size, 0, limit), cents <= limit, 0 <= last < subsets.max_items
   require every cell in cells {
-    if cell.opening == played and legs.fare(order.size - 1, last, cell.city) + cell.cents <= left {
+    if cell.opening == played
+        and legs.fare(order.size - 1, 0, 0, last, cell.city) + cell.cents <= left {
       next <= cell.city
     }
   }
@@ -90,7 +91,7 @@ proof fn reading_goes_on(
     legs,
     cents,
     played | subsets.only(next),
-    left - legs.fare(order.size - 1, last, next),
+    left - legs.fare(order.size - 1, 0, 0, last, next),
   )
 }
 

@@ -1,0 +1,179 @@
+// Each concert's nights, numbered, and the kind of leg that joins each to those of the next.
+import ./nights { Night }
+import ./rivals { Rival }
+import ./tour { Date, Hours, Tour }
+
+// A position among one concert's nights. There are at most 13 dates, with 16 staminas for each.
+pub type Pick = Int where 0 <= it < 256
+
+// Legs that allow the same time are of one kind, which is a position in `allowances`. The last
+// concert's leg is of one more kind, and leads to pick 0, which stands for the end of the tour.
+pub type Kind = u16
+
+pub type Calendar {
+  pub readonly nights: List<List<Night>>,  // By concert.
+  pub readonly allowances: List<Hours>,
+  pub readonly kinds: List<List<List<Kind?>>>,  // By concert, its pick, and the next one's pick.
+}
+  claim @kinds.size == @nights.size
+  claim is_well_made(@nights, @kinds, @allowances.size)
+
+// It's none if the one night can't follow the other.
+pub spec fn Calendar.link(self, concert: Int, pick: Int, next: Int) -> Kind? {
+  kind_in(@kinds, concert, pick, next)
+}
+
+spec fn kind_in(kinds: [List<List<Kind?>>], concert: Int, pick: Int, next: Int) -> Kind? {
+  opaque
+
+  if not (0 <= concert < kinds.size and 0 <= pick < kinds[concert].size) { return none }
+  if 0 <= next < kinds[concert][pick].size { kinds[concert][pick][next] } else { none }
+}
+
+pub spec fn Calendar.has(self, concert: Int, pick: Int) -> Bool {
+  0 <= concert < @nights.size and 0 <= pick < @nights[concert].size
+}
+
+pub spec fn Calendar.night(self, concert: Int, pick: Int) -> Night {
+  if @has(concert, pick) { @nights[concert][pick] } else { Night { date: 0, stamina: 0 } }
+}
+
+// It's -1 if the calendar doesn't have that night.
+pub spec fn Calendar.pick(self, rival: Rival, concert: Int) -> Int {
+  opaque
+
+  claim if 0 <= concert < @nights.size {
+    result == -1 or (@has(concert, result) and @night(concert, result) == rival.night(concert))
+  } else {
+    result == 0
+  }
+
+  choices = @nights.get(concert) else return 0
+  choices.find(rival.night(concert)) else -1
+}
+
+// Only the last concert's legs are of the last kind, and dates alone decide which nights are
+// played.
+spec fn is_well_made(choices: [List<Night>], kinds: [List<List<Kind?>>], last_kind: Int) -> Bool {
+  opaque
+
+  (every concert, listed in choices {
+    every pick, night in listed {
+      every other in 0..pick {
+        listed[other] != night and (concert > 0 or listed[other].date != night.date)
+      }
+    }
+  })
+    and every concert, rows in kinds {
+      every row in rows { is_well_linked(row, choices, concert, last_kind) }
+    }
+}
+
+spec fn is_well_linked(row: [Kind?], choices: [List<Night>], concert: Int, last_kind: Int) -> Bool {
+  opaque
+
+  later = choices.get(concert + 1)
+    else return row.size == 1 and row[0] is some(kind) and kind == last_kind
+  row.size == later.size and every next, link in row {
+    if link is some(kind) {
+      kind < last_kind
+        and every other in 0..next { row[other] is none or later[other].date != later[next].date }
+    }
+  }
+}
+
+pub spec fn Calendar.is_of(self, plan: Tour) -> Bool {
+  opaque
+
+  nights.are_choices(@nights, plan) and every concert, rows in @kinds {
+    rows.size == @nights[concert].size and every pick, row in rows {
+      are_links(row, plan, @nights, @allowances, concert, @nights[concert][pick])
+    }
+  }
+}
+
+spec fn are_links(
+  row: [Kind?],
+  plan: Tour,
+  choices: [List<Night>],
+  allowances: [Hours],
+  concert: Int,
+  night: Night,
+) -> Bool {
+  opaque
+
+  later = choices.get(concert + 1)
+    else return row.size == 1 and row[0] is some(kind) and kind == allowances.size
+  row.size == later.size and every pick, next in later {
+    match row[pick] {
+      none => not nights.may_follow(plan, concert, night, next)
+      some(kind) => nights.may_follow(plan, concert, night, next)
+        and kind < allowances.size
+        and allowances[kind].units == plan.allowance(night.date, next.date)
+    }
+  }
+}
+
+pub fn Calendar.of(plan: Tour) -> Calendar {
+  claim result.is_of(plan) and result.nights.size == plan.cities.size
+
+  (choices, allowances) = (nights.by_concert(plan), all_allowances(plan))
+  kinds = List.filled_by(choices.size, concert => {
+    choices[concert].map(night => links_from(plan, choices, allowances, concert, night))
+  })
+
+  Calendar { nights: choices, allowances, kinds }
+}
+
+fn all_allowances(plan: Tour) -> List<Hours> {
+  var allowances = List<Hours>()
+  for date in 0..plan.dates.size {
+    for later in date + 1..min(date + 2 + plan.spare_dates(), plan.dates.size) {
+      allowances.push_unique(plan.hours_between(date, later))
+    }
+  }
+
+  allowances
+}
+
+fn links_from(
+  plan: Tour,
+  choices: [List<Night>],
+  allowances: [Hours],
+  concert: Int,
+  night: Night,
+) -> List<Kind?> {
+  claim are_links(result, plan, choices, allowances, concert, night)
+  claim is_well_linked(result, choices, concert, allowances.size)
+
+  later = choices.get(concert + 1) else return [Kind(allowances.size)]
+  later.map(next => kind_between(plan, allowances, concert, night, next))
+}
+
+fn kind_between(plan: Tour, allowances: [Hours], concert: Int, night: Night, next: Night) -> Kind? {
+  if not night.leads_to(plan, concert, next) { return none }
+  allowed = plan.hours_between(night.date, next.date)
+  Kind(allowances.find(allowed) else panic("no leg skips more dates than are spare"))
+}
+
+pub inline fn Calendar.picks(self, concert: Int) -> Size { @nights[concert].size }
+
+pub inline fn Calendar.date(self, concert: Int, pick: Int) -> Date { @nights[concert][pick].date }
+
+// Returns each kind that the leg after a concert could be.
+pub fn Calendar.kinds_after(self, concert: Int) -> List<Kind> {
+  claim every pick: Int {
+    every next: Int {
+      if @link(concert, pick, next) is some(kind) { result.has(kind) }
+    }
+  }
+
+  var found = List<Kind>()
+  for row in @kinds[concert] {
+    for link in row {
+      if link is some(kind) { found.push_unique(kind) }
+    }
+  }
+
+  found
+}
