@@ -1,5 +1,5 @@
-// Lower bounds on the cost of a tour's opening: playing a subset of the cities on the first dates,
-// up to the arrival at the last of them.
+// Lower bounds on the cost of a tour's opening: playing a subset of the cities at the first
+// concerts, up to the arrival at the last of them on some night.
 part proofs/bounds
 
 import parallel
@@ -21,24 +21,24 @@ pub type Bounds {
   pub readonly marks: Landmarks,
   // Fares in units, by kind, city reached and city left.
   pub readonly fares_to: List<[Row; max_items]>,
-  tables: List<List<Row>>,  // By group, and then by concert, moves and the subset's landmarks.
+  tables: List<Table>,  // By group.
+  row_count: Int,
 }
 
-// Where a group's row for some subset is in its table.
-spec fn row_index(
-  marks: [Item],
-  max_moves: Moves,
-  concert: Int,
-  moves: Moves,
-  subset: Subset,
-) -> Int {
-  concert * slot_count(marks, max_moves) + slot(marks, moves, subset)
+// By concert, by pick, and then by moves and the subset's landmarks.
+type Table = List<List<List<Row>>>
+
+// The row at an index of one night's, in a group's table.
+spec fn row_in(rows: [List<List<Row>>], concert: Int, pick: Int, index: Int) -> Row? {
+  if not (0 <= concert < rows.size and 0 <= pick < rows[concert].size) { return none }
+  rows[concert][pick].get(index)
 }
 
 // In units, for playing `opening` with `city` last.
 pub spec fn Bounds.is_within(
   self,
   concert: Int,
+  pick: Int,
   opening: Subset,
   moves: Moves,
   city: Item,
@@ -48,7 +48,7 @@ pub spec fn Bounds.is_within(
 
   every group, marks in @marks.cities {
     @tables.get(group) is some(rows)
-      and rows.get(row_index(marks, @max_moves, concert, moves, opening)) is some(row)
+      and row_in(rows, concert, pick, slot(marks, moves, opening)) is some(row)
       and row[city] <= units
   }
 }
@@ -63,6 +63,7 @@ pub spec fn Bounds.hold(self, legs: Fares, concerts: Int) -> Bool {
         if legs.allow(rival) and rival.moves_before(concert) <= moves {
           @is_within(
             concert,
+            legs.calendar.pick(rival, concert),
             rival.opening(concert + 1),
             moves,
             rival.city(concert),
@@ -97,24 +98,28 @@ pub fn Bounds.new(
 
   marks = Landmarks.choose(legs, per_group)
   kinds = walks.departures(legs, shift)
-  tables = if (concerts * (max_moves + 1)) << per_group < min_rows_for_threads {
+  tables = if (legs.calendar.night_count(concerts) * (max_moves + 1)) << per_group
+      < min_rows_for_threads {
     marks.cities.map(cities => table_for(legs, kinds, cities, concerts, max_moves))
   } else {
     parallel.map(marks.cities, cities => table_for(legs, kinds, cities, concerts, max_moves))
   }
 
-  made = Bounds { shift, max_moves, marks, fares_to: kinds.map(transposed), tables }
+  row_count = tables.sum(each => each.sum(picks => picks.sum(rows => rows.size)))
+  made = Bounds { shift, max_moves, marks, fares_to: kinds.map(transposed), tables, row_count }
   proof tables_make_bounds(made, legs, kinds, concerts)
   made
 }
 
 const bytes_per_row = 2 * max_items
 
-pub fn Bounds.bytes(self) -> Int { @tables.sum(rows => rows.size) * bytes_per_row }
+pub fn Bounds.bytes(self) -> Int { @row_count * bytes_per_row }
 
 // Returns the most memory that `Bounds.new` holds. Its two lists of arrivals count as six concerts.
-pub fn bytes_to_make(concerts: Int, per_group: GroupSize, max_moves: Moves) -> Int {
-  (groups * (concerts + 6) * (max_moves + 1) * bytes_per_row) << per_group
+pub fn bytes_to_make(legs: Fares, concerts: Int, per_group: GroupSize, max_moves: Moves) -> Int {
+  widest = legs.calendar.nights[..concerts].map(choices => choices.size).max() else 0
+  nights = legs.calendar.night_count(concerts) + 6 * widest
+  (groups * nights * (max_moves + 1) * bytes_per_row) << per_group
 }
 
 fn transposed(leg: Departures) -> [Row; max_items] {
@@ -131,21 +136,21 @@ fn transposed(leg: Departures) -> [Row; max_items] {
 }
 
 // Returns a bound in units for each city of `opening`, as the one that's played last, at `concert`.
-pub inline fn Bounds.row(self, concert: Item, opening: Subset, moves: Moves) -> Row {
+pub inline fn Bounds.row(self, concert: Item, pick: Int, opening: Subset, moves: Moves) -> Row {
   claim every city in 0..max_items {
-    result[city] == 0 or not @is_within(concert, opening, moves, city, result[city] - 1)
+    result[city] == 0 or not @is_within(concert, pick, opening, moves, city, result[city] - 1)
   }
 
   codes = @marks.codes(opening)
-  start = (concert * (@max_moves + 1) + moves) << @marks.per_group
+  start = moves << @marks.per_group
   var highest: Row = [0; max_items]
   for group in 0..groups {
     invariant every city in 0..max_items {
-      highest[city] == 0 or not @is_within(concert, opening, moves, city, highest[city] - 1)
+      highest[city] == 0 or not @is_within(concert, pick, opening, moves, city, highest[city] - 1)
     }
 
-    proof row_index_by_shifting(@marks.cities[group], @max_moves, concert, moves, opening)
-    row = @tables[group][start + codes.of_group(group)]
+    proof slot_splits(@marks.cities[group], moves, opening)
+    row = @tables[group][concert][pick][start + codes.of_group(group)]
     for city in 0..max_items { highest[city] = max(highest[city], row[city]) }
   }
 
@@ -159,69 +164,123 @@ simd fn table_for(
   marks: [Item],
   concerts: Int,
   max_moves: Moves,
-) -> List<Row> {
+) -> Table {
   spec group = Group { legs, kinds, marks, max_moves }
   proved require group.is_valid(), 1 <= concerts <= legs.size
-  claim group.rows_hold(result, concerts)
+  claim group.table_holds(result, concerts)
 
   codes = 1 << marks.size
 
-  // These are by moves, and then by the landmarks that were played before the concert.
-  var arrivals = List.filled((max_moves + 1) * codes, Arrivals.unreachable())
-  var before = copy arrivals, rows = List<Row>()
-  arrivals[0] = Arrivals.at_start()
-  arrivals[max_moves * codes] = Arrivals.at_start()
-  proof first_arrivals_hold(group, arrivals)
-  rows.reserve_exact(concerts * arrivals.size)
-  for concert in 0..concerts {
-    invariant group.arrivals_hold(arrivals, max(concert - 1, 0)) and group.rows_hold(rows, concert)
+  // A night's arrivals are by moves, and then by the landmarks that were played before the concert.
+  var first = List.filled((max_moves + 1) * codes, Arrivals.unreachable())
+  first[0] = Arrivals.at_start()
+  first[max_moves * codes] = Arrivals.at_start()
+  prove every pick in 0..legs.calendar.picks(0) { group.arrivals_hold(first, 0, pick) } by {
+    first_arrivals_hold(group, first, pick)
+  }
 
+  var arrivals = List.filled(legs.calendar.picks(0), take first)
+  var before = List<List<Arrivals>>(), rows: Table = []
+  for concert in 0..concerts {
+    invariant group.all_arrivals_hold(arrivals, max(concert - 1, 0))
+    invariant group.table_holds(rows, concert)
+
+    picks = legs.calendar.picks(concert)
     if concert > 0 {
       swap(edit arrivals, edit before)
-      travel(legs, marks, concert, kinds[legs.only_kind(concert - 1)], before, edit arrivals)
-      proof next_arrivals_hold(group, concert, before, arrivals)
+      arrivals.grow_to(picks, [])
+      for pick in 0..picks {
+        invariant picks <= arrivals.size
+        invariant every done in 0..pick { group.arrivals_hold(arrivals[done], concert, done) }
+
+        arrive(legs, kinds, marks, max_moves, concert, pick, before, edit arrivals[pick])
+      }
     }
 
-    spec earlier = rows
-    push_rows(edit rows, arrivals, marks)
-    proof more_rows_hold(group, concert, arrivals, earlier, rows)
+    made = arrivals[..picks].map(each => rows_for(each, marks))
+    prove every pick, each in made { group.rows_hold(each, concert, pick) } by {
+      new_rows_hold(group, concert, pick, arrivals[pick], each)
+    }
+
+    rows.push(made)
   }
 
   rows
 }
 
-// Finds the arrivals for a concert from those for the one before.
+// Finds the arrivals for one night of a concert, from those for each night of the one before.
+inline fn arrive(
+  legs: Fares,
+  kinds: [Departures],
+  marks: [Item],
+  max_moves: Moves,
+  concert: Int,
+  pick: Int,
+  before: [List<Arrivals>],
+  edit arrivals: List<Arrivals>,
+) {
+  spec group = Group { legs, kinds, marks, max_moves }
+  proved require group.is_valid(), 1 <= concert < legs.size
+  proved require group.all_arrivals_hold(before, concert - 1)
+  claim group.arrivals_hold(arrivals, concert, pick)
+
+  arrivals.clear()
+  arrivals.grow_to((max_moves + 1) << marks.size, Arrivals.unreachable())
+  for earlier, links in legs.calendar.kinds[concert - 1] {
+    invariant arrivals.size == slot_count(marks, max_moves)
+    invariant every done in 0..earlier { group.are_next(concert, done, pick, before, arrivals) }
+
+    kind = links[pick] else continue
+    spec fewer = arrivals
+    free = legs.free_on(concert - 1, earlier)
+    travel(legs, marks, concert, free, kinds[kind], before[earlier], edit arrivals)
+    prove every done in 0..earlier { group.are_next(concert, done, pick, before, arrivals) } by {
+      are_still_next(group, concert, done, pick, before, fewer, arrivals)
+    }
+
+    prove group.are_next(concert, earlier, pick, before, arrivals)
+  }
+
+  proof next_arrivals_hold(group, concert, pick, before, arrivals)
+}
+
+// Adds the walks from one night of the concert before, on which `free_halls` are free.
 inline fn travel(
   legs: Fares,
   marks: [Item],
   concert: Int,
+  free_halls: Subset,
   leg: Departures,
   before: [Arrivals],
   edit arrivals: [Arrivals],
 ) {
   proved require marks.size <= landmarks.max_per_group, 1 <= concert < legs.size
   proved require arrivals.size <= 1 << 17
-  claim every index, next in arrivals { is_next(next, legs, marks, concert, leg, before, index) }
+  claim every index, next in arrivals {
+    is_next(next, legs, marks, concert, free_halls, leg, before, index)
+  }
 
-  free = Origins(legs.free[concert - 1], marks)
-  booked = Origins(legs.cities() ^ legs.free[concert - 1], marks)
+  claim every index, next in arrivals { next.are_within((old arrivals)[index]) }
+
+  free = Origins(free_halls, marks)
+  booked = Origins(legs.cities() ^ free_halls, marks)
   for index, edit arrival in arrivals {
     invariant every done in 0..index {
-      is_next(arrivals[done], legs, marks, concert, leg, before, done)
+      is_next(arrivals[done], legs, marks, concert, free_halls, leg, before, done)
     }
 
     code = index & ((1 << marks.size) - 1)
-    var next = Arrivals.unreachable()
     if marks.size - (legs.size - concert) <= code.count_ones() <= concert {
+      var next = arrival
       add_walks(edit next, free, marks, before, index, leg)
       spec without_moving = next
       if index != code {
         add_walks(edit next, booked, marks, before, code, leg)
         proof keeps_walks(next, without_moving, free, marks, before, index, leg)
       }
-    }
 
-    arrival = next
+      arrival = next
+    }
   }
 }
 
@@ -274,14 +333,13 @@ inline fn add_walks(
 }
 
 // A row's landmarks include the city that's arrived at, which the arrivals' don't.
-inline fn push_rows(edit rows: List<Row>, arrivals: [Arrivals], marks: [Item]) {
+inline fn rows_for(arrivals: [Arrivals], marks: [Item]) -> List<Row> {
   proved require landmarks.is_group(marks, max_items), arrivals.size <= 1 << 17
-  claim are_pushed(rows, old rows, arrivals, marks)
+  claim are_rows(result, arrivals, marks)
 
-  start = rows.size
-  for each in arrivals { rows.push(each.best) }
-
-  for position, city in marks { count_landmark(edit rows[start..], arrivals, position, city) }
+  var rows = arrivals.map(each => each.best)
+  for position, city in marks { count_landmark(edit rows, arrivals, position, city) }
+  rows
 }
 
 inline fn count_landmark(edit rows: [Row], arrivals: [Arrivals], position: Item, city: Item) {

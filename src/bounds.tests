@@ -3,20 +3,22 @@ import ./samples
 import ./tolls
 import ./tour { Journey, Money }
 
-// Tries every order of an opening that ends in `last`.
-fn cheapest_opening(legs: Fares, opening: Subset, last: Item, moves: Int) -> Int? {
+// Tries every order and every choice of nights, for an opening that ends in `last` on one night.
+fn cheapest_opening(legs: Fares, opening: Subset, pick: Int, last: Item, moves: Int) -> Int? {
   earlier = opening ^ subsets.only(last)
   if earlier == 0 { return 0 }
   concert = earlier.count_ones() - 1
   var totals = List<Int>()
-  subsets.each_member(earlier, (_, from) => {
-    moves_left = moves - Int(not subsets.has(legs.free[concert], from))
-    if moves_left < 0 { return }
-    fare = legs.cents(concert, 0, 0, from, last) else return
-    if cheapest_opening(legs, earlier, from, moves_left) is some(cents) {
-      totals.push(cents + fare)
-    }
-  })
+  for before in 0..legs.calendar.picks(concert) {
+    subsets.each_member(earlier, (_, from) => {
+      moves_left = moves - Int(not subsets.has(legs.free_on(concert, before), from))
+      if moves_left < 0 { return }
+      fare = legs.cents(concert, before, pick, from, last) else return
+      if cheapest_opening(legs, earlier, before, from, moves_left) is some(cents) {
+        totals.push(cents + fare)
+      }
+    })
+  }
 
   totals.min()
 }
@@ -24,17 +26,21 @@ fn cheapest_opening(legs: Fares, opening: Subset, last: Item, moves: Int) -> Int
 test "no opening costs less than its bound, which is exact if every city is a landmark" (
   seed: u64,
 ) {
-  legs = Fares.of(samples.drawn(5, seed))
+  plan = samples.drawn(5, seed)
+  legs = Fares.of(if each(false, true) { samples.with_rest(plan, 2, seed) } else { plan })
   (per_group, shift) = each((1, 0), (3, 2), (5, 0))
   found = Bounds(legs, 5, per_group, 1, shift)
   for opening in u32(1)..32 {
-    for moves in 0..=1 {
-      row = found.row(opening.count_ones() - 1, opening, moves)
-      subsets.each_member(opening, (_, last) => {
-        cents = cheapest_opening(legs, opening, last, moves)
-        if cents is some(least) { expect Int(row[last]) << shift <= least }
-        if per_group == 5 { expect Int(row[last]) == (cents else ceiling) }
-      })
+    concert = opening.count_ones() - 1
+    for pick in 0..legs.calendar.picks(concert) {
+      for moves in 0..=1 {
+        row = found.row(concert, pick, opening, moves)
+        subsets.each_member(opening, (_, last) => {
+          cents = cheapest_opening(legs, opening, pick, last, moves)
+          if cents is some(least) { expect Int(row[last]) << shift <= least }
+          if per_group == 5 { expect Int(row[last]) == (cents else ceiling) }
+        })
+      }
     }
   }
 }
@@ -71,13 +77,13 @@ test "an order's bounds hold at any size and cost, and lose only rounding with e
   found = Bounds(legs, concerts, per_group, moves, shift)
   for concert, city in order[..concerts] {
     if concert > 0 {
-      cents += legs.prices[legs.only_kind(concert - 1)][order[concert - 1]][city]
+      cents += legs.prices[legs.calendar.kinds_after(concert - 1)[0]][order[concert - 1]][city]
     }
 
     opening |= subsets.only(city)
-    units = Int(found.row(concert, opening, moves)[city])
+    units = Int(found.row(concert, 0, opening, moves)[city])
     expect units << shift <= cents
-    if per_group == size and cheapest_opening(legs, opening, city, moves) is some(least) {
+    if per_group == size and cheapest_opening(legs, opening, 0, city, moves) is some(least) {
       expect min((least >> shift) - concert, Int(ceiling)) <= units <= least >> shift
     }
   }

@@ -158,6 +158,11 @@ fn kind_between(plan: Tour, allowances: [Hours], concert: Int, night: Night, nex
 
 pub inline fn Calendar.picks(self, concert: Int) -> Size { @nights[concert].size }
 
+// Returns how many nights the first few concerts have between them.
+pub fn Calendar.night_count(self, concerts: Int) -> Int {
+  @nights[..concerts].sum(choices => choices.size)
+}
+
 pub inline fn Calendar.date(self, concert: Int, pick: Int) -> Date { @nights[concert][pick].date }
 
 // Returns each kind that the leg after a concert could be.

@@ -162,7 +162,7 @@ inline fn Step.origins(self, cells: [Finish]) -> [Subset; block_size] {
   var origins = [u32(0); block_size]
   for position, cell in cells {
     moves: Moves = @moves & Int(cell.moved == no_booking)
-    least = @bounds.row(@concert, cell.opening, moves)
+    least = @bounds.row(@concert, 0, cell.opening, moves)
     fare = fares_to[cell.city]
     slack = walks.in_units(@limit - cell.cents, @bounds.shift)
     affordable = masks.bitmask_x32(city => least[city].saturating_add(fare[city]) <= slack)

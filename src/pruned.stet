@@ -98,7 +98,7 @@ fn Search.highest_limit(self) -> Int { max(@max_total - @legs.base, 0) + 1 }
 
 fn Search.lowest_possible(self) -> Int {
   last = @legs.size - 1
-  least = @bounds.row(last, @legs.cities(), 0)
+  least = @bounds.row(last, 0, @legs.cities(), 0)
   var lowest = no_way
   subsets.each_member(@legs.free[last], (_, city) => {
     lowest = min(
@@ -261,7 +261,7 @@ fn Search.coarsen(edit self, limit: Int) {
   claim @is_ready()
 
   if limit >> @bounds.shift < ceiling { return }
-  bytes = bounds.bytes_to_make(@legs.size, @bounds.marks.per_group, @bounds.max_moves)
+  bytes = bounds.bytes_to_make(@legs, @legs.size, @bounds.marks.per_group, @bounds.max_moves)
   if @bytes() + bytes > @room { fail Ineffective {} }
   shift = walks.shift_for(min(2 * limit, no_way - 1))
   @bounds = Bounds(@legs, @legs.size, @bounds.marks.per_group, @bounds.max_moves, shift)
@@ -281,6 +281,9 @@ fn Search.sharpen(edit self, concerts: Int, room: Int) {
   if 4 * rows > @budget { return }
 
   // Half of the room that's left is for the layers to grow in.
-  if @bytes() + 2 * bounds.bytes_to_make(concerts, per_group, @bounds.max_moves) > room { return }
+  if @bytes() + 2 * bounds.bytes_to_make(@legs, concerts, per_group, @bounds.max_moves) > room {
+    return
+  }
+
   @bounds = Bounds(@legs, concerts, per_group, @bounds.max_moves, @bounds.shift)
 }

@@ -33,7 +33,7 @@ pub fn balance(edit legs: Fares) {
 
 // Returns the tolls, of those tried, under which the cheapest walk gives the highest bound.
 fn best_tolls(legs: Fares, kinds: [Departures], initial_stride: F32) -> Row {
-  var arrivals = List.filled(legs.size, Arrivals.at_start())
+  var arrivals = blank_arrivals(legs)
   var levels = [F32(0); max_items], drift = [F32(0); max_items], stride = initial_stride
   var tolls: Row = [0; max_items], best: Row = [0; max_items], best_bound = 0
   for _ in 0..rounds {
@@ -60,53 +60,85 @@ fn best_tolls(legs: Fares, kinds: [Departures], initial_stride: F32) -> Row {
   best
 }
 
-// Finds each concert's arrivals. They include the toll of the city that they arrive at.
-simd fn fill_arrivals(legs: Fares, kinds: [Departures], tolls: Row, edit arrivals: [Arrivals]) {
+// These are by concert, and then by pick.
+fn blank_arrivals(legs: Fares) -> List<List<Arrivals>> {
+  legs.calendar.nights.map(choices => List.filled(choices.size, Arrivals.at_start()))
+}
+
+// Finds each night's arrivals. They include the toll of the city that they arrive at.
+simd fn fill_arrivals(
+  legs: Fares,
+  kinds: [Departures],
+  tolls: Row,
+  edit arrivals: [List<Arrivals>],
+) {
   for concert in 0..arrivals.size {
-    var next = Arrivals.at_start()
-    if concert > 0 {
-      next = Arrivals.unreachable()
-      next.add_from_each(
-        legs.free[concert - 1],
-        arrivals[concert - 1],
-        kinds[legs.only_kind(concert - 1)],
-      )
-    }
+    for pick in 0..arrivals[concert].size {
+      var next = Arrivals.at_start()
+      if concert > 0 {
+        next = Arrivals.unreachable()
+        for earlier, links in legs.calendar.kinds[concert - 1] {
+          kind = links[pick] else continue
+          free = legs.free_on(concert - 1, earlier)
+          next.add_from_each(free, arrivals[concert - 1][earlier], kinds[kind])
+        }
+      }
 
-    for city in 0..max_items {
-      next.best[city] = next.best[city].saturating_add(tolls[city])
-      next.second[city] = next.second[city].saturating_add(tolls[city])
-    }
+      for city in 0..max_items {
+        next.best[city] = next.best[city].saturating_add(tolls[city])
+        next.second[city] = next.second[city].saturating_add(tolls[city])
+      }
 
-    arrivals[concert] = next
+      arrivals[concert][pick] = next
+    }
   }
 }
 
 data Walk { units: Int, visits: [Int; max_items] }
 
+// Where a walk plays one concert, and what it has cost by the next.
+data Visit { pick: Int, city: Item, units: Int }
+
 // Follows the cheapest walk back from its end. Returns none if its cost reaches the ceiling.
-fn cheapest_walk(legs: Fares, kinds: [Departures], arrivals: [Arrivals]) -> Walk? {
+fn cheapest_walk(legs: Fares, kinds: [Departures], arrivals: [List<Arrivals>]) -> Walk? {
   last = legs.size - 1
-  var units = Int(ceiling), city: Item = 0
-  subsets.each_member(legs.free[last], (_, end) => {
-    total = Int(arrivals[last].best[end]) + kinds[legs.only_kind(last)][end][0]
-    if total < units { (units, city) = (total, end) }
-  })
-
-  if units == ceiling { return none }
-  var visits = [0; max_items], later = city
-  for concert in reverse 1..=last {
-    visits[city] += 1
-    var earlier: Item = arrivals[concert].previous[city]
-    if earlier == later {
-      others = legs.free[concert - 1] & ~subsets.only(later)
-      earlier =
-        arrivals[concert - 1].cheapest_origin(others, kinds[legs.only_kind(concert - 1)], city)
-    }
-
-    (later, city) = (city, earlier)
+  var end = Visit { pick: 0, city: 0, units: ceiling }
+  for pick, arrival in arrivals[last] {
+    subsets.each_member(legs.free_on(last, pick), (_, city) => {
+      units = Int(arrival.best[city]) + kinds[kinds.size - 1][city][0]
+      if units < end.units { end = Visit { pick, city, units } }
+    })
   }
 
-  visits[city] += 1
-  Walk { units, visits }
+  if end.units == ceiling { return none }
+  var visits = [0; max_items], visit = end, later = end.city
+  for concert in reverse 1..=last {
+    visits[visit.city] += 1
+    (later, visit) = (visit.city, visit_before(legs, kinds, arrivals, concert, visit, later))
+  }
+
+  visits[visit.city] += 1
+  Walk { units: end.units, visits }
+}
+
+// The walk goes on to `later`, so it can't have come from there.
+fn visit_before(
+  legs: Fares,
+  kinds: [Departures],
+  arrivals: [List<Arrivals>],
+  concert: Int,
+  visit: Visit,
+  later: Item,
+) -> Visit {
+  previous: Item = arrivals[concert][visit.pick].previous[visit.city]
+  origins = if previous == later { ~subsets.only(later) } else { subsets.only(previous) }
+  var best = Visit { pick: 0, city: previous, units: Int.max_value() }
+  for pick, links in legs.calendar.kinds[concert - 1] {
+    kind = links[visit.pick] else continue
+    cities = origins & legs.free_on(concert - 1, pick)
+    (city, units) = arrivals[concert - 1][pick].cheapest_origin(cities, kinds[kind], visit.city)
+    if units < best.units { best = Visit { pick, city, units } }
+  }
+
+  best
 }

@@ -1,5 +1,6 @@
 import random
 import ./samples
+import ./tour
 
 fn total(legs: Fares, order: [Int], picks: [Int]) -> Int? {
   var cents = legs.base
@@ -32,7 +33,7 @@ test "tolls don't change what any order costs" (seed: u64) {
 
 fn bound(legs: Fares) -> Int {
   kinds = walks.departures(legs, 0)
-  var arrivals = List.filled(legs.size, Arrivals.at_start())
+  var arrivals = blank_arrivals(legs)
   fill_arrivals(legs, kinds, [0; max_items], edit arrivals)
   walk = cheapest_walk(legs, kinds, arrivals) else panic("there's a walk")
   legs.base + walk.units
@@ -44,5 +45,13 @@ test "tolls stop a walk from circling three cheap cities" {
   balance(edit legs)
 
   // No tolls can beat 3/8 of that walk and 5/8 of one that circles the rest, for 7,000.
+  expect 4600 <= bound(legs) <= 4637
+}
+
+test "they do that with spare dates too" {
+  journeys = samples.connected(8, (from, to) => if from < 3 and to < 3 { 1 } else { 10 }).journeys
+  var legs = Fares.of(tour.Tour { ..samples.without_journeys(8, spare: 5), journeys, in_a_row: 2 })
+  expect bound(legs) == 700
+  balance(edit legs)
   expect 4600 <= bound(legs) <= 4637
 }

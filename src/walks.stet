@@ -1,7 +1,7 @@
 // The cheapest walks, which are quick to find and never cost more than the cheapest tour.
 //
-// A walk has a city for each concert, like a tour, but it may skip some cities and repeat others.
-// It just can't go straight back to the city that it came from.
+// A walk has a night and a city for each concert, like a tour, but it may skip some cities and
+// repeat others. It just can't go straight back to the city that it came from.
 import cpu/simd512
 import ./fares { Fares }
 import ./subsets { Item, Subset, max_items }
@@ -115,7 +115,10 @@ pub inline fn Arrivals.add_from(edit self, from: Item, before: Arrivals, leg: De
   (best, previous, second) = (before.best[from], before.previous[from], before.second[from])
   for to in 0..max_items {
     units = leg[from][to].saturating_add(if u16(to) == previous { second } else { best })
-    @second[to] = min(@second[to], max(@best[to], units))
+
+    // The cheapest may already come from this city, on another night.
+    runner_up = if @previous[to] == u16(from) { ceiling } else { max(@best[to], units) }
+    @second[to] = min(@second[to], runner_up)
     @previous[to] = if units < @best[to] { u16(from) } else { @previous[to] }
     @best[to] = min(@best[to], units)
   }
@@ -135,13 +138,14 @@ pub inline fn Arrivals.add_from_each(edit self, cities: Subset, before: Arrivals
   }
 }
 
-// Returns which of `cities` the cheapest of these walks plays, if it's to travel on to `to`.
-pub fn Arrivals.cheapest_origin(self, cities: Subset, leg: Departures, to: Item) -> Item {
+// Returns which of `cities` the cheapest of these walks plays, if it's to travel on to `to`, and
+// what it has cost by then.
+pub fn Arrivals.cheapest_origin(self, cities: Subset, leg: Departures, to: Item) -> (Item, Int) {
   var least = Int.max_value()
   subsets.each_member(cities, (_, from) => {
     before = max(@best[from], @second[from] * u16(@previous[from] == to))
     least = min(least, (Int(before) + leg[from][to]) * max_items + from)
   })
 
-  least % max_items
+  (least % max_items, least / max_items)
 }

@@ -19,7 +19,8 @@ test "arrivals are the cheapest walks that never turn straight back" (seed: u64)
   var arrivals = Arrivals.at_start()
   for concert in 1..5 {
     var next = Arrivals.unreachable()
-    next.add_from_each(legs.free[concert - 1], arrivals, kinds[legs.only_kind(concert - 1)])
+    leg = kinds[legs.calendar.kinds_after(concert - 1)[0]]
+    next.add_from_each(legs.free[concert - 1], arrivals, leg)
     for city in 0..5 {
       expect Int(next.best[city]) == plain_walk(legs, concert, city, -1)
       expect Int(next.second[city]) == plain_walk(legs, concert, city, next.previous[city])
@@ -27,4 +28,13 @@ test "arrivals are the cheapest walks that never turn straight back" (seed: u64)
 
     arrivals = next
   }
+}
+
+test "the second walk comes from another city, and not just another night" {
+  var arrivals = Arrivals.unreachable()
+  for (from, units) in [(0, 5), (0, 4), (1, 9), (0, 6)] {
+    arrivals.add_from(from, Arrivals.at_start(), [[u16(units); max_items]; max_items])
+  }
+
+  expect (arrivals.best[2], arrivals.previous[2], arrivals.second[2]) == (4, 0, 9)
 }

@@ -8,13 +8,21 @@ spec fn Group.is_valid(self) -> Bool {
   landmarks.is_group(@marks, @legs.size) and @kinds.size == @legs.prices.size
 }
 
+spec fn Group.pick(self, rival: Rival, concert: Int) -> Int { @legs.calendar.pick(rival, concert) }
+
+spec fn Group.leg(self, concert: Int, pick: Int, next: Int) -> Departures? {
+  kind = @legs.calendar.link(concert, pick, next) else return none
+  @kinds.get(kind)
+}
+
 // What an order has cost by a concert, if each fare is rounded down to whole units.
 spec fn Group.units_to(self, rival: Rival, concert: Int) -> Int {
   claim result >= 0
 
   if not (@is_valid() and 0 < concert <= @legs.size) { return 0 }
-  @units_to(rival, concert - 1)
-    + @kinds[@legs.only_kind(concert - 1)][rival.city(concert - 1)][rival.city(concert)]
+  (earlier, pick) = (@pick(rival, concert - 1), @pick(rival, concert))
+  leg = @leg(concert - 1, earlier, pick) else return 0
+  @units_to(rival, concert - 1) + leg[rival.city(concert - 1)][rival.city(concert)]
 }
 
 spec fn slot_count(marks: [Item], max_moves: Moves) -> Int {
@@ -100,6 +108,7 @@ spec fn is_next(
   legs: Fares,
   marks: [Item],
   concert: Int,
+  free: Subset,
   leg: Departures,
   before: [Arrivals],
   index: Int,
@@ -109,29 +118,28 @@ spec fn is_next(
   require 1 <= concert < legs.size, marks.size <= landmarks.max_per_group, 0 <= index < 1 << 17
 
   code = index & ((1 << marks.size) - 1)
-  free = legs.free[concert - 1]
   not (marks.size - (legs.size - concert) <= code.count_ones() <= concert)
     or (has_walks(next, origins_of(free, marks), marks, before, index, leg)
       and (index == code
         or has_walks(next, origins_of(legs.cities() ^ free, marks), marks, before, code, leg)))
 }
 
-spec fn are_pushed(rows: [Row], earlier: [Row], arrivals: [Arrivals], marks: [Item]) -> Bool {
+spec fn are_rows(rows: [Row], arrivals: [Arrivals], marks: [Item]) -> Bool {
   require marks.size <= landmarks.max_per_group, arrivals.size <= 1 << 17
 
-  rows.size == earlier.size + arrivals.size
-    and rows[..earlier.size] == earlier
-    and every index, row in rows[earlier.size..] {
-      (every city in 0..max_items { marks.has(city) or row[city] == arrivals[index].best[city] })
-        and every position, city in marks {
-          arrivals.get(u32(index) ^ subsets.only(position)) is some(other)
-            and row[city] == other.best[city]
-        }
-    }
+  rows.size == arrivals.size and every index, row in rows {
+    (every city in 0..max_items { marks.has(city) or row[city] == arrivals[index].best[city] })
+      and every position, city in marks {
+        arrivals.get(u32(index) ^ subsets.only(position)) is some(other)
+          and row[city] == other.best[city]
+      }
+  }
 }
 
-spec fn Group.admits(self, rival: Rival, concert: Int, moves: Moves) -> Bool {
-  @legs.allow(rival) and rival.moves_before(concert) <= moves <= @max_moves
+spec fn Group.admits(self, rival: Rival, concert: Int, pick: Int, moves: Moves) -> Bool {
+  @legs.allow(rival)
+    and @pick(rival, concert) == pick
+    and rival.moves_before(concert) <= moves <= @max_moves
 }
 
 spec fn Group.arrival_holds(
@@ -148,32 +156,43 @@ spec fn Group.arrival_holds(
     and arrival.via(from, rival.city(concert)) <= @units_to(rival, concert)
 }
 
-spec fn Group.arrivals_hold(self, arrivals: [Arrivals], concert: Int) -> Bool {
+spec fn Group.arrivals_hold(self, arrivals: [Arrivals], concert: Int, pick: Int) -> Bool {
   opaque
 
-  every rival: Rival {
+  arrivals.size == slot_count(@marks, @max_moves) and every rival: Rival {
     every moves in 0..2 {
-      if @admits(rival, concert, moves) { @arrival_holds(arrivals, concert, rival, moves) }
+      if @admits(rival, concert, pick, moves) { @arrival_holds(arrivals, concert, rival, moves) }
     }
   }
+}
+
+spec fn Group.all_arrivals_hold(self, arrivals: [List<Arrivals>], concert: Int) -> Bool {
+  @legs.calendar.nights.get(concert) is some(choices)
+    and choices.size <= arrivals.size
+    and every pick in 0..choices.size { @arrivals_hold(arrivals[pick], concert, pick) }
 }
 
 spec fn Group.row_holds(self, rows: [Row], concert: Int, rival: Rival, moves: Moves) -> Bool {
   opaque
 
-  rows.get(row_index(@marks, @max_moves, concert, moves, rival.opening(concert + 1))) is some(row)
+  rows.get(slot(@marks, moves, rival.opening(concert + 1))) is some(row)
     and row[rival.city(concert)] <= @units_to(rival, concert)
 }
 
-spec fn Group.rows_hold(self, rows: [Row], concerts: Int) -> Bool {
+spec fn Group.rows_hold(self, rows: [Row], concert: Int, pick: Int) -> Bool {
   opaque
 
-  rows.size == concerts * slot_count(@marks, @max_moves) and every rival: Rival {
-    every concert in 0..concerts {
-      every moves in 0..2 {
-        if @admits(rival, concert, moves) { @row_holds(rows, concert, rival, moves) }
-      }
+  every rival: Rival {
+    every moves in 0..2 {
+      if @admits(rival, concert, pick, moves) { @row_holds(rows, concert, rival, moves) }
     }
+  }
+}
+
+spec fn Group.table_holds(self, rows: [List<List<Row>>], concerts: Int) -> Bool {
+  rows.size == concerts <= @legs.size and every concert, picks in rows {
+    picks.size == @legs.calendar.nights[concert].size
+      and every pick, each in picks { @rows_hold(each, concert, pick) }
   }
 }
 
@@ -185,20 +204,6 @@ proof fn slot_splits(marks: [Item], moves: Moves, subset: Subset) {
   claim code < 1 << marks.size and slot(marks, 0, subset) == code
   claim slot(marks, moves, subset) == code + if moves == 0 { 0 } else { 1 << marks.size }
   claim Int(slot(marks, moves, subset)) & ((1 << marks.size) - 1) == code
-}
-
-proof fn row_index_by_shifting(
-  marks: [Item],
-  max_moves: Moves,
-  concert: Int,
-  moves: Moves,
-  subset: Subset,
-) {
-  require marks.size <= landmarks.max_per_group
-  claim row_index(marks, max_moves, concert, moves, subset)
-    == ((concert * (max_moves + 1) + moves) << marks.size) + code_of(marks, subset)
-
-  slot_splits(marks, moves, subset)
 }
 
 proof fn slot_with_other_city(marks: [Item], moves: Moves, subset: Subset, city: Item) {
@@ -258,11 +263,11 @@ proof fn code_is_not_skipped(marks: [Item], rival: Rival, size: subsets.Count, c
   subsets.same_members(code_of(marks, rival.opening(size)), subsets.first_items(marks.size))
 }
 
-proof fn first_arrivals_hold(group: Group, arrivals: [Arrivals]) {
+proof fn first_arrivals_hold(group: Group, arrivals: [Arrivals], pick: Int) {
   require group.is_valid(), arrivals.size == slot_count(group.marks, group.max_moves)
   require arrivals[0] == Arrivals.at_start()
   require group.max_moves == 0 or arrivals[1 << group.marks.size] == Arrivals.at_start()
-  claim group.arrivals_hold(arrivals, 0)
+  claim group.arrivals_hold(arrivals, 0, pick)
 
   subsets.same_members(code_of(group.marks, 0), 0)
 }
@@ -299,92 +304,178 @@ proof fn walk_is_added(
   }
 }
 
-spec fn Group.are_next(self, concert: Int, before: [Arrivals], arrivals: [Arrivals]) -> Bool {
+// The arrivals on one night have the walks from an earlier one, if it may come just before.
+spec fn Group.are_next(
+  self,
+  concert: Int,
+  earlier: Int,
+  pick: Int,
+  before: [List<Arrivals>],
+  arrivals: [Arrivals],
+) -> Bool {
+  opaque
+
+  leg = @leg(concert - 1, earlier, pick) else return true
+  free = @legs.free.get(@legs.calendar.night(concert - 1, earlier).date) else return false
   @is_valid()
     and 1 <= concert < @legs.size
+    and 0 <= earlier < before.size
     and arrivals.size == slot_count(@marks, @max_moves)
     and every index, next in arrivals {
-      is_next(next, @legs, @marks, concert, @kinds[@legs.only_kind(concert - 1)], before, index)
+      is_next(next, @legs, @marks, concert, free, leg, before[earlier], index)
     }
+}
+
+proof fn are_still_next(
+  group: Group,
+  concert: Int,
+  earlier: Int,
+  pick: Int,
+  before: [List<Arrivals>],
+  fewer: [Arrivals],
+  arrivals: [Arrivals],
+) {
+  require group.are_next(concert, earlier, pick, before, fewer), arrivals.size == fewer.size
+  require every index, next in arrivals { next.are_within(fewer[index]) }
+  claim group.are_next(concert, earlier, pick, before, arrivals)
+
+  legs = group.legs
+  if group.leg(concert - 1, earlier, pick) is some(leg)
+      and legs.free.get(legs.calendar.night(concert - 1, earlier).date) is some(free) {
+    prove every index, next in arrivals {
+      is_next(next, legs, group.marks, concert, free, leg, before[earlier], index)
+    } by {
+      is_still_next(
+        next,
+        fewer[index],
+        legs,
+        group.marks,
+        concert,
+        free,
+        leg,
+        before[earlier],
+        index,
+      )
+    }
+  }
+}
+
+proof fn is_still_next(
+  next: Arrivals,
+  fewer: Arrivals,
+  legs: Fares,
+  marks: [Item],
+  concert: Int,
+  free: Subset,
+  leg: Departures,
+  before: [Arrivals],
+  index: Int,
+) {
+  require 1 <= concert < legs.size, marks.size <= landmarks.max_per_group, 0 <= index < 1 << 17
+  require is_next(fewer, legs, marks, concert, free, leg, before, index), next.are_within(fewer)
+  claim is_next(next, legs, marks, concert, free, leg, before, index)
 }
 
 proof fn next_arrival_holds(
   group: Group,
   concert: Int,
-  before: [Arrivals],
+  nightly: [List<Arrivals>],
   arrivals: [Arrivals],
   rival: Rival,
   moves: Moves,
 ) {
-  require group.are_next(concert, before, arrivals), group.arrivals_hold(before, concert - 1)
-  require group.admits(rival, concert, moves)
+  spec earlier = group.pick(rival, concert - 1)
+  spec pick = group.pick(rival, concert)
+
+  require group.is_valid(),
+    1 <= concert < group.legs.size,
+    group.admits(rival, concert, pick, moves)
+  require group.are_next(concert, earlier, pick, nightly, arrivals),
+    group.all_arrivals_hold(nightly, concert - 1)
+
   claim group.arrival_holds(arrivals, concert, rival, moves)
 
   (legs, marks) = (group.legs, group.marks)
   (played, from) = (rival.opening(concert - 1), rival.city(concert - 1))
-  (free, leg) = (legs.free[concert - 1], group.kinds[legs.only_kind(concert - 1)])
+  fares.follows_the_calendar(legs, rival, concert - 1)
   rivals.opening_grows(rival, legs.size, concert - 1)
   code_is_not_skipped(marks, rival, legs.size, concert)
   slot_splits(marks, moves, rival.opening(concert))
   index = slot(marks, moves, rival.opening(concert))
-  prove subsets.has(free, from) == (rival.clash != concert - 1)
   if concert > 1 { rivals.cities_differ(rival, legs.size, concert - 2, concert) }
-  if rival.clash == concert - 1 {
-    walk_is_added(arrivals[index], legs.cities() ^ free, marks, before, leg, 0, played, from)
-    prove group.arrival_holds(before, concert - 1, rival, 0)
-  } else {
-    walk_is_added(arrivals[index], free, marks, before, leg, moves, played, from)
-    prove group.arrival_holds(before, concert - 1, rival, moves)
+  if group.leg(concert - 1, earlier, pick) is some(leg)
+      and legs.free.get(rival.date(concert - 1)) is some(free) {
+    before = nightly[earlier]
+    prove group.arrivals_hold(before, concert - 1, earlier)
+    prove arrivals.size == slot_count(marks, group.max_moves)
+    prove is_next(arrivals[index], legs, marks, concert, free, leg, before, index)
+    prove subsets.has(free, from) == (rival.clash != concert - 1)
+    if rival.clash == concert - 1 {
+      walk_is_added(arrivals[index], legs.cities() ^ free, marks, before, leg, 0, played, from)
+      prove group.arrival_holds(before, concert - 1, rival, 0)
+    } else {
+      walk_is_added(arrivals[index], free, marks, before, leg, moves, played, from)
+      prove group.arrival_holds(before, concert - 1, rival, moves)
+    }
+
+    prove group.arrival_holds(arrivals, concert, rival, moves)
   }
 }
 
-proof fn next_arrivals_hold(group: Group, concert: Int, before: [Arrivals], arrivals: [Arrivals]) {
-  require group.are_next(concert, before, arrivals), group.arrivals_hold(before, concert - 1)
-  claim group.arrivals_hold(arrivals, concert)
+proof fn next_arrivals_hold(
+  group: Group,
+  concert: Int,
+  pick: Int,
+  before: [List<Arrivals>],
+  arrivals: [Arrivals],
+) {
+  require group.is_valid(),
+    1 <= concert < group.legs.size,
+    group.all_arrivals_hold(before, concert - 1)
+  require arrivals.size == slot_count(group.marks, group.max_moves)
+  require every earlier in 0..group.legs.calendar.kinds[concert - 1].size {
+    group.are_next(concert, earlier, pick, before, arrivals)
+  }
+
+  claim group.arrivals_hold(arrivals, concert, pick)
 
   prove every rival: Rival {
     every moves in 0..2 {
-      if group.admits(rival, concert, moves) {
+      if group.admits(rival, concert, pick, moves) {
         group.arrival_holds(arrivals, concert, rival, moves)
       }
     }
   } by {
+    fares.follows_the_calendar(group.legs, rival, concert - 1)
     next_arrival_holds(group, concert, before, arrivals, rival, moves)
   }
 }
 
-spec fn Group.gain_rows(
-  self,
-  concert: Int,
-  arrivals: [Arrivals],
-  earlier: [Row],
-  rows: [Row],
-) -> Bool {
+spec fn Group.gain_rows(self, concert: Int, pick: Int, arrivals: [Arrivals], rows: [Row]) -> Bool {
   @is_valid()
     and 0 <= concert < @legs.size
     and arrivals.size == slot_count(@marks, @max_moves)
-    and @arrivals_hold(arrivals, concert)
-    and @rows_hold(earlier, concert)
-    and are_pushed(rows, earlier, arrivals, @marks)
+    and @arrivals_hold(arrivals, concert, pick)
+    and are_rows(rows, arrivals, @marks)
 }
 
 proof fn new_row_holds(
   group: Group,
   concert: Int,
+  pick: Int,
   arrivals: [Arrivals],
-  earlier: [Row],
   rows: [Row],
   rival: Rival,
   moves: Moves,
 ) {
-  require group.gain_rows(concert, arrivals, earlier, rows), group.admits(rival, concert, moves)
+  require group.gain_rows(concert, pick, arrivals, rows), group.admits(rival, concert, pick, moves)
   claim group.row_holds(rows, concert, rival, moves)
 
   (marks, city) = (group.marks, rival.city(concert))
   rivals.opening_grows(rival, group.legs.size, concert)
   slot_splits(marks, moves, rival.opening(concert + 1))
   prove group.arrival_holds(arrivals, concert, rival, moves)
-  row = rows[earlier.size..][slot(marks, moves, rival.opening(concert + 1))]
+  row = rows[slot(marks, moves, rival.opening(concert + 1))]
   prove row[city] == arrivals[slot(marks, moves, rival.opening(concert))].best[city] by {
     if marks.find(city) is some(position) {
       slot_with_landmark(marks, moves, rival.opening(concert), position)
@@ -394,26 +485,16 @@ proof fn new_row_holds(
   }
 }
 
-proof fn more_rows_hold(
-  group: Group,
-  concert: Int,
-  arrivals: [Arrivals],
-  earlier: [Row],
-  rows: [Row],
-) {
-  require group.gain_rows(concert, arrivals, earlier, rows)
-  claim group.rows_hold(rows, concert + 1)
+proof fn new_rows_hold(group: Group, concert: Int, pick: Int, arrivals: [Arrivals], rows: [Row]) {
+  require group.gain_rows(concert, pick, arrivals, rows)
+  claim group.rows_hold(rows, concert, pick)
 
   prove every rival: Rival {
-    every each in 0..concert + 1 {
-      every moves in 0..2 {
-        if group.admits(rival, each, moves) { group.row_holds(rows, each, rival, moves) }
-      }
+    every moves in 0..2 {
+      if group.admits(rival, concert, pick, moves) { group.row_holds(rows, concert, rival, moves) }
     }
   } by {
-    if each == concert {
-      new_row_holds(group, concert, arrivals, earlier, rows, rival, moves)
-    }
+    new_row_holds(group, concert, pick, arrivals, rows, rival, moves)
   }
 }
 
@@ -432,7 +513,7 @@ proof fn tables_make_bounds(made: Bounds, legs: Fares, kinds: [Departures], conc
   require made.tables.size == groups
   require every number, marks in made.marks.cities {
     group = Group { legs, kinds, marks, max_moves: made.max_moves }
-    group.is_valid() and group.rows_hold(made.tables[number], concerts)
+    group.is_valid() and group.table_holds(made.tables[number], concerts)
   }
 
   claim made.hold(legs, concerts)
@@ -443,6 +524,7 @@ proof fn tables_make_bounds(made: Bounds, legs: Fares, kinds: [Departures], conc
         if legs.allow(rival) and rival.moves_before(concert) <= moves {
           made.is_within(
             concert,
+            legs.calendar.pick(rival, concert),
             rival.opening(concert + 1),
             moves,
             rival.city(concert),
@@ -452,14 +534,17 @@ proof fn tables_make_bounds(made: Bounds, legs: Fares, kinds: [Departures], conc
       }
     }
   } by {
+    pick = legs.calendar.pick(rival, concert)
+    fares.follows_the_calendar(legs, rival, concert)
     prove every number, marks in made.marks.cities {
-      made.tables[number].get(
-        row_index(marks, made.max_moves, concert, moves, rival.opening(concert + 1))
-      ) is some(row) and row[rival.city(concert)] <= legs.cost_to(rival, concert) >> made.shift
+      index = slot(marks, moves, rival.opening(concert + 1))
+      row_in(made.tables[number], concert, pick, index) is some(row)
+        and row[rival.city(concert)] <= legs.cost_to(rival, concert) >> made.shift
     } by {
       group = Group { legs, kinds, marks, max_moves: made.max_moves }
       units_are_at_most_cents(group, made.shift, rival, concert)
-      prove group.row_holds(made.tables[number], concert, rival, moves)
+      prove group.rows_hold(made.tables[number][concert][pick], concert, pick)
+      prove group.row_holds(made.tables[number][concert][pick], concert, rival, moves)
     }
   }
 }

@@ -147,3 +147,16 @@ pub proof fn freed_alike(legs: Fares, plan: Tour) {
 
   same_fares_give_same_totals(legs.without_bookings(), plan.without_bookings())
 }
+
+pub proof fn follows_the_calendar(legs: Fares, rival: Rival, concert: Int) {
+  spec pick = legs.calendar.pick(rival, concert)
+
+  require legs.allow(rival), 0 <= concert < legs.size
+
+  claim legs.calendar.has(concert, pick)
+    and legs.calendar.night(concert, pick) == rival.night(concert)
+  claim pick < legs.calendar.kinds[concert].size
+  claim legs.calendar.link(concert, pick, legs.calendar.pick(rival, concert + 1)) is not none
+
+  prove legs.leg(rival, concert) != no_way
+}

@@ -26,7 +26,7 @@ spec fn Step.can_afford(self, later: Finish, city: Item) -> Bool {
   units = ((@limit - later.cents) >> @bounds.shift) - (@fare_to(later, city) >> @bounds.shift)
   later.cents + @fare_to(later, city) <= @limit
     and units >= 0
-    and @bounds.is_within(@concert, later.opening, @moves_left(later), city, units)
+    and @bounds.is_within(@concert, 0, later.opening, @moves_left(later), city, units)
 }
 
 spec fn Step.is_mark(self, later: Finish, city: Item, is_set: Bool) -> Bool {
