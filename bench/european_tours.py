@@ -29,6 +29,13 @@ CITIES = {
 # Each has a fixed cost, a cost for each km, fixed hours and a speed.
 MODES = {"coach": (2800, 6, 0.5, 70), "train": (4500, 8, 1, 130), "flight": (13000, 7.5, 3, 750)}
 
+# Each has its cities, its spare dates, how many runs to time, and their options.
+TOURS = [
+    (32, 0, 20, []), (26, 0, 5, []), (26, 0, 5, ["-j", "1"]), (20, 0, 100, []),
+    (20, 11, 20, ["--in-a-row", "3"]), (20, 11, 5, ["--in-a-row", "3", "-j", "1"]),
+    (26, 12, 5, ["--in-a-row", "3"]), (32, 12, 5, ["--in-a-row", "3"]),
+]
+
 
 def write_journeys(path, cities, rng):
     places = {city: (CITIES[city][0] * 111, CITIES[city][1] * 73) for city in cities}
@@ -48,11 +55,11 @@ def write_halls(path, cities, dates, rng):
             print(city, *(rng.choice(["Opera", "free", "free"]) for _ in dates), sep=",", file=sheet)
 
 
-def write_runs(size, count):
+def write_runs(size, spare, count):
     """Returns the arguments for each of `count` runs of one tour, with different bookings."""
     rng, cities, dates = random.Random(size), list(CITIES)[:size], [datetime.date(2027, 5, 1)]
-    while len(dates) < size:
-        dates.append(dates[-1] + datetime.timedelta(rng.randint(1, 3)))
+    while len(dates) < size + spare:
+        dates.append(dates[-1] + datetime.timedelta(1 if spare else rng.randint(1, 3)))
     write_journeys("journeys.csv", cities, rng)
     for run in range(count):
         write_halls(f"halls{run}.csv", cities, dates, rng)
@@ -68,9 +75,9 @@ def timed(command):
 programs = [os.path.abspath(program) for program in sys.argv[1:]]
 with tempfile.TemporaryDirectory() as folder:
     os.chdir(folder)
-    for size, count, options in [(32, 20, []), (26, 5, []), (26, 5, ["-j", "1"]), (20, 100, [])]:
-        runs, answers = write_runs(size, count), set()
-        print(f"{count} runs of {size} cities", *options)
+    for size, spare, count, options in TOURS:
+        runs, answers = write_runs(size, spare, count), set()
+        print(f"{count} runs of {size} cities on {size + spare} dates", *options)
         for program in programs:
             times, outputs = zip(*(timed([program, *run, *options]) for run in runs))
             answers.add(outputs)

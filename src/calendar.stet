@@ -1,4 +1,6 @@
 // Each concert's nights, numbered, and the kind of leg that joins each to those of the next.
+part proofs/calendar
+
 import ./nights { Night }
 import ./rivals { Rival }
 import ./tour { Date, Hours, Tour }
@@ -161,6 +163,11 @@ pub inline fn Calendar.picks(self, concert: Int) -> Size { @nights[concert].size
 // Returns how many nights the first few concerts have between them.
 pub fn Calendar.night_count(self, concerts: Int) -> Int {
   @nights[..concerts].sum(choices => choices.size)
+}
+
+// Returns how many pairs of nights a leg can join, over all the concerts.
+pub fn Calendar.link_count(self) -> Int {
+  @kinds.sum(rows => rows.sum(row => row.count(link => link is not none)))
 }
 
 pub inline fn Calendar.date(self, concert: Int, pick: Int) -> Date { @nights[concert][pick].date }

@@ -181,11 +181,6 @@ pub inline fn Fares.free_on(self, concert: Int, pick: Int) -> Subset {
 // What it costs to end the tour in a city.
 pub fn Fares.ending(self, city: Item) -> Int { @prices[@prices.size - 1][city][0] }
 
-// The kind of the leg after a concert, in a tour with no spare dates.
-pub fn Fares.only_kind(self, concert: Int) -> Int {
-  @calendar.kinds[concert][0][0] else panic("its nights are linked")
-}
-
 pub fn Fares.cents(self, concert: Int, pick: Int, next: Int, from: Item, to: Item) -> Int? {
   claim (result else no_way) == @fare(concert, pick, next, from, to) and result != no_way
 

@@ -3,31 +3,37 @@
 //
 // The cells are numbered with no gaps. Threads first take equal ranges of them, and mark the cities
 // that each could be reached from. They then take a city each, and make its cells of the next
-// layer.
+// layer. That's done for each night on which the concert could be played.
 part proofs/frontier, proofs/endings
 
 import masks
 import parallel
 import cpu/simd512
 import ./bounds { Bounds, Moves }
+import ./calendar { Pick }
 import ./fares { Fares, no_way }
 import ./rivals { Rival, no_clash }
 import ./subsets { Item, Subset, max_items }
+import ./tour
 import ./walks
 
-// A concert and a city in one number.
+// A date and a city in one number.
 pub type Booking = u16
-pub const no_booking: Booking = max_items * max_items
+pub const no_booking: Booking = tour.max_dates * max_items
 
-pub fn concert_and_city(booking: Booking) -> (Int, Int) {
-  (booking / max_items, booking % max_items)
+pub fn date_and_city(booking: Booking) -> (Int, Int) { (booking / max_items, booking % max_items) }
+
+// The least that it costs to play `city` on the night `pick`, and then every other city that isn't
+// in `opening`, if the booking `moved` is moved.
+pub data Finish {
+  cents: Int,
+  opening: Subset,
+  moved: Booking,
+  pick: u8,
+  city: u8 where it < max_items,
 }
 
-// The least that it costs to play `city`, and then every other city that isn't in `opening`, if
-// the booking `moved` is moved.
-pub data Finish { cents: Int, opening: Subset, moved: Booking, city: u8 where it < max_items }
-
-const blank = Finish { cents: 0, opening: 0, moved: no_booking, city: 0 }
+const blank = Finish { cents: 0, opening: 0, moved: no_booking, pick: 0, city: 0 }
 
 // For each city, a bit for each of 64 cells, which is set if it's worth coming from that city.
 type Block = [u64; max_items]
@@ -37,11 +43,12 @@ pub const bytes_per_cell = 16
 const bytes_per_block = 8 * max_items
 const bytes_per_slot = 4
 
-// What one layer is made by. `limit` is the most that a tour's legs may cost.
+// What a layer's cells for one night are made by. `limit` is the most that a tour's legs may cost.
 pub data Step {
   legs: read Fares,
   bounds: read Bounds,
   concert: Item,
+  pick: Pick,
   moves: Moves,
   limit: Int where it < no_way,
 }
@@ -78,44 +85,80 @@ pub fn Frontier.bytes(self, blocks: Int = 0, new_cells: Int = 0) -> Int {
     + max(@blocks.size, blocks) * bytes_per_block
 }
 
-// Becomes the layer for one concert earlier, and takes the cells that it tried from `budget`.
-// Returns false, and stays as it was, if that would be more than the budget, or it would hold more
-// than `room` bytes.
+// Becomes the layer for one concert earlier, given a step for each of its nights, and takes the
+// cells that it tried from `budget`. Returns false, and keeps its cells, if that would be more than
+// the budget, or it would hold more than `room` bytes.
 pub fn Frontier.advance(
   edit self,
-  step: Step,
+  steps: [Step],
   blocks_per_range: Int,
   edit budget: Int,
   room: Int,
 ) -> Bool {
-  proved require step.is_valid()
-  claim if result { step.makes((old self).cells(), @cells(), step.legs.size) }
+  proved require every step in steps { step.is_valid() }
+  claim if result { all_make(steps, (old self).cells(), @cells()) }
+
+  var size: Size = 0
+  for done, step in steps {
+    invariant @size == old @size and @current == old @current
+    invariant size <= @spare.size and all_make(steps[..done], @cells(), @spare[..size])
+
+    spec made = @spare[..size]
+    count = @add_night(step, size, blocks_per_range, edit budget, room) else return false
+    proof one_more_night(
+      steps,
+      done,
+      @cells(),
+      made,
+      @spare[size..][..count],
+      @spare[..size + count],
+    )
+    size += count
+  }
+
+  swap(edit @current, edit @spare)
+  @size = size
+  true
+}
+
+// Writes one night's cells after the `made` that the next layer already has, and returns how many.
+fn Frontier.add_night(
+  edit self,
+  step: Step,
+  made: Size,
+  blocks_per_range: Int,
+  edit budget: Int,
+  room: Int,
+) -> Size? {
+  proved require step.is_valid(), made <= @spare.size
+  claim @size == old @size and @current == old @current
+  claim if result is some(count) {
+    made + count <= @spare.size
+      and @spare[..made] == (old @spare)[..made]
+      and step.makes(@cells(), @spare[made..][..count], step.legs.size)
+  }
 
   cells = @current[..@size]
   block_count = cells.size.ceil_div(block_size)
-  if @bytes(block_count) > room { return false }
+  if @bytes(block_count) > room { return none }
   @blocks.grow_to(block_count, [0; max_items])
   step.mark_on_threads(cells, edit @blocks[..block_count], blocks_per_range)
 
   blocks = @blocks[..block_count]
   starts = starts_by_city(blocks)
   tried = starts[max_items]
-  room_for_slots = room - @bytes(block_count, tried)
+  room_for_slots = room - @bytes(block_count, made + tried)
   (largest_slots, all_slots) = slot_bytes(starts)
-  if tried > budget or largest_slots > room_for_slots { return false }
+  if tried > budget or largest_slots > room_for_slots { return none }
   budget -= tried
 
   // Cities take turns if memory is short, so the number of threads can't decide whether it fits.
-  @spare.grow_to(tried, blank)
-  size = if block_count <= blocks_per_range or all_slots > room_for_slots {
-    step.extend_in_turn(cells, blocks, starts, edit @spare)
+  @spare.grow_to(made + tried, blank)
+  if block_count <= blocks_per_range or all_slots > room_for_slots {
+    step.extend_in_turn(cells, blocks, starts, edit @spare[made..])
   } else {
-    step.extend_on_threads(cells, blocks, starts[..=step.legs.size], edit @spare)
+    step.extend_on_threads(cells, blocks, starts[..=step.legs.size], edit @spare[made..])
   }
-
-  swap(edit @current, edit @spare)
-  @size = size
-  true
 }
 
 fn Step.mark_on_threads(self, cells: [Finish], edit blocks: [Block], blocks_per_range: Int) {
@@ -157,13 +200,14 @@ inline fn Step.origins(self, cells: [Finish]) -> [Subset; block_size] {
     every city in 0..@legs.size { @is_mark(cell, city, subsets.has(result[position], city)) }
   }
 
-  fares_to = @bounds.fares_to[@legs.only_kind(@concert)]
-  free = @legs.free[@concert]
+  links = @legs.calendar.kinds[@concert][@pick]
+  free = @legs.free_on(@concert, @pick)
   var origins = [u32(0); block_size]
   for position, cell in cells {
+    kind = links[cell.pick] else continue
     moves: Moves = @moves & Int(cell.moved == no_booking)
-    least = @bounds.row(@concert, 0, cell.opening, moves)
-    fare = fares_to[cell.city]
+    least = @bounds.row(@concert, @pick, cell.opening, moves)
+    fare = @bounds.fares_to[kind][cell.city]
     slack = walks.in_units(@limit - cell.cents, @bounds.shift)
     affordable = masks.bitmask_x32(city => least[city].saturating_add(fare[city]) <= slack)
     origins[position] = affordable & cell.opening & (free | (u32.max_value() * u32(moves)))
@@ -276,15 +320,16 @@ simd fn Step.extend(
   proved require @is_valid(), @are_marks(cells, blocks), city < @legs.size
   claim result <= out.size and @makes_for(city, cells, out[..result])
 
-  prices = @legs.prices[@legs.only_kind(@concert)][city]
-  is_free = subsets.has(@legs.free[@concert], city)
-  booking = if is_free { no_booking } else { u16(@concert * max_items + city) }
+  links = @legs.calendar.kinds[@concert][@pick]
+  date = @legs.calendar.date(@concert, @pick)
+  is_free = subsets.has(@legs.free_on(@concert, @pick), city)
+  booking = if is_free { no_booking } else { u16(date * max_items + city) }
 
   // This is a hash table by subset. A slot has 0, or 1 more than a position in `out`.
   bits = slot_bits(out.size)
   var slots = List.filled(if out.is_empty() { 0 } else { 1 << bits }, u32(0)), count: Size = 0
   for index, block in blocks {
-    invariant is_table(slots, out, count, city) and @only_extends(cells, out[..count])
+    invariant is_table(slots, out, count, @pick, city) and @only_extends(cells, out[..count])
     invariant every done in 0..min(index * block_size, cells.size) {
       @keeps(cells[done], city, out[..count])
     }
@@ -301,10 +346,12 @@ simd fn Step.extend(
       prove has_bit(block[city], marked.trailing_zeros()) and @may_precede(later, city)
       proof lowest_bit_goes(marked)
       marked &= marked - 1
+      kind = links[later.pick] else panic("only nights that may follow are marked")
       cell = Finish {
-        cents: later.cents + prices[later.city],
+        cents: later.cents + @legs.prices[kind][city][later.city],
         opening: later.opening ^ subsets.only(city),
         moved: min(later.moved, booking),
+        pick: u8(@pick),
         city: u8(city),
       }
 
@@ -326,8 +373,8 @@ inline fn insert(
   edit out: [Finish],
   count: Size,
 ) -> Size {
-  proved require is_table(slots, out, count, cell.city)
-  claim is_table(slots, out, result, cell.city)
+  proved require is_table(slots, out, count, cell.pick, cell.city)
+  claim is_table(slots, out, result, cell.pick, cell.city)
     and is_inserted(cell, (old out)[..count], out[..result])
 
   var slot = Int((u64(cell.opening) *% 0x9e37_79b9_7f4a_7c15) >> (64 - bits))
@@ -345,7 +392,7 @@ inline fn insert(
 // If one of two cells for a city makes the other needless, this becomes that one and returns true.
 // A booking is only worth moving if that's cheaper than moving none.
 inline fn Finish.absorb(edit self, other: Finish) -> Bool {
-  proved require @city == other.city
+  proved require @city == other.city, @pick == other.pick
   claim self == old self or (result and self == other)
   claim if result { @covers(old self) and @covers(other) }
 

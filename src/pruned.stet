@@ -8,6 +8,7 @@ part proofs/pruned
 
 import ./answers { begins, wins_tie }
 import ./bounds { Bounds, Moves }
+import ./calendar
 import ./fares { Fares, no_way }
 import ./frontier { Finish, Frontier, Step, is_layer, no_booking }
 import ./landmarks
@@ -22,7 +23,7 @@ import ./walks { ceiling }
 pub data Ineffective {}
 
 // These were chosen by timing. A group gets more landmarks whenever a layer has this many cells for
-// each subset of them.
+// each night and each subset of them.
 const first_landmarks = 4
 const more_landmarks = 2
 const default_cells_per_code = 192
@@ -98,14 +99,13 @@ fn Search.highest_limit(self) -> Int { max(@max_total - @legs.base, 0) + 1 }
 
 fn Search.lowest_possible(self) -> Int {
   last = @legs.size - 1
-  least = @bounds.row(last, 0, @legs.cities(), 0)
   var lowest = no_way
-  subsets.each_member(@legs.free[last], (_, city) => {
-    lowest = min(
-      lowest,
-      (Int(least[city]) << @bounds.shift) + @legs.prices[@legs.only_kind(last)][city][0],
-    )
-  })
+  for pick in 0..@legs.calendar.picks(last) {
+    least = @bounds.row(last, pick, @legs.cities(), 0)
+    subsets.each_member(@legs.free_on(last, pick), (_, city) => {
+      lowest = min(lowest, (Int(least[city]) << @bounds.shift) + @legs.ending(city))
+    })
+  }
 
   lowest
 }
@@ -139,31 +139,58 @@ fn Search.route_within(edit self, limit: Int) -> Route? {
   read_route(@legs, layers, proof_only(limit))
 }
 
-// Takes the lowest of the cheapest cities for each concert in turn. No tie is broken anywhere else.
+// Takes the earliest of the cheapest dates for each concert in turn, and then the lowest city. No
+// tie is broken anywhere else.
 fn read_route(legs: Fares, layers: [List<Finish>], limit: ProofOnly<Int>) -> Route {
   proved require layers.size == legs.size
   proved require every concert, cells in layers { is_layer(cells, legs, concert, 0, limit) }
   claim result.is_cheapest(legs)
 
-  first = layers[0].min_by(cell => (cell.cents, cell.city)) else panic("no layer is empty")
-  var order: List<Stop> = [Stop { date: 0, city: first.city }]
-  var played = subsets.only(first.city), left = first.cents
+  first = layers[0].min_by(cell => (cell.cents, legs.calendar.date(0, cell.pick), cell.city))
+    else panic("no layer is empty")
+  var order: List<Stop> = [stop_at(legs, 0, first)]
+  var last = first, played = subsets.only(first.city), left = first.cents
+  proof reading_starts(legs, layers[0], limit, first)
   for concert in 1..legs.size {
     // No tour that ties is ahead of the order so far.
-    invariant order.size == concert and is_read(order, legs, first.cents, played, left)
+    invariant order.size == concert and is_read(order, legs, first.cents, last, played, left)
 
-    prices = legs.prices[legs.only_kind(concert - 1)][order[concert - 1].city]
     onward = layers[concert].filter(
-      cell => cell.opening == played and prices[cell.city] + cell.cents <= left
+      cell => cell.opening == played
+        and fare_between(legs, concert - 1, last, cell) is some(fare)
+        and fare + cell.cents <= left
     )
-    next = onward.min_by(cell => cell.city) else panic("each cell was made from a later one")
-    proof reading_goes_on(order, legs, first.cents, played, left, layers[concert], limit, next.city)
-    order.push(Stop { date: concert, city: next.city })
+    next = onward.min_by(cell => (legs.calendar.date(concert, cell.pick), cell.city))
+      else panic("each cell was made from a later one")
+    paid = fare_between(legs, concert - 1, last, next) else panic("an onward cell has a fare")
+    stop = stop_at(legs, concert, next)
+    proof reading_goes_on(
+      order,
+      legs,
+      first.cents,
+      last,
+      played,
+      left,
+      layers[concert],
+      limit,
+      next,
+    )
+    order.push(stop)
     played |= subsets.only(next.city)
-    left -= prices[next.city]
+    (last, left) = (next, left - paid)
   }
 
   Route { order, cents: legs.base + first.cents }
+}
+
+fn stop_at(legs: Fares, concert: Int, cell: Finish) -> Stop {
+  claim legs.calendar.has(concert, cell.pick) and result == stop_of(legs, concert, cell)
+
+  Stop { date: legs.calendar.date(concert, cell.pick), city: cell.city }
+}
+
+fn fare_between(legs: Fares, concert: Int, from: Finish, to: Finish) -> Int? {
+  legs.cents(concert, from.pick, to.pick, from.city, to.city)
 }
 
 // Returns each booking that alone stands in the way of a tour that's cheaper than the best route,
@@ -230,8 +257,8 @@ fn first_of_each_booking(tours: [Finish], base: Int, limit: Int) -> List<Constra
 
     if cell.cents >= limit or is_listed[cell.moved] { continue }
     is_listed[cell.moved] = true
-    (concert, city) = frontier.concert_and_city(cell.moved)
-    found.push(Constraint { city, date: concert, total_without: Money.units(base + cell.cents) })
+    (date, city) = frontier.date_and_city(cell.moved)
+    found.push(Constraint { city, date, total_without: Money.units(base + cell.cents) })
   }
 
   found
@@ -247,12 +274,16 @@ fn Search.advance(edit self, concert: Int, moves: Moves, limit: Int, room: Int) 
   claim if succeeds { is_layer(@layer.cells(), @legs, concert, moves, limit) }
 
   spec later = @layer.cells()
-  step = Step { legs: @legs, bounds: @bounds, concert, moves, limit }
-  if not @layer.advance(step, @blocks_per_range, edit @budget, room - @bounds.bytes()) {
+  var steps = List<Step>()
+  for pick in 0..@legs.calendar.picks(concert) {
+    steps.push(Step { legs: @legs, bounds: @bounds, concert, pick, moves, limit })
+  }
+
+  if not @layer.advance(steps, @blocks_per_range, edit @budget, room - @bounds.bytes()) {
     fail Ineffective {}
   }
 
-  proof frontier.next_layer(step, later, @layer.cells())
+  proof frontier.next_layer(steps, later, @layer.cells(), @legs, concert, moves, limit)
 }
 
 // Remakes the bounds in a larger unit, if they can't count as far as the limit.
@@ -272,12 +303,13 @@ fn Search.sharpen(edit self, concerts: Int, room: Int) {
   proved require @bounds.hold(@legs, concerts)
   claim @bounds.hold(@legs, concerts) and @bounds.max_moves == old @bounds.max_moves
 
-  if @layer.size < @cells_per_code << @bounds.marks.per_group { return }
+  nights = @legs.calendar.night_count(concerts)
+  if @layer.size * concerts < (@cells_per_code * nights) << @bounds.marks.per_group { return }
   per_group = @bounds.marks.per_group + more_landmarks
   if per_group > min(@legs.size, landmarks.max_per_group) { return }
 
   // A row of bounds takes about the time and the memory of four cells.
-  rows = (landmarks.groups * concerts * (@bounds.max_moves + 1)) << per_group
+  rows = (landmarks.groups * nights * (@bounds.max_moves + 1)) << per_group
   if 4 * rows > @budget { return }
 
   // Half of the room that's left is for the layers to grow in.

@@ -21,6 +21,22 @@ test "it agrees with trying every order, even if there's none" (size: SmallSize,
   expect_agreement(samples.drawn(size, seed, each(0.01, 30_000_000.01)))
 }
 
+type FewCities = Int where 1 <= it <= 5
+type FewSpare = Int where 0 <= it <= 3
+
+test "it agrees with trying every choice of dates and order" (
+  size: FewCities,
+  spare: FewSpare,
+  seed: u64,
+) {
+  plan = samples.drawn(size, seed, each(0.01, 30_000_000.01))
+  expect_agreement(samples.with_rest(plan, spare, seed))
+}
+
+test "it agrees when a leg could skip twelve dates" (seed: u64) {
+  expect_agreement(samples.with_rest(samples.drawn(each(1..=3), seed), 12, seed))
+}
+
 test "it still agrees when many journeys are missing" (size: SmallSize, seed: u64) {
   var plan = samples.drawn(size, seed, 12.34), rng = random.new(~seed)
   for edit row in plan.journeys {
@@ -159,6 +175,19 @@ test "the answers hold when the bounds are sharpened at every chance" (
   twice = first_landmarks + 2 * more_landmarks
   expect finder.bounds.marks.per_group >= twice
   if plan != plan.without_bookings() { expect pricer.bounds.marks.per_group >= twice }
+}
+
+test "the answers hold with spare dates, when the bounds are sharpened" (
+  spare: FewSpare,
+  seed: u64,
+) {
+  plan = samples.with_rest(samples.on_a_map(8, seed), spare + 2, seed)
+  expected = full_table.solve(plan)
+  var search = Search(Fares.of(plan), plenty, plenty, 1)
+  search.cells_per_code = each(0, 1)
+  route = search.cheapest()
+  expect route?.order == expected.best?.order
+  expect search.constraints(route) == expected.constraints
 }
 
 test "32 cities can have the dearest fare on nearly every leg" {

@@ -67,9 +67,7 @@ pub fn solve(plan: Tour, room: Int, blocks_per_range: Int = default_blocks_per_r
     }
   }
 
-  if plan.cities.size < min_cities_to_prune or plan.spare_dates() > 0 {
-    return complete(plan, room, none, :unknown)
-  }
+  if plan.cities.size < min_cities_to_prune { return complete(plan, room, none, :unknown) }
 
   legs = Fares.of(plan)
   all_free = legs.without_bookings()
@@ -137,7 +135,7 @@ fn complete(plan: Tour, room: Int, take priced: Priced?, all_free: Verdict) -> S
 pub fn cheapest(plan: Tour, room: Int) -> Itinerary? {
   claim if succeeds { itinerary.is_best(plan, result) }
 
-  verdict: Verdict = if plan.cities.size < min_cities_to_prune or plan.spare_dates() > 0 {
+  verdict: Verdict = if plan.cities.size < min_cities_to_prune {
     :unknown
   } else {
     pruned_cheapest(Fares.of(plan), Effort(plan, room, default_blocks_per_range))
@@ -156,7 +154,8 @@ fn pruned_solve(plan: Tour, take legs: Fares, effort: Effort) -> Priced? {
   claim if result is some(priced) { itinerary.is_priced(plan, priced.best, priced.constraints) }
 
   {
-    var search = Search(legs, effort.budget(legs.size), effort.room, effort.blocks_per_range)
+    cells = effort.budget(legs)
+    var search = Search(legs, cells, effort.room, effort.blocks_per_range)
     route = search.cheapest()
     spec tolled = search.legs
     constraints = search.constraints(route)
@@ -171,7 +170,7 @@ fn pruned_cheapest(take legs: Fares, effort: Effort) -> Verdict {
   claim if result is :found(route) { route.is_cheapest(legs) }
   claim if result is :impossible { pruned.is_best(none, legs) }
 
-  cells = effort.budget(legs.size) / 4  // There are no bookings to price.
+  cells = effort.budget(legs) / 4  // There are no bookings to price.
   var search = Search(legs, cells, effort.room, effort.blocks_per_range)
   best = search.cheapest() catch pruned.Ineffective(_) { return :unknown }
   if best is some(route) { :found(route) } else { :impossible }
@@ -195,8 +194,9 @@ fn Effort.new(plan: Tour, room: Int, blocks_per_range: Int) -> Effort {
 
 // Returns how many cells a pruned search may try. If the full table can take over, they take less
 // time than that does, which limits what's lost by giving up. Otherwise only memory stops it.
-fn Effort.budget(self, cities: Int) -> Int {
-  if @is_last_resort { Int.max_value() } else { pruned.small_pass + (1 << cities) }
+fn Effort.budget(self, legs: Fares) -> Int {
+  if @is_last_resort { return Int.max_value() }
+  (pruned.small_pass + (1 << legs.size)) * legs.calendar.link_count() / legs.size
 }
 
 fn checked(plan: Tour, route: Route, all_free: Bool = false) -> Itinerary {

@@ -28,6 +28,22 @@ test "it agrees with the full table on a map, however the layers are divided" (
   }
 }
 
+type Spare = Int where 0 <= it <= tour.max_spare_dates
+
+test "it agrees with the full table when there are dates to choose" (spare: Spare, seed: u64) {
+  set_time_limit(120s)
+  fixed = match each(0..3) {
+    0 => samples.on_a_map(9, seed)
+    1 => samples.drawn(9, seed)
+    else => samples.drawn(9, seed, 1_000_000_000_000)
+  }
+
+  plan = samples.with_rest(fixed, spare, seed)
+  expected = Solution { ..plain_solve(plan), has_enough_dates: nights.are_enough(plan) }
+  expect solve(plan, plenty, 1) == expected
+  expect cheapest(plan, plenty) == expected.best
+}
+
 test "a tour on a map needs no full table" {
   plan = samples.on_a_map(16, u64(each(0..4)))
   expect pruned_solve(plan, Fares.of(plan), usual) is not none

@@ -4,7 +4,7 @@ part of frontier
 // The booking that an order moves, if it's at this concert or a later one.
 pub spec fn moved_from(rival: Rival, concert: Int) -> Int {
   if rival.clash >= max(concert, 0) {
-    rival.clash * max_items + rival.city(rival.clash)
+    rival.date(rival.clash) * max_items + rival.city(rival.clash)
   } else {
     no_booking
   }
@@ -14,6 +14,7 @@ pub spec fn moved_from(rival: Rival, concert: Int) -> Int {
 pub spec fn Finish.stands_for(self, legs: Fares, concert: Int, rival: Rival) -> Bool {
   @opening == rival.opening(concert)
     and @city == rival.city(concert)
+    and @pick == legs.calendar.pick(rival, concert)
     and @cents <= legs.cost(rival) - legs.cost_to(rival, concert)
     and (@moved == no_booking or @moved == moved_from(rival, concert))
 }
@@ -25,12 +26,13 @@ pub spec fn Finish.is_ending(self, legs: Fares, concert: Int, ending: Rival) -> 
   ending.has_size(legs.size)
     and ending.plays(concert, legs.size, legs.cities() & ~@opening)
     and @city == ending.city(concert)
+    and @pick == legs.calendar.pick(ending, concert)
     and @moved == moved_from(ending, concert)
     and @cents >= 0
     and @cents == legs.cost(ending) - legs.cost_to(ending, concert)
     and (ending.clash == no_clash or concert <= ending.clash < legs.size)
     and every later in concert..legs.size {
-      legs.is_free(ending.city(later), later) == (later != ending.clash)
+      legs.is_free(ending.city(later), ending.date(later)) == (later != ending.clash)
         and legs.leg(ending, later) != no_way
     }
 }
@@ -82,8 +84,9 @@ proof fn ending_grows(step: Step, later: Finish, cell: Finish, ending: Rival) {
 
   (legs, concert) = (step.legs, step.concert)
   clash = if legs.is_free(cell.city, concert) { ending.clash } else { concert }
-  longer =
-    rivals.spliced(ending, concert, ending.night(concert), cell.city, ending, legs.size, clash)
+  night = legs.calendar.night(concert, step.pick)
+  longer = rivals.spliced(ending, concert, night, cell.city, ending, legs.size, clash)
+  calendar.pick_is_found(legs.calendar, longer, concert, step.pick)
   fares.same_cities_cost_the_same(legs, longer, ending, concert + 1, legs.size)
   rivals.plays_one_earlier(longer, ending, concert, legs.size, legs.cities() & ~later.opening)
   prove cell.moved == moved_from(longer, concert)
@@ -97,6 +100,7 @@ proof fn rival_is_kept(step: Step, later: Finish, next: [Finish], rival: Rival) 
   require is_wanted(rival, step.legs, step.moves, step.limit),
     later.stands_for(step.legs, step.concert + 1, rival)
   require step.keeps(later, rival.city(step.concert), next)
+  require step.pick == step.legs.calendar.pick(rival, step.concert)
   claim any cell in next { cell.stands_for(step.legs, step.concert, rival) }
 
   (legs, concert, shift) = (step.legs, step.concert, step.bounds.shift)
@@ -105,32 +109,54 @@ proof fn rival_is_kept(step: Step, later: Finish, next: [Finish], rival: Rival) 
   walks.rounding_loses(spent, legs.leg(rival, concert), step.limit - later.cents, shift)
 }
 
-pub proof fn next_layer(step: Step, cells: [Finish], next: [Finish]) {
-  require step.is_valid(),
-    step.bounds.hold(step.legs, step.concert + 1),
-    step.moves <= step.bounds.max_moves
-  require is_layer(cells, step.legs, step.concert + 1, step.moves, step.limit)
-  require step.makes(cells, next, step.legs.size)
-  claim is_layer(next, step.legs, step.concert, step.moves, step.limit)
+// There's one for each of a concert's nights.
+pub spec fn are_steps(steps: [Step], legs: Fares, concert: Int, moves: Moves, limit: Int) -> Bool {
+  0 <= concert < legs.size
+    and steps.size == legs.calendar.nights[concert].size
+    and every pick, step in steps {
+      step.is_valid()
+        and step.legs == legs
+        and step.concert == concert
+        and step.pick == pick
+        and step.moves == moves
+        and step.limit == limit
+        and step.bounds.hold(legs, concert + 1)
+        and moves <= step.bounds.max_moves
+    }
+}
 
-  (legs, concert) = (step.legs, step.concert)
-  prove every cell in next { cell.is_real(legs, concert) and cell.cents <= step.limit } by {
-    if cells.first_where(later => step.extends(later, cell)) is some(later) {
+pub proof fn next_layer(
+  steps: [Step],
+  cells: [Finish],
+  next: [Finish],
+  legs: Fares,
+  concert: Int,
+  moves: Moves,
+  limit: Int,
+) {
+  require are_steps(steps, legs, concert, moves, limit), all_make(steps, cells, next)
+  require is_layer(cells, legs, concert + 1, moves, limit)
+  claim is_layer(next, legs, concert, moves, limit)
+
+  prove every cell in next { cell.is_real(legs, concert) and cell.cents <= limit } by {
+    if steps.find_where(step => step.gives(cells, cell)) is some(pick)
+        and cells.first_where(later => steps[pick].extends(later, cell)) is some(later) {
       prove every ending: Rival {
         if later.is_ending(legs, concert + 1, ending) { cell.is_real(legs, concert) }
       } by {
-        ending_grows(step, later, cell, ending)
+        ending_grows(steps[pick], later, cell, ending)
       }
     }
   }
 
   prove every rival: Rival {
-    if is_wanted(rival, legs, step.moves, step.limit) {
+    if is_wanted(rival, legs, moves, limit) {
       any cell in next { cell.stands_for(legs, concert, rival) }
     }
   } by {
+    fares.follows_the_calendar(legs, rival, concert)
     if cells.first_where(later => later.stands_for(legs, concert + 1, rival)) is some(later) {
-      rival_is_kept(step, later, next, rival)
+      rival_is_kept(steps[legs.calendar.pick(rival, concert)], later, next, rival)
     }
   }
 }

@@ -1,32 +1,38 @@
 // What one step does to a layer's cells, whichever threads do it.
 part of frontier
 
-pub spec fn Step.is_valid(self) -> Bool { @concert < @legs.size and @bounds.have_fares(@legs) }
+pub spec fn Step.is_valid(self) -> Bool {
+  @concert < @legs.size and @legs.calendar.has(@concert, @pick) and @bounds.have_fares(@legs)
+}
+
+spec fn Step.date(self) -> tour.Date { @legs.calendar.night(@concert, @pick).date }
 
 spec fn Step.moves_left(self, later: Finish) -> Moves {
   if later.moved == no_booking { @moves } else { 0 }
 }
 
 spec fn Step.fare_to(self, later: Finish, city: Item) -> Int {
-  @legs.fare(@concert, 0, 0, city, later.city)
+  @legs.fare(@concert, @pick, later.pick, city, later.city)
 }
 
 spec fn Step.booking(self, later: Finish, city: Item) -> Int {
   min(
     Int(later.moved),
-    if @legs.is_free(city, @concert) { Int(no_booking) } else { @concert * max_items + city },
+    if @legs.is_free(city, @date()) { Int(no_booking) } else { @date() * max_items + city },
   )
 }
 
 spec fn Step.may_precede(self, later: Finish, city: Item) -> Bool {
-  subsets.has(later.opening, city) and (@legs.is_free(city, @concert) or @moves_left(later) == 1)
+  @legs.calendar.link(@concert, @pick, later.pick) is not none
+    and subsets.has(later.opening, city)
+    and (@legs.is_free(city, @date()) or @moves_left(later) == 1)
 }
 
 spec fn Step.can_afford(self, later: Finish, city: Item) -> Bool {
   units = ((@limit - later.cents) >> @bounds.shift) - (@fare_to(later, city) >> @bounds.shift)
   later.cents + @fare_to(later, city) <= @limit
     and units >= 0
-    and @bounds.is_within(@concert, 0, later.opening, @moves_left(later), city, units)
+    and @bounds.is_within(@concert, @pick, later.opening, @moves_left(later), city, units)
 }
 
 spec fn Step.is_mark(self, later: Finish, city: Item, is_set: Bool) -> Bool {
@@ -59,6 +65,7 @@ spec fn Step.are_marks(self, cells: [Finish], blocks: [Block]) -> Bool {
 // It makes the other cell needless.
 spec fn Finish.covers(self, other: Finish) -> Bool {
   @city == other.city
+    and @pick == other.pick
     and @opening == other.opening
     and @cents <= other.cents
     and (@moved == other.moved or @moved == no_booking)
@@ -69,6 +76,7 @@ spec fn Step.extends(self, later: Finish, cell: Finish) -> Bool {
   opaque
 
   cell.city < @legs.size
+    and cell.pick == @pick
     and @may_precede(later, cell.city)
     and cell.cents == later.cents + @fare_to(later, cell.city)
     and cell.cents <= @limit
@@ -90,6 +98,7 @@ spec fn Step.keeps(self, later: Finish, city: Item, next: [Finish]) -> Bool {
 
   not (@may_precede(later, city) and @can_afford(later, city)) or any cell in next {
     cell.city == city
+      and cell.pick == @pick
       and cell.opening == later.opening ^ subsets.only(city)
       and cell.cents <= later.cents + @fare_to(later, city)
       and (cell.moved == @booking(later, city) or cell.moved == no_booking)
@@ -111,6 +120,29 @@ pub spec fn Step.makes(self, cells: [Finish], next: [Finish], cities: subsets.Co
   }
 }
 
+// `next` is the next layer, for these steps' nights.
+pub spec fn all_make(steps: [Step], cells: [Finish], next: [Finish]) -> Bool {
+  opaque
+
+  (every cell in next {
+    any step in steps { step.gives(cells, cell) }
+  }) and every step in steps { step.keeps_all(cells, next) }
+}
+
+spec fn Step.gives(self, cells: [Finish], cell: Finish) -> Bool {
+  opaque
+
+  any later in cells { @extends(later, cell) }
+}
+
+spec fn Step.keeps_all(self, cells: [Finish], next: [Finish]) -> Bool {
+  opaque
+
+  every later in cells {
+    every city in 0..@legs.size { @keeps(later, city, next) }
+  }
+}
+
 spec fn Step.is_part(
   self,
   cells: [Finish],
@@ -124,10 +156,10 @@ spec fn Step.is_part(
     and @makes_for(city, cells, parts[starts[city]..starts[city + 1]][..count])
 }
 
-spec fn is_table(slots: [u32], out: [Finish], count: Int, city: Int) -> Bool {
+spec fn is_table(slots: [u32], out: [Finish], count: Int, pick: Int, city: Int) -> Bool {
   count <= out.size
     and (every slot in slots { slot <= count })
-    and every at in 0..count { out[at].city == city }
+    and every at in 0..count { out[at].pick == pick and out[at].city == city }
 }
 
 spec fn is_inserted(cell: Finish, before: [Finish], next: [Finish]) -> Bool {
@@ -172,4 +204,23 @@ proof fn one_more_city(
 ) {
   require step.makes(cells, made, city), step.makes_for(city, cells, more), next == made + more
   claim step.makes(cells, next, city + 1)
+}
+
+proof fn one_more_night(
+  steps: [Step],
+  done: Int,
+  cells: [Finish],
+  made: [Finish],
+  more: [Finish],
+  next: [Finish],
+) {
+  require 0 <= done < steps.size, all_make(steps[..done], cells, made), next == made + more
+  require steps[done].makes(cells, more, steps[done].legs.size)
+  claim all_make(steps[..done + 1], cells, next)
+
+  prove every cell in more { steps[done].gives(cells, cell) }
+  prove steps[done].keeps_all(cells, next)
+  prove every step in steps[..done] { step.keeps_all(cells, next) } by {
+    prove step.keeps_all(cells, made)
+  }
 }

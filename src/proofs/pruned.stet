@@ -39,13 +39,20 @@ pub proof fn route_is_the_answer(route: Route, legs: Fares, plan: Tour) {
 }
 
 // No order is cheaper than `cents`, or ties and is ahead so far. One that's level has played
-// the same cities, and has `left` to spend.
-spec fn is_read(order: [Stop], legs: Fares, cents: Int, played: Subset, left: Int) -> Bool {
+// the same cities, up to the cell `last`, and has `left` to spend.
+spec fn is_read(
+  order: [Stop],
+  legs: Fares,
+  cents: Int,
+  last: Finish,
+  played: Subset,
+  left: Int,
+) -> Bool {
   opaque
 
   every rival: Rival {
     if frontier.is_wanted(rival, legs, 0, cents) {
-      is_behind_or_level(rival, order, legs, cents, played, left)
+      is_behind_or_level(rival, order, legs, cents, last, played, left)
     }
   }
 }
@@ -55,6 +62,7 @@ spec fn is_behind_or_level(
   order: [Stop],
   legs: Fares,
   cents: Int,
+  last: Finish,
   played: Subset,
   left: Int,
 ) -> Bool {
@@ -62,37 +70,92 @@ spec fn is_behind_or_level(
   legs.cost(rival) == cents
     and wins_tie(order, rival)
     and (not begins(order, rival)
-      or (played == rival.opening(order.size) and left == cents - legs.cost_to(rival, concert)))
+      or (last.city == rival.city(concert)
+        and last.pick == legs.calendar.pick(rival, concert)
+        and played == rival.opening(order.size)
+        and left == cents - legs.cost_to(rival, concert)))
+}
+
+spec fn stop_of(legs: Fares, concert: Int, cell: Finish) -> Stop {
+  Stop { date: legs.calendar.night(concert, cell.pick).date, city: cell.city }
+}
+
+proof fn reading_starts(legs: Fares, cells: [Finish], limit: Int, first: Finish) {
+  spec stop = stop_of(legs, 0, first)
+
+  require is_layer(cells, legs, 0, 0, limit), cells.has(first), legs.calendar.has(0, first.pick)
+  require every cell in cells {
+    first.cents < cell.cents
+      or (first.cents == cell.cents and answers.is_no_later(stop, stop_of(legs, 0, cell)))
+  }
+
+  claim is_read([stop], legs, first.cents, first, subsets.only(first.city), first.cents)
+
+  prove first.cents <= limit
+  prove every rival: Rival {
+    if frontier.is_wanted(rival, legs, 0, first.cents) {
+      is_behind_or_level(
+        rival,
+        [stop],
+        legs,
+        first.cents,
+        first,
+        subsets.only(first.city),
+        first.cents,
+      )
+    }
+  } by {
+    fares.follows_the_calendar(legs, rival, 0)
+    calendar.date_decides_pick(legs.calendar, 0, 0, first.pick, legs.calendar.pick(rival, 0))
+    prove any cell in cells { cell.stands_for(legs, 0, rival) }
+  }
 }
 
 proof fn reading_goes_on(
   order: [Stop],
   legs: Fares,
   cents: Int,
+  last: Finish,
   played: Subset,
   left: Int,
   cells: [Finish],
   limit: Int,
-  next: Item,
+  next: Finish,
 ) {
-  spec last = order[order.size - 1].city
+  spec concert = order.size
+  spec stop = stop_of(legs, concert, next)
+  spec fare = legs.fare(concert - 1, last.pick, next.pick, last.city, next.city)
+  spec more = played | subsets.only(next.city)
 
-  require is_read(order, legs, cents, played, left), 1 <= order.size < legs.size
-  require is_layer(cells, legs, order.size, 0, limit), cents <= limit, 0 <= last < subsets.max_items
+  require is_read(order, legs, cents, last, played, left), 1 <= concert < legs.size
+  require is_layer(cells, legs, concert, 0, limit), cents <= limit
+  require legs.calendar.has(concert, next.pick), fare != no_way
   require every cell in cells {
     if cell.opening == played
-        and legs.fare(order.size - 1, 0, 0, last, cell.city) + cell.cents <= left {
-      next <= cell.city
+        and legs.fare(concert - 1, last.pick, cell.pick, last.city, cell.city)
+          <= min(left - cell.cents, no_way - 1) {
+      answers.is_no_later(stop, stop_of(legs, concert, cell))
     }
   }
 
-  claim is_read(
-    order + [Stop { date: order.size, city: next }],
-    legs,
-    cents,
-    played | subsets.only(next),
-    left - legs.fare(order.size - 1, 0, 0, last, next),
-  )
+  claim is_read(order + [stop], legs, cents, next, more, left - fare)
+
+  prove every rival: Rival {
+    if frontier.is_wanted(rival, legs, 0, cents) {
+      is_behind_or_level(rival, order + [stop], legs, cents, next, more, left - fare)
+    }
+  } by {
+    prove is_behind_or_level(rival, order, legs, cents, last, played, left)
+    fares.follows_the_calendar(legs, rival, concert - 1)
+    fares.follows_the_calendar(legs, rival, concert)
+    if begins(order, rival) {
+      pick = legs.calendar.pick(rival, concert)
+      calendar.date_decides_pick(legs.calendar, concert, last.pick, next.pick, pick)
+      prove any cell in cells { cell.stands_for(legs, concert, rival) }
+    }
+
+    answers.tie_with_one_more(order, stop, rival)
+  }
 }
 
 // This is `answers.are_constraints`, in terms of fares. `limit` leaves out their base.

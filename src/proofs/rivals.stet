@@ -75,6 +75,7 @@ pub proof fn opening_ends_whole(rival: Rival, size: Count) {
 pub spec fn Rival.has_size(self, size: Int) -> Bool {
   @order.size == size
     and @city(size) == 0
+    and @night(size) == Night { date: 0, stamina: 0 }
     and every concert, city in @order { @city(concert) == city }
 }
 
