@@ -135,22 +135,55 @@ fn transposed(leg: Departures) -> [Row; max_items] {
   rows
 }
 
-// Returns a bound in units for each city of `opening`, as the one that's played last, at `concert`.
-pub inline fn Bounds.row(self, concert: Item, pick: Int, opening: Subset, moves: Moves) -> Row {
+// The bounds for one night of a concert. Each group's rows are found once, and not for every cell.
+pub type NightBounds {
+  pub readonly whole: read Bounds,
+  pub readonly concert: Int,
+  pub readonly pick: Int,
+  rows: [[Row]; groups],
+}
+
+pub spec fn NightBounds.is_valid(self) -> Bool {
+  every group in 0..groups {
+    @whole.tables.get(group) is some(rows)
+      and 0 <= @concert < rows.size
+      and 0 <= @pick < rows[@concert].size
+      and @rows[group] == rows[@concert][@pick]
+  }
+}
+
+pub inline fn Bounds.on(self, concert: Int, pick: Int) -> NightBounds {
+  claim result.is_valid()
+
+  rows: [[Row]; groups] = [
+    @tables[0][concert][pick],
+    @tables[1][concert][pick],
+    @tables[2][concert][pick],
+    @tables[3][concert][pick],
+  ]
+
+  NightBounds { whole: self, concert, pick, rows }
+}
+
+// Returns a bound in units for each city of `opening`, as the one that's played last.
+pub inline fn NightBounds.row(self, opening: Subset, moves: Moves) -> Row {
+  proved require @is_valid()
   claim every city in 0..max_items {
-    result[city] == 0 or not @is_within(concert, pick, opening, moves, city, result[city] - 1)
+    result[city] == 0
+      or not @whole.is_within(@concert, @pick, opening, moves, city, result[city] - 1)
   }
 
-  codes = @marks.codes(opening)
-  start = moves << @marks.per_group
+  codes = @whole.marks.codes(opening)
+  start = moves << @whole.marks.per_group
   var highest: Row = [0; max_items]
   for group in 0..groups {
     invariant every city in 0..max_items {
-      highest[city] == 0 or not @is_within(concert, pick, opening, moves, city, highest[city] - 1)
+      highest[city] == 0
+        or not @whole.is_within(@concert, @pick, opening, moves, city, highest[city] - 1)
     }
 
-    proof slot_splits(@marks.cities[group], moves, opening)
-    row = @tables[group][concert][pick][start + codes.of_group(group)]
+    proof slot_splits(@whole.marks.cities[group], moves, opening)
+    row = @rows[group][start + codes.of_group(group)]
     for city in 0..max_items { highest[city] = max(highest[city], row[city]) }
   }
 
@@ -262,6 +295,7 @@ inline fn travel(
 
   claim every index, next in arrivals { next.are_within((old arrivals)[index]) }
 
+  may_repeat = legs.calendar.picks(concert - 1) > 1
   free = Origins(free_halls, marks)
   booked = Origins(legs.cities() ^ free_halls, marks)
   for index, edit arrival in arrivals {
@@ -272,10 +306,10 @@ inline fn travel(
     code = index & ((1 << marks.size) - 1)
     if marks.size - (legs.size - concert) <= code.count_ones() <= concert {
       var next = arrival
-      add_walks(edit next, free, marks, before, index, leg)
+      add_walks(edit next, free, marks, before, index, leg, may_repeat)
       spec without_moving = next
       if index != code {
-        add_walks(edit next, booked, marks, before, code, leg)
+        add_walks(edit next, booked, marks, before, code, leg, may_repeat)
         proof keeps_walks(next, without_moving, free, marks, before, index, leg)
       }
 
@@ -310,6 +344,7 @@ inline fn add_walks(
   before: [Arrivals],
   index: Int,
   leg: Departures,
+  may_repeat: Bool,
 ) {
   proved require 0 <= index < 1 << 17
   claim has_walks(next, origins, marks, before, index, leg) and next.are_within(old next)
@@ -325,11 +360,11 @@ inline fn add_walks(
     }
 
     position = rest.trailing_zeros()
-    next.add_from(marks[position], before[u32(index) ^ subsets.only(position)], leg)
+    next.add_from(marks[position], before[u32(index) ^ subsets.only(position)], leg, may_repeat)
     rest &= rest - 1
   }
 
-  next.add_from_each(origins.unmarked, before[index], leg)
+  next.add_from_each(origins.unmarked, before[index], leg, may_repeat)
 }
 
 // A row's landmarks include the city that's arrived at, which the arrivals' don't.
@@ -345,8 +380,10 @@ inline fn rows_for(arrivals: [Arrivals], marks: [Item]) -> List<Row> {
 inline fn count_landmark(edit rows: [Row], arrivals: [Arrivals], position: Item, city: Item) {
   proved require rows.size <= 1 << 17
   claim every index, row in rows {
-    arrivals.get(u32(index) ^ subsets.only(position)) is some(other)
-      and row[city] == other.best[city]
+    if subsets.has(u32(index), position) {
+      arrivals.get(u32(index) ^ subsets.only(position)) is some(other)
+        and row[city] == other.best[city]
+    }
   }
 
   claim every index, row in rows {
@@ -354,6 +391,8 @@ inline fn count_landmark(edit rows: [Row], arrivals: [Arrivals], position: Item,
   }
 
   for index, edit row in rows {
-    row[city] = arrivals[u32(index) ^ subsets.only(position)].best[city]
+    if subsets.has(u32(index), position) {
+      row[city] = arrivals[u32(index) ^ subsets.only(position)].best[city]
+    }
   }
 }

@@ -34,7 +34,7 @@ test "no opening costs less than its bound, which is exact if every city is a la
     concert = opening.count_ones() - 1
     for pick in 0..legs.calendar.picks(concert) {
       for moves in 0..=1 {
-        row = found.row(concert, pick, opening, moves)
+        row = found.on(concert, pick).row(opening, moves)
         subsets.each_member(opening, (_, last) => {
           cents = cheapest_opening(legs, opening, pick, last, moves)
           if cents is some(least) { expect Int(row[last]) << shift <= least }
@@ -81,7 +81,7 @@ test "an order's bounds hold at any size and cost, and lose only rounding with e
     }
 
     opening |= subsets.only(city)
-    units = Int(found.row(concert, 0, opening, moves)[city])
+    units = Int(found.on(concert, 0).row(opening, moves)[city])
     expect units << shift <= cents
     if per_group == size and cheapest_opening(legs, opening, 0, city, moves) is some(least) {
       expect min((least >> shift) - concert, Int(ceiling)) <= units <= least >> shift

@@ -202,11 +202,12 @@ inline fn Step.origins(self, cells: [Finish]) -> [Subset; block_size] {
 
   links = @legs.calendar.kinds[@concert][@pick]
   free = @legs.free_on(@concert, @pick)
+  tonight = @bounds.on(@concert, @pick)
   var origins = [u32(0); block_size]
   for position, cell in cells {
     kind = links[cell.pick] else continue
     moves: Moves = @moves & Int(cell.moved == no_booking)
-    least = @bounds.row(@concert, @pick, cell.opening, moves)
+    least = tonight.row(cell.opening, moves)
     fare = @bounds.fares_to[kind][cell.city]
     slack = walks.in_units(@limit - cell.cents, @bounds.shift)
     affordable = masks.bitmask_x32(city => least[city].saturating_add(fare[city]) <= slack)

@@ -101,7 +101,7 @@ fn Search.lowest_possible(self) -> Int {
   last = @legs.size - 1
   var lowest = no_way
   for pick in 0..@legs.calendar.picks(last) {
-    least = @bounds.row(last, pick, @legs.cities(), 0)
+    least = @bounds.on(last, pick).row(@legs.cities(), 0)
     subsets.each_member(@legs.free_on(last, pick), (_, city) => {
       lowest = min(lowest, (Int(least[city]) << @bounds.shift) + @legs.ending(city))
     })

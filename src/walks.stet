@@ -107,24 +107,40 @@ pub inline fn Arrivals.unreachable() -> Arrivals {
   Arrivals { best: [ceiling; max_items], previous: nowhere, second: [ceiling; max_items] }
 }
 
-// Adds the walks that play the concert before in `from`, and then travel on.
-pub inline fn Arrivals.add_from(edit self, from: Item, before: Arrivals, leg: Departures) {
+// Adds the walks that play the concert before in `from`, and then travel on. It's quicker without
+// `may_repeat`, which says that walks from that city on another night may have been added already.
+pub inline fn Arrivals.add_from(
+  edit self,
+  from: Item,
+  before: Arrivals,
+  leg: Departures,
+  may_repeat: Bool = true,
+) {
   claim @cover(from, before, leg) and @are_within(old self)
 
   simd512.enable()
   (best, previous, second) = (before.best[from], before.previous[from], before.second[from])
   for to in 0..max_items {
     units = leg[from][to].saturating_add(if u16(to) == previous { second } else { best })
+    runner_up = if may_repeat and @previous[to] == u16(from) {
+      ceiling
+    } else {
+      max(@best[to], units)
+    }
 
-    // The cheapest may already come from this city, on another night.
-    runner_up = if @previous[to] == u16(from) { ceiling } else { max(@best[to], units) }
     @second[to] = min(@second[to], runner_up)
     @previous[to] = if units < @best[to] { u16(from) } else { @previous[to] }
     @best[to] = min(@best[to], units)
   }
 }
 
-pub inline fn Arrivals.add_from_each(edit self, cities: Subset, before: Arrivals, leg: Departures) {
+pub inline fn Arrivals.add_from_each(
+  edit self,
+  cities: Subset,
+  before: Arrivals,
+  leg: Departures,
+  may_repeat: Bool = true,
+) {
   claim every from in 0..max_items {
     if subsets.has(cities, from) { @cover(from, before, leg) }
   }
@@ -133,7 +149,7 @@ pub inline fn Arrivals.add_from_each(edit self, cities: Subset, before: Arrivals
 
   var rest = cities
   while rest != 0 {
-    @add_from(rest.trailing_zeros(), before, leg)
+    @add_from(rest.trailing_zeros(), before, leg, may_repeat)
     rest &= rest - 1
   }
 }

@@ -130,8 +130,9 @@ spec fn are_rows(rows: [Row], arrivals: [Arrivals], marks: [Item]) -> Bool {
   rows.size == arrivals.size and every index, row in rows {
     (every city in 0..max_items { marks.has(city) or row[city] == arrivals[index].best[city] })
       and every position, city in marks {
-        arrivals.get(u32(index) ^ subsets.only(position)) is some(other)
-          and row[city] == other.best[city]
+        not subsets.has(u32(index), position)
+          or (arrivals.get(u32(index) ^ subsets.only(position)) is some(other)
+            and row[city] == other.best[city])
       }
   }
 }
