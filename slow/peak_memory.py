@@ -18,14 +18,14 @@ TOO_LARGE = 4
 LEAST_LIMIT = 16  # Stet's runtime takes no less.
 
 
-def write_sheets(size, dearest, journeys_per_pair, prices=100):
+def write_sheets(size, dearest, journeys_per_pair, prices=100, days=None):
     """City 0 is dear to leave and can't come last, so pruning is tried before the full table."""
     rng = random.Random(size)
-    dates = [datetime.date(2027, 5, 1) + datetime.timedelta(day) for day in range(size)]
+    dates = [datetime.date(2027, 5, 1) + datetime.timedelta(day) for day in days or range(size)]
     with open("halls.csv", "w") as sheet:
         print("city", *dates, sep=",", file=sheet)
         for city in range(size):
-            cells = [rng.choice(["taken", "free", "free", "free"]) for _ in range(size - 1)]
+            cells = [rng.choice(["taken", "free", "free", "free"]) for _ in range(len(dates) - 1)]
             print(f"C{city}", *cells, "free" if city else "taken", sep=",", file=sheet)
     with open("journeys.csv", "w") as sheet:
         print("from,to,cost,hours,by", file=sheet)
@@ -35,11 +35,12 @@ def write_sheets(size, dearest, journeys_per_pair, prices=100):
                 print(f"C{start},C{end},{cost},1,chartered coach with a trailer", file=sheet)
 
 
-def run(limit, threads):
+def run(limit, threads, *options):
     """Returns the exit code, and the peak. That and the limit are in MiB."""
     variables = os.environ | {"STET_MEMORY": f"{limit}M", "STET_CORES": str(threads)}
     quiet = {"stdout": subprocess.DEVNULL, "stderr": subprocess.DEVNULL}
-    child = subprocess.Popen([program, "halls.csv", "journeys.csv"], env=variables, **quiet)
+    command = [program, "halls.csv", "journeys.csv", *options]
+    child = subprocess.Popen(command, env=variables, **quiet)
     _, status, usage = os.wait4(child.pid, 0)
     return os.waitstatus_to_exitcode(status), usage.ru_maxrss / 1024
 
@@ -83,10 +84,27 @@ def outgrows_no_limit(size, threads):
     return max(shares) <= 1
 
 
+def spare_dates_outgrow_no_limit(size, prices, dates, threads):
+    """The limits go from one that refuses most of these tours to one that few of them need."""
+    in_a_row, power = dates
+    write_sheets(size, prices - 1, 1, prices, days=[day**power for day in range(size + 12)])
+    shares = []
+    for limit in (int(LEAST_LIMIT * 1.15**step) for step in range(22)):
+        code, peak = run(limit, threads, "--in-a-row", str(in_a_row))
+        assert code in (0, TOO_LARGE), code
+        shares.append(peak / limit)
+    tour = f"{size} cities on spare dates, {prices} prices, {in_a_row} in a row, {threads} threads"
+    print(f"{tour}: at most {max(shares):.0%} of the limit", flush=True)
+    return max(shares) <= 1
+
+
 program = os.path.abspath(sys.argv[1])
 with tempfile.TemporaryDirectory() as folder:
     os.chdir(folder)
     tours = itertools.product(range(18, 24), [10_000, 10_000_000], [1, 500], [1, 16])
     over = sum(not stays_within_its_limit(*tour) for tour in tours)
     over += sum(not outgrows_no_limit(*tour) for tour in itertools.product([29, 32], [1, 16]))
+    calendars = [(3, 1), (8, 1), (16, 1), (99, 3)]  # The last has hundreds of kinds of leg.
+    tours = itertools.product([17, 32], [4, 1000], calendars, [1, 16])
+    over += sum(not spare_dates_outgrow_no_limit(*tour) for tour in tours)
     assert not over, f"{over} tours went over their limits"

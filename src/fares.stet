@@ -170,6 +170,13 @@ fn free_cities(plan: Tour, date: Int) -> Subset {
 
 pub fn Fares.cities(self) -> Subset { subsets.first_items(@size) }
 
+// Returns roughly the memory that they hold, and that a search holds for each kind and night.
+pub fn Fares.bytes(self) -> Int {
+  (per_kind, per_night, per_link) = (12 * max_items * max_items, 1024, 4)
+  @prices.size * per_kind
+    + @calendar.kinds.sum(rows => rows.sum(links => per_night + links.size * per_link))
+}
+
 pub fn Fares.without_bookings(self) -> Fares {
   Fares { ..self, free: List.filled(@free.size, @cities()) }
 }

@@ -43,13 +43,16 @@ pub type Search {
 }
 
 pub fn Search.new(take legs: Fares, budget: Int, room: Int, blocks_per_range: Int) -> Search {
-  claim result.is_ready() and result.legs.agree_with(legs)
+  claim if succeeds { result.is_ready() and result.legs.agree_with(legs) }
+
+  max_moves = Int(legs.free.any(free => free != legs.cities()))
+  per_group = min(first_landmarks, legs.size)
+  if bounds.bytes_to_make(legs, legs.size, per_group, max_moves) > room { fail Ineffective {} }
 
   max_total = legs.max_total()
   tolls.balance(edit legs)
-  max_moves = Int(legs.free.any(free => free != legs.cities()))
   shift = walks.shift_for((legs.size + 8) * legs.typical())
-  first = Bounds(legs, legs.size, min(first_landmarks, legs.size), max_moves, shift)
+  first = Bounds(legs, legs.size, per_group, max_moves, shift)
   Search { max_total, legs, bounds: first, layer: Frontier(), budget, room, blocks_per_range }
 }
 

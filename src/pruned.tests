@@ -84,6 +84,11 @@ test "it gives up when its room is full" {
   expect roomy.cheapest()?.cents == 11_000
 }
 
+test "it gives up at once if there's no room for its first bounds" {
+  legs = Fares.of(Tour { ..samples.without_journeys(32, spare: 12), in_a_row: 16 })
+  expect Search(legs, plenty, 8 << 20, 1) fails Ineffective {}
+}
+
 test "a tour can need a journey that costs far more than the rest" {
   var plan = samples.connected(7, (from, to) => {
     if (from < 3) == (to < 3) { Money.units(from + to) } else { 500_000_000_000 }

@@ -70,9 +70,9 @@ pub fn solve(plan: Tour, room: Int, blocks_per_range: Int = default_blocks_per_r
   if plan.cities.size < min_cities_to_prune { return complete(plan, room, none, :unknown) }
 
   legs = Fares.of(plan)
+  effort = Effort(plan, legs, room, blocks_per_range)
   all_free = legs.without_bookings()
   proof fares.freed_alike(legs, plan)
-  effort = Effort(plan, room, blocks_per_range)
   (priced, ideal) = if legs.size < min_cities_to_overlap or effort.is_last_resort {
     first = pruned_solve(plan, legs, effort)
     if first is none and effort.is_last_resort { fail TooLarge {} }
@@ -138,7 +138,9 @@ pub fn cheapest(plan: Tour, room: Int) -> Itinerary? {
   verdict: Verdict = if plan.cities.size < min_cities_to_prune {
     :unknown
   } else {
-    pruned_cheapest(Fares.of(plan), Effort(plan, room, default_blocks_per_range))
+    legs = Fares.of(plan)
+    effort = Effort(plan, legs, room, default_blocks_per_range)
+    pruned_cheapest(legs, effort)
   }
 
   match verdict {
@@ -171,7 +173,12 @@ fn pruned_cheapest(take legs: Fares, effort: Effort) -> Verdict {
   claim if result is :impossible { pruned.is_best(none, legs) }
 
   cells = effort.budget(legs) / 4  // There are no bookings to price.
-  var search = Search(legs, cells, effort.room, effort.blocks_per_range)
+  var search = Search(
+    legs, cells, effort.room, effort.blocks_per_range,
+  ) catch pruned.Ineffective(_) {
+    return :unknown
+  }
+
   best = search.cheapest() catch pruned.Ineffective(_) { return :unknown }
   if best is some(route) { :found(route) } else { :impossible }
 }
@@ -184,10 +191,14 @@ data Effort { is_last_resort: Bool, room: Int, blocks_per_range: Int }
 // enough.
 const uncounted_bytes = 4 << 20
 
-fn Effort.new(plan: Tour, room: Int, blocks_per_range: Int) -> Effort {
+// Only spare dates can make the fares larger than this.
+const uncounted_fare_bytes = 1 << 19
+
+fn Effort.new(plan: Tour, legs: Fares, room: Int, blocks_per_range: Int) -> Effort {
+  fare_bytes = 2 * max(legs.bytes() - uncounted_fare_bytes, 0)  // One copy has every hall free.
   Effort {
     is_last_resort: not full_table.fits(plan, room),
-    room: room - room / 8 - uncounted_bytes,
+    room: room - room / 8 - uncounted_bytes - fare_bytes,
     blocks_per_range,
   }
 }
