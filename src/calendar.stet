@@ -54,68 +54,6 @@ pub spec fn Calendar.pick(self, rival: Rival, concert: Int) -> Int {
   choices.find(rival.night(concert)) else -1
 }
 
-// Only the last concert's legs are of the last kind, and dates alone decide which nights are
-// played.
-spec fn is_well_made(choices: [List<Night>], kinds: [List<List<Kind?>>], last_kind: Int) -> Bool {
-  opaque
-
-  (every concert, listed in choices {
-    every pick, night in listed {
-      every other in 0..pick {
-        listed[other] != night and (concert > 0 or listed[other].date != night.date)
-      }
-    }
-  })
-    and every concert, rows in kinds {
-      every row in rows { is_well_linked(row, choices, concert, last_kind) }
-    }
-}
-
-spec fn is_well_linked(row: [Kind?], choices: [List<Night>], concert: Int, last_kind: Int) -> Bool {
-  opaque
-
-  later = choices.get(concert + 1)
-    else return row.size == 1 and row[0] is some(kind) and kind == last_kind
-  row.size == later.size and every next, link in row {
-    if link is some(kind) {
-      kind < last_kind
-        and every other in 0..next { row[other] is none or later[other].date != later[next].date }
-    }
-  }
-}
-
-pub spec fn Calendar.is_of(self, plan: Tour) -> Bool {
-  opaque
-
-  nights.are_choices(@nights, plan) and every concert, rows in @kinds {
-    rows.size == @nights[concert].size and every pick, row in rows {
-      are_links(row, plan, @nights, @allowances, concert, @nights[concert][pick])
-    }
-  }
-}
-
-spec fn are_links(
-  row: [Kind?],
-  plan: Tour,
-  choices: [List<Night>],
-  allowances: [Hours],
-  concert: Int,
-  night: Night,
-) -> Bool {
-  opaque
-
-  later = choices.get(concert + 1)
-    else return row.size == 1 and row[0] is some(kind) and kind == allowances.size
-  row.size == later.size and every pick, next in later {
-    match row[pick] {
-      none => not nights.may_follow(plan, concert, night, next)
-      some(kind) => nights.may_follow(plan, concert, night, next)
-        and kind < allowances.size
-        and allowances[kind].units == plan.allowance(night.date, next.date)
-    }
-  }
-}
-
 pub fn Calendar.of(plan: Tour) -> Calendar {
   claim result.is_of(plan) and result.nights.size == plan.cities.size
 
@@ -145,6 +83,7 @@ fn links_from(
   concert: Int,
   night: Night,
 ) -> List<Kind?> {
+  proved require nights.are_choices(choices, plan)
   claim are_links(result, plan, choices, allowances, concert, night)
   claim is_well_linked(result, choices, concert, allowances.size)
 
@@ -181,8 +120,13 @@ pub fn Calendar.kinds_after(self, concert: Int) -> List<Kind> {
   }
 
   var found = List<Kind>()
-  for row in @kinds[concert] {
-    for link in row {
+  for pick, row in @kinds[concert] {
+    invariant every done in 0..pick { has_kinds(found, @kinds[concert][done]) }
+
+    for next, link in row {
+      invariant every done in 0..pick { has_kinds(found, @kinds[concert][done]) }
+      invariant has_kinds(found, row[..next])
+
       if link is some(kind) { found.push_unique(kind) }
     }
   }

@@ -2,6 +2,7 @@
 part proofs/fares
 
 import ./calendar { Calendar }
+import ./nights
 import ./rivals { Rival, no_clash }
 import ./subsets { Count, Item, Subset, max_items }
 import ./tour { Hours, Journey, Tour }
@@ -24,6 +25,9 @@ pub type Fares {
 }
   claim @size >= 1 and @calendar.nights.size == @size
   claim @prices.size == @calendar.allowances.size + 1
+  claim every choices in @calendar.nights {
+    every night in choices { night.date < @free.size }
+  }
 
 pub spec fn Fares.fare(self, concert: Int, pick: Int, next: Int, from: Item, to: Item) -> Price {
   if not 0 <= concert < @size { return 0 }

@@ -4,6 +4,7 @@ part proofs/itinerary
 
 import ./answers
 import ./fares { no_way }
+import ./nights
 import ./rivals { Rival, no_clash }
 import ./tour { Constraint, Date, Journey, Money, Stop, Tour }
 
@@ -64,7 +65,7 @@ pub proof fn only_one_is_best(plan: Tour, a: Itinerary, b: Itinerary) {
 
   is_a_rival(a, plan)
   is_a_rival(b, plan)  // Each is one of the orders that the other has to beat.
-  neither_is_ahead(a.order, b.order, a.as_rival(), b.as_rival(), plan.cities.size)
+  neither_is_ahead(a.order, b.order, a.as_rival(plan), b.as_rival(plan), plan.cities.size)
 }
 
 pub spec fn is_priced(plan: Tour, best: Itinerary?, constraints: [Constraint]) -> Bool {
@@ -143,10 +144,16 @@ fn are_playable(dates: [Date], plan: Tour) -> Bool {
   if dates.size != plan.cities.size or dates.any(date => date >= plan.dates.size) { return false }
   var run = 1
   for concert in 1..dates.size {
+    invariant run == nights.run_at(dates, plan, concert - 1)
+    invariant every done in 0..concert {
+      nights.run_at(dates, plan, done) <= (plan.in_a_row else dates.size)
+    }
+
     if dates[concert - 1] >= dates[concert] { return false }
     run = if plan.days_between(dates[concert - 1], dates[concert]) == 1 { run + 1 } else { 1 }
     if plan.in_a_row is some(most) and run > most { return false }
   }
 
+  proof nights.short_runs_keep_the_limit(dates, plan)
   true
 }

@@ -225,7 +225,13 @@ pub fn Layer.lower_to<C: Cell + Plain>(edit self, other: Layer<C>, rows_per_rang
     }
   }
 
+  spec before = @cells
   @cells.parallel_chunks(rows_per_range * (@city_count - @played), (start, edit range) => {
+    invariant @cells.size == before.size and every index, cell in @cells {
+      cents = before[index].number()
+      cell.number() == if index < start { min(cents, other.cells[index].number()) } else { cents }
+    }
+
     lower_range(edit range, other.cells[start..start + range.size])
   })
 }

@@ -2,6 +2,8 @@
 //
 // A night has all that the later concerts need to know about the earlier ones' dates. So a search
 // keeps the limit on concerts in a row just by checking that each night may follow the one before.
+part proofs/nights
+
 import ./tour { Date, Tour }
 
 // `stamina` is how many more concerts could follow without a day's rest. It's never more than are
@@ -10,7 +12,8 @@ pub data Night { date: Date, stamina: Int }
 
 // The stamina at a concert that has none on the day before.
 pub spec fn rested(plan: Tour, concert: Int) -> Int {
-  min(plan.in_a_row else plan.cities.size, plan.cities.size - concert) - 1
+  unplayed = plan.cities.size - concert
+  min(plan.in_a_row else unplayed, unplayed) - 1
 }
 
 pub spec fn may_open(plan: Tour, night: Night) -> Bool {
@@ -91,9 +94,12 @@ pub fn by_concert(plan: Tour) -> List<List<Night>> {
 
   var choices = reachable(plan)
   for concert in reverse 0..plan.cities.size - 1 {
-    choices[concert] = choices[concert].filter(
-      night => choices[concert + 1].any(next => night.leads_to(plan, concert, next))
-    )
+    invariant are_choices(choices, plan)
+
+    later = choices[concert + 1]
+    kept = choices[concert].filter(night => later.any(next => night.leads_to(plan, concert, next)))
+    proof dead_ends_can_go(kept, choices[concert], later, plan, concert)
+    choices[concert] = kept
   }
 
   choices
@@ -101,13 +107,19 @@ pub fn by_concert(plan: Tour) -> List<List<Night>> {
 
 // The same, but with those that leave too few rest days for the later concerts.
 fn reachable(plan: Tour) -> List<List<Night>> {
-  stamina = full_stamina(plan, 0)
-  var choices: List<List<Night>> = [
-    List.filled_by(plan.spare_dates() + 1, date => Night { date, stamina }),
-  ]
+  claim are_choices(result, plan) and are_reached(result, plan)
 
+  stamina = full_stamina(plan, 0)
+  first = List.filled_by(plan.spare_dates() + 1, date => Night { date, stamina })
+  proof first_choices(first, plan)
+  var choices: List<List<Night>> = [first]
   for concert in 0..plan.cities.size - 1 {
-    choices.push(following(plan, concert, choices[concert]))
+    invariant choices.size == concert + 1 and are_reached(choices, plan)
+    invariant every done, listed in choices { are_choices_for(done, listed, plan) }
+
+    later = following(plan, concert, choices[concert])
+    proof next_choices(later, choices[concert], plan, concert)
+    choices.push(later)
   }
 
   choices
@@ -115,9 +127,22 @@ fn reachable(plan: Tour) -> List<List<Night>> {
 
 // Returns the nights that may follow any of a concert's, and leave a date for each later one.
 fn following(plan: Tour, concert: Int, earlier: [Night]) -> List<Night> {
+  claim all_follow(result, earlier, plan, concert) and result.all_distinct(night => night)
+  claim every night in earlier {
+    has_followers(result, night, plan, concert, plan.spare_dates() + 1)
+  }
+
   var found = List<Night>()
   for skipped in 0..plan.spare_dates() + 1 {
-    for night in earlier {
+    invariant all_follow(found, earlier, plan, concert) and found.all_distinct(night => night)
+    invariant every night in earlier { has_followers(found, night, plan, concert, skipped) }
+
+    for at, night in earlier {
+      invariant all_follow(found, earlier, plan, concert) and found.all_distinct(each => each)
+      invariant every done, each in earlier {
+        has_followers(found, each, plan, concert, skipped + Int(done < at))
+      }
+
       if night.next_on(plan, concert, concert + 1 + skipped) is some(next) {
         found.push_unique(next)
       }
@@ -131,5 +156,7 @@ fn following(plan: Tour, concert: Int, earlier: [Night]) -> List<Night> {
 pub fn are_enough(plan: Tour) -> Bool {
   claim result == plan.has_enough_dates()
 
-  not reachable(plan)[plan.cities.size - 1].is_empty()
+  choices = reachable(plan)
+  proof last_nights_decide(choices, plan)
+  not choices[choices.size - 1].is_empty()
 }

@@ -9,7 +9,7 @@ import ./tour { Booking, Date, Journey, Stop, Tour }
 
 // `order` has each concert's city, and `nights` says when it's played. `clash` is the one concert
 // whose hall is booked, if there is one.
-pub spec data Rival { order: List<Int>, nights: List<Night> = [], clash: Int }
+pub spec data Rival { order: List<Int>, nights: List<Night>, clash: Int }
 
 pub const no_clash = -1
 
@@ -134,6 +134,16 @@ pub proof fn fare_is_the_chosen_journeys(
     some(journey) => journey.cost.units
     none => no_way
   }
+}
+
+// Rule 10 of NOTES.md. Every total that's promised is a rival's, so none of them depends on playing
+// too many nights running, whichever bookings are moved.
+pub proof fn every_rival_rests(plan: Tour, rival: Rival, moved: [Booking]) {
+  require rival.is_possible(plan) or rival.is_possible_without(plan, moved)
+  claim plan.may_play_on(rival.schedule(plan.cities.size).map(night => night.date))
+
+  has_a_schedule(plan, rival)
+  nights.schedule_keeps_the_limit(rival.schedule(plan.cities.size), plan)
 }
 
 // So `no_way` can stand for the minimum of an impossible tour, and hides no saving.

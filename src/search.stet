@@ -58,6 +58,7 @@ pub fn solve(plan: Tour, room: Int, blocks_per_range: Int = default_blocks_per_r
   claim if succeeds { result.is_right_for(plan) }
 
   if not nights.are_enough(plan) {
+    proof rivals.none_without_dates(plan)
     return Solution {
       best: none,
       constraints: [],
@@ -124,7 +125,10 @@ fn complete(plan: Tour, room: Int, take priced: Priced?, all_free: Verdict) -> S
   if constraints.is_empty() and ideal is some(wanted) and best?.total != wanted.total {
     goal = if best is none { fares.no_way } else { wanted.total.units }
     proof itinerary.is_a_rival(wanted, plan.without_bookings())
-    proof rivals.totals_are_below_no_way(plan.without_bookings(), wanted.as_rival())
+    proof rivals.totals_are_below_no_way(
+      plan.without_bookings(),
+      wanted.as_rival(plan.without_bookings()),
+    )
     solution.together = together.needed(plan, wanted, goal, room)
   }
 

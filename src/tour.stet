@@ -113,9 +113,16 @@ pub spec fn Tour.may_play_on(self, dates: [Date]) -> Bool {
   dates.size == @cities.size
     and (every date in dates { date < @dates.size })
     and (every concert in 1..dates.size { dates[concert - 1] < dates[concert] })
-    and every first in 0..dates.size - most {
-      any concert in first..first + most { @days_apart(dates[concert], dates[concert + 1]) != 1 }
-    }
+    and every first in 0..dates.size - most { @has_gap(dates, first, first + most) }
+}
+
+// The concerts from `first` to `last` aren't all on consecutive days.
+pub spec fn Tour.has_gap(self, dates: [Date], first: Int, last: Int) -> Bool {
+  opaque
+
+  0 <= first
+    and last < dates.size
+    and any concert in first..last { @days_apart(dates[concert], dates[concert + 1]) != 1 }
 }
 
 pub spec fn Tour.has_enough_dates(self) -> Bool {

@@ -1,5 +1,67 @@
 part of calendar
 
+// Only the last concert's legs are of the last kind, and dates alone decide which nights are
+// played.
+spec fn is_well_made(choices: [List<Night>], kinds: [List<List<Kind?>>], last_kind: Int) -> Bool {
+  opaque
+
+  (every concert, listed in choices {
+    every pick, night in listed {
+      every other in 0..pick {
+        listed[other] != night and (concert > 0 or listed[other].date != night.date)
+      }
+    }
+  })
+    and every concert, rows in kinds {
+      every row in rows { is_well_linked(row, choices, concert, last_kind) }
+    }
+}
+
+spec fn is_well_linked(row: [Kind?], choices: [List<Night>], concert: Int, last_kind: Int) -> Bool {
+  opaque
+
+  later = choices.get(concert + 1)
+    else return row.size == 1 and row[0] is some(kind) and kind == last_kind
+  row.size == later.size and every next, link in row {
+    if link is some(kind) {
+      kind < last_kind
+        and every other in 0..next { row[other] is none or later[other].date != later[next].date }
+    }
+  }
+}
+
+pub spec fn Calendar.is_of(self, plan: Tour) -> Bool {
+  opaque
+
+  nights.are_choices(@nights, plan) and every concert, rows in @kinds {
+    rows.size == @nights[concert].size and every pick, row in rows {
+      are_links(row, plan, @nights, @allowances, concert, @nights[concert][pick])
+    }
+  }
+}
+
+spec fn are_links(
+  row: [Kind?],
+  plan: Tour,
+  choices: [List<Night>],
+  allowances: [Hours],
+  concert: Int,
+  night: Night,
+) -> Bool {
+  opaque
+
+  later = choices.get(concert + 1)
+    else return row.size == 1 and row[0] is some(kind) and kind == allowances.size
+  row.size == later.size and every pick, next in later {
+    match row[pick] {
+      none => not nights.may_follow(plan, concert, night, next)
+      some(kind) => nights.may_follow(plan, concert, night, next)
+        and kind < allowances.size
+        and allowances[kind].units == plan.allowance(night.date, next.date)
+    }
+  }
+}
+
 pub proof fn pick_is_found(dates: Calendar, rival: Rival, concert: Int, pick: Int) {
   require dates.has(concert, pick), rival.night(concert) == dates.night(concert, pick)
   claim dates.pick(rival, concert) == pick
@@ -20,5 +82,68 @@ pub proof fn date_decides_pick(dates: Calendar, concert: Int, earlier: Int, a: I
       concert - 1,
       dates.allowances.size,
     )
+  }
+}
+
+// A leg between two of its nights has the kind that the tour gives it.
+pub proof fn link_is_right(dates: Calendar, plan: Tour, concert: Int, pick: Int, next: Int) {
+  spec night = dates.night(concert, pick)
+  spec later = dates.night(concert + 1, next)
+
+  require dates.is_of(plan), 0 <= concert < dates.nights.size
+
+  claim if concert + 1 < dates.nights.size {
+    is_linked = dates.has(concert, pick)
+      and dates.has(concert + 1, next)
+      and nights.may_follow(plan, concert, night, later)
+    match dates.link(concert, pick, next) {
+      none => not is_linked
+      some(kind) => is_linked
+        and kind < dates.allowances.size
+        and dates.allowances[kind].units == plan.allowance(night.date, later.date)
+    }
+  } else {
+    match dates.link(concert, pick, 0) {
+      none => not dates.has(concert, pick)
+      some(kind) => dates.has(concert, pick) and kind == dates.allowances.size
+    }
+  }
+
+  prove dates.kinds[concert].size == dates.nights[concert].size
+  if dates.has(concert, pick) {
+    prove are_links(
+      dates.kinds[concert][pick],
+      plan,
+      dates.nights,
+      dates.allowances,
+      concert,
+      night,
+    )
+  }
+}
+
+pub proof fn halls_change_no_link(dates: Calendar, plan: Tour, other: Tour) {
+  require dates.is_of(plan), other.differs_only_in_halls(plan)
+  claim dates.is_of(other)
+
+  nights.halls_change_no_night(plan, other)
+  prove every concert, listed in dates.nights {
+    nights.are_choices_for(concert, listed, other)
+  } by {
+    prove nights.are_choices_for(concert, listed, plan)
+  }
+
+  prove every concert, rows in dates.kinds {
+    every pick, row in rows {
+      are_links(row, other, dates.nights, dates.allowances, concert, dates.night(concert, pick))
+    }
+  } by {
+    prove are_links(row, plan, dates.nights, dates.allowances, concert, dates.night(concert, pick))
+  }
+}
+
+spec fn has_kinds(found: [Kind], links: [Kind?]) -> Bool {
+  every link in links {
+    if link is some(kind) { found.has(kind) }
   }
 }

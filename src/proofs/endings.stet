@@ -66,6 +66,7 @@ proof fn last_layer(cells: [Finish], legs: Fares, moves: Moves, limit: Int) {
 
   prove cells[0].is_ending(legs, legs.size, Rival {
     order: range_list(0, legs.size),
+    nights: [],
     clash: no_clash,
   })
 
@@ -83,8 +84,8 @@ proof fn ending_grows(step: Step, later: Finish, cell: Finish, ending: Rival) {
   claim cell.is_real(step.legs, step.concert)
 
   (legs, concert) = (step.legs, step.concert)
-  clash = if legs.is_free(cell.city, concert) { ending.clash } else { concert }
   night = legs.calendar.night(concert, step.pick)
+  clash = if legs.is_free(cell.city, night.date) { ending.clash } else { concert }
   longer = rivals.spliced(ending, concert, night, cell.city, ending, legs.size, clash)
   calendar.pick_is_found(legs.calendar, longer, concert, step.pick)
   fares.same_cities_cost_the_same(legs, longer, ending, concert + 1, legs.size)

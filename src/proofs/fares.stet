@@ -8,8 +8,62 @@ proof fn same_fares_give_same_totals(legs: Fares, plan: Tour) {
     legs.allow(rival) == rival.is_possible(plan)
       and (not legs.allow(rival) or legs.cost(rival) == rival.total(plan))
   } by {
-    if rival.plays_each_once(legs.size) { same_cost(legs, plan, rival, legs.size - 1) }
+    if legs.allow(rival) or rival.is_possible(plan) {
+      prove every concert in 0..legs.size { legs.calendar.pick(rival, concert) >= 0 } by {
+        night_has_a_pick(legs, plan, rival, concert)
+      }
+
+      same_verdict(legs, plan, rival)
+    }
   }
+}
+
+proof fn night_has_a_pick(legs: Fares, plan: Tour, rival: Rival, concert: Int) {
+  require legs.are_of(plan), legs.allow(rival) or rival.is_possible(plan), 0 <= concert < legs.size
+  claim legs.calendar.pick(rival, concert) >= 0
+
+  if legs.allow(rival) {
+    follows_the_calendar(legs, rival, concert)
+  } else {
+    rivals.night_is_listed(legs.calendar.nights[concert], plan, rival, concert)
+  }
+}
+
+proof fn same_verdict(legs: Fares, plan: Tour, rival: Rival) {
+  require legs.are_of(plan), rival.plays_each_once(legs.size)
+  require every concert in 0..legs.size { legs.calendar.pick(rival, concert) >= 0 }
+  claim legs.allow(rival) == rival.is_possible(plan) and legs.cost(rival) == rival.total(plan)
+
+  prove legs.size == plan.cities.size
+  prove every concert in 0..legs.size { is_alike(legs, plan, rival, concert) } by {
+    same_leg(legs, plan, rival, concert)
+  }
+
+  same_leg(legs, plan, rival, 0)
+  same_cost(legs, plan, rival, legs.size - 1)
+}
+
+spec fn is_alike(legs: Fares, plan: Tour, rival: Rival, concert: Int) -> Bool {
+  (city, date) = (rival.city(concert), rival.date(concert))
+  legs.is_free(city, date) == rivals.is_free(plan, city, date)
+    and legs.leg(rival, concert)
+      == if concert == legs.size - 1 { 0 } else { rival.leg(plan, concert) }
+}
+
+proof fn same_leg(legs: Fares, plan: Tour, rival: Rival, concert: Int) {
+  spec pick = legs.calendar.pick(rival, concert)
+  spec next = legs.calendar.pick(rival, concert + 1)
+
+  require legs.are_of(plan), rival.plays_each_once(legs.size)
+  require 0 <= concert < legs.size, pick >= 0, next >= 0
+
+  claim is_alike(legs, plan, rival, concert)
+  claim concert > 0 or nights.may_open(plan, rival.night(0))
+
+  calendar.link_is_right(legs.calendar, plan, concert, pick, next)
+  rivals.stays_on_the_map(rival, legs.size)
+  prove nights.are_choices_for(concert, legs.calendar.nights[concert], plan)
+  prove rival.date(concert) < plan.dates.size
 }
 
 proof fn same_cost(legs: Fares, plan: Tour, rival: Rival, concert: Int) {
@@ -145,6 +199,7 @@ pub proof fn freed_alike(legs: Fares, plan: Tour) {
   require legs.are_of(plan), legs.base == 0
   claim legs.without_bookings().stand_for(plan.without_bookings())
 
+  calendar.halls_change_no_link(legs.calendar, plan, plan.without_bookings())
   same_fares_give_same_totals(legs.without_bookings(), plan.without_bookings())
 }
 

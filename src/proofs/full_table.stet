@@ -145,7 +145,7 @@ proof fn nothing_is_left<C: Cell + Plain>(cells: Layer<C>, plan: Tour, night: Ni
 
   claim is_finishing(cells, plan, night)
 
-  (size, blank) = (plan.cities.size, Rival { order: [], clash: no_clash })
+  (size, blank) = (plan.cities.size, Rival { order: [], nights: [], clash: no_clash })
   prove every later: Subset {
     every city in 0..max_items { is_real_ending(cells, plan, night, later, city) }
   } by {

@@ -1,15 +1,17 @@
 part of itinerary
 
-pub spec fn Itinerary.as_rival(self) -> Rival {
-  Rival { order: @order.map(stop => stop.city), clash: no_clash }
+pub spec fn Itinerary.as_rival(self, plan: Tour) -> Rival {
+  schedule = nights.schedule_on(@order.map(stop => stop.date), plan)
+  Rival { order: @order.map(stop => stop.city), nights: schedule, clash: no_clash }
 }
 
 pub proof fn is_a_rival(found: Itinerary, plan: Tour) {
-  spec rival = found.as_rival()
+  spec rival = found.as_rival(plan)
 
   require found.keeps_rules(plan)
 
   claim rival.has_size(plan.cities.size)
+    and answers.begins(found.order, rival)
     and rival.is_possible(plan)
     and rival.total(plan) == found.total.units
 
@@ -19,7 +21,11 @@ pub proof fn is_a_rival(found: Itinerary, plan: Tour) {
     prove rival.order.count_of(city) == found.order.count(stop => stop.city == city)
   }
 
-  prove every concert, leg in found.legs { rival.leg(plan, concert) == leg.cost.units }
+  nights.dates_have_a_schedule(found.order.map(stop => stop.date), plan)
+  prove every concert, stop in found.order { rival.stop(concert) == stop }
+  prove every concert, leg in found.legs { rival.leg(plan, concert) == leg.cost.units } by {
+    prove nights.may_follow(plan, concert, rival.night(concert), rival.night(concert + 1))
+  }
 }
 
 proof fn neither_is_ahead(a: [Stop], b: [Stop], as_a: Rival, as_b: Rival, concerts: Int) {

@@ -200,6 +200,7 @@ proof fn nothing_to_move(legs: Fares) {
   } by {
     rivals.stays_on_the_map(rival, legs.size)
     subsets.members_of_first(legs.size)
+    if rival.clash != no_clash { fares.follows_the_calendar(legs, rival, rival.clash) }
   }
 }
 

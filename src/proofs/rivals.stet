@@ -240,3 +240,15 @@ pub proof fn night_is_listed(listed: [Night], plan: Tour, rival: Rival, concert:
   has_a_schedule(plan, rival)
   prove rival.schedule(plan.cities.size)[concert] == rival.night(concert)
 }
+
+pub proof fn none_without_dates(plan: Tour) {
+  require not plan.has_enough_dates()
+  claim every rival: Rival {
+    not rival.is_possible(plan) and not rival.is_possible(plan.without_bookings())
+  } by {
+    either = if rival.is_possible(plan) { plan } else { plan.without_bookings() }
+    has_a_schedule(either, rival)
+    nights.halls_change_no_night(plan, either)
+    nights.schedule_keeps_the_limit(rival.schedule(plan.cities.size), plan)
+  }
+}

@@ -41,7 +41,12 @@ proof fn clashes_allow_the_ideal(plan: Tour, ideal: Itinerary, moved: [Booking])
   claim is_minimum(ideal.total.units, plan, moved)
 
   itinerary.is_a_rival(ideal, plan.without_bookings())
-  halls_change_no_cost(plan, plan.without_bookings(), ideal.as_rival(), plan.cities.size - 1)
+  halls_change_no_cost(
+    plan,
+    plan.without_bookings(),
+    ideal.as_rival(plan.without_bookings()),
+    plan.cities.size - 1,
+  )
   nothing_beats_the_ideal(plan, ideal, moved)
 }
 
