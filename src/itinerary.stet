@@ -68,6 +68,23 @@ pub proof fn only_one_is_best(plan: Tour, a: Itinerary, b: Itinerary) {
   neither_is_ahead(a.order, b.order, a.as_rival(plan), b.as_rival(plan), plan.cities.size)
 }
 
+// This is the rule for ties, date by date. If an equally cheap tour is the same as ours until one
+// of its concerts, we have a concert on that date too, and its city is no lower in the halls sheet.
+pub proof fn ties_go_by_date(plan: Tour, best: Itinerary, other: Itinerary, concert: Int) {
+  spec theirs = other.order[concert]
+
+  require is_best(plan, best), other.keeps_rules(plan), other.total == best.total
+  require 0 <= concert < other.order.size
+  require every ours in best.order { ours.date >= theirs.date or other.order.has(ours) }
+
+  claim any ours in best.order { ours.date == theirs.date and ours.city <= theirs.city }
+
+  is_a_rival(other, plan)
+  dates_rise(best, plan)
+  dates_rise(other, plan)
+  same_until(best.order, other.order, other.as_rival(plan), theirs.date, concert)
+}
+
 pub spec fn is_priced(plan: Tour, best: Itinerary?, constraints: [Constraint]) -> Bool {
   cents = if best is some(found) { found.total.units } else { no_way }
   is_best(plan, best)

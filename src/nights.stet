@@ -61,6 +61,31 @@ pub spec fn are_choices_for(concert: Int, listed: [Night], plan: Tour) -> Bool {
     }
 }
 
+// This says what `may_play_on` is for, by the calendar. `days` are the days of our concerts, and
+// any `most + 1` days running have one that isn't among them.
+pub proof fn players_get_a_day_off(plan: Tour, dates: [Date], days: [Int], most: Int, start: Int) {
+  require plan.may_play_on(dates), plan.in_a_row is some(limit) and limit == most
+  require are_days(days, dates, plan)
+  claim not plays_daily(days, start, most + 1)
+
+  if plays_daily(days, start, most + 1) and days.find(start) is some(first) {
+    daily_concerts_have_no_gap(plan, dates, days, first, most)
+  }
+}
+
+// The sheet's dates rise, so these do too.
+spec fn are_days(days: [Int], dates: [Date], plan: Tour) -> Bool {
+  days.size == dates.size and every concert, day in days {
+    plan.dates.get(dates[concert]) is some(date)
+      and date.day_number() == day
+      and every earlier in 0..concert { days[earlier] < day }
+  }
+}
+
+spec fn plays_daily(days: [Int], start: Int, count: Int) -> Bool {
+  every day in start..start + count { days.has(day) }
+}
+
 // Returns the night of the concert after this one, if it can be played on `date`.
 pub fn Night.next_on(self, plan: Tour, concert: Int, date: Date) -> Night? {
   claim every next: Night {

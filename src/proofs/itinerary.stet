@@ -36,3 +36,36 @@ proof fn neither_is_ahead(a: [Stop], b: [Stop], as_a: Rival, as_b: Rival, concer
 
   if concerts > 0 { neither_is_ahead(a, b, as_a, as_b, concerts - 1) }
 }
+
+spec fn is_by_date(order: [Stop]) -> Bool {
+  every concert, stop in order {
+    every earlier in 0..concert { order[earlier].date < stop.date }
+  }
+}
+
+proof fn dates_rise(found: Itinerary, plan: Tour) {
+  require found.keeps_rules(plan)
+  claim is_by_date(found.order) and found.order.size == plan.cities.size
+
+  rises_throughout(found.order)
+}
+
+proof fn rises_throughout(order: [Stop]) {
+  require every concert in 1..order.size { order[concert - 1].date < order[concert].date }
+  claim is_by_date(order)
+
+  if order.size > 0 { rises_throughout(order[..order.size - 1]) }
+}
+
+proof fn same_until(ours: [Stop], theirs: [Stop], rival: Rival, date: Date, concert: Int) {
+  require answers.begins(theirs, rival),
+    answers.wins_tie(ours, rival),
+    is_by_date(ours),
+    is_by_date(theirs)
+  require 0 <= concert < ours.size == theirs.size, theirs[concert].date <= date
+  require every stop in ours { stop.date >= date or theirs.has(stop) }
+  claim every earlier in 0..concert { ours[earlier] == theirs[earlier] }
+  claim ours[concert].date == theirs[concert].date and ours[concert].city <= theirs[concert].city
+
+  if concert > 0 { same_until(ours, theirs, rival, date, concert - 1) }
+}

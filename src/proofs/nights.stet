@@ -273,3 +273,18 @@ pub proof fn halls_change_no_night(plan: Tour, other: Tour) {
 
   claim every schedule: List<Night> { is_schedule(schedule, other) == is_schedule(schedule, plan) }
 }
+
+proof fn daily_concerts_have_no_gap(plan: Tour, dates: [Date], days: [Int], first: Int, more: Int) {
+  require are_days(days, dates, plan), 0 <= first < days.size, more >= 0
+  require plays_daily(days, days[first], more + 1)
+  decreases more
+  claim first + more < days.size
+    and days[first + more] == days[first] + more
+    and not plan.has_gap(dates, first, first + more)
+
+  if more > 0 {
+    daily_concerts_have_no_gap(plan, dates, days, first, more - 1)
+    prove days.has(days[first] + more)
+    prove first + more < days.size and days[first + more] == days[first] + more
+  }
+}
