@@ -32,7 +32,7 @@ type Spare = Int where 0 <= it <= tour.max_spare_dates
 
 test "it agrees with the full table when there are dates to choose" (spare: Spare, seed: u64) {
   set_time_limit(120s)
-  fixed = match each(0..3) {
+  fixed = match seed % 3 {
     0 => samples.on_a_map(9, seed)
     1 => samples.drawn(9, seed)
     else => samples.drawn(9, seed, 1_000_000_000_000)

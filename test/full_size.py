@@ -16,12 +16,13 @@ def date(concert):
     return datetime.date(2027, 5, 1) + datetime.timedelta(days=concert * 3 // 2)
 
 
-def write_sheets(size, booked, journeys):
-    """`booked` has (city, concert) pairs, and `journeys` maps (from, to) to (cost, hours) pairs."""
+def write_sheets(size, booked, journeys, dates=None):
+    """`booked` has (city, date) pairs, and `journeys` maps (from, to) to (cost, hours) pairs."""
+    dates = dates or [date(concert) for concert in range(size)]
     with open("halls.csv", "w") as sheet:
-        print("city", *map(date, range(size)), sep=",", file=sheet)
+        print("city", *dates, sep=",", file=sheet)
         for city in range(size):
-            cells = ["taken" if (city, concert) in booked else "free" for concert in range(size)]
+            cells = ["taken" if (city, at) in booked else "free" for at in range(len(dates))]
             print(f"C{city}", *cells, sep=",", file=sheet)
     with open("journeys.csv", "w") as sheet:
         print("from,to,cost,hours", file=sheet)
@@ -97,12 +98,12 @@ def each_booking_saves_what_was_promised():
         assert total_and_order(run())[0] == promised.get((city, str(date(concert))), total)
 
 
-def same_on_any_number_of_threads():
-    alone = run("--threads", "1")
+def same_on_any_number_of_threads(*options):
+    alone = run(*options, "--threads", "1")
     assert alone.returncode == 0, alone
     for threads in ["2", "3", "4", "7", "16"]:
         # The variable lets there be more threads than this machine has cores.
-        assert run("--threads", threads, STET_CORES=threads).stdout == alone.stdout
+        assert run(*options, "--threads", threads, STET_CORES=threads).stdout == alone.stdout
     return alone
 
 
@@ -238,6 +239,104 @@ def lost_output_is_reported():
         assert result.stderr.startswith("tour: the output is incomplete"), result
 
 
+def every_day(count):
+    return [date(0) + datetime.timedelta(day) for day in range(count)]
+
+
+def drawn_bookings(size, days, seed, share):
+    rng = random.Random(seed)
+    return {(city, day) for city in range(size) for day in range(days) if rng.random() < share}
+
+
+def plain_day_by_day(size, days, booked, journeys, in_a_row):
+    """Keeps the least (total, each day's city) for each state. City `size` is a day off."""
+    states = {(0, None, None, 0): (0, [])}
+    for day in range(days):
+        following = {}
+        for (played, last, last_day, run_length), (total, cities) in states.items():
+            moves = [((played, last, last_day, 0), 0, size)]
+            for city in range(size):
+                if played >> city & 1 or (city, day) in booked or run_length == in_a_row:
+                    continue
+                costs = [0] if last is None else [
+                    cost for cost, hours in journeys[last, city] if hours <= 24 * (day - last_day)
+                ]
+                if costs:
+                    moves.append(((played | 1 << city, city, day, run_length + 1), min(costs), city))
+            for key, cost, city in moves:
+                value = (total + cost, cities + [city])
+                if value[1].count(size) <= days - size:
+                    following[key] = min(value, following.get(key, value))
+        states = following
+    return min(states.values())
+
+
+def chosen_dates_match_a_plain_version():
+    booked = drawn_bookings(11, 19, seed=9, share=0.5)
+    for _, journeys in [tour_on_a_map(11, seed=9), drawn_tour(11, 9, 0, prices=[1, 2, 3])]:
+        write_sheets(11, booked, journeys, every_day(19))
+        for in_a_row in [2, 4]:
+            result = run("--in-a-row", str(in_a_row))
+            rows = re.findall(r"^2027\S+ +(?:C(\d+)|\(no concert\)$)", result.stdout, re.M)[:19]
+            found = (total_and_order(result)[0], [int(city or 11) for city in rows])
+            assert found == plain_day_by_day(11, 19, booked, journeys, in_a_row)
+
+
+def a_month_gets_its_whole_answer_in_ten_seconds_and_four_gigabytes():
+    folder = pathlib.Path(__file__).parent / "month_of_may"
+    for sheet in ["halls.csv", "journeys.csv"]:
+        shutil.copyfile(folder / sheet, sheet)
+    start = time.monotonic()
+    result = run("--reserve", "16", "--both-ways", "--in-a-row", "3", STET_MEMORY="4G")
+    assert time.monotonic() - start < 10
+    assert (result.returncode, result.stdout) == (0, (folder / "expected.txt").read_text()), result
+
+
+def the_most_cities_and_dates_save_what_was_promised():
+    booked, journeys = drawn_bookings(32, 44, seed=10, share=0.5), tour_on_a_map(32, seed=10)[1]
+    dates, rest = every_day(44), ["--in-a-row", "3"]
+    write_sheets(32, booked, journeys, dates)
+    result = same_on_any_number_of_threads(*rest)
+    assert run(*rest, STET_MEMORY="4G").stdout == result.stdout
+    total, promised = total_and_order(result)[0], promised_totals(result)
+    listed = [(city, day) for city, day in sorted(booked) if (city, str(dates[day])) in promised]
+    assert listed
+    for city, day in listed[:5] + random.Random(10).sample(sorted(booked), 5):
+        write_sheets(32, booked - {(city, day)}, journeys, dates)
+        assert total_and_order(run(*rest))[0] == promised.get((city, str(dates[day])), total)
+
+
+def the_most_cities_and_dates_can_have_bookings_that_matter_together():
+    booked, journeys = drawn_bookings(32, 44, seed=10, share=1 / 3), tour_on_a_map(32, seed=10)[1]
+    days = [str(day) for day in every_day(44)]
+    write_sheets(32, booked, journeys, days)
+    result = run("--in-a-row", "3")
+    rows = re.findall(r"^(\S+) +C(\d+) +taken$", result.stdout, re.M)
+    listed = {(int(city), days.index(day)) for day, city in rows}
+    write_sheets(32, booked - listed, journeys, days)
+    ideal = total_and_order(run("--in-a-row", "3"))[0]
+    assert f"it would cost {ideal:,}.00. Moving all of these" in result.stdout
+    for booking in listed:
+        write_sheets(32, (booked - listed) | {booking}, journeys, days)
+        assert total_and_order(run("--in-a-row", "3"))[0] > ideal
+
+
+def when_everything_ties_the_earliest_dates_win():
+    write_sheets(16, *tour_of_ties(16), every_day(28))
+    result = same_on_any_number_of_threads("--in-a-row", "3")
+    played = re.findall(r"^2027-05-(\d+) +C(\d+)", result.stdout, re.M)
+    assert played == [(f"{1 + city + city // 3:02}", str(city)) for city in range(16)]
+
+
+def spare_dates_can_be_refused_for_memory_unless_they_are_too_few():
+    write_sheets(32, *tour_of_ties(32), every_day(44))
+    result = run("--in-a-row", "3", STET_MEMORY="200M")
+    assert (result.returncode, result.stdout) == (4, ""), result
+    result = run("--in-a-row", "2", STET_MEMORY="16M")
+    reason = "These dates can't hold 32 concerts with at most 2 in a row."
+    assert (result.returncode, result.stdout) == (1, f"The tour is impossible.\n\n{reason}\n"), result
+
+
 twenty_cities_match_a_plain_version()
 each_booking_saves_what_was_promised()
 ties_resolve_alike_on_any_number_of_threads()
@@ -252,3 +351,9 @@ a_tour_too_large_for_memory_is_refused()
 a_tour_with_room_for_only_its_table_is_refused()
 a_small_tour_runs_in_the_least_memory_that_can_be_set()
 lost_output_is_reported()
+chosen_dates_match_a_plain_version()
+a_month_gets_its_whole_answer_in_ten_seconds_and_four_gigabytes()
+the_most_cities_and_dates_save_what_was_promised()
+the_most_cities_and_dates_can_have_bookings_that_matter_together()
+when_everything_ties_the_earliest_dates_win()
+spare_dates_can_be_refused_for_memory_unless_they_are_too_few()
