@@ -1,8 +1,8 @@
 # tour
 
-Finds the cheapest order for an orchestra's tour, given its concert dates, the halls' bookings and
-the cost of each journey. The answer is the exact minimum, by the Held-Karp method. It also lists
-the bookings that make the tour dearer, and what moving each one would save.
+Finds the cheapest dates and order for an orchestra's tour, given the dates that it could play, the
+halls' bookings and the cost of each journey. The answer is the exact minimum, by the Held-Karp
+method. It also lists the bookings that make the tour dearer, and what moving each one would save.
 
     $ stet build
     $ tmp/main examples/halls.csv examples/journeys.csv --both-ways --reserve 14
@@ -31,11 +31,45 @@ Each is needed if you move just the others, but **it needn't be the shortest lis
 
 If a tour is impossible because some cities are in no row of the journeys sheet, it names them.
 
+## Spare dates and rest days
+List up to 12 more dates than cities, and it chooses which to play. With `--in-a-row N`, there are
+never more than N concerts on consecutive days. Any day with no concert ends a run, even if it's
+spent traveling or isn't in the sheet.
+
+    $ tmp/main examples/spare_dates.csv examples/journeys.csv --both-ways --reserve 14 --in-a-row 2
+    Date        City               Cost  Hours  Allowed  By
+    2027-05-01  Vienna
+    2027-05-02  Prague         4,200.00    4.5       10  coach
+    2027-05-03  (no concert)
+    2027-05-04  Munich         4,750.50      5       34  coach
+    2027-05-05  (no concert)
+    2027-05-06  Berlin         6,900.00    7.5       34  coach
+    2027-05-07  Paris         18,500.00      5       10  air
+    Total                     34,350.50
+
+    Moving any one of these bookings would make the tour cheaper:
+    Date        City    Booking      Total     Saving
+    2027-05-01  Berlin  Ballet   23,600.00  10,750.50
+    2027-05-04  Berlin  Ballet   25,400.00   8,950.50
+    2027-05-04  Prague  Recital  27,350.50   7,000.00
+    2027-05-05  Berlin  Ballet   27,650.50   6,700.00
+    2027-05-01  Prague  Recital  27,700.00   6,650.50
+    2027-05-01  Paris   Recital  27,700.00   6,650.50
+
+    With every hall free, it would cost 23,600.00.
+
+"Allowed" counts from the previous concert, so skipping a date leaves time for a slower journey. For
+each figure below the itinerary, the dates are chosen afresh, within the same limit. So a booking may
+be listed although its date is unused.
+
+If no choice of dates keeps the limit, whatever the halls and journeys, it says just that.
+
 ## Input
 Both files are CSV, with commas, in UTF-8.
 
-- **[Halls](examples/halls.csv)** has a column for each concert date, in order, and a row for each
-  city. There must be as many dates as cities. A cell says `free`, or else names the booking.
+- **[Halls](examples/halls.csv)** has a column for each date, in order, and a row for each city.
+  There must be as many dates as cities, or up to 12 more. A cell says `free`, or else names the
+  booking.
   **Any word but `free` is a booking,** even `yes`, `available` or a misspelled `fre`.
 - **[Journeys](examples/journeys.csv)** has the columns `from`, `to`, `cost` and `hours`, and
   optionally `by`. A row goes one way, and a journey that isn't listed can't be made. If two cities
@@ -45,10 +79,11 @@ Both files are CSV, with commas, in UTF-8.
 |-|-|
 | `--both-ways` | Each journey can also be made in reverse, for the same cost and time. |
 | `--reserve HOURS` | A journey may take 24 hours for each day between its concerts, less this many for playing and rest. The default is 0. |
+| `--in-a-row N` | Play at most N concerts on consecutive days. N is a whole number from 1. The default is no limit. |
 | `-j N`, `--threads N` | Use at most N threads. The default is one for each core. |
 
-Of tours that tie, it prints the one whose city is higher in the halls sheet, on the first date where
-they differ.
+Ties go by the first date on which two tours differ. A concert beats no concert, and of two cities,
+the one that's higher in the halls sheet wins.
 
 It exits with 0 if there's a tour, 1 if it's impossible, 2 for bad input, 3 if output was lost, and
 4 if its search needs more memory than there is. A closed pipe ends it quietly, with 141.
@@ -75,19 +110,39 @@ tour is impossible but moving one booking would allow very many. It's also used 
 cities. Its cells take 4 bytes, or 8 if the dearest journeys that might be taken on each leg come to
 over 21 million. That's 15 GB for 28 cities.
 
+With spare dates, each concert has cells for each date that it could be on, and for how many could
+follow it without a rest ([src/nights.stet](src/nights.stet)). These are the median and the slowest
+of 20 such European tours, on consecutive days, with a third of the halls booked. None took over
+70 MB.
+
+| Cities | Dates | No limit | `--in-a-row 3` | `--in-a-row 6` |
+|-:|-:|-:|-:|-:|
+| 20 | 31 | 0.03 s, 0.1 s | 0.03 s, 0.05 s | 0.1 s, 0.4 s |
+| 26 | 38 | 0.07 s, 0.3 s | 0.05 s, 0.15 s | 0.2 s, 1.1 s |
+| 32 | 44 | 0.2 s, 0.9 s | 0.1 s, 0.2 s | 0.8 s, 1.8 s |
+
+So an ordinary tour is practical at any size. One with nearly nine halls in ten booked can take
+seconds, or half a minute and more with a limit of 6 or 10, and at 32 cities may be refused in 4 GB.
+A tour that needs the full table is practical to about 20 cities. On 31 dates, that takes 4 to 5 s
+and up to 0.8 GB with `--in-a-row 3` or no limit, and several times as much with a limit of 6 or 10.
+
 Every tour is tried. If its full table wouldn't fit, the search goes on with the cells that it can't
 rule out, and the tour is refused only if those outgrow the memory. Filling 4 GB can take half a
 minute. A refusal has no part of an answer, even if it was only the savings that didn't fit.
 
 ## How sure the answer is
-**Proved,** for any tour, and whichever table finds the answer:
-- The itinerary plays each city once, on a date when its hall is free, and its total is the sum of
-  its journeys.
-- Each journey is the cheapest listed one that fits the time allowed. Of those that cost the same,
-  it's the quickest, and then the first listed.
-- No tour costs less, and of those that tie, it's the one that the rule above picks. That leaves only
-  one right order, so threads can't change it.
-- A tour is called impossible only if it is.
+**Proved,** for any tour, with or without spare dates and `--in-a-row`, and whichever table finds the
+answer:
+- The itinerary plays each city once, on a date when its hall is free, with at most one concert on a
+  date, and its total is the sum of its journeys.
+- It never has more concerts in a row than the limit, and nor does the tour behind any other total
+  that's promised.
+- Each journey is the cheapest listed one that fits the time between the two concerts that are
+  played. Of those that cost the same, it's the quickest, and then the first listed.
+- No choice of dates and order costs less, and of those that tie, it's the one that the rule above
+  picks. That leaves only one right choice, so threads can't change it.
+- A tour is called impossible only if it is. Its dates are blamed just if no choice of them keeps the
+  limit.
 - A listed booking's total is exactly the minimum if it alone is moved. A booking is listed, once,
   just if moving it alone would make the tour cheaper, or possible. They're listed by total, then by
   date, then by city.
@@ -101,17 +156,17 @@ Those rest on proofs that no lower bound is too high, that the search's fares ar
 costs, that its tolls change no tour's total, that subsets are numbered with no gaps or repeats, and
 that the threads' ranges cover each layer. To see just what's claimed, start at
 `Solution.is_right_for` in [src/search.stet](src/search.stet), and read the definitions that it leads
-to in itinerary.stet, answers.stet, together.stet, rivals.stet and tour.stet. You can skip
-src/proofs/.
+to in itinerary.stet, answers.stet, together.stet, rivals.stet, nights.stet and tour.stet. You can
+skip src/proofs/.
 
 **Where the proofs stop:** they start with the tour as it was read, and end with the answer that's
 put into words. They're about runs that give an answer, and don't rule out a crash or a wrong refusal,
 or say how long a run takes. They take Stet's word that work on threads gives what a plain loop would.
 
-**Checked on every run:** the order that a table gives keeps the rules, and its journeys add up to
-the table's minimum. Pricing the bookings has to find that minimum again, and the full table's layers
-have to agree along the order. The proofs rely on these checks, and a run that failed one would crash
-without an answer. That they always pass is only tested.
+**Checked on every run:** the dates and order that a table gives keep the rules, and the journeys add
+up to the table's minimum. Pricing the bookings has to find that minimum again, and the full table's
+layers have to agree along the order. The proofs rely on these checks, and a run that failed one
+would crash without an answer. That they always pass is only tested.
 
 **Only tested:** reading the sheets, putting the answer into words (which includes subtracting two
 totals for a saving), which list of bookings is chosen when they matter only together and its order,
@@ -123,4 +178,10 @@ The printed rows are compared with trying every order for up to 6 cities, and ea
 for up to 7. The two tables are compared for 8 to 13 cities and one tour of 26, and the bounds are
 tried on up to 32. At 20 cities, the itinerary is compared with a separate plain program, and each
 saving with a run that frees that booking. At 20, 26 and 32, the whole output is compared across 1
+to 16 real threads.
+
+With spare dates, the printed rows and each table's answer are compared with trying every choice of
+dates and order for up to 5 cities, and the two tables with each other for 8 and 9. At 11 cities, the
+itinerary is compared with a plain program that goes day by day. At 32 cities on 44 dates, some
+savings and a list of bookings are compared with runs that free them, and the whole output across 1
 to 16 real threads.
