@@ -27,6 +27,7 @@ None.
 - Dates are written as 2027-05-31, and each must be later than the one before.
 - "These dates can't hold…" comes before any other reason that a tour is impossible, but after a
   mistake in either sheet. Such a tour is never refused for memory.
+- `--in-a-row` takes numbers up to 2^63 − 1. One that's at least the number of cities is no limit.
 - An empty cell in the halls sheet is refused, since it could mean either free or booked.
 - `free`, column headings and city names match in any case, but accents count, and Turkish İ and ı
   match neither I nor i. Spaces around a cell, blank rows and extra columns in the journeys sheet are
