@@ -216,14 +216,12 @@ simd fn table_for(
   var before = List<List<Arrivals>>(), rows: Table = []
   for concert in 0..concerts {
     invariant group.all_arrivals_hold(arrivals, max(concert - 1, 0))
-    invariant group.table_holds(rows, concert)
 
     picks = legs.calendar.picks(concert)
     if concert > 0 {
       swap(edit arrivals, edit before)
       arrivals.grow_to(picks, [])
       for pick in 0..picks {
-        invariant picks <= arrivals.size
         invariant every done in 0..pick { group.arrivals_hold(arrivals[done], concert, done) }
 
         arrive(legs, kinds, marks, max_moves, concert, pick, before, edit arrivals[pick])
@@ -260,9 +258,6 @@ inline fn arrive(
   arrivals.clear()
   arrivals.grow_to((max_moves + 1) << marks.size, Arrivals.unreachable())
   for earlier, links in legs.calendar.kinds[concert - 1] {
-    invariant arrivals.size == slot_count(marks, max_moves)
-    invariant every done in 0..earlier { group.are_next(concert, done, pick, before, arrivals) }
-
     kind = links[pick] else continue
     spec fewer = arrivals
     free = legs.free_on(concert - 1, earlier)
@@ -270,8 +265,6 @@ inline fn arrive(
     prove every done in 0..earlier { group.are_next(concert, done, pick, before, arrivals) } by {
       are_still_next(group, concert, done, pick, before, fewer, arrivals)
     }
-
-    prove group.are_next(concert, earlier, pick, before, arrivals)
   }
 
   proof next_arrivals_hold(group, concert, pick, before, arrivals)

@@ -121,11 +121,8 @@ pub fn Calendar.kinds_after(self, concert: Int) -> List<Kind> {
 
   var found = List<Kind>()
   for pick, row in @kinds[concert] {
-    invariant every done in 0..pick { has_kinds(found, @kinds[concert][done]) }
-
-    for next, link in row {
+    for link in row {
       invariant every done in 0..pick { has_kinds(found, @kinds[concert][done]) }
-      invariant has_kinds(found, row[..next])
 
       if link is some(kind) { found.push_unique(kind) }
     }

@@ -100,7 +100,7 @@ pub fn Frontier.advance(
 
   var size: Size = 0
   for done, step in steps {
-    invariant @size == old @size and @current == old @current
+    // The next layer has the cells of the nights that are done.
     invariant size <= @spare.size and all_make(steps[..done], @cells(), @spare[..size])
 
     spec made = @spare[..size]

@@ -148,6 +148,7 @@ fn Step.next_layer<C: Cell + Plain>(
 
   var least: Layer<C>? = none
   for pick, night in @nights {
+    // Each cell is the least over the nights so far.
     invariant match least {
       some(cells) => @is_least(cells, layers, target, pick)
       none => every earlier in 0..pick { not @may_link(@nights[earlier], target) }
@@ -273,7 +274,6 @@ fn best_choice<C: Cell + Plain>(
   layers = finishing.layers[plan.cities.size - 1 - progress.concert]
   var best: Choice? = none
   for pick, night in choices {
-    invariant if best is some(choice) { choice.adds_up(plan, progress) }
     invariant every rival: Rival {
       every done in 0..pick {
         if is_level(rival, plan, progress) and rival.night(progress.concert) == choices[done] {
@@ -328,10 +328,6 @@ fn best_city<C: Cell + Plain>(
 
     choice = choice_of(plan, cells, progress, night, city) else continue
     if not (best is some(earlier) and earlier.cents <= choice.cents) { best = choice }
-  }
-
-  prove every rival: Rival {
-    if is_level(rival, plan, progress) { rival.city(progress.concert) < plan.cities.size }
   }
 
   best
@@ -460,8 +456,6 @@ fn add_constraints(
 
   var cheapest_free = no_way
   for city, total in totals {
-    invariant are_added(constraints, old constraints, plan, best, date, totals, city)
-
     cents = total else continue
     if plan.is_free(city, date) {
       cheapest_free = min(cheapest_free, cents)

@@ -81,7 +81,6 @@ pub proof fn ties_go_by_date(plan: Tour, best: Itinerary, other: Itinerary, conc
 
   is_a_rival(other, plan)
   dates_rise(best, plan)
-  dates_rise(other, plan)
   same_until(best.order, other.order, other.as_rival(plan), theirs.date, concert)
 }
 
@@ -162,9 +161,6 @@ fn are_playable(dates: [Date], plan: Tour) -> Bool {
   var run = 1
   for concert in 1..dates.size {
     invariant run == nights.run_at(dates, plan, concert - 1)
-    invariant every done in 0..concert {
-      nights.run_at(dates, plan, done) <= (plan.in_a_row else dates.size)
-    }
 
     if dates[concert - 1] >= dates[concert] { return false }
     run = if plan.days_between(dates[concert - 1], dates[concert]) == 1 { run + 1 } else { 1 }

@@ -140,7 +140,6 @@ fn reachable(plan: Tour) -> List<List<Night>> {
   var choices: List<List<Night>> = [first]
   for concert in 0..plan.cities.size - 1 {
     invariant choices.size == concert + 1 and are_reached(choices, plan)
-    invariant every done, listed in choices { are_choices_for(done, listed, plan) }
 
     later = following(plan, concert, choices[concert])
     proof next_choices(later, choices[concert], plan, concert)
@@ -163,7 +162,6 @@ fn following(plan: Tour, concert: Int, earlier: [Night]) -> List<Night> {
     invariant every night in earlier { has_followers(found, night, plan, concert, skipped) }
 
     for at, night in earlier {
-      invariant all_follow(found, earlier, plan, concert) and found.all_distinct(each => each)
       invariant every done, each in earlier {
         has_followers(found, each, plan, concert, skipped + Int(done < at))
       }

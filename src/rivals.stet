@@ -142,7 +142,6 @@ pub proof fn every_rival_rests(plan: Tour, rival: Rival, moved: [Booking]) {
   require rival.is_possible(plan) or rival.is_possible_without(plan, moved)
   claim plan.may_play_on(rival.schedule(plan.cities.size).map(night => night.date))
 
-  has_a_schedule(plan, rival)
   nights.schedule_keeps_the_limit(rival.schedule(plan.cities.size), plan)
 }
 

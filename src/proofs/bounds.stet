@@ -447,7 +447,6 @@ proof fn next_arrivals_hold(
       }
     }
   } by {
-    fares.follows_the_calendar(group.legs, rival, concert - 1)
     next_arrival_holds(group, concert, before, arrivals, rival, moves)
   }
 }

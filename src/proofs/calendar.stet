@@ -74,52 +74,6 @@ pub proof fn date_decides_pick(dates: Calendar, concert: Int, earlier: Int, a: I
     or (dates.link(concert - 1, earlier, a) is not none
       and dates.link(concert - 1, earlier, b) is not none)
   claim a == b or dates.night(concert, a).date != dates.night(concert, b).date
-
-  if concert > 0 {
-    prove is_well_linked(
-      dates.kinds[concert - 1][earlier],
-      dates.nights,
-      concert - 1,
-      dates.allowances.size,
-    )
-  }
-}
-
-// A leg between two of its nights has the kind that the tour gives it.
-pub proof fn link_is_right(dates: Calendar, plan: Tour, concert: Int, pick: Int, next: Int) {
-  spec night = dates.night(concert, pick)
-  spec later = dates.night(concert + 1, next)
-
-  require dates.is_of(plan), 0 <= concert < dates.nights.size
-
-  claim if concert + 1 < dates.nights.size {
-    is_linked = dates.has(concert, pick)
-      and dates.has(concert + 1, next)
-      and nights.may_follow(plan, concert, night, later)
-    match dates.link(concert, pick, next) {
-      none => not is_linked
-      some(kind) => is_linked
-        and kind < dates.allowances.size
-        and dates.allowances[kind].units == plan.allowance(night.date, later.date)
-    }
-  } else {
-    match dates.link(concert, pick, 0) {
-      none => not dates.has(concert, pick)
-      some(kind) => dates.has(concert, pick) and kind == dates.allowances.size
-    }
-  }
-
-  prove dates.kinds[concert].size == dates.nights[concert].size
-  if dates.has(concert, pick) {
-    prove are_links(
-      dates.kinds[concert][pick],
-      plan,
-      dates.nights,
-      dates.allowances,
-      concert,
-      night,
-    )
-  }
 }
 
 pub proof fn halls_change_no_link(dates: Calendar, plan: Tour, other: Tour) {
@@ -127,19 +81,6 @@ pub proof fn halls_change_no_link(dates: Calendar, plan: Tour, other: Tour) {
   claim dates.is_of(other)
 
   nights.halls_change_no_night(plan, other)
-  prove every concert, listed in dates.nights {
-    nights.are_choices_for(concert, listed, other)
-  } by {
-    prove nights.are_choices_for(concert, listed, plan)
-  }
-
-  prove every concert, rows in dates.kinds {
-    every pick, row in rows {
-      are_links(row, other, dates.nights, dates.allowances, concert, dates.night(concert, pick))
-    }
-  } by {
-    prove are_links(row, plan, dates.nights, dates.allowances, concert, dates.night(concert, pick))
-  }
 }
 
 spec fn has_kinds(found: [Kind], links: [Kind?]) -> Bool {

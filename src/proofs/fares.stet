@@ -34,12 +34,8 @@ proof fn same_verdict(legs: Fares, plan: Tour, rival: Rival) {
   require every concert in 0..legs.size { legs.calendar.pick(rival, concert) >= 0 }
   claim legs.allow(rival) == rival.is_possible(plan) and legs.cost(rival) == rival.total(plan)
 
-  prove legs.size == plan.cities.size
-  prove every concert in 0..legs.size { is_alike(legs, plan, rival, concert) } by {
-    same_leg(legs, plan, rival, concert)
-  }
+  prove every concert in 0..legs.size { is_alike(legs, plan, rival, concert) }
 
-  same_leg(legs, plan, rival, 0)
   same_cost(legs, plan, rival, legs.size - 1)
 }
 
@@ -48,22 +44,6 @@ spec fn is_alike(legs: Fares, plan: Tour, rival: Rival, concert: Int) -> Bool {
   legs.is_free(city, date) == rivals.is_free(plan, city, date)
     and legs.leg(rival, concert)
       == if concert == legs.size - 1 { 0 } else { rival.leg(plan, concert) }
-}
-
-proof fn same_leg(legs: Fares, plan: Tour, rival: Rival, concert: Int) {
-  spec pick = legs.calendar.pick(rival, concert)
-  spec next = legs.calendar.pick(rival, concert + 1)
-
-  require legs.are_of(plan), rival.plays_each_once(legs.size)
-  require 0 <= concert < legs.size, pick >= 0, next >= 0
-
-  claim is_alike(legs, plan, rival, concert)
-  claim concert > 0 or nights.may_open(plan, rival.night(0))
-
-  calendar.link_is_right(legs.calendar, plan, concert, pick, next)
-  rivals.stays_on_the_map(rival, legs.size)
-  prove nights.are_choices_for(concert, legs.calendar.nights[concert], plan)
-  prove rival.date(concert) < plan.dates.size
 }
 
 proof fn same_cost(legs: Fares, plan: Tour, rival: Rival, concert: Int) {
@@ -212,6 +192,4 @@ pub proof fn follows_the_calendar(legs: Fares, rival: Rival, concert: Int) {
     and legs.calendar.night(concert, pick) == rival.night(concert)
   claim pick < legs.calendar.kinds[concert].size
   claim legs.calendar.link(concert, pick, legs.calendar.pick(rival, concert + 1)) is not none
-
-  prove legs.leg(rival, concert) != no_way
 }

@@ -219,7 +219,6 @@ proof fn one_more_night(
   claim all_make(steps[..done + 1], cells, next)
 
   prove every cell in more { steps[done].gives(cells, cell) }
-  prove steps[done].keeps_all(cells, next)
   prove every step in steps[..done] { step.keeps_all(cells, next) } by {
     prove step.keeps_all(cells, made)
   }

@@ -22,10 +22,7 @@ pub proof fn is_a_rival(found: Itinerary, plan: Tour) {
   }
 
   nights.dates_have_a_schedule(found.order.map(stop => stop.date), plan)
-  prove every concert, stop in found.order { rival.stop(concert) == stop }
-  prove every concert, leg in found.legs { rival.leg(plan, concert) == leg.cost.units } by {
-    prove nights.may_follow(plan, concert, rival.night(concert), rival.night(concert + 1))
-  }
+  prove every concert, leg in found.legs { rival.leg(plan, concert) == leg.cost.units }
 }
 
 proof fn neither_is_ahead(a: [Stop], b: [Stop], as_a: Rival, as_b: Rival, concerts: Int) {
@@ -46,15 +43,6 @@ spec fn is_by_date(order: [Stop]) -> Bool {
 proof fn dates_rise(found: Itinerary, plan: Tour) {
   require found.keeps_rules(plan)
   claim is_by_date(found.order) and found.order.size == plan.cities.size
-
-  rises_throughout(found.order)
-}
-
-proof fn rises_throughout(order: [Stop]) {
-  require every concert in 1..order.size { order[concert - 1].date < order[concert].date }
-  claim is_by_date(order)
-
-  if order.size > 0 { rises_throughout(order[..order.size - 1]) }
 }
 
 proof fn same_until(ours: [Stop], theirs: [Stop], rival: Rival, date: Date, concert: Int) {

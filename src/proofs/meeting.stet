@@ -145,7 +145,6 @@ proof fn beginning_is_bounded<C: Cell + Plain>(
     prove step.is_least_cell(next.at(played, city), layers, target, played, city, step.nights.size)
     cents = layers[pick].at(played ^ subsets.only(last), last) + rival.leg(plan, concert)
     prove step.via(layers, target, played, city, pick, last) == cents
-    prove next.at(played, city) <= cents
   }
 }
 
@@ -507,31 +506,6 @@ proof fn night_is_priced(
   require every city, total in totals { is_least_with(total, plan, concert, choices[pick], city) }
   require are_added(listed, before, plan, best, choices[pick].date, totals, totals.size)
   claim are_listed_before(listed, plan, best, concert, choices[..pick + 1])
-
-  night = choices[pick]
-  prove every booking in listed {
-    booking.total_without.units < best and answers.can_be_had(plan, booking)
-  } by {
-    if not before.has(booking) {
-      prove has_tour_through(plan, concert, night, booking.city, booking.total_without.units)
-    }
-  }
-
-  prove every rival: Rival {
-    if rival.is_possible(plan)
-        and rival.total(plan) < best
-        and clashes_before(rival, concert, choices[..pick + 1]) {
-      promises(listed, rival.date(rival.clash), rival.city(rival.clash), rival.total(plan))
-    }
-  } by {
-    city = rival.city(rival.clash)
-    if clashes_before(rival, concert, choices[..pick]) {
-      prove promises(before, rival.date(rival.clash), city, rival.total(plan))
-    } else {
-      prove city < totals.size and goes_through(rival, plan, concert, night, city)
-      prove totals[city] is some(cents) and cents <= rival.total(plan)
-    }
-  }
 }
 
 proof fn concert_is_priced(

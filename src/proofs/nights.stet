@@ -60,14 +60,7 @@ pub proof fn dates_have_a_schedule(dates: [Date], plan: Tour) {
 
   most = plan.in_a_row else dates.size
   prove every concert in 0..dates.size { run_at(dates, plan, concert) <= most } by {
-    if concert >= most {
-      prove plan.has_gap(dates, concert - most, concert - most + most)
-      run_has_no_gap(dates, plan, concert - most, concert)
-    }
-  }
-
-  prove every concert in 0..dates.size - 1 {
-    may_follow(plan, concert, night_on(dates, plan, concert), night_on(dates, plan, concert + 1))
+    if concert >= most { run_has_no_gap(dates, plan, concert - most, concert) }
   }
 }
 
@@ -84,14 +77,6 @@ pub proof fn schedule_keeps_the_limit(schedule: [Night], plan: Tour) {
     stamina_is_limited(schedule, dates, plan, concert)
   }
 
-  prove every concert, date in dates { date < plan.dates.size } by {
-    date_is_near(schedule, plan, concert)
-  }
-
-  prove every concert in 1..dates.size { dates[concert - 1] < dates[concert] } by {
-    prove may_follow(plan, concert - 1, schedule[concert - 1], schedule[concert])
-  }
-
   short_runs_keep_the_limit(dates, plan)
 }
 
@@ -102,20 +87,13 @@ proof fn stamina_is_limited(schedule: [Night], dates: [Date], plan: Tour, concer
     <= schedule[concert].stamina
     <= (plan.in_a_row else dates.size) - run_at(dates, plan, concert)
 
-  if concert > 0 {
-    stamina_is_limited(schedule, dates, plan, concert - 1)
-    prove may_follow(plan, concert - 1, schedule[concert - 1], schedule[concert])
-  }
+  if concert > 0 { stamina_is_limited(schedule, dates, plan, concert - 1) }
 }
 
 proof fn dates_rise(schedule: [Night], plan: Tour, first: Int, last: Int) {
   require is_schedule(schedule, plan), 0 <= first <= last < schedule.size
   decreases last
   claim schedule[first].date + last - first <= schedule[last].date < plan.dates.size
-
-  if last > 0 {
-    prove may_follow(plan, last - 1, schedule[last - 1], schedule[last])
-  }
 
   if first < last { dates_rise(schedule, plan, first, last - 1) }
 }
@@ -124,7 +102,6 @@ proof fn date_is_near(schedule: [Night], plan: Tour, concert: Int) {
   require is_schedule(schedule, plan), 0 <= concert < schedule.size
   claim concert <= schedule[concert].date <= concert + plan.spare_dates()
 
-  dates_rise(schedule, plan, 0, concert)
   dates_rise(schedule, plan, concert, schedule.size - 1)
 }
 
@@ -132,13 +109,6 @@ proof fn first_choices(listed: [Night], plan: Tour) {
   require listed.size == plan.spare_dates() + 1
   require every date, night in listed { night.date == date and night.stamina == rested(plan, 0) }
   claim are_choices_for(0, listed, plan)
-
-  prove every schedule: List<Night> {
-    if is_schedule(schedule, plan) and schedule.size > 0 { listed.has(schedule[0]) }
-  } by {
-    date_is_near(schedule, plan, 0)
-    prove listed[schedule[0].date] == schedule[0]
-  }
 }
 
 // Each of `later` may follow one of `earlier`.
@@ -174,8 +144,6 @@ proof fn next_choices(later: [Night], earlier: [Night], plan: Tour, concert: Int
     }
   } by {
     date_is_near(schedule, plan, concert + 1)
-    prove earlier.has(schedule[concert])
-    prove may_follow(plan, concert, schedule[concert], schedule[concert + 1])
   }
 }
 
@@ -196,13 +164,6 @@ proof fn dead_ends_can_go(
   }
 
   claim are_choices_for(concert, kept, plan)
-
-  prove every schedule: List<Night> {
-    if is_schedule(schedule, plan) and concert + 1 < schedule.size { kept.has(schedule[concert]) }
-  } by {
-    prove listed.has(schedule[concert]) and later.has(schedule[concert + 1])
-    prove may_follow(plan, concert, schedule[concert], schedule[concert + 1])
-  }
 }
 
 spec fn are_reached(choices: [List<Night>], plan: Tour) -> Bool {
@@ -234,8 +195,6 @@ proof fn path_is_real(choices: [List<Night>], plan: Tour, concert: Int, next: Ni
     and every at in 0..concert { may_follow(plan, at, path[at], path[at + 1]) }
 
   if concert > 0 {
-    prove all_follow(choices[concert], choices[concert - 1], plan, concert - 1)
-    prove any night in choices[concert - 1] { may_follow(plan, concert - 1, night, next) }
     if choices[concert - 1].first_where(each => may_follow(plan, concert - 1, each, next))
         is some(night) {
       path_is_real(choices, plan, concert - 1, night)
@@ -257,8 +216,6 @@ proof fn last_nights_decide(choices: [List<Night>], plan: Tour) {
     if plan.may_play_on(dates) { choices[last].size > 0 }
   } by {
     dates_have_a_schedule(dates, plan)
-    prove are_choices_for(last, choices[last], plan)
-    prove choices[last].has(schedule_on(dates, plan)[last])
   }
 }
 
@@ -284,7 +241,5 @@ proof fn daily_concerts_have_no_gap(plan: Tour, dates: [Date], days: [Int], firs
 
   if more > 0 {
     daily_concerts_have_no_gap(plan, dates, days, first, more - 1)
-    prove days.has(days[first] + more)
-    prove first + more < days.size and days[first + more] == days[first] + more
   }
 }

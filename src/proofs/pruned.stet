@@ -90,25 +90,6 @@ proof fn reading_starts(legs: Fares, cells: [Finish], limit: Int, first: Finish)
   }
 
   claim is_read([stop], legs, first.cents, first, subsets.only(first.city), first.cents)
-
-  prove first.cents <= limit
-  prove every rival: Rival {
-    if frontier.is_wanted(rival, legs, 0, first.cents) {
-      is_behind_or_level(
-        rival,
-        [stop],
-        legs,
-        first.cents,
-        first,
-        subsets.only(first.city),
-        first.cents,
-      )
-    }
-  } by {
-    fares.follows_the_calendar(legs, rival, 0)
-    calendar.date_decides_pick(legs.calendar, 0, 0, first.pick, legs.calendar.pick(rival, 0))
-    prove any cell in cells { cell.stands_for(legs, 0, rival) }
-  }
 }
 
 proof fn reading_goes_on(
@@ -147,11 +128,9 @@ proof fn reading_goes_on(
   } by {
     prove is_behind_or_level(rival, order, legs, cents, last, played, left)
     fares.follows_the_calendar(legs, rival, concert - 1)
-    fares.follows_the_calendar(legs, rival, concert)
     if begins(order, rival) {
       pick = legs.calendar.pick(rival, concert)
       calendar.date_decides_pick(legs.calendar, concert, last.pick, next.pick, pick)
-      prove any cell in cells { cell.stands_for(legs, concert, rival) }
     }
 
     answers.tie_with_one_more(order, stop, rival)
@@ -200,7 +179,6 @@ proof fn nothing_to_move(legs: Fares) {
   } by {
     rivals.stays_on_the_map(rival, legs.size)
     subsets.members_of_first(legs.size)
-    if rival.clash != no_clash { fares.follows_the_calendar(legs, rival, rival.clash) }
   }
 }
 

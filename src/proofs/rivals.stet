@@ -238,7 +238,6 @@ pub proof fn night_is_listed(listed: [Night], plan: Tour, rival: Rival, concert:
   claim listed.has(rival.night(concert))
 
   has_a_schedule(plan, rival)
-  prove rival.schedule(plan.cities.size)[concert] == rival.night(concert)
 }
 
 pub proof fn none_without_dates(plan: Tour) {
@@ -248,7 +247,6 @@ pub proof fn none_without_dates(plan: Tour) {
   } by {
     either = if rival.is_possible(plan) { plan } else { plan.without_bookings() }
     has_a_schedule(either, rival)
-    nights.halls_change_no_night(plan, either)
     nights.schedule_keeps_the_limit(rival.schedule(plan.cities.size), plan)
   }
 }

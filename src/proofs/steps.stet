@@ -193,7 +193,6 @@ proof fn night_is_added<C: Cell + Plain>(
 
   claim step.is_least(next, layers, target, pick + 1)
 
-  prove next.city_count == step.plan.cities.size and next.played == step.played() + 1
   prove every played: Subset {
     every city in 0..max_items {
       if next.has_cell(played, city) {
@@ -203,7 +202,6 @@ proof fn night_is_added<C: Cell + Plain>(
   } by {
     before = if least is some(cells) { cells.at(played, city) } else { C.unreachable().number() }
     unlinked_leads_nowhere(step, layers, target, played, city)
-    prove step.is_least_cell(before, layers, target, played, city, pick)
     cell_is_lowered(
       step,
       before,
