@@ -124,7 +124,8 @@ of 20 such European tours, on consecutive days, with a third of the halls booked
 So an ordinary tour is practical at any size. One with nearly nine halls in ten booked can take
 seconds, or half a minute and more with a limit of 6 or 10, and at 32 cities may be refused in 4 GB.
 A tour that needs the full table is practical to about 20 cities. On 31 dates, that takes 4 to 5 s
-and up to 0.8 GB with `--in-a-row 3` or no limit, and several times as much with a limit of 6 or 10.
+and up to 0.8 GB with `--in-a-row 3` or no limit. One whose orders all tie took 27 s and 2.4 GB with
+a limit of 6, and was refused in 4 GB with a limit of 10.
 
 Every tour is tried. If its full table wouldn't fit, the search goes on with the cells that it can't
 rule out, and the tour is refused only if those outgrow the memory. Filling 4 GB can take half a
