@@ -19,6 +19,8 @@ None.
    it stays within the memory.
 10. We never play more nights running than `--in-a-row` allows, and no saving or total that we're
     promised depends on our doing so.
+11. No itinerary moves or drops a concert that's ours, and no saving or total that we're promised
+    depends on our doing so.
 
 ## Other rules
 - There's no home city. The total runs from the first concert to the last, and the tour may begin
@@ -26,7 +28,11 @@ None.
 - A layer that's too small to gain from threads isn't divided.
 - Dates are written as 2027-05-31, and each must be later than the one before.
 - "These dates can't hold…" comes before any other reason that a tour is impossible, but after a
-  mistake in either sheet. Such a tour is never refused for memory.
+  mistake in either sheet. Such a tour is never refused for memory. It takes no account of the
+  concerts that are ours: if it's they that force too long a run, "No tour fits around…" is printed.
+- A city that's `ours` on two dates, or a date that's `ours` in two cities, isn't a mistake in the
+  sheet. It makes the tour impossible.
+- A booking in the row or column of a concert that's ours is never listed, since moving it can't help.
 - `--in-a-row` takes numbers up to 2^63 − 1. One that's at least the number of cities is no limit.
 - An empty cell in the halls sheet is refused, since it could mean either free or booked.
 - `free`, column headings and city names match in any case, but accents count, and Turkish İ and ı
@@ -46,7 +52,8 @@ None.
   that are still listed would do. For an impossible tour, that means that it becomes possible at any
   cost, and for a possible one, that it comes down to the cost with every hall free.
 - If a tour has two or more cities, each that's in no row of the journeys sheet is named, in the
-  order of the halls sheet, in place of "No order fits…". A row counts even if it's too slow to take.
+  order of the halls sheet, in place of "No order fits…" or "No tour fits around…". A row counts even
+  if it's too slow to take.
 - A tour has at most 32 cities. Each is tried, and is refused only once its search needs more room
   than there is. That's about 90% of the machine's memory, or its container's, for the full table,
   and 80% for a pruned one. Memory that other programs are using isn't taken into account.
