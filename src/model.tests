@@ -15,6 +15,11 @@ pub fn choices_of_dates(plan: Tour) -> List<List<Int>> {
   choices.filter(dates => dates.size == plan.cities.size and lets_us_rest(plan, dates)).sorted()
 }
 
+// The same, but just those that have every date that we've signed for.
+pub fn choices_around_ours(plan: Tour) -> List<List<Int>> {
+  choices_of_dates(plan).filter(dates => plan.ours.all(stop => dates.has(stop.date)))
+}
+
 fn lets_us_rest(plan: Tour, dates: [Int]) -> Bool {
   most = plan.in_a_row else return true
   days = dates.map(date => plan.dates[date].day_number())

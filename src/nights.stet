@@ -1,7 +1,8 @@
-// The nights on which each concert could be played, whatever the halls and journeys.
+// The nights on which each concert could be played, whatever the bookings and journeys.
 //
 // A night has all that the later concerts need to know about the earlier ones' dates. So a search
-// keeps the limit on concerts in a row just by checking that each night may follow the one before.
+// keeps the limit on concerts in a row, and plays on every date that we've signed for, just by
+// checking that each night may follow the one before.
 part proofs/nights
 
 import ./tour { Date, Tour }
@@ -16,13 +17,23 @@ pub spec fn rested(plan: Tour, concert: Int) -> Int {
   min(plan.in_a_row else unplayed, unplayed) - 1
 }
 
+// A concert that could be as early as `earliest` may wait until `date`. That skips no date that
+// we've signed for, and if it's the last concert, leaves none after it.
+pub spec fn may_wait(plan: Tour, concert: Int, earliest: Int, date: Date) -> Bool {
+  not plan.drops_ours(earliest, date)
+    and (concert != plan.cities.size - 1 or not plan.drops_ours(date + 1, plan.dates.size))
+}
+
 pub spec fn may_open(plan: Tour, night: Night) -> Bool {
-  night.date < plan.dates.size and night.stamina == rested(plan, 0)
+  night.date < plan.dates.size
+    and night.stamina == rested(plan, 0)
+    and may_wait(plan, 0, 0, night.date)
 }
 
 // If a concert is on `night`, the one after it may be on `next`.
 pub spec fn may_follow(plan: Tour, concert: Int, night: Night, next: Night) -> Bool {
   night.date < next.date < plan.dates.size
+    and may_wait(plan, concert + 1, night.date + 1, next.date)
     and next.stamina >= 0
     and next.stamina
       == if plan.days_apart(night.date, next.date) == 1 {
@@ -93,6 +104,7 @@ pub fn Night.next_on(self, plan: Tour, concert: Int, date: Date) -> Night? {
   }
 
   if not @date < date < plan.dates.size { return none }
+  if not can_wait(plan, concert + 1, @date + 1, date) { return none }
   stamina = if plan.days_between(@date, date) == 1 {
     @stamina - 1
   } else {
@@ -106,6 +118,11 @@ pub fn Night.leads_to(self, plan: Tour, concert: Int, next: Night) -> Bool {
   claim result == may_follow(plan, concert, self, next)
 
   @next_on(plan, concert, next.date) == next
+}
+
+fn can_wait(plan: Tour, concert: Int, earliest: Int, date: Date) -> Bool {
+  plan.may_skip(earliest, date)
+    and (concert != plan.cities.size - 1 or plan.may_skip(date + 1, plan.dates.size))
 }
 
 fn full_stamina(plan: Tour, concert: Int) -> Int {
@@ -135,7 +152,9 @@ fn reachable(plan: Tour) -> List<List<Night>> {
   claim are_choices(result, plan) and are_reached(result, plan)
 
   stamina = full_stamina(plan, 0)
-  first = List.filled_by(plan.spare_dates() + 1, date => Night { date, stamina })
+  first = List
+    .filled_by(plan.spare_dates() + 1, date => Night { date, stamina })
+    .filter(night => can_wait(plan, 0, 0, night.date))
   proof first_choices(first, plan)
   var choices: List<List<Night>> = [first]
   for concert in 0..plan.cities.size - 1 {
@@ -175,8 +194,19 @@ fn following(plan: Tour, concert: Int, earlier: [Night]) -> List<Night> {
   found
 }
 
-// Returns true if some choice of dates keeps the limit on concerts in a row.
+// Returns true if some choice of dates keeps the limit on concerts in a row, whatever is ours.
 pub fn are_enough(plan: Tour) -> Bool {
+  claim result == plan.has_enough_dates()
+
+  if plan.ours.is_empty() {
+    has_last_night(plan)
+  } else {
+    has_last_night(Tour { ..plan, ours: [] })
+  }
+}
+
+fn has_last_night(plan: Tour) -> Bool {
+  proved require plan.ours.is_empty()
   claim result == plan.has_enough_dates()
 
   choices = reachable(plan)

@@ -25,6 +25,18 @@ test "the nights give each choice of dates that keeps the limit, once" (
   expect are_enough(plan) == not expected.is_empty()
 }
 
+test "they skip no date that we've signed for, but the dates aren't blamed for that" (
+  size: SmallSize,
+  spare: FewSpare,
+  seed: u64,
+) {
+  plan = samples.with_ours(samples.with_rest(samples.without_journeys(size), spare, seed), seed)
+  choices = by_concert(plan)
+  expect choices[0].flat_map(night => dates_from(plan, choices, 0, night))
+    == model.choices_around_ours(plan)
+  expect are_enough(plan) == not model.choices_of_dates(plan).is_empty()
+}
+
 test "twenty concerts, three in a row, take 26 days" {
   spare = each(0..=12)
   expect are_enough(Tour { ..samples.without_journeys(20, spare), in_a_row: 3 }) == (spare >= 6)

@@ -104,6 +104,23 @@ pub fn with_rest(plan: Tour, spare: Int, seed: u64) -> Tour {
   Tour { ..plan, dates, halls, in_a_row: limits[rng.below(limits.size)] }
 }
 
+// Returns the tour with one or more concerts signed for. Now and then, two share a city or a date.
+pub fn with_ours(take plan: Tour, seed: u64) -> Tour {
+  var rng = random.new(seed ^ 0x5167), size = plan.cities.size
+  var cities = List.filled_by(size, city => city)
+  var dates = List.filled_by(plan.dates.size, date => date)
+  rng.shuffle(edit cities)
+  rng.shuffle(edit dates)
+  count = 1 + min(rng.below(size), rng.below(size))
+  plan.ours = List.filled_by(count, at => Stop { date: dates[at], city: cities[at] })
+  if rng.below(8) == 0 {
+    plan.ours.push_unique(Stop { date: rng.below(dates.size), city: rng.below(size) })
+  }
+
+  for stop in plan.ours { plan.halls[stop.city][stop.date] = :free }
+  plan
+}
+
 // Returns a pick for each concert and one for the end, each of which may follow the one before.
 pub fn drawn_picks(dates: Calendar, edit rng: random.Rng) -> List<Int>? {
   if dates.picks(0) == 0 { return none }

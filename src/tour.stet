@@ -1,4 +1,5 @@
-// What the travel manager knows: the cities, the dates, the halls' bookings and the journeys.
+// What the travel manager knows: the cities, the dates, the halls' bookings, the concerts that
+// are signed for and the journeys.
 import time
 import ./subsets
 
@@ -26,7 +27,7 @@ pub type RunLength = Int where it >= 1
 // `by` says how the orchestra travels, and may be empty.
 pub data Journey { cost: Cost, hours: Span, by: Text = "" }
 
-// The text is what the manager calls the booking.
+// The text is what the manager calls the booking. A hall that we've signed for is free to us.
 pub type Hall = free | booked(Text)
 
 // When and where a concert is played.
@@ -45,11 +46,13 @@ pub data Tour {
   journeys: List<List<List<Journey>>>,  // By the city that they leave, and then the one they reach.
   reserve: Span = 0,                    // The time between two concerts that isn't for travel.
   in_a_row: RunLength? = none,          // The longest run that may be played.
+  ours: List<Stop> = [],                // The concerts that we've signed for, which may conflict.
 }
   where 1 <= cities.size <= max_cities
     and cities.size <= dates.size <= cities.size + max_spare_dates
     and is_grid(halls, cities.size, dates.size)
     and is_grid(journeys, cities.size, cities.size)
+    and ours.all(stop => 0 <= stop.city < cities.size and stop.date < dates.size)
 
 fn is_grid<T>(rows: [List<T>], height: Int, width: Int) -> Bool {
   rows.size == height and rows.all(row => row.size == width)
@@ -58,6 +61,17 @@ fn is_grid<T>(rows: [List<T>], height: Int, width: Int) -> Bool {
 pub fn Tour.spare_dates(self) -> Int { @dates.size - @cities.size }
 
 pub fn Tour.is_free(self, city: City, date: Int) -> Bool { @halls[city][date] is :free }
+
+// Leaving the dates in `start..end` unplayed would drop a concert that's ours.
+pub spec fn Tour.drops_ours(self, start: Int, end: Int) -> Bool {
+  any stop in @ours { start <= stop.date < end }
+}
+
+pub fn Tour.may_skip(self, start: Int, end: Int) -> Bool {
+  claim result == not @drops_ours(start, end)
+
+  @ours.all(stop => stop.date < start or stop.date >= end)
+}
 
 // Returns true if any journey leaves or reaches the city, however slowly.
 pub fn Tour.has_journeys(self, city: City) -> Bool {
@@ -99,6 +113,7 @@ pub spec fn Tour.differs_only_in_halls(self, other: Tour) -> Bool {
     and @journeys == other.journeys
     and @reserve == other.reserve
     and @in_a_row == other.in_a_row
+    and @ours == other.ours
 }
 
 pub spec fn is_listed(bookings: [Booking], city: Int, date: Int) -> Bool {
