@@ -3,22 +3,33 @@ part proofs/calendar
 
 import ./nights { Night }
 import ./rivals { Rival }
+import ./subsets { Subset }
 import ./tour { Date, Hours, Tour }
 
 // A position among one concert's nights. There are at most 13 dates, with 16 staminas for each.
 pub type Pick = Int where 0 <= it < 256
 
-// Legs that allow the same time are of one kind, which is a position in `allowances`. The last
+// The time that a leg's dates allow, and the cities that they let it leave and reach.
+pub data Terms { allowed: Hours, from: Subset, to: Subset }
+
+fn Terms.between(plan: Tour, date: Date, later: Date) -> Terms {
+  claim result.are_between(plan, date, later)
+
+  allowed = plan.hours_between(date, later)
+  Terms { allowed, from: plan.hosts_on(date), to: plan.hosts_on(later) }
+}
+
+// Legs that have the same terms are of one kind, which is a position in `terms`. The last
 // concert's leg is of one more kind, and leads to pick 0, which stands for the end of the tour.
 pub type Kind = u16
 
 pub type Calendar {
   pub readonly nights: List<List<Night>>,  // By concert.
-  pub readonly allowances: List<Hours>,
+  pub readonly terms: List<Terms>,
   pub readonly kinds: List<List<List<Kind?>>>,  // By concert, its pick, and the next one's pick.
 }
   claim @kinds.size == @nights.size
-  claim is_well_made(@nights, @kinds, @allowances.size)
+  claim is_well_made(@nights, @kinds, @terms.size)
 
 // It's none if the one night can't follow the other.
 pub spec fn Calendar.link(self, concert: Int, pick: Int, next: Int) -> Kind? {
@@ -57,44 +68,44 @@ pub spec fn Calendar.pick(self, rival: Rival, concert: Int) -> Int {
 pub fn Calendar.of(plan: Tour) -> Calendar {
   claim result.is_of(plan) and result.nights.size == plan.cities.size
 
-  (choices, allowances) = (nights.by_concert(plan), all_allowances(plan))
+  (choices, terms) = (nights.by_concert(plan), all_terms(plan))
   kinds = List.filled_by(choices.size, concert => {
-    choices[concert].map(night => links_from(plan, choices, allowances, concert, night))
+    choices[concert].map(night => links_from(plan, choices, terms, concert, night))
   })
 
-  Calendar { nights: choices, allowances, kinds }
+  Calendar { nights: choices, terms: terms, kinds }
 }
 
-fn all_allowances(plan: Tour) -> List<Hours> {
-  var allowances = List<Hours>()
+fn all_terms(plan: Tour) -> List<Terms> {
+  var terms = List<Terms>()
   for date in 0..plan.dates.size {
     for later in date + 1..min(date + 2 + plan.spare_dates(), plan.dates.size) {
-      allowances.push_unique(plan.hours_between(date, later))
+      if plan.may_skip(date + 1, later) { terms.push_unique(Terms.between(plan, date, later)) }
     }
   }
 
-  allowances
+  terms
 }
 
 fn links_from(
   plan: Tour,
   choices: [List<Night>],
-  allowances: [Hours],
+  terms: [Terms],
   concert: Int,
   night: Night,
 ) -> List<Kind?> {
   proved require nights.are_choices(choices, plan)
-  claim are_links(result, plan, choices, allowances, concert, night)
-  claim is_well_linked(result, choices, concert, allowances.size)
+  claim are_links(result, plan, choices, terms, concert, night)
+  claim is_well_linked(result, choices, concert, terms.size)
 
-  later = choices.get(concert + 1) else return [Kind(allowances.size)]
-  later.map(next => kind_between(plan, allowances, concert, night, next))
+  later = choices.get(concert + 1) else return [Kind(terms.size)]
+  later.map(next => kind_between(plan, terms, concert, night, next))
 }
 
-fn kind_between(plan: Tour, allowances: [Hours], concert: Int, night: Night, next: Night) -> Kind? {
+fn kind_between(plan: Tour, terms: [Terms], concert: Int, night: Night, next: Night) -> Kind? {
   if not night.leads_to(plan, concert, next) { return none }
-  allowed = plan.hours_between(night.date, next.date)
-  Kind(allowances.find(allowed) else panic("no leg skips more dates than are spare"))
+  wanted = Terms.between(plan, night.date, next.date)
+  Kind(terms.find(wanted) else panic("a leg only skips dates that are spare"))
 }
 
 pub inline fn Calendar.picks(self, concert: Int) -> Size { @nights[concert].size }

@@ -1,7 +1,7 @@
 // A tour reduced to what the search needs: which halls are free, and what each leg costs.
 part proofs/fares
 
-import ./calendar { Calendar }
+import ./calendar { Calendar, Terms }
 import ./nights
 import ./rivals { Rival, no_clash }
 import ./subsets { Count, Item, Subset, max_items }
@@ -24,7 +24,7 @@ pub type Fares {
   pub readonly base: Int = 0,         // What every tour costs on top of its legs.
 }
   claim @size >= 1 and @calendar.nights.size == @size
-  claim @prices.size == @calendar.allowances.size + 1
+  claim @prices.size == @calendar.terms.size + 1
   claim every choices in @calendar.nights {
     every night in choices { night.date < @free.size }
   }
@@ -52,13 +52,20 @@ pub spec fn Fares.are_of(self, plan: Tour) -> Bool {
     and every kind, prices in @prices {
       every from in 0..@size {
         every to in 0..@size {
-          prices[from][to] == match @calendar.allowances.get(kind) {
-            some(allowed) => rivals.least_cost(plan.journeys[from][to], allowed.units)
+          prices[from][to] == match @calendar.terms.get(kind) {
+            some(terms) => price_on(terms, plan, from, to)
             none => 0
           }
         }
       }
     }
+}
+
+spec fn price_on(terms: Terms, plan: Tour, from: Item, to: Item) -> Int {
+  require from < plan.cities.size, to < plan.cities.size
+
+  if not (subsets.has(terms.from, from) and subsets.has(terms.to, to)) { return no_way }
+  rivals.least_cost(plan.journeys[from][to], terms.allowed.units)
 }
 
 pub spec fn Fares.leg(self, rival: Rival, concert: Int) -> Price {
@@ -110,22 +117,23 @@ pub fn Fares.of(plan: Tour) -> Fares {
 
   size = plan.cities.size
   dates = Calendar.of(plan)
-  var prices = dates.allowances.map(allowed => prices_within(plan, allowed))
+  var prices = dates.terms.map(terms => prices_within(plan, terms))
   prices.push(ending_prices(size))
   free = List.filled_by(plan.dates.size, date => free_cities(plan, date))
   Fares { size, calendar: dates, free, prices }
 }
 
-fn prices_within(plan: Tour, allowed: Hours) -> Prices {
+fn prices_within(plan: Tour, terms: Terms) -> Prices {
   claim every from in 0..plan.cities.size {
-    every to in 0..plan.cities.size {
-      result[from][to] == rivals.least_cost(plan.journeys[from][to], allowed.units)
-    }
+    every to in 0..plan.cities.size { result[from][to] == price_on(terms, plan, from, to) }
   }
 
   var prices: Prices = [[no_way; max_items]; max_items]
   for from, row in plan.journeys {
-    for to, choices in row { prices[from][to] = cheapest_within(choices, allowed) }
+    if not subsets.has(terms.from, from) { continue }
+    for to, choices in row {
+      if subsets.has(terms.to, to) { prices[from][to] = cheapest_within(choices, terms.allowed) }
+    }
   }
 
   prices
@@ -265,7 +273,7 @@ data Cuts { by_kind: List<Int>, by_concert: List<Int> }
 // `cheapest` is by kind. If tours differ in their kinds of leg, all but the last have to share a
 // cut.
 fn choose_cuts(dates: Calendar, cheapest: [Int?]) -> Cuts {
-  proved require cheapest.size == dates.allowances.size + 1
+  proved require cheapest.size == dates.terms.size + 1
   claim result.suit(dates)
 
   kinds = List.filled_by(dates.nights.size, concert => dates.kinds_after(concert))
@@ -274,7 +282,7 @@ fn choose_cuts(dates: Calendar, cheapest: [Int?]) -> Cuts {
     return Cuts { by_concert: kinds.map(choices => by_kind[choices[0]]), by_kind }
   }
 
-  last_kind = dates.allowances.size
+  last_kind = dates.terms.size
   common = cheapest[..last_kind].filter_map(cents => cents).min() else 0
   ending = cheapest[last_kind] else 0
   Cuts {

@@ -214,6 +214,8 @@ fn leg_cents(plan: Tour, concert: Int, night: Night, next: Night, from: City, to
     and result != no_way
 
   if not night.leads_to(plan, concert, next) { return none }
+  if not subsets.has(plan.hosts_on(night.date), from) { return none }
+  if not subsets.has(plan.hosts_on(next.date), to) { return none }
   (start, end) = (Stop { date: night.date, city: from }, Stop { date: next.date, city: to })
   plan.journey_between(start, end).map(journey => journey.cost.units)
 }

@@ -128,6 +128,14 @@ test "it agrees with trying every choice of dates and order" (
   expect constraints_in(solution) == model.constraints(plan)
 }
 
+test "it agrees when some concerts are ours" (size: FewCities, spare: FewSpare, seed: u64) {
+  plan =
+    samples.with_ours(samples.with_rest(samples.drawn(size, seed, each(units)), spare, seed), seed)
+  solution = solve(plan)
+  expect summary(solution.best) == model.cheapest(plan)
+  expect constraints_in(solution) == model.constraints(plan)
+}
+
 test "the table's size is known in advance with spare dates too" (spare: FewSpare, seed: u64) {
   plan = samples.with_rest(samples.connected(6, (_, _) => tour.max_cost), spare, seed)
   cells = finishing_layers<Wide>(plan, 16).layers

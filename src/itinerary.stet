@@ -16,8 +16,8 @@ pub type Itinerary {
 }
   claim @total == @legs.sum(leg => leg.cost)
 
-// Rules 1 to 3 and 10 of NOTES.md, and the choice of each journey. An itinerary that was made with
-// `all_free`, or for another tour, can't be shown to keep them.
+// Rules 1 to 3, 10 and 11 of NOTES.md, and the choice of each journey. An itinerary that was made
+// with `all_free`, or for another tour, can't be shown to keep them.
 pub spec fn Itinerary.keeps_rules(self, plan: Tour) -> Bool {
   opaque
 
@@ -26,6 +26,7 @@ pub spec fn Itinerary.keeps_rules(self, plan: Tour) -> Bool {
     and @legs.size == size - 1
     and (every city in 0..size { @order.count(stop => stop.city == city) == 1 })
     and plan.may_play_on(@order.map(stop => stop.date))
+    and (every stop in plan.ours { @order.has(stop) })
     and (every stop in @order {
       0 <= stop.city < size
         and stop.date < plan.dates.size
@@ -108,6 +109,11 @@ pub fn Itinerary.of(plan: Tour, order: [Stop], all_free: Bool = false) -> Itiner
   // No date has two concerts, and no run is too long.
   claim if result is not none { plan.may_play_on(order.map(stop => stop.date)) }
 
+  // No concert that's ours is moved or dropped, even with `all_free`.
+  claim if result is not none {
+    every stop in plan.ours { order.has(stop) }
+  }
+
   // Nobody else has the hall.
   claim if result is not none and not all_free {
     every stop in order { plan.halls[stop.city][stop.date] is :free }
@@ -142,6 +148,7 @@ pub fn Itinerary.of(plan: Tour, order: [Stop], all_free: Bool = false) -> Itiner
     if order.count(stop => stop.city == city) != 1 { return none }
   }
 
+  if not plan.ours.all(stop => order.has(stop)) { return none }
   for stop in order {
     if not all_free and not plan.is_free(stop.city, stop.date) { return none }
   }

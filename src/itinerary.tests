@@ -41,6 +41,13 @@ test "with every hall free, the other rules still hold" {
   expect Itinerary.of(plan, daily([0, 1, 0]), all_free: true) is none
 }
 
+test "a concert that's ours can't be moved, even with every hall free" {
+  (plan, all_free) =
+    (Tour { ..three_cities(), ours: [Stop { date: 1, city: 2 }] }, each(false, true))
+  expect Itinerary.of(plan, daily([0, 1, 2]), all_free) is none
+  expect Itinerary.of(plan, daily([0, 2, 1]), all_free) is not none
+}
+
 fn is_accepted(dates: [Date], in_a_row: tour.RunLength?) -> Bool {
   plan = Tour {
     ..samples.without_journeys(3, spare: 2),

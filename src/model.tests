@@ -31,7 +31,10 @@ fn lets_us_rest(plan: Tour, dates: [Int]) -> Bool {
 pub fn cheapest(plan: Tour) -> Best? { best_completion(plan, Best { total: 0, order: [] }, 0) }
 
 fn best_completion(plan: Tour, start: Best, date: Int) -> Best? {
-  if start.order.size == plan.cities.size { return start }
+  if start.order.size == plan.cities.size {
+    return if plan.ours.all(stop => start.order.has(stop)) { start } else { none }
+  }
+
   if plan.dates.size - date < plan.cities.size - start.order.size { return none }
 
   var best: Best? = none

@@ -33,6 +33,11 @@ test "it agrees with trying every choice of dates and order" (
   expect_agreement(samples.with_rest(plan, spare, seed))
 }
 
+test "it agrees when some concerts are ours" (size: FewCities, spare: FewSpare, seed: u64) {
+  plan = samples.drawn(size, seed, each(0.01, 30_000_000.01))
+  expect_agreement(samples.with_ours(samples.with_rest(plan, spare, seed), seed))
+}
+
 test "it agrees when a leg could skip twelve dates" (seed: u64) {
   expect_agreement(samples.with_rest(samples.drawn(each(1..=3), seed), 12, seed))
 }

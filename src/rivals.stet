@@ -40,7 +40,7 @@ pub spec fn Rival.plays_each_once(self, size: Int) -> Bool {
   }
 }
 
-// It keeps rules 1 to 3 and 10 of NOTES.md, once the booking at its clash is moved.
+// It keeps rules 1 to 3, 10 and 11 of NOTES.md, once the booking at its clash is moved.
 pub spec fn Rival.is_possible(self, plan: Tour) -> Bool {
   opaque
 
@@ -88,7 +88,8 @@ pub spec fn is_free(plan: Tour, city: Int, date: Int) -> Bool {
 }
 
 // The cost in cents of the cheapest journey that fits between a concert and the next. It's `no_way`
-// if there's none, or if their nights would break the limit on concerts in a row.
+// if there's none, if their nights would break the limit on concerts in a row, or if they'd move
+// or drop a concert that's ours.
 pub spec fn fare(plan: Tour, concert: Int, night: Night, next: Night, from: Int, to: Int) -> Int {
   opaque
 
@@ -97,6 +98,7 @@ pub spec fn fare(plan: Tour, concert: Int, night: Night, next: Night, from: Int,
   size = plan.cities.size
   if not (0 <= from < size and 0 <= to < size) { return no_way }
   if not nights.may_follow(plan, concert, night, next) { return no_way }
+  if not (plan.may_host(from, night.date) and plan.may_host(to, next.date)) { return no_way }
   least_cost(plan.journeys[from][to], plan.allowance(night.date, next.date))
 }
 

@@ -20,7 +20,7 @@ pub data Solution {
   has_enough_dates: Bool = true,  // Some choice of them keeps the limit on concerts in a row.
 }
 
-// Rules 1 to 8 and 10 of NOTES.md.
+// Rules 1 to 8, 10 and 11 of NOTES.md.
 pub spec fn Solution.is_right_for(self, plan: Tour) -> Bool {
   itinerary.is_priced(plan, @best, @constraints)
     and itinerary.is_best(plan.without_bookings(), @ideal)

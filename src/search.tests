@@ -30,18 +30,45 @@ test "it agrees with the full table on a map, however the layers are divided" (
 
 type Spare = Int where 0 <= it <= tour.max_spare_dates
 
-test "it agrees with the full table when there are dates to choose" (spare: Spare, seed: u64) {
-  set_time_limit(120s)
+fn with_dates_to_choose(spare: Spare, seed: u64) -> Tour {
   fixed = match seed % 3 {
     0 => samples.on_a_map(9, seed)
     1 => samples.drawn(9, seed)
     else => samples.drawn(9, seed, 1_000_000_000_000)
   }
 
-  plan = samples.with_rest(fixed, spare, seed)
+  samples.with_rest(fixed, spare, seed)
+}
+
+fn expect_agreement(plan: Tour) {
   expected = Solution { ..plain_solve(plan), has_enough_dates: nights.are_enough(plan) }
   expect solve(plan, plenty, 1) == expected
   expect cheapest(plan, plenty) == expected.best
+}
+
+test "it agrees with the full table when there are dates to choose" (spare: Spare, seed: u64) {
+  set_time_limit(120s)
+  expect_agreement(with_dates_to_choose(spare, seed))
+}
+
+test "it agrees with the full table when some concerts are ours" (spare: Spare, seed: u64) {
+  set_time_limit(120s)
+  expect_agreement(samples.with_ours(with_dates_to_choose(spare, seed), seed))
+}
+
+test "signing for the cheapest tour's concerts, one at a time, never changes it" (
+  spare: Spare,
+  seed: u64,
+) {
+  set_time_limit(120s)
+  var plan = with_dates_to_choose(spare, seed), rng = random.new(seed)
+  best = cheapest(plan, plenty) else return
+  var unsigned = copy best.order
+  rng.shuffle(edit unsigned)
+  for stop in unsigned {
+    plan.ours.push(stop)
+    expect cheapest(plan, plenty) == best
+  }
 }
 
 test "a tour on a map needs no full table" {
@@ -97,6 +124,8 @@ test "it doesn't panic when costs are far apart, up to the largest that's allowe
   }
 
   expect solve(plan, plenty, 1) == plain_solve(plan)
+  signed = samples.with_ours(plan, seed)
+  expect solve(signed, plenty, 1) == plain_solve(signed)
 }
 
 test "in any room, a tour gets its whole answer or is refused" (seed: u64) {

@@ -1,7 +1,7 @@
 // What the travel manager knows: the cities, the dates, the halls' bookings, the concerts that
 // are signed for and the journeys.
 import time
-import ./subsets
+import ./subsets { Subset }
 
 pub const max_cities = subsets.max_items
 pub const max_spare_dates = 12
@@ -71,6 +71,28 @@ pub fn Tour.may_skip(self, start: Int, end: Int) -> Bool {
   claim result == not @drops_ours(start, end)
 
   @ours.all(stop => stop.date < start or stop.date >= end)
+}
+
+// We haven't signed for this city on another date, or for another city on this date.
+pub spec fn Tour.may_host(self, city: City, date: Int) -> Bool {
+  every stop in @ours { (stop.city == city) == (stop.date == date) }
+}
+
+pub spec fn Tour.are_hosts(self, cities: Subset, date: Int) -> Bool {
+  every city in 0..@cities.size { subsets.has(cities, city) == @may_host(city, date) }
+}
+
+// Returns the cities that the concerts that are ours leave for a date, whether or not they're
+// booked.
+pub fn Tour.hosts_on(self, date: Date) -> Subset {
+  claim @are_hosts(result, date)
+
+  var hosts = subsets.first_items(@cities.size)
+  for stop in @ours {
+    hosts &= if stop.date == date { subsets.only(stop.city) } else { ~subsets.only(stop.city) }
+  }
+
+  hosts
 }
 
 // Returns true if any journey leaves or reaches the city, however slowly.

@@ -35,29 +35,35 @@ pub spec fn Calendar.is_of(self, plan: Tour) -> Bool {
 
   nights.are_choices(@nights, plan) and every concert, rows in @kinds {
     rows.size == @nights[concert].size and every pick, row in rows {
-      are_links(row, plan, @nights, @allowances, concert, @nights[concert][pick])
+      are_links(row, plan, @nights, @terms, concert, @nights[concert][pick])
     }
   }
+}
+
+pub spec fn Terms.are_between(self, plan: Tour, date: Date, later: Date) -> Bool {
+  @allowed.units == plan.allowance(date, later)
+    and plan.are_hosts(@from, date)
+    and plan.are_hosts(@to, later)
 }
 
 spec fn are_links(
   row: [Kind?],
   plan: Tour,
   choices: [List<Night>],
-  allowances: [Hours],
+  terms: [Terms],
   concert: Int,
   night: Night,
 ) -> Bool {
   opaque
 
   later = choices.get(concert + 1)
-    else return row.size == 1 and row[0] is some(kind) and kind == allowances.size
+    else return row.size == 1 and row[0] is some(kind) and kind == terms.size
   row.size == later.size and every pick, next in later {
     match row[pick] {
       none => not nights.may_follow(plan, concert, night, next)
       some(kind) => nights.may_follow(plan, concert, night, next)
-        and kind < allowances.size
-        and allowances[kind].units == plan.allowance(night.date, next.date)
+        and kind < terms.size
+        and terms[kind].are_between(plan, night.date, next.date)
     }
   }
 }

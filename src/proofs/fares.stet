@@ -82,7 +82,7 @@ spec fn is_tolled(
 
 // A leg is cut by as much whichever nights it joins.
 spec fn Cuts.suit(self, dates: Calendar) -> Bool {
-  @by_kind.size == dates.allowances.size + 1
+  @by_kind.size == dates.terms.size + 1
     and @by_concert.size == dates.nights.size
     and every concert, cut in @by_concert {
       every pick: Int {
