@@ -14,7 +14,8 @@ import ./sheets
 import ./tour { RunLength, Span, Tour }
 
 // Finds the cheapest order for a tour. HALLS is a CSV sheet with a row for each city and a column
-// for each date, whose cells say "free" or name a booking. JOURNEYS is a CSV sheet with the columns
+// for each date, whose cells say "free" or "ours", or name a booking. "ours" is a concert that
+// you've signed for, which is never moved or dropped. JOURNEYS is a CSV sheet with the columns
 // from, to, cost and hours, and optionally by.
 data Options {
   halls: cli.File,

@@ -64,15 +64,21 @@ fn dates_text(plan: Tour) -> Text {
   "These dates can't hold {plan.cities.size} concerts with at most {most} in a row.\n"
 }
 
-// Says why a tour is impossible even with every hall free. That takes two cities or more.
+// Says why a tour is impossible even with every hall free.
 fn journeys_text(plan: Tour) -> Text {
   var rows = List<List<Text>>()
   for city, name in plan.cities {
-    if not plan.has_journeys(city) { rows.push(["No journey is listed to or from {name}."]) }
+    if plan.cities.size > 1 and not plan.has_journeys(city) {
+      rows.push(["No journey is listed to or from {name}."])
+    }
   }
 
   // A table makes the names safe to print, as it does everywhere else.
   if not rows.is_empty() { return unicode.format_table(rows, []) }
+  if not plan.ours.is_empty() {
+    return "No tour fits around the concerts that are ours, even with every hall free.\n"
+  }
+
   "No order fits the journeys into the time between concerts, even with every hall free.\n"
 }
 

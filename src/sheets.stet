@@ -2,7 +2,7 @@
 import csv
 import time
 import unicode
-import ./tour { City, Cost, Hall, Hours, Journey, Money, Span, Tour }
+import ./tour { City, Cost, Hall, Hours, Journey, Money, Span, Stop, Tour }
 
 // What's wrong with a sheet, in words for the person who wrote it.
 pub data Mistake { line: Int, message: Text }
@@ -39,8 +39,22 @@ pub fn read_halls(sheet: Str) -> Tour {
   }
 
   journeys = List.filled(cities.size, List.filled(cities.size, List<Journey>()))
-  Tour { cities, dates, halls, journeys }
+  Tour { cities, dates, halls, journeys, ours: read_ours(rows[1..]) }
 }
+
+// There's a row for each city.
+fn read_ours(rows: [Row]) -> List<Stop> {
+  var ours = List<Stop>()
+  for city, row in rows {
+    for column in 1..row.untrimmed.size {
+      if is_ours(row.cell(column)) { ours.push(Stop { date: column - 1, city }) }
+    }
+  }
+
+  ours
+}
+
+fn is_ours(cell: Str) -> Bool { cell.equals_no_case_ascii("ours") }
 
 fn read_dates(header: Row) -> List<time.Date> {
   var dates = List<time.Date>()
@@ -69,7 +83,7 @@ fn read_hall(row: Row, column: Int, date: time.Date) -> Hall {
     row.refuse("{date} is empty: write \"free\", or what the hall is booked for")
   }
 
-  if cell.equals_no_case_ascii("free") { :free } else { :booked(cell) }
+  if cell.equals_no_case_ascii("free") or is_ours(cell) { :free } else { :booked(cell) }
 }
 
 // Adds a sheet's journeys to a tour. With `both_ways`, each is also added in reverse.

@@ -29,6 +29,12 @@ test "it reads halls as a spreadsheet saves them" {
   expect plan.halls == [[:free, :booked("Tosca")], [:booked("x"), :free]]
 }
 
+test "a cell is ours in any case, but not with other text, or as a city's name" {
+  plan = read_halls("city,2027-05-01,2027-05-03\nOurs,ours?,\u{a0}OURS \n\nLyon,ours,not ours")
+  expect plan.ours == [Stop { date: 1, city: 0 }, Stop { date: 0, city: 1 }]
+  expect plan.halls == [[:booked("ours?"), :free], [:free, :booked("not ours")]]
+}
+
 test "it finds columns by heading and cities in any case" {
   plan =
     with_journeys("Hours,note,To,From,Cost,By\n2.5,ask Jo,lyon,ZÜRICH,10.05,air\n9,,Lyon,Zürich,3,")
@@ -72,7 +78,8 @@ test "a tour can have 32 cities and no more" {
 test "a tour can have 12 spare dates and no more" {
   (size, spare) = (each(2, 32), each(-1, 1, 12, 13))
   dates = List.filled_by(size + spare, year => ",{2000 + year}-01-01").join("")
-  rows = List.filled_by(size, city => "\nCity {city}{",free".repeat(size + spare)}").join("")
+  cell = each(",free", ",ours")
+  rows = List.filled_by(size, city => "\nCity {city}{cell.repeat(size + spare)}").join("")
   counts = "{(size + spare).with_noun("date", "dates")} and {size} cities"
   expect halls_mistake("city{dates}{rows}")
     == if spare is 1 | 12 {

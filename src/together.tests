@@ -18,11 +18,18 @@ fn crowded(size: Int, seed: u64) -> Tour {
 
 type SmallSize = Int where 2 <= it <= 6
 
-test "the list and its total agree with trying every order" (size: SmallSize, seed: u64) {
-  plan = crowded(size, seed)
+fn expect_agreement(plan: Tour) {
   found = search.solve(plan, plenty).together
   expect found.map(it => (it.bookings.map(booking => (booking.date, booking.city)), it.total))
     == model.needed_together(plan)
+}
+
+test "the list and its total agree with trying every order" (size: SmallSize, seed: u64) {
+  expect_agreement(crowded(size, seed))
+}
+
+test "they agree when some concerts are ours" (size: SmallSize, seed: u64) {
+  expect_agreement(samples.with_ours(crowded(size, seed), seed))
 }
 
 test "the crowded tours include possible and impossible ones with a booking to strike off" {

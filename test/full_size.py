@@ -282,8 +282,8 @@ def chosen_dates_match_a_plain_version():
             assert found == plain_day_by_day(11, 19, booked, journeys, in_a_row)
 
 
-def a_month_gets_its_whole_answer_in_ten_seconds_and_four_gigabytes():
-    folder = pathlib.Path(__file__).parent / "month_of_may"
+def a_month_gets_its_whole_answer_in_ten_seconds_and_four_gigabytes(name):
+    folder = pathlib.Path(__file__).parent / name
     for sheet in ["halls.csv", "journeys.csv"]:
         shutil.copyfile(folder / sheet, sheet)
     start = time.monotonic()
@@ -352,7 +352,8 @@ a_tour_with_room_for_only_its_table_is_refused()
 a_small_tour_runs_in_the_least_memory_that_can_be_set()
 lost_output_is_reported()
 chosen_dates_match_a_plain_version()
-a_month_gets_its_whole_answer_in_ten_seconds_and_four_gigabytes()
+a_month_gets_its_whole_answer_in_ten_seconds_and_four_gigabytes("month_of_may")
+a_month_gets_its_whole_answer_in_ten_seconds_and_four_gigabytes("six_signed")
 the_most_cities_and_dates_save_what_was_promised()
 the_most_cities_and_dates_can_have_bookings_that_matter_together()
 when_everything_ties_the_earliest_dates_win()
