@@ -130,9 +130,9 @@ fn prices_within(plan: Tour, terms: Terms) -> Prices {
 
   var prices: Prices = [[no_way; max_items]; max_items]
   for from, row in plan.journeys {
-    if not subsets.has(terms.from, from) { continue }
     for to, choices in row {
-      if subsets.has(terms.to, to) { prices[from][to] = cheapest_within(choices, terms.allowed) }
+      may_go = subsets.has(terms.from, from) and subsets.has(terms.to, to)
+      prices[from][to] = if may_go { cheapest_within(choices, terms.allowed) } else { no_way }
     }
   }
 

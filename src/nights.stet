@@ -152,10 +152,9 @@ fn reachable(plan: Tour) -> List<List<Night>> {
   claim are_choices(result, plan) and are_reached(result, plan)
 
   stamina = full_stamina(plan, 0)
-  first = List
-    .filled_by(plan.spare_dates() + 1, date => Night { date, stamina })
-    .filter(night => can_wait(plan, 0, 0, night.date))
-  proof first_choices(first, plan)
+  early = List.filled_by(plan.spare_dates() + 1, date => Night { date, stamina })
+  first = early.filter(night => can_wait(plan, 0, 0, night.date))
+  proof first_choices(first, early, plan)
   var choices: List<List<Night>> = [first]
   for concert in 0..plan.cities.size - 1 {
     invariant choices.size == concert + 1 and are_reached(choices, plan)

@@ -117,7 +117,7 @@ pub spec fn least_cost(choices: [Journey], allowed: Int) -> Int {
   if last.hours.units <= allowed { min(others, last.cost.units) } else { others }
 }
 
-// A fare is the cost of the journey that the itinerary takes.
+// A fare is the cost of the journey that the itinerary takes, unless it moves a concert of ours.
 pub proof fn fare_is_the_chosen_journeys(
   plan: Tour,
   concert: Int,
@@ -133,8 +133,9 @@ pub proof fn fare_is_the_chosen_journeys(
   require 0 <= from < plan.cities.size, 0 <= to < plan.cities.size
 
   claim fare(plan, concert, night, next, from, to) == match plan.journey_between(start, end) {
-    some(journey) => journey.cost.units
-    none => no_way
+    some(journey) if plan.may_host(from, night.date) and plan.may_host(to, next.date) =>
+      journey.cost.units
+    else => no_way
   }
 }
 
@@ -145,6 +146,16 @@ pub proof fn every_rival_rests(plan: Tour, rival: Rival, moved: [Booking]) {
   claim plan.may_play_on(rival.schedule(plan.cities.size).map(night => night.date))
 
   nights.schedule_keeps_the_limit(rival.schedule(plan.cities.size), plan)
+}
+
+// Rule 11 of NOTES.md. Nor does any of them depend on moving or dropping a concert that's ours.
+pub proof fn every_rival_keeps_ours(plan: Tour, rival: Rival, moved: [Booking], stop: Stop) {
+  require rival.is_possible(plan) or rival.is_possible_without(plan, moved)
+  require plan.ours.has(stop)
+  claim any concert in 0..plan.cities.size { rival.stop(concert) == stop }
+
+  has_a_schedule(plan, rival)
+  nights.signed_date_is_played(rival.schedule(plan.cities.size), plan, stop, plan.cities.size - 1)
 }
 
 // So `no_way` can stand for the minimum of an impossible tour, and hides no saving.

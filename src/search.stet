@@ -8,7 +8,7 @@ import ./nights
 import ./pruned { Route, Search }
 import ./rivals
 import ./together { Together }
-import ./tour { Constraint, Tour }
+import ./tour { Constraint, Stop, Tour }
 
 // `best` and `constraints` are as in Priced. `ideal` is the cheapest itinerary if every hall were
 // free. If that's better than `best` but there are no constraints, `together` says what to move.
@@ -39,6 +39,13 @@ spec fn Solution.says_what_to_move(self, plan: Tour) -> Bool {
     } else {
       listed.is_right_for(plan, ideal.total.units) and listed.total == ideal.total
     }
+}
+
+// Rule 11 of NOTES.md, for the itinerary that's printed and the one with every hall free.
+pub proof fn no_contract_is_broken(plan: Tour, solution: Solution, signed: Stop) {
+  require solution.is_right_for(plan), plan.ours.has(signed)
+  claim if solution.best is some(found) { found.order.has(signed) }
+  claim if solution.ideal is some(found) { found.order.has(signed) }
 }
 
 // With fewer cities, the full table takes less time than the bounds would.

@@ -21,8 +21,21 @@ pub proof fn is_a_rival(found: Itinerary, plan: Tour) {
     prove rival.order.count_of(city) == found.order.count(stop => stop.city == city)
   }
 
+  prove every concert, stop in found.order { plan.may_host(stop.city, stop.date) } by {
+    stop_suits_ours(found, plan, concert)
+  }
+
   nights.dates_have_a_schedule(found.order.map(stop => stop.date), plan)
   prove every concert, leg in found.legs { rival.leg(plan, concert) == leg.cost.units }
+}
+
+// No other concert has the city or the date of one that's ours.
+proof fn stop_suits_ours(found: Itinerary, plan: Tour, concert: Int) {
+  require found.keeps_rules(plan), 0 <= concert < found.order.size
+  require found.order.all_distinct(stop => stop.city)
+  claim plan.may_host(found.order[concert].city, found.order[concert].date)
+
+  dates_rise(found, plan)
 }
 
 proof fn neither_is_ahead(a: [Stop], b: [Stop], as_a: Rival, as_b: Rival, concerts: Int) {

@@ -1,5 +1,5 @@
-// The schedules are just the choices of dates that keep the limit, and none of their nights is
-// lost.
+// The schedules are just the choices of dates that keep the limit and have all that are ours, and
+// none of their nights is lost.
 part of nights
 
 // How many concerts have been played on consecutive days, up to and including this one.
@@ -53,7 +53,7 @@ spec fn night_on(dates: [Date], plan: Tour, concert: Int) -> Night {
 pub proof fn dates_have_a_schedule(dates: [Date], plan: Tour) {
   spec schedule = schedule_on(dates, plan)
 
-  require plan.may_play_on(dates)
+  require plan.may_play_on(dates), every stop in plan.ours { dates.has(stop.date) }
 
   claim is_schedule(schedule, plan)
     and every concert, date in dates { schedule[concert].date == date }
@@ -98,6 +98,17 @@ proof fn dates_rise(schedule: [Night], plan: Tour, first: Int, last: Int) {
   if first < last { dates_rise(schedule, plan, first, last - 1) }
 }
 
+pub proof fn signed_date_is_played(schedule: [Night], plan: Tour, stop: tour.Stop, concert: Int) {
+  require is_schedule(schedule, plan), plan.ours.has(stop), 0 <= concert < schedule.size
+  require stop.date <= schedule[concert].date or concert == schedule.size - 1
+  decreases concert
+  claim any night in schedule { night.date == stop.date }
+
+  if concert > 0 and stop.date < schedule[concert].date {
+    signed_date_is_played(schedule, plan, stop, concert - 1)
+  }
+}
+
 proof fn date_is_near(schedule: [Night], plan: Tour, concert: Int) {
   require is_schedule(schedule, plan), 0 <= concert < schedule.size
   claim concert <= schedule[concert].date <= concert + plan.spare_dates()
@@ -105,10 +116,18 @@ proof fn date_is_near(schedule: [Night], plan: Tour, concert: Int) {
   dates_rise(schedule, plan, concert, schedule.size - 1)
 }
 
-proof fn first_choices(listed: [Night], plan: Tour) {
-  require listed.size == plan.spare_dates() + 1
-  require every date, night in listed { night.date == date and night.stamina == rested(plan, 0) }
+proof fn first_choices(listed: [Night], early: [Night], plan: Tour) {
+  require early.size == plan.spare_dates() + 1
+  require every date, night in early { night.date == date and night.stamina == rested(plan, 0) }
+  require listed.all_distinct(night => night), every night in listed { may_open(plan, night) }
+  require every night in early { not may_open(plan, night) or listed.has(night) }
   claim are_choices_for(0, listed, plan)
+
+  prove every schedule: List<Night> {
+    if is_schedule(schedule, plan) { early.get(schedule[0].date) == schedule[0] }
+  } by {
+    date_is_near(schedule, plan, 0)
+  }
 }
 
 // Each of `later` may follow one of `earlier`.
@@ -203,7 +222,7 @@ proof fn path_is_real(choices: [List<Night>], plan: Tour, concert: Int, next: Ni
 }
 
 proof fn last_nights_decide(choices: [List<Night>], plan: Tour) {
-  require are_choices(choices, plan), are_reached(choices, plan)
+  require are_choices(choices, plan), are_reached(choices, plan), plan.ours.size == 0
   claim plan.has_enough_dates() == (choices[choices.size - 1].size > 0)
 
   last = choices.size - 1
