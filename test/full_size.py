@@ -16,13 +16,14 @@ def date(concert):
     return datetime.date(2027, 5, 1) + datetime.timedelta(days=concert * 3 // 2)
 
 
-def write_sheets(size, booked, journeys, dates=None):
-    """`booked` has (city, date) pairs, and `journeys` maps (from, to) to (cost, hours) pairs."""
+def write_sheets(size, booked, journeys, dates=None, ours=()):
+    """`booked` and `ours` have (city, date) pairs. `journeys` has (cost, hours) by (from, to)."""
     dates = dates or [date(concert) for concert in range(size)]
     with open("halls.csv", "w") as sheet:
         print("city", *dates, sep=",", file=sheet)
         for city in range(size):
             cells = ["taken" if (city, at) in booked else "free" for at in range(len(dates))]
+            cells = ["ours" if (city, at) in ours else cell for at, cell in enumerate(cells)]
             print(f"C{city}", *cells, sep=",", file=sheet)
     with open("journeys.csv", "w") as sheet:
         print("from,to,cost,hours", file=sheet)
@@ -337,6 +338,61 @@ def spare_dates_can_be_refused_for_memory_unless_they_are_too_few():
     assert (result.returncode, result.stdout) == (1, f"The tour is impossible.\n\n{reason}\n"), result
 
 
+def concerts(result, days):
+    rows = re.findall(r"^(\S+) +C(\d+)", result.stdout.split("\n\n")[0], re.M)
+    return {(int(city), days.index(day)) for day, city in rows}
+
+
+def drawn_contracts(size, days, seed):
+    """Returns a (city, date) for each city. Every fourth day is left for rest."""
+    rng = random.Random(seed)
+    playable = [day for day in range(days) if day % 4 != 3]
+    return list(zip(rng.sample(range(size), size), rng.sample(playable, size)))
+
+
+def a_month_keeps_any_number_of_signed_concerts_in_ten_seconds():
+    """The itinerary is the same as if each of those halls were booked on every other date."""
+    booked, journeys = drawn_bookings(20, 31, seed=11, share=1 / 3), tour_on_a_map(20, seed=11)[1]
+    days = [str(day) for day in every_day(31)]
+    for count in range(1, 21):
+        ours = set(drawn_contracts(20, 31, seed=count)[:count])
+        rest = ["--in-a-row", "3"] if count % 2 else []
+        write_sheets(20, booked, journeys, days, ours)
+        start = time.monotonic()
+        result = run(*rest, STET_MEMORY="4G")
+        assert time.monotonic() - start < 10
+        assert result.returncode == 0 and ours <= concerts(result, days), result
+
+        rows = {(city, day) for city, _ in ours for day in range(31)}
+        write_sheets(20, (booked | rows) - ours, journeys, days)
+        assert run(*rest).stdout.split("\n\n")[0] == result.stdout.split("\n\n")[0]
+
+
+def the_most_cities_and_dates_save_what_was_promised_around_signed_concerts():
+    booked, journeys = drawn_bookings(32, 44, seed=12, share=0.5), tour_on_a_map(32, seed=12)[1]
+    days, rest = [str(day) for day in every_day(44)], ["--in-a-row", "3"]
+    ours = set(drawn_contracts(32, 44, seed=12)[:10])
+    write_sheets(32, booked, journeys, days, ours)
+    result = same_on_any_number_of_threads(*rest)
+    assert ours <= concerts(result, days)
+    total, promised = total_and_order(result)[0], promised_totals(result)
+    listed = [(city, days.index(day)) for city, day in promised]
+    assert listed
+    for city, day in listed[:5] + random.Random(12).sample(sorted(booked), 10):
+        write_sheets(32, booked - {(city, day)}, journeys, days, ours)
+        assert total_and_order(run(*rest))[0] == promised.get((city, days[day]), total)
+
+
+def conflicting_contracts_are_not_refused_for_memory():
+    reason = "No tour fits around the concerts that are ours, even with every hall free."
+    every_cell = {(city, day) for city in range(32) for day in range(44)}
+    too_long_a_run = {(city, 20 + city) for city in range(4)}
+    for ours in [{(5, 1), (5, 40)}, {(5, 1), (6, 1)}, too_long_a_run, every_cell]:
+        write_sheets(32, *tour_of_ties(32), every_day(44), ours)
+        result = run("--in-a-row", "3", STET_MEMORY="64M")
+        assert (result.returncode, result.stdout) == (1, f"The tour is impossible.\n\n{reason}\n")
+
+
 twenty_cities_match_a_plain_version()
 each_booking_saves_what_was_promised()
 ties_resolve_alike_on_any_number_of_threads()
@@ -358,3 +414,6 @@ the_most_cities_and_dates_save_what_was_promised()
 the_most_cities_and_dates_can_have_bookings_that_matter_together()
 when_everything_ties_the_earliest_dates_win()
 spare_dates_can_be_refused_for_memory_unless_they_are_too_few()
+a_month_keeps_any_number_of_signed_concerts_in_ten_seconds()
+the_most_cities_and_dates_save_what_was_promised_around_signed_concerts()
+conflicting_contracts_are_not_refused_for_memory()
