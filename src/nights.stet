@@ -5,7 +5,7 @@
 // checking that each night may follow the one before.
 part proofs/nights
 
-import ./tour { Date, Tour }
+import ./tour { Date, Journey, Stop, Tour }
 
 // `stamina` is how many more concerts could follow without a day's rest. It's never more than are
 // left, so a limit that can't be reached doesn't make two nights of one date.
@@ -98,7 +98,7 @@ spec fn plays_daily(days: [Int], start: Int, count: Int) -> Bool {
 }
 
 // Returns the night of the concert after this one, if it can be played on `date`.
-pub fn Night.next_on(self, plan: Tour, concert: Int, date: Date) -> Night? {
+pub inline fn Night.next_on(self, plan: Tour, concert: Int, date: Date) -> Night? {
   claim every next: Night {
     (result == next) == (next.date == date and may_follow(plan, concert, self, next))
   }
@@ -197,11 +197,20 @@ fn following(plan: Tour, concert: Int, earlier: [Night]) -> List<Night> {
 pub fn are_enough(plan: Tour) -> Bool {
   claim result == plan.has_enough_dates()
 
-  if plan.ours.is_empty() {
-    has_last_night(plan)
-  } else {
-    has_last_night(Tour { ..plan, ours: [] })
+  if plan.ours.is_empty() { return has_last_night(plan) }
+
+  // The journeys don't matter here, and there may be no room to copy them.
+  size = plan.cities.size
+  unsigned = Tour {
+    cities: plan.cities,
+    dates: plan.dates,
+    halls: plan.halls,
+    journeys: List.filled(size, List.filled(size, List<Journey>())),
+    in_a_row: plan.in_a_row,
   }
+
+  proof same_dates_are_enough(plan, unsigned)
+  has_last_night(unsigned)
 }
 
 fn has_last_night(plan: Tour) -> Bool {

@@ -98,7 +98,7 @@ proof fn dates_rise(schedule: [Night], plan: Tour, first: Int, last: Int) {
   if first < last { dates_rise(schedule, plan, first, last - 1) }
 }
 
-pub proof fn signed_date_is_played(schedule: [Night], plan: Tour, stop: tour.Stop, concert: Int) {
+pub proof fn signed_date_is_played(schedule: [Night], plan: Tour, stop: Stop, concert: Int) {
   require is_schedule(schedule, plan), plan.ours.has(stop), 0 <= concert < schedule.size
   require stop.date <= schedule[concert].date or concert == schedule.size - 1
   decreases concert
@@ -236,6 +236,19 @@ proof fn last_nights_decide(choices: [List<Night>], plan: Tour) {
   } by {
     dates_have_a_schedule(dates, plan)
   }
+}
+
+proof fn same_dates_are_enough(plan: Tour, other: Tour) {
+  require other.cities == plan.cities, other.dates == plan.dates, other.in_a_row == plan.in_a_row
+  claim other.has_enough_dates() == plan.has_enough_dates()
+
+  prove every date: Date {
+    every later: Date {
+      other.days_apart(date, later) == plan.days_apart(date, later)
+    }
+  }
+
+  prove every dates: List<Date> { other.may_play_on(dates) == plan.may_play_on(dates) }
 }
 
 pub proof fn halls_change_no_night(plan: Tour, other: Tour) {
