@@ -59,7 +59,6 @@ pub fn Landmarks.choose(legs: Fares, per_group: GroupSize) -> Landmarks {
   var cities = List<List<Item>>(), unused = legs.cities()
   for group in 0..groups {
     invariant cities.size == group
-    invariant every marks in cities { marks.size == per_group and is_group(marks, legs.size) }
 
     var chosen = List<Item>(), outside = legs.cities()
 

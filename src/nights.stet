@@ -157,8 +157,6 @@ fn reachable(plan: Tour) -> List<List<Night>> {
   proof first_choices(first, early, plan)
   var choices: List<List<Night>> = [first]
   for concert in 0..plan.cities.size - 1 {
-    invariant choices.size == concert + 1 and are_reached(choices, plan)
-
     later = following(plan, concert, choices[concert])
     proof next_choices(later, choices[concert], plan, concert)
     choices.push(later)
@@ -176,9 +174,6 @@ fn following(plan: Tour, concert: Int, earlier: [Night]) -> List<Night> {
 
   var found = List<Night>()
   for skipped in 0..plan.spare_dates() + 1 {
-    invariant all_follow(found, earlier, plan, concert) and found.all_distinct(night => night)
-    invariant every night in earlier { has_followers(found, night, plan, concert, skipped) }
-
     for at, night in earlier {
       invariant every done, each in earlier {
         has_followers(found, each, plan, concert, skipped + Int(done < at))

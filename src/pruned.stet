@@ -236,7 +236,6 @@ pub fn Search.constraints(edit self, best: Route?) -> List<Constraint> {
 
   found = first_of_each_booking(tours, @legs.base, limit)
   proof firsts_are_savings(found, tours, @legs, limit)
-  prove if best is none { are_savings(found, @legs, no_way - @legs.base) }
 
   found
 }

@@ -22,9 +22,7 @@ proof fn night_has_a_pick(legs: Fares, plan: Tour, rival: Rival, concert: Int) {
   require legs.are_of(plan), legs.allow(rival) or rival.is_possible(plan), 0 <= concert < legs.size
   claim legs.calendar.pick(rival, concert) >= 0
 
-  if legs.allow(rival) {
-    follows_the_calendar(legs, rival, concert)
-  } else {
+  if not legs.allow(rival) {
     rivals.night_is_listed(legs.calendar.nights[concert], plan, rival, concert)
   }
 }

@@ -199,7 +199,6 @@ proof fn ending_is_bounded<C: Cell + Plain>(
     prove step.is_least_cell(next.at(later, city), layers, target, later, city, step.nights.size)
     cents = layers[pick].at(later ^ subsets.only(last), last) + rival.leg(plan, concert - 1)
     prove step.via(layers, target, later, city, pick, last) == cents
-    prove next.at(later, city) <= cents
   }
 }
 

@@ -365,7 +365,6 @@ proof fn layers_meet<C: Cell + Plain>(
     subsets.complement(rival.opening(concert), size)
     prove bounds_beginning(starting, plan, rival) and bounds_ending(finishing, plan, rival)
     prove starting.through(finishing, rival.closing(size, concert), city) <= rival.total(plan)
-    prove starting.could_leave(rival.closing(size, concert))
   }
 
   if total is some(cents) {

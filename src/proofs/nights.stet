@@ -90,14 +90,6 @@ proof fn stamina_is_limited(schedule: [Night], dates: [Date], plan: Tour, concer
   if concert > 0 { stamina_is_limited(schedule, dates, plan, concert - 1) }
 }
 
-proof fn dates_rise(schedule: [Night], plan: Tour, first: Int, last: Int) {
-  require is_schedule(schedule, plan), 0 <= first <= last < schedule.size
-  decreases last
-  claim schedule[first].date + last - first <= schedule[last].date < plan.dates.size
-
-  if first < last { dates_rise(schedule, plan, first, last - 1) }
-}
-
 pub proof fn signed_date_is_played(schedule: [Night], plan: Tour, stop: Stop, concert: Int) {
   require is_schedule(schedule, plan), plan.ours.has(stop), 0 <= concert < schedule.size
   require stop.date <= schedule[concert].date or concert == schedule.size - 1
@@ -112,8 +104,6 @@ pub proof fn signed_date_is_played(schedule: [Night], plan: Tour, stop: Stop, co
 proof fn date_is_near(schedule: [Night], plan: Tour, concert: Int) {
   require is_schedule(schedule, plan), 0 <= concert < schedule.size
   claim concert <= schedule[concert].date <= concert + plan.spare_dates()
-
-  dates_rise(schedule, plan, concert, schedule.size - 1)
 }
 
 proof fn first_choices(listed: [Night], early: [Night], plan: Tour) {
@@ -125,8 +115,6 @@ proof fn first_choices(listed: [Night], early: [Night], plan: Tour) {
 
   prove every schedule: List<Night> {
     if is_schedule(schedule, plan) { early.get(schedule[0].date) == schedule[0] }
-  } by {
-    date_is_near(schedule, plan, 0)
   }
 }
 
@@ -241,12 +229,6 @@ proof fn last_nights_decide(choices: [List<Night>], plan: Tour) {
 proof fn same_dates_are_enough(plan: Tour, other: Tour) {
   require other.cities == plan.cities, other.dates == plan.dates, other.in_a_row == plan.in_a_row
   claim other.has_enough_dates() == plan.has_enough_dates()
-
-  prove every date: Date {
-    every later: Date {
-      other.days_apart(date, later) == plan.days_apart(date, later)
-    }
-  }
 
   prove every dates: List<Date> { other.may_play_on(dates) == plan.may_play_on(dates) }
 }
