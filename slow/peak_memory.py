@@ -18,7 +18,7 @@ TOO_LARGE = 4
 LEAST_LIMIT = 16  # Stet's runtime takes no less.
 
 
-def write_sheets(size, dearest, journeys_per_pair, prices=100, days=None):
+def write_sheets(size, dearest, journeys_per_pair, prices=100, days=None, signed=0):
     """City 0 is dear to leave and can't come last, so pruning is tried before the full table."""
     rng = random.Random(size)
     dates = [datetime.date(2027, 5, 1) + datetime.timedelta(day) for day in days or range(size)]
@@ -26,6 +26,8 @@ def write_sheets(size, dearest, journeys_per_pair, prices=100, days=None):
         print("city", *dates, sep=",", file=sheet)
         for city in range(size):
             cells = [rng.choice(["taken", "free", "free", "free"]) for _ in range(len(dates) - 1)]
+            if 1 <= city <= signed:
+                cells[5 * city] = "ours"
             print(f"C{city}", *cells, "free" if city else "taken", sep=",", file=sheet)
     with open("journeys.csv", "w") as sheet:
         print("from,to,cost,hours,by", file=sheet)
@@ -84,17 +86,17 @@ def outgrows_no_limit(size, threads):
     return max(shares) <= 1
 
 
-def spare_dates_outgrow_no_limit(size, prices, dates, threads):
+def spare_dates_outgrow_no_limit(size, prices, dates, threads, signed=0):
     """The limits go from one that refuses most of these tours to one that few of them need."""
     in_a_row, power = dates
-    write_sheets(size, prices - 1, 1, prices, days=[day**power for day in range(size + 12)])
+    write_sheets(size, prices - 1, 1, prices, [day**power for day in range(size + 12)], signed)
     shares = []
     for limit in (int(LEAST_LIMIT * 1.15**step) for step in range(22)):
         code, peak = run(limit, threads, "--in-a-row", str(in_a_row))
         assert code in (0, TOO_LARGE), code
         shares.append(peak / limit)
     tour = f"{size} cities on spare dates, {prices} prices, {in_a_row} in a row, {threads} threads"
-    print(f"{tour}: at most {max(shares):.0%} of the limit", flush=True)
+    print(f"{tour}, {signed} signed: at most {max(shares):.0%} of the limit", flush=True)
     return max(shares) <= 1
 
 
@@ -107,4 +109,6 @@ with tempfile.TemporaryDirectory() as folder:
     calendars = [(3, 1), (8, 1), (16, 1), (99, 3)]  # The last has hundreds of kinds of leg.
     tours = itertools.product([17, 32], [4, 1000], calendars, [1, 16])
     over += sum(not spare_dates_outgrow_no_limit(*tour) for tour in tours)
+    tours = itertools.product([17, 32], [4], [(3, 1), (99, 3)], [16])
+    over += sum(not spare_dates_outgrow_no_limit(*tour, signed=3) for tour in tours)
     assert not over, f"{over} tours went over their limits"
