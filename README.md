@@ -64,13 +64,43 @@ be listed although its date is unused.
 
 If no choice of dates keeps the limit, whatever the halls and journeys, it says just that.
 
+## Concerts that you've signed for
+Write `ours` in the halls sheet, and the tour always plays that city on that date. The other concerts
+are arranged around it as cheaply as they can be. Any number may be ours, with or without spare
+dates. Here, Prague is ours on 6 May:
+
+    $ tmp/main examples/signed.csv examples/journeys.csv --both-ways --reserve 14
+    Date        City               Cost  Hours  Allowed  By
+    2027-05-01  (no concert)
+    2027-05-02  Berlin
+    2027-05-03  Munich         6,900.00    7.5       10  coach
+    2027-05-04  Vienna         5,100.00      5       10  coach
+    2027-05-05  (no concert)
+    2027-05-06  Prague         4,200.00    4.5       34  coach
+    2027-05-07  Paris         19,500.00      5       10  air
+    Total                     35,700.00
+
+    Moving any one of these bookings would make the tour cheaper:
+    Date        City   Booking      Total    Saving
+    2027-05-01  Paris  Recital  29,050.50  6,649.50
+
+    With every hall free, it would cost 23,600.00.
+
+A concert that's ours isn't a booking. It stays where it is for every figure below the itinerary,
+even "with every hall free". If moving bookings couldn't make the tour possible, it says:
+
+    No tour fits around the concerts that are ours, even with every hall free.
+
+That's also the answer if a city is ours on two dates, if two cities are ours on one date, or if your
+contracts leave no way to keep `--in-a-row`.
+
 ## Input
 Both files are CSV, with commas, in UTF-8.
 
 - **[Halls](examples/halls.csv)** has a column for each date, in order, and a row for each city.
-  There must be as many dates as cities, or up to 12 more. A cell says `free`, or else names the
-  booking.
-  **Any word but `free` is a booking,** even `yes`, `available` or a misspelled `fre`.
+  There must be as many dates as cities, or up to 12 more. A cell says `free` or `ours`, in any case,
+  or else names the booking.
+  **Any other text is a booking,** even `yes`, `available`, `ours?` or a misspelled `fre`.
 - **[Journeys](examples/journeys.csv)** has the columns `from`, `to`, `cost` and `hours`, and
   optionally `by`. A row goes one way, and a journey that isn't listed can't be made. If two cities
   have several, the tour takes the cheapest that arrives in time.
@@ -127,23 +157,31 @@ A tour that needs the full table is practical to about 20 cities. On 31 dates, t
 and up to 0.8 GB with `--in-a-row 3` or no limit. One whose orders all tie took 27 s and 2.4 GB with
 a limit of 6, and was refused in 4 GB with a limit of 10.
 
+Concerts that are ours leave fewer choices, and usually make the search shorter. With from one to all
+of them signed for, such tours took at most 0.3 s at 20 cities on 31 dates, and 0.8 s at 32 on 44.
+But they can make a tour need the full table, as when one has the only date on which another city's
+hall is free. With up to ten signed for, that took 1 to 3 s at 20 cities with `--in-a-row 3` or no
+limit. With a limit of 10 it can take minutes, and be refused in 4 GB.
+
 Every tour is tried. If its full table wouldn't fit, the search goes on with the cells that it can't
 rule out, and the tour is refused only if those outgrow the memory. Filling 4 GB can take half a
 minute. A refusal has no part of an answer, even if it was only the savings that didn't fit.
 
 ## How sure the answer is
-**Proved,** for any tour, with or without spare dates and `--in-a-row`, and whichever table finds the
-answer:
+**Proved,** for any tour, with or without spare dates, `--in-a-row` and concerts that are ours, and
+whichever table finds the answer:
 - The itinerary plays each city once, on a date when its hall is free, with at most one concert on a
   date, and its total is the sum of its journeys.
 - It never has more concerts in a row than the limit, and nor does the tour behind any other total
   that's promised.
+- It plays every concert that's ours, in its city and on its date, and so does the tour behind any
+  other total that's promised. Below, "minimum" and "impossible" are about all the tours that do so.
 - Each journey is the cheapest listed one that fits the time between the two concerts that are
   played. Of those that cost the same, it's the quickest, and then the first listed.
 - No choice of dates and order costs less, and of those that tie, it's the one that the rule above
   picks. That leaves only one right choice, so threads can't change it.
 - A tour is called impossible only if it is. Its dates are blamed just if no choice of them keeps the
-  limit.
+  limit, whatever is ours.
 - A listed booking's total is exactly the minimum if it alone is moved. A booking is listed, once,
   just if moving it alone would make the tour cheaper, or possible. They're listed by total, then by
   date, then by city.
@@ -164,16 +202,18 @@ skip src/proofs/.
 put into words. They're about runs that give an answer, and don't rule out a crash or a wrong refusal,
 or say how long a run takes. They take Stet's word that work on threads gives what a plain loop would.
 
-**Checked on every run:** the dates and order that a table gives keep the rules, and the journeys add
-up to the table's minimum. Pricing the bookings has to find that minimum again, and the full table's
-layers have to agree along the order. The proofs rely on these checks, and a run that failed one
-would crash without an answer. That they always pass is only tested.
+**Checked on every run:** the dates and order that a table gives keep the rules and have every concert
+that's ours, and the journeys add up to the table's minimum. Pricing the bookings has to find that
+minimum again, and the full table's layers have to agree along the order. The proofs rely on these
+checks, and a run that failed one would crash without an answer. That they always pass is only
+tested.
 
-**Only tested:** reading the sheets, putting the answer into words (which includes subtracting two
-totals for a saving), which list of bookings is chosen when they matter only together and its order,
-which cities are named as having no journeys, the limit on threads, the exit codes' numbers, and
-when a tour is refused for memory. That a search stays within the memory is only measured, by
-slow/peak_memory.py. The memory for reading the sheets isn't limited.
+**Only tested:** reading the sheets (which includes telling which cells are ours), putting the answer
+into words (which includes subtracting two totals for a saving), which list of bookings is chosen
+when they matter only together and its order, which cities are named as having no journeys, the limit
+on threads, the exit codes' numbers, and when a tour is refused for memory. That a search stays
+within the memory is only measured, by slow/peak_memory.py. The memory for reading the sheets isn't
+limited.
 
 The printed rows are compared with trying every order for up to 6 cities, and each table's answer
 for up to 7. The two tables are compared for 8 to 13 cities and one tour of 26, and the bounds are
@@ -186,3 +226,8 @@ dates and order for up to 5 cities, and the two tables with each other for 8 and
 itinerary is compared with a plain program that goes day by day. At 32 cities on 44 dates, some
 savings and a list of bookings are compared with runs that free them, and the whole output across 1
 to 16 real threads.
+
+With concerts that are ours, the same comparisons are made for up to 5 cities, and between the tables
+for 9 to 12. At 20 cities on 31 dates, with 1 to 20 of them, the itinerary is compared with a run in
+which those halls are booked on every other date. At 32 on 44, some savings are compared with runs
+that free them, and the whole output across 1 to 16 real threads.
