@@ -168,27 +168,32 @@ rule out, and the tour is refused only if those outgrow the memory. Filling 4 GB
 minute. A refusal has no part of an answer, even if it was only the savings that didn't fit.
 
 ## How sure the answer is
-**Proved,** for any tour, with or without spare dates, `--in-a-row` and concerts that are ours, and
-whichever table finds the answer:
-- The itinerary plays each city once, on a date when its hall is free, with at most one concert on a
-  date, and its total is the sum of its journeys.
-- It never has more concerts in a row than the limit, and nor does the tour behind any other total
-  that's promised.
-- It plays every concert that's ours, in its city and on its date, and so does the tour behind any
-  other total that's promised. Below, "minimum" and "impossible" are about all the tours that do so.
-- Each journey is the cheapest listed one that fits the time between the two concerts that are
-  played. Of those that cost the same, it's the quickest, and then the first listed.
-- No choice of dates and order costs less, and of those that tie, it's the one that the rule above
-  picks. That leaves only one right choice, so threads can't change it.
-- A tour is called impossible only if it is. Its dates are blamed just if no choice of them keeps the
-  limit, whatever is ours.
-- A listed booking's total is exactly the minimum if it alone is moved. A booking is listed, once,
-  just if moving it alone would make the tour cheaper, or possible. They're listed by total, then by
+All of this holds with or without spare dates, `--in-a-row` and concerts that are ours, and whichever
+table finds the answer.
+
+**Checked on every run,** by a check that's proved to pass only an itinerary that keeps these rules:
+- It plays each city once, on a date when its hall is free or ours, with at most one concert on a
+  date.
+- It never has more concerts in a row than the limit.
+- It plays every concert that's ours, in its city and on its date.
+- Each journey fits the time between the two concerts that are played.
+
+**Proved,** where a tour is any choice of dates and order that keeps those rules:
+- Each journey is the cheapest listed one that fits. Of those that cost the same, it's the quickest,
+  and then the first listed. The total is the sum of the journeys.
+- No tour costs less than the itinerary, and a tie goes by the first date on which two tours differ,
+  as described under Input. That leaves only one right itinerary, so threads can't change it.
+- You're told that the tour is impossible only if it is. "These dates can't hold…" is the reason
+  exactly when no choice of dates would keep the limit, even with nothing signed.
+- Every booking that would make the tour cheaper, or possible, if it alone were moved is listed once,
+  with exactly the minimum that moving it gives. No other is in that list. It goes by total, then by
   date, then by city.
 - The cost with every hall free is the minimum too.
-- Bookings are listed together just if none helps alone, and freeing every hall would. The total
-  that's promised is exactly the minimum with just those moved. If any one of them stays, the tour
-  is still impossible, or for a possible tour, costs more than that.
+- Bookings are listed together exactly when none helps alone, and freeing every hall would. The total
+  that's promised is the minimum with just those moved. If any one of them stays, the tour is still
+  impossible, or for a possible tour, costs more than that.
+- No total that's promised for moving bookings depends on breaking the limit, or on moving or
+  dropping a concert that's ours.
 - A tour that's refused for memory prints nothing on standard output.
 
 Those rest on proofs that no lower bound is too high, that the search's fares are the journeys'
@@ -202,18 +207,21 @@ skip src/proofs/.
 put into words. They're about runs that give an answer, and don't rule out a crash or a wrong refusal,
 or say how long a run takes. They take Stet's word that work on threads gives what a plain loop would.
 
-**Checked on every run:** the dates and order that a table gives keep the rules and have every concert
-that's ours, and the journeys add up to the table's minimum. Pricing the bookings has to find that
-minimum again, and the full table's layers have to agree along the order. The proofs rely on these
-checks, and a run that failed one would crash without an answer. That they always pass is only
-tested.
+The proofs rely on the check of the itinerary, and on a few more that each run makes: the journeys
+add up to the table's minimum, pricing the bookings finds that minimum again, and the full table's
+layers agree along the order. A run that failed one would crash without an answer. That they always
+pass is only tested.
 
-**Only tested:** reading the sheets (which includes telling which cells are ours), putting the answer
-into words (which includes subtracting two totals for a saving), which list of bookings is chosen
-when they matter only together and its order, which cities are named as having no journeys, the limit
-on threads, the exit codes' numbers, and when a tour is refused for memory. That a search stays
-within the memory is only measured, by slow/peak_memory.py. The memory for reading the sheets isn't
-limited.
+**Only tested:**
+- Reading the sheets and the options, and making a tour of them. That includes telling which cells
+  are ours, and passing on `--in-a-row`, `--reserve` and `--both-ways`.
+- Putting the answer into words, which includes subtracting two totals for a saving, and naming the
+  cities that have no journeys.
+- Which list of bookings is chosen when they matter only together, and its order.
+- The limit on threads, the exit codes' numbers, and when a tour is refused for memory.
+
+That a search stays within the memory is only measured, by slow/peak_memory.py. The memory for
+reading the sheets isn't limited.
 
 The printed rows are compared with trying every order for up to 6 cities, and each table's answer
 for up to 7. The two tables are compared for 8 to 13 cities and one tour of 26, and the bounds are
