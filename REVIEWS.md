@@ -58,3 +58,71 @@ These do what README.md or NOTES.md says, but could hurt.
 - Sheets with byte order marks, other line ends and encodings, stray quotes, control characters, odd
   numbers, and years 0 and 9999. Sheets that were cut short, doubled, swapped, linked or piped, and a
   full disk for the output. Each was read as documented, or refused with a reason.
+
+## 2027-01-08, a second review, of afff7cd
+I found no wrong answer and no crash. One distant city can get a possible tour refused, or make it far
+too slow. The program hasn't changed since the review above, so its two bugs are still open. Unlike
+those, these need no hall that's short of free dates.
+
+### Bugs
+Times are on four idle cores, with 24 GB unless `STET_MEMORY` is given. Each tour is European but for
+New York, which is a 12-hour flight from every other city, at 61,000. That's about what bench/ would
+charge for the distance.
+
+**1. A possible tour of 30 cities is refused for memory, after nearly a minute.**
+- Input: the first of bench/'s tours of 30 cities on 30 dates, with New York for Ljubljana. Its hall is
+  free on 21 dates, but not on the first or the last. Nothing is signed. From tmp/:
+
+      (sed '/^def timed/,$d' ../bench/european_tours.py; echo 'write_runs(30, 0, 1)') | python3
+      sed 's/Ljubljana/New York/' halls0.csv > halls.csv
+      sed -i -E '/Ljubljana/{s//New York/; s/^([^,]*,[^,]*),.*/\1,61000,12,flight/}' journeys.csv
+      ./main halls.csv journeys.csv --reserve 16
+
+- Right answer: the itinerary at 265,917.10, with New York on 11 June, and its savings. That's the
+  least of 21 runs with New York `ours` on each of its free dates, which take under a second in all.
+  Freeing its hall on 27 June gives 214,524.83 in 0.03 s, and that's just what the manager needs to hear.
+- It said "these 30 cities need more memory than there is room for", with exit 4, after 51 to 55 s. In
+  4 GB it said so after 3 s, as did the build from before this ticket.
+- README.md says that "an ordinary tour is practical at any size", and none of its warnings is for a
+  tour like this. Of 40 such sets of bookings, 3 were refused, in 4 GB and in 24. At 26 cities, with New
+  York for Athens, 15 of 40 took 9 to 15 s in 4 GB. README.md gives 4 ms, or fifty times that for tight
+  clusters.
+
+**2. A month with two signed concerts takes twice the ticket's ten seconds, or more.**
+- Input: test/month_of_may, with Luxembourg's row named New York, and its journeys replaced by one such
+  flight from each other city. Prague is `ours` on 3 May, and Lyon on 31 May.
+
+      STET_MEMORY=4G tmp/main halls.csv journeys.csv --both-ways --reserve 16 --in-a-row 6
+
+- Right answer: the itinerary at 205,414.14, and its one saving of 50,890.20, within ten seconds. The
+  ticket asks that of an ordinary tour of 20 cities on 31 days, and I count one overseas concert as
+  ordinary.
+- It printed that after 20 to 26 s, in either memory. With limits of 5, 7 and 10 it took 16, 28 and
+  46 s. With 3 or none it was in time, at 5 and 6 s. Without the two contracts, it takes 0.1 s.
+- A dearer flight needs no contract. With Sydney for Vienna, at 150,000 and 24 hours, it took 12 s to
+  print an itinerary that no booking constrains.
+
+### For the owner to decide
+These do what README.md or NOTES.md says, but could hurt.
+- **Should more memory make a run slower?** Take bench/'s first tour of 28 cities, sign the first ten
+  concerts of its itinerary, and book Athens on every date. With `STET_MEMORY=1G`, the answer takes
+  1.4 s and 0.5 GB. Left to itself, the program takes 33 s and 15 GB for the same answer, or 87 s
+  against 3 s on one thread. Ten of 709 varied tours of 22 to 28 cities were over three times slower in
+  18 GB than in 1. Neither README.md nor `--help` mentions `STET_MEMORY`.
+- **Should a refusal say what it does know?** One hall that's booked on every date got each of four
+  tours of 30 cities refused in 4 GB, and so did one date that's booked in every hall, with none spare.
+  Such a tour is plainly impossible, but the manager is only told about memory.
+
+### What I tried
+- 4,000 tours of 9 to 32 cities in 128 MB, made to strain the arithmetic: costs up to 10^15 beside
+  tiny ones, totals at the edge of 4-byte cells, gaps of years, long limits, sparse journeys and
+  conflicting contracts. None crashed. About 400 were refused, and I stopped five after 20 s.
+- 3,000 of those again, backward in time and with the cities shuffled. The totals, the savings and the
+  cost with every hall free all matched.
+- 1,400 tours of 20 and 30 cities in shapes that bench/ doesn't make: booked weekends, holidays and
+  festivals, short windows, coaches only, flat fares, 999,999 as a stand-in price, forgotten cities,
+  and one or several cities overseas. At 20 cities, each that took over ten seconds had an overseas
+  city or the stand-in price.
+- bench/ against the build from before this ticket. Unsigned tours gave the same answers, as fast.
+- Ditto marks in both sheets, other line ends, exponents and signs in numbers, other ways to
+  write a date, and repeated or extreme options. Each was read sensibly, or refused with a reason.
