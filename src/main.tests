@@ -737,6 +737,62 @@ test "a tour's only city can be ours once, and isn't blamed for having no journe
   })
 }
 
+const signed_halls: Str = embed "../examples/signed.csv"
+
+fn warning(city: Str, date: Str, booking: Str) -> Text {
+  "tour: warning: {city} on {date} says \"{booking}\", which is read as a booking\n"
+}
+
+test "a near miss for ours stays a booking, with a warning" with scenarios {
+  cell = each("ours (signed)", "ours\u{200b}")
+  with_tool(() => {
+    write_file("halls", signed_halls.replace("ours", cell))
+    expected = """
+      Date        City               Cost  Hours  Allowed  By
+      2027-05-01  (no concert)
+      2027-05-02  Berlin
+      2027-05-03  Prague         4,400.00    4.5       10  coach
+      2027-05-04  Vienna         4,200.00    4.5       10  coach
+      2027-05-05  Munich         5,100.00      5       10  coach
+      2027-05-06  (no concert)
+      2027-05-07  Paris          9,900.00   12.5       34  coach
+      Total                     23,600.00
+
+      No booking constrains the tour: it would cost the same with every hall free.
+
+      """
+    expect run_command("halls journeys --both-ways --reserve 14")
+      == CommandResult { stdout: expected, stderr: warning("Prague", "2027-05-06", cell) }
+  })
+}
+
+test "an impossible tour gets its warning too, but not for a longer word" with scenarios {
+  with_tool(() => {
+    paris = "Paris,Tours Symphony,Four hours,Recital,Recital,Signed - OURS,Recital,Recital"
+    write_file("halls", (signed_halls.lines()[..5].map(line => "{line}\n") + [paris]).join(""))
+    expected = """
+      The tour is impossible.
+
+      Moving any one of these bookings would make the tour possible:
+      Date        City   Booking             Total
+      2027-05-01  Paris  Tours Symphony  29,050.50
+      2027-05-07  Paris  Recital         35,700.00
+      2027-05-02  Paris  Four hours      35,750.50
+      2027-05-04  Paris  Recital         39,050.50
+      2027-05-03  Paris  Recital         41,450.50
+      2027-05-05  Paris  Signed - OURS   44,350.50
+
+      With every hall free, it would cost 23,600.00.
+
+      """
+    expect run_command("halls journeys --both-ways --reserve 14") == CommandResult {
+      exit_code: 1,
+      stdout: expected,
+      stderr: warning("Paris", "2027-05-05", "Signed - OURS"),
+    }
+  })
+}
+
 test "the help explains ours" with scenarios {
   with_tool(() => {
     expect run_command("--help").stdout.contains(`"ours" is a concert`)
