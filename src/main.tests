@@ -1,4 +1,6 @@
 // These tests run the real main on a simulated machine.
+import random
+import unicode
 import server/scenarios { CommandResult, run_command, start_command, write_file }
 import ./model
 import ./samples
@@ -790,6 +792,59 @@ test "an impossible tour gets its warning too, but not for a longer word" with s
       stdout: expected,
       stderr: warning("Paris", "2027-05-05", "Signed - OURS"),
     }
+  })
+}
+
+// Returns a cell that's made of words and gaps, and whether one of its words is `ours`.
+fn drawn_cell(edit rng: random.Rng) -> (Text, Bool) {
+  spellings = ["ours", "OURS", "oUrs"]
+  others = ["Tours", "ourselves", "oursours", "éours", "oursß", "我ours", "our", "signed", "free"]
+  gaps = [" ", "?", "_", "2", "'", " - ", "\u{200b}", "\u{a0}", "–", "🎻"]
+  var cell = "", has_word = false
+  for _ in 0..1 + rng.below(3) {
+    if not cell.is_empty() or rng.below(4) == 0 { cell.add(gaps[rng.below(gaps.size)]) }
+    is_word = rng.below(3) == 0
+    cell.add(if is_word { spellings[rng.below(3)] } else { others[rng.below(others.size)] })
+    has_word = has_word or is_word
+  }
+
+  if rng.below(4) == 0 { cell.add(gaps[rng.below(gaps.size)]) }
+  (unicode.trim(cell), has_word)
+}
+
+test "each cell with the word ours is a contract or gets a warning, in order, and no other does" (
+  seed: u64,
+) with scenarios {
+  var rng = random.new(seed), halls = "city,2027-05-01,2027-05-02,2027-05-03", expected = ""
+  for city in ["Vienna", "Prague"] {
+    halls.add("\n{city}")
+    for day in 1..=3 {
+      (cell, has_word) = drawn_cell(edit rng)
+      halls.add(", {cell} ")
+      if has_word and cell.size > 4 { expected.add(warning(city, "2027-05-0{day}", cell)) }
+    }
+  }
+
+  with_tool(() => {
+    write_file("halls", halls)
+    write_file("journeys", "from,to,cost,hours\nVienna,Prague,5,1\n")
+    expect run_command("halls journeys").stderr == expected
+  })
+}
+
+test "a warning is one line, and can't send control codes to the terminal" with scenarios {
+  with_tool(() => {
+    write_file("halls", "city,2027-05-01\nRome\u{1b}[2J,\"ours\nsigned\"\n")
+    write_file("journeys", "from,to,cost,hours\n")
+    expect run_command("halls journeys").stderr
+      == warning(`Rome\x1b[2J`, "2027-05-01", `ours\nsigned`)
+  })
+}
+
+test "input that isn't accepted gets no warning" with scenarios {
+  with_tool(() => {
+    write_file("halls", signed_halls.replace("ours", "ours?"))
+    expect run_command("halls missing") == refusal("missing: no such file or folder")
   })
 }
 

@@ -218,6 +218,17 @@ def a_tour_too_large_for_memory_is_refused():
     assert (result.returncode, result.stdout, result.stderr) == (4, "", message), result
 
 
+def a_refused_tour_gets_its_warning():
+    write_sheets(32, {(3, 0)}, tour_of_ties(32)[1])
+    halls = pathlib.Path("halls.csv")
+    halls.write_text(halls.read_text().replace("taken", "ours?"))
+    result = run(STET_MEMORY="16M")
+    assert (result.returncode, result.stdout, result.stderr.splitlines()) == (4, "", [
+        'tour: warning: C3 on 2027-05-01 says "ours?", which is read as a booking',
+        "tour: these 32 cities need more memory than there is room for",
+    ]), result
+
+
 def a_tour_with_room_for_only_its_table_is_refused():
     """The table takes 84 MiB, and the whole run about 100."""
     write_sheets(21, *tour_of_ties(21))
@@ -404,6 +415,7 @@ large_tours_get_their_whole_answer_in_four_gigabytes()
 thirty_two_cities_save_what_was_promised()
 a_large_tour_names_its_forgotten_city()
 a_tour_too_large_for_memory_is_refused()
+a_refused_tour_gets_its_warning()
 a_tour_with_room_for_only_its_table_is_refused()
 a_small_tour_runs_in_the_least_memory_that_can_be_set()
 lost_output_is_reported()
