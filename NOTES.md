@@ -32,6 +32,9 @@ None.
   concerts that are ours: if it's they that force too long a run, "No tour fits around…" is printed.
 - A city that's `ours` on two dates, or a date that's `ours` in two cities, isn't a mistake in the
   sheet. It makes the tour impossible.
+- Warnings of a near miss for `ours` go in the sheet's order, row by row, before the search starts.
+  There are none if either sheet has a mistake. A letter of any alphabet counts as a letter, and a
+  digit doesn't. A line break or a control character in a warning is escaped, as in `\x0a`.
 - A booking in the row or column of a concert that's ours is never listed, since moving it can't help.
 - `--in-a-row` takes numbers up to 2^63 − 1. One that's at least the number of cities is no limit.
 - An empty cell in the halls sheet is refused, since it could mean either free or booked.

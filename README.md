@@ -94,6 +94,14 @@ even "with every hall free". If moving bookings couldn't make the tour possible,
 That's also the answer if a city is ours on two dates, if two cities are ours on one date, or if your
 contracts leave no way to keep `--in-a-row`.
 
+The cell has to say just `ours`. One such as `ours?` or `Signed - OURS` is a booking, so that concert
+may be moved. Each booking that has `ours` in it, in any case and with no letter just before or after,
+gets a line on standard error, even if the tour is impossible or refused:
+
+    tour: warning: Prague on 2027-05-06 says "ours (signed)", which is read as a booking
+
+**Other slips, such as `our` or `signed`, get no warning.**
+
 ## Input
 Both files are CSV, with commas, in UTF-8.
 
@@ -214,7 +222,7 @@ pass is only tested.
 
 **Only tested:**
 - Reading the sheets and the options, and making a tour of them. That includes telling which cells
-  are ours, and passing on `--in-a-row`, `--reserve` and `--both-ways`.
+  are ours or get a warning, and passing on `--in-a-row`, `--reserve` and `--both-ways`.
 - Putting the answer into words, which includes subtracting two totals for a saving, and naming the
   cities that have no journeys.
 - Which list of bookings is chosen when they matter only together, and its order.

@@ -72,6 +72,7 @@ fn run(options: Options) -> Exit {
 
   if options.threads is some(count) { cores.at_most(count) }
   plan = read_tour(options)
+  warn_of_missed_contracts(plan)
   solution = search.solve(plan, room_for_tables(plan)) catch search.TooLarge(_) {
     fail Failure {
       exit: :too_large,
@@ -85,6 +86,17 @@ fn run(options: Options) -> Exit {
   }
 
   if solution.best is none { :impossible } else { :found }
+}
+
+fn warn_of_missed_contracts(plan: Tour) {
+  for city, row in plan.halls {
+    for date, hall in row {
+      if hall is :booked(booking) and sheets.mentions_ours(booking) {
+        cell = "{plan.cities[city]} on {plan.dates[date]} says \"{booking}\""
+        Log.line("tour: warning: {system.unquoted_line(cell)}, which is read as a booking")
+      }
+    }
+  }
 }
 
 // Nothing else stops a search at the memory limit, and past that it could be killed without a word.

@@ -580,7 +580,7 @@ test "ours is matched as free is, and stays with every hall free" with scenarios
 
       """
     expect run_command("halls journeys --both-ways --reserve 14 --in-a-row 3")
-      == CommandResult { stdout: expected }
+      == CommandResult { stdout: expected, stderr: warning("Berlin", "2027-05-07", "ours?") }
   })
 }
 
@@ -837,7 +837,7 @@ test "a warning is one line, and can't send control codes to the terminal" with 
     write_file("halls", "city,2027-05-01\nRome\u{1b}[2J,\"ours\nsigned\"\n")
     write_file("journeys", "from,to,cost,hours\n")
     expect run_command("halls journeys").stderr
-      == warning(`Rome\x1b[2J`, "2027-05-01", `ours\nsigned`)
+      == warning(`Rome\x1b[2J`, "2027-05-01", `ours\x0asigned`)
   })
 }
 

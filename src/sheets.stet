@@ -56,6 +56,11 @@ fn read_ours(rows: [Row]) -> List<Stop> {
 
 fn is_ours(cell: Str) -> Bool { cell.equals_no_case_ascii("ours") }
 
+// Returns true if a cell has `ours` in it, with no letter just before or after.
+pub fn mentions_ours(cell: Str) -> Bool {
+  unicode.split_where(cell, c => not unicode.is_letter(c)).any(word => is_ours(word))
+}
+
 fn read_dates(header: Row) -> List<time.Date> {
   var dates = List<time.Date>()
   for column in 1..header.untrimmed.size {
