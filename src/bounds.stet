@@ -92,11 +92,12 @@ pub fn Bounds.new(
   per_group: GroupSize,
   max_moves: Moves,
   shift: Shift,
+  anchors: Subset = 0,
 ) -> Bounds {
   require 1 <= concerts <= legs.size
   claim result.hold(legs, concerts) and result.max_moves == max_moves
 
-  marks = Landmarks.choose(legs, per_group)
+  marks = Landmarks.choose(legs, per_group, anchors)
   kinds = walks.departures(legs, shift)
   tables = if (legs.calendar.night_count(concerts) * (max_moves + 1)) << per_group
       < min_rows_for_threads {
@@ -271,7 +272,7 @@ inline fn arrive(
 }
 
 // Adds the walks from one night of the concert before, on which `free_halls` are free.
-inline fn travel(
+pub inline fn travel(
   legs: Fares,
   marks: [Item],
   concert: Int,

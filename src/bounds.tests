@@ -69,12 +69,12 @@ test "an order's bounds hold at any size and cost, and lose only rounding with e
   (moves, clash) = (rng.below(2), rng.below(size))
   if moves == 1 { plan.halls[order[clash]][clash] = :booked("opera") }
   var legs = Fares.of(plan), cents = 0, opening: Subset = 0
-  tolls.balance(edit legs)
+  anchors = tolls.balance(edit legs)
 
   // The finer units make sums reach the ceiling.
   shift = max(walks.shift_for(size * dearest) - rng.below(5), 0)
   (concerts, per_group) = (1 + rng.below(size), min(1 + rng.below(7), size))
-  found = Bounds(legs, concerts, per_group, moves, shift)
+  found = Bounds(legs, concerts, per_group, moves, shift, anchors)
   for concert, city in order[..concerts] {
     if concert > 0 {
       cents += legs.prices[legs.calendar.kinds_after(concert - 1)[0]][order[concert - 1]][city]

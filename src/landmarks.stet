@@ -49,9 +49,9 @@ pub spec fn code_of(marks: [Item], subset: Subset) -> Subset {
   }
 }
 
-// Each landmark is the unused city that's farthest from the others in its group. Once every city
-// is used, groups share them.
-pub fn Landmarks.choose(legs: Fares, per_group: GroupSize) -> Landmarks {
+// Every group starts with the anchors. Each other landmark is the unused city that's farthest from
+// the rest of its group. Once every city is used, groups share them.
+pub fn Landmarks.choose(legs: Fares, per_group: GroupSize, anchors: Subset) -> Landmarks {
   require per_group <= legs.size
   claim result.per_group == per_group
   claim every marks in result.cities { is_group(marks, legs.size) }
@@ -70,11 +70,12 @@ pub fn Landmarks.choose(legs: Fares, per_group: GroupSize) -> Landmarks {
       invariant outside & ~legs.cities() == 0
 
       if unused & outside == 0 { unused = legs.cities() }
-      landmark = farthest(unused & outside, gaps)
+      wanted = if anchors & outside != 0 { anchors } else { unused }
+      landmark = farthest(wanted & outside, gaps)
       if position == 0 { gaps.fill(no_way) }
       for city, edit gap in gaps { gap = min(gap, distance(legs, landmark, city)) }
       chosen.push(landmark)
-      unused ^= subsets.only(landmark)
+      unused &= ~subsets.only(landmark)
       outside ^= subsets.only(landmark)
     }
 

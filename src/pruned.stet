@@ -34,6 +34,7 @@ pub const small_pass = 4096
 pub type Search {
   pub readonly legs: Fares,
   max_total: Int where it < no_way,  // No tour costs more.
+  anchors: Subset,
   bounds: Bounds,
   layer: Frontier,
   budget: Int,  // How many more cells may be tried.
@@ -50,10 +51,19 @@ pub fn Search.new(take legs: Fares, budget: Int, room: Int, blocks_per_range: In
   if bounds.bytes_to_make(legs, legs.size, per_group, max_moves) > room { fail Ineffective {} }
 
   max_total = legs.max_total()
-  tolls.balance(edit legs)
+  anchors = tolls.balance(edit legs)
   shift = walks.shift_for((legs.size + 8) * legs.typical())
-  first = Bounds(legs, legs.size, per_group, max_moves, shift)
-  Search { max_total, legs, bounds: first, layer: Frontier(), budget, room, blocks_per_range }
+  first = Bounds(legs, legs.size, per_group, max_moves, shift, anchors)
+  Search {
+    max_total,
+    legs,
+    anchors,
+    bounds: first,
+    layer: Frontier(),
+    budget,
+    room,
+    blocks_per_range,
+  }
 }
 
 pub data Route { order: List<Stop>, cents: Int }
@@ -297,7 +307,7 @@ fn Search.coarsen(edit self, limit: Int) {
   bytes = bounds.bytes_to_make(@legs, @legs.size, @bounds.marks.per_group, @bounds.max_moves)
   if @bytes() + bytes > @room { fail Ineffective {} }
   shift = walks.shift_for(min(2 * limit, no_way - 1))
-  @bounds = Bounds(@legs, @legs.size, @bounds.marks.per_group, @bounds.max_moves, shift)
+  @bounds = Bounds(@legs, @legs.size, @bounds.marks.per_group, @bounds.max_moves, shift, @anchors)
 }
 
 // Makes tighter bounds for the first `concerts`, if the layer has grown enough to repay that.
@@ -319,5 +329,5 @@ fn Search.sharpen(edit self, concerts: Int, room: Int) {
     return
   }
 
-  @bounds = Bounds(@legs, concerts, per_group, @bounds.max_moves, @bounds.shift)
+  @bounds = Bounds(@legs, concerts, per_group, @bounds.max_moves, @bounds.shift, @anchors)
 }

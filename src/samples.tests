@@ -121,6 +121,55 @@ pub fn with_ours(take plan: Tour, seed: u64) -> Tour {
   plan
 }
 
+// Each makes some bookings cost far more than any others, or makes the tour impossible.
+pub type Obstacle = overseas | never_free | holidays | date_taken | date_shared | date_hemmed_in
+
+// Returns the tour with an obstacle at a drawn city and date. It needs at least five cities.
+pub fn with_obstacle(take plan: Tour, obstacle: Obstacle, seed: u64) -> Tour {
+  var rng = random.new(seed ^ 0x0b57), cities = List.filled_by(plan.cities.size, city => city)
+  rng.shuffle(edit cities)
+  (city, date, spare) = (cities[0], 2 + rng.below(plan.cities.size - 3), plan.spare_dates())
+  match obstacle {
+    :overseas => {
+      flight = Journey { cost: Money.units(4_000_000 + rng.below(12_000_000)), hours: 7 }
+      for other in cities[1..] {
+        plan.journeys[city][other] = [flight]
+        plan.journeys[other][city] = [flight]
+      }
+
+      // It would save a flight to play there first or last.
+      for day in 0..=spare {
+        plan.halls[city][day] = :booked("opera")
+        plan.halls[city][plan.dates.size - 1 - day] = :booked("opera")
+      }
+    }
+    :never_free => plan.halls[city].fill(:booked("repairs"))
+    :holidays => for edit row in plan.halls { row[date..=date + spare].fill(:booked("holiday")) }
+    :date_taken => {
+      free_only(edit plan, city, date)
+      sign(edit plan, cities[1], date)
+    }
+    :date_shared => for each in cities[..2] { free_only(edit plan, each, date) }
+    :date_hemmed_in => {
+      free_only(edit plan, city, date)
+      sign(edit plan, cities[1], date - 2)
+      sign(edit plan, cities[2], date + 1)
+    }
+  }
+
+  plan
+}
+
+fn free_only(edit plan: Tour, city: City, date: Int) {
+  plan.halls[city].fill(:booked("opera"))
+  plan.halls[city][date] = :free
+}
+
+fn sign(edit plan: Tour, city: City, date: Int) {
+  plan.halls[city][date] = :free
+  plan.ours.push(Stop { date, city })
+}
+
 // Returns a pick for each concert and one for the end, each of which may follow the one before.
 pub fn drawn_picks(dates: Calendar, edit rng: random.Rng) -> List<Int>? {
   if dates.picks(0) == 0 { return none }

@@ -29,6 +29,7 @@ test "it agrees with the full table on a map, however the layers are divided" (
 }
 
 type Spare = Int where 0 <= it <= tour.max_spare_dates
+type FewSpare = Int where 0 <= it <= 3
 
 fn with_dates_to_choose(spare: Spare, seed: u64) -> Tour {
   fixed = match seed % 3 {
@@ -69,6 +70,21 @@ test "signing for the cheapest tour's concerts, one at a time, never changes it"
     plan.ours.push(stop)
     expect cheapest(plan, plenty) == best
   }
+}
+
+test "it agrees with the full table when there's an obstacle" (spare: FewSpare, seed: u64) {
+  set_time_limit(120s)
+  obstacle = samples.Obstacle.all[seed % 6]
+  plan = samples.on_a_map(9, seed)
+  rested = if spare == 0 { plan } else { samples.with_rest(plan, spare, seed) }
+  expect_agreement(samples.with_obstacle(rested, obstacle, seed))
+}
+
+test "halls that can't all be played are found out without the full table" {
+  obstacle = each(samples.Obstacle.never_free, :date_taken, :date_shared)
+  seed = u64(each(0..3))
+  plan = samples.with_obstacle(samples.on_a_map(32, seed), obstacle, seed)
+  expect pruned_cheapest(Fares.of(plan), Effort { ..usual, room: 16 << 20 }) is :impossible
 }
 
 test "a tour on a map needs no full table" {

@@ -2,8 +2,12 @@
 //
 // This is Lagrangian relaxation. Tolls rise where the cheapest walk plays twice, and fall where it
 // doesn't play. Any tolls give the same answers, and good ones only make the search shorter.
+//
+// Tolls can't make up for a city that's overseas, or whose hall is seldom or never free. Such a
+// city becomes an anchor, which every walk has to play exactly once.
+import ./bounds
 import ./fares { Fares, no_way }
-import ./subsets { Item, max_items }
+import ./subsets { Item, Subset, max_items }
 import ./walks { Arrivals, Departures, Row, ceiling }
 
 // These were chosen by timing. The first stride is a share of the typical fare.
@@ -12,7 +16,13 @@ const first_stride: F32 = 0.25
 const stride_decay: F32 = 0.935
 const momentum: F32 = 0.7
 
-pub fn balance(edit legs: Fares) {
+// A city needs to be an anchor if its toll is this many typical fares from the median. Each one
+// doubles the time that a round takes.
+const max_drift: F32 = 1.5
+const max_anchors = 3
+
+// Returns the anchors.
+pub fn balance(edit legs: Fares) -> Subset {
   claim legs.agree_with(old legs)
 
   // Start by making each city's cheapest departure cost the same.
@@ -26,31 +36,59 @@ pub fn balance(edit legs: Fares) {
 
   typical = legs.typical()
   shift = walks.shift_for(4 * legs.size * typical)
-  units = best_tolls(legs, walks.departures(legs, shift), first_stride * F32(typical >> shift))
+  (units, anchors) = tolls_and_anchors(legs, walks.departures(legs, shift), F32(typical >> shift))
   for city, edit toll in tolls { toll = Int(units[city]) << shift }
   legs.add_tolls(tolls)
+  anchors
 }
 
-// Returns the tolls, of those tried, under which the cheapest walk gives the highest bound.
-fn best_tolls(legs: Fares, kinds: [Departures], initial_stride: F32) -> Row {
-  var arrivals = blank_arrivals(legs)
+// `typical` is a fare in units.
+fn tolls_and_anchors(legs: Fares, kinds: [Departures], typical: F32) -> (Row, Subset) {
+  var tolls: Row = [0; max_items], anchors = List<Item>(), anchored: Subset = 0
+  loop {
+    course = Course { legs, kinds, anchors }
+    tolls = course.best_tolls(first_stride * typical) else break
+    median = Int(tolls[..legs.size].sorted()[legs.size / 2])
+    var worst: Item = 0, most = 0
+    subsets.each_member(legs.cities() ^ anchored, (_, city) => {
+      drift = (tolls[city] - median).abs()
+      if drift > most { (worst, most) = (city, drift) }
+    })
+
+    if F32(most) <= max_drift * typical or anchors.size == max_anchors { break }
+    anchors.push(worst)
+    anchored |= subsets.only(worst)
+  }
+
+  (tolls, anchored)
+}
+
+// What the walks have to keep to. A walk's state has a bit for each anchor that it has played.
+data Course { legs: read Fares, kinds: [Departures], anchors: [Item] }
+
+fn Course.states(self) -> Int { 1 << @anchors.size }
+
+// Returns the tolls, of those tried, under which the cheapest walk gives the highest bound. Returns
+// none if there's no walk below the ceiling.
+fn Course.best_tolls(self, initial_stride: F32) -> Row? {
+  var arrivals = @blank_arrivals()
   var levels = [F32(0); max_items], drift = [F32(0); max_items], stride = initial_stride
-  var tolls: Row = [0; max_items], best: Row = [0; max_items], best_bound = 0
+  var tolls: Row = [0; max_items], best: Row? = none, best_bound = -1
   for _ in 0..rounds {
-    fill_arrivals(legs, kinds, tolls, edit arrivals)
-    walk = cheapest_walk(legs, kinds, arrivals) else break
+    @fill_arrivals(tolls, edit arrivals)
+    walk = @cheapest_walk(arrivals) else break
     bound = walk.units - tolls.sum(toll => Int(toll))
     if bound > best_bound { (best, best_bound) = (tolls, bound) }
     if walk.visits.all(count => count <= 1) { break }
 
     var lowest = F32.max_value()
-    for city in 0..legs.size {
+    for city in 0..@legs.size {
       drift[city] = momentum * drift[city] + (1.0 - momentum) * F32(walk.visits[city] - 1)
       levels[city] += stride * drift[city]
       if levels[city] < lowest { lowest = levels[city] }
     }
 
-    for city in 0..legs.size {
+    for city in 0..@legs.size {
       tolls[city] = u16((levels[city] - lowest).to_int_clamped(0, ceiling))
     }
 
@@ -60,61 +98,71 @@ fn best_tolls(legs: Fares, kinds: [Departures], initial_stride: F32) -> Row {
   best
 }
 
-// These are by concert, and then by pick.
-fn blank_arrivals(legs: Fares) -> List<List<Arrivals>> {
-  legs.calendar.nights.map(choices => List.filled(choices.size, Arrivals.at_start()))
+// By concert, by pick, and then by the state before that concert.
+type Table = List<List<List<Arrivals>>>
+
+fn Course.blank_arrivals(self) -> Table {
+  night = List.filled(@states(), Arrivals.unreachable())
+  @legs.calendar.nights.map(choices => List.filled(choices.size, night))
 }
 
 // Finds each night's arrivals. They include the toll of the city that they arrive at.
-simd fn fill_arrivals(
-  legs: Fares,
-  kinds: [Departures],
-  tolls: Row,
-  edit arrivals: [List<Arrivals>],
-) {
+simd fn Course.fill_arrivals(self, tolls: Row, edit arrivals: Table) {
   for concert in 0..arrivals.size {
     for pick in 0..arrivals[concert].size {
-      var next = Arrivals.at_start()
-      if concert > 0 {
-        next = Arrivals.unreachable()
-        for earlier, links in legs.calendar.kinds[concert - 1] {
-          kind = links[pick] else continue
-          free = legs.free_on(concert - 1, earlier)
-          next.add_from_each(free, arrivals[concert - 1][earlier], kinds[kind])
+      arrivals[concert][pick].fill(Arrivals.unreachable())
+      if concert == 0 {
+        arrivals[concert][pick][0] = Arrivals.at_start()
+      } else {
+        @arrive(concert, pick, arrivals[concert - 1], edit arrivals[concert][pick])
+      }
+
+      for edit next in arrivals[concert][pick] {
+        for city in 0..max_items {
+          next.best[city] = next.best[city].saturating_add(tolls[city])
+          next.second[city] = next.second[city].saturating_add(tolls[city])
         }
       }
-
-      for city in 0..max_items {
-        next.best[city] = next.best[city].saturating_add(tolls[city])
-        next.second[city] = next.second[city].saturating_add(tolls[city])
-      }
-
-      arrivals[concert][pick] = next
     }
+  }
+}
+
+inline fn Course.arrive(
+  self,
+  concert: Int,
+  pick: Int,
+  before: [List<Arrivals>],
+  edit arrivals: [Arrivals],
+) {
+  for earlier, links in @legs.calendar.kinds[concert - 1] {
+    kind = links[pick] else continue
+    free = @legs.free_on(concert - 1, earlier)
+    bounds.travel(@legs, @anchors, concert, free, @kinds[kind], before[earlier], edit arrivals)
   }
 }
 
 data Walk { units: Int, visits: [Int; max_items] }
 
-// Where a walk plays one concert, and what it has cost by the next.
-data Visit { pick: Int, city: Item, units: Int }
+// Where a walk plays one concert, its state before that, and what it has cost by the next.
+data Visit { pick: Int, state: Int, city: Item, units: Int }
 
 // Follows the cheapest walk back from its end. Returns none if its cost reaches the ceiling.
-fn cheapest_walk(legs: Fares, kinds: [Departures], arrivals: [List<Arrivals>]) -> Walk? {
-  last = legs.size - 1
-  var end = Visit { pick: 0, city: 0, units: ceiling }
-  for pick, arrival in arrivals[last] {
-    subsets.each_member(legs.free_on(last, pick), (_, city) => {
-      units = Int(arrival.best[city]) + kinds[kinds.size - 1][city][0]
-      if units < end.units { end = Visit { pick, city, units } }
-    })
+fn Course.cheapest_walk(self, arrivals: Table) -> Walk? {
+  last = @legs.size - 1
+  var end = Visit { pick: 0, state: 0, city: 0, units: ceiling }
+  for pick, night in arrivals[last] {
+    for city in 0..@legs.size {
+      state = @state_before(@states() - 1, last, pick, city) else continue
+      units = Int(night[state].best[city]) + @kinds[@kinds.size - 1][city][0]
+      if units < end.units { end = Visit { pick, state, city, units } }
+    }
   }
 
   if end.units == ceiling { return none }
   var visits = [0; max_items], visit = end, later = end.city
   for concert in reverse 1..=last {
     visits[visit.city] += 1
-    (later, visit) = (visit.city, visit_before(legs, kinds, arrivals, concert, visit, later))
+    (later, visit) = (visit.city, @visit_before(arrivals, concert, visit, later))
   }
 
   visits[visit.city] += 1
@@ -122,23 +170,25 @@ fn cheapest_walk(legs: Fares, kinds: [Departures], arrivals: [List<Arrivals>]) -
 }
 
 // The walk goes on to `later`, so it can't have come from there.
-fn visit_before(
-  legs: Fares,
-  kinds: [Departures],
-  arrivals: [List<Arrivals>],
-  concert: Int,
-  visit: Visit,
-  later: Item,
-) -> Visit {
-  previous: Item = arrivals[concert][visit.pick].previous[visit.city]
+fn Course.visit_before(self, arrivals: Table, concert: Int, visit: Visit, later: Item) -> Visit {
+  previous: Item = arrivals[concert][visit.pick][visit.state].previous[visit.city]
   origins = if previous == later { ~subsets.only(later) } else { subsets.only(previous) }
-  var best = Visit { pick: 0, city: previous, units: Int.max_value() }
-  for pick, links in legs.calendar.kinds[concert - 1] {
+  var best = Visit { pick: 0, state: 0, city: previous, units: Int.max_value() }
+  for pick, links in @legs.calendar.kinds[concert - 1] {
     kind = links[visit.pick] else continue
-    cities = origins & legs.free_on(concert - 1, pick)
-    (city, units) = arrivals[concert - 1][pick].cheapest_origin(cities, kinds[kind], visit.city)
-    if units < best.units { best = Visit { pick, city, units } }
+    subsets.each_member(origins & @legs.cities(), (_, city) => {
+      state = @state_before(visit.state, concert - 1, pick, city) else return
+      units = arrivals[concert - 1][pick][state].units_via(city, @kinds[kind], visit.city)
+      if units < best.units { best = Visit { pick, state, city, units } }
+    })
   }
 
   best
+}
+
+// Returns none if no walk can come to be in `state` by playing this city on this night.
+inline fn Course.state_before(self, state: Int, concert: Int, pick: Int, city: Item) -> Int? {
+  if not subsets.has(@legs.free_on(concert, pick), city) { return none }
+  used = if @anchors.find(city) is some(position) { 1 << position } else { 0 }
+  if state & used == used { state ^ used } else { none }
 }

@@ -23,7 +23,7 @@ test "tolls don't change what any order costs" (seed: u64) {
   if each(false, true) { plan = samples.with_rest(plan, 4, seed) }
   plain = Fares.of(plan)
   var tolled = copy plain, order = List.filled_by(size, city => city), rng = random.new(seed)
-  balance(edit tolled)
+  _ = balance(edit tolled)
   for _ in 0..20 {
     rng.shuffle(edit order)
     picks = samples.drawn_picks(plain.calendar, edit rng) else panic("there are enough dates")
@@ -33,16 +33,17 @@ test "tolls don't change what any order costs" (seed: u64) {
 
 fn bound(legs: Fares) -> Int {
   kinds = walks.departures(legs, 0)
-  var arrivals = blank_arrivals(legs)
-  fill_arrivals(legs, kinds, [0; max_items], edit arrivals)
-  walk = cheapest_walk(legs, kinds, arrivals) else panic("there's a walk")
+  course = Course { legs, kinds, anchors: [] }
+  var arrivals = course.blank_arrivals()
+  course.fill_arrivals([0; max_items], edit arrivals)
+  walk = course.cheapest_walk(arrivals) else panic("there's a walk")
   legs.base + walk.units
 }
 
 test "tolls stop a walk from circling three cheap cities" {
   var legs = Fares.of(samples.connected(8, (from, to) => if from < 3 and to < 3 { 1 } else { 10 }))
   expect bound(legs) == 700
-  balance(edit legs)
+  _ = balance(edit legs)
 
   // No tolls can beat 3/8 of that walk and 5/8 of one that circles the rest, for 7,000.
   expect 4600 <= bound(legs) <= 4637
@@ -52,6 +53,23 @@ test "they do that with spare dates too" {
   journeys = samples.connected(8, (from, to) => if from < 3 and to < 3 { 1 } else { 10 }).journeys
   var legs = Fares.of(tour.Tour { ..samples.without_journeys(8, spare: 5), journeys, in_a_row: 2 })
   expect bound(legs) == 700
-  balance(edit legs)
+  _ = balance(edit legs)
   expect 4600 <= bound(legs) <= 4637
+}
+
+test "a city that the walks won't play becomes an anchor" {
+  var plan = samples.on_a_map(20, u64(each(0..4)))
+  city = each(0, 7, 19)
+  plan.halls[city].fill(:booked("repairs"))
+  var legs = Fares.of(plan)
+  expect subsets.has(balance(edit legs), city)
+}
+
+test "so does one that's overseas, but no city on the map does" {
+  seed = u64(each(0..4))
+  plan = samples.on_a_map(20, seed)
+  var near = Fares.of(plan).without_bookings()
+  var far = Fares.of(samples.with_obstacle(plan, :overseas, seed))
+  expect balance(edit near) == 0
+  expect balance(edit far) != 0
 }

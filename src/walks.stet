@@ -154,14 +154,7 @@ pub inline fn Arrivals.add_from_each(
   }
 }
 
-// Returns which of `cities` the cheapest of these walks plays, if it's to travel on to `to`, and
-// what it has cost by then.
-pub fn Arrivals.cheapest_origin(self, cities: Subset, leg: Departures, to: Item) -> (Item, Int) {
-  var least = Int.max_value()
-  subsets.each_member(cities, (_, from) => {
-    before = max(@best[from], @second[from] * u16(@previous[from] == to))
-    least = min(least, (Int(before) + leg[from][to]) * max_items + from)
-  })
-
-  (least % max_items, least / max_items)
+// Returns what the cheapest of these walks has cost, once it has played `from` and reached `to`.
+pub inline fn Arrivals.units_via(self, from: Item, leg: Departures, to: Item) -> Int {
+  Int(max(@best[from], @second[from] * u16(@previous[from] == to))) + leg[from][to]
 }
