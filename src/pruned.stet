@@ -12,6 +12,7 @@ import ./calendar
 import ./fares { Fares, no_way }
 import ./frontier { Finish, Frontier, Step, is_layer, no_booking }
 import ./landmarks
+import ./pace { Pace }
 import ./rivals { Rival, no_clash }
 import ./subsets { Item, Subset }
 import ./tolls
@@ -28,19 +29,18 @@ const first_landmarks = 4
 const more_landmarks = 2
 const default_cells_per_code = 192
 
-// Trying this many cells takes too little time to matter.
-pub const small_pass = 4096
-
 pub type Search {
   pub readonly legs: Fares,
   max_total: Int where it < no_way,  // No tour costs more.
   anchors: Subset,
   bounds: Bounds,
   layer: Frontier,
-  budget: Int,  // How many more cells may be tried.
-  room: Int,    // How many bytes its bounds and layers may hold.
+  budget: Int,        // How many more cells may be tried.
+  withheld: Int = 0,  // How many of those this pass has to leave.
+  room: Int,          // How many bytes its bounds and layers may hold.
   blocks_per_range: Int,
   cells_per_code: Size = default_cells_per_code,  // Tests lower this, to sharpen small tours.
+  setup: Int,  // Trying this many cells takes about as long as making tolls and bounds.
 }
 
 pub fn Search.new(take legs: Fares, budget: Int, room: Int, blocks_per_range: Int) -> Search {
@@ -55,6 +55,7 @@ pub fn Search.new(take legs: Fares, budget: Int, room: Int, blocks_per_range: In
   shift = walks.shift_for((legs.size + 8) * legs.typical())
   first = Bounds(legs, legs.size, per_group, max_moves, shift, anchors)
   Search {
+    setup: 32_768 + 128 * legs.calendar.link_count(),
     max_total,
     legs,
     anchors,
@@ -77,42 +78,48 @@ pub fn Search.cheapest(edit self) -> Route? {
 
   lowest = @lowest_possible()
   highest = @highest_limit()
-  var rise = @legs.typical() / 16 + 1, tried_before = 0
-
-  // The cheapest tour is seldom any closer to the bound than this.
-  var limit = min(lowest + 3 * rise, highest)
-
-  // If even the first pass is large, most orders tie, and it's better to give up early.
-  var withheld = @withhold_most()
+  var limits = Pace(@legs.typical(), @setup)
   loop {
+    invariant @legs == old @legs and @is_ready()
+
+    limit = limits.next_limit(@legs.base + lowest, @legs.base + highest) - @legs.base
     @coarsen(limit)
     budget_before = @budget
-    found = @route_within(limit)
-    tried = budget_before - @budget
-    @budget += replace(edit withheld, 0)
-    if found is some(route) { return route }
-    if limit == highest { return none }
+    @allow(limits.allowance(@budget))
+    found = @route_within(limit) catch Ineffective(_) {
+      if not limits.fall_back() { fail Ineffective {} }
+      @layer = Frontier()  // It may have filled the room.
+      continue
+    }
 
-    // Aim to double the work each time, so that the last pass takes about half of it.
-    if tried <= 2 * tried_before { rise += rise.ceil_div(2) }
-    tried_before = tried
-    limit = min(limit + rise, highest)
+    if found is not none or limit == highest { return found }
+    limits.go_on(budget_before - @budget)
   }
 }
 
-// Takes all but a small share from the budget, and returns how many cells it took.
-fn Search.withhold_most(edit self) -> Int {
-  withheld = max(@budget - @budget / 16 - small_pass, 0)
-  @budget -= withheld
-  withheld
-}
+// Has the next pass stop after this many cells, if the budget lasts that long.
+fn Search.allow(edit self, cells: Int) { @withheld = max(@budget - cells, 0) }
 
 // Every tour costs less. An impossible tour's base can be above its `max_total`.
 fn Search.highest_limit(self) -> Int { max(@max_total - @legs.base, 0) + 1 }
 
-fn Search.lowest_possible(self) -> Int {
+// Returns the bound for the whole tour, in units that can count as far as that.
+fn Search.lowest_possible(edit self) -> Int {
+  proved require @is_ready()
+  claim @is_ready() and @legs == old @legs
+
+  loop {
+    invariant @is_ready() and @legs == old @legs
+
+    lowest = @lowest_bound()
+    if lowest == @highest_limit() or lowest >> @bounds.shift < ceiling { return lowest }
+    @coarsen(lowest)
+  }
+}
+
+fn Search.lowest_bound(self) -> Int {
   last = @legs.size - 1
-  var lowest = no_way
+  var lowest = @highest_limit()
   for pick in 0..@legs.calendar.picks(last) {
     least = @bounds.on(last, pick).row(@legs.cities(), 0)
     subsets.each_member(@legs.free_on(last, pick), (_, city) => {
@@ -126,7 +133,7 @@ fn Search.lowest_possible(self) -> Int {
 fn Search.route_within(edit self, limit: Int) -> Route? {
   proved require @is_ready()
   claim @legs == old @legs
-  claim if succeeds { @is_ready() }
+  claim @is_ready()
   claim if succeeds and result is some(route) { route.is_cheapest(@legs) }
   claim if succeeds and result is none { none_is_within(@legs, limit) }
 
@@ -223,7 +230,7 @@ pub fn Search.constraints(edit self, best: Route?) -> List<Constraint> {
   }
 
   // With no tour to beat, no cell is ruled out by its cost, so this is either quick or hopeless.
-  if best is none { _ = @withhold_most() }
+  @allow(if best is none { @budget / 16 + pace.small_pass } else { @budget })
   minimum = best.map(route => route.cents - @legs.base)
   limit = minimum else @highest_limit()
   @layer.restart(@legs)
@@ -291,9 +298,10 @@ fn Search.advance(edit self, concert: Int, moves: Moves, limit: Int, room: Int) 
     steps.push(Step { legs: @legs, bounds: @bounds, concert, pick, moves, limit })
   }
 
-  if not @layer.advance(steps, @blocks_per_range, edit @budget, room - @bounds.bytes()) {
-    fail Ineffective {}
-  }
+  var allowed = @budget - @withheld
+  is_made = @layer.advance(steps, @blocks_per_range, edit allowed, room - @bounds.bytes())
+  @budget = allowed + @withheld
+  if not is_made { fail Ineffective {} }
 
   proof frontier.next_layer(steps, later, @layer.cells(), @legs, concert, moves, limit)
 }

@@ -104,6 +104,20 @@ test "a tour can need a journey that costs far more than the rest" {
   expect search.cheapest()?.order == model.cheapest(plan)?.order
 }
 
+test "the limit doesn't overshoot when a tour costs far more than its typical fares" {
+  var plan = samples.on_a_map(24, u64(each(0..3)))
+  flight = tour.Journey { cost: each(150_000, 300_000, 999_999), hours: 1 }
+  for city in 1..24 {
+    plan.journeys[0][city] = [flight]
+    plan.journeys[city][0] = [flight]
+  }
+
+  plan.halls[0][0] = :booked("opera")
+  plan.halls[0][23] = :booked("opera")
+  var search = Search(Fares.of(plan), 3_000_000, plenty, 1)
+  expect search.cheapest() is not none
+}
+
 test "the largest fares don't overflow" (seed: u64) {
   most = fares.max_typical - 1
   unit = each(most, most / 4, most / 999, 100 * tour.max_cost / 999)

@@ -5,6 +5,7 @@ import ./fares { Fares }
 import ./full_table
 import ./itinerary { Itinerary, Priced }
 import ./nights
+import ./pace
 import ./pruned { Route, Search }
 import ./rivals
 import ./together { Together }
@@ -218,7 +219,7 @@ fn Effort.new(plan: Tour, legs: Fares, room: Int, blocks_per_range: Int) -> Effo
 // time than that does, which limits what's lost by giving up. Otherwise only memory stops it.
 fn Effort.budget(self, legs: Fares) -> Int {
   if @is_last_resort { return Int.max_value() }
-  (pruned.small_pass + (1 << legs.size)) * legs.calendar.link_count() / legs.size
+  (pace.small_pass + (1 << legs.size)) * legs.calendar.link_count() / legs.size
 }
 
 fn checked(plan: Tour, route: Route, all_free: Bool = false) -> Itinerary {
