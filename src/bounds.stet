@@ -262,7 +262,8 @@ inline fn arrive(
     kind = links[pick] else continue
     spec fewer = arrivals
     free = legs.free_on(concert - 1, earlier)
-    travel(legs, marks, concert, free, kinds[kind], before[earlier], edit arrivals)
+    movable = legs.movable_on(concert - 1, earlier)
+    travel(legs, marks, concert, free, movable, kinds[kind], before[earlier], edit arrivals)
     prove every done in 0..earlier { group.are_next(concert, done, pick, before, arrivals) } by {
       are_still_next(group, concert, done, pick, before, fewer, arrivals)
     }
@@ -271,12 +272,14 @@ inline fn arrive(
   proof next_arrivals_hold(group, concert, pick, before, arrivals)
 }
 
-// Adds the walks from one night of the concert before, on which `free_halls` are free.
+// Adds the walks from one night of the concert before, on which `free_halls` are free, and
+// the bookings of `movable` may be moved.
 pub inline fn travel(
   legs: Fares,
   marks: [Item],
   concert: Int,
   free_halls: Subset,
+  movable: Subset,
   leg: Departures,
   before: [Arrivals],
   edit arrivals: [Arrivals],
@@ -284,17 +287,17 @@ pub inline fn travel(
   proved require marks.size <= landmarks.max_per_group, 1 <= concert < legs.size
   proved require arrivals.size <= 1 << 17
   claim every index, next in arrivals {
-    is_next(next, legs, marks, concert, free_halls, leg, before, index)
+    is_next(next, legs, marks, concert, free_halls, movable, leg, before, index)
   }
 
   claim every index, next in arrivals { next.are_within((old arrivals)[index]) }
 
   may_repeat = legs.calendar.picks(concert - 1) > 1
   free = Origins(free_halls, marks)
-  booked = Origins(legs.cities() ^ free_halls, marks)
+  booked = Origins(movable, marks)
   for index, edit arrival in arrivals {
     invariant every done in 0..index {
-      is_next(arrivals[done], legs, marks, concert, free_halls, leg, before, done)
+      is_next(arrivals[done], legs, marks, concert, free_halls, movable, leg, before, done)
     }
 
     code = index & ((1 << marks.size) - 1)

@@ -5,7 +5,7 @@ import ./calendar { Calendar, Terms }
 import ./nights
 import ./rivals { Rival, no_clash }
 import ./subsets { Count, Item, Subset, max_items }
-import ./tour { Hours, Journey, Tour }
+import ./tour { Constraint, Hours, Journey, Tour }
 
 // This is more than any tour costs, and small enough to add to one.
 pub const no_way = 1 << 62
@@ -19,12 +19,13 @@ pub type Price = Int where 0 <= it <= no_way
 pub type Fares {
   pub readonly size: Count,
   pub readonly calendar: Calendar,
-  pub readonly free: List<Subset>,    // The cities whose halls are free, by date.
-  pub readonly prices: List<Prices>,  // By the kind of leg.
-  pub readonly base: Int = 0,         // What every tour costs on top of its legs.
+  pub readonly free: List<Subset>,     // The cities whose halls are free, by date.
+  pub readonly movable: List<Subset>,  // Those whose bookings may be moved, by date.
+  pub readonly prices: List<Prices>,   // By the kind of leg.
+  pub readonly base: Int = 0,          // What every tour costs on top of its legs.
 }
   claim @size >= 1 and @calendar.nights.size == @size
-  claim @prices.size == @calendar.terms.size + 1
+  claim @prices.size == @calendar.terms.size + 1 and @movable.size == @free.size
   claim every choices in @calendar.nights {
     every night in choices { night.date < @free.size }
   }
@@ -39,6 +40,10 @@ pub spec fn Fares.is_free(self, city: Item, date: Int) -> Bool {
   0 <= date < @free.size and subsets.has(@free[date], city)
 }
 
+pub spec fn Fares.is_movable(self, city: Item, date: Int) -> Bool {
+  0 <= date < @movable.size and subsets.has(@movable[date], city)
+}
+
 // They have the tour's nights and bookings, and the cost of each journey that it would take.
 pub spec fn Fares.are_of(self, plan: Tour) -> Bool {
   opaque
@@ -47,7 +52,10 @@ pub spec fn Fares.are_of(self, plan: Tour) -> Bool {
     and @free.size == plan.dates.size
     and @calendar.is_of(plan)
     and (every date in 0..plan.dates.size {
-      every city in 0..@size { @is_free(city, date) == rivals.is_free(plan, city, date) }
+      every city in 0..@size {
+        @is_free(city, date) == rivals.is_free(plan, city, date)
+          and @is_movable(city, date) != @is_free(city, date)
+      }
     })
     and every kind, prices in @prices {
       every from in 0..@size {
@@ -87,6 +95,7 @@ pub spec fn Fares.allow(self, rival: Rival) -> Bool {
 
   rival.plays_each_once(@size) and no_clash <= rival.clash < @size and every concert in 0..@size {
     @is_free(rival.city(concert), rival.date(concert)) == (concert != rival.clash)
+      and (concert != rival.clash or @is_movable(rival.city(concert), rival.date(concert)))
       and @leg(rival, concert) != no_way
   }
 }
@@ -120,7 +129,8 @@ pub fn Fares.of(plan: Tour) -> Fares {
   var prices = dates.terms.map(terms => prices_within(plan, terms))
   prices.push(ending_prices(size))
   free = List.filled_by(plan.dates.size, date => free_cities(plan, date))
-  Fares { size, calendar: dates, free, prices }
+  movable = free.map(cities => subsets.first_items(size) & ~cities)
+  Fares { size, calendar: dates, free, movable, prices }
 }
 
 fn prices_within(plan: Tour, terms: Terms) -> Prices {
@@ -190,11 +200,24 @@ pub fn Fares.bytes(self) -> Int {
 }
 
 pub fn Fares.without_bookings(self) -> Fares {
-  Fares { ..self, free: List.filled(@free.size, @cities()) }
+  Fares {
+    ..self,
+    free: List.filled(@free.size, @cities()),
+    movable: List.filled(@free.size, u32(0)),
+  }
+}
+
+// Rules out the tours that move any of these bookings.
+pub fn Fares.leave_in_place(edit self, bookings: [Constraint]) {
+  for booking in bookings { @movable[booking.date] &= ~subsets.only(booking.city) }
 }
 
 pub inline fn Fares.free_on(self, concert: Int, pick: Int) -> Subset {
   @free[@calendar.date(concert, pick)]
+}
+
+pub inline fn Fares.movable_on(self, concert: Int, pick: Int) -> Subset {
+  @movable[@calendar.date(concert, pick)]
 }
 
 // What it costs to end the tour in a city.

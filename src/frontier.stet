@@ -202,6 +202,7 @@ inline fn Step.origins(self, cells: [Finish]) -> [Subset; block_size] {
 
   links = @legs.calendar.kinds[@concert][@pick]
   free = @legs.free_on(@concert, @pick)
+  movable = @legs.movable_on(@concert, @pick)
   tonight = @bounds.on(@concert, @pick)
   var origins = [u32(0); block_size]
   for position, cell in cells {
@@ -211,7 +212,7 @@ inline fn Step.origins(self, cells: [Finish]) -> [Subset; block_size] {
     fare = @bounds.fares_to[kind][cell.city]
     slack = walks.in_units(@limit - cell.cents, @bounds.shift)
     affordable = masks.bitmask_x32(city => least[city].saturating_add(fare[city]) <= slack)
-    origins[position] = affordable & cell.opening & (free | (u32.max_value() * u32(moves)))
+    origins[position] = affordable & cell.opening & (free | (movable * u32(moves)))
     prove every city in 0..@legs.size {
       @is_mark(cell, city, subsets.has(origins[position], city))
     } by {

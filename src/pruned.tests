@@ -60,6 +60,17 @@ test "on these drawn tours, it tells which are impossible" {
   expect search.cheapest()?.order == model.cheapest(plan)?.order
 }
 
+test "a booking that's left in place isn't priced, and changes no other's total" (seed: u64) {
+  plan = samples.with_rest(samples.on_a_map(7, seed), each(0, 2), seed)
+  all = full_table.solve(plan).constraints
+  var rng = random.new(seed), legs = Fares.of(plan)
+  left = all.filter(_ => rng.below(2) == 0)
+  legs.leave_in_place(left)
+  var search = Search(legs, plenty, plenty, 1)
+  route = search.cheapest()
+  expect search.constraints(route) == all.filter(booking => not left.has(booking))
+}
+
 test "it gives up when its budget is spent" {
   var search = Search(Fares.of(samples.connected(8, (_, _) => 10)), 1000, plenty, 1)
   expect search.cheapest() fails Ineffective {}

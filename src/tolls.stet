@@ -137,7 +137,8 @@ inline fn Course.arrive(
   for earlier, links in @legs.calendar.kinds[concert - 1] {
     kind = links[pick] else continue
     free = @legs.free_on(concert - 1, earlier)
-    bounds.travel(@legs, @anchors, concert, free, @kinds[kind], before[earlier], edit arrivals)
+    (movable, leg) = (@legs.movable_on(concert - 1, earlier), @kinds[kind])
+    bounds.travel(@legs, @anchors, concert, free, movable, leg, before[earlier], edit arrivals)
   }
 }
 

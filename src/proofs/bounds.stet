@@ -109,6 +109,7 @@ spec fn is_next(
   marks: [Item],
   concert: Int,
   free: Subset,
+  movable: Subset,
   leg: Departures,
   before: [Arrivals],
   index: Int,
@@ -120,8 +121,7 @@ spec fn is_next(
   code = index & ((1 << marks.size) - 1)
   not (marks.size - (legs.size - concert) <= code.count_ones() <= concert)
     or (has_walks(next, origins_of(free, marks), marks, before, index, leg)
-      and (index == code
-        or has_walks(next, origins_of(legs.cities() ^ free, marks), marks, before, code, leg)))
+      and (index == code or has_walks(next, origins_of(movable, marks), marks, before, code, leg)))
 }
 
 spec fn are_rows(rows: [Row], arrivals: [Arrivals], marks: [Item]) -> Bool {
@@ -317,13 +317,15 @@ spec fn Group.are_next(
   opaque
 
   leg = @leg(concert - 1, earlier, pick) else return true
-  free = @legs.free.get(@legs.calendar.night(concert - 1, earlier).date) else return false
+  date = @legs.calendar.night(concert - 1, earlier).date
+  free = @legs.free.get(date) else return false
+  movable = @legs.movable.get(date) else return false
   @is_valid()
     and 1 <= concert < @legs.size
     and 0 <= earlier < before.size
     and arrivals.size == slot_count(@marks, @max_moves)
     and every index, next in arrivals {
-      is_next(next, @legs, @marks, concert, free, leg, before[earlier], index)
+      is_next(next, @legs, @marks, concert, free, movable, leg, before[earlier], index)
     }
 }
 
@@ -340,11 +342,12 @@ proof fn are_still_next(
   require every index, next in arrivals { next.are_within(fewer[index]) }
   claim group.are_next(concert, earlier, pick, before, arrivals)
 
-  legs = group.legs
+  (legs, date) = (group.legs, group.legs.calendar.night(concert - 1, earlier).date)
   if group.leg(concert - 1, earlier, pick) is some(leg)
-      and legs.free.get(legs.calendar.night(concert - 1, earlier).date) is some(free) {
+      and legs.free.get(date) is some(free)
+      and legs.movable.get(date) is some(movable) {
     prove every index, next in arrivals {
-      is_next(next, legs, group.marks, concert, free, leg, before[earlier], index)
+      is_next(next, legs, group.marks, concert, free, movable, leg, before[earlier], index)
     } by {
       is_still_next(
         next,
@@ -353,6 +356,7 @@ proof fn are_still_next(
         group.marks,
         concert,
         free,
+        movable,
         leg,
         before[earlier],
         index,
@@ -368,13 +372,15 @@ proof fn is_still_next(
   marks: [Item],
   concert: Int,
   free: Subset,
+  movable: Subset,
   leg: Departures,
   before: [Arrivals],
   index: Int,
 ) {
   require 1 <= concert < legs.size, marks.size <= landmarks.max_per_group, 0 <= index < 1 << 17
-  require is_next(fewer, legs, marks, concert, free, leg, before, index), next.are_within(fewer)
-  claim is_next(next, legs, marks, concert, free, leg, before, index)
+  require is_next(fewer, legs, marks, concert, free, movable, leg, before, index),
+    next.are_within(fewer)
+  claim is_next(next, legs, marks, concert, free, movable, leg, before, index)
 }
 
 proof fn next_arrival_holds(
@@ -405,14 +411,15 @@ proof fn next_arrival_holds(
   index = slot(marks, moves, rival.opening(concert))
   if concert > 1 { rivals.cities_differ(rival, legs.size, concert - 2, concert) }
   if group.leg(concert - 1, earlier, pick) is some(leg)
-      and legs.free.get(rival.date(concert - 1)) is some(free) {
+      and legs.free.get(rival.date(concert - 1)) is some(free)
+      and legs.movable.get(rival.date(concert - 1)) is some(movable) {
     before = nightly[earlier]
     prove group.arrivals_hold(before, concert - 1, earlier)
     prove arrivals.size == slot_count(marks, group.max_moves)
-    prove is_next(arrivals[index], legs, marks, concert, free, leg, before, index)
+    prove is_next(arrivals[index], legs, marks, concert, free, movable, leg, before, index)
     prove subsets.has(free, from) == (rival.clash != concert - 1)
     if rival.clash == concert - 1 {
-      walk_is_added(arrivals[index], legs.cities() ^ free, marks, before, leg, 0, played, from)
+      walk_is_added(arrivals[index], movable, marks, before, leg, 0, played, from)
       prove group.arrival_holds(before, concert - 1, rival, 0)
     } else {
       walk_is_added(arrivals[index], free, marks, before, leg, moves, played, from)

@@ -33,6 +33,7 @@ pub spec fn Finish.is_ending(self, legs: Fares, concert: Int, ending: Rival) -> 
     and (ending.clash == no_clash or concert <= ending.clash < legs.size)
     and every later in concert..legs.size {
       legs.is_free(ending.city(later), ending.date(later)) == (later != ending.clash)
+        and (later != ending.clash or legs.is_movable(ending.city(later), ending.date(later)))
         and legs.leg(ending, later) != no_way
     }
 }

@@ -40,6 +40,7 @@ proof fn same_verdict(legs: Fares, plan: Tour, rival: Rival) {
 spec fn is_alike(legs: Fares, plan: Tour, rival: Rival, concert: Int) -> Bool {
   (city, date) = (rival.city(concert), rival.date(concert))
   legs.is_free(city, date) == rivals.is_free(plan, city, date)
+    and legs.is_movable(city, date) != legs.is_free(city, date)
     and legs.leg(rival, concert)
       == if concert == legs.size - 1 { 0 } else { rival.leg(plan, concert) }
 }
@@ -94,6 +95,7 @@ spec fn Cuts.suit(self, dates: Calendar) -> Bool {
 spec fn Fares.are_tolled(self, before: Fares, tolls: [Int; max_items], cuts: Cuts) -> Bool {
   @size == before.size
     and @free == before.free
+    and @movable == before.movable
     and @calendar == before.calendar
     and @prices.size == before.prices.size
     and cuts.suit(@calendar)

@@ -25,7 +25,8 @@ spec fn Step.booking(self, later: Finish, city: Item) -> Int {
 spec fn Step.may_precede(self, later: Finish, city: Item) -> Bool {
   @legs.calendar.link(@concert, @pick, later.pick) is not none
     and subsets.has(later.opening, city)
-    and (@legs.is_free(city, @date()) or @moves_left(later) == 1)
+    and (@legs.is_free(city, @date())
+      or (@legs.is_movable(city, @date()) and @moves_left(later) == 1))
 }
 
 spec fn Step.can_afford(self, later: Finish, city: Item) -> Bool {
