@@ -290,6 +290,16 @@ pub fn Fares.add_tolls(edit self, tolls: [Int; max_items]) {
   proof tolls_keep_totals(self, before, tolls, cuts)
 }
 
+// Takes the tolls off again, so that new ones don't pile up on them.
+pub fn Fares.remove_tolls(edit self) {
+  claim @agree_with(old self)
+
+  // Ending the tour costs just a city's tolls, less a cut that's the same for all.
+  var refunds = [0; max_items]
+  for city in 0..@size { refunds[city] = -@ending(city) }
+  @add_tolls(refunds)
+}
+
 // What's taken off the fares of each kind, and so off the leg after each concert.
 data Cuts { by_kind: List<Int>, by_concert: List<Int> }
 

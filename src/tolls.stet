@@ -5,7 +5,7 @@
 //
 // Tolls can't make up for a city that's overseas, or whose hall is seldom or never free. Such a
 // city becomes an anchor, which every walk has to play exactly once.
-import ./bounds
+import ./bounds { Moves }
 import ./fares { Fares, no_way }
 import ./subsets { Item, Subset, max_items }
 import ./walks { Arrivals, Departures, Row, ceiling }
@@ -21,8 +21,8 @@ const momentum: F32 = 0.7
 const max_drift: F32 = 1.5
 const max_anchors = 3
 
-// Returns the anchors.
-pub fn balance(edit legs: Fares) -> Subset {
+// Sets the tolls for tours that may move this many bookings, and returns the anchors.
+pub fn balance(edit legs: Fares, moves: Moves = 0) -> Subset {
   claim legs.agree_with(old legs)
 
   // Start by making each city's cheapest departure cost the same.
@@ -36,17 +36,23 @@ pub fn balance(edit legs: Fares) -> Subset {
 
   typical = legs.typical()
   shift = walks.shift_for(4 * legs.size * typical)
-  (units, anchors) = tolls_and_anchors(legs, walks.departures(legs, shift), F32(typical >> shift))
+  kinds = walks.departures(legs, shift)
+  (units, anchors) = tolls_and_anchors(legs, kinds, moves, F32(typical >> shift))
   for city, edit toll in tolls { toll = Int(units[city]) << shift }
   legs.add_tolls(tolls)
   anchors
 }
 
 // `typical` is a fare in units.
-fn tolls_and_anchors(legs: Fares, kinds: [Departures], typical: F32) -> (Row, Subset) {
+fn tolls_and_anchors(
+  legs: Fares,
+  kinds: [Departures],
+  moves: Moves,
+  typical: F32,
+) -> (Row, Subset) {
   var tolls: Row = [0; max_items], anchors = List<Item>(), anchored: Subset = 0
   loop {
-    course = Course { legs, kinds, anchors }
+    course = Course { legs, kinds, anchors, moves }
     tolls = course.best_tolls(first_stride * typical) else break
     median = Int(tolls[..legs.size].sorted()[legs.size / 2])
     var worst: Item = 0, most = 0
@@ -63,10 +69,11 @@ fn tolls_and_anchors(legs: Fares, kinds: [Departures], typical: F32) -> (Row, Su
   (tolls, anchored)
 }
 
-// What the walks have to keep to. A walk's state has a bit for each anchor that it has played.
-data Course { legs: read Fares, kinds: [Departures], anchors: [Item] }
+// What the walks have to keep to. A walk's state has a bit for each anchor that it has played, and
+// then one that's set if it may have moved a booking.
+data Course { legs: read Fares, kinds: [Departures], anchors: [Item], moves: Moves }
 
-fn Course.states(self) -> Int { 1 << @anchors.size }
+fn Course.states(self) -> Int { (@moves + 1) << @anchors.size }
 
 // Returns the tolls, of those tried, under which the cheapest walk gives the highest bound. Returns
 // none if there's no walk below the ceiling.
@@ -113,6 +120,7 @@ simd fn Course.fill_arrivals(self, tolls: Row, edit arrivals: Table) {
       arrivals[concert][pick].fill(Arrivals.unreachable())
       if concert == 0 {
         arrivals[concert][pick][0] = Arrivals.at_start()
+        arrivals[concert][pick][@moves << @anchors.size] = Arrivals.at_start()
       } else {
         @arrive(concert, pick, arrivals[concert - 1], edit arrivals[concert][pick])
       }
@@ -189,7 +197,11 @@ fn Course.visit_before(self, arrivals: Table, concert: Int, visit: Visit, later:
 
 // Returns none if no walk can come to be in `state` by playing this city on this night.
 inline fn Course.state_before(self, state: Int, concert: Int, pick: Int, city: Item) -> Int? {
-  if not subsets.has(@legs.free_on(concert, pick), city) { return none }
-  used = if @anchors.find(city) is some(position) { 1 << position } else { 0 }
+  var used = if @anchors.find(city) is some(position) { 1 << position } else { 0 }
+  if not subsets.has(@legs.free_on(concert, pick), city) {
+    if not subsets.has(@legs.movable_on(concert, pick), city) { return none }
+    used |= 1 << @anchors.size
+  }
+
   if state & used == used { state ^ used } else { none }
 }

@@ -24,6 +24,11 @@ test "tolls don't change what any order costs" (seed: u64) {
   plain = Fares.of(plan)
   var tolled = copy plain, order = List.filled_by(size, city => city), rng = random.new(seed)
   _ = balance(edit tolled)
+  if each(false, true) {
+    tolled.remove_tolls()
+    _ = balance(edit tolled, moves: 1)
+  }
+
   for _ in 0..20 {
     rng.shuffle(edit order)
     picks = samples.drawn_picks(plain.calendar, edit rng) else panic("there are enough dates")
@@ -31,9 +36,9 @@ test "tolls don't change what any order costs" (seed: u64) {
   }
 }
 
-fn bound(legs: Fares) -> Int {
+fn bound(legs: Fares, moves: Moves = 0) -> Int {
   kinds = walks.departures(legs, 0)
-  course = Course { legs, kinds, anchors: [] }
+  course = Course { legs, kinds, anchors: [], moves }
   var arrivals = course.blank_arrivals()
   course.fill_arrivals([0; max_items], edit arrivals)
   walk = course.cheapest_walk(arrivals) else panic("there's a walk")
@@ -55,6 +60,25 @@ test "they do that with spare dates too" {
   expect bound(legs) == 700
   _ = balance(edit legs)
   expect 4600 <= bound(legs) <= 4637
+}
+
+test "they do that for walks that have to move a booking" {
+  var plan = samples.connected(8, (from, to) => if from < 3 and to < 3 { 1 } else { 10 })
+  date = each(0, 4, 7)
+  for edit row in plan.halls { row[date] = :booked("holiday") }
+  var legs = Fares.of(plan)
+  expect bound(legs, moves: 1) == 700
+  _ = balance(edit legs, moves: 1)
+  expect 4600 <= bound(legs, moves: 1) <= 4637
+}
+
+test "tolls that are removed leave nothing behind" (seed: u64) {
+  var plain = Fares.of(samples.drawn(6, seed, 12.34))
+  var tolled = copy plain
+  _ = balance(edit tolled)
+  tolled.remove_tolls()
+  plain.remove_tolls()
+  expect tolled.prices == plain.prices
 }
 
 test "a city that the walks won't play becomes an anchor" {
