@@ -4,6 +4,8 @@
 // and lower bound come to more than a limit. So it finds every tour within the limit, exactly. The
 // limit starts at the bound for the whole tour, and rises until a pass finds one. If it reaches the
 // most that any tour could cost, and still none is found, the tour is impossible.
+//
+// Bookings are priced by the same passes, over tours that move one of them.
 part proofs/pruned
 
 import ./answers { begins, wins_tie }
@@ -17,7 +19,7 @@ import ./rivals { Rival, no_clash }
 import ./subsets { Item, Subset }
 import ./tolls
 import ./tour { Constraint, Money, Stop, Tour }
-import ./walks { ceiling }
+import ./walks { Shift, ceiling }
 
 // The bounds rule out too little of this tour's table for its budget or its room, as when most
 // orders tie.
@@ -28,6 +30,9 @@ pub data Ineffective {}
 const first_landmarks = 4
 const more_landmarks = 2
 const default_cells_per_code = 192
+
+// Pricing every booking in one pass may take as long as this many setups.
+const one_pass_setups = 32
 
 pub type Search {
   pub readonly legs: Fares,
@@ -52,8 +57,7 @@ pub fn Search.new(take legs: Fares, budget: Int, room: Int, blocks_per_range: In
 
   max_total = legs.max_total()
   anchors = tolls.balance(edit legs)
-  shift = walks.shift_for((legs.size + 8) * legs.typical())
-  first = Bounds(legs, legs.size, per_group, max_moves, shift, anchors)
+  first = Bounds(legs, legs.size, per_group, max_moves, first_shift(legs), anchors)
   Search {
     setup: 32_768 + 128 * legs.calendar.link_count(),
     max_total,
@@ -67,6 +71,8 @@ pub fn Search.new(take legs: Fares, budget: Int, room: Int, blocks_per_range: In
   }
 }
 
+fn first_shift(legs: Fares) -> Shift { walks.shift_for((legs.size + 8) * legs.typical()) }
+
 pub data Route { order: List<Stop>, cents: Int }
 
 // Of the routes that tie, returns the one that has the lower city where they first differ. Returns
@@ -76,7 +82,7 @@ pub fn Search.cheapest(edit self) -> Route? {
   claim @legs == old @legs
   claim if succeeds { @is_ready() and is_best(result, @legs) }
 
-  lowest = @lowest_possible()
+  lowest = @lowest_possible(0)
   highest = @highest_limit()
   var limits = Pace(@legs.typical(), @setup)
   loop {
@@ -104,27 +110,35 @@ fn Search.allow(edit self, cells: Int) { @withheld = max(@budget - cells, 0) }
 fn Search.highest_limit(self) -> Int { max(@max_total - @legs.base, 0) + 1 }
 
 // Returns the bound for the whole tour, in units that can count as far as that.
-fn Search.lowest_possible(edit self) -> Int {
+fn Search.lowest_possible(edit self, moves: Moves) -> Int {
   proved require @is_ready()
   claim @is_ready() and @legs == old @legs
 
   loop {
     invariant @is_ready() and @legs == old @legs
 
-    lowest = @lowest_bound()
+    lowest = @lowest_bound(moves)
     if lowest == @highest_limit() or lowest >> @bounds.shift < ceiling { return lowest }
     @coarsen(lowest)
   }
 }
 
-fn Search.lowest_bound(self) -> Int {
+fn Search.lowest_bound(self, moves: Moves) -> Int {
   last = @legs.size - 1
   var lowest = @highest_limit()
   for pick in 0..@legs.calendar.picks(last) {
-    least = @bounds.on(last, pick).row(@legs.cities(), 0)
-    subsets.each_member(@legs.free_on(last, pick), (_, city) => {
-      lowest = min(lowest, (Int(least[city]) << @bounds.shift) + @legs.ending(city))
-    })
+    for earlier_moves in 0..=moves {
+      least = @bounds.on(last, pick).row(@legs.cities(), earlier_moves)
+      halls = if earlier_moves < moves {
+        @legs.movable_on(last, pick)
+      } else {
+        @legs.free_on(last, pick)
+      }
+
+      subsets.each_member(halls, (_, city) => {
+        lowest = min(lowest, (Int(least[city]) << @bounds.shift) + @legs.ending(city))
+      })
+    }
   }
 
   lowest
@@ -214,8 +228,7 @@ fn fare_between(legs: Fares, concert: Int, from: Finish, to: Finish) -> Int? {
 }
 
 // Returns each booking that alone stands in the way of a tour that's cheaper than the best route,
-// or of any tour if there's none. Call it last, since it may leave bounds for only the first
-// concerts.
+// or of any tour if there's none. Call it last, since it uses up the fares and the bounds.
 pub fn Search.constraints(edit self, best: Route?) -> List<Constraint> {
   proved require @is_ready()
   claim if succeeds {
@@ -229,10 +242,69 @@ pub fn Search.constraints(edit self, best: Route?) -> List<Constraint> {
     return []
   }
 
-  // With no tour to beat, no cell is ruled out by its cost, so this is either quick or hopeless.
-  @allow(if best is none { @budget / 16 + pace.small_pass } else { @budget })
-  minimum = best.map(route => route.cents - @legs.base)
-  limit = minimum else @highest_limit()
+  // One pass will do, unless some booking saves so much that very many tours are within the limit.
+  @allow(one_pass_setups * @setup)
+  @savings_below(@goal(best), best) catch Ineffective(_) {
+    if @withheld == 0 { fail Ineffective {} }
+    @savings_in_turn(best)
+  }
+}
+
+// Returns the limit that a tour has to be below, for the booking that it moves to be listed.
+fn Search.goal(self, best: Route?) -> Int {
+  best.map(route => route.cents - @legs.base) else @highest_limit()
+}
+
+// Prices the costliest bookings first, under a rising limit. Each that's priced is then left in
+// place, so no pass has to go through the dearer tours that move it.
+fn Search.savings_in_turn(edit self, best: Route?) -> List<Constraint> {
+  var priced = List<Constraint>(), needs_tolls = true, limits = Pace(@legs.typical(), @setup)
+  loop {
+    @start_again(needs_tolls)
+    needs_tolls = false
+    (lowest, goal) = (@lowest_possible(1), @goal(best))
+    limit = limits.next_limit(@legs.base + lowest, @legs.base + goal) - @legs.base
+    @coarsen(limit)
+    budget_before = @budget
+    @allow(limits.allowance(@budget))
+    found = @savings_below(limit, best) catch Ineffective(_) {
+      if not limits.fall_back() { fail Ineffective {} }
+      continue
+    }
+
+    // Each pass has a setup too, so the limit should rise quickly while passes take less than that.
+    limits.go_on(max(budget_before - @budget, @setup / 4))
+    priced.extend(found)
+    if limit == goal {
+      return priced.sorted_by(each => (each.total_without, each.date, each.city))
+    }
+
+    @legs.leave_in_place(found)
+    needs_tolls = not found.is_empty()
+  }
+}
+
+// Makes the first bounds again, for the bookings that can still be moved.
+fn Search.start_again(edit self, needs_tolls: Bool) {
+  per_group = min(first_landmarks, @legs.size)
+  @layer = Frontier()
+  if @bytes() + bounds.bytes_to_make(@legs, @legs.size, per_group, 1) > @room {
+    fail Ineffective {}
+  }
+
+  var shift = @bounds.shift
+  if needs_tolls {
+    @legs.remove_tolls()
+    @anchors = tolls.balance(edit @legs, moves: 1)
+    shift = first_shift(@legs)
+  }
+
+  @bounds = Bounds(@legs, @legs.size, per_group, 1, shift, @anchors)
+}
+
+// Returns each booking whose move allows a tour below the limit, which is at most the goal. It may
+// leave bounds for only the first concerts.
+fn Search.savings_below(edit self, limit: Int, best: Route?) -> List<Constraint> {
   @layer.restart(@legs)
   for concert in reverse 0..@legs.size {
     // The bounds only have to hold for the concerts that are left.
@@ -247,6 +319,7 @@ pub fn Search.constraints(edit self, best: Route?) -> List<Constraint> {
 
   tours = @layer.cells().sorted_by(cell => (cell.cents, cell.moved))
   proof sorting_keeps_a_layer(@layer.cells(), tours, @legs, limit)
+  minimum: Int? = if best?.cents == @legs.base + limit { limit } else { none }
   if tours.first_where(cell => cell.moved == no_booking)?.cents != minimum {
     panic("both passes agree on the minimum")
   }

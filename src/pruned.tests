@@ -13,8 +13,12 @@ fn expect_agreement(plan: Tour) {
   route = search.cheapest()
   expect model.cheapest(plan)
     == route.map(found => model.Best { total: Money.units(found.cents), order: found.order })
-  expect search.constraints(route).map(found => (found.total_without, found.date, found.city))
+
+  var in_turn = copy search
+  constraints = search.constraints(route)
+  expect constraints.map(found => (found.total_without, found.date, found.city))
     == model.constraints(plan)
+  expect in_turn.savings_in_turn(route) == constraints
 }
 
 test "it agrees with trying every order, even if there's none" (size: SmallSize, seed: u64) {
@@ -80,6 +84,7 @@ test "in any room, it gives the same answer or gives up, and holds no more" (see
   legs = Fares.of(samples.on_a_map(12, seed))
   var roomy = Search(legs, plenty, plenty, 1)
   roomy.cells_per_code = each(1, default_cells_per_code)
+  if each(false, true) { roomy.setup = 0 }
   var cramped = copy roomy
   best = roomy.cheapest()
   constraints = roomy.constraints(best)
@@ -220,6 +225,23 @@ test "the answers hold with spare dates, when the bounds are sharpened" (
   expected = full_table.solve(plan)
   var search = Search(Fares.of(plan), plenty, plenty, 1)
   search.cells_per_code = each(0, 1)
+  route = search.cheapest()
+  expect route?.order == expected.best?.order
+  expect search.constraints(route) == expected.constraints
+}
+
+test "the answers hold around an obstacle, when passes are stopped at every chance" (
+  spare: FewSpare,
+  seed: u64,
+) {
+  set_time_limit(120s)
+  var plan = samples.on_a_map(9, seed)
+  if spare > 0 { plan = samples.with_rest(plan, spare, seed) }
+  plan = samples.with_obstacle(plan, samples.Obstacle.all[seed % 6], seed)
+  expected = full_table.solve(plan)
+  var search = Search(Fares.of(plan), plenty, plenty, 1)
+  search.setup = 0
+  search.cells_per_code = each(1, default_cells_per_code)
   route = search.cheapest()
   expect route?.order == expected.best?.order
   expect search.constraints(route) == expected.constraints
