@@ -83,3 +83,7 @@ pub spec fn is_moved_by(booking: Constraint, rival: Rival) -> Bool {
     and booking.date == rival.date(rival.clash)
     and booking.city == rival.city(rival.clash)
 }
+
+pub spec fn moves_any(rival: Rival, bookings: [Constraint]) -> Bool {
+  any booking in bookings { is_moved_by(booking, rival) }
+}

@@ -1,6 +1,7 @@
 // A tour reduced to what the search needs: which halls are free, and what each leg costs.
 part proofs/fares
 
+import ./answers
 import ./calendar { Calendar, Terms }
 import ./nights
 import ./rivals { Rival, no_clash }
@@ -120,6 +121,16 @@ pub spec fn Fares.agree_with(self, others: Fares) -> Bool {
   }
 }
 
+// The same, but for the orders that move one of these bookings.
+pub spec fn Fares.leave_out(self, others: Fares, bookings: [Constraint]) -> Bool {
+  opaque
+
+  @size == others.size and every rival: Rival {
+    @allow(rival) == (others.allow(rival) and not answers.moves_any(rival, bookings))
+      and (not @allow(rival) or @base + @cost(rival) == others.base + others.cost(rival))
+  }
+}
+
 pub fn Fares.of(plan: Tour) -> Fares {
   claim result.are_of(plan) and result.base == 0
   claim result.stand_for(plan) by { same_fares_give_same_totals(result, plan) }
@@ -209,7 +220,18 @@ pub fn Fares.without_bookings(self) -> Fares {
 
 // Rules out the tours that move any of these bookings.
 pub fn Fares.leave_in_place(edit self, bookings: [Constraint]) {
-  for booking in bookings { @movable[booking.date] &= ~subsets.only(booking.city) }
+  claim @leave_out(old self, bookings)
+
+  spec before = self
+  var movable = @movable
+  for done, booking in bookings {
+    invariant are_struck_off(movable, @movable, bookings[..done])
+
+    movable[booking.date] &= ~subsets.only(booking.city)
+  }
+
+  @movable = movable
+  proof only_moves_are_lost(self, before, bookings)
 }
 
 pub inline fn Fares.free_on(self, concert: Int, pick: Int) -> Subset {

@@ -112,10 +112,10 @@ fn Search.highest_limit(self) -> Int { max(@max_total - @legs.base, 0) + 1 }
 // Returns the bound for the whole tour, in units that can count as far as that.
 fn Search.lowest_possible(edit self, moves: Moves) -> Int {
   proved require @is_ready()
-  claim @is_ready() and @legs == old @legs
+  claim @is_ready() and @legs == old @legs and @bounds.max_moves == old @bounds.max_moves
 
   loop {
-    invariant @is_ready() and @legs == old @legs
+    invariant @is_ready() and @legs == old @legs and @bounds.max_moves == old @bounds.max_moves
 
     lowest = @lowest_bound(moves)
     if lowest == @highest_limit() or lowest >> @bounds.shift < ceiling { return lowest }
@@ -258,8 +258,19 @@ fn Search.goal(self, best: Route?) -> Int {
 // Prices the costliest bookings first, under a rising limit. Each that's priced is then left in
 // place, so no pass has to go through the dearer tours that move it.
 fn Search.savings_in_turn(edit self, best: Route?) -> List<Constraint> {
+  spec legs = old @legs
+  spec cents = best?.cents else no_way
+  proved require cost_at_most(@legs, @max_total)
+  claim if succeeds {
+    are_savings(result, legs, cents - legs.base) and answers.are_in_order(result)
+  }
+
   var priced = List<Constraint>(), needs_tolls = true, limits = Pace(@legs.typical(), @setup)
   loop {
+    // The fares allow just the tours whose bookings are still to be priced.
+    invariant are_priced(priced, legs, cents) and @legs.leave_out(legs, priced)
+    invariant cost_at_most(legs, @max_total)
+
     @start_again(needs_tolls)
     needs_tolls = false
     (lowest, goal) = (@lowest_possible(1), @goal(best))
@@ -274,18 +285,28 @@ fn Search.savings_in_turn(edit self, best: Route?) -> List<Constraint> {
 
     // Each pass has a setup too, so the limit should rise quickly while passes take less than that.
     limits.go_on(max(budget_before - @budget, @setup / 4))
+    spec earlier = priced
+    spec left = @legs
+    proof more_are_priced(priced, found, left, legs, limit, cents)
     priced.extend(found)
     if limit == goal {
-      return priced.sorted_by(each => (each.total_without, each.date, each.city))
+      sorted = priced.sorted_by(each => (each.total_without, each.date, each.city))
+      proof all_are_priced(sorted, earlier, found, left, legs, cents)
+      return sorted
     }
 
     @legs.leave_in_place(found)
+    proof more_are_left_out(@legs, left, legs, earlier, found)
     needs_tolls = not found.is_empty()
   }
 }
 
 // Makes the first bounds again, for the bookings that can still be moved.
 fn Search.start_again(edit self, needs_tolls: Bool) {
+  claim if succeeds {
+    @legs.agree_with(old @legs) and @bounds.hold(@legs, @legs.size) and @bounds.max_moves == 1
+  }
+
   per_group = min(first_landmarks, @legs.size)
   @layer = Frontier()
   if @bytes() + bounds.bytes_to_make(@legs, @legs.size, per_group, 1) > @room {
@@ -305,6 +326,12 @@ fn Search.start_again(edit self, needs_tolls: Bool) {
 // Returns each booking whose move allows a tour below the limit, which is at most the goal. It may
 // leave bounds for only the first concerts.
 fn Search.savings_below(edit self, limit: Int, best: Route?) -> List<Constraint> {
+  proved require @bounds.hold(@legs, @legs.size), @bounds.max_moves == 1
+  claim @legs == old @legs
+  claim if succeeds {
+    are_savings(result, @legs, limit) and answers.are_in_order(result)
+  }
+
   @layer.restart(@legs)
   for concert in reverse 0..@legs.size {
     // The bounds only have to hold for the concerts that are left.
@@ -382,7 +409,7 @@ fn Search.advance(edit self, concert: Int, moves: Moves, limit: Int, room: Int) 
 // Remakes the bounds in a larger unit, if they can't count as far as the limit.
 fn Search.coarsen(edit self, limit: Int) {
   proved require @is_ready()
-  claim @is_ready()
+  claim @is_ready() and @bounds.max_moves == old @bounds.max_moves
 
   if limit >> @bounds.shift < ceiling { return }
   bytes = bounds.bytes_to_make(@legs, @legs.size, @bounds.marks.per_group, @bounds.max_moves)

@@ -142,6 +142,8 @@ inline fn Course.arrive(
   before: [List<Arrivals>],
   edit arrivals: [Arrivals],
 ) {
+  require 1 <= concert < @legs.size, @anchors.size <= max_anchors, arrivals.size <= 2 << max_anchors
+
   for earlier, links in @legs.calendar.kinds[concert - 1] {
     kind = links[pick] else continue
     free = @legs.free_on(concert - 1, earlier)

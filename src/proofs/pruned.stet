@@ -5,9 +5,13 @@ part of pruned
 pub spec fn Search.is_ready(self) -> Bool {
   @bounds.hold(@legs, @legs.size)
     and (@bounds.max_moves == 1 or every free in @legs.free { free == @legs.cities() })
-    and every rival: Rival {
-      if @legs.allow(rival) { @legs.base + @legs.cost(rival) <= @max_total }
-    }
+    and cost_at_most(@legs, @max_total)
+}
+
+spec fn cost_at_most(legs: Fares, cents: Int) -> Bool {
+  every rival: Rival {
+    if legs.allow(rival) { legs.base + legs.cost(rival) <= cents }
+  }
 }
 
 pub spec fn is_best(best: Route?, legs: Fares) -> Bool {
@@ -170,6 +174,85 @@ spec fn can_be_had(booking: Constraint, legs: Fares) -> Bool {
 pub proof fn savings_are_the_answer(listed: [Constraint], legs: Fares, best: Int, plan: Tour) {
   require are_savings(listed, legs, best - legs.base), legs.stand_for(plan)
   claim answers.are_constraints(plan, best, listed)
+}
+
+// Each booking is listed once, with the least that moving it gives, and that's below `goal`.
+spec fn are_priced(listed: [Constraint], legs: Fares, goal: Int) -> Bool {
+  opaque
+
+  (every rival: Rival {
+    if legs.allow(rival) and answers.moves_any(rival, listed) { lists(listed, legs, rival) }
+  })
+    and (every booking in listed {
+      booking.total_without.units < goal and can_be_had(booking, legs)
+    })
+    and listed.all_distinct(booking => (booking.date, booking.city))
+}
+
+// A pass over the orders that are left prices more of the bookings.
+proof fn more_are_priced(
+  priced: [Constraint],
+  found: [Constraint],
+  left: Fares,
+  legs: Fares,
+  limit: Int,
+  goal: Int,
+) {
+  require are_priced(priced, legs, goal), left.leave_out(legs, priced)
+  require are_savings(found, left, limit), left.base + limit <= goal or cost_at_most(left, goal - 1)
+  claim are_priced(priced + found, legs, goal)
+
+  prove every booking in found {
+    can_be_had(booking, legs)
+      and every earlier in priced { earlier.date != booking.date or earlier.city != booking.city }
+  }
+
+  prove every rival: Rival {
+    if legs.allow(rival) and answers.moves_any(rival, priced + found) {
+      lists(priced + found, legs, rival)
+    }
+  } by {
+    prove lists(priced, legs, rival) or lists(found, legs, rival)
+  }
+}
+
+// No order that's left is below the goal, but for those that move a booking that was just found.
+proof fn all_are_priced(
+  sorted: [Constraint],
+  priced: [Constraint],
+  found: [Constraint],
+  left: Fares,
+  legs: Fares,
+  goal: Int,
+) {
+  require are_priced(priced + found, legs, goal), is_permutation(sorted, priced + found)
+  require left.leave_out(legs, priced), are_savings(found, left, goal - left.base)
+  claim are_savings(sorted, legs, goal - legs.base)
+
+  prove every rival: Rival {
+    if legs.allow(rival) and rival.clash != no_clash and legs.base + legs.cost(rival) < goal {
+      lists(sorted, legs, rival)
+    }
+  } by {
+    prove answers.moves_any(rival, priced) or answers.moves_any(rival, found)
+    prove lists(priced + found, legs, rival)
+  }
+}
+
+proof fn more_are_left_out(
+  fewer: Fares,
+  left: Fares,
+  legs: Fares,
+  priced: [Constraint],
+  found: [Constraint],
+) {
+  require left.leave_out(legs, priced), fewer.leave_out(left, found)
+  claim fewer.leave_out(legs, priced + found)
+
+  prove every rival: Rival {
+    answers.moves_any(rival, priced + found)
+      == (answers.moves_any(rival, priced) or answers.moves_any(rival, found))
+  }
 }
 
 proof fn nothing_to_move(legs: Fares) {
