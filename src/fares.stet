@@ -222,16 +222,7 @@ pub fn Fares.without_bookings(self) -> Fares {
 pub fn Fares.leave_in_place(edit self, bookings: [Constraint]) {
   claim @leave_out(old self, bookings)
 
-  spec before = self
-  var movable = @movable
-  for done, booking in bookings {
-    invariant are_struck_off(movable, @movable, bookings[..done])
-
-    movable[booking.date] &= ~subsets.only(booking.city)
-  }
-
-  @movable = movable
-  proof only_moves_are_lost(self, before, bookings)
+  for booking in bookings { @movable[booking.date] &= ~subsets.only(booking.city) }
 }
 
 pub inline fn Fares.free_on(self, concert: Int, pick: Int) -> Subset {

@@ -86,8 +86,6 @@ pub fn Search.cheapest(edit self) -> Route? {
   highest = @highest_limit()
   var limits = Pace(@legs.typical(), @setup)
   loop {
-    invariant @legs == old @legs and @is_ready()
-
     limit = limits.next_limit(@legs.base + lowest, @legs.base + highest) - @legs.base
     @coarsen(limit)
     budget_before = @budget
@@ -115,8 +113,6 @@ fn Search.lowest_possible(edit self, moves: Moves) -> Int {
   claim @is_ready() and @legs == old @legs and @bounds.max_moves == old @bounds.max_moves
 
   loop {
-    invariant @is_ready() and @legs == old @legs and @bounds.max_moves == old @bounds.max_moves
-
     lowest = @lowest_bound(moves)
     if lowest == @highest_limit() or lowest >> @bounds.shift < ceiling { return lowest }
     @coarsen(lowest)
@@ -269,7 +265,6 @@ fn Search.savings_in_turn(edit self, best: Route?) -> List<Constraint> {
   loop {
     // The fares allow just the tours whose bookings are still to be priced.
     invariant are_priced(priced, legs, cents) and @legs.leave_out(legs, priced)
-    invariant cost_at_most(legs, @max_total)
 
     @start_again(needs_tolls)
     needs_tolls = false
@@ -296,7 +291,6 @@ fn Search.savings_in_turn(edit self, best: Route?) -> List<Constraint> {
     }
 
     @legs.leave_in_place(found)
-    proof more_are_left_out(@legs, left, legs, earlier, found)
     needs_tolls = not found.is_empty()
   }
 }

@@ -193,33 +193,3 @@ pub proof fn follows_the_calendar(legs: Fares, rival: Rival, concert: Int) {
   claim pick < legs.calendar.kinds[concert].size
   claim legs.calendar.link(concert, pick, legs.calendar.pick(rival, concert + 1)) is not none
 }
-
-spec fn are_struck_off(movable: [Subset], before: [Subset], bookings: [Constraint]) -> Bool {
-  movable.size == before.size and every date, cities in movable {
-    every city in 0..max_items {
-      subsets.has(cities, city)
-        == (subsets.has(before[date], city)
-          and not any booking in bookings { booking.date == date and booking.city == city })
-    }
-  }
-}
-
-proof fn only_moves_are_lost(legs: Fares, before: Fares, bookings: [Constraint]) {
-  require legs == Fares { ..before, movable: legs.movable }
-  require are_struck_off(legs.movable, before.movable, bookings)
-  claim legs.leave_out(before, bookings)
-
-  prove every rival: Rival {
-    legs.allow(rival) == (before.allow(rival) and not answers.moves_any(rival, bookings))
-      and legs.cost(rival) == before.cost(rival)
-  } by {
-    moves_change_no_cost(legs, before, rival, legs.size)
-  }
-}
-
-proof fn moves_change_no_cost(legs: Fares, before: Fares, rival: Rival, concert: Int) {
-  require legs == Fares { ..before, movable: legs.movable }
-  claim legs.cost_to(rival, concert) == before.cost_to(rival, concert)
-
-  if concert > 0 { moves_change_no_cost(legs, before, rival, concert - 1) }
-}

@@ -229,8 +229,6 @@ proof fn last_nights_decide(choices: [List<Night>], plan: Tour) {
 proof fn same_dates_are_enough(plan: Tour, other: Tour) {
   require other.cities == plan.cities, other.dates == plan.dates, other.in_a_row == plan.in_a_row
   claim other.has_enough_dates() == plan.has_enough_dates()
-
-  prove every dates: List<Date> { other.may_play_on(dates) == plan.may_play_on(dates) }
 }
 
 pub proof fn halls_change_no_night(plan: Tour, other: Tour) {

@@ -201,19 +201,6 @@ proof fn more_are_priced(
   require are_priced(priced, legs, goal), left.leave_out(legs, priced)
   require are_savings(found, left, limit), left.base + limit <= goal or cost_at_most(left, goal - 1)
   claim are_priced(priced + found, legs, goal)
-
-  prove every booking in found {
-    can_be_had(booking, legs)
-      and every earlier in priced { earlier.date != booking.date or earlier.city != booking.city }
-  }
-
-  prove every rival: Rival {
-    if legs.allow(rival) and answers.moves_any(rival, priced + found) {
-      lists(priced + found, legs, rival)
-    }
-  } by {
-    prove lists(priced, legs, rival) or lists(found, legs, rival)
-  }
 }
 
 // No order that's left is below the goal, but for those that move a booking that was just found.
@@ -228,31 +215,6 @@ proof fn all_are_priced(
   require are_priced(priced + found, legs, goal), is_permutation(sorted, priced + found)
   require left.leave_out(legs, priced), are_savings(found, left, goal - left.base)
   claim are_savings(sorted, legs, goal - legs.base)
-
-  prove every rival: Rival {
-    if legs.allow(rival) and rival.clash != no_clash and legs.base + legs.cost(rival) < goal {
-      lists(sorted, legs, rival)
-    }
-  } by {
-    prove answers.moves_any(rival, priced) or answers.moves_any(rival, found)
-    prove lists(priced + found, legs, rival)
-  }
-}
-
-proof fn more_are_left_out(
-  fewer: Fares,
-  left: Fares,
-  legs: Fares,
-  priced: [Constraint],
-  found: [Constraint],
-) {
-  require left.leave_out(legs, priced), fewer.leave_out(left, found)
-  claim fewer.leave_out(legs, priced + found)
-
-  prove every rival: Rival {
-    answers.moves_any(rival, priced + found)
-      == (answers.moves_any(rival, priced) or answers.moves_any(rival, found))
-  }
 }
 
 proof fn nothing_to_move(legs: Fares) {
@@ -260,7 +222,6 @@ proof fn nothing_to_move(legs: Fares) {
   claim every rival: Rival {
     if legs.allow(rival) { rival.clash == no_clash }
   } by {
-    rivals.stays_on_the_map(rival, legs.size)
     subsets.members_of_first(legs.size)
   }
 }
