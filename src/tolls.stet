@@ -117,12 +117,16 @@ fn Course.blank_arrivals(self) -> Table {
 simd fn Course.fill_arrivals(self, tolls: Row, edit arrivals: Table) {
   for concert in 0..arrivals.size {
     for pick in 0..arrivals[concert].size {
-      arrivals[concert][pick].fill(Arrivals.unreachable())
-      if concert == 0 {
-        arrivals[concert][pick][0] = Arrivals.at_start()
-        arrivals[concert][pick][@moves << @anchors.size] = Arrivals.at_start()
+      if concert > 0 and @states() == 1 {
+        arrivals[concert][pick][0] = @plain_arrivals(concert, pick, arrivals[concert - 1])
       } else {
-        @arrive(concert, pick, arrivals[concert - 1], edit arrivals[concert][pick])
+        arrivals[concert][pick].fill(Arrivals.unreachable())
+        if concert > 0 {
+          @arrive(concert, pick, arrivals[concert - 1], edit arrivals[concert][pick])
+        } else {
+          arrivals[concert][pick][0] = Arrivals.at_start()
+          arrivals[concert][pick][@moves << @anchors.size] = Arrivals.at_start()
+        }
       }
 
       for edit next in arrivals[concert][pick] {
@@ -133,6 +137,23 @@ simd fn Course.fill_arrivals(self, tolls: Row, edit arrivals: Table) {
       }
     }
   }
+}
+
+// This is `arrive` for the usual course, which has one state. That's quicker, since its
+// arrivals stay in registers.
+inline fn Course.plain_arrivals(
+  self,
+  concert: Int,
+  pick: Int,
+  before: [List<Arrivals>],
+) -> Arrivals {
+  var next = Arrivals.unreachable()
+  for earlier, links in @legs.calendar.kinds[concert - 1] {
+    kind = links[pick] else continue
+    next.add_from_each(@legs.free_on(concert - 1, earlier), before[earlier][0], @kinds[kind])
+  }
+
+  next
 }
 
 inline fn Course.arrive(
