@@ -86,8 +86,8 @@ pub fn Frontier.bytes(self, blocks: Int = 0, new_cells: Int = 0) -> Int {
 }
 
 // Becomes the layer for one concert earlier, given a step for each of its nights, and takes the
-// cells that it tried from `budget`. Returns false, and keeps its cells, if that would be more than
-// the budget, or it would hold more than `room` bytes.
+// cells that it tried from `budget`. Returns false, and keeps its cells, if that uses up the
+// budget, or it would hold more than `room` bytes.
 pub fn Frontier.advance(
   edit self,
   steps: [Step],
@@ -149,8 +149,8 @@ fn Frontier.add_night(
   tried = starts[max_items]
   room_for_slots = room - @bytes(block_count, made + tried)
   (largest_slots, all_slots) = slot_bytes(starts)
-  if tried > budget or largest_slots > room_for_slots { return none }
-  budget -= tried
+  budget = max(budget - tried, 0)
+  if budget == 0 or largest_slots > room_for_slots { return none }
 
   // Cities take turns if memory is short, so the number of threads can't decide whether it fits.
   @spare.grow_to(made + tried, blank)

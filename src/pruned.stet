@@ -91,8 +91,7 @@ pub fn Search.cheapest(edit self) -> Route? {
     budget_before = @budget
     @allow(limits.allowance(@budget))
     found = @route_within(limit) catch Ineffective(_) {
-      if not limits.fall_back() { fail Ineffective {} }
-      @layer = Frontier()  // It may have filled the room.
+      @fall_back(edit limits)
       continue
     }
 
@@ -103,6 +102,12 @@ pub fn Search.cheapest(edit self) -> Route? {
 
 // Has the next pass stop after this many cells, if the budget lasts that long.
 fn Search.allow(edit self, cells: Int) { @withheld = max(@budget - cells, 0) }
+
+// Only a pass that was stopped for its cells is tried again. Filling the room takes too long to
+// repeat.
+fn Search.fall_back(self, edit limits: Pace) {
+  if @budget > @withheld or not limits.fall_back() { fail Ineffective {} }
+}
 
 // Every tour costs less. An impossible tour's base can be above its `max_total`.
 fn Search.highest_limit(self) -> Int { max(@max_total - @legs.base, 0) + 1 }
@@ -274,7 +279,7 @@ fn Search.savings_in_turn(edit self, best: Route?) -> List<Constraint> {
     budget_before = @budget
     @allow(limits.allowance(@budget))
     found = @savings_below(limit, best) catch Ineffective(_) {
-      if not limits.fall_back() { fail Ineffective {} }
+      @fall_back(edit limits)
       continue
     }
 

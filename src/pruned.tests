@@ -84,7 +84,7 @@ test "in any room, it gives the same answer or gives up, and holds no more" (see
   legs = Fares.of(samples.on_a_map(12, seed))
   var roomy = Search(legs, plenty, plenty, 1)
   roomy.cells_per_code = each(1, default_cells_per_code)
-  if each(false, true) { roomy.setup = 0 }
+  if each(false, true) { roomy.setup = 1 }
   var cramped = copy roomy
   best = roomy.cheapest()
   constraints = roomy.constraints(best)
@@ -240,7 +240,7 @@ test "the answers hold around an obstacle, when passes are stopped at every chan
   plan = samples.with_obstacle(plan, samples.Obstacle.all[seed % 6], seed)
   expected = full_table.solve(plan)
   var search = Search(Fares.of(plan), plenty, plenty, 1)
-  search.setup = 0
+  search.setup = 1
   search.cells_per_code = each(1, default_cells_per_code)
   route = search.cheapest()
   expect route?.order == expected.best?.order
