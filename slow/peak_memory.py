@@ -14,6 +14,7 @@ import subprocess
 import sys
 import tempfile
 
+IMPOSSIBLE = 1
 TOO_LARGE = 4
 LEAST_LIMIT = 16  # Stet's runtime takes no less.
 
@@ -100,6 +101,23 @@ def spare_dates_outgrow_no_limit(size, prices, dates, threads, signed=0):
     return max(shares) <= 1
 
 
+def pricing_in_turn_outgrows_no_limit(prices, spare, threads):
+    """City 1 is never free, so pricing takes many passes, with new tolls and bounds for each."""
+    write_sheets(30, prices - 1, 1, prices, range(30 + spare))
+    with open("halls.csv") as sheet:
+        rows = [row.replace("free", "taken") if row.startswith("C1,") else row for row in sheet]
+    with open("halls.csv", "w") as sheet:
+        sheet.writelines(rows)
+    shares = []
+    for limit in (int(LEAST_LIMIT * 1.3**step) for step in range(12)):
+        code, peak = run(limit, threads, "--in-a-row", "6" if spare else "30")
+        assert code in (IMPOSSIBLE, TOO_LARGE), code
+        shares.append(peak / limit)
+    tour = f"a hall that's never free, {prices} prices, {spare} spare dates, {threads} threads"
+    print(f"{tour}: at most {max(shares):.0%} of the limit", flush=True)
+    return max(shares) <= 1
+
+
 program = os.path.abspath(sys.argv[1])
 with tempfile.TemporaryDirectory() as folder:
     os.chdir(folder)
@@ -111,4 +129,6 @@ with tempfile.TemporaryDirectory() as folder:
     over += sum(not spare_dates_outgrow_no_limit(*tour) for tour in tours)
     tours = itertools.product([17, 32], [4], [(3, 1), (99, 3)], [16])
     over += sum(not spare_dates_outgrow_no_limit(*tour, signed=3) for tour in tours)
+    tours = itertools.product([4, 20, 1000], [0, 8], [1, 16])
+    over += sum(not pricing_in_turn_outgrows_no_limit(*tour) for tour in tours)
     assert not over, f"{over} tours went over their limits"
