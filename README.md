@@ -132,8 +132,7 @@ part of the cheapest tour. So the search works out a lower bound for the rest of
 cell, and keeps only the cells that could still matter. The answer is still exact.
 [src/pruned.stet](src/pruned.stet) is the place to start reading.
 
-These are typical of the tours in `bench/european_tours.py`, on four cores of an Intel Xeon. A tour
-whose cities lie in tight clusters can take fifty times as long.
+These are typical of the tours in `bench/european_tours.py`, on four cores of an Intel Xeon.
 
 | Cities | Time | On one thread | Memory | With the full table |
 |-:|-:|-:|-:|-:|
@@ -143,10 +142,9 @@ whose cities lie in tight clusters can take fifty times as long.
 Those of 32 cities take about three times as long as those of 26. Of 600 with 29 to 32 cities, none
 took over 100 MB.
 
-The full table is used when the bounds don't rule out enough, as when very many orders tie, or the
-tour is impossible but moving one booking would allow very many. It's also used for fewer than 9
-cities. Its cells take 4 bytes, or 8 if the dearest journeys that might be taken on each leg come to
-over 21 million. That's 15 GB for 28 cities.
+The full table is used when the bounds don't rule out enough, as when very many orders tie. It's also
+used for fewer than 9 cities. Its cells take 4 bytes, or 8 if the dearest journeys that might be
+taken on each leg come to over 21 million. That's 15 GB for 28 cities.
 
 With spare dates, each concert has cells for each date that it could be on, and for how many could
 follow it without a rest ([src/nights.stet](src/nights.stet)). These are the median and the slowest
@@ -159,21 +157,51 @@ of 20 such European tours, on consecutive days, with a third of the halls booked
 | 26 | 38 | 0.07 s, 0.3 s | 0.05 s, 0.15 s | 0.2 s, 1.1 s |
 | 32 | 44 | 0.2 s, 0.9 s | 0.1 s, 0.2 s | 0.8 s, 1.8 s |
 
-So an ordinary tour is practical at any size. One with nearly nine halls in ten booked can take
-seconds, or half a minute and more with a limit of 6 or 10, and at 32 cities may be refused in 4 GB.
-A tour that needs the full table is practical to about 20 cities. On 31 dates, that takes 4 to 5 s
-and up to 0.8 GB with `--in-a-row 3` or no limit. One whose orders all tie took 27 s and 2.4 GB with
-a limit of 6, and was refused in 4 GB with a limit of 10.
-
 Concerts that are ours leave fewer choices, and usually make the search shorter. With from one to all
-of them signed for, such tours took at most 0.3 s at 20 cities on 31 dates, and 0.8 s at 32 on 44.
-But they can make a tour need the full table, as when one has the only date on which another city's
-hall is free. With up to ten signed for, that took 1 to 3 s at 20 cities with `--in-a-row 3` or no
-limit. With a limit of 10 it can take minutes, and be refused in 4 GB.
+of them signed for, such tours took at most 0.3 s at 20 cities on 31 dates. At 32 on 44, nearly all
+took under a second, and the slowest of 2,200 took 4.6 s.
 
+One awkward city or date makes a tour take longer, since its bookings are priced a few at a time.
+These are the median and the slowest of 40 such tours in 4 GB, with no limit or one of up to 10.
+
+| The tour has | 24 to 32 cities, no spare dates | 20 cities on 31 dates |
+|-|-:|-:|
+| one city overseas | 0.04 s, 0.1 s | 0.2 s, 2.2 s |
+| a hall that's never free | 0.05 s, 0.2 s | 0.6 s, 1.1 s |
+| a contract on another hall's only date | 0.07 s, 0.3 s | 0.8 s, 1.6 s |
+| two contracts around a hall's only date | 0.07 s, 0.1 s | 0.2 s, 2.4 s |
+| one date too many on which every hall is shut | 0.07 s, 0.3 s | 0.6 s, 5.6 s |
+| two or three halls with too few dates between them | 0.1 s, 1.2 s | 1.4 s, 4.9 s |
+
+### What can still be slow or refused
+No size of tour is sure to be quick. These are the kinds that are known not to be:
+- **Very many orders tie, or nearly do,** as with flat fares or only a few prices. That takes the
+  full table, which fits in 4 GB up to 26 cities, and then takes up to ten seconds. On 31 dates, it's
+  practical to about 20 cities: 4 to 5 s and up to 0.8 GB with `--in-a-row 3` or no limit, and 27 s
+  and 2.4 GB with a limit of 6. With a limit of 10, it's refused in 4 GB.
+- **The cities lie in clusters that are far apart,** as with several in America and the rest in
+  Europe. From about 26 cities, some such tours take ten seconds or more, and may be refused.
+- **Most halls are booked, or several have only a date or two.** At 26 to 32 cities with spare dates,
+  that can take half a minute and more, and may be refused in 4 GB. Even 20 cities on 31 dates can
+  take over twenty seconds, if four or more halls have too few dates between them.
+- **An awkward city or date, in a tour of 26 to 32 cities with a dozen spare dates.** Most take a few
+  seconds, but with a long limit such as 10, some take twenty or more.
+- **A journey that has to be taken costs many thousand times the usual fare,** as a stand-in price
+  might. The bounds then can't tell the other fares apart, so it's as if they tied.
+
+### Memory
 Every tour is tried. If its full table wouldn't fit, the search goes on with the cells that it can't
-rule out, and the tour is refused only if those outgrow the memory. Filling 4 GB can take half a
-minute. A refusal has no part of an answer, even if it was only the savings that didn't fit.
+rule out, and the tour is refused only if those outgrow the memory. That can take minutes. A refusal
+has no part of an answer, even if it was only the savings that didn't fit.
+
+It may use most of the machine's memory, or its container's. To allow less, set `STET_MEMORY`:
+
+    $ STET_MEMORY=4G tmp/main halls.csv journeys.csv
+
+The limit doesn't cover reading the sheets. **A lower limit can be faster.** If there's room for the
+full table, a search that's ruling out too little turns to that early, when going on might have been
+quicker. One tour of 26 cities with six different fares took 2.5 s in 20 GB, and 0.2 s in 700 MB. But
+most such tours were refused in 700 MB. A limit never changes an answer.
 
 ## How sure the answer is
 All of this holds with or without spare dates, `--in-a-row` and concerts that are ours, and whichever
@@ -228,8 +256,7 @@ pass is only tested.
 - Which list of bookings is chosen when they matter only together, and its order.
 - The limit on threads, the exit codes' numbers, and when a tour is refused for memory.
 
-That a search stays within the memory is only measured, by slow/peak_memory.py. The memory for
-reading the sheets isn't limited.
+That a search stays within the memory is only measured, by slow/peak_memory.py.
 
 The printed rows are compared with trying every order for up to 6 cities, and each table's answer
 for up to 7. The two tables are compared for 8 to 13 cities and one tour of 26, and the bounds are
@@ -247,3 +274,8 @@ With concerts that are ours, the same comparisons are made for up to 5 cities, a
 for 9 to 12. At 20 cities on 31 dates, with 1 to 20 of them, the itinerary is compared with a run in
 which those halls are booked on every other date. At 32 on 44, some savings are compared with runs
 that free them, and the whole output across 1 to 16 real threads.
+
+With one awkward city or date, the two tables are compared for 9 cities. Pricing the bookings a few
+at a time is compared with trying every order for up to 7. At 30 cities on 30 dates and 20 on 31,
+test/obstacles.py holds such tours to ten seconds in 4 GB, and compares some of their totals with
+runs that free the booking.
