@@ -106,8 +106,8 @@ gets a line on standard error, even if the tour is impossible or refused:
 Both files are CSV, with commas, in UTF-8.
 
 - **[Halls](examples/halls.csv)** has a column for each date, in order, and a row for each city.
-  There must be as many dates as cities, or up to 12 more. A cell says `free` or `ours`, in any case,
-  or else names the booking.
+  There may be up to 32 cities, and there must be as many dates, or up to 12 more. A cell says `free`
+  or `ours`, in any case, or else names the booking.
   **Any other text is a booking,** even `yes`, `available`, `ours?` or a misspelled `fre`.
 - **[Journeys](examples/journeys.csv)** has the columns `from`, `to`, `cost` and `hours`, and
   optionally `by`. A row goes one way, and a journey that isn't listed can't be made. If two cities

@@ -1,4 +1,4 @@
-// What makes an answer the right one: rules 4 to 7 of NOTES.md, as the searches claim them.
+// What makes an answer the right one: rules 6 to 8 of NOTES.md, as the searches claim them.
 part proofs/answers
 
 import ./rivals { Rival, no_clash }

@@ -16,8 +16,8 @@ pub type Itinerary {
 }
   claim @total == @legs.sum(leg => leg.cost)
 
-// Rules 1 to 3, 10 and 11 of NOTES.md, and the choice of each journey. An itinerary that was made
-// with `all_free`, or for another tour, can't be shown to keep them.
+// Rules 1 to 5 of NOTES.md, and the choice of each journey. An itinerary that was made with
+// `all_free`, or for another tour, can't be shown to keep them.
 pub spec fn Itinerary.keeps_rules(self, plan: Tour) -> Bool {
   opaque
 

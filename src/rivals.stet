@@ -40,7 +40,7 @@ pub spec fn Rival.plays_each_once(self, size: Int) -> Bool {
   }
 }
 
-// It keeps rules 1 to 3, 10 and 11 of NOTES.md, once the booking at its clash is moved.
+// It keeps rules 1 to 5 of NOTES.md, once the booking at its clash is moved.
 pub spec fn Rival.is_possible(self, plan: Tour) -> Bool {
   opaque
 
@@ -139,8 +139,8 @@ pub proof fn fare_is_the_chosen_journeys(
   }
 }
 
-// Rule 10 of NOTES.md. Every total that's promised is a rival's, so none of them depends on playing
-// too many nights running, whichever bookings are moved.
+// Rules 4 and 10 of NOTES.md. Every total that's promised is a rival's, so none of them depends on
+// playing too many nights running, whichever bookings are moved.
 pub proof fn every_rival_rests(plan: Tour, rival: Rival, moved: [Booking]) {
   require rival.is_possible(plan) or rival.is_possible_without(plan, moved)
   claim plan.may_play_on(rival.schedule(plan.cities.size).map(night => night.date))
@@ -148,7 +148,7 @@ pub proof fn every_rival_rests(plan: Tour, rival: Rival, moved: [Booking]) {
   nights.schedule_keeps_the_limit(rival.schedule(plan.cities.size), plan)
 }
 
-// Rule 11 of NOTES.md. Nor does any of them depend on moving or dropping a concert that's ours.
+// Rules 5 and 10. Nor does any of them depend on moving or dropping a concert that's ours.
 pub proof fn every_rival_keeps_ours(plan: Tour, rival: Rival, moved: [Booking], stop: Stop) {
   require rival.is_possible(plan) or rival.is_possible_without(plan, moved)
   require plan.ours.has(stop)

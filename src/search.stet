@@ -21,7 +21,7 @@ pub data Solution {
   has_enough_dates: Bool = true,  // Some choice of them keeps the limit on concerts in a row.
 }
 
-// Rules 1 to 8, 10 and 11 of NOTES.md.
+// Rules 1 to 10 of NOTES.md.
 pub spec fn Solution.is_right_for(self, plan: Tour) -> Bool {
   itinerary.is_priced(plan, @best, @constraints)
     and itinerary.is_best(plan.without_bookings(), @ideal)
@@ -42,7 +42,7 @@ spec fn Solution.says_what_to_move(self, plan: Tour) -> Bool {
     }
 }
 
-// Rule 11 of NOTES.md, for the itinerary that's printed and the one with every hall free.
+// Rule 5 of NOTES.md, for the itinerary that's printed and the one with every hall free.
 pub proof fn no_contract_is_broken(plan: Tour, solution: Solution, signed: Stop) {
   require solution.is_right_for(plan), plan.ours.has(signed)
   claim if solution.best is some(found) { found.order.has(signed) }

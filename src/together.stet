@@ -9,7 +9,7 @@ import ./tour { Booking, Money, Stop, Tour }
 // `bookings` is in order of date, and `total` is the minimum with just those moved.
 pub data Together { bookings: List<Booking>, total: Money }
 
-// Rule 8 of NOTES.md, where a tour will do if it costs at most `goal` cents.
+// Rule 9 of NOTES.md, where a tour will do if it costs at most `goal` cents.
 pub spec fn Together.is_right_for(self, plan: Tour, goal: Int) -> Bool {
   @total.units <= goal
     and is_minimum(@total.units, plan, @bookings)

@@ -142,7 +142,7 @@ pub spec fn is_listed(bookings: [Booking], city: Int, date: Int) -> Bool {
   any booking in bookings { booking.city == city and booking.date == date }
 }
 
-// Rule 10 of NOTES.md, given each concert's date: any run that would be too long has a gap in it.
+// Rule 4 of NOTES.md, given each concert's date: any run that would be too long has a gap in it.
 pub spec fn Tour.may_play_on(self, dates: [Date]) -> Bool {
   opaque
 
