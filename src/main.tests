@@ -893,6 +893,263 @@ test "a reader that goes away ends the tool with 141" with scenarios {
   })
 }
 
+test "it takes sheets as a spreadsheet saves them" with scenarios {
+  with_tool(() => {
+    halls = [
+      "\u{feff}City,2027-05-01, 2027-05-02,2027-05-04",
+      "\"Halle, Saale\",\"Tosca, revival\", FREE ,free",
+      ",,,",
+      "Zürich,Free,free,free",
+      "",
+      "Lyon,free,free,free",
+    ]
+    journeys = [
+      "Hours,Note,To,From,Cost",
+      "9,\"two coaches",
+      "and a truck\",ZÜRICH,\"halle, saale\",7000",
+      "5.5,, lyon ,Zürich,4500.5",
+      "13,,\"Halle, Saale\",Lyon,9900.00",
+    ]
+    write_file("halls", halls.join("\r\n") + "\r\n")
+    write_file("journeys", journeys.join("\r\n") + "\r\n")
+    expected = """
+      Date        City               Cost  Hours  Allowed  By
+      2027-05-01  Lyon
+      2027-05-02  Zürich         4,500.50    5.5       10
+      2027-05-04  Halle, Saale   7,000.00      9       34
+      Total                     11,500.50
+
+      No booking constrains the tour: it would cost the same with every hall free.
+
+      """
+    expect run_command("halls journeys --reserve 14 --both-ways")
+      == CommandResult { stdout: expected }
+  })
+}
+
+test "a journey may just fit, and of two at one cost the quicker is taken" with scenarios {
+  with_tool(() => {
+    halls = """
+      city,2027-05-01,2027-05-02,2027-05-03
+      Vienna,free,free,free
+      Prague,free,free,free
+      Berlin,free,free,free
+      """
+    journeys = """
+      from,to,cost,hours,by
+      Vienna,Prague,3000.00,9.76,slow coach
+      Vienna,Prague,4200.00,9.75,coach
+      Vienna,Prague,9000.00,3,air
+      Prague,Berlin,4400.00,6,coach
+      Prague,Berlin,4400.00,4.25,train
+      Prague,Berlin,4400.00,4.25,express
+      """
+    write_file("halls", halls)
+    write_file("journeys", journeys)
+    expected = """
+      Date        City        Cost  Hours  Allowed  By
+      2027-05-01  Vienna
+      2027-05-02  Prague  4,200.00   9.75     9.75  coach
+      2027-05-03  Berlin  4,400.00   4.25     9.75  train
+      Total               8,600.00
+
+      No booking constrains the tour: it would cost the same with every hall free.
+
+      """
+    expect run_command("halls journeys --reserve 14.25") == CommandResult { stdout: expected }
+  })
+}
+
+test "three contracts running can't keep a limit of two" with scenarios {
+  with_tool(() => {
+    halls = """
+      city,2027-05-01,2027-05-02,2027-05-03,2027-05-04,2027-05-05
+      Vienna,free,ours,free,free,free
+      Prague,free,free,ours,free,free
+      Berlin,free,free,free,ours,free
+      """
+    journeys = """
+      from,to,cost,hours,by
+      Vienna,Prague,4200.00,4.5,coach
+      Vienna,Berlin,8300.00,9,coach
+      Prague,Berlin,4400.00,4.5,coach
+      """
+    write_file("halls", halls)
+    write_file("journeys", journeys)
+    expect run_command("halls journeys --both-ways --in-a-row 2") == impossible(no_tour_fits)
+  })
+}
+
+test "a city that's ours twice makes the tour impossible, and a near miss still gets its warning"
+    with scenarios {
+  with_tool(() => {
+    halls = """
+      city,2027-05-01,2027-05-02,2027-05-03,2027-05-04
+      Vienna,ours,free,free,ours
+      Prague,free,free,free,free
+      Berlin,free,ours2,free,free
+      """
+    journeys = """
+      from,to,cost,hours,by
+      Vienna,Prague,4200.00,4.5,coach
+      Vienna,Berlin,8300.00,9,coach
+      Prague,Berlin,4400.00,4.5,coach
+      """
+    write_file("halls", halls)
+    write_file("journeys", journeys)
+    expect run_command("halls journeys --both-ways") == CommandResult {
+      ..impossible(no_tour_fits),
+      stderr: warning("Berlin", "2027-05-02", "ours2"),
+    }
+  })
+}
+
+test "with flat fares, ties go by date and city around the bookings and a contract" with scenarios {
+  with_tool(() => {
+    halls = """
+      city,2027-05-01,2027-05-02,2027-05-03,2027-05-04,2027-05-05,2027-05-06,2027-05-07,2027-05-08,2027-05-09,2027-05-10,2027-05-11,2027-05-12,2027-05-13,2027-05-14,2027-05-15
+      Vienna,Opera,Opera,free,free,free,free,free,free,free,free,free,free,free,free,free
+      Prague,free,free,free,free,free,free,free,free,ours,free,free,free,free,free,free
+      Berlin,free,free,free,free,free,free,free,free,free,free,free,free,free,free,free
+      Munich,free,free,free,free,Gala,free,free,free,free,free,free,free,free,free,free
+      Paris,free,free,free,free,free,free,free,free,free,free,free,free,free,free,free
+      Amsterdam,free,free,free,free,free,free,free,free,free,free,free,free,free,free,free
+      Brussels,free,free,free,free,free,free,free,free,free,free,free,free,free,free,free
+      Cologne,free,free,free,free,free,free,free,free,free,free,free,free,free,free,free
+      Hamburg,free,free,free,free,free,free,free,free,free,free,free,free,free,free,free
+      Leipzig,free,free,free,free,free,free,free,free,free,free,free,free,free,free,free
+      Zürich,free,free,free,free,free,free,free,free,free,free,free,free,free,free,free
+      """
+    cities = halls.lines()[1..].map(row => row.cut(',').0)
+    var journeys = "from,to,cost,hours,by"
+    for at, from in cities {
+      for to in cities[at + 1..] { journeys.add("\n{from},{to},5000.00,6,coach") }
+    }
+
+    write_file("halls", halls)
+    write_file("journeys", journeys)
+    expected = """
+      Date        City               Cost  Hours  Allowed  By
+      2027-05-01  Berlin
+      2027-05-02  Munich         5,000.00      6       10  coach
+      2027-05-03  Vienna         5,000.00      6       10  coach
+      2027-05-04  (no concert)
+      2027-05-05  Paris          5,000.00      6       34  coach
+      2027-05-06  Amsterdam      5,000.00      6       10  coach
+      2027-05-07  Brussels       5,000.00      6       10  coach
+      2027-05-08  (no concert)
+      2027-05-09  Prague         5,000.00      6       34  coach
+      2027-05-10  Cologne        5,000.00      6       10  coach
+      2027-05-11  Hamburg        5,000.00      6       10  coach
+      2027-05-12  (no concert)
+      2027-05-13  Leipzig        5,000.00      6       34  coach
+      2027-05-14  Zürich         5,000.00      6       10  coach
+      2027-05-15  (no concert)
+      Total                     50,000.00
+
+      No booking constrains the tour: it would cost the same with every hall free.
+
+      """
+    expect run_command("halls journeys --reserve 14 --both-ways --in-a-row 3 -j 3")
+      == CommandResult { stdout: expected }
+  })
+}
+
+test "a cent is saved among the dearest fares" with scenarios {
+  with_tool(() => {
+    halls = """
+      city,2027-05-01,2027-05-02,2027-05-03,2027-05-04,2027-05-05,2027-05-06,2027-05-07,2027-05-08,2027-05-09
+      Vienna,free,free,Opera,Opera,free,free,free,free,free
+      Prague,free,free,Opera,free,free,free,free,free,free
+      Berlin,free,Opera,Opera,Opera,free,free,free,free,free
+      Munich,free,Opera,Opera,free,Opera,free,free,free,Opera
+      Paris,free,free,free,free,free,free,free,free,free
+      Amsterdam,Opera,free,free,free,free,free,free,free,free
+      Brussels,free,free,free,free,free,free,free,free,Opera
+      Cologne,free,free,Opera,free,Opera,free,free,free,free
+      Hamburg,free,free,free,free,free,Opera,free,free,free
+      """
+    journeys = """
+      from,to,cost,hours,by
+      Vienna,Prague,1000000000000000.00,6,air
+      Vienna,Berlin,999999999999999.98,6,air
+      Vienna,Munich,999999999999999.95,6,air
+      Vienna,Paris,1000000000000000.00,6,air
+      Vienna,Amsterdam,999999999999999.99,6,air
+      Vienna,Brussels,999999999999999.95,6,air
+      Vienna,Cologne,1000000000000000.00,6,air
+      Vienna,Hamburg,1000000000000000.00,6,air
+      Prague,Berlin,999999999999999.96,6,air
+      Prague,Munich,999999999999999.95,6,air
+      Prague,Paris,1000000000000000.00,6,air
+      Prague,Amsterdam,999999999999999.98,6,air
+      Prague,Brussels,999999999999999.96,6,air
+      Prague,Cologne,999999999999999.99,6,air
+      Prague,Hamburg,999999999999999.95,6,air
+      Berlin,Munich,1000000000000000.00,6,air
+      Berlin,Paris,999999999999999.96,6,air
+      Berlin,Amsterdam,999999999999999.99,6,air
+      Berlin,Brussels,999999999999999.98,6,air
+      Berlin,Cologne,999999999999999.99,6,air
+      Berlin,Hamburg,999999999999999.99,6,air
+      Munich,Paris,1000000000000000.00,6,air
+      Munich,Amsterdam,999999999999999.97,6,air
+      Munich,Brussels,999999999999999.95,6,air
+      Munich,Cologne,1000000000000000.00,6,air
+      Munich,Hamburg,1000000000000000.00,6,air
+      Paris,Amsterdam,999999999999999.98,6,air
+      Paris,Brussels,999999999999999.98,6,air
+      Paris,Cologne,999999999999999.99,6,air
+      Paris,Hamburg,999999999999999.99,6,air
+      Amsterdam,Brussels,999999999999999.95,6,air
+      Amsterdam,Cologne,1000000000000000.00,6,air
+      Amsterdam,Hamburg,1000000000000000.00,6,air
+      Brussels,Cologne,1000000000000000.00,6,air
+      Brussels,Hamburg,1000000000000000.00,6,air
+      Cologne,Hamburg,1000000000000000.00,6,air
+      """
+    write_file("halls", halls)
+    write_file("journeys", journeys)
+    expected = """
+      Date        City                           Cost  Hours  Allowed  By
+      2027-05-01  Berlin
+      2027-05-02  Paris        999,999,999,999,999.96      6       24  air
+      2027-05-03  Amsterdam    999,999,999,999,999.98      6       24  air
+      2027-05-04  Brussels     999,999,999,999,999.95      6       24  air
+      2027-05-05  Vienna       999,999,999,999,999.95      6       24  air
+      2027-05-06  Munich       999,999,999,999,999.95      6       24  air
+      2027-05-07  Prague       999,999,999,999,999.95      6       24  air
+      2027-05-08  Hamburg      999,999,999,999,999.95      6       24  air
+      2027-05-09  Cologne    1,000,000,000,000,000.00      6       24  air
+      Total                  7,999,999,999,999,999.69
+
+      Moving any one of these bookings would make the tour cheaper:
+      Date        City    Booking                     Total  Saving
+      2027-05-02  Berlin  Opera    7,999,999,999,999,999.68    0.01
+
+      With every hall free, it would cost 7,999,999,999,999,999.68.
+
+      """
+    expect run_command("halls journeys --both-ways") == CommandResult { stdout: expected }
+  })
+}
+
+test "a cost that could be read in two ways, or an empty cell, is refused with its line"
+    with scenarios {
+  with_tool(() => {
+    write_file("halls", "city,2027-05-01,2027-05-02\nVienna,free,free\nPrague,free,free\n")
+    write_file("journeys", "from,to,cost,hours\nVienna,Prague,4200,4.5\nPrague,Vienna,1.500,4.5\n")
+    expect run_command("halls journeys") == refusal(
+      `journeys:3: "1.500" isn't a cost from 0 to 1000000000000000, with at most two decimals`
+    )
+
+    write_file("halls", "city,2027-05-01,2027-05-02\nVienna,free,free\nPrague,free,\n")
+    write_file("journeys", "from,to,cost,hours\nVienna,Prague,4200,4.5\n")
+    expect run_command("halls journeys")
+      == refusal(`halls:3: 2027-05-02 is empty: write "free", or what the hall is booked for`)
+  })
+}
+
 fn write_sheets(plan: Tour) {
   var halls = "city", journeys = "from,to,cost,hours"
   for date in plan.dates { halls.add(",{date}") }
