@@ -10,6 +10,7 @@ import masks
 import parallel
 import cpu/simd512
 import ./bounds { Bounds, Moves }
+import ./budget { Budget, Shortage }
 import ./calendar { Pick }
 import ./fares { Fares, no_way }
 import ./rivals { Rival, no_clash }
@@ -85,18 +86,18 @@ pub fn Frontier.bytes(self, blocks: Int = 0, new_cells: Int = 0) -> Int {
     + max(@blocks.size, blocks) * bytes_per_block
 }
 
-// Becomes the layer for one concert earlier, given a step for each of its nights, and takes the
-// cells that it tried from `budget`. Returns false, and keeps its cells, if that uses up the
-// budget, or it would hold more than `room` bytes.
+// Becomes the layer for one concert earlier, given a step for each of its nights, and pays for the
+// cells that it tries. It fails, and keeps its cells, if it can't pay or would hold more than
+// `room` bytes.
 pub fn Frontier.advance(
   edit self,
   steps: [Step],
   blocks_per_range: Int,
-  edit budget: Int,
+  edit budget: Budget,
   room: Int,
-) -> Bool {
+) {
   proved require every step in steps { step.is_valid() }
-  claim if result { all_make(steps, (old self).cells(), @cells()) }
+  claim if succeeds { all_make(steps, (old self).cells(), @cells()) }
 
   var size: Size = 0
   for done, step in steps {
@@ -104,7 +105,7 @@ pub fn Frontier.advance(
     invariant size <= @spare.size and all_make(steps[..done], @cells(), @spare[..size])
 
     spec made = @spare[..size]
-    count = @add_night(step, size, blocks_per_range, edit budget, room) else return false
+    count = @add_night(step, size, blocks_per_range, edit budget, room)
     proof one_more_night(
       steps,
       done,
@@ -118,7 +119,6 @@ pub fn Frontier.advance(
 
   swap(edit @current, edit @spare)
   @size = size
-  true
 }
 
 // Writes one night's cells after the `made` that the next layer already has, and returns how many.
@@ -127,20 +127,20 @@ fn Frontier.add_night(
   step: Step,
   made: Size,
   blocks_per_range: Int,
-  edit budget: Int,
+  edit budget: Budget,
   room: Int,
-) -> Size? {
+) -> Size {
   proved require step.is_valid(), made <= @spare.size
   claim @size == old @size and @current == old @current
-  claim if result is some(count) {
-    made + count <= @spare.size
+  claim if succeeds {
+    made + result <= @spare.size
       and @spare[..made] == (old @spare)[..made]
-      and step.makes(@cells(), @spare[made..][..count], step.legs.size)
+      and step.makes(@cells(), @spare[made..][..result], step.legs.size)
   }
 
   cells = @current[..@size]
   block_count = cells.size.ceil_div(block_size)
-  if @bytes(block_count) > room { return none }
+  if @bytes(block_count) > room { fail Shortage.room }
   @blocks.grow_to(block_count, [0; max_items])
   step.mark_on_threads(cells, edit @blocks[..block_count], blocks_per_range)
 
@@ -149,8 +149,8 @@ fn Frontier.add_night(
   tried = starts[max_items]
   room_for_slots = room - @bytes(block_count, made + tried)
   (largest_slots, all_slots) = slot_bytes(starts)
-  budget = max(budget - tried, 0)
-  if budget == 0 or largest_slots > room_for_slots { return none }
+  budget.spend(tried)
+  if largest_slots > room_for_slots { fail Shortage.room }
 
   // Cities take turns if memory is short, so the number of threads can't decide whether it fits.
   @spare.grow_to(made + tried, blank)

@@ -3,6 +3,7 @@
 //
 // A pass's work can grow a thousandfold with a small rise in its limit. So one that takes far more
 // than the pass before is stopped, and tried again with a lower limit.
+import ./budget { Shortage }
 
 // Trying this many cells takes too little time to matter.
 pub const small_pass = 4096
@@ -47,9 +48,9 @@ pub fn Pace.go_on(edit self, tried: Int) {
   @tried = tried
 }
 
-// Call this after a pass that was stopped. Returns false if there's no lower limit to try.
-pub fn Pace.fall_back(edit self) -> Bool {
-  if @rise <= @least_rise { return false }
+// Call this after a pass that used up its allowance. It fails if there's no lower limit to try. A
+// pass that filled the room isn't tried again, since that takes too long to repeat.
+pub fn Pace.fall_back(edit self) {
+  if @rise <= @least_rise { fail Shortage.allowance }
   @rise = max(@rise / 3, @least_rise)
-  true
 }

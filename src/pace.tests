@@ -14,7 +14,7 @@ test "the first pass gets a small share of the budget, and has nothing to fall b
   var limits = Pace(typical: 1599, setup: 1000)
   _ = limits.next_limit(5000, plenty)
   expect limits.allowance(1_600_000) == 100_000 + small_pass
-  expect not limits.fall_back()
+  expect limits.fall_back() fails :allowance
 }
 
 test "a pass that's stopped is tried with lower limits, and the lowest gets the whole budget" {
@@ -26,7 +26,8 @@ test "a pass that's stopped is tried with lower limits, and the lowest gets the 
 
   var limit = limits.next_limit(5000, plenty)
   expect limits.allowance(plenty) == 16_000
-  while limits.fall_back() {
+  loop {
+    limits.fall_back() catch :allowance { break }
     lower = limits.next_limit(5000, plenty)
     expect searched < lower < limit
     limit = lower

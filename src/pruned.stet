@@ -10,6 +10,7 @@ part proofs/pruned
 
 import ./answers { begins, wins_tie }
 import ./bounds { Bounds, Moves }
+import ./budget { Budget, Shortage }
 import ./calendar
 import ./fares { Fares, no_way }
 import ./frontier { Finish, Frontier, Step, is_layer, no_booking }
@@ -20,10 +21,6 @@ import ./subsets { Item, Subset }
 import ./tolls
 import ./tour { Constraint, Money, Stop, Tour }
 import ./walks { Shift, ceiling }
-
-// The bounds rule out too little of this tour's table for its budget or its room, as when most
-// orders tie.
-pub data Ineffective {}
 
 // These were chosen by timing. A group gets more landmarks whenever a layer has this many cells for
 // each night and each subset of them.
@@ -40,20 +37,19 @@ pub type Search {
   anchors: Subset,
   bounds: Bounds,
   layer: Frontier,
-  budget: Int,        // How many more cells may be tried.
-  withheld: Int = 0,  // How many of those this pass has to leave.
-  room: Int,          // How many bytes its bounds and layers may hold.
+  budget: Budget,
+  room: Int,  // How many bytes its bounds and layers may hold.
   blocks_per_range: Int,
   cells_per_code: Size = default_cells_per_code,  // Tests lower this, to sharpen small tours.
   setup: Int,  // Trying this many cells takes about as long as making tolls and bounds.
 }
 
-pub fn Search.new(take legs: Fares, budget: Int, room: Int, blocks_per_range: Int) -> Search {
+pub fn Search.new(take legs: Fares, cells: Int, room: Int, blocks_per_range: Int) -> Search {
   claim if succeeds { result.is_ready() and result.legs.agree_with(legs) }
 
   max_moves = Int(legs.free.any(free => free != legs.cities()))
   per_group = min(first_landmarks, legs.size)
-  if bounds.bytes_to_make(legs, legs.size, per_group, max_moves) > room { fail Ineffective {} }
+  if bounds.bytes_to_make(legs, legs.size, per_group, max_moves) > room { fail Shortage.room }
 
   max_total = legs.max_total()
   anchors = tolls.balance(edit legs)
@@ -65,7 +61,7 @@ pub fn Search.new(take legs: Fares, budget: Int, room: Int, blocks_per_range: In
     anchors,
     bounds: first,
     layer: Frontier(),
-    budget,
+    budget: Budget(cells),
     room,
     blocks_per_range,
   }
@@ -88,25 +84,15 @@ pub fn Search.cheapest(edit self) -> Route? {
   loop {
     limit = limits.next_limit(@legs.base + lowest, @legs.base + highest) - @legs.base
     @coarsen(limit)
-    budget_before = @budget
-    @allow(limits.allowance(@budget))
-    found = @route_within(limit) catch Ineffective(_) {
-      @fall_back(edit limits)
+    @budget.begin_pass(limits.allowance(@budget.left))
+    found = @route_within(limit) catch :allowance {
+      limits.fall_back()
       continue
     }
 
     if found is not none or limit == highest { return found }
-    limits.go_on(budget_before - @budget)
+    limits.go_on(@budget.tried)
   }
-}
-
-// Has the next pass stop after this many cells, if the budget lasts that long.
-fn Search.allow(edit self, cells: Int) { @withheld = max(@budget - cells, 0) }
-
-// Only a pass that was stopped for its cells is tried again. Filling the room takes too long to
-// repeat.
-fn Search.fall_back(self, edit limits: Pace) {
-  if @budget > @withheld or not limits.fall_back() { fail Ineffective {} }
 }
 
 // Every tour costs less. An impossible tour's base can be above its `max_total`.
@@ -166,7 +152,7 @@ fn Search.route_within(edit self, limit: Int) -> Route? {
     @advance(concert, 0, limit, room)
     if @layer.size == 0 { return none }
     room -= @layer.size * frontier.bytes_per_cell
-    if @bytes() > room { fail Ineffective {} }
+    if @bytes() > room { fail Shortage.room }
     layers.push(copy @layer.cells())
   }
 
@@ -244,11 +230,13 @@ pub fn Search.constraints(edit self, best: Route?) -> List<Constraint> {
   }
 
   // One pass will do, unless some booking saves so much that very many tours are within the limit.
-  @allow(one_pass_setups * @setup)
-  @savings_below(@goal(best), best) catch Ineffective(_) {
-    if @withheld == 0 { fail Ineffective {} }
-    @savings_in_turn(best)
-  }
+  allowance = one_pass_setups * @setup
+  @budget.begin_pass(allowance)
+  if allowance >= @budget.left { return @savings_below(@goal(best), best) }
+
+  // The budget will outlast that pass. Pricing in turn makes smaller layers, so it may need less
+  // room as well as fewer cells.
+  @savings_below(@goal(best), best) catch Shortage(_) { @savings_in_turn(best) }
 }
 
 // Returns the limit that a tour has to be below, for the booking that it moves to be listed.
@@ -276,15 +264,14 @@ fn Search.savings_in_turn(edit self, best: Route?) -> List<Constraint> {
     (lowest, goal) = (@lowest_possible(1), @goal(best))
     limit = limits.next_limit(@legs.base + lowest, @legs.base + goal) - @legs.base
     @coarsen(limit)
-    budget_before = @budget
-    @allow(limits.allowance(@budget))
-    found = @savings_below(limit, best) catch Ineffective(_) {
-      @fall_back(edit limits)
+    @budget.begin_pass(limits.allowance(@budget.left))
+    found = @savings_below(limit, best) catch :allowance {
+      limits.fall_back()
       continue
     }
 
     // Each pass has a setup too, so the limit should rise quickly while passes take less than that.
-    limits.go_on(max(budget_before - @budget, @setup / 4))
+    limits.go_on(max(@budget.tried, @setup / 4))
     spec earlier = priced
     spec left = @legs
     proof more_are_priced(priced, found, left, legs, limit, cents)
@@ -308,9 +295,7 @@ fn Search.start_again(edit self, needs_tolls: Bool) {
 
   per_group = min(first_landmarks, @legs.size)
   @layer = Frontier()
-  if @bytes() + bounds.bytes_to_make(@legs, @legs.size, per_group, 1) > @room {
-    fail Ineffective {}
-  }
+  if @bytes() + bounds.bytes_to_make(@legs, @legs.size, per_group, 1) > @room { fail Shortage.room }
 
   var shift = @bounds.shift
   if needs_tolls {
@@ -397,11 +382,7 @@ fn Search.advance(edit self, concert: Int, moves: Moves, limit: Int, room: Int) 
     steps.push(Step { legs: @legs, bounds: @bounds, concert, pick, moves, limit })
   }
 
-  var allowed = @budget - @withheld
-  is_made = @layer.advance(steps, @blocks_per_range, edit allowed, room - @bounds.bytes())
-  @budget = allowed + @withheld
-  if not is_made { fail Ineffective {} }
-
+  @layer.advance(steps, @blocks_per_range, edit @budget, room - @bounds.bytes())
   proof frontier.next_layer(steps, later, @layer.cells(), @legs, concert, moves, limit)
 }
 
@@ -412,7 +393,7 @@ fn Search.coarsen(edit self, limit: Int) {
 
   if limit >> @bounds.shift < ceiling { return }
   bytes = bounds.bytes_to_make(@legs, @legs.size, @bounds.marks.per_group, @bounds.max_moves)
-  if @bytes() + bytes > @room { fail Ineffective {} }
+  if @bytes() + bytes > @room { fail Shortage.room }
   shift = walks.shift_for(min(2 * limit, no_way - 1))
   @bounds = Bounds(@legs, @legs.size, @bounds.marks.per_group, @bounds.max_moves, shift, @anchors)
 }
@@ -429,7 +410,7 @@ fn Search.sharpen(edit self, concerts: Int, room: Int) {
 
   // A row of bounds takes about the time and the memory of four cells.
   rows = (landmarks.groups * nights * (@bounds.max_moves + 1)) << per_group
-  if 4 * rows > @budget { return }
+  if 4 * rows > @budget.left { return }
 
   // Half of the room that's left is for the layers to grow in.
   if @bytes() + 2 * bounds.bytes_to_make(@legs, concerts, per_group, @bounds.max_moves) > room {

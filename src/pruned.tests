@@ -77,7 +77,7 @@ test "a booking that's left in place isn't priced, and changes no other's total"
 
 test "it gives up when its budget is spent" {
   var search = Search(Fares.of(samples.connected(8, (_, _) => 10)), 1000, plenty, 1)
-  expect search.cheapest() fails Ineffective {}
+  expect search.cheapest() fails :budget
 }
 
 test "in any room, it gives the same answer or gives up, and holds no more" (seed: u64) {
@@ -93,7 +93,7 @@ test "in any room, it gives the same answer or gives up, and holds no more" (see
   {
     found = (cramped.cheapest(), cramped.constraints(best))
     expect found == (best, constraints)
-  } catch Ineffective(_) {}
+  } catch Shortage(_) {}
 
   expect cramped.bytes() <= cramped.room
 }
@@ -101,13 +101,13 @@ test "in any room, it gives the same answer or gives up, and holds no more" (see
 test "it gives up when its room is full" {
   legs = Fares.of(samples.connected(12, (_, _) => 10))
   var cramped = Search(legs, plenty, 300_000, 1), roomy = Search(legs, plenty, 3_000_000, 1)
-  expect cramped.cheapest() fails Ineffective {}
+  expect cramped.cheapest() fails :room
   expect roomy.cheapest()?.cents == 11_000
 }
 
 test "it gives up at once if there's no room for its first bounds" {
   legs = Fares.of(Tour { ..samples.without_journeys(32, spare: 12), in_a_row: 16 })
-  expect Search(legs, plenty, 8 << 20, 1) fails Ineffective {}
+  expect Search(legs, plenty, 8 << 20, 1) fails :room
 }
 
 test "a tour can need a journey that costs far more than the rest" {

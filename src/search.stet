@@ -1,6 +1,7 @@
 // Solves a tour by Held-Karp: with the pruned table if that works, and otherwise with the full one.
 import parallel
 import ./answers
+import ./budget { Shortage }
 import ./fares { Fares }
 import ./full_table
 import ./itinerary { Itinerary, Priced }
@@ -175,7 +176,7 @@ fn pruned_solve(plan: Tour, take legs: Fares, effort: Effort) -> Priced? {
     constraints = search.constraints(route)
     proof pruned.savings_are_the_answer(constraints, tolled, route?.cents else fares.no_way, plan)
     Priced { best: route.map(found => checked(plan, found)), constraints }
-  } catch pruned.Ineffective(_) {
+  } catch Shortage(_) {
     none
   }
 }
@@ -185,13 +186,11 @@ fn pruned_cheapest(take legs: Fares, effort: Effort) -> Verdict {
   claim if result is :impossible { pruned.is_best(none, legs) }
 
   cells = effort.budget(legs) / 4  // There are no bookings to price.
-  var search = Search(
-    legs, cells, effort.room, effort.blocks_per_range,
-  ) catch pruned.Ineffective(_) {
+  var search = Search(legs, cells, effort.room, effort.blocks_per_range) catch Shortage(_) {
     return :unknown
   }
 
-  best = search.cheapest() catch pruned.Ineffective(_) { return :unknown }
+  best = search.cheapest() catch Shortage(_) { return :unknown }
   if best is some(route) { :found(route) } else { :impossible }
 }
 
