@@ -28,6 +28,12 @@ const first_landmarks = 4
 const more_landmarks = 2
 const default_cells_per_code = 192
 
+// A setup is the work of making tolls and bounds, counted in cells, so that passes can be weighed
+// against it. Some of it is the same for any tour, and the rest grows with the calendar's links,
+// since the walks follow each one. These are rough figures, and no answer depends on them.
+const setup_cells = 32_768
+const setup_cells_per_link = 128
+
 // Pricing every booking in one pass may take as long as this many setups.
 const one_pass_setups = 32
 
@@ -55,7 +61,7 @@ pub fn Search.new(take legs: Fares, cells: Int, room: Int, blocks_per_range: Int
   anchors = tolls.balance(edit legs)
   first = Bounds(legs, legs.size, per_group, max_moves, first_shift(legs), anchors)
   Search {
-    setup: 32_768 + 128 * legs.calendar.link_count(),
+    setup: setup_cells + setup_cells_per_link * legs.calendar.link_count(),
     max_total,
     legs,
     anchors,
@@ -71,8 +77,8 @@ fn first_shift(legs: Fares) -> Shift { walks.shift_for((legs.size + 8) * legs.ty
 
 pub data Route { order: List<Stop>, cents: Int }
 
-// Of the routes that tie, returns the one that has the lower city where they first differ. Returns
-// none if the tour is impossible.
+// Returns none if the tour is impossible. Of the routes that tie, it returns the one that has the
+// earlier date, or else the lower city, at the first concert where they differ.
 pub fn Search.cheapest(edit self) -> Route? {
   proved require @is_ready()
   claim @legs == old @legs
@@ -82,9 +88,7 @@ pub fn Search.cheapest(edit self) -> Route? {
   highest = @highest_limit()
   var limits = Pace(@legs.typical(), @setup)
   loop {
-    limit = limits.next_limit(@legs.base + lowest, @legs.base + highest) - @legs.base
-    @coarsen(limit)
-    @budget.begin_pass(limits.allowance(@budget.left))
+    limit = @begin_pass(edit limits, lowest, highest)
     found = @route_within(limit) catch :allowance {
       limits.fall_back()
       continue
@@ -93,6 +97,19 @@ pub fn Search.cheapest(edit self) -> Route? {
     if found is not none or limit == highest { return found }
     limits.go_on(@budget.tried)
   }
+}
+
+// Raises the limit for the next pass, gets the bounds and the budget ready for it, and returns it.
+// `lowest` is a lower bound on the costs that are sought.
+fn Search.begin_pass(edit self, edit limits: Pace, lowest: Int, highest: Int) -> Int {
+  proved require @is_ready()
+  claim @is_ready() and @legs == old @legs and @bounds.max_moves == old @bounds.max_moves
+  claim if succeeds { result <= highest }
+
+  limit = limits.next_limit(@legs.base + lowest, @legs.base + highest) - @legs.base
+  @coarsen(limit)
+  @budget.begin_pass(limits.allowance(@budget.left))
+  limit
 }
 
 // Every tour costs less. An impossible tour's base can be above its `max_total`.
@@ -262,9 +279,7 @@ fn Search.savings_in_turn(edit self, best: Route?) -> List<Constraint> {
     @start_again(needs_tolls)
     needs_tolls = false
     (lowest, goal) = (@lowest_possible(1), @goal(best))
-    limit = limits.next_limit(@legs.base + lowest, @legs.base + goal) - @legs.base
-    @coarsen(limit)
-    @budget.begin_pass(limits.allowance(@budget.left))
+    limit = @begin_pass(edit limits, lowest, goal)
     found = @savings_below(limit, best) catch :allowance {
       limits.fall_back()
       continue
