@@ -14,19 +14,13 @@ import ./budget { Budget, Shortage }
 import ./calendar
 import ./fares { Fares, no_way }
 import ./frontier { Finish, Frontier, Step, is_layer, no_booking }
-import ./landmarks
+import ./guide { Guide, cost_at_most }
 import ./pace { Pace }
 import ./rivals { Rival, no_clash }
 import ./subsets { Item, Subset }
 import ./tolls
 import ./tour { Constraint, Money, Stop, Tour }
 import ./walks { Shift, ceiling }
-
-// These were chosen by timing. A group gets more landmarks whenever a layer has this many cells for
-// each night and each subset of them.
-const first_landmarks = 4
-const more_landmarks = 2
-const default_cells_per_code = 192
 
 // A setup is the work of making tolls and bounds, counted in cells, so that passes can be weighed
 // against it. Some of it is the same for any tour, and the rest grows with the calendar's links,
@@ -38,34 +32,22 @@ const setup_cells_per_link = 128
 const one_pass_setups = 32
 
 pub type Search {
-  pub readonly legs: Fares,
-  max_total: Int where it < no_way,  // No tour costs more.
-  anchors: Subset,
-  bounds: Bounds,
+  pub readonly guide: Guide,
   layer: Frontier,
   budget: Budget,
   room: Int,  // How many bytes its bounds and layers may hold.
   blocks_per_range: Int,
-  cells_per_code: Size = default_cells_per_code,  // Tests lower this, to sharpen small tours.
-  setup: Int,  // Trying this many cells takes about as long as making tolls and bounds.
+  setup: Int,
 }
 
 pub fn Search.new(take legs: Fares, cells: Int, room: Int, blocks_per_range: Int) -> Search {
-  claim if succeeds { result.is_ready() and result.legs.agree_with(legs) }
+  claim if succeeds {
+    result.guide.is_ready() and result.guide.legs.agree_with(legs)
+  }
 
-  max_moves = Int(legs.free.any(free => free != legs.cities()))
-  per_group = min(first_landmarks, legs.size)
-  if bounds.bytes_to_make(legs, legs.size, per_group, max_moves) > room { fail Shortage.room }
-
-  max_total = legs.max_total()
-  anchors = tolls.balance(edit legs)
-  first = Bounds(legs, legs.size, per_group, max_moves, first_shift(legs), anchors)
   Search {
     setup: setup_cells + setup_cells_per_link * legs.calendar.link_count(),
-    max_total,
-    legs,
-    anchors,
-    bounds: first,
+    guide: Guide(legs, room),
     layer: Frontier(),
     budget: Budget(cells),
     room,
@@ -73,20 +55,18 @@ pub fn Search.new(take legs: Fares, cells: Int, room: Int, blocks_per_range: Int
   }
 }
 
-fn first_shift(legs: Fares) -> Shift { walks.shift_for((legs.size + 8) * legs.typical()) }
-
 pub data Route { order: List<Stop>, cents: Int }
 
 // Returns none if the tour is impossible. Of the routes that tie, it returns the one that has the
 // earlier date, or else the lower city, at the first concert where they differ.
 pub fn Search.cheapest(edit self) -> Route? {
-  proved require @is_ready()
-  claim @legs == old @legs
-  claim if succeeds { @is_ready() and is_best(result, @legs) }
+  proved require @guide.is_ready()
+  claim @guide.legs == old @guide.legs
+  claim if succeeds { @guide.is_ready() and is_best(result, @guide.legs) }
 
-  lowest = @lowest_possible(0)
-  highest = @highest_limit()
-  var limits = Pace(@legs.typical(), @setup)
+  lowest = @guide.lowest_possible(0, @spare())
+  highest = @guide.highest_limit()
+  var limits = Pace(@guide.legs.typical(), @setup)
   loop {
     limit = @begin_pass(edit limits, lowest, highest)
     found = @route_within(limit) catch :allowance {
@@ -102,79 +82,46 @@ pub fn Search.cheapest(edit self) -> Route? {
 // Raises the limit for the next pass, gets the bounds and the budget ready for it, and returns it.
 // `lowest` is a lower bound on the costs that are sought.
 fn Search.begin_pass(edit self, edit limits: Pace, lowest: Int, highest: Int) -> Int {
-  proved require @is_ready()
-  claim @is_ready() and @legs == old @legs and @bounds.max_moves == old @bounds.max_moves
+  proved require @guide.is_ready()
+  claim @guide.is_ready()
+    and @guide.legs == old @guide.legs
+    and @guide.bounds.max_moves == old @guide.bounds.max_moves
   claim if succeeds { result <= highest }
 
-  limit = limits.next_limit(@legs.base + lowest, @legs.base + highest) - @legs.base
-  @coarsen(limit)
+  limit =
+    limits.next_limit(@guide.legs.base + lowest, @guide.legs.base + highest) - @guide.legs.base
+  @guide.coarsen(limit, @spare())
   @budget.begin_pass(limits.allowance(@budget.left))
   limit
 }
 
-// Every tour costs less. An impossible tour's base can be above its `max_total`.
-fn Search.highest_limit(self) -> Int { max(@max_total - @legs.base, 0) + 1 }
-
-// Returns the bound for the whole tour, in units that can count as far as that.
-fn Search.lowest_possible(edit self, moves: Moves) -> Int {
-  proved require @is_ready()
-  claim @is_ready() and @legs == old @legs and @bounds.max_moves == old @bounds.max_moves
-
-  loop {
-    lowest = @lowest_bound(moves)
-    if lowest == @highest_limit() or lowest >> @bounds.shift < ceiling { return lowest }
-    @coarsen(lowest)
-  }
-}
-
-fn Search.lowest_bound(self, moves: Moves) -> Int {
-  last = @legs.size - 1
-  var lowest = @highest_limit()
-  for pick in 0..@legs.calendar.picks(last) {
-    for earlier_moves in 0..=moves {
-      least = @bounds.on(last, pick).row(@legs.cities(), earlier_moves)
-      halls = if earlier_moves < moves {
-        @legs.movable_on(last, pick)
-      } else {
-        @legs.free_on(last, pick)
-      }
-
-      subsets.each_member(halls, (_, city) => {
-        lowest = min(lowest, (Int(least[city]) << @bounds.shift) + @legs.ending(city))
-      })
-    }
-  }
-
-  lowest
-}
-
 fn Search.route_within(edit self, limit: Int) -> Route? {
-  proved require @is_ready()
-  claim @legs == old @legs
-  claim @is_ready()
-  claim if succeeds and result is some(route) { route.is_cheapest(@legs) }
-  claim if succeeds and result is none { none_is_within(@legs, limit) }
+  proved require @guide.is_ready()
+  claim @guide.legs == old @guide.legs
+  claim @guide.is_ready()
+  claim if succeeds and result is some(route) { route.is_cheapest(@guide.legs) }
+  claim if succeeds and result is none { none_is_within(@guide.legs, limit) }
 
-  var layers = List<List<Finish>>(), room = @room
-  @layer.restart(@legs)
-  for concert in reverse 0..@legs.size {
+  var layers = List<List<Finish>>(), kept_bytes = 0
+  @layer.restart(@guide.legs)
+  for concert in reverse 0..@guide.legs.size {
     // The layer has the ending of every tour that's within the limit.
-    invariant is_layer(@layer.cells(), @legs, concert, 0, limit)
-    invariant layers.size == @legs.size - concert
+    invariant is_layer(@layer.cells(), @guide.legs, concert, 0, limit)
+    invariant layers.size == @guide.legs.size - concert
     invariant every done, cells in layers {
-      is_layer(cells, @legs, @legs.size - 1 - done, 0, limit)
+      is_layer(cells, @guide.legs, @guide.legs.size - 1 - done, 0, limit)
     }
 
-    @sharpen(@legs.size, room)
-    @advance(concert, 0, limit, room)
+    @guide.sharpen(@guide.legs.size, @layer.size, @budget, @spare() - kept_bytes)
+    @advance(concert, 0, limit, kept_bytes)
     if @layer.size == 0 { return none }
-    room -= @layer.size * frontier.bytes_per_cell
-    if @bytes() > room { fail Shortage.room }
+    kept_bytes += @layer.size * frontier.bytes_per_cell
+    if kept_bytes > @spare() { fail Shortage.room }
     layers.push(copy @layer.cells())
   }
 
   layers.reverse()
-  read_route(@legs, layers, proof_only(limit))
+  read_route(@guide.legs, layers, proof_only(limit))
 }
 
 // Takes the earliest of the cheapest dates for each concert in turn, and then the lowest city. No
@@ -234,15 +181,15 @@ fn fare_between(legs: Fares, concert: Int, from: Finish, to: Finish) -> Int? {
 // Returns each booking that alone stands in the way of a tour that's cheaper than the best route,
 // or of any tour if there's none. Call it last, since it uses up the fares and the bounds.
 pub fn Search.constraints(edit self, best: Route?) -> List<Constraint> {
-  proved require @is_ready()
+  proved require @guide.is_ready()
   claim if succeeds {
-    are_savings(result, old @legs, (best?.cents else no_way) - old @legs.base)
+    are_savings(result, old @guide.legs, (best?.cents else no_way) - old @guide.legs.base)
   }
 
   claim if succeeds { answers.are_in_order(result) }
 
-  if @bounds.max_moves == 0 {
-    proof nothing_to_move(@legs)
+  if @guide.bounds.max_moves == 0 {
+    proof nothing_to_move(@guide.legs)
     return []
   }
 
@@ -258,27 +205,27 @@ pub fn Search.constraints(edit self, best: Route?) -> List<Constraint> {
 
 // Returns the limit that a tour has to be below, for the booking that it moves to be listed.
 fn Search.goal(self, best: Route?) -> Int {
-  best.map(route => route.cents - @legs.base) else @highest_limit()
+  best.map(route => route.cents - @guide.legs.base) else @guide.highest_limit()
 }
 
 // Prices the costliest bookings first, under a rising limit. Each that's priced is then left in
 // place, so no pass has to go through the dearer tours that move it.
 fn Search.savings_in_turn(edit self, best: Route?) -> List<Constraint> {
-  spec legs = old @legs
+  spec legs = old @guide.legs
   spec cents = best?.cents else no_way
-  proved require cost_at_most(@legs, @max_total)
+  proved require cost_at_most(@guide.legs, @guide.max_total)
   claim if succeeds {
     are_savings(result, legs, cents - legs.base) and answers.are_in_order(result)
   }
 
-  var priced = List<Constraint>(), needs_tolls = true, limits = Pace(@legs.typical(), @setup)
+  var priced = List<Constraint>(), limits = Pace(@guide.legs.typical(), @setup)
   loop {
     // The fares allow just the tours whose bookings are still to be priced.
-    invariant are_priced(priced, legs, cents) and @legs.leave_out(legs, priced)
+    invariant are_priced(priced, legs, cents) and @guide.legs.leave_out(legs, priced)
 
-    @start_again(needs_tolls)
-    needs_tolls = false
-    (lowest, goal) = (@lowest_possible(1), @goal(best))
+    @layer = Frontier()
+    @guide.start_again(@spare())
+    (lowest, goal) = (@guide.lowest_possible(1, @spare()), @goal(best))
     limit = @begin_pass(edit limits, lowest, goal)
     found = @savings_below(limit, best) catch :allowance {
       limits.fall_back()
@@ -288,7 +235,7 @@ fn Search.savings_in_turn(edit self, best: Route?) -> List<Constraint> {
     // Each pass has a setup too, so the limit should rise quickly while passes take less than that.
     limits.go_on(max(@budget.tried, @setup / 4))
     spec earlier = priced
-    spec left = @legs
+    spec left = @guide.legs
     proof more_are_priced(priced, found, left, legs, limit, cents)
     priced.extend(found)
     if limit == goal {
@@ -297,61 +244,42 @@ fn Search.savings_in_turn(edit self, best: Route?) -> List<Constraint> {
       return sorted
     }
 
-    @legs.leave_in_place(found)
-    needs_tolls = not found.is_empty()
+    @guide.leave_in_place(found)
   }
-}
-
-// Makes the first bounds again, for the bookings that can still be moved.
-fn Search.start_again(edit self, needs_tolls: Bool) {
-  claim if succeeds {
-    @legs.agree_with(old @legs) and @bounds.hold(@legs, @legs.size) and @bounds.max_moves == 1
-  }
-
-  per_group = min(first_landmarks, @legs.size)
-  @layer = Frontier()
-  if @bytes() + bounds.bytes_to_make(@legs, @legs.size, per_group, 1) > @room { fail Shortage.room }
-
-  var shift = @bounds.shift
-  if needs_tolls {
-    @legs.remove_tolls()
-    @anchors = tolls.balance(edit @legs, moves: 1)
-    shift = first_shift(@legs)
-  }
-
-  @bounds = Bounds(@legs, @legs.size, per_group, 1, shift, @anchors)
 }
 
 // Returns each booking whose move allows a tour below the limit, which is at most the goal. It may
 // leave bounds for only the first concerts.
 fn Search.savings_below(edit self, limit: Int, best: Route?) -> List<Constraint> {
-  proved require @bounds.hold(@legs, @legs.size), @bounds.max_moves == 1
-  claim @legs == old @legs
+  proved require @guide.bounds.hold(@guide.legs, @guide.legs.size), @guide.bounds.max_moves == 1
+  claim @guide.legs == old @guide.legs
   claim if succeeds {
-    are_savings(result, @legs, limit) and answers.are_in_order(result)
+    are_savings(result, @guide.legs, limit) and answers.are_in_order(result)
   }
 
-  @layer.restart(@legs)
-  for concert in reverse 0..@legs.size {
+  @layer.restart(@guide.legs)
+  for concert in reverse 0..@guide.legs.size {
     // The bounds only have to hold for the concerts that are left.
-    invariant @legs == old @legs and @bounds.hold(@legs, concert) and @bounds.max_moves == 1
+    invariant @guide.legs == old @guide.legs
+      and @guide.bounds.hold(@guide.legs, concert)
+      and @guide.bounds.max_moves == 1
 
     // The layer now has the endings of tours that move one booking too.
-    invariant is_layer(@layer.cells(), @legs, concert, 1, limit)
+    invariant is_layer(@layer.cells(), @guide.legs, concert, 1, limit)
 
-    @sharpen(concert + 1, @room)
-    @advance(concert, 1, limit, @room)
+    @guide.sharpen(concert + 1, @layer.size, @budget, @spare())
+    @advance(concert, 1, limit)
   }
 
   tours = @layer.cells().sorted_by(cell => (cell.cents, cell.moved))
-  proof sorting_keeps_a_layer(@layer.cells(), tours, @legs, limit)
-  minimum: Int? = if best?.cents == @legs.base + limit { limit } else { none }
+  proof sorting_keeps_a_layer(@layer.cells(), tours, @guide.legs, limit)
+  minimum: Int? = if best?.cents == @guide.legs.base + limit { limit } else { none }
   if tours.first_where(cell => cell.moved == no_booking)?.cents != minimum {
     panic("both passes agree on the minimum")
   }
 
-  found = first_of_each_booking(tours, @legs.base, limit)
-  proof firsts_are_savings(found, tours, @legs, limit)
+  found = first_of_each_booking(tours, @guide.legs.base, limit)
+  proof firsts_are_savings(found, tours, @guide.legs, limit)
 
   found
 }
@@ -382,55 +310,23 @@ fn first_of_each_booking(tours: [Finish], base: Int, limit: Int) -> List<Constra
   found
 }
 
-fn Search.bytes(self) -> Int { @bounds.bytes() + @layer.bytes() }
+fn Search.bytes(self) -> Int { @guide.bounds.bytes() + @layer.bytes() }
 
-fn Search.advance(edit self, concert: Int, moves: Moves, limit: Int, room: Int) {
-  proved require 0 <= concert < @legs.size,
-    @bounds.hold(@legs, concert + 1),
-    moves <= @bounds.max_moves
-  proved require is_layer(@layer.cells(), @legs, concert + 1, moves, limit)
-  claim if succeeds { is_layer(@layer.cells(), @legs, concert, moves, limit) }
+fn Search.spare(self) -> Int { @room - @bytes() }
+
+fn Search.advance(edit self, concert: Int, moves: Moves, limit: Int, kept_bytes: Int = 0) {
+  proved require 0 <= concert < @guide.legs.size,
+    @guide.bounds.hold(@guide.legs, concert + 1),
+    moves <= @guide.bounds.max_moves
+  proved require is_layer(@layer.cells(), @guide.legs, concert + 1, moves, limit)
+  claim if succeeds { is_layer(@layer.cells(), @guide.legs, concert, moves, limit) }
 
   spec later = @layer.cells()
   var steps = List<Step>()
-  for pick in 0..@legs.calendar.picks(concert) {
-    steps.push(Step { legs: @legs, bounds: @bounds, concert, pick, moves, limit })
+  for pick in 0..@guide.legs.calendar.picks(concert) {
+    steps.push(Step { legs: @guide.legs, bounds: @guide.bounds, concert, pick, moves, limit })
   }
 
-  @layer.advance(steps, @blocks_per_range, edit @budget, room - @bounds.bytes())
-  proof frontier.next_layer(steps, later, @layer.cells(), @legs, concert, moves, limit)
-}
-
-// Remakes the bounds in a larger unit, if they can't count as far as the limit.
-fn Search.coarsen(edit self, limit: Int) {
-  proved require @is_ready()
-  claim @is_ready() and @bounds.max_moves == old @bounds.max_moves
-
-  if limit >> @bounds.shift < ceiling { return }
-  bytes = bounds.bytes_to_make(@legs, @legs.size, @bounds.marks.per_group, @bounds.max_moves)
-  if @bytes() + bytes > @room { fail Shortage.room }
-  shift = walks.shift_for(min(2 * limit, no_way - 1))
-  @bounds = Bounds(@legs, @legs.size, @bounds.marks.per_group, @bounds.max_moves, shift, @anchors)
-}
-
-// Makes tighter bounds for the first `concerts`, if the layer has grown enough to repay that.
-fn Search.sharpen(edit self, concerts: Int, room: Int) {
-  proved require @bounds.hold(@legs, concerts)
-  claim @bounds.hold(@legs, concerts) and @bounds.max_moves == old @bounds.max_moves
-
-  nights = @legs.calendar.night_count(concerts)
-  if @layer.size * concerts < (@cells_per_code * nights) << @bounds.marks.per_group { return }
-  per_group = @bounds.marks.per_group + more_landmarks
-  if per_group > min(@legs.size, landmarks.max_per_group) { return }
-
-  // A row of bounds takes about the time and the memory of four cells.
-  rows = (landmarks.groups * nights * (@bounds.max_moves + 1)) << per_group
-  if 4 * rows > @budget.left { return }
-
-  // Half of the room that's left is for the layers to grow in.
-  if @bytes() + 2 * bounds.bytes_to_make(@legs, concerts, per_group, @bounds.max_moves) > room {
-    return
-  }
-
-  @bounds = Bounds(@legs, concerts, per_group, @bounds.max_moves, @bounds.shift, @anchors)
+  @layer.advance(steps, @blocks_per_range, edit @budget, @room - kept_bytes - @guide.bounds.bytes())
+  proof frontier.next_layer(steps, later, @layer.cells(), @guide.legs, concert, moves, limit)
 }

@@ -1,5 +1,6 @@
 import random
 import ./full_table
+import ./guide { default_cells_per_code, first_landmarks, more_landmarks }
 import ./model
 import ./samples
 import ./tour { Tour }
@@ -83,7 +84,7 @@ test "it gives up when its budget is spent" {
 test "in any room, it gives the same answer or gives up, and holds no more" (seed: u64) {
   legs = Fares.of(samples.on_a_map(12, seed))
   var roomy = Search(legs, plenty, plenty, 1)
-  roomy.cells_per_code = each(1, default_cells_per_code)
+  roomy.guide.cells_per_code = each(1, default_cells_per_code)
   if each(false, true) { roomy.setup = 1 }
   var cramped = copy roomy
   best = roomy.cheapest()
@@ -154,7 +155,7 @@ test "the answers hold when the bounds are sharpened partway through" {
   route = finder.cheapest()
   expect route?.order == expected.best?.order
   expect pricer.constraints(route) == expected.constraints
-  for search in [finder, pricer] { expect search.bounds.marks.per_group > first_landmarks }
+  for search in [finder, pricer] { expect search.guide.bounds.marks.per_group > first_landmarks }
 }
 
 test "it can use all 32 bits of a subset" {
@@ -199,7 +200,7 @@ test "the answers hold when the bounds are sharpened at every chance" (
 
   expected = full_table.solve(plan)
   var finder = Search(Fares.of(plan), plenty, plenty, 1)
-  finder.cells_per_code = 0
+  finder.guide.cells_per_code = 0
   var pricer = copy finder
   best = expected.best else {
     expect finder.cheapest() is none
@@ -213,8 +214,8 @@ test "the answers hold when the bounds are sharpened at every chance" (
 
   // Each layer sharpens them once at most, so the second time was partway through.
   twice = first_landmarks + 2 * more_landmarks
-  expect finder.bounds.marks.per_group >= twice
-  if plan != plan.without_bookings() { expect pricer.bounds.marks.per_group >= twice }
+  expect finder.guide.bounds.marks.per_group >= twice
+  if plan != plan.without_bookings() { expect pricer.guide.bounds.marks.per_group >= twice }
 }
 
 test "the answers hold with spare dates, when the bounds are sharpened" (
@@ -224,7 +225,7 @@ test "the answers hold with spare dates, when the bounds are sharpened" (
   plan = samples.with_rest(samples.on_a_map(8, seed), spare + 2, seed)
   expected = full_table.solve(plan)
   var search = Search(Fares.of(plan), plenty, plenty, 1)
-  search.cells_per_code = each(0, 1)
+  search.guide.cells_per_code = each(0, 1)
   route = search.cheapest()
   expect route?.order == expected.best?.order
   expect search.constraints(route) == expected.constraints
@@ -241,7 +242,7 @@ test "the answers hold around an obstacle, when passes are stopped at every chan
   expected = full_table.solve(plan)
   var search = Search(Fares.of(plan), plenty, plenty, 1)
   search.setup = 1
-  search.cells_per_code = each(1, default_cells_per_code)
+  search.guide.cells_per_code = each(1, default_cells_per_code)
   route = search.cheapest()
   expect route?.order == expected.best?.order
   expect search.constraints(route) == expected.constraints

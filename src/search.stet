@@ -172,7 +172,7 @@ fn pruned_solve(plan: Tour, take legs: Fares, effort: Effort) -> Priced? {
     cells = effort.budget(legs)
     var search = Search(legs, cells, effort.room, effort.blocks_per_range)
     route = search.cheapest()
-    spec tolled = search.legs
+    spec tolled = search.guide.legs
     constraints = search.constraints(route)
     proof pruned.savings_are_the_answer(constraints, tolled, route?.cents else fares.no_way, plan)
     Priced { best: route.map(found => checked(plan, found)), constraints }

@@ -1,19 +1,5 @@
 part of pruned
 
-// Its bounds hold for every concert, and allow for moving a booking if there is one. No tour
-// costs more than its `max_total`.
-pub spec fn Search.is_ready(self) -> Bool {
-  @bounds.hold(@legs, @legs.size)
-    and (@bounds.max_moves == 1 or every free in @legs.free { free == @legs.cities() })
-    and cost_at_most(@legs, @max_total)
-}
-
-spec fn cost_at_most(legs: Fares, cents: Int) -> Bool {
-  every rival: Rival {
-    if legs.allow(rival) { legs.base + legs.cost(rival) <= cents }
-  }
-}
-
 pub spec fn is_best(best: Route?, legs: Fares) -> Bool {
   match best {
     some(route) => route.is_cheapest(legs)

@@ -1,0 +1,189 @@
+// What tells a pruned search which cells can't matter: the fares with their tolls, and lower bounds
+// on them. The bounds are made again whenever the search needs others.
+//
+// Wherever `spare` is given, it's how many more bytes the search may hold than it does now.
+import ./bounds { Bounds, Moves }
+import ./budget { Budget, Shortage }
+import ./fares { Fares, no_way }
+import ./landmarks { GroupSize }
+import ./rivals { Rival }
+import ./subsets { Subset }
+import ./tolls
+import ./tour { Constraint }
+import ./walks { Shift, ceiling }
+
+// These were chosen by timing. A group gets more landmarks whenever a layer has this many cells for
+// each night and each subset of them.
+pub const first_landmarks = 4
+pub const more_landmarks = 2
+pub const default_cells_per_code = 192
+
+pub type Guide {
+  pub readonly legs: Fares,
+  pub readonly bounds: Bounds,
+  pub readonly max_total: Int where it < no_way,  // No tour costs more.
+  anchors: Subset,
+  // They were set for moving the bookings that are still movable.
+  tolls_suit_pricing: Bool = false,
+  pub cells_per_code: Size = default_cells_per_code,  // Tests lower this, to sharpen small tours.
+}
+
+// Its bounds hold for every concert, and allow for moving a booking if there is one. No tour
+// costs more than its `max_total`.
+pub spec fn Guide.is_ready(self) -> Bool {
+  @bounds.hold(@legs, @legs.size)
+    and (@bounds.max_moves == 1 or every free in @legs.free { free == @legs.cities() })
+    and cost_at_most(@legs, @max_total)
+}
+
+pub spec fn cost_at_most(legs: Fares, cents: Int) -> Bool {
+  every rival: Rival {
+    if legs.allow(rival) { legs.base + legs.cost(rival) <= cents }
+  }
+}
+
+pub fn Guide.new(take legs: Fares, spare: Int) -> Guide {
+  claim if succeeds { result.is_ready() and result.legs.agree_with(legs) }
+
+  max_total = legs.max_total()
+  max_moves = Int(legs.free.any(free => free != legs.cities()))
+  recipe = Recipe.first(legs, max_moves).with_new_tolls(edit legs, 0, spare)
+  Guide { bounds: recipe.make(legs, spare), legs, max_total, anchors: recipe.anchors }
+}
+
+// Makes the first bounds again, for pricing the bookings that can still be moved.
+pub fn Guide.start_again(edit self, spare: Int) {
+  claim if succeeds {
+    @legs.agree_with(old @legs) and @bounds.hold(@legs, @legs.size) and @bounds.max_moves == 1
+  }
+
+  var recipe = Recipe { ..Recipe.first(@legs, 1), shift: @bounds.shift, anchors: @anchors }
+  if not @tolls_suit_pricing {
+    @legs.remove_tolls()
+    recipe = recipe.with_new_tolls(edit @legs, 1, spare)
+    (@anchors, @tolls_suit_pricing) = (recipe.anchors, true)
+  }
+
+  @bounds = recipe.make(@legs, spare)
+}
+
+// Rules out the tours that move any of these bookings.
+pub fn Guide.leave_in_place(edit self, bookings: [Constraint]) {
+  claim @legs.leave_out(old @legs, bookings)
+
+  @legs.leave_in_place(bookings)
+  if not bookings.is_empty() { @tolls_suit_pricing = false }
+}
+
+// Remakes the bounds in a larger unit, if they can't count as far as the limit.
+pub fn Guide.coarsen(edit self, limit: Int, spare: Int) {
+  proved require @is_ready()
+  claim @is_ready() and @bounds.max_moves == old @bounds.max_moves
+
+  if limit >> @bounds.shift < ceiling { return }
+  shift = walks.shift_for(min(2 * limit, no_way - 1))
+  @bounds = Recipe { ..@recipe(), shift }.make(@legs, spare)
+}
+
+// Makes tighter bounds for the first `concerts`, if a layer of this size would repay that, and
+// there's room.
+pub fn Guide.sharpen(edit self, concerts: Int, layer_size: Size, budget: Budget, spare: Int) {
+  proved require @bounds.hold(@legs, concerts)
+  claim @bounds.hold(@legs, concerts) and @bounds.max_moves == old @bounds.max_moves
+
+  nights = @legs.calendar.night_count(concerts)
+  if layer_size * concerts < (@cells_per_code * nights) << @bounds.marks.per_group { return }
+  per_group = @bounds.marks.per_group + more_landmarks
+  if per_group > min(@legs.size, landmarks.max_per_group) { return }
+
+  // A row of bounds takes about the time and the memory of four cells.
+  rows = (landmarks.groups * nights * (@bounds.max_moves + 1)) << per_group
+  if 4 * rows > budget.left { return }
+
+  // Half of the room that's left is for the layers to grow in.
+  @bounds = Recipe { ..@recipe(), concerts, per_group }.make(@legs, spare / 2) catch :room {
+    return
+  }
+}
+
+// Every tour costs less. An impossible tour's base can be above its `max_total`.
+pub fn Guide.highest_limit(self) -> Int { max(@max_total - @legs.base, 0) + 1 }
+
+// Returns the bound for the whole tour, in units that can count as far as that.
+pub fn Guide.lowest_possible(edit self, moves: Moves, spare: Int) -> Int {
+  proved require @is_ready()
+  claim @is_ready() and @legs == old @legs and @bounds.max_moves == old @bounds.max_moves
+
+  loop {
+    lowest = @lowest_bound(moves)
+    if lowest == @highest_limit() or lowest >> @bounds.shift < ceiling { return lowest }
+    @coarsen(lowest, spare)
+  }
+}
+
+fn Guide.lowest_bound(self, moves: Moves) -> Int {
+  last = @legs.size - 1
+  var lowest = @highest_limit()
+  for pick in 0..@legs.calendar.picks(last) {
+    for earlier_moves in 0..=moves {
+      least = @bounds.on(last, pick).row(@legs.cities(), earlier_moves)
+      halls = if earlier_moves < moves {
+        @legs.movable_on(last, pick)
+      } else {
+        @legs.free_on(last, pick)
+      }
+
+      subsets.each_member(halls, (_, city) => {
+        lowest = min(lowest, (Int(least[city]) << @bounds.shift) + @legs.ending(city))
+      })
+    }
+  }
+
+  lowest
+}
+
+// What a set of bounds is made from, besides the fares. The last two depend on the tolls.
+data Recipe {
+  concerts: Int,
+  per_group: GroupSize,
+  max_moves: Moves,
+  shift: Shift = 0,
+  anchors: Subset = 0,
+}
+
+fn Recipe.first(legs: Fares, max_moves: Moves) -> Recipe {
+  Recipe { concerts: legs.size, per_group: min(first_landmarks, legs.size), max_moves }
+}
+
+// This would make bounds like the present ones, for the whole tour.
+fn Guide.recipe(self) -> Recipe {
+  Recipe {
+    concerts: @legs.size,
+    per_group: @bounds.marks.per_group,
+    max_moves: @bounds.max_moves,
+    shift: @bounds.shift,
+    anchors: @anchors,
+  }
+}
+
+// Sets tolls for the tours that may move this many bookings, and returns the recipe to suit them.
+fn Recipe.with_new_tolls(self, edit legs: Fares, moves: Moves, spare: Int) -> Recipe {
+  claim if succeeds { legs.agree_with(old legs) }
+
+  @check_room(legs, spare)  // Setting the tolls takes memory too, though less than the bounds.
+  anchors = tolls.balance(edit legs, moves)
+  Recipe { ..self, anchors, shift: walks.shift_for((legs.size + 8) * legs.typical()) }
+}
+
+fn Recipe.make(self, legs: Fares, spare: Int) -> Bounds {
+  claim if succeeds {
+    result.hold(legs, @concerts) and result.max_moves == @max_moves
+  }
+
+  @check_room(legs, spare)
+  Bounds(legs, @concerts, @per_group, @max_moves, @shift, @anchors)
+}
+
+fn Recipe.check_room(self, legs: Fares, spare: Int) {
+  if bounds.bytes_to_make(legs, @concerts, @per_group, @max_moves) > spare { fail Shortage.room }
+}
