@@ -1,9 +1,12 @@
 import random
+import ./budget { Shortage }
 import ./full_table
 import ./guide { default_cells_per_code, first_landmarks, more_landmarks }
 import ./model
+import ./routes { Route }
 import ./samples
-import ./tour { Tour }
+import ./savings
+import ./tour { Constraint, Money, Tour }
 
 type SmallSize = Int where 1 <= it <= 7
 
@@ -11,15 +14,15 @@ const plenty = 1 << 30
 
 fn expect_agreement(plan: Tour) {
   var search = Search(Fares.of(plan), plenty, plenty, 1)
-  route = search.cheapest()
+  route = routes.cheapest(edit search)
   expect model.cheapest(plan)
     == route.map(found => model.Best { total: Money.units(found.cents), order: found.order })
 
   var in_turn = copy search
-  constraints = search.constraints(route)
+  constraints = savings.constraints(edit search, route)
   expect constraints.map(found => (found.total_without, found.date, found.city))
     == model.constraints(plan)
-  expect in_turn.savings_in_turn(route) == constraints
+  expect savings.in_turn(edit in_turn, route) == constraints
 }
 
 test "it agrees with trying every order, even if there's none" (size: SmallSize, seed: u64) {
@@ -62,7 +65,7 @@ test "it still agrees when many journeys are missing" (size: SmallSize, seed: u6
 test "on these drawn tours, it tells which are impossible" {
   plan = samples.drawn(6, u64(each(0..60)), 12.34)
   var search = Search(Fares.of(plan), plenty, plenty, 1)
-  expect search.cheapest()?.order == model.cheapest(plan)?.order
+  expect routes.cheapest(edit search)?.order == model.cheapest(plan)?.order
 }
 
 test "a booking that's left in place isn't priced, and changes no other's total" (seed: u64) {
@@ -72,13 +75,13 @@ test "a booking that's left in place isn't priced, and changes no other's total"
   left = all.filter(_ => rng.below(2) == 0)
   legs.leave_in_place(left)
   var search = Search(legs, plenty, plenty, 1)
-  route = search.cheapest()
-  expect search.constraints(route) == all.filter(booking => not left.has(booking))
+  route = routes.cheapest(edit search)
+  expect savings.constraints(edit search, route) == all.filter(booking => not left.has(booking))
 }
 
 test "it gives up when its budget is spent" {
   var search = Search(Fares.of(samples.connected(8, (_, _) => 10)), 1000, plenty, 1)
-  expect search.cheapest() fails :budget
+  expect routes.cheapest(edit search) fails :budget
 }
 
 test "in any room, it gives the same answer or gives up, and holds no more" (seed: u64) {
@@ -87,12 +90,12 @@ test "in any room, it gives the same answer or gives up, and holds no more" (see
   roomy.guide.cells_per_code = each(1, default_cells_per_code)
   if each(false, true) { roomy.setup = 1 }
   var cramped = copy roomy
-  best = roomy.cheapest()
-  constraints = roomy.constraints(best)
+  best = routes.cheapest(edit roomy)
+  constraints = savings.constraints(edit roomy, best)
 
   cramped.room = cramped.bytes() + (1 << each(8, 12, 15, 18, 20))
   {
-    found = (cramped.cheapest(), cramped.constraints(best))
+    found = (routes.cheapest(edit cramped), savings.constraints(edit cramped, best))
     expect found == (best, constraints)
   } catch Shortage(_) {}
 
@@ -102,8 +105,8 @@ test "in any room, it gives the same answer or gives up, and holds no more" (see
 test "it gives up when its room is full" {
   legs = Fares.of(samples.connected(12, (_, _) => 10))
   var cramped = Search(legs, plenty, 300_000, 1), roomy = Search(legs, plenty, 3_000_000, 1)
-  expect cramped.cheapest() fails :room
-  expect roomy.cheapest()?.cents == 11_000
+  expect routes.cheapest(edit cramped) fails :room
+  expect routes.cheapest(edit roomy)?.cents == 11_000
 }
 
 test "it gives up at once if there's no room for its first bounds" {
@@ -118,7 +121,7 @@ test "a tour can need a journey that costs far more than the rest" {
 
   plan.halls[0][0] = :booked("opera")
   var search = Search(Fares.of(plan), plenty, plenty, 1)
-  expect search.cheapest()?.order == model.cheapest(plan)?.order
+  expect routes.cheapest(edit search)?.order == model.cheapest(plan)?.order
 }
 
 test "the limit doesn't overshoot when a tour costs far more than its typical fares" {
@@ -132,7 +135,7 @@ test "the limit doesn't overshoot when a tour costs far more than its typical fa
   plan.halls[0][0] = :booked("opera")
   plan.halls[0][23] = :booked("opera")
   var search = Search(Fares.of(plan), 3_000_000, plenty, 1)
-  expect search.cheapest() is not none
+  expect routes.cheapest(edit search) is not none
 }
 
 test "the largest fares don't overflow" (seed: u64) {
@@ -152,9 +155,9 @@ test "the answers hold when the bounds are sharpened partway through" {
   expect expected.constraints.size == 2
 
   var finder = Search(Fares.of(plan), plenty, plenty, 3), pricer = copy finder
-  route = finder.cheapest()
+  route = routes.cheapest(edit finder)
   expect route?.order == expected.best?.order
-  expect pricer.constraints(route) == expected.constraints
+  expect savings.constraints(edit pricer, route) == expected.constraints
   for search in [finder, pricer] { expect search.guide.bounds.marks.per_group > first_landmarks }
 }
 
@@ -167,9 +170,10 @@ test "it can use all 32 bits of a subset" {
 
   plan.halls[31][31] = :booked("opera")
   var search = Search(Fares.of(plan), plenty, plenty, 1)
-  route = search.cheapest()
+  route = routes.cheapest(edit search)
   expect route?.order == samples.daily(List.filled_by(32, concert => (61 - concert) % 32))
-  expect search.constraints(route) == [Constraint { city: 31, date: 31, total_without: 35.65 }]
+  expect savings.constraints(edit search, route)
+    == [Constraint { city: 31, date: 31, total_without: 35.65 }]
 }
 
 test "a tour's tolls alone can show that it's impossible" {
@@ -183,7 +187,7 @@ test "a tour's tolls alone can show that it's impossible" {
   plan.dates[5] = samples.day(6)
   plan.journeys[0][1] = [tour.Journey { cost: 0, hours: 30 }, tour.Journey { cost: 100, hours: 1 }]
   var search = Search(Fares.of(plan), plenty, plenty, 1)
-  expect search.cheapest() is none
+  expect routes.cheapest(edit search) is none
 }
 
 type MediumSize = Int where 8 <= it <= 10
@@ -203,14 +207,14 @@ test "the answers hold when the bounds are sharpened at every chance" (
   finder.guide.cells_per_code = 0
   var pricer = copy finder
   best = expected.best else {
-    expect finder.cheapest() is none
-    expect pricer.constraints(none) == expected.constraints
+    expect routes.cheapest(edit finder) is none
+    expect savings.constraints(edit pricer, none) == expected.constraints
     return
   }
 
-  route = finder.cheapest()
+  route = routes.cheapest(edit finder)
   expect route == Route { order: best.order, cents: best.total.units }
-  expect pricer.constraints(route) == expected.constraints
+  expect savings.constraints(edit pricer, route) == expected.constraints
 
   // Each layer sharpens them once at most, so the second time was partway through.
   twice = first_landmarks + 2 * more_landmarks
@@ -226,9 +230,9 @@ test "the answers hold with spare dates, when the bounds are sharpened" (
   expected = full_table.solve(plan)
   var search = Search(Fares.of(plan), plenty, plenty, 1)
   search.guide.cells_per_code = each(0, 1)
-  route = search.cheapest()
+  route = routes.cheapest(edit search)
   expect route?.order == expected.best?.order
-  expect search.constraints(route) == expected.constraints
+  expect savings.constraints(edit search, route) == expected.constraints
 }
 
 test "the answers hold around an obstacle, when passes are stopped at every chance" (
@@ -243,9 +247,9 @@ test "the answers hold around an obstacle, when passes are stopped at every chan
   var search = Search(Fares.of(plan), plenty, plenty, 1)
   search.setup = 1
   search.guide.cells_per_code = each(1, default_cells_per_code)
-  route = search.cheapest()
+  route = routes.cheapest(edit search)
   expect route?.order == expected.best?.order
-  expect search.constraints(route) == expected.constraints
+  expect savings.constraints(edit search, route) == expected.constraints
 }
 
 test "32 cities can have the dearest fare on nearly every leg" {
@@ -260,7 +264,7 @@ test "32 cities can have the dearest fare on nearly every leg" {
 
   plan.halls[5][5] = :booked("opera")
   var search = Search(Fares.of(plan), plenty, plenty, 1)
-  expect search.cheapest() is none
-  expect search.constraints(none)
+  expect routes.cheapest(edit search) is none
+  expect savings.constraints(edit search, none)
     == [Constraint { city: 5, date: 5, total_without: Money.units(3100 * tour.max_cost) }]
 }

@@ -7,8 +7,10 @@ import ./full_table
 import ./itinerary { Itinerary, Priced }
 import ./nights
 import ./pace
-import ./pruned { Route, Search }
+import ./pruned { Search }
 import ./rivals
+import ./routes { Route }
+import ./savings
 import ./together { Together }
 import ./tour { Constraint, Stop, Tour }
 
@@ -171,10 +173,10 @@ fn pruned_solve(plan: Tour, take legs: Fares, effort: Effort) -> Priced? {
   {
     cells = effort.budget(legs)
     var search = Search(legs, cells, effort.room, effort.blocks_per_range)
-    route = search.cheapest()
+    route = routes.cheapest(edit search)
     spec tolled = search.guide.legs
-    constraints = search.constraints(route)
-    proof pruned.savings_are_the_answer(constraints, tolled, route?.cents else fares.no_way, plan)
+    constraints = savings.constraints(edit search, route)
+    proof savings.are_the_answer(constraints, tolled, route?.cents else fares.no_way, plan)
     Priced { best: route.map(found => checked(plan, found)), constraints }
   } catch Shortage(_) {
     none
@@ -183,14 +185,14 @@ fn pruned_solve(plan: Tour, take legs: Fares, effort: Effort) -> Priced? {
 
 fn pruned_cheapest(take legs: Fares, effort: Effort) -> Verdict {
   claim if result is :found(route) { route.is_cheapest(legs) }
-  claim if result is :impossible { pruned.is_best(none, legs) }
+  claim if result is :impossible { routes.is_best(none, legs) }
 
   cells = effort.budget(legs) / 4  // There are no bookings to price.
   var search = Search(legs, cells, effort.room, effort.blocks_per_range) catch Shortage(_) {
     return :unknown
   }
 
-  best = search.cheapest() catch Shortage(_) { return :unknown }
+  best = routes.cheapest(edit search) catch Shortage(_) { return :unknown }
   if best is some(route) { :found(route) } else { :impossible }
 }
 
