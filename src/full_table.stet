@@ -12,9 +12,9 @@ part proofs/full_table, proofs/meeting, proofs/steps
 
 import ./answers { begins, wins_tie }
 import ./cell { Cell, Narrow, Wide }
-import ./fares { no_way }
+import ./fares { Fares, no_way }
 import ./itinerary { Itinerary, Priced }
-import ./layer { Fares, Layer }
+import ./layer { Layer, StepCosts }
 import ./nights { Night }
 import ./rivals { Rival, no_clash }
 import ./subsets { Item, Subset, max_items }
@@ -80,7 +80,7 @@ fn fits_narrow_cells(plan: Tour) -> Bool {
     journeys_leave_room(plan, Wide.unreachable().number())
   }
 
-  fares.Fares.of(plan).max_total() < cell.narrow_limit
+  Fares.of(plan).max_total() < cell.narrow_limit
 }
 
 fn solve_in<C: Cell + Plain>(plan: Tour, rows_per_range: Int) -> Priced {
@@ -159,11 +159,11 @@ fn Step.next_layer<C: Cell + Plain>(
       continue
     }
 
-    prices = @fares<C>(night, target)
-    var next = layers[pick].next(prices, rows_per_range)
+    costs = @costs<C>(night, target)
+    var next = layers[pick].next(costs, rows_per_range)
     spec alone = next
     if least is some(earlier) { next.lower_to(earlier, rows_per_range) }
-    proof night_is_added(self, next, least, alone, prices, layers, target, pick)
+    proof night_is_added(self, next, least, alone, costs, layers, target, pick)
     least = next
   }
 
@@ -181,10 +181,10 @@ fn Step.links(self, night: Night, target: Night) -> Bool {
 }
 
 // A city whose hall is booked on `night` leads nowhere.
-fn Step.fares<C: Cell + Plain>(self, night: Night, target: Night) -> Fares<C> {
-  claim @are_fares(result, night, target)
+fn Step.costs<C: Cell + Plain>(self, night: Night, target: Night) -> StepCosts<C> {
+  claim @are_costs(result, night, target)
 
-  var prices = [[C.unreachable(); max_items]; max_items]
+  var costs = [[C.unreachable(); max_items]; max_items]
   for city in 0..@plan.cities.size {
     var row = [C.unreachable(); max_items]
     for other in 0..@plan.cities.size {
@@ -203,10 +203,10 @@ fn Step.fares<C: Cell + Plain>(self, night: Night, target: Night) -> Fares<C> {
       }
     }
 
-    prices[city] = row
+    costs[city] = row
   }
 
-  prices
+  costs
 }
 
 fn leg_cents(plan: Tour, concert: Int, night: Night, next: Night, from: City, to: City) -> Int? {

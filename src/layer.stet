@@ -10,7 +10,7 @@ import ./subsets { Count, Item, Subset, max_items, rank_of, size_of }
 
 // What one step costs, by the city that's played and then the city that comes next. The rows have
 // the same width for any tour, so that each one is a few vectors.
-pub type Fares<C> = [[C; max_items]; max_items]
+pub type StepCosts<C> = [[C; max_items]; max_items]
 
 pub type Layer<C> { pub readonly city_count: Count, pub readonly played: Count, cells: List<C> }
   where played < city_count
@@ -35,18 +35,18 @@ pub spec fn Layer.at<C: Cell + Plain>(self, played: Subset, city: Item) -> Int {
 // The cost of playing a subset with `last` at the end, and going on to `city`.
 pub spec fn Layer.via<C: Cell + Plain>(
   self,
-  fares: Fares<C>,
+  costs: StepCosts<C>,
   played: Subset,
   last: Item,
   city: Item,
 ) -> Int {
-  @at(played ^ subsets.only(last), last) + fares[last][city].number()
+  @at(played ^ subsets.only(last), last) + costs[last][city].number()
 }
 
 // This is Held-Karp's recurrence.
 pub spec fn Layer.is_least<C: Cell + Plain>(
   self,
-  fares: Fares<C>,
+  costs: StepCosts<C>,
   played: Subset,
   city: Item,
   cents: Int,
@@ -54,19 +54,19 @@ pub spec fn Layer.is_least<C: Cell + Plain>(
   opaque
 
   (every last in 0..max_items {
-    not subsets.has(played, last) or cents <= @via(fares, played, last, city)
+    not subsets.has(played, last) or cents <= @via(costs, played, last, city)
   })
     and (cents == C.unreachable().number() or any last in 0..max_items {
-      subsets.has(played, last) and cents == @via(fares, played, last, city)
+      subsets.has(played, last) and cents == @via(costs, played, last, city)
     })
 }
 
-pub spec fn Layer.follows<C: Cell + Plain>(self, before: Layer<C>, fares: Fares<C>) -> Bool {
+pub spec fn Layer.follows<C: Cell + Plain>(self, before: Layer<C>, costs: StepCosts<C>) -> Bool {
   opaque
 
   @city_count == before.city_count and @played == before.played + 1 and every played: Subset {
     every city in 0..max_items {
-      if @has_cell(played, city) { before.is_least(fares, played, city, @at(played, city)) }
+      if @has_cell(played, city) { before.is_least(costs, played, city, @at(played, city)) }
     }
   }
 }
@@ -134,32 +134,32 @@ inline fn Layer.cell<C: Cell + Plain>(self, rank: Int, city: Item, played_below:
 
 // Returns the layer in which one more city has been played. Threads take equal ranges of its rows.
 // A cell is a minimum over this layer, which none of them changes, so their order doesn't matter.
-pub fn Layer.next<C: Cell + Plain>(self, fares: Fares<C>, rows_per_range: Int) -> Layer<C> {
+pub fn Layer.next<C: Cell + Plain>(self, costs: StepCosts<C>, rows_per_range: Int) -> Layer<C> {
   require @played + 1 < @city_count, rows_per_range > 0
-  claim result.follows(self, fares) by { cells_follow(result, self, fares) }
+  claim result.follows(self, costs) by { cells_follow(result, self, costs) }
 
   played = @played + 1
   width = @city_count - played
   var cells = List<C>.filled(subsets.choose(@city_count, played) * width, C.of_cents(0))
   cells.parallel_chunks(rows_per_range * width, (start, edit range) => {
     invariant every index in 0..min(start, cells.size) {
-      cells[index].number() == @next_cell(fares, index)
+      cells[index].number() == @next_cell(costs, index)
     }
 
     proof starts_a_row(start, rows_per_range, width)
-    @fill_next(fares, start / width, edit range)
+    @fill_next(costs, start / width, edit range)
   })
 
   Layer { city_count: @city_count, played, cells }
 }
 
 // Fills consecutive rows of the next layer, starting with row number `first`.
-simd fn Layer.fill_next<C: Cell + Plain>(self, fares: Fares<C>, first: Size, edit rows: [C]) {
+simd fn Layer.fill_next<C: Cell + Plain>(self, costs: StepCosts<C>, first: Size, edit rows: [C]) {
   spec offset = first * (@city_count - @played - 1)
   proved require @played + 1 < @city_count
   proved require offset + rows.size
     <= subsets.binomial(@city_count, @played + 1) * (@city_count - @played - 1)
-  claim every index, cell in rows { cell.number() == @next_cell(fares, offset + index) }
+  claim every index, cell in rows { cell.number() == @next_cell(costs, offset + index) }
 
   width = @city_count - @played - 1
   var subset = subsets.at_rank(@played + 1, first), start: Size = 0
@@ -175,32 +175,37 @@ simd fn Layer.fill_next<C: Cell + Plain>(self, fares: Fares<C>, first: Size, edi
 
     prove rank < subsets.binomial(@city_count, @played + 1)
     proof subsets.ranks_are_dense(subset, @city_count)
-    @fill_row(fares, subset, edit rows[start..start + width])
+    @fill_row(costs, subset, edit rows[start..start + width])
     start += width
     spec rank += 1
   }
 }
 
-inline fn Layer.fill_row<C: Cell + Plain>(self, fares: Fares<C>, subset: Subset, edit row: [C]) {
+inline fn Layer.fill_row<C: Cell + Plain>(
+  self,
+  costs: StepCosts<C>,
+  subset: Subset,
+  edit row: [C],
+) {
   proved require subsets.is_within(subset, @city_count), size_of(subset) == @played + 1
   proved require row.size == @city_count - @played - 1
   claim every column, cell in row {
-    cell.number() == @next_cell(fares, rank_of(subset) * row.size + column)
+    cell.number() == @next_cell(costs, rank_of(subset) * row.size + column)
   } by {
-    cell_of_a_row(self, fares, subset, column)
+    cell_of_a_row(self, costs, subset, column)
   }
 
   // Try each member as the last one played, for all destinations at once.
   var best = [C.unreachable(); max_items]
   subsets.each_removal(subset, (position, last, rank_before) => {
     invariant every city in 0..max_items {
-      best[city].number() == @least(fares, subset, city, position)
+      best[city].number() == @least(costs, subset, city, position)
     }
 
     arrival = @cell(rank_before, last, position)
     prove arrival.number() == @at(subset ^ subsets.only(last), last)
 
-    for city in 0..max_items { best[city] = best[city].or_sum(arrival, fares[last][city]) }
+    for city in 0..max_items { best[city] = best[city].or_sum(arrival, costs[last][city]) }
   })
 
   outside = subsets.first_items(@city_count) ^ subset

@@ -4,26 +4,26 @@ part of layer
 // The cheapest way on to `city`, if the last city played is one of the subset's first `count`.
 spec fn Layer.least<C: Cell + Plain>(
   self,
-  fares: Fares<C>,
+  costs: StepCosts<C>,
   played: Subset,
   city: Item,
   count: Int,
 ) -> Int {
   if count <= 0 { return C.unreachable().number() }
   min(
-    @least(fares, played, city, count - 1),
-    @via(fares, played, subsets.member_at(played, count - 1), city),
+    @least(costs, played, city, count - 1),
+    @via(costs, played, subsets.member_at(played, count - 1), city),
   )
 }
 
 // What belongs at an index of the next layer's cells.
-spec fn Layer.next_cell<C: Cell + Plain>(self, fares: Fares<C>, index: Int) -> Int {
+spec fn Layer.next_cell<C: Cell + Plain>(self, costs: StepCosts<C>, index: Int) -> Int {
   opaque
 
   width = max(@city_count - @played - 1, 1)
   played = subsets.subset_at(@played + 1, index / width)
   @least(
-    fares,
+    costs,
     played,
     subsets.member_at(subsets.first_items(@city_count) ^ played, index % width),
     @played + 1,
@@ -37,7 +37,7 @@ proof fn starts_a_row(start: Int, rows_per_range: Int, width: Int) {
 
 proof fn cell_of_a_row<C: Cell + Plain>(
   layer: Layer<C>,
-  fares: Fares<C>,
+  costs: StepCosts<C>,
   played: Subset,
   column: Int,
 ) {
@@ -46,8 +46,8 @@ proof fn cell_of_a_row<C: Cell + Plain>(
 
   require size_of(played) == layer.played + 1, 0 <= column < width
 
-  claim layer.next_cell(fares, rank_of(played) * width + column)
-    == layer.least(fares, played, city, size_of(played))
+  claim layer.next_cell(costs, rank_of(played) * width + column)
+    == layer.least(costs, played, city, size_of(played))
 
   subsets.found_by_rank(played)
 }
@@ -71,26 +71,26 @@ proof fn one_more_member(subset: Subset, member: Item) {
 
 proof fn least_of_the_first<C: Cell + Plain>(
   layer: Layer<C>,
-  fares: Fares<C>,
+  costs: StepCosts<C>,
   played: Subset,
   city: Item,
   count: Int,
 ) {
-  spec least = layer.least(fares, played, city, count)
+  spec least = layer.least(costs, played, city, count)
 
   require 0 <= count <= size_of(played)
   decreases count
 
   claim every last in 0..max_items {
-    not is_among_first(played, count, last) or least <= layer.via(fares, played, last, city)
+    not is_among_first(played, count, last) or least <= layer.via(costs, played, last, city)
   }
 
   claim least == C.unreachable().number() or any last in 0..max_items {
-    subsets.has(played, last) and least == layer.via(fares, played, last, city)
+    subsets.has(played, last) and least == layer.via(costs, played, last, city)
   }
 
   if count > 0 {
-    least_of_the_first(layer, fares, played, city, count - 1)
+    least_of_the_first(layer, costs, played, city, count - 1)
     one_more_member(played, subsets.member_at(played, count - 1))
   }
 }
@@ -98,43 +98,47 @@ proof fn least_of_the_first<C: Cell + Plain>(
 proof fn cell_follows<C: Cell + Plain>(
   next: Layer<C>,
   layer: Layer<C>,
-  fares: Fares<C>,
+  costs: StepCosts<C>,
   played: Subset,
   city: Item,
 ) {
-  require has_next_cells(next, layer, fares), next.has_cell(played, city)
-  claim layer.is_least(fares, played, city, next.at(played, city))
+  require has_next_cells(next, layer, costs), next.has_cell(played, city)
+  claim layer.is_least(costs, played, city, next.at(played, city))
 
   (size, width) = (next.city_count, next.city_count - next.played)
   column = city - subsets.count_below(played, city)
   subsets.complement(played, size)
   subsets.position_of(subsets.first_items(size) ^ played, city)
   mul_monotonic(rank_of(played) + 1, subsets.binomial(size, next.played), width)
-  cell_of_a_row(layer, fares, played, column)
-  least_of_the_first(layer, fares, played, city, size_of(played))
+  cell_of_a_row(layer, costs, played, column)
+  least_of_the_first(layer, costs, played, city, size_of(played))
   prove every last in 0..max_items {
     if subsets.has(played, last) { is_among_first(played, size_of(played), last) }
   }
 }
 
-spec fn has_next_cells<C: Cell + Plain>(next: Layer<C>, layer: Layer<C>, fares: Fares<C>) -> Bool {
+spec fn has_next_cells<C: Cell + Plain>(
+  next: Layer<C>,
+  layer: Layer<C>,
+  costs: StepCosts<C>,
+) -> Bool {
   next.city_count == layer.city_count
     and next.played == layer.played + 1
     and next.cells.size
       == subsets.binomial(next.city_count, next.played) * (next.city_count - next.played)
-    and every index, cell in next.cells { cell.number() == layer.next_cell(fares, index) }
+    and every index, cell in next.cells { cell.number() == layer.next_cell(costs, index) }
 }
 
-proof fn cells_follow<C: Cell + Plain>(next: Layer<C>, layer: Layer<C>, fares: Fares<C>) {
-  require has_next_cells(next, layer, fares)
-  claim next.follows(layer, fares)
+proof fn cells_follow<C: Cell + Plain>(next: Layer<C>, layer: Layer<C>, costs: StepCosts<C>) {
+  require has_next_cells(next, layer, costs)
+  claim next.follows(layer, costs)
 
   prove every played: Subset {
     every city in 0..max_items {
-      if next.has_cell(played, city) { layer.is_least(fares, played, city, next.at(played, city)) }
+      if next.has_cell(played, city) { layer.is_least(costs, played, city, next.at(played, city)) }
     }
   } by {
-    cell_follows(next, layer, fares, played, city)
+    cell_follows(next, layer, costs, played, city)
   }
 }
 

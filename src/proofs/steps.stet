@@ -37,14 +37,14 @@ spec fn Step.is_row<C: Cell + Plain>(
   }
 }
 
-spec fn Step.are_fares<C: Cell + Plain>(
+spec fn Step.are_costs<C: Cell + Plain>(
   self,
-  prices: Fares<C>,
+  costs: StepCosts<C>,
   night: Night,
   target: Night,
 ) -> Bool {
   every city in 0..@plan.cities.size {
-    @is_row(prices[city], night, target, city, @plan.cities.size)
+    @is_row(costs[city], night, target, city, @plan.cities.size)
   }
 }
 
@@ -170,13 +170,13 @@ proof fn night_is_added<C: Cell + Plain>(
   next: Layer<C>,
   least: Layer<C>?,
   alone: Layer<C>,
-  prices: Fares<C>,
+  costs: StepCosts<C>,
   layers: [Layer<C>],
   target: Night,
   pick: Int,
 ) {
   require step.starts_from(layers), 0 <= pick < step.nights.size
-  require step.are_fares(prices, step.nights[pick], target), alone.follows(layers[pick], prices)
+  require step.are_costs(costs, step.nights[pick], target), alone.follows(layers[pick], costs)
   require next.city_count == alone.city_count, next.played == alone.played
   require match least {
     some(cells) => step.is_least(cells, layers, target, pick)
@@ -202,17 +202,7 @@ proof fn night_is_added<C: Cell + Plain>(
   } by {
     before = if least is some(cells) { cells.at(played, city) } else { C.unreachable().number() }
     unlinked_leads_nowhere(step, layers, target, played, city)
-    cell_is_lowered(
-      step,
-      before,
-      alone.at(played, city),
-      prices,
-      layers,
-      target,
-      played,
-      city,
-      pick,
-    )
+    cell_is_lowered(step, before, alone.at(played, city), costs, layers, target, played, city, pick)
   }
 }
 
@@ -220,7 +210,7 @@ proof fn cell_is_lowered<C: Cell + Plain>(
   step: Step,
   before: Int,
   cents: Int,
-  prices: Fares<C>,
+  costs: StepCosts<C>,
   layers: [Layer<C>],
   target: Night,
   played: Subset,
@@ -229,14 +219,14 @@ proof fn cell_is_lowered<C: Cell + Plain>(
 ) {
   require step.starts_from(layers), 0 <= pick < step.nights.size
   require subsets.is_within(played, step.plan.cities.size), city < step.plan.cities.size
-  require step.are_fares(prices, step.nights[pick], target),
-    layers[pick].is_least(prices, played, city, cents)
+  require step.are_costs(costs, step.nights[pick], target),
+    layers[pick].is_least(costs, played, city, cents)
   require step.is_least_cell(before, layers, target, played, city, pick),
     before <= C.unreachable().number()
   claim step.is_least_cell(min(before, cents), layers, target, played, city, pick + 1)
 
   prove every last in 0..max_items {
-    plain = layers[pick].via(prices, played, last, city)
+    plain = layers[pick].via(costs, played, last, city)
     match step.via(layers, target, played, city, pick, last) {
       some(other) => subsets.has(played, last) and other == plain
       none => not subsets.has(played, last) or plain >= C.unreachable().number()
