@@ -3,7 +3,7 @@
 part proofs/bounds
 
 import parallel
-import ./fares { Fares }
+import ./fares { Fares, follows_the_calendar }
 import ./landmarks { GroupSize, Landmarks, code_of, groups }
 import ./rivals { Rival }
 import ./subsets { Item, Subset, max_items }
@@ -54,20 +54,20 @@ pub spec fn Bounds.is_within(
 }
 
 // No bound is too high: no order arrives for any of the first `concerts` for less.
-pub spec fn Bounds.hold(self, legs: Fares, concerts: Int) -> Bool {
+pub spec fn Bounds.hold(self, fares: Fares, concerts: Int) -> Bool {
   opaque
 
-  @have_fares(legs) and every rival: Rival {
+  @have_fares(fares) and every rival: Rival {
     every concert in 0..concerts {
       every moves in 0..=@max_moves {
-        if legs.allow(rival) and rival.moves_before(concert) <= moves {
+        if fares.allow(rival) and rival.moves_before(concert) <= moves {
           @is_within(
             concert,
-            legs.calendar.pick(rival, concert),
+            fares.calendar.pick(rival, concert),
             rival.opening(concert + 1),
             moves,
             rival.city(concert),
-            legs.cost_to(rival, concert) >> @shift,
+            fares.cost_to(rival, concert) >> @shift,
           )
         }
       }
@@ -75,40 +75,40 @@ pub spec fn Bounds.hold(self, legs: Fares, concerts: Int) -> Bool {
   }
 }
 
-pub spec fn Bounds.have_fares(self, legs: Fares) -> Bool {
+pub spec fn Bounds.have_fares(self, fares: Fares) -> Bool {
   opaque
 
-  @fares_to.size == legs.prices.size and every kind, units in @fares_to {
-    every from in 0..legs.size {
-      every to in 0..max_items { units[to][from] <= legs.prices[kind][from][to] >> @shift }
+  @fares_to.size == fares.prices.size and every kind, units in @fares_to {
+    every from in 0..fares.size {
+      every to in 0..max_items { units[to][from] <= fares.prices[kind][from][to] >> @shift }
     }
   }
 }
 
 // Returns bounds for openings of up to `concerts` concerts.
 pub fn Bounds.new(
-  legs: Fares,
+  fares: Fares,
   concerts: Int,
   per_group: GroupSize,
   max_moves: Moves,
   shift: Shift,
   anchors: Subset = 0,
 ) -> Bounds {
-  require 1 <= concerts <= legs.size
-  claim result.hold(legs, concerts) and result.max_moves == max_moves
+  require 1 <= concerts <= fares.size
+  claim result.hold(fares, concerts) and result.max_moves == max_moves
 
-  marks = Landmarks.choose(legs, per_group, anchors)
-  kinds = walks.departures(legs, shift)
-  tables = if (legs.calendar.night_count(concerts) * (max_moves + 1)) << per_group
+  marks = Landmarks.choose(fares, per_group, anchors)
+  kinds = walks.departures(fares, shift)
+  tables = if (fares.calendar.night_count(concerts) * (max_moves + 1)) << per_group
       < min_rows_for_threads {
-    marks.cities.map(cities => table_for(legs, kinds, cities, concerts, max_moves))
+    marks.cities.map(cities => table_for(fares, kinds, cities, concerts, max_moves))
   } else {
-    parallel.map(marks.cities, cities => table_for(legs, kinds, cities, concerts, max_moves))
+    parallel.map(marks.cities, cities => table_for(fares, kinds, cities, concerts, max_moves))
   }
 
   row_count = tables.sum(each => each.sum(picks => picks.sum(rows => rows.size)))
   made = Bounds { shift, max_moves, marks, fares_to: kinds.map(transposed), tables, row_count }
-  proof tables_make_bounds(made, legs, kinds, concerts)
+  proof tables_make_bounds(made, fares, kinds, concerts)
   made
 }
 
@@ -117,9 +117,9 @@ const bytes_per_row = 2 * max_items
 pub fn Bounds.bytes(self) -> Int { @row_count * bytes_per_row }
 
 // Returns the most memory that `Bounds.new` holds. Its two lists of arrivals count as six concerts.
-pub fn bytes_to_make(legs: Fares, concerts: Int, per_group: GroupSize, max_moves: Moves) -> Int {
-  widest = legs.calendar.nights[..concerts].map(choices => choices.size).max() else 0
-  nights = legs.calendar.night_count(concerts) + 6 * widest
+pub fn bytes_to_make(fares: Fares, concerts: Int, per_group: GroupSize, max_moves: Moves) -> Int {
+  widest = fares.calendar.nights[..concerts].map(choices => choices.size).max() else 0
+  nights = fares.calendar.night_count(concerts) + 6 * widest
   (groups * nights * (max_moves + 1) * bytes_per_row) << per_group
 }
 
@@ -193,14 +193,14 @@ pub inline fn NightBounds.row(self, opening: Subset, moves: Moves) -> Row {
 
 // Finds the cheapest walks that play each subset of one group's landmarks.
 simd fn table_for(
-  legs: Fares,
+  fares: Fares,
   kinds: [Departures],
   marks: [Item],
   concerts: Int,
   max_moves: Moves,
 ) -> Table {
-  spec group = Group { legs, kinds, marks, max_moves }
-  proved require group.is_valid(), 1 <= concerts <= legs.size
+  spec group = Group { fares, kinds, marks, max_moves }
+  proved require group.is_valid(), 1 <= concerts <= fares.size
   claim group.table_holds(result, concerts)
 
   codes = 1 << marks.size
@@ -209,23 +209,23 @@ simd fn table_for(
   var first = List.filled((max_moves + 1) * codes, Arrivals.unreachable())
   first[0] = Arrivals.at_start()
   first[max_moves * codes] = Arrivals.at_start()
-  prove every pick in 0..legs.calendar.picks(0) { group.arrivals_hold(first, 0, pick) } by {
+  prove every pick in 0..fares.calendar.picks(0) { group.arrivals_hold(first, 0, pick) } by {
     first_arrivals_hold(group, first, pick)
   }
 
-  var arrivals = List.filled(legs.calendar.picks(0), take first)
+  var arrivals = List.filled(fares.calendar.picks(0), take first)
   var before = List<List<Arrivals>>(), rows: Table = []
   for concert in 0..concerts {
     invariant group.all_arrivals_hold(arrivals, max(concert - 1, 0))
 
-    picks = legs.calendar.picks(concert)
+    picks = fares.calendar.picks(concert)
     if concert > 0 {
       swap(edit arrivals, edit before)
       arrivals.grow_to(picks, [])
       for pick in 0..picks {
         invariant every done in 0..pick { group.arrivals_hold(arrivals[done], concert, done) }
 
-        arrive(legs, kinds, marks, max_moves, concert, pick, before, edit arrivals[pick])
+        arrive(fares, kinds, marks, max_moves, concert, pick, before, edit arrivals[pick])
       }
     }
 
@@ -242,7 +242,7 @@ simd fn table_for(
 
 // Finds the arrivals for one night of a concert, from those for each night of the one before.
 inline fn arrive(
-  legs: Fares,
+  fares: Fares,
   kinds: [Departures],
   marks: [Item],
   max_moves: Moves,
@@ -251,19 +251,19 @@ inline fn arrive(
   before: [List<Arrivals>],
   edit arrivals: List<Arrivals>,
 ) {
-  spec group = Group { legs, kinds, marks, max_moves }
-  proved require group.is_valid(), 1 <= concert < legs.size
+  spec group = Group { fares, kinds, marks, max_moves }
+  proved require group.is_valid(), 1 <= concert < fares.size
   proved require group.all_arrivals_hold(before, concert - 1)
   claim group.arrivals_hold(arrivals, concert, pick)
 
   arrivals.clear()
   arrivals.grow_to((max_moves + 1) << marks.size, Arrivals.unreachable())
-  for earlier, links in legs.calendar.kinds[concert - 1] {
+  for earlier, links in fares.calendar.kinds[concert - 1] {
     kind = links[pick] else continue
     spec fewer = arrivals
-    free = legs.free_on(concert - 1, earlier)
-    movable = legs.movable_on(concert - 1, earlier)
-    travel(legs, marks, concert, free, movable, kinds[kind], before[earlier], edit arrivals)
+    free = fares.free_on(concert - 1, earlier)
+    movable = fares.movable_on(concert - 1, earlier)
+    travel(fares, marks, concert, free, movable, kinds[kind], before[earlier], edit arrivals)
     prove every done in 0..earlier { group.are_next(concert, done, pick, before, arrivals) } by {
       are_still_next(group, concert, done, pick, before, fewer, arrivals)
     }
@@ -275,7 +275,7 @@ inline fn arrive(
 // Adds the walks from one night of the concert before, on which `free_halls` are free, and
 // the bookings of `movable` may be moved.
 pub inline fn travel(
-  legs: Fares,
+  fares: Fares,
   marks: [Item],
   concert: Int,
   free_halls: Subset,
@@ -284,24 +284,24 @@ pub inline fn travel(
   before: [Arrivals],
   edit arrivals: [Arrivals],
 ) {
-  proved require marks.size <= landmarks.max_per_group, 1 <= concert < legs.size
+  proved require marks.size <= landmarks.max_per_group, 1 <= concert < fares.size
   proved require arrivals.size <= 1 << 17
   claim every index, next in arrivals {
-    is_next(next, legs, marks, concert, free_halls, movable, leg, before, index)
+    is_next(next, fares, marks, concert, free_halls, movable, leg, before, index)
   }
 
   claim every index, next in arrivals { next.are_within((old arrivals)[index]) }
 
-  may_repeat = legs.calendar.picks(concert - 1) > 1
+  may_repeat = fares.calendar.picks(concert - 1) > 1
   free = Origins(free_halls, marks)
   booked = Origins(movable, marks)
   for index, edit arrival in arrivals {
     invariant every done in 0..index {
-      is_next(arrivals[done], legs, marks, concert, free_halls, movable, leg, before, done)
+      is_next(arrivals[done], fares, marks, concert, free_halls, movable, leg, before, done)
     }
 
     code = index & ((1 << marks.size) - 1)
-    if marks.size - (legs.size - concert) <= code.count_ones() <= concert {
+    if marks.size - (fares.size - concert) <= code.count_ones() <= concert {
       var next = arrival
       add_walks(edit next, free, marks, before, index, leg, may_repeat)
       spec without_moving = next

@@ -4,17 +4,17 @@ import ./tolls
 import ./tour { Journey, Money }
 
 // Tries every order and every choice of nights, for an opening that ends in `last` on one night.
-fn cheapest_opening(legs: Fares, opening: Subset, pick: Int, last: Item, moves: Int) -> Int? {
+fn cheapest_opening(fares: Fares, opening: Subset, pick: Int, last: Item, moves: Int) -> Int? {
   earlier = opening ^ subsets.only(last)
   if earlier == 0 { return 0 }
   concert = earlier.count_ones() - 1
   var totals = List<Int>()
-  for before in 0..legs.calendar.picks(concert) {
+  for before in 0..fares.calendar.picks(concert) {
     subsets.each_member(earlier, (_, from) => {
-      moves_left = moves - Int(not subsets.has(legs.free_on(concert, before), from))
+      moves_left = moves - Int(not subsets.has(fares.free_on(concert, before), from))
       if moves_left < 0 { return }
-      fare = legs.cents(concert, before, pick, from, last) else return
-      if cheapest_opening(legs, earlier, before, from, moves_left) is some(cents) {
+      fare = fares.cents(concert, before, pick, from, last) else return
+      if cheapest_opening(fares, earlier, before, from, moves_left) is some(cents) {
         totals.push(cents + fare)
       }
     })
@@ -27,16 +27,16 @@ test "no opening costs less than its bound, which is exact if every city is a la
   seed: u64,
 ) {
   plan = samples.drawn(5, seed)
-  legs = Fares.of(if each(false, true) { samples.with_rest(plan, 2, seed) } else { plan })
+  fares = Fares.of(if each(false, true) { samples.with_rest(plan, 2, seed) } else { plan })
   (per_group, shift) = each((1, 0), (3, 2), (5, 0))
-  found = Bounds(legs, 5, per_group, 1, shift)
+  found = Bounds(fares, 5, per_group, 1, shift)
   for opening in u32(1)..32 {
     concert = opening.count_ones() - 1
-    for pick in 0..legs.calendar.picks(concert) {
+    for pick in 0..fares.calendar.picks(concert) {
       for moves in 0..=1 {
         row = found.on(concert, pick).row(opening, moves)
         subsets.each_member(opening, (_, last) => {
-          cents = cheapest_opening(legs, opening, pick, last, moves)
+          cents = cheapest_opening(fares, opening, pick, last, moves)
           if cents is some(least) { expect Int(row[last]) << shift <= least }
           if per_group == 5 { expect Int(row[last]) == (cents else ceiling) }
         })
@@ -68,22 +68,22 @@ test "an order's bounds hold at any size and cost, and lose only rounding with e
 
   (moves, clash) = (rng.below(2), rng.below(size))
   if moves == 1 { plan.halls[order[clash]][clash] = :booked("opera") }
-  var legs = Fares.of(plan), cents = 0, opening: Subset = 0
-  anchors = tolls.balance(edit legs)
+  var fares = Fares.of(plan), cents = 0, opening: Subset = 0
+  anchors = tolls.balance(edit fares)
 
   // The finer units make sums reach the ceiling.
   shift = max(walks.shift_for(size * dearest) - rng.below(5), 0)
   (concerts, per_group) = (1 + rng.below(size), min(1 + rng.below(7), size))
-  found = Bounds(legs, concerts, per_group, moves, shift, anchors)
+  found = Bounds(fares, concerts, per_group, moves, shift, anchors)
   for concert, city in order[..concerts] {
     if concert > 0 {
-      cents += legs.prices[legs.calendar.kinds_after(concert - 1)[0]][order[concert - 1]][city]
+      cents += fares.prices[fares.calendar.kinds_after(concert - 1)[0]][order[concert - 1]][city]
     }
 
     opening |= subsets.only(city)
     units = Int(found.on(concert, 0).row(opening, moves)[city])
     expect units << shift <= cents
-    if per_group == size and cheapest_opening(legs, opening, 0, city, moves) is some(least) {
+    if per_group == size and cheapest_opening(fares, opening, 0, city, moves) is some(least) {
       expect min((least >> shift) - concert, Int(ceiling)) <= units <= least >> shift
     }
   }

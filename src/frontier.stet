@@ -12,7 +12,7 @@ import cpu/simd512
 import ./bounds { Bounds, Moves }
 import ./budget { Budget, Shortage }
 import ./calendar { Pick }
-import ./fares { Fares, no_way }
+import ./fares { Fares, follows_the_calendar, no_way, same_cities_cost_the_same }
 import ./rivals { Rival, no_clash }
 import ./subsets { Item, Subset, max_items }
 import ./tour
@@ -46,7 +46,7 @@ const bytes_per_slot = 4
 
 // What a layer's cells for one night are made by. `limit` is the most that a tour's legs may cost.
 pub data Step {
-  legs: read Fares,
+  fares: read Fares,
   bounds: read Bounds,
   concert: Item,
   pick: Pick,
@@ -66,15 +66,15 @@ pub type Frontier {
 pub fn Frontier.new() -> Frontier { Frontier {} }
 
 // Goes back to the end of the tour, where nothing is left to play.
-pub fn Frontier.restart(edit self, legs: Fares) {
+pub fn Frontier.restart(edit self, fares: Fares) {
   claim every moves: Moves {
-    every limit: Int { is_layer(@cells(), legs, legs.size, moves, limit) }
+    every limit: Int { is_layer(@cells(), fares, fares.size, moves, limit) }
   } by {
-    last_layer(@cells(), legs, moves, limit)
+    last_layer(@cells(), fares, moves, limit)
   }
 
   @current.grow_to(1, blank)
-  @current[0] = Finish { ..blank, opening: legs.cities() }
+  @current[0] = Finish { ..blank, opening: fares.cities() }
   @size = 1
 }
 
@@ -135,7 +135,7 @@ fn Frontier.add_night(
   claim if succeeds {
     made + result <= @spare.size
       and @spare[..made] == (old @spare)[..made]
-      and step.makes(@cells(), @spare[made..][..result], step.legs.size)
+      and step.makes(@cells(), @spare[made..][..result], step.fares.size)
   }
 
   cells = @current[..@size]
@@ -157,7 +157,7 @@ fn Frontier.add_night(
   if block_count <= blocks_per_range or all_slots > room_for_slots {
     step.extend_in_turn(cells, blocks, starts, edit @spare[made..])
   } else {
-    step.extend_on_threads(cells, blocks, starts[..=step.legs.size], edit @spare[made..])
+    step.extend_on_threads(cells, blocks, starts[..=step.fares.size], edit @spare[made..])
   }
 }
 
@@ -180,7 +180,7 @@ simd fn Step.mark(self, cells: [Finish], start: Size, edit blocks: [Block]) {
     origins = @origins(cells.chunk_up_to(start + index, block_size))
 
     // In a function of its own, this loop is vectorized across cities, which is slower.
-    for city in 0..@legs.size {
+    for city in 0..@fares.size {
       invariant every done in 0..city {
         every position in 0..block_size {
           has_bit(block[done], position) == subsets.has(origins[position], done)
@@ -197,12 +197,12 @@ simd fn Step.mark(self, cells: [Finish], start: Size, edit blocks: [Block]) {
 inline fn Step.origins(self, cells: [Finish]) -> [Subset; block_size] {
   proved require @is_valid(), cells.size <= block_size
   claim every position, cell in cells {
-    every city in 0..@legs.size { @is_mark(cell, city, subsets.has(result[position], city)) }
+    every city in 0..@fares.size { @is_mark(cell, city, subsets.has(result[position], city)) }
   }
 
-  links = @legs.calendar.kinds[@concert][@pick]
-  free = @legs.free_on(@concert, @pick)
-  movable = @legs.movable_on(@concert, @pick)
+  links = @fares.calendar.kinds[@concert][@pick]
+  free = @fares.free_on(@concert, @pick)
+  movable = @fares.movable_on(@concert, @pick)
   tonight = @bounds.on(@concert, @pick)
   var origins = [u32(0); block_size]
   for position, cell in cells {
@@ -213,7 +213,7 @@ inline fn Step.origins(self, cells: [Finish]) -> [Subset; block_size] {
     slack = walks.in_units(@limit - cell.cents, @bounds.shift)
     affordable = masks.bitmask_x32(city => least[city].saturating_add(fare[city]) <= slack)
     origins[position] = affordable & cell.opening & (free | (movable * u32(moves)))
-    prove every city in 0..@legs.size {
+    prove every city in 0..@fares.size {
       @is_mark(cell, city, subsets.has(origins[position], city))
     } by {
       prove moves == @moves_left(cell)
@@ -257,10 +257,10 @@ fn Step.extend_in_turn(
   edit out: [Finish],
 ) -> Size {
   proved require @is_valid(), @are_marks(cells, blocks)
-  claim result <= out.size and @makes(cells, out[..result], @legs.size)
+  claim result <= out.size and @makes(cells, out[..result], @fares.size)
 
   var size: Size = 0
-  for city in 0..@legs.size {
+  for city in 0..@fares.size {
     end = size + starts[city + 1] - starts[city]
     spec made = out[..size]
     count = @extend(cells, blocks, city, edit out[size..end])
@@ -279,8 +279,8 @@ fn Step.extend_on_threads(
   starts: [Int],
   edit out: [Finish],
 ) -> Size {
-  proved require @is_valid(), @are_marks(cells, blocks), starts.size == @legs.size + 1
-  claim result <= out.size and @makes(cells, out[..result], @legs.size)
+  proved require @is_valid(), @are_marks(cells, blocks), starts.size == @fares.size + 1
+  claim result <= out.size and @makes(cells, out[..result], @fares.size)
 
   counts = parallel.map_parts(
     edit out,
@@ -319,12 +319,12 @@ simd fn Step.extend(
   city: Item,
   edit out: [Finish],
 ) -> Size {
-  proved require @is_valid(), @are_marks(cells, blocks), city < @legs.size
+  proved require @is_valid(), @are_marks(cells, blocks), city < @fares.size
   claim result <= out.size and @makes_for(city, cells, out[..result])
 
-  links = @legs.calendar.kinds[@concert][@pick]
-  date = @legs.calendar.date(@concert, @pick)
-  is_free = subsets.has(@legs.free_on(@concert, @pick), city)
+  links = @fares.calendar.kinds[@concert][@pick]
+  date = @fares.calendar.date(@concert, @pick)
+  is_free = subsets.has(@fares.free_on(@concert, @pick), city)
   booking = if is_free { no_booking } else { u16(date * max_items + city) }
 
   // This is a hash table by subset. A slot has 0, or 1 more than a position in `out`.
@@ -350,7 +350,7 @@ simd fn Step.extend(
       marked &= marked - 1
       kind = links[later.pick] else panic("only nights that may follow are marked")
       cell = Finish {
-        cents: later.cents + @legs.prices[kind][city][later.city],
+        cents: later.cents + @fares.prices[kind][city][later.city],
         opening: later.opening ^ subsets.only(city),
         moved: min(later.moved, booking),
         pick: u8(@pick),

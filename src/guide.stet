@@ -19,7 +19,7 @@ pub const more_landmarks = 2
 pub const default_cells_per_code = 192
 
 pub type Guide {
-  pub readonly legs: Fares,
+  pub readonly fares: Fares,
   pub readonly bounds: Bounds,
   pub readonly max_total: Int where it < no_way,  // No tour costs more.
   anchors: Subset,
@@ -31,47 +31,47 @@ pub type Guide {
 // Its bounds hold for every concert, and allow for moving a booking if there is one. No tour
 // costs more than its `max_total`.
 pub spec fn Guide.is_ready(self) -> Bool {
-  @bounds.hold(@legs, @legs.size)
-    and (@bounds.max_moves == 1 or every free in @legs.free { free == @legs.cities() })
-    and cost_at_most(@legs, @max_total)
+  @bounds.hold(@fares, @fares.size)
+    and (@bounds.max_moves == 1 or every free in @fares.free { free == @fares.cities() })
+    and cost_at_most(@fares, @max_total)
 }
 
-pub spec fn cost_at_most(legs: Fares, cents: Int) -> Bool {
+pub spec fn cost_at_most(fares: Fares, cents: Int) -> Bool {
   every rival: Rival {
-    if legs.allow(rival) { legs.base + legs.cost(rival) <= cents }
+    if fares.allow(rival) { fares.base + fares.cost(rival) <= cents }
   }
 }
 
-pub fn Guide.new(take legs: Fares, spare: Int) -> Guide {
-  claim if succeeds { result.is_ready() and result.legs.agree_with(legs) }
+pub fn Guide.new(take fares: Fares, spare: Int) -> Guide {
+  claim if succeeds { result.is_ready() and result.fares.agree_with(fares) }
 
-  max_total = legs.max_total()
-  max_moves = Int(legs.free.any(free => free != legs.cities()))
-  recipe = Recipe.first(legs, max_moves).with_new_tolls(edit legs, 0, spare)
-  Guide { bounds: recipe.make(legs, spare), legs, max_total, anchors: recipe.anchors }
+  max_total = fares.max_total()
+  max_moves = Int(fares.free.any(free => free != fares.cities()))
+  recipe = Recipe.first(fares, max_moves).with_new_tolls(edit fares, 0, spare)
+  Guide { bounds: recipe.make(fares, spare), fares, max_total, anchors: recipe.anchors }
 }
 
 // Makes the first bounds again, for pricing the bookings that can still be moved.
 pub fn Guide.start_again(edit self, spare: Int) {
   claim if succeeds {
-    @legs.agree_with(old @legs) and @bounds.hold(@legs, @legs.size) and @bounds.max_moves == 1
+    @fares.agree_with(old @fares) and @bounds.hold(@fares, @fares.size) and @bounds.max_moves == 1
   }
 
-  var recipe = Recipe { ..Recipe.first(@legs, 1), shift: @bounds.shift, anchors: @anchors }
+  var recipe = Recipe { ..Recipe.first(@fares, 1), shift: @bounds.shift, anchors: @anchors }
   if not @tolls_suit_pricing {
-    @legs.remove_tolls()
-    recipe = recipe.with_new_tolls(edit @legs, 1, spare)
+    @fares.remove_tolls()
+    recipe = recipe.with_new_tolls(edit @fares, 1, spare)
     (@anchors, @tolls_suit_pricing) = (recipe.anchors, true)
   }
 
-  @bounds = recipe.make(@legs, spare)
+  @bounds = recipe.make(@fares, spare)
 }
 
 // Rules out the tours that move any of these bookings.
 pub fn Guide.leave_in_place(edit self, bookings: [Constraint]) {
-  claim @legs.leave_out(old @legs, bookings)
+  claim @fares.leave_out(old @fares, bookings)
 
-  @legs.leave_in_place(bookings)
+  @fares.leave_in_place(bookings)
   if not bookings.is_empty() { @tolls_suit_pricing = false }
 }
 
@@ -82,37 +82,37 @@ pub fn Guide.coarsen(edit self, limit: Int, spare: Int) {
 
   if limit >> @bounds.shift < ceiling { return }
   shift = walks.shift_for(min(2 * limit, no_way - 1))
-  @bounds = Recipe { ..@recipe(), shift }.make(@legs, spare)
+  @bounds = Recipe { ..@recipe(), shift }.make(@fares, spare)
 }
 
 // Makes tighter bounds for the first `concerts`, if a layer of this size would repay that, and
 // there's room.
 pub fn Guide.sharpen(edit self, concerts: Int, layer_size: Size, budget: Budget, spare: Int) {
-  proved require @bounds.hold(@legs, concerts)
-  claim @bounds.hold(@legs, concerts) and @bounds.max_moves == old @bounds.max_moves
+  proved require @bounds.hold(@fares, concerts)
+  claim @bounds.hold(@fares, concerts) and @bounds.max_moves == old @bounds.max_moves
 
-  nights = @legs.calendar.night_count(concerts)
+  nights = @fares.calendar.night_count(concerts)
   if layer_size * concerts < (@cells_per_code * nights) << @bounds.marks.per_group { return }
   per_group = @bounds.marks.per_group + more_landmarks
-  if per_group > min(@legs.size, landmarks.max_per_group) { return }
+  if per_group > min(@fares.size, landmarks.max_per_group) { return }
 
   // A row of bounds takes about the time and the memory of four cells.
   rows = (landmarks.groups * nights * (@bounds.max_moves + 1)) << per_group
   if 4 * rows > budget.left { return }
 
   // Half of the room that's left is for the layers to grow in.
-  @bounds = Recipe { ..@recipe(), concerts, per_group }.make(@legs, spare / 2) catch :room {
+  @bounds = Recipe { ..@recipe(), concerts, per_group }.make(@fares, spare / 2) catch :room {
     return
   }
 }
 
 // Every tour costs less. An impossible tour's base can be above its `max_total`.
-pub fn Guide.highest_limit(self) -> Int { max(@max_total - @legs.base, 0) + 1 }
+pub fn Guide.highest_limit(self) -> Int { max(@max_total - @fares.base, 0) + 1 }
 
 // Returns the bound for the whole tour, in units that can count as far as that.
 pub fn Guide.lowest_possible(edit self, moves: Moves, spare: Int) -> Int {
   proved require @is_ready()
-  claim @is_ready() and @legs == old @legs and @bounds.max_moves == old @bounds.max_moves
+  claim @is_ready() and @fares == old @fares and @bounds.max_moves == old @bounds.max_moves
 
   loop {
     lowest = @lowest_bound(moves)
@@ -122,19 +122,19 @@ pub fn Guide.lowest_possible(edit self, moves: Moves, spare: Int) -> Int {
 }
 
 fn Guide.lowest_bound(self, moves: Moves) -> Int {
-  last = @legs.size - 1
+  last = @fares.size - 1
   var lowest = @highest_limit()
-  for pick in 0..@legs.calendar.picks(last) {
+  for pick in 0..@fares.calendar.picks(last) {
     for earlier_moves in 0..=moves {
-      least = @bounds.on(last, pick).row(@legs.cities(), earlier_moves)
+      least = @bounds.on(last, pick).row(@fares.cities(), earlier_moves)
       halls = if earlier_moves < moves {
-        @legs.movable_on(last, pick)
+        @fares.movable_on(last, pick)
       } else {
-        @legs.free_on(last, pick)
+        @fares.free_on(last, pick)
       }
 
       subsets.each_member(halls, (_, city) => {
-        lowest = min(lowest, (Int(least[city]) << @bounds.shift) + @legs.ending(city))
+        lowest = min(lowest, (Int(least[city]) << @bounds.shift) + @fares.ending(city))
       })
     }
   }
@@ -151,14 +151,14 @@ data Recipe {
   anchors: Subset = 0,
 }
 
-fn Recipe.first(legs: Fares, max_moves: Moves) -> Recipe {
-  Recipe { concerts: legs.size, per_group: min(first_landmarks, legs.size), max_moves }
+fn Recipe.first(fares: Fares, max_moves: Moves) -> Recipe {
+  Recipe { concerts: fares.size, per_group: min(first_landmarks, fares.size), max_moves }
 }
 
 // This would make bounds like the present ones, for the whole tour.
 fn Guide.recipe(self) -> Recipe {
   Recipe {
-    concerts: @legs.size,
+    concerts: @fares.size,
     per_group: @bounds.marks.per_group,
     max_moves: @bounds.max_moves,
     shift: @bounds.shift,
@@ -167,23 +167,23 @@ fn Guide.recipe(self) -> Recipe {
 }
 
 // Sets tolls for the tours that may move this many bookings, and returns the recipe to suit them.
-fn Recipe.with_new_tolls(self, edit legs: Fares, moves: Moves, spare: Int) -> Recipe {
-  claim if succeeds { legs.agree_with(old legs) }
+fn Recipe.with_new_tolls(self, edit fares: Fares, moves: Moves, spare: Int) -> Recipe {
+  claim if succeeds { fares.agree_with(old fares) }
 
-  @check_room(legs, spare)  // Setting the tolls takes memory too, though less than the bounds.
-  anchors = tolls.balance(edit legs, moves)
-  Recipe { ..self, anchors, shift: walks.shift_for((legs.size + 8) * legs.typical()) }
+  @check_room(fares, spare)  // Setting the tolls takes memory too, though less than the bounds.
+  anchors = tolls.balance(edit fares, moves)
+  Recipe { ..self, anchors, shift: walks.shift_for((fares.size + 8) * fares.typical()) }
 }
 
-fn Recipe.make(self, legs: Fares, spare: Int) -> Bounds {
+fn Recipe.make(self, fares: Fares, spare: Int) -> Bounds {
   claim if succeeds {
-    result.hold(legs, @concerts) and result.max_moves == @max_moves
+    result.hold(fares, @concerts) and result.max_moves == @max_moves
   }
 
-  @check_room(legs, spare)
-  Bounds(legs, @concerts, @per_group, @max_moves, @shift, @anchors)
+  @check_room(fares, spare)
+  Bounds(fares, @concerts, @per_group, @max_moves, @shift, @anchors)
 }
 
-fn Recipe.check_room(self, legs: Fares, spare: Int) {
-  if bounds.bytes_to_make(legs, @concerts, @per_group, @max_moves) > spare { fail Shortage.room }
+fn Recipe.check_room(self, fares: Fares, spare: Int) {
+  if bounds.bytes_to_make(fares, @concerts, @per_group, @max_moves) > spare { fail Shortage.room }
 }

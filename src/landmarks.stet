@@ -51,29 +51,29 @@ pub spec fn code_of(marks: [Item], subset: Subset) -> Subset {
 
 // Every group starts with the anchors. Each other landmark is the unused city that's farthest from
 // the rest of its group. Once every city is used, groups share them.
-pub fn Landmarks.choose(legs: Fares, per_group: GroupSize, anchors: Subset) -> Landmarks {
-  require per_group <= legs.size
+pub fn Landmarks.choose(fares: Fares, per_group: GroupSize, anchors: Subset) -> Landmarks {
+  require per_group <= fares.size
   claim result.per_group == per_group
-  claim every marks in result.cities { is_group(marks, legs.size) }
+  claim every marks in result.cities { is_group(marks, fares.size) }
 
-  var cities = List<List<Item>>(), unused = legs.cities()
+  var cities = List<List<Item>>(), unused = fares.cities()
   for group in 0..groups {
     invariant cities.size == group
 
-    var chosen = List<Item>(), outside = legs.cities()
+    var chosen = List<Item>(), outside = fares.cities()
 
     // The first is the farthest from city 0, which puts it near an edge.
-    var gaps = List.filled_by(legs.size, city => distance(legs, 0, city))
+    var gaps = List.filled_by(fares.size, city => distance(fares, 0, city))
     for position in 0..per_group {
-      invariant chosen.size == position and is_group(chosen, legs.size)
+      invariant chosen.size == position and is_group(chosen, fares.size)
       invariant every city in chosen { not subsets.has(outside, city) }
-      invariant outside & ~legs.cities() == 0
+      invariant outside & ~fares.cities() == 0
 
-      if unused & outside == 0 { unused = legs.cities() }
+      if unused & outside == 0 { unused = fares.cities() }
       wanted = if anchors & outside != 0 { anchors } else { unused }
       landmark = farthest(wanted & outside, gaps)
       if position == 0 { gaps.fill(no_way) }
-      for city, edit gap in gaps { gap = min(gap, distance(legs, landmark, city)) }
+      for city, edit gap in gaps { gap = min(gap, distance(fares, landmark, city)) }
       chosen.push(landmark)
       unused &= ~subsets.only(landmark)
       outside ^= subsets.only(landmark)
@@ -85,9 +85,9 @@ pub fn Landmarks.choose(legs: Fares, per_group: GroupSize, anchors: Subset) -> L
   Landmarks { per_group, codes_by_byte: unions_by_byte(cities), cities }
 }
 
-fn distance(legs: Fares, a: Item, b: Item) -> Int {
+fn distance(fares: Fares, a: Item, b: Item) -> Int {
   var least = if a == b { 0 } else { no_way }
-  for prices in legs.prices[..legs.prices.size - 1] {
+  for prices in fares.prices[..fares.prices.size - 1] {
     least = min(least, prices[a][b] / 2 + prices[b][a] / 2)
   }
 

@@ -26,14 +26,14 @@ pub data Search {
   setup: Int,
 }
 
-pub fn Search.new(take legs: Fares, cells: Int, room: Int, blocks_per_range: Int) -> Search {
+pub fn Search.new(take fares: Fares, cells: Int, room: Int, blocks_per_range: Int) -> Search {
   claim if succeeds {
-    result.guide.is_ready() and result.guide.legs.agree_with(legs)
+    result.guide.is_ready() and result.guide.fares.agree_with(fares)
   }
 
   Search {
-    setup: setup_cells + setup_cells_per_link * legs.calendar.link_count(),
-    guide: Guide(legs, room),
+    setup: setup_cells + setup_cells_per_link * fares.calendar.link_count(),
+    guide: Guide(fares, room),
     layer: Frontier(),
     budget: Budget(cells),
     room,
@@ -41,18 +41,18 @@ pub fn Search.new(take legs: Fares, cells: Int, room: Int, blocks_per_range: Int
   }
 }
 
-pub fn Search.pace(self) -> Pace { Pace(@guide.legs.typical(), @setup) }
+pub fn Search.pace(self) -> Pace { Pace(@guide.fares.typical(), @setup) }
 
 // Raises the limit for the next pass, gets the bounds and the budget ready for it, and returns it.
 // `lowest` is a lower bound on the costs that are sought.
 pub fn Search.begin_pass(edit self, edit limits: Pace, lowest: Int, highest: Int) -> Int {
   proved require @guide.is_ready()
   claim @guide.is_ready()
-    and @guide.legs == old @guide.legs
+    and @guide.fares == old @guide.fares
     and @guide.bounds.max_moves == old @guide.bounds.max_moves
   claim if succeeds { result <= highest }
 
-  base = @guide.legs.base
+  base = @guide.fares.base
   limit = limits.next_limit(base + lowest, base + highest) - base
   @guide.coarsen(limit, @spare())
   @budget.begin_pass(limits.allowance(@budget.left))
@@ -66,8 +66,8 @@ pub fn Search.spare(self) -> Int { @room - @bytes() }
 
 // `kept_bytes` is what the caller holds of earlier layers, here and in `advance`.
 pub fn Search.sharpen(edit self, concerts: Int, kept_bytes: Int = 0) {
-  proved require @guide.bounds.hold(@guide.legs, concerts)
-  claim @guide.bounds.hold(@guide.legs, concerts)
+  proved require @guide.bounds.hold(@guide.fares, concerts)
+  claim @guide.bounds.hold(@guide.fares, concerts)
     and @guide.bounds.max_moves == old @guide.bounds.max_moves
 
   @guide.sharpen(concerts, @layer.size, @budget, @spare() - kept_bytes)
@@ -75,18 +75,20 @@ pub fn Search.sharpen(edit self, concerts: Int, kept_bytes: Int = 0) {
 
 // Makes the layer for a concert from the one after it, over tours that move up to `moves` bookings.
 pub fn Search.advance(edit self, concert: Int, moves: Moves, limit: Int, kept_bytes: Int = 0) {
-  proved require 0 <= concert < @guide.legs.size,
-    @guide.bounds.hold(@guide.legs, concert + 1),
+  proved require 0 <= concert < @guide.fares.size,
+    @guide.bounds.hold(@guide.fares, concert + 1),
     moves <= @guide.bounds.max_moves
-  proved require is_layer(@layer.cells(), @guide.legs, concert + 1, moves, limit)
-  claim if succeeds { is_layer(@layer.cells(), @guide.legs, concert, moves, limit) }
+  proved require is_layer(@layer.cells(), @guide.fares, concert + 1, moves, limit)
+  claim if succeeds {
+    is_layer(@layer.cells(), @guide.fares, concert, moves, limit)
+  }
 
   spec later = @layer.cells()
   var steps = List<Step>()
-  for pick in 0..@guide.legs.calendar.picks(concert) {
-    steps.push(Step { legs: @guide.legs, bounds: @guide.bounds, concert, pick, moves, limit })
+  for pick in 0..@guide.fares.calendar.picks(concert) {
+    steps.push(Step { fares: @guide.fares, bounds: @guide.bounds, concert, pick, moves, limit })
   }
 
   @layer.advance(steps, @blocks_per_range, edit @budget, @room - kept_bytes - @guide.bounds.bytes())
-  proof frontier.next_layer(steps, later, @layer.cells(), @guide.legs, concert, moves, limit)
+  proof frontier.next_layer(steps, later, @layer.cells(), @guide.fares, concert, moves, limit)
 }

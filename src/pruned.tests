@@ -71,10 +71,10 @@ test "on these drawn tours, it tells which are impossible" {
 test "a booking that's left in place isn't priced, and changes no other's total" (seed: u64) {
   plan = samples.with_rest(samples.on_a_map(7, seed), each(0, 2), seed)
   all = full_table.solve(plan).constraints
-  var rng = random.new(seed), legs = Fares.of(plan)
+  var rng = random.new(seed), fares = Fares.of(plan)
   left = all.filter(_ => rng.below(2) == 0)
-  legs.leave_in_place(left)
-  var search = Search(legs, plenty, plenty, 1)
+  fares.leave_in_place(left)
+  var search = Search(fares, plenty, plenty, 1)
   route = routes.cheapest(edit search)
   expect savings.constraints(edit search, route) == all.filter(booking => not left.has(booking))
 }
@@ -85,8 +85,8 @@ test "it gives up when its budget is spent" {
 }
 
 test "in any room, it gives the same answer or gives up, and holds no more" (seed: u64) {
-  legs = Fares.of(samples.on_a_map(12, seed))
-  var roomy = Search(legs, plenty, plenty, 1)
+  fares = Fares.of(samples.on_a_map(12, seed))
+  var roomy = Search(fares, plenty, plenty, 1)
   roomy.guide.cells_per_code = each(1, default_cells_per_code)
   if each(false, true) { roomy.setup = 1 }
   var cramped = copy roomy
@@ -103,15 +103,15 @@ test "in any room, it gives the same answer or gives up, and holds no more" (see
 }
 
 test "it gives up when its room is full" {
-  legs = Fares.of(samples.connected(12, (_, _) => 10))
-  var cramped = Search(legs, plenty, 300_000, 1), roomy = Search(legs, plenty, 3_000_000, 1)
+  fares = Fares.of(samples.connected(12, (_, _) => 10))
+  var cramped = Search(fares, plenty, 300_000, 1), roomy = Search(fares, plenty, 3_000_000, 1)
   expect routes.cheapest(edit cramped) fails :room
   expect routes.cheapest(edit roomy)?.cents == 11_000
 }
 
 test "it gives up at once if there's no room for its first bounds" {
-  legs = Fares.of(Tour { ..samples.without_journeys(32, spare: 12), in_a_row: 16 })
-  expect Search(legs, plenty, 8 << 20, 1) fails :room
+  fares = Fares.of(Tour { ..samples.without_journeys(32, spare: 12), in_a_row: 16 })
+  expect Search(fares, plenty, 8 << 20, 1) fails :room
 }
 
 test "a tour can need a journey that costs far more than the rest" {

@@ -7,7 +7,7 @@ part proofs/routes
 import ./answers { begins, wins_tie }
 import ./budget { Shortage }
 import ./calendar
-import ./fares { Fares, no_way }
+import ./fares { Fares, follows_the_calendar, no_way }
 import ./frontier { Finish, is_layer }
 import ./pruned { Search }
 import ./rivals { Rival, no_clash }
@@ -20,9 +20,9 @@ pub data Route { order: List<Stop>, cents: Int }
 // earlier date, or else the lower city, at the first concert where they differ.
 pub fn cheapest(edit search: Search) -> Route? {
   proved require search.guide.is_ready()
-  claim search.guide.legs == old search.guide.legs
+  claim search.guide.fares == old search.guide.fares
   claim if succeeds {
-    search.guide.is_ready() and is_best(result, search.guide.legs)
+    search.guide.is_ready() and is_best(result, search.guide.fares)
   }
 
   lowest = search.guide.lowest_possible(0, search.spare())
@@ -41,20 +41,20 @@ pub fn cheapest(edit search: Search) -> Route? {
 }
 
 fn route_within(edit search: Search, limit: Int) -> Route? {
-  spec legs = old search.guide.legs
+  spec fares = old search.guide.fares
   proved require search.guide.is_ready()
-  claim search.guide.legs == legs and search.guide.is_ready()
-  claim if succeeds and result is some(route) { route.is_cheapest(legs) }
-  claim if succeeds and result is none { none_is_within(legs, limit) }
+  claim search.guide.fares == fares and search.guide.is_ready()
+  claim if succeeds and result is some(route) { route.is_cheapest(fares) }
+  claim if succeeds and result is none { none_is_within(fares, limit) }
 
-  size = search.guide.legs.size
+  size = search.guide.fares.size
   var layers = List<List<Finish>>(), kept_bytes = 0
-  search.layer.restart(search.guide.legs)
+  search.layer.restart(search.guide.fares)
   for concert in reverse 0..size {
     // The layer has the ending of every tour that's within the limit.
-    invariant is_layer(search.layer.cells(), legs, concert, 0, limit)
+    invariant is_layer(search.layer.cells(), fares, concert, 0, limit)
     invariant layers.size == size - concert
-    invariant every done, cells in layers { is_layer(cells, legs, size - 1 - done, 0, limit) }
+    invariant every done, cells in layers { is_layer(cells, fares, size - 1 - done, 0, limit) }
 
     search.sharpen(size, kept_bytes)
     search.advance(concert, 0, limit, kept_bytes)
@@ -65,37 +65,37 @@ fn route_within(edit search: Search, limit: Int) -> Route? {
   }
 
   layers.reverse()
-  read_route(search.guide.legs, layers, proof_only(limit))
+  read_route(search.guide.fares, layers, proof_only(limit))
 }
 
 // Takes the earliest of the cheapest dates for each concert in turn, and then the lowest city. No
 // tie is broken anywhere else.
-fn read_route(legs: Fares, layers: [List<Finish>], limit: ProofOnly<Int>) -> Route {
-  proved require layers.size == legs.size
-  proved require every concert, cells in layers { is_layer(cells, legs, concert, 0, limit) }
-  claim result.is_cheapest(legs)
+fn read_route(fares: Fares, layers: [List<Finish>], limit: ProofOnly<Int>) -> Route {
+  proved require layers.size == fares.size
+  proved require every concert, cells in layers { is_layer(cells, fares, concert, 0, limit) }
+  claim result.is_cheapest(fares)
 
-  first = layers[0].min_by(cell => (cell.cents, legs.calendar.date(0, cell.pick), cell.city))
+  first = layers[0].min_by(cell => (cell.cents, fares.calendar.date(0, cell.pick), cell.city))
     else panic("no layer is empty")
-  var order: List<Stop> = [stop_at(legs, 0, first)]
+  var order: List<Stop> = [stop_at(fares, 0, first)]
   var last = first, played = subsets.only(first.city), left = first.cents
-  proof reading_starts(legs, layers[0], limit, first)
-  for concert in 1..legs.size {
+  proof reading_starts(fares, layers[0], limit, first)
+  for concert in 1..fares.size {
     // No tour that ties is ahead of the order so far.
-    invariant order.size == concert and is_read(order, legs, first.cents, last, played, left)
+    invariant order.size == concert and is_read(order, fares, first.cents, last, played, left)
 
     onward = layers[concert].filter(
       cell => cell.opening == played
-        and fare_between(legs, concert - 1, last, cell) is some(fare)
+        and fare_between(fares, concert - 1, last, cell) is some(fare)
         and fare + cell.cents <= left
     )
-    next = onward.min_by(cell => (legs.calendar.date(concert, cell.pick), cell.city))
+    next = onward.min_by(cell => (fares.calendar.date(concert, cell.pick), cell.city))
       else panic("each cell was made from a later one")
-    paid = fare_between(legs, concert - 1, last, next) else panic("an onward cell has a fare")
-    stop = stop_at(legs, concert, next)
+    paid = fare_between(fares, concert - 1, last, next) else panic("an onward cell has a fare")
+    stop = stop_at(fares, concert, next)
     proof reading_goes_on(
       order,
-      legs,
+      fares,
       first.cents,
       last,
       played,
@@ -109,15 +109,15 @@ fn read_route(legs: Fares, layers: [List<Finish>], limit: ProofOnly<Int>) -> Rou
     (last, left) = (next, left - paid)
   }
 
-  Route { order, cents: legs.base + first.cents }
+  Route { order, cents: fares.base + first.cents }
 }
 
-fn stop_at(legs: Fares, concert: Int, cell: Finish) -> Stop {
-  claim legs.calendar.has(concert, cell.pick) and result == stop_of(legs, concert, cell)
+fn stop_at(fares: Fares, concert: Int, cell: Finish) -> Stop {
+  claim fares.calendar.has(concert, cell.pick) and result == stop_of(fares, concert, cell)
 
-  Stop { date: legs.calendar.date(concert, cell.pick), city: cell.city }
+  Stop { date: fares.calendar.date(concert, cell.pick), city: cell.city }
 }
 
-fn fare_between(legs: Fares, concert: Int, from: Finish, to: Finish) -> Int? {
-  legs.cents(concert, from.pick, to.pick, from.city, to.city)
+fn fare_between(fares: Fares, concert: Int, from: Finish, to: Finish) -> Int? {
+  fares.cents(concert, from.pick, to.pick, from.city, to.city)
 }

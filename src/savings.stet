@@ -18,16 +18,16 @@ const one_pass_setups = 32
 // Returns each booking that alone stands in the way of a tour that's cheaper than the best route,
 // or of any tour if there's none. Call it last, since it uses up the fares and the bounds.
 pub fn constraints(edit search: Search, best: Route?) -> List<Constraint> {
-  spec legs = old search.guide.legs
+  spec fares = old search.guide.fares
   proved require search.guide.is_ready()
   claim if succeeds {
-    are_savings(result, legs, (best?.cents else no_way) - legs.base)
+    are_savings(result, fares, (best?.cents else no_way) - fares.base)
   }
 
   claim if succeeds { answers.are_in_order(result) }
 
   if search.guide.bounds.max_moves == 0 {
-    proof nothing_to_move(legs)
+    proof nothing_to_move(fares)
     return []
   }
 
@@ -43,23 +43,23 @@ pub fn constraints(edit search: Search, best: Route?) -> List<Constraint> {
 
 // Returns the limit that a tour has to be below, for the booking that it moves to be listed.
 fn goal_for(search: Search, best: Route?) -> Int {
-  best.map(route => route.cents - search.guide.legs.base) else search.guide.highest_limit()
+  best.map(route => route.cents - search.guide.fares.base) else search.guide.highest_limit()
 }
 
 // Prices the costliest bookings first, under a rising limit. Each that's priced is then left in
 // place, so no pass has to go through the dearer tours that move it.
 pub fn in_turn(edit search: Search, best: Route?) -> List<Constraint> {
-  spec legs = old search.guide.legs
+  spec fares = old search.guide.fares
   spec cents = best?.cents else no_way
-  proved require cost_at_most(search.guide.legs, search.guide.max_total)
+  proved require cost_at_most(search.guide.fares, search.guide.max_total)
   claim if succeeds {
-    are_savings(result, legs, cents - legs.base) and answers.are_in_order(result)
+    are_savings(result, fares, cents - fares.base) and answers.are_in_order(result)
   }
 
   var priced = List<Constraint>(), limits = search.pace()
   loop {
     // The fares allow just the tours whose bookings are still to be priced.
-    invariant are_priced(priced, legs, cents) and search.guide.legs.leave_out(legs, priced)
+    invariant are_priced(priced, fares, cents) and search.guide.fares.leave_out(fares, priced)
 
     search.layer = Frontier()
     search.guide.start_again(search.spare())
@@ -73,12 +73,12 @@ pub fn in_turn(edit search: Search, best: Route?) -> List<Constraint> {
     // Each pass has a setup too, so the limit should rise quickly while passes take less than that.
     limits.go_on(max(search.budget.tried, search.setup / 4))
     spec earlier = priced
-    spec left = search.guide.legs
-    proof more_are_priced(priced, found, left, legs, limit, cents)
+    spec left = search.guide.fares
+    proof more_are_priced(priced, found, left, fares, limit, cents)
     priced.extend(found)
     if limit == goal {
       sorted = priced.sorted_by(each => (each.total_without, each.date, each.city))
-      proof all_are_priced(sorted, earlier, found, left, legs, cents)
+      proof all_are_priced(sorted, earlier, found, left, fares, cents)
       return sorted
     }
 
@@ -89,35 +89,36 @@ pub fn in_turn(edit search: Search, best: Route?) -> List<Constraint> {
 // Returns each booking whose move allows a tour below the limit, which is at most the goal. It may
 // leave bounds for only the first concerts.
 fn found_below(edit search: Search, limit: Int, best: Route?) -> List<Constraint> {
-  spec legs = old search.guide.legs
-  proved require search.guide.bounds.hold(legs, legs.size), search.guide.bounds.max_moves == 1
-  claim search.guide.legs == legs
+  spec fares = old search.guide.fares
+  proved require search.guide.bounds.hold(fares, fares.size), search.guide.bounds.max_moves == 1
+  claim search.guide.fares == fares
   claim if succeeds {
-    are_savings(result, legs, limit) and answers.are_in_order(result)
+    are_savings(result, fares, limit) and answers.are_in_order(result)
   }
 
-  (size, base) = (search.guide.legs.size, search.guide.legs.base)
-  search.layer.restart(search.guide.legs)
+  (size, base) = (search.guide.fares.size, search.guide.fares.base)
+  search.layer.restart(search.guide.fares)
   for concert in reverse 0..size {
     // The bounds only have to hold for the concerts that are left.
-    invariant search.guide.bounds.hold(legs, concert) and search.guide.bounds.max_moves == 1
+    invariant search.guide.bounds.hold(fares, concert) and search.guide.bounds.max_moves == 1
 
     // The layer now has the endings of tours that move one booking too.
-    invariant search.guide.legs == legs and is_layer(search.layer.cells(), legs, concert, 1, limit)
+    invariant search.guide.fares == fares
+      and is_layer(search.layer.cells(), fares, concert, 1, limit)
 
     search.sharpen(concert + 1)
     search.advance(concert, 1, limit)
   }
 
   tours = search.layer.cells().sorted_by(cell => (cell.cents, cell.moved))
-  proof sorting_keeps_a_layer(search.layer.cells(), tours, legs, limit)
+  proof sorting_keeps_a_layer(search.layer.cells(), tours, fares, limit)
   minimum: Int? = if best?.cents == base + limit { limit } else { none }
   if tours.first_where(cell => cell.moved == no_booking)?.cents != minimum {
     panic("both passes agree on the minimum")
   }
 
   found = first_of_each_booking(tours, base, limit)
-  proof firsts_are_savings(found, tours, legs, limit)
+  proof firsts_are_savings(found, tours, fares, limit)
 
   found
 }

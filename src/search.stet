@@ -2,7 +2,7 @@
 import parallel
 import ./answers
 import ./budget { Shortage }
-import ./fares { Fares }
+import ./fares { Fares, freed_alike, no_way }
 import ./full_table
 import ./itinerary { Itinerary, Priced }
 import ./nights
@@ -39,7 +39,7 @@ spec fn Solution.says_what_to_move(self, plan: Tour) -> Bool {
   if not @constraints.is_empty() or @best?.total == ideal.total { return @together is none }
   @together is some(listed)
     and if @best is none {
-      listed.is_right_for(plan, fares.no_way)
+      listed.is_right_for(plan, no_way)
     } else {
       listed.is_right_for(plan, ideal.total.units) and listed.total == ideal.total
     }
@@ -81,18 +81,18 @@ pub fn solve(plan: Tour, room: Int, blocks_per_range: Int = default_blocks_per_r
 
   if plan.cities.size < min_cities_to_prune { return complete(plan, room, none, :unknown) }
 
-  legs = Fares.of(plan)
-  effort = Effort(plan, legs, room, blocks_per_range)
-  all_free = legs.without_bookings()
-  proof fares.freed_alike(legs, plan)
-  (priced, ideal) = if legs.size < min_cities_to_overlap or effort.is_last_resort {
-    first = pruned_solve(plan, legs, effort)
+  fares = Fares.of(plan)
+  effort = Effort(plan, fares, room, blocks_per_range)
+  all_free = fares.without_bookings()
+  proof freed_alike(fares, plan)
+  (priced, ideal) = if fares.size < min_cities_to_overlap or effort.is_last_resort {
+    first = pruned_solve(plan, fares, effort)
     if first is none and effort.is_last_resort { fail TooLarge {} }
     (first, pruned_cheapest(all_free, effort))
   } else {
     half = Effort { ..effort, room: effort.room / 2 }
     parallel.both_complete(
-      () => pruned_solve(plan, legs, half),
+      () => pruned_solve(plan, fares, half),
       () => pruned_cheapest(all_free, half),
     )
   }
@@ -134,7 +134,7 @@ fn complete(plan: Tour, room: Int, take priced: Priced?, all_free: Verdict) -> S
 
   var solution = Solution { best, constraints, ideal, together: none }
   if constraints.is_empty() and ideal is some(wanted) and best?.total != wanted.total {
-    goal = if best is none { fares.no_way } else { wanted.total.units }
+    goal = if best is none { no_way } else { wanted.total.units }
     proof itinerary.is_a_rival(wanted, plan.without_bookings())
     proof rivals.totals_are_below_no_way(
       plan.without_bookings(),
@@ -153,9 +153,9 @@ pub fn cheapest(plan: Tour, room: Int) -> Itinerary? {
   verdict: Verdict = if plan.cities.size < min_cities_to_prune {
     :unknown
   } else {
-    legs = Fares.of(plan)
-    effort = Effort(plan, legs, room, default_blocks_per_range)
-    pruned_cheapest(legs, effort)
+    fares = Fares.of(plan)
+    effort = Effort(plan, fares, room, default_blocks_per_range)
+    pruned_cheapest(fares, effort)
   }
 
   match verdict {
@@ -166,29 +166,29 @@ pub fn cheapest(plan: Tour, room: Int) -> Itinerary? {
   }
 }
 
-fn pruned_solve(plan: Tour, take legs: Fares, effort: Effort) -> Priced? {
-  proved require legs.stand_for(plan)
+fn pruned_solve(plan: Tour, take fares: Fares, effort: Effort) -> Priced? {
+  proved require fares.stand_for(plan)
   claim if result is some(priced) { itinerary.is_priced(plan, priced.best, priced.constraints) }
 
   {
-    cells = effort.budget(legs)
-    var search = Search(legs, cells, effort.room, effort.blocks_per_range)
+    cells = effort.budget(fares)
+    var search = Search(fares, cells, effort.room, effort.blocks_per_range)
     route = routes.cheapest(edit search)
-    spec tolled = search.guide.legs
+    spec tolled = search.guide.fares
     constraints = savings.constraints(edit search, route)
-    proof savings.are_the_answer(constraints, tolled, route?.cents else fares.no_way, plan)
+    proof savings.are_the_answer(constraints, tolled, route?.cents else no_way, plan)
     Priced { best: route.map(found => checked(plan, found)), constraints }
   } catch Shortage(_) {
     none
   }
 }
 
-fn pruned_cheapest(take legs: Fares, effort: Effort) -> Verdict {
-  claim if result is :found(route) { route.is_cheapest(legs) }
-  claim if result is :impossible { routes.is_best(none, legs) }
+fn pruned_cheapest(take fares: Fares, effort: Effort) -> Verdict {
+  claim if result is :found(route) { route.is_cheapest(fares) }
+  claim if result is :impossible { routes.is_best(none, fares) }
 
-  cells = effort.budget(legs) / 4  // There are no bookings to price.
-  var search = Search(legs, cells, effort.room, effort.blocks_per_range) catch Shortage(_) {
+  cells = effort.budget(fares) / 4  // There are no bookings to price.
+  var search = Search(fares, cells, effort.room, effort.blocks_per_range) catch Shortage(_) {
     return :unknown
   }
 
@@ -207,8 +207,8 @@ const uncounted_bytes = 4 << 20
 // Only spare dates can make the fares larger than this.
 const uncounted_fare_bytes = 1 << 19
 
-fn Effort.new(plan: Tour, legs: Fares, room: Int, blocks_per_range: Int) -> Effort {
-  fare_bytes = 2 * max(legs.bytes() - uncounted_fare_bytes, 0)  // One copy has every hall free.
+fn Effort.new(plan: Tour, fares: Fares, room: Int, blocks_per_range: Int) -> Effort {
+  fare_bytes = 2 * max(fares.bytes() - uncounted_fare_bytes, 0)  // One copy has every hall free.
   Effort {
     is_last_resort: not full_table.fits(plan, room),
     room: room - room / 8 - uncounted_bytes - fare_bytes,
@@ -218,9 +218,9 @@ fn Effort.new(plan: Tour, legs: Fares, room: Int, blocks_per_range: Int) -> Effo
 
 // Returns how many cells a pruned search may try. If the full table can take over, they take less
 // time than that does, which limits what's lost by giving up. Otherwise only memory stops it.
-fn Effort.budget(self, legs: Fares) -> Int {
+fn Effort.budget(self, fares: Fares) -> Int {
   if @is_last_resort { return Int.max_value() }
-  (pace.small_pass + (1 << legs.size)) * legs.calendar.link_count() / legs.size
+  (pace.small_pass + (1 << fares.size)) * fares.calendar.link_count() / fares.size
 }
 
 fn checked(plan: Tour, route: Route, all_free: Bool = false) -> Itinerary {

@@ -22,41 +22,41 @@ const max_drift: F32 = 1.5
 const max_anchors = 3
 
 // Sets the tolls for tours that may move this many bookings, and returns the anchors.
-pub fn balance(edit legs: Fares, moves: Moves = 0) -> Subset {
-  claim legs.agree_with(old legs)
+pub fn balance(edit fares: Fares, moves: Moves = 0) -> Subset {
+  claim fares.agree_with(old fares)
 
   // Start by making each city's cheapest departure cost the same.
   var tolls = [no_way; max_items]
-  legs.each_fare((from, cents) => { tolls[from] = min(tolls[from], cents) })
+  fares.each_fare((from, cents) => { tolls[from] = min(tolls[from], cents) })
   for edit toll in tolls {
     toll = if toll == no_way { 0 } else { -toll }
   }
 
-  legs.add_tolls(tolls)
+  fares.add_tolls(tolls)
 
-  typical = legs.typical()
-  shift = walks.shift_for(4 * legs.size * typical)
-  kinds = walks.departures(legs, shift)
-  (units, anchors) = tolls_and_anchors(legs, kinds, moves, F32(typical >> shift))
+  typical = fares.typical()
+  shift = walks.shift_for(4 * fares.size * typical)
+  kinds = walks.departures(fares, shift)
+  (units, anchors) = tolls_and_anchors(fares, kinds, moves, F32(typical >> shift))
   for city, edit toll in tolls { toll = Int(units[city]) << shift }
-  legs.add_tolls(tolls)
+  fares.add_tolls(tolls)
   anchors
 }
 
 // `typical` is a fare in units.
 fn tolls_and_anchors(
-  legs: Fares,
+  fares: Fares,
   kinds: [Departures],
   moves: Moves,
   typical: F32,
 ) -> (Row, Subset) {
   var tolls: Row = [0; max_items], anchors = List<Item>(), anchored: Subset = 0
   loop {
-    course = Course { legs, kinds, anchors, moves }
+    course = Course { fares, kinds, anchors, moves }
     tolls = course.best_tolls(first_stride * typical) else break
-    median = Int(tolls[..legs.size].sorted()[legs.size / 2])
+    median = Int(tolls[..fares.size].sorted()[fares.size / 2])
     var worst: Item = 0, most = 0
-    subsets.each_member(legs.cities() ^ anchored, (_, city) => {
+    subsets.each_member(fares.cities() ^ anchored, (_, city) => {
       drift = (tolls[city] - median).abs()
       if drift > most { (worst, most) = (city, drift) }
     })
@@ -71,7 +71,7 @@ fn tolls_and_anchors(
 
 // What the walks have to keep to. A walk's state has a bit for each anchor that it has played, and
 // then one that's set if it may have moved a booking.
-data Course { legs: read Fares, kinds: [Departures], anchors: [Item], moves: Moves }
+data Course { fares: read Fares, kinds: [Departures], anchors: [Item], moves: Moves }
 
 fn Course.states(self) -> Int { (@moves + 1) << @anchors.size }
 
@@ -89,13 +89,13 @@ fn Course.best_tolls(self, initial_stride: F32) -> Row? {
     if walk.visits.all(count => count <= 1) { break }
 
     var lowest = F32.max_value()
-    for city in 0..@legs.size {
+    for city in 0..@fares.size {
       drift[city] = momentum * drift[city] + (1.0 - momentum) * F32(walk.visits[city] - 1)
       levels[city] += stride * drift[city]
       if levels[city] < lowest { lowest = levels[city] }
     }
 
-    for city in 0..@legs.size {
+    for city in 0..@fares.size {
       tolls[city] = u16((levels[city] - lowest).to_int_clamped(0, ceiling))
     }
 
@@ -110,7 +110,7 @@ type Table = List<List<List<Arrivals>>>
 
 fn Course.blank_arrivals(self) -> Table {
   night = List.filled(@states(), Arrivals.unreachable())
-  @legs.calendar.nights.map(choices => List.filled(choices.size, night))
+  @fares.calendar.nights.map(choices => List.filled(choices.size, night))
 }
 
 // Finds each night's arrivals. They include the toll of the city that they arrive at.
@@ -148,9 +148,9 @@ inline fn Course.plain_arrivals(
   before: [List<Arrivals>],
 ) -> Arrivals {
   var next = Arrivals.unreachable()
-  for earlier, links in @legs.calendar.kinds[concert - 1] {
+  for earlier, links in @fares.calendar.kinds[concert - 1] {
     kind = links[pick] else continue
-    next.add_from_each(@legs.free_on(concert - 1, earlier), before[earlier][0], @kinds[kind])
+    next.add_from_each(@fares.free_on(concert - 1, earlier), before[earlier][0], @kinds[kind])
   }
 
   next
@@ -163,13 +163,15 @@ inline fn Course.arrive(
   before: [List<Arrivals>],
   edit arrivals: [Arrivals],
 ) {
-  require 1 <= concert < @legs.size, @anchors.size <= max_anchors, arrivals.size <= 2 << max_anchors
+  require 1 <= concert < @fares.size,
+    @anchors.size <= max_anchors,
+    arrivals.size <= 2 << max_anchors
 
-  for earlier, links in @legs.calendar.kinds[concert - 1] {
+  for earlier, links in @fares.calendar.kinds[concert - 1] {
     kind = links[pick] else continue
-    free = @legs.free_on(concert - 1, earlier)
-    (movable, leg) = (@legs.movable_on(concert - 1, earlier), @kinds[kind])
-    bounds.travel(@legs, @anchors, concert, free, movable, leg, before[earlier], edit arrivals)
+    free = @fares.free_on(concert - 1, earlier)
+    (movable, leg) = (@fares.movable_on(concert - 1, earlier), @kinds[kind])
+    bounds.travel(@fares, @anchors, concert, free, movable, leg, before[earlier], edit arrivals)
   }
 }
 
@@ -180,10 +182,10 @@ data Visit { pick: Int, state: Int, city: Item, units: Int }
 
 // Follows the cheapest walk back from its end. Returns none if its cost reaches the ceiling.
 fn Course.cheapest_walk(self, arrivals: Table) -> Walk? {
-  last = @legs.size - 1
+  last = @fares.size - 1
   var end = Visit { pick: 0, state: 0, city: 0, units: ceiling }
   for pick, night in arrivals[last] {
-    for city in 0..@legs.size {
+    for city in 0..@fares.size {
       state = @state_before(@states() - 1, last, pick, city) else continue
       units = Int(night[state].best[city]) + @kinds[@kinds.size - 1][city][0]
       if units < end.units { end = Visit { pick, state, city, units } }
@@ -206,9 +208,9 @@ fn Course.visit_before(self, arrivals: Table, concert: Int, visit: Visit, later:
   previous: Item = arrivals[concert][visit.pick][visit.state].previous[visit.city]
   origins = if previous == later { ~subsets.only(later) } else { subsets.only(previous) }
   var best = Visit { pick: 0, state: 0, city: previous, units: Int.max_value() }
-  for pick, links in @legs.calendar.kinds[concert - 1] {
+  for pick, links in @fares.calendar.kinds[concert - 1] {
     kind = links[visit.pick] else continue
-    subsets.each_member(origins & @legs.cities(), (_, city) => {
+    subsets.each_member(origins & @fares.cities(), (_, city) => {
       state = @state_before(visit.state, concert - 1, pick, city) else return
       units = arrivals[concert - 1][pick][state].units_via(city, @kinds[kind], visit.city)
       if units < best.units { best = Visit { pick, state, city, units } }
@@ -221,8 +223,8 @@ fn Course.visit_before(self, arrivals: Table, concert: Int, visit: Visit, later:
 // Returns none if no walk can come to be in `state` by playing this city on this night.
 inline fn Course.state_before(self, state: Int, concert: Int, pick: Int, city: Item) -> Int? {
   var used = if @anchors.find(city) is some(position) { 1 << position } else { 0 }
-  if not subsets.has(@legs.free_on(concert, pick), city) {
-    if not subsets.has(@legs.movable_on(concert, pick), city) { return none }
+  if not subsets.has(@fares.free_on(concert, pick), city) {
+    if not subsets.has(@fares.movable_on(concert, pick), city) { return none }
     used |= 1 << @anchors.size
   }
 

@@ -2,10 +2,10 @@ import random
 import ./samples
 import ./tour
 
-fn total(legs: Fares, order: [Int], picks: [Int]) -> Int? {
-  var cents = legs.base
+fn total(fares: Fares, order: [Int], picks: [Int]) -> Int? {
+  var cents = fares.base
   for concert, city in order {
-    cents += try legs.cents(
+    cents += try fares.cents(
       concert,
       picks[concert],
       picks[concert + 1],
@@ -36,40 +36,40 @@ test "tolls don't change what any order costs" (seed: u64) {
   }
 }
 
-fn bound(legs: Fares, moves: Moves = 0) -> Int {
-  kinds = walks.departures(legs, 0)
-  course = Course { legs, kinds, anchors: [], moves }
+fn bound(fares: Fares, moves: Moves = 0) -> Int {
+  kinds = walks.departures(fares, 0)
+  course = Course { fares, kinds, anchors: [], moves }
   var arrivals = course.blank_arrivals()
   course.fill_arrivals([0; max_items], edit arrivals)
   walk = course.cheapest_walk(arrivals) else panic("there's a walk")
-  legs.base + walk.units
+  fares.base + walk.units
 }
 
 test "tolls stop a walk from circling three cheap cities" {
-  var legs = Fares.of(samples.connected(8, (from, to) => if from < 3 and to < 3 { 1 } else { 10 }))
-  expect bound(legs) == 700
-  _ = balance(edit legs)
+  var fares = Fares.of(samples.connected(8, (from, to) => if from < 3 and to < 3 { 1 } else { 10 }))
+  expect bound(fares) == 700
+  _ = balance(edit fares)
 
   // No tolls can beat 3/8 of that walk and 5/8 of one that circles the rest, for 7,000.
-  expect 4600 <= bound(legs) <= 4637
+  expect 4600 <= bound(fares) <= 4637
 }
 
 test "they do that with spare dates too" {
   journeys = samples.connected(8, (from, to) => if from < 3 and to < 3 { 1 } else { 10 }).journeys
-  var legs = Fares.of(tour.Tour { ..samples.without_journeys(8, spare: 5), journeys, in_a_row: 2 })
-  expect bound(legs) == 700
-  _ = balance(edit legs)
-  expect 4600 <= bound(legs) <= 4637
+  var fares = Fares.of(tour.Tour { ..samples.without_journeys(8, spare: 5), journeys, in_a_row: 2 })
+  expect bound(fares) == 700
+  _ = balance(edit fares)
+  expect 4600 <= bound(fares) <= 4637
 }
 
 test "they do that for walks that have to move a booking" {
   var plan = samples.connected(8, (from, to) => if from < 3 and to < 3 { 1 } else { 10 })
   date = each(0, 4, 7)
   for edit row in plan.halls { row[date] = :booked("holiday") }
-  var legs = Fares.of(plan)
-  expect bound(legs, moves: 1) == 700
-  _ = balance(edit legs, moves: 1)
-  expect 4600 <= bound(legs, moves: 1) <= 4637
+  var fares = Fares.of(plan)
+  expect bound(fares, moves: 1) == 700
+  _ = balance(edit fares, moves: 1)
+  expect 4600 <= bound(fares, moves: 1) <= 4637
 }
 
 test "tolls that are removed leave nothing behind" (seed: u64) {
@@ -85,8 +85,8 @@ test "a city that the walks won't play becomes an anchor" {
   var plan = samples.on_a_map(20, u64(each(0..4)))
   city = each(0, 7, 19)
   plan.halls[city].fill(:booked("repairs"))
-  var legs = Fares.of(plan)
-  expect subsets.has(balance(edit legs), city)
+  var fares = Fares.of(plan)
+  expect subsets.has(balance(edit fares), city)
 }
 
 test "so does one that's overseas, but no city on the map does" {

@@ -30,24 +30,24 @@ pub proof fn rounding_loses(a: Int, b: Int, total: Int, shift: Shift) {
 pub type Departures = [Row; max_items]
 
 // No departure is more than its fare.
-pub spec fn are_departures(kinds: [Departures], legs: Fares, shift: Shift) -> Bool {
+pub spec fn are_departures(kinds: [Departures], fares: Fares, shift: Shift) -> Bool {
   opaque
 
-  kinds.size == legs.prices.size and every kind, units in kinds {
-    every from in 0..legs.size {
-      every to in 0..max_items { units[from][to] <= legs.prices[kind][from][to] >> shift }
+  kinds.size == fares.prices.size and every kind, units in kinds {
+    every from in 0..fares.size {
+      every to in 0..max_items { units[from][to] <= fares.prices[kind][from][to] >> shift }
     }
   }
 }
 
 // Returns the departures for each kind of leg.
-pub simd fn departures(legs: Fares, shift: Shift) -> List<Departures> {
-  claim are_departures(result, legs, shift)
+pub simd fn departures(fares: Fares, shift: Shift) -> List<Departures> {
+  claim are_departures(result, fares, shift)
 
-  var kinds = List.filled(legs.prices.size, [[ceiling; max_items]; max_items])
+  var kinds = List.filled(fares.prices.size, [[ceiling; max_items]; max_items])
   for kind, edit units in kinds {
-    prices = legs.prices[kind]
-    for from in 0..legs.size {
+    prices = fares.prices[kind]
+    for from in 0..fares.size {
       for to in 0..max_items { units[from][to] = in_units(prices[from][to], shift) }
     }
   }

@@ -1,29 +1,29 @@
 import ./samples
 
 // Tries every walk that arrives at `city` for a concert, and isn't coming from `banned`.
-fn plain_walk(legs: Fares, concert: Int, city: Item, banned: Int) -> Int {
+fn plain_walk(fares: Fares, concert: Int, city: Item, banned: Int) -> Int {
   if concert == 0 { return 0 }
   var least = Int(ceiling)
-  for from in 0..legs.size {
-    if from == banned or not subsets.has(legs.free[concert - 1], from) { continue }
-    fare = legs.cents(concert - 1, 0, 0, from, city) else continue
-    least = min(least, plain_walk(legs, concert - 1, from, city) + fare)
+  for from in 0..fares.size {
+    if from == banned or not subsets.has(fares.free[concert - 1], from) { continue }
+    fare = fares.cents(concert - 1, 0, 0, from, city) else continue
+    least = min(least, plain_walk(fares, concert - 1, from, city) + fare)
   }
 
   least
 }
 
 test "arrivals are the cheapest walks that never turn straight back" (seed: u64) {
-  legs = Fares.of(samples.drawn(5, seed, each(0.01, 0.9)))
-  kinds = departures(legs, 0)
+  fares = Fares.of(samples.drawn(5, seed, each(0.01, 0.9)))
+  kinds = departures(fares, 0)
   var arrivals = Arrivals.at_start()
   for concert in 1..5 {
     var next = Arrivals.unreachable()
-    leg = kinds[legs.calendar.kinds_after(concert - 1)[0]]
-    next.add_from_each(legs.free[concert - 1], arrivals, leg)
+    leg = kinds[fares.calendar.kinds_after(concert - 1)[0]]
+    next.add_from_each(fares.free[concert - 1], arrivals, leg)
     for city in 0..5 {
-      expect Int(next.best[city]) == plain_walk(legs, concert, city, -1)
-      expect Int(next.second[city]) == plain_walk(legs, concert, city, next.previous[city])
+      expect Int(next.best[city]) == plain_walk(fares, concert, city, -1)
+      expect Int(next.second[city]) == plain_walk(fares, concert, city, next.previous[city])
     }
 
     arrivals = next

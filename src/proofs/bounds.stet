@@ -2,16 +2,16 @@
 part of bounds
 
 // What one group's table is made from.
-spec data Group { legs: Fares, kinds: List<Departures>, marks: List<Item>, max_moves: Moves }
+spec data Group { fares: Fares, kinds: List<Departures>, marks: List<Item>, max_moves: Moves }
 
 spec fn Group.is_valid(self) -> Bool {
-  landmarks.is_group(@marks, @legs.size) and @kinds.size == @legs.prices.size
+  landmarks.is_group(@marks, @fares.size) and @kinds.size == @fares.prices.size
 }
 
-spec fn Group.pick(self, rival: Rival, concert: Int) -> Int { @legs.calendar.pick(rival, concert) }
+spec fn Group.pick(self, rival: Rival, concert: Int) -> Int { @fares.calendar.pick(rival, concert) }
 
 spec fn Group.leg(self, concert: Int, pick: Int, next: Int) -> Departures? {
-  kind = @legs.calendar.link(concert, pick, next) else return none
+  kind = @fares.calendar.link(concert, pick, next) else return none
   @kinds.get(kind)
 }
 
@@ -19,7 +19,7 @@ spec fn Group.leg(self, concert: Int, pick: Int, next: Int) -> Departures? {
 spec fn Group.units_to(self, rival: Rival, concert: Int) -> Int {
   claim result >= 0
 
-  if not (@is_valid() and 0 < concert <= @legs.size) { return 0 }
+  if not (@is_valid() and 0 < concert <= @fares.size) { return 0 }
   (earlier, pick) = (@pick(rival, concert - 1), @pick(rival, concert))
   leg = @leg(concert - 1, earlier, pick) else return 0
   @units_to(rival, concert - 1) + leg[rival.city(concert - 1)][rival.city(concert)]
@@ -105,7 +105,7 @@ proof fn keeps_walks(
 
 spec fn is_next(
   next: Arrivals,
-  legs: Fares,
+  fares: Fares,
   marks: [Item],
   concert: Int,
   free: Subset,
@@ -116,10 +116,10 @@ spec fn is_next(
 ) -> Bool {
   opaque
 
-  require 1 <= concert < legs.size, marks.size <= landmarks.max_per_group, 0 <= index < 1 << 17
+  require 1 <= concert < fares.size, marks.size <= landmarks.max_per_group, 0 <= index < 1 << 17
 
   code = index & ((1 << marks.size) - 1)
-  not (marks.size - (legs.size - concert) <= code.count_ones() <= concert)
+  not (marks.size - (fares.size - concert) <= code.count_ones() <= concert)
     or (has_walks(next, origins_of(free, marks), marks, before, index, leg)
       and (index == code or has_walks(next, origins_of(movable, marks), marks, before, code, leg)))
 }
@@ -138,7 +138,7 @@ spec fn are_rows(rows: [Row], arrivals: [Arrivals], marks: [Item]) -> Bool {
 }
 
 spec fn Group.admits(self, rival: Rival, concert: Int, pick: Int, moves: Moves) -> Bool {
-  @legs.allow(rival)
+  @fares.allow(rival)
     and @pick(rival, concert) == pick
     and rival.moves_before(concert) <= moves <= @max_moves
 }
@@ -168,7 +168,7 @@ spec fn Group.arrivals_hold(self, arrivals: [Arrivals], concert: Int, pick: Int)
 }
 
 spec fn Group.all_arrivals_hold(self, arrivals: [List<Arrivals>], concert: Int) -> Bool {
-  @legs.calendar.nights.get(concert) is some(choices)
+  @fares.calendar.nights.get(concert) is some(choices)
     and choices.size <= arrivals.size
     and every pick in 0..choices.size { @arrivals_hold(arrivals[pick], concert, pick) }
 }
@@ -191,8 +191,8 @@ spec fn Group.rows_hold(self, rows: [Row], concert: Int, pick: Int) -> Bool {
 }
 
 spec fn Group.table_holds(self, rows: [List<List<Row>>], concerts: Int) -> Bool {
-  rows.size == concerts <= @legs.size and every concert, picks in rows {
-    picks.size == @legs.calendar.nights[concert].size
+  rows.size == concerts <= @fares.size and every concert, picks in rows {
+    picks.size == @fares.calendar.nights[concert].size
       and every pick, each in picks { @rows_hold(each, concert, pick) }
   }
 }
@@ -317,15 +317,15 @@ spec fn Group.are_next(
   opaque
 
   leg = @leg(concert - 1, earlier, pick) else return true
-  date = @legs.calendar.night(concert - 1, earlier).date
-  free = @legs.free.get(date) else return false
-  movable = @legs.movable.get(date) else return false
+  date = @fares.calendar.night(concert - 1, earlier).date
+  free = @fares.free.get(date) else return false
+  movable = @fares.movable.get(date) else return false
   @is_valid()
-    and 1 <= concert < @legs.size
+    and 1 <= concert < @fares.size
     and 0 <= earlier < before.size
     and arrivals.size == slot_count(@marks, @max_moves)
     and every index, next in arrivals {
-      is_next(next, @legs, @marks, concert, free, movable, leg, before[earlier], index)
+      is_next(next, @fares, @marks, concert, free, movable, leg, before[earlier], index)
     }
 }
 
@@ -342,17 +342,17 @@ proof fn are_still_next(
   require every index, next in arrivals { next.are_within(fewer[index]) }
   claim group.are_next(concert, earlier, pick, before, arrivals)
 
-  (legs, date) = (group.legs, group.legs.calendar.night(concert - 1, earlier).date)
+  (fares, date) = (group.fares, group.fares.calendar.night(concert - 1, earlier).date)
   if group.leg(concert - 1, earlier, pick) is some(leg)
-      and legs.free.get(date) is some(free)
-      and legs.movable.get(date) is some(movable) {
+      and fares.free.get(date) is some(free)
+      and fares.movable.get(date) is some(movable) {
     prove every index, next in arrivals {
-      is_next(next, legs, group.marks, concert, free, movable, leg, before[earlier], index)
+      is_next(next, fares, group.marks, concert, free, movable, leg, before[earlier], index)
     } by {
       is_still_next(
         next,
         fewer[index],
-        legs,
+        fares,
         group.marks,
         concert,
         free,
@@ -368,7 +368,7 @@ proof fn are_still_next(
 proof fn is_still_next(
   next: Arrivals,
   fewer: Arrivals,
-  legs: Fares,
+  fares: Fares,
   marks: [Item],
   concert: Int,
   free: Subset,
@@ -377,10 +377,10 @@ proof fn is_still_next(
   before: [Arrivals],
   index: Int,
 ) {
-  require 1 <= concert < legs.size, marks.size <= landmarks.max_per_group, 0 <= index < 1 << 17
-  require is_next(fewer, legs, marks, concert, free, movable, leg, before, index),
+  require 1 <= concert < fares.size, marks.size <= landmarks.max_per_group, 0 <= index < 1 << 17
+  require is_next(fewer, fares, marks, concert, free, movable, leg, before, index),
     next.are_within(fewer)
-  claim is_next(next, legs, marks, concert, free, movable, leg, before, index)
+  claim is_next(next, fares, marks, concert, free, movable, leg, before, index)
 }
 
 proof fn next_arrival_holds(
@@ -395,28 +395,31 @@ proof fn next_arrival_holds(
   spec pick = group.pick(rival, concert)
 
   require group.is_valid(),
-    1 <= concert < group.legs.size,
+    1 <= concert < group.fares.size,
     group.admits(rival, concert, pick, moves)
   require group.are_next(concert, earlier, pick, nightly, arrivals),
     group.all_arrivals_hold(nightly, concert - 1)
 
   claim group.arrival_holds(arrivals, concert, rival, moves)
 
-  (legs, marks) = (group.legs, group.marks)
+  (fares, marks) = (group.fares, group.marks)
   (played, from) = (rival.opening(concert - 1), rival.city(concert - 1))
-  fares.follows_the_calendar(legs, rival, concert - 1)
-  rivals.opening_grows(rival, legs.size, concert - 1)
-  code_is_not_skipped(marks, rival, legs.size, concert)
+  follows_the_calendar(fares, rival, concert - 1)
+  rivals.opening_grows(rival, fares.size, concert - 1)
+  code_is_not_skipped(marks, rival, fares.size, concert)
   slot_splits(marks, moves, rival.opening(concert))
   index = slot(marks, moves, rival.opening(concert))
-  if concert > 1 { rivals.cities_differ(rival, legs.size, concert - 2, concert) }
+  if concert > 1 {
+    rivals.cities_differ(rival, fares.size, concert - 2, concert)
+  }
+
   if group.leg(concert - 1, earlier, pick) is some(leg)
-      and legs.free.get(rival.date(concert - 1)) is some(free)
-      and legs.movable.get(rival.date(concert - 1)) is some(movable) {
+      and fares.free.get(rival.date(concert - 1)) is some(free)
+      and fares.movable.get(rival.date(concert - 1)) is some(movable) {
     before = nightly[earlier]
     prove group.arrivals_hold(before, concert - 1, earlier)
     prove arrivals.size == slot_count(marks, group.max_moves)
-    prove is_next(arrivals[index], legs, marks, concert, free, movable, leg, before, index)
+    prove is_next(arrivals[index], fares, marks, concert, free, movable, leg, before, index)
     prove subsets.has(free, from) == (rival.clash != concert - 1)
     if rival.clash == concert - 1 {
       walk_is_added(arrivals[index], movable, marks, before, leg, 0, played, from)
@@ -438,10 +441,10 @@ proof fn next_arrivals_hold(
   arrivals: [Arrivals],
 ) {
   require group.is_valid(),
-    1 <= concert < group.legs.size,
+    1 <= concert < group.fares.size,
     group.all_arrivals_hold(before, concert - 1)
   require arrivals.size == slot_count(group.marks, group.max_moves)
-  require every earlier in 0..group.legs.calendar.kinds[concert - 1].size {
+  require every earlier in 0..group.fares.calendar.kinds[concert - 1].size {
     group.are_next(concert, earlier, pick, before, arrivals)
   }
 
@@ -460,7 +463,7 @@ proof fn next_arrivals_hold(
 
 spec fn Group.gain_rows(self, concert: Int, pick: Int, arrivals: [Arrivals], rows: [Row]) -> Bool {
   @is_valid()
-    and 0 <= concert < @legs.size
+    and 0 <= concert < @fares.size
     and arrivals.size == slot_count(@marks, @max_moves)
     and @arrivals_hold(arrivals, concert, pick)
     and are_rows(rows, arrivals, @marks)
@@ -479,7 +482,7 @@ proof fn new_row_holds(
   claim group.row_holds(rows, concert, rival, moves)
 
   (marks, city) = (group.marks, rival.city(concert))
-  rivals.opening_grows(rival, group.legs.size, concert)
+  rivals.opening_grows(rival, group.fares.size, concert)
   slot_splits(marks, moves, rival.opening(concert + 1))
   prove group.arrival_holds(arrivals, concert, rival, moves)
   row = rows[slot(marks, moves, rival.opening(concert + 1))]
@@ -506,49 +509,49 @@ proof fn new_rows_hold(group: Group, concert: Int, pick: Int, arrivals: [Arrival
 }
 
 proof fn units_are_at_most_cents(group: Group, shift: Shift, rival: Rival, concert: Int) {
-  require group.is_valid(), walks.are_departures(group.kinds, group.legs, shift)
-  require group.legs.allow(rival), 0 <= concert <= group.legs.size
-  claim group.units_to(rival, concert) <= group.legs.cost_to(rival, concert) >> shift
+  require group.is_valid(), walks.are_departures(group.kinds, group.fares, shift)
+  require group.fares.allow(rival), 0 <= concert <= group.fares.size
+  claim group.units_to(rival, concert) <= group.fares.cost_to(rival, concert) >> shift
 
   if concert > 0 { units_are_at_most_cents(group, shift, rival, concert - 1) }
 }
 
-proof fn tables_make_bounds(made: Bounds, legs: Fares, kinds: [Departures], concerts: Int) {
-  require walks.are_departures(kinds, legs, made.shift),
-    made.have_fares(legs),
-    concerts <= legs.size
+proof fn tables_make_bounds(made: Bounds, fares: Fares, kinds: [Departures], concerts: Int) {
+  require walks.are_departures(kinds, fares, made.shift),
+    made.have_fares(fares),
+    concerts <= fares.size
   require made.tables.size == groups
   require every number, marks in made.marks.cities {
-    group = Group { legs, kinds, marks, max_moves: made.max_moves }
+    group = Group { fares, kinds, marks, max_moves: made.max_moves }
     group.is_valid() and group.table_holds(made.tables[number], concerts)
   }
 
-  claim made.hold(legs, concerts)
+  claim made.hold(fares, concerts)
 
   prove every rival: Rival {
     every concert in 0..concerts {
       every moves in 0..=made.max_moves {
-        if legs.allow(rival) and rival.moves_before(concert) <= moves {
+        if fares.allow(rival) and rival.moves_before(concert) <= moves {
           made.is_within(
             concert,
-            legs.calendar.pick(rival, concert),
+            fares.calendar.pick(rival, concert),
             rival.opening(concert + 1),
             moves,
             rival.city(concert),
-            legs.cost_to(rival, concert) >> made.shift,
+            fares.cost_to(rival, concert) >> made.shift,
           )
         }
       }
     }
   } by {
-    pick = legs.calendar.pick(rival, concert)
-    fares.follows_the_calendar(legs, rival, concert)
+    pick = fares.calendar.pick(rival, concert)
+    follows_the_calendar(fares, rival, concert)
     prove every number, marks in made.marks.cities {
       index = slot(marks, moves, rival.opening(concert + 1))
       row_in(made.tables[number], concert, pick, index) is some(row)
-        and row[rival.city(concert)] <= legs.cost_to(rival, concert) >> made.shift
+        and row[rival.city(concert)] <= fares.cost_to(rival, concert) >> made.shift
     } by {
-      group = Group { legs, kinds, marks, max_moves: made.max_moves }
+      group = Group { fares, kinds, marks, max_moves: made.max_moves }
       units_are_at_most_cents(group, made.shift, rival, concert)
       prove group.rows_hold(made.tables[number][concert][pick], concert, pick)
       prove group.row_holds(made.tables[number][concert][pick], concert, rival, moves)

@@ -2,31 +2,31 @@
 part of frontier
 
 pub spec fn Step.is_valid(self) -> Bool {
-  @concert < @legs.size and @legs.calendar.has(@concert, @pick) and @bounds.have_fares(@legs)
+  @concert < @fares.size and @fares.calendar.has(@concert, @pick) and @bounds.have_fares(@fares)
 }
 
-spec fn Step.date(self) -> tour.Date { @legs.calendar.night(@concert, @pick).date }
+spec fn Step.date(self) -> tour.Date { @fares.calendar.night(@concert, @pick).date }
 
 spec fn Step.moves_left(self, later: Finish) -> Moves {
   if later.moved == no_booking { @moves } else { 0 }
 }
 
 spec fn Step.fare_to(self, later: Finish, city: Item) -> Int {
-  @legs.fare(@concert, @pick, later.pick, city, later.city)
+  @fares.fare(@concert, @pick, later.pick, city, later.city)
 }
 
 spec fn Step.booking(self, later: Finish, city: Item) -> Int {
   min(
     Int(later.moved),
-    if @legs.is_free(city, @date()) { Int(no_booking) } else { @date() * max_items + city },
+    if @fares.is_free(city, @date()) { Int(no_booking) } else { @date() * max_items + city },
   )
 }
 
 spec fn Step.may_precede(self, later: Finish, city: Item) -> Bool {
-  @legs.calendar.link(@concert, @pick, later.pick) is not none
+  @fares.calendar.link(@concert, @pick, later.pick) is not none
     and subsets.has(later.opening, city)
-    and (@legs.is_free(city, @date())
-      or (@legs.is_movable(city, @date()) and @moves_left(later) == 1))
+    and (@fares.is_free(city, @date())
+      or (@fares.is_movable(city, @date()) and @moves_left(later) == 1))
 }
 
 spec fn Step.can_afford(self, later: Finish, city: Item) -> Bool {
@@ -50,7 +50,7 @@ spec fn Step.is_block(self, cells: [Finish], index: Int, block: Block) -> Bool {
   opaque
 
   every number, later in cells {
-    every city in 0..@legs.size {
+    every city in 0..@fares.size {
       if 0 <= number - index * block_size < block_size {
         @is_mark(later, city, has_bit(block[city], number - index * block_size))
       }
@@ -76,7 +76,7 @@ spec fn Finish.covers(self, other: Finish) -> Bool {
 spec fn Step.extends(self, later: Finish, cell: Finish) -> Bool {
   opaque
 
-  cell.city < @legs.size
+  cell.city < @fares.size
     and cell.pick == @pick
     and @may_precede(later, cell.city)
     and cell.cents == later.cents + @fare_to(later, cell.city)
@@ -140,7 +140,7 @@ spec fn Step.keeps_all(self, cells: [Finish], next: [Finish]) -> Bool {
   opaque
 
   every later in cells {
-    every city in 0..@legs.size { @keeps(later, city, next) }
+    every city in 0..@fares.size { @keeps(later, city, next) }
   }
 }
 
@@ -216,7 +216,7 @@ proof fn one_more_night(
   next: [Finish],
 ) {
   require 0 <= done < steps.size, all_make(steps[..done], cells, made), next == made + more
-  require steps[done].makes(cells, more, steps[done].legs.size)
+  require steps[done].makes(cells, more, steps[done].fares.size)
   claim all_make(steps[..done + 1], cells, next)
 
   prove every cell in more { steps[done].gives(cells, cell) }

@@ -1,49 +1,49 @@
 part of savings
 
 // This is `answers.are_constraints`, in terms of fares. `limit` leaves out their base.
-pub spec fn are_savings(listed: [Constraint], legs: Fares, limit: Int) -> Bool {
+pub spec fn are_savings(listed: [Constraint], fares: Fares, limit: Int) -> Bool {
   (every rival: Rival {
-    if legs.allow(rival) and rival.clash != no_clash and legs.cost(rival) < limit {
-      lists(listed, legs, rival)
+    if fares.allow(rival) and rival.clash != no_clash and fares.cost(rival) < limit {
+      lists(listed, fares, rival)
     }
   })
     and (every booking in listed {
-      booking.total_without.units < legs.base + limit and can_be_had(booking, legs)
+      booking.total_without.units < fares.base + limit and can_be_had(booking, fares)
     })
     and listed.all_distinct(booking => (booking.date, booking.city))
 }
 
-spec fn lists(listed: [Constraint], legs: Fares, rival: Rival) -> Bool {
+spec fn lists(listed: [Constraint], fares: Fares, rival: Rival) -> Bool {
   any booking in listed {
     answers.is_moved_by(booking, rival)
-      and booking.total_without.units <= legs.base + legs.cost(rival)
+      and booking.total_without.units <= fares.base + fares.cost(rival)
   }
 }
 
-spec fn can_be_had(booking: Constraint, legs: Fares) -> Bool {
+spec fn can_be_had(booking: Constraint, fares: Fares) -> Bool {
   opaque
 
   any rival: Rival {
-    legs.allow(rival)
+    fares.allow(rival)
       and answers.is_moved_by(booking, rival)
-      and legs.base + legs.cost(rival) == booking.total_without.units
+      and fares.base + fares.cost(rival) == booking.total_without.units
   }
 }
 
-pub proof fn are_the_answer(listed: [Constraint], legs: Fares, best: Int, plan: Tour) {
-  require are_savings(listed, legs, best - legs.base), legs.stand_for(plan)
+pub proof fn are_the_answer(listed: [Constraint], fares: Fares, best: Int, plan: Tour) {
+  require are_savings(listed, fares, best - fares.base), fares.stand_for(plan)
   claim answers.are_constraints(plan, best, listed)
 }
 
 // Each booking is listed once, with the least that moving it gives, and that's below `goal`.
-spec fn are_priced(listed: [Constraint], legs: Fares, goal: Int) -> Bool {
+spec fn are_priced(listed: [Constraint], fares: Fares, goal: Int) -> Bool {
   opaque
 
   (every rival: Rival {
-    if legs.allow(rival) and answers.moves_any(rival, listed) { lists(listed, legs, rival) }
+    if fares.allow(rival) and answers.moves_any(rival, listed) { lists(listed, fares, rival) }
   })
     and (every booking in listed {
-      booking.total_without.units < goal and can_be_had(booking, legs)
+      booking.total_without.units < goal and can_be_had(booking, fares)
     })
     and listed.all_distinct(booking => (booking.date, booking.city))
 }
@@ -53,13 +53,13 @@ proof fn more_are_priced(
   priced: [Constraint],
   found: [Constraint],
   left: Fares,
-  legs: Fares,
+  fares: Fares,
   limit: Int,
   goal: Int,
 ) {
-  require are_priced(priced, legs, goal), left.leave_out(legs, priced)
+  require are_priced(priced, fares, goal), left.leave_out(fares, priced)
   require are_savings(found, left, limit), left.base + limit <= goal or cost_at_most(left, goal - 1)
-  claim are_priced(priced + found, legs, goal)
+  claim are_priced(priced + found, fares, goal)
 }
 
 // No order that's left is below the goal, but for those that move a booking that was just found.
@@ -68,26 +68,26 @@ proof fn all_are_priced(
   priced: [Constraint],
   found: [Constraint],
   left: Fares,
-  legs: Fares,
+  fares: Fares,
   goal: Int,
 ) {
-  require are_priced(priced + found, legs, goal), is_permutation(sorted, priced + found)
-  require left.leave_out(legs, priced), are_savings(found, left, goal - left.base)
-  claim are_savings(sorted, legs, goal - legs.base)
+  require are_priced(priced + found, fares, goal), is_permutation(sorted, priced + found)
+  require left.leave_out(fares, priced), are_savings(found, left, goal - left.base)
+  claim are_savings(sorted, fares, goal - fares.base)
 }
 
-proof fn nothing_to_move(legs: Fares) {
-  require every free in legs.free { free == legs.cities() }
+proof fn nothing_to_move(fares: Fares) {
+  require every free in fares.free { free == fares.cities() }
   claim every rival: Rival {
-    if legs.allow(rival) { rival.clash == no_clash }
+    if fares.allow(rival) { rival.clash == no_clash }
   } by {
-    subsets.members_of_first(legs.size)
+    subsets.members_of_first(fares.size)
   }
 }
 
-proof fn sorting_keeps_a_layer(cells: [Finish], tours: [Finish], legs: Fares, limit: Int) {
-  require is_layer(cells, legs, 0, 1, limit), is_permutation(tours, cells)
-  claim is_layer(tours, legs, 0, 1, limit)
+proof fn sorting_keeps_a_layer(cells: [Finish], tours: [Finish], fares: Fares, limit: Int) {
+  require is_layer(cells, fares, 0, 1, limit), is_permutation(tours, cells)
+  claim is_layer(tours, fares, 0, 1, limit)
 }
 
 spec fn is_numbered(booking: Constraint, moved: Int) -> Bool {
@@ -120,21 +120,21 @@ spec fn are_firsts(
     and listed.all_distinct(booking => (booking.date, booking.city))
 }
 
-proof fn firsts_are_savings(listed: [Constraint], tours: [Finish], legs: Fares, limit: Int) {
-  require are_firsts(listed, tours, tours.size, legs.base, limit),
-    is_layer(tours, legs, 0, 1, limit)
+proof fn firsts_are_savings(listed: [Constraint], tours: [Finish], fares: Fares, limit: Int) {
+  require are_firsts(listed, tours, tours.size, fares.base, limit),
+    is_layer(tours, fares, 0, 1, limit)
   require every cell in tours { cell.moved != no_booking or cell.cents >= limit }
-  claim are_savings(listed, legs, limit)
+  claim are_savings(listed, fares, limit)
 
   prove every booking in listed {
     every cell in tours {
       if is_numbered(booking, cell.moved)
           and cell.cents < limit
-          and booking.total_without.units == legs.base + cell.cents {
-        can_be_had(booking, legs)
+          and booking.total_without.units == fares.base + cell.cents {
+        can_be_had(booking, fares)
       }
     }
   } by {
-    frontier.whole_tour(cell, legs)
+    frontier.whole_tour(cell, fares)
   }
 }
