@@ -18,18 +18,20 @@ import ./subsets { Item, Subset, max_items }
 import ./tour
 import ./walks
 
-// A date and a city in one number.
-pub type Booking = u16
-pub const no_booking: Booking = tour.max_dates * max_items
+// A booking's date and city in one number.
+pub type BookingNumber = u16
+pub const no_booking: BookingNumber = tour.max_dates * max_items
 
-pub fn date_and_city(booking: Booking) -> (Int, Int) { (booking / max_items, booking % max_items) }
+pub fn date_and_city(booking: BookingNumber) -> (Int, Int) {
+  (booking / max_items, booking % max_items)
+}
 
 // The least that it costs to play `city` on the night `pick`, and then every other city that isn't
 // in `opening`, if the booking `moved` is moved.
 pub data Finish {
   cents: Int,
   opening: Subset,
-  moved: Booking,
+  moved: BookingNumber,
   pick: u8,
   city: u8 where it < max_items,
 }

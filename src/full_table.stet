@@ -462,7 +462,7 @@ fn add_constraints(
     if plan.is_free(city, date) {
       cheapest_free = min(cheapest_free, cents)
     } else if cents < best {
-      keep_lower(edit constraints, Constraint { city, date, total_without: Money.units(cents) })
+      keep_lower(edit constraints, Constraint { date, city, total_without: Money.units(cents) })
     }
   }
 

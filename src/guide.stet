@@ -1,7 +1,7 @@
 // What tells a pruned search which cells can't matter: the fares with their tolls, and lower bounds
 // on them. The bounds are made again whenever the search needs others.
 //
-// Wherever `spare` is given, it's how many more bytes the search may hold than it does now.
+// Wherever `room_left` is given, it's how many more bytes the search may hold than it does now.
 import ./bounds { Bounds, Moves }
 import ./budget { Budget, Shortage }
 import ./fares { Fares, no_way }
@@ -42,17 +42,17 @@ pub spec fn cost_at_most(fares: Fares, cents: Int) -> Bool {
   }
 }
 
-pub fn Guide.new(take fares: Fares, spare: Int) -> Guide {
+pub fn Guide.new(take fares: Fares, room_left: Int) -> Guide {
   claim if succeeds { result.is_ready() and result.fares.agree_with(fares) }
 
   max_total = fares.max_total()
   max_moves = Int(fares.free.any(free => free != fares.cities()))
-  recipe = Recipe.first(fares, max_moves).with_new_tolls(edit fares, 0, spare)
-  Guide { bounds: recipe.make(fares, spare), fares, max_total, anchors: recipe.anchors }
+  recipe = Recipe.first(fares, max_moves).with_new_tolls(edit fares, 0, room_left)
+  Guide { bounds: recipe.make(fares, room_left), fares, max_total, anchors: recipe.anchors }
 }
 
 // Makes the first bounds again, for pricing the bookings that can still be moved.
-pub fn Guide.start_again(edit self, spare: Int) {
+pub fn Guide.start_again(edit self, room_left: Int) {
   claim if succeeds {
     @fares.agree_with(old @fares) and @bounds.hold(@fares, @fares.size) and @bounds.max_moves == 1
   }
@@ -60,11 +60,11 @@ pub fn Guide.start_again(edit self, spare: Int) {
   var recipe = Recipe { ..Recipe.first(@fares, 1), shift: @bounds.shift, anchors: @anchors }
   if not @tolls_suit_pricing {
     @fares.remove_tolls()
-    recipe = recipe.with_new_tolls(edit @fares, 1, spare)
+    recipe = recipe.with_new_tolls(edit @fares, 1, room_left)
     (@anchors, @tolls_suit_pricing) = (recipe.anchors, true)
   }
 
-  @bounds = recipe.make(@fares, spare)
+  @bounds = recipe.make(@fares, room_left)
 }
 
 // Rules out the tours that move any of these bookings.
@@ -76,18 +76,18 @@ pub fn Guide.leave_in_place(edit self, bookings: [Constraint]) {
 }
 
 // Remakes the bounds in a larger unit, if they can't count as far as the limit.
-pub fn Guide.coarsen(edit self, limit: Int, spare: Int) {
+pub fn Guide.coarsen(edit self, limit: Int, room_left: Int) {
   proved require @is_ready()
   claim @is_ready() and @bounds.max_moves == old @bounds.max_moves
 
   if limit >> @bounds.shift < ceiling { return }
   shift = walks.shift_for(min(2 * limit, no_way - 1))
-  @bounds = Recipe { ..@recipe(), shift }.make(@fares, spare)
+  @bounds = Recipe { ..@recipe(), shift }.make(@fares, room_left)
 }
 
 // Makes tighter bounds for the first `concerts`, if a layer of this size would repay that, and
 // there's room.
-pub fn Guide.sharpen(edit self, concerts: Int, layer_size: Size, budget: Budget, spare: Int) {
+pub fn Guide.sharpen(edit self, concerts: Int, layer_size: Size, budget: Budget, room_left: Int) {
   proved require @bounds.hold(@fares, concerts)
   claim @bounds.hold(@fares, concerts) and @bounds.max_moves == old @bounds.max_moves
 
@@ -101,7 +101,7 @@ pub fn Guide.sharpen(edit self, concerts: Int, layer_size: Size, budget: Budget,
   if 4 * rows > budget.left { return }
 
   // Half of the room that's left is for the layers to grow in.
-  @bounds = Recipe { ..@recipe(), concerts, per_group }.make(@fares, spare / 2) catch :room {
+  @bounds = Recipe { ..@recipe(), concerts, per_group }.make(@fares, room_left / 2) catch :room {
     return
   }
 }
@@ -110,14 +110,14 @@ pub fn Guide.sharpen(edit self, concerts: Int, layer_size: Size, budget: Budget,
 pub fn Guide.highest_limit(self) -> Int { max(@max_total - @fares.base, 0) + 1 }
 
 // Returns the bound for the whole tour, in units that can count as far as that.
-pub fn Guide.lowest_possible(edit self, moves: Moves, spare: Int) -> Int {
+pub fn Guide.lowest_possible(edit self, moves: Moves, room_left: Int) -> Int {
   proved require @is_ready()
   claim @is_ready() and @fares == old @fares and @bounds.max_moves == old @bounds.max_moves
 
   loop {
     lowest = @lowest_bound(moves)
     if lowest == @highest_limit() or lowest >> @bounds.shift < ceiling { return lowest }
-    @coarsen(lowest, spare)
+    @coarsen(lowest, room_left)
   }
 }
 
@@ -167,23 +167,25 @@ fn Guide.recipe(self) -> Recipe {
 }
 
 // Sets tolls for the tours that may move this many bookings, and returns the recipe to suit them.
-fn Recipe.with_new_tolls(self, edit fares: Fares, moves: Moves, spare: Int) -> Recipe {
+fn Recipe.with_new_tolls(self, edit fares: Fares, moves: Moves, room_left: Int) -> Recipe {
   claim if succeeds { fares.agree_with(old fares) }
 
-  @check_room(fares, spare)  // Setting the tolls takes memory too, though less than the bounds.
+  @check_room(fares, room_left)  // Setting the tolls takes memory too, though less than the bounds.
   anchors = tolls.balance(edit fares, moves)
   Recipe { ..self, anchors, shift: walks.shift_for((fares.size + 8) * fares.typical()) }
 }
 
-fn Recipe.make(self, fares: Fares, spare: Int) -> Bounds {
+fn Recipe.make(self, fares: Fares, room_left: Int) -> Bounds {
   claim if succeeds {
     result.hold(fares, @concerts) and result.max_moves == @max_moves
   }
 
-  @check_room(fares, spare)
+  @check_room(fares, room_left)
   Bounds(fares, @concerts, @per_group, @max_moves, @shift, @anchors)
 }
 
-fn Recipe.check_room(self, fares: Fares, spare: Int) {
-  if bounds.bytes_to_make(fares, @concerts, @per_group, @max_moves) > spare { fail Shortage.room }
+fn Recipe.check_room(self, fares: Fares, room_left: Int) {
+  if bounds.bytes_to_make(fares, @concerts, @per_group, @max_moves) > room_left {
+    fail Shortage.room
+  }
 }

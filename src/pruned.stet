@@ -54,7 +54,7 @@ pub fn Search.begin_pass(edit self, edit limits: Pace, lowest: Int, highest: Int
 
   base = @guide.fares.base
   limit = limits.next_limit(base + lowest, base + highest) - base
-  @guide.coarsen(limit, @spare())
+  @guide.coarsen(limit, @room_left())
   @budget.begin_pass(limits.allowance(@budget.left))
   limit
 }
@@ -62,7 +62,7 @@ pub fn Search.begin_pass(edit self, edit limits: Pace, lowest: Int, highest: Int
 pub fn Search.bytes(self) -> Int { @guide.bounds.bytes() + @layer.bytes() }
 
 // Returns how many more bytes it may hold.
-pub fn Search.spare(self) -> Int { @room - @bytes() }
+pub fn Search.room_left(self) -> Int { @room - @bytes() }
 
 // `kept_bytes` is what the caller holds of earlier layers, here and in `advance`.
 pub fn Search.sharpen(edit self, concerts: Int, kept_bytes: Int = 0) {
@@ -70,7 +70,7 @@ pub fn Search.sharpen(edit self, concerts: Int, kept_bytes: Int = 0) {
   claim @guide.bounds.hold(@guide.fares, concerts)
     and @guide.bounds.max_moves == old @guide.bounds.max_moves
 
-  @guide.sharpen(concerts, @layer.size, @budget, @spare() - kept_bytes)
+  @guide.sharpen(concerts, @layer.size, @budget, @room_left() - kept_bytes)
 }
 
 // Makes the layer for a concert from the one after it, over tours that move up to `moves` bookings.

@@ -173,7 +173,7 @@ test "it can use all 32 bits of a subset" {
   route = routes.cheapest(edit search)
   expect route?.order == samples.daily(List.filled_by(32, concert => (61 - concert) % 32))
   expect savings.constraints(edit search, route)
-    == [Constraint { city: 31, date: 31, total_without: 35.65 }]
+    == [Constraint { date: 31, city: 31, total_without: 35.65 }]
 }
 
 test "a tour's tolls alone can show that it's impossible" {
@@ -266,5 +266,5 @@ test "32 cities can have the dearest fare on nearly every leg" {
   var search = Search(Fares.of(plan), plenty, plenty, 1)
   expect routes.cheapest(edit search) is none
   expect savings.constraints(edit search, none)
-    == [Constraint { city: 5, date: 5, total_without: Money.units(3100 * tour.max_cost) }]
+    == [Constraint { date: 5, city: 5, total_without: Money.units(3100 * tour.max_cost) }]
 }

@@ -2,7 +2,7 @@
 import unicode
 import ./itinerary { Itinerary }
 import ./search { Solution }
-import ./tour { Booking, City, Date, Hours, Money, Tour }
+import ./tour { City, Date, Hours, Money, Stop, Tour }
 
 pub fn text(plan: Tour, solution: Solution) -> Text {
   proved require solution.is_right_for(plan)
@@ -95,7 +95,7 @@ fn constraints_table(plan: Tour, solution: Solution) -> Text {
   unicode.format_table(rows, [:left, :left, :left, :right, :right])
 }
 
-fn bookings_table(plan: Tour, bookings: [Booking]) -> Text {
+fn bookings_table(plan: Tour, bookings: [Stop]) -> Text {
   var rows: List<List<Text>> = [["Date", "City", "Booking"]]
   for booking in bookings { rows.push(booking_cells(plan, booking.city, booking.date)) }
 

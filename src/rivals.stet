@@ -5,7 +5,7 @@ part proofs/rivals
 import ./fares { no_way }
 import ./nights { Night }
 import ./subsets { Count, Item, Subset, max_items }
-import ./tour { Booking, Date, Journey, Stop, Tour }
+import ./tour { Date, Journey, Stop, Tour }
 
 // `order` has each concert's city, and `nights` says when it's played. `clash` is the one concert
 // whose hall is booked, if there is one.
@@ -55,7 +55,7 @@ pub spec fn Rival.is_possible(self, plan: Tour) -> Bool {
 }
 
 // It keeps those rules once these bookings are moved, and no other.
-pub spec fn Rival.is_possible_without(self, plan: Tour, moved: [Booking]) -> Bool {
+pub spec fn Rival.is_possible_without(self, plan: Tour, moved: [Stop]) -> Bool {
   opaque
 
   size = plan.cities.size
@@ -141,7 +141,7 @@ pub proof fn fare_is_the_chosen_journeys(
 
 // Rules 4 and 10 of NOTES.md. Every total that's promised is a rival's, so none of them depends on
 // playing too many nights running, whichever bookings are moved.
-pub proof fn every_rival_rests(plan: Tour, rival: Rival, moved: [Booking]) {
+pub proof fn every_rival_rests(plan: Tour, rival: Rival, moved: [Stop]) {
   require rival.is_possible(plan) or rival.is_possible_without(plan, moved)
   claim plan.may_play_on(rival.schedule(plan.cities.size).map(night => night.date))
 
@@ -149,7 +149,7 @@ pub proof fn every_rival_rests(plan: Tour, rival: Rival, moved: [Booking]) {
 }
 
 // Rules 5 and 10. Nor does any of them depend on moving or dropping a concert that's ours.
-pub proof fn every_rival_keeps_ours(plan: Tour, rival: Rival, moved: [Booking], stop: Stop) {
+pub proof fn every_rival_keeps_ours(plan: Tour, rival: Rival, moved: [Stop], stop: Stop) {
   require rival.is_possible(plan) or rival.is_possible_without(plan, moved)
   require plan.ours.has(stop)
   claim any concert in 0..plan.cities.size { rival.stop(concert) == stop }

@@ -25,7 +25,7 @@ pub fn cheapest(edit search: Search) -> Route? {
     search.guide.is_ready() and is_best(result, search.guide.fares)
   }
 
-  lowest = search.guide.lowest_possible(0, search.spare())
+  lowest = search.guide.lowest_possible(0, search.room_left())
   highest = search.guide.highest_limit()
   var limits = search.pace()
   loop {
@@ -60,7 +60,7 @@ fn route_within(edit search: Search, limit: Int) -> Route? {
     search.advance(concert, 0, limit, kept_bytes)
     if search.layer.size == 0 { return none }
     kept_bytes += search.layer.size * frontier.bytes_per_cell
-    if kept_bytes > search.spare() { fail Shortage.room }
+    if kept_bytes > search.room_left() { fail Shortage.room }
     layers.push(copy search.layer.cells())
   }
 

@@ -62,8 +62,8 @@ pub fn in_turn(edit search: Search, best: Route?) -> List<Constraint> {
     invariant are_priced(priced, fares, cents) and search.guide.fares.leave_out(fares, priced)
 
     search.layer = Frontier()
-    search.guide.start_again(search.spare())
-    (lowest, goal) = (search.guide.lowest_possible(1, search.spare()), goal_for(search, best))
+    search.guide.start_again(search.room_left())
+    (lowest, goal) = (search.guide.lowest_possible(1, search.room_left()), goal_for(search, best))
     limit = search.begin_pass(edit limits, lowest, goal)
     found = found_below(edit search, limit, best) catch :allowance {
       limits.fall_back()
@@ -143,7 +143,7 @@ fn first_of_each_booking(tours: [Finish], base: Int, limit: Int) -> List<Constra
     if cell.cents >= limit or is_listed[cell.moved] { continue }
     is_listed[cell.moved] = true
     (date, city) = frontier.date_and_city(cell.moved)
-    found.push(Constraint { city, date, total_without: Money.units(base + cell.cents) })
+    found.push(Constraint { date, city, total_without: Money.units(base + cell.cents) })
   }
 
   found

@@ -4,10 +4,10 @@ part proofs/together
 import ./itinerary { Itinerary }
 import ./rivals { Rival, no_clash }
 import ./search
-import ./tour { Booking, Money, Stop, Tour }
+import ./tour { Money, Stop, Tour }
 
 // `bookings` is in order of date, and `total` is the minimum with just those moved.
-pub data Together { bookings: List<Booking>, total: Money }
+pub data Together { bookings: List<Stop>, total: Money }
 
 // Rule 9 of NOTES.md, where a tour will do if it costs at most `goal` cents.
 pub spec fn Together.is_right_for(self, plan: Tour, goal: Int) -> Bool {
@@ -17,7 +17,7 @@ pub spec fn Together.is_right_for(self, plan: Tour, goal: Int) -> Bool {
 }
 
 // With these bookings moved, some tour costs just this much, and none costs less.
-spec fn is_minimum(cents: Int, plan: Tour, moved: [Booking]) -> Bool {
+spec fn is_minimum(cents: Int, plan: Tour, moved: [Stop]) -> Bool {
   opaque
 
   (any rival: Rival {
@@ -29,7 +29,7 @@ spec fn is_minimum(cents: Int, plan: Tour, moved: [Booking]) -> Bool {
 }
 
 // The hall really is booked, and every tour that would do plays there on that date.
-spec fn is_needed(booking: Booking, plan: Tour, moved: [Booking], goal: Int) -> Bool {
+spec fn is_needed(booking: Stop, plan: Tour, moved: [Stop], goal: Int) -> Bool {
   opaque
 
   not rivals.is_free(plan, booking.city, booking.date) and every rival: Rival {
@@ -76,7 +76,7 @@ pub fn needed(plan: Tour, ideal: Itinerary, goal: Int, room: Int) -> Together {
 }
 
 // Returns none if the tour is impossible even with these bookings moved.
-fn minimum_without(plan: Tour, moved: [Booking], room: Int) -> Money? {
+fn minimum_without(plan: Tour, moved: [Stop], room: Int) -> Money? {
   claim if succeeds {
     match result {
       some(total) => is_minimum(total.units, plan, moved)
@@ -90,20 +90,15 @@ fn minimum_without(plan: Tour, moved: [Booking], room: Int) -> Money? {
   best?.total
 }
 
-spec fn are_clashes(bookings: [Booking], plan: Tour, order: [Stop]) -> Bool {
+spec fn are_clashes(bookings: [Stop], plan: Tour, order: [Stop]) -> Bool {
   (every booking in bookings { not rivals.is_free(plan, booking.city, booking.date) })
     and every stop in order {
       rivals.is_free(plan, stop.city, stop.date) or tour.is_listed(bookings, stop.city, stop.date)
     }
 }
 
-fn clashes(plan: Tour, wanted: Itinerary) -> List<Booking> {
+fn clashes(plan: Tour, wanted: Itinerary) -> List<Stop> {
   claim are_clashes(result, plan, wanted.order)
 
-  var bookings = List<Booking>()
-  for Stop { date, city } in wanted.order {
-    if not plan.is_free(city, date) { bookings.push(Booking { city, date }) }
-  }
-
-  bookings
+  wanted.order.filter(stop => not plan.is_free(stop.city, stop.date))
 }

@@ -20,7 +20,7 @@ type SmallSize = Int where 2 <= it <= 6
 
 fn expect_agreement(plan: Tour) {
   found = search.solve(plan, plenty).together
-  expect found.map(it => (it.bookings.map(booking => (booking.date, booking.city)), it.total))
+  expect found.map(it => (it.bookings.map(booking => (Int(booking.date), booking.city)), it.total))
     == model.needed_together(plan)
 }
 
@@ -46,6 +46,6 @@ test "the crowded tours include possible and impossible ones with a booking to s
 test "when every hall is booked on every date, none can be struck off" {
   var plan = samples.connected(10, (_, _) => 0)
   for edit row in plan.halls { row.fill(:booked("repairs")) }
-  bookings = List.filled_by(10, city => Booking { city, date: city })
+  bookings = List.filled_by(10, city => Stop { date: city, city })
   expect search.solve(plan, plenty).together == Together { bookings, total: 0 }
 }

@@ -79,7 +79,7 @@ fn Course.states(self) -> Int { (@moves + 1) << @anchors.size }
 // none if there's no walk below the ceiling.
 fn Course.best_tolls(self, initial_stride: F32) -> Row? {
   var arrivals = @blank_arrivals()
-  var levels = [F32(0); max_items], drift = [F32(0); max_items], stride = initial_stride
+  var levels = [F32(0); max_items], velocity = [F32(0); max_items], stride = initial_stride
   var tolls: Row = [0; max_items], best: Row? = none, best_bound = -1
   for _ in 0..rounds {
     @fill_arrivals(tolls, edit arrivals)
@@ -90,8 +90,8 @@ fn Course.best_tolls(self, initial_stride: F32) -> Row? {
 
     var lowest = F32.max_value()
     for city in 0..@fares.size {
-      drift[city] = momentum * drift[city] + (1.0 - momentum) * F32(walk.visits[city] - 1)
-      levels[city] += stride * drift[city]
+      velocity[city] = momentum * velocity[city] + (1.0 - momentum) * F32(walk.visits[city] - 1)
+      levels[city] += stride * velocity[city]
       if levels[city] < lowest { lowest = levels[city] }
     }
 

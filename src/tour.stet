@@ -30,13 +30,11 @@ pub data Journey { cost: Cost, hours: Span, by: Text = "" }
 // The text is what the manager calls the booking. A hall that we've signed for is free to us.
 pub type Hall = free | booked(Text)
 
-// When and where a concert is played.
+// A city's hall on a date. It's where and when a concert is played, or a booking is in the way.
 pub data Stop { date: Date, city: City }
 
-pub data Booking { city: City, date: Int }
-
 // A booking, and what the cheapest tour would cost if it alone were moved.
-pub data Constraint { city: City, date: Int, total_without: Money }
+pub data Constraint { date: Int, city: City, total_without: Money }
 
 // Each city has a concert on one of the dates. Concerts are numbered from 0, in order of date.
 pub data Tour {
@@ -112,7 +110,7 @@ pub fn Tour.without_bookings(self) -> Tour {
 }
 
 // Returns the tour as it would be if these bookings were moved.
-pub fn Tour.without(self, moved: [Booking]) -> Tour {
+pub fn Tour.without(self, moved: [Stop]) -> Tour {
   claim result.is_freed(self, moved)
 
   var halls = @halls
@@ -120,7 +118,7 @@ pub fn Tour.without(self, moved: [Booking]) -> Tour {
   Tour { ..self, halls }
 }
 
-pub spec fn Tour.is_freed(self, before: Tour, moved: [Booking]) -> Bool {
+pub spec fn Tour.is_freed(self, before: Tour, moved: [Stop]) -> Bool {
   @differs_only_in_halls(before) and every city in 0..@cities.size {
     every date in 0..@dates.size {
       (@halls[city][date] is :free)
@@ -138,7 +136,7 @@ pub spec fn Tour.differs_only_in_halls(self, other: Tour) -> Bool {
     and @ours == other.ours
 }
 
-pub spec fn is_listed(bookings: [Booking], city: Int, date: Int) -> Bool {
+pub spec fn is_listed(bookings: [Stop], city: Int, date: Int) -> Bool {
   any booking in bookings { booking.city == city and booking.date == date }
 }
 

@@ -1,7 +1,7 @@
 part of together
 
 // The search's answer for the freed tour, in terms of the real one.
-proof fn freed_answer(plan: Tour, moved: [Booking], freed: Tour, best: Itinerary?) {
+proof fn freed_answer(plan: Tour, moved: [Stop], freed: Tour, best: Itinerary?) {
   require freed.is_freed(plan, moved), itinerary.is_best(freed, best)
   claim match best {
     some(found) => is_minimum(found.total.units, plan, moved)
@@ -26,7 +26,7 @@ proof fn halls_change_no_cost(plan: Tour, other: Tour, rival: Rival, concert: In
   if concert > 0 { halls_change_no_cost(plan, other, rival, concert - 1) }
 }
 
-proof fn nothing_beats_the_ideal(plan: Tour, ideal: Itinerary, moved: [Booking]) {
+proof fn nothing_beats_the_ideal(plan: Tour, ideal: Itinerary, moved: [Stop]) {
   require itinerary.is_best(plan.without_bookings(), ideal)
   claim every rival: Rival {
     if rival.is_possible_without(plan, moved) { ideal.total.units <= rival.total(plan) }
@@ -36,7 +36,7 @@ proof fn nothing_beats_the_ideal(plan: Tour, ideal: Itinerary, moved: [Booking])
   }
 }
 
-proof fn clashes_allow_the_ideal(plan: Tour, ideal: Itinerary, moved: [Booking]) {
+proof fn clashes_allow_the_ideal(plan: Tour, ideal: Itinerary, moved: [Stop]) {
   require itinerary.is_best(plan.without_bookings(), ideal), are_clashes(moved, plan, ideal.order)
   claim is_minimum(ideal.total.units, plan, moved)
 
@@ -50,14 +50,14 @@ proof fn clashes_allow_the_ideal(plan: Tour, ideal: Itinerary, moved: [Booking])
   nothing_beats_the_ideal(plan, ideal, moved)
 }
 
-proof fn fewer_stay_needed(plan: Tour, moved: [Booking], fewer: [Booking], goal: Int) {
+proof fn fewer_stay_needed(plan: Tour, moved: [Stop], fewer: [Stop], goal: Int) {
   require every booking in fewer { moved.has(booking) }
   claim every booking in fewer {
     if is_needed(booking, plan, moved, goal) { is_needed(booking, plan, fewer, goal) }
   }
 }
 
-proof fn kept_is_needed(kept: Booking, plan: Tour, moved: [Booking], others: [Booking], goal: Int) {
+proof fn kept_is_needed(kept: Stop, plan: Tour, moved: [Stop], others: [Stop], goal: Int) {
   require not rivals.is_free(plan, kept.city, kept.date)
   require every booking in moved { booking == kept or others.has(booking) }
   require every rival: Rival {
