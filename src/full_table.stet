@@ -256,9 +256,7 @@ fn read_itinerary<C: Cell + Plain>(plan: Tour, finishing: Finishing<C>) -> Itine
     (progress, left) = (next, choice.onward)
   }
 
-  found = Itinerary.of(plan, order) else panic("the table's order keeps the rules")
-  if found.total.units != minimum { panic("the journeys add up to the table's minimum") }
-  found
+  Itinerary.checked(plan, order, minimum)
 }
 
 // Returns the earliest of the cheapest ways to play the next concert.

@@ -96,50 +96,12 @@ pub spec fn is_priced(plan: Tour, best: Itinerary?, constraints: [Constraint]) -
 // is first, and ties go by date and then by city.
 pub data Priced { best: Itinerary?, constraints: List<Constraint> }
 
-// Returns none if the order breaks a rule. With `all_free`, it's as if no hall were booked.
+// Returns none if the order breaks a rule.
+//
+// With `all_free`, it's checked for `plan.without_bookings()`, but without making that tour. It
+// would be a copy of every journey, which adds a tenth to the run's time if the sheet is long.
 pub fn Itinerary.of(plan: Tour, order: [Stop], all_free: Bool = false) -> Itinerary? {
-  claim if result is some(found) { found.order == order and found.legs.size == order.size - 1 }
-
-  // Every city has exactly one concert.
-  claim if result is not none {
-    order.size == plan.cities.size
-      and every city in 0..plan.cities.size { order.count(stop => stop.city == city) == 1 }
-  }
-
-  // No date has two concerts, and no run is too long.
-  claim if result is not none { plan.may_play_on(order.map(stop => stop.date)) }
-
-  // No concert that's ours is moved or dropped, even with `all_free`.
-  claim if result is not none {
-    every stop in plan.ours { order.has(stop) }
-  }
-
-  // Nobody else has the hall.
-  claim if result is not none and not all_free {
-    every stop in order { plan.halls[stop.city][stop.date] is :free }
-  }
-
-  // Each leg is a listed journey between its two cities, and the cheapest that arrives in time.
-  claim if result is some(found) {
-    every concert in 0..found.legs.size {
-      tour.is_cheapest_in_time(
-        found.legs[concert],
-        plan.journeys[order[concert].city][order[concert + 1].city],
-        plan.allowance(order[concert].date, order[concert + 1].date),
-      )
-    }
-  }
-
-  // Of those that cost the same, it's the quickest, and then the first listed.
-  claim if result is some(found) {
-    every concert in 0..found.legs.size {
-      tour.wins_ties(
-        found.legs[concert],
-        plan.journeys[order[concert].city][order[concert + 1].city],
-      )
-    }
-  }
-
+  claim if result is some(found) { found.order == order }
   claim if result is some(found) and not all_free { found.keeps_rules(plan) }
   claim if result is some(found) and all_free { found.keeps_rules(plan.without_bookings()) }
 
@@ -155,10 +117,26 @@ pub fn Itinerary.of(plan: Tour, order: [Stop], all_free: Bool = false) -> Itiner
 
   var legs = List<Journey>()
   for concert in 0..order.size - 1 {
+    invariant legs.size == concert and are_legs(legs, order, plan)
+
     legs.push(try plan.journey_between(order[concert], order[concert + 1]))
   }
 
-  Itinerary { order: copy order, total: legs.sum(leg => leg.cost), legs }
+  found = Itinerary { order: copy order, total: legs.sum(leg => leg.cost), legs }
+  proof only_halls_are_left(found, plan, if all_free { plan.without_bookings() } else { plan })
+  found
+}
+
+// Checks the order and the total in cents that a table found. Only a bug could make this panic.
+pub fn Itinerary.checked(
+  plan: Tour,
+  order: [Stop],
+  cents: Int,
+  all_free: Bool = false,
+) -> Itinerary {
+  found = Itinerary.of(plan, order, all_free) else panic("the table's order keeps the rules")
+  if found.total.units != cents { panic("the journeys add up to the table's minimum") }
+  found
 }
 
 fn are_playable(dates: [Date], plan: Tour) -> Bool {

@@ -127,7 +127,7 @@ fn complete(plan: Tour, room: Int, take priced: Priced?, all_free: Verdict) -> S
 
   Priced { best, constraints } = (priced else full_table.solve(plan))
   ideal: Itinerary? = match all_free {
-    :found(route) => checked(plan, route, all_free: true)
+    :found(route) => Itinerary.checked(plan, route.order, route.cents, all_free: true)
     :impossible => none
     :unknown => full_table.cheapest(plan.without_bookings())
   }
@@ -159,7 +159,7 @@ pub fn cheapest(plan: Tour, room: Int) -> Itinerary? {
   }
 
   match verdict {
-    :found(route) => checked(plan, route)
+    :found(route) => Itinerary.checked(plan, route.order, route.cents)
     :impossible => none
     :unknown if full_table.fits(plan, room) => full_table.cheapest(plan)
     :unknown => fail TooLarge {}
@@ -177,7 +177,10 @@ fn pruned_solve(plan: Tour, take fares: Fares, effort: Effort) -> Priced? {
     spec tolled = search.guide.fares
     constraints = savings.constraints(edit search, route)
     proof savings.are_the_answer(constraints, tolled, route?.cents else no_way, plan)
-    Priced { best: route.map(found => checked(plan, found)), constraints }
+    Priced {
+      best: route.map(found => Itinerary.checked(plan, found.order, found.cents)),
+      constraints,
+    }
   } catch Shortage(_) {
     none
   }
@@ -221,10 +224,4 @@ fn Effort.new(plan: Tour, fares: Fares, room: Int, blocks_per_range: Int) -> Eff
 fn Effort.budget(self, fares: Fares) -> Int {
   if @is_last_resort { return Int.max_value() }
   (pace.small_pass + (1 << fares.size)) * fares.calendar.link_count() / fares.size
-}
-
-fn checked(plan: Tour, route: Route, all_free: Bool = false) -> Itinerary {
-  found = Itinerary.of(plan, route.order, all_free) else panic("the table's order keeps the rules")
-  if found.total.units != route.cents { panic("the journeys add up to the table's minimum") }
-  found
 }

@@ -29,6 +29,35 @@ pub proof fn is_a_rival(found: Itinerary, plan: Tour) {
   prove every concert, leg in found.legs { rival.leg(plan, concert) == leg.cost.units }
 }
 
+// Each of the first legs is the right journey between its two concerts.
+spec fn are_legs(legs: [Journey], order: [Stop], plan: Tour) -> Bool {
+  require legs.size < order.size
+
+  every concert, leg in legs {
+    (from, to) = (order[concert], order[concert + 1])
+    plan.journeys.get(from.city) is some(row)
+      and row.get(to.city) is some(choices)
+      and tour.is_cheapest_in_time(leg, choices, plan.allowance(from.date, to.date))
+      and tour.wins_ties(leg, choices)
+  }
+}
+
+// The other rules don't depend on the halls, so they can be checked with the real ones.
+proof fn only_halls_are_left(found: Itinerary, plan: Tour, other: Tour) {
+  require other.differs_only_in_halls(plan)
+  require found.order.size == plan.cities.size == found.legs.size + 1
+  require every city in 0..plan.cities.size { found.order.count(stop => stop.city == city) == 1 }
+  require plan.may_play_on(found.order.map(stop => stop.date))
+  require every stop in plan.ours { found.order.has(stop) }
+  require are_legs(found.legs, found.order, plan)
+  require (every stop in found.order { rivals.is_free(other, stop.city, stop.date) })
+    or every row in other.halls {
+      every hall in row { hall is :free }
+    }
+
+  claim found.keeps_rules(other)
+}
+
 // No other concert has the city or the date of one that's ours.
 proof fn stop_suits_ours(found: Itinerary, plan: Tour, concert: Int) {
   require found.keeps_rules(plan), 0 <= concert < found.order.size
