@@ -210,7 +210,7 @@ pub fn Fares.bytes(self) -> Int {
     + @calendar.kinds.sum(rows => rows.sum(links => per_night + links.size * per_link))
 }
 
-pub fn Fares.without_bookings(self) -> Fares {
+pub fn Fares.without_bookings(take self) -> Fares {
   Fares {
     ..self,
     free: List.filled(@free.size, @cities()),

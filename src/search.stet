@@ -1,6 +1,5 @@
 // Solves a tour by Held-Karp: with the pruned table if that works, and otherwise with the full one.
 import parallel
-import ./answers
 import ./budget { Shortage }
 import ./fares { Fares, freed_alike, no_way }
 import ./full_table
@@ -9,7 +8,7 @@ import ./nights
 import ./pace
 import ./pruned { Search }
 import ./rivals
-import ./routes { Route }
+import ./routes
 import ./savings
 import ./together { Together }
 import ./tour { Constraint, Stop, Tour }
@@ -79,59 +78,29 @@ pub fn solve(plan: Tour, room: Int, blocks_per_range: Int = default_blocks_per_r
     }
   }
 
-  if plan.cities.size < min_cities_to_prune { return complete(plan, room, none, :unknown) }
-
-  fares = Fares.of(plan)
-  effort = Effort(plan, fares, room, blocks_per_range)
-  all_free = fares.without_bookings()
-  proof freed_alike(fares, plan)
-  (priced, ideal) = if fares.size < min_cities_to_overlap or effort.is_last_resort {
-    first = pruned_solve(plan, fares, effort)
-    if first is none and effort.is_last_resort { fail TooLarge {} }
-    (first, pruned_cheapest(all_free, effort))
+  tables = Tables(plan, room, blocks_per_range)
+  (priced, ideal) = if plan.cities.size < min_cities_to_overlap or not tables.full_one_fits {
+    ((copy tables).try_pruned(plan, :priced), tables.try_pruned(plan, :ideal))
   } else {
-    half = Effort { ..effort, room: effort.room / 2 }
+    half = Tables { ..tables, pruned_room: tables.pruned_room / 2 }
     parallel.both_complete(
-      () => pruned_solve(plan, fares, half),
-      () => pruned_cheapest(all_free, half),
+      () => (copy half).try_pruned(plan, :priced),
+      () => (copy half).try_pruned(plan, :ideal),
     )
   }
 
   complete(plan, room, priced, ideal)
 }
 
-// What the pruned table says of the cheapest tour.
-type Verdict = found(Route) | impossible | unknown
-
-spec fn Verdict.is_right_for(self, plan: Tour) -> Bool {
-  match self {
-    :found(route) => answers.is_cheapest(plan, route.order, route.cents)
-    :impossible => answers.is_impossible(plan)
-    :unknown => true
-  }
-}
-
-// Finds what's missing with full tables, one at a time, since there may only be room for one.
-fn complete(plan: Tour, room: Int, take priced: Priced?, all_free: Verdict) -> Solution {
-  proved require if priced is some(found) {
-    itinerary.is_priced(plan, found.best, found.constraints)
-  }
-
-  proved require all_free.is_right_for(plan.without_bookings()), plan.has_enough_dates()
-
+// Finds what's missing with full tables, one at a time, since there may only be room for one. Then
+// it looks for bookings that matter together.
+fn complete(plan: Tour, room: Int, take priced: Priced?, take all_free: Priced?) -> Solution {
+  proved require Question.priced.allows(plan, priced), Question.ideal.allows(plan, all_free)
+  proved require plan.has_enough_dates()
   claim if succeeds { result.is_right_for(plan) }
 
-  if (priced is none or all_free is :unknown) and not full_table.fits(plan, room) {
-    fail TooLarge {}
-  }
-
-  Priced { best, constraints } = (priced else full_table.solve(plan))
-  ideal: Itinerary? = match all_free {
-    :found(route) => Itinerary.checked(plan, route.order, route.cents, all_free: true)
-    :impossible => none
-    :unknown => full_table.cheapest(plan.without_bookings())
-  }
-
+  Priced { best, constraints } = (priced else by_full_table(plan, :priced))
+  ideal = (all_free else by_full_table(plan, :ideal)).best
   var solution = Solution { best, constraints, ideal, together: none }
   if constraints.is_empty() and ideal is some(wanted) and best?.total != wanted.total {
     goal = if best is none { no_way } else { wanted.total.units }
@@ -150,57 +119,32 @@ fn complete(plan: Tour, room: Int, take priced: Priced?, all_free: Verdict) -> S
 pub fn cheapest(plan: Tour, room: Int) -> Itinerary? {
   claim if succeeds { itinerary.is_best(plan, result) }
 
-  verdict: Verdict = if plan.cities.size < min_cities_to_prune {
-    :unknown
-  } else {
-    fares = Fares.of(plan)
-    effort = Effort(plan, fares, room, default_blocks_per_range)
-    pruned_cheapest(fares, effort)
-  }
+  (Tables(plan, room).try_pruned(plan, :best) else by_full_table(plan, :best)).best
+}
 
-  match verdict {
-    :found(route) => Itinerary.checked(plan, route.order, route.cents)
-    :impossible => none
-    :unknown if full_table.fits(plan, room) => full_table.cheapest(plan)
-    :unknown => fail TooLarge {}
+// What a table can be asked. Only `priced` lists any constraints.
+type Question =
+  | best    // The best itinerary.
+  | priced  // That, and what each booking costs.
+  | ideal   // The best itinerary with every hall free.
+
+// It's the right answer, if there's one at all.
+spec fn Question.allows(self, plan: Tour, answer: Priced?) -> Bool {
+  found = answer else return true
+  match self {
+    :best => itinerary.is_best(plan, found.best)
+    :priced => itinerary.is_priced(plan, found.best, found.constraints)
+    :ideal => itinerary.is_best(plan.without_bookings(), found.best)
   }
 }
 
-fn pruned_solve(plan: Tour, take fares: Fares, effort: Effort) -> Priced? {
-  proved require fares.stand_for(plan)
-  claim if result is some(priced) { itinerary.is_priced(plan, priced.best, priced.constraints) }
+// Which tables a tour can use. `fares` is none if it's too small to prune.
+data Tables { full_one_fits: Bool, fares: Fares?, pruned_room: Int, blocks_per_range: Int }
 
-  {
-    cells = effort.budget(fares)
-    var search = Search(fares, cells, effort.room, effort.blocks_per_range)
-    route = routes.cheapest(edit search)
-    spec tolled = search.guide.fares
-    constraints = savings.constraints(edit search, route)
-    proof savings.are_the_answer(constraints, tolled, route?.cents else no_way, plan)
-    Priced {
-      best: route.map(found => Itinerary.checked(plan, found.order, found.cents)),
-      constraints,
-    }
-  } catch Shortage(_) {
-    none
-  }
+spec fn Tables.are_for(self, plan: Tour) -> Bool {
+  fares = @fares else return true
+  fares.are_of(plan) and fares.base == 0 and fares.stand_for(plan)
 }
-
-fn pruned_cheapest(take fares: Fares, effort: Effort) -> Verdict {
-  claim if result is :found(route) { route.is_cheapest(fares) }
-  claim if result is :impossible { routes.is_best(none, fares) }
-
-  cells = effort.budget(fares) / 4  // There are no bookings to price.
-  var search = Search(fares, cells, effort.room, effort.blocks_per_range) catch Shortage(_) {
-    return :unknown
-  }
-
-  best = routes.cheapest(edit search) catch Shortage(_) { return :unknown }
-  if best is some(route) { :found(route) } else { :impossible }
-}
-
-// How far a pruned search may go. It's the last resort if the full table wouldn't fit.
-data Effort { is_last_resort: Bool, room: Int, blocks_per_range: Int }
 
 // A pruned search doesn't count its fares, its threads' stacks, or pages that it has freed. This
 // much, and an eighth of the room, is left for those. slow/peak_memory.py measures that it's
@@ -210,18 +154,77 @@ const uncounted_bytes = 4 << 20
 // Only spare dates can make the fares larger than this.
 const uncounted_fare_bytes = 1 << 19
 
-fn Effort.new(plan: Tour, fares: Fares, room: Int, blocks_per_range: Int) -> Effort {
-  fare_bytes = 2 * max(fares.bytes() - uncounted_fare_bytes, 0)  // One copy has every hall free.
-  Effort {
-    is_last_resort: not full_table.fits(plan, room),
-    room: room - room / 8 - uncounted_bytes - fare_bytes,
+fn Tables.new(plan: Tour, room: Int, blocks_per_range: Int = default_blocks_per_range) -> Tables {
+  claim result.are_for(plan)
+
+  fares: Fares? = if plan.cities.size < min_cities_to_prune { none } else { Fares.of(plan) }
+
+  // Each of a solution's two searches has a copy.
+  fare_bytes = 2 * max((fares?.bytes() else 0) - uncounted_fare_bytes, 0)
+  Tables {
+    full_one_fits: full_table.fits(plan, room),
+    fares,
+    pruned_room: room - room / 8 - uncounted_bytes - fare_bytes,
     blocks_per_range,
   }
 }
 
+// This chooses between the tables. It returns the pruned one's answer, or none if the full one
+// should take over, and fails if there's no room for that.
+fn Tables.try_pruned(take self, plan: Tour, question: Question) -> Priced? {
+  proved require @are_for(plan)
+  claim if succeeds { question.allows(plan, result) }
+
+  if take @fares is some(fares) {
+    cells = budget_for(fares, question, @full_one_fits)
+    {
+      return by_pruned_table(plan, question, fares, cells, @pruned_room, @blocks_per_range)
+    } catch Shortage(_) {}
+  }
+
+  if not @full_one_fits { fail TooLarge {} }
+  none
+}
+
 // Returns how many cells a pruned search may try. If the full table can take over, they take less
 // time than that does, which limits what's lost by giving up. Otherwise only memory stops it.
-fn Effort.budget(self, fares: Fares) -> Int {
-  if @is_last_resort { return Int.max_value() }
-  (pace.small_pass + (1 << fares.size)) * fares.calendar.link_count() / fares.size
+fn budget_for(fares: Fares, question: Question, full_one_fits: Bool) -> Int {
+  if not full_one_fits { return Int.max_value() }
+  cells = (pace.small_pass + (1 << fares.size)) * fares.calendar.link_count() / fares.size
+  if question is :priced { cells } else { cells / 4 }
+}
+
+fn by_pruned_table(
+  plan: Tour,
+  question: Question,
+  take fares: Fares,
+  cells: Int,
+  room: Int,
+  blocks_per_range: Int,
+) -> Priced {
+  proved require fares.are_of(plan), fares.base == 0, fares.stand_for(plan)
+  claim if succeeds { question.allows(plan, result) }
+
+  proof freed_alike(fares, plan)
+  all_free = question is :ideal
+  var search =
+    Search(if all_free { fares.without_bookings() } else { fares }, cells, room, blocks_per_range)
+  route = routes.cheapest(edit search)
+  best = route.map(found => Itinerary.checked(plan, found.order, found.cents, all_free))
+  if question is not :priced { return Priced { best, constraints: [] } }
+
+  spec tolled = search.guide.fares
+  constraints = savings.constraints(edit search, route)
+  proof savings.are_the_answer(constraints, tolled, route?.cents else no_way, plan)
+  Priced { best, constraints }
+}
+
+fn by_full_table(plan: Tour, question: Question) -> Priced {
+  claim question.allows(plan, result)
+
+  match question {
+    :best => Priced { best: full_table.cheapest(plan), constraints: [] }
+    :priced => full_table.solve(plan)
+    :ideal => Priced { best: full_table.cheapest(plan.without_bookings()), constraints: [] }
+  }
 }

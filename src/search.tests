@@ -5,9 +5,20 @@ import ./tour { Money }
 type MediumSize = Int where min_cities_to_prune <= it <= 12
 
 const plenty = 1 << 30
-const usual = Effort { is_last_resort: false, room: plenty, blocks_per_range: 1 }
 
-fn plain_solve(plan: Tour) -> Solution { complete(plan, plenty, none, :unknown) }
+fn plain_solve(plan: Tour) -> Solution { complete(plan, plenty, none, none) }
+
+// Asks the pruned table, as if the full one could take over.
+fn pruned_answer(plan: Tour, question: Question, pruned_room: Int = plenty) -> Priced? {
+  Tables {
+    full_one_fits: true,
+    fares: Fares.of(plan),
+    pruned_room,
+    blocks_per_range: 1,
+  }.try_pruned(plan, question)
+}
+
+const no_tour = Priced { best: none, constraints: [] }
 
 test "it agrees with the full table on drawn tours" (size: MediumSize, seed: u64) {
   // Costs in the last unit are too large for the tolls to keep up with.
@@ -84,19 +95,19 @@ test "halls that can't all be played are found out without the full table" {
   obstacle = each(samples.Obstacle.never_free, :date_taken, :date_shared)
   seed = u64(each(0..3))
   plan = samples.with_obstacle(samples.on_a_map(32, seed), obstacle, seed)
-  expect pruned_cheapest(Fares.of(plan), Effort { ..usual, room: 16 << 20 }) is :impossible
+  expect pruned_answer(plan, :best, 16 << 20) == no_tour
 }
 
 test "a tour on a map needs no full table" {
   plan = samples.on_a_map(16, u64(each(0..4)))
-  expect pruned_solve(plan, Fares.of(plan), usual) is not none
-  expect pruned_cheapest(Fares.of(plan).without_bookings(), usual) is :found(_)
+  expect pruned_answer(plan, :priced) is not none
+  expect pruned_answer(plan, :ideal)?.best is not none
 }
 
 test "the full table takes over when every order ties, or a hall is never free" {
   var plan = samples.connected(11, (_, _) => 10)
   if each(false, true) { plan.halls[3].fill(:booked("repairs")) }
-  expect pruned_solve(plan, Fares.of(plan), usual) is none
+  expect pruned_answer(plan, :priced) is none
   expect solve(plan, plenty) == plain_solve(plan)
 }
 
@@ -106,12 +117,12 @@ test "a city with no journeys, or a date with no free hall, needs no full table"
   if each(false, true) {
     for edit choices in plan.journeys[missing] { choices.clear() }
     for edit row in plan.journeys { row[missing].clear() }
-    expect pruned_solve(plan, Fares.of(plan), usual) == Priced { best: none, constraints: [] }
+    expect pruned_answer(plan, :priced) == no_tour
   } else {
     for edit row in plan.halls { row[missing] = :booked("holiday") }
   }
 
-  expect pruned_cheapest(Fares.of(plan), usual) is :impossible
+  expect pruned_answer(plan, :best) == no_tour
 }
 
 test "a tour with no journeys is impossible" {
