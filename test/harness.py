@@ -1,4 +1,4 @@
-"""What the scripts in test/ and slow/ share: writing sheets, running $PROGRAM and reading its answer.
+"""Writes sheets, runs $PROGRAM and reads its answer, for the scripts in test/ and slow/.
 
 Cities and dates go by the text that's in the sheets, so a booking is a pair such as
 ("C3", "2027-05-01").
@@ -13,6 +13,7 @@ import subprocess
 import time
 
 FOUND, IMPOSSIBLE, OUTPUT_LOST, TOO_LARGE = 0, 1, 3, 4
+NO_CONCERT = "(no concert)"
 
 
 def day(offset):
@@ -56,7 +57,8 @@ class Sheets:
         return dataclasses.replace(self, halls=halls)
 
     def write(self):
-        halls = [["city", *self.dates()], *([city, *row.values()] for city, row in self.halls.items())]
+        halls = [["city", *self.dates()]]
+        halls += [[city, *row.values()] for city, row in self.halls.items()]
         for name, rows in [("halls.csv", halls), ("journeys.csv", self.journeys)]:
             with open(name, "w", encoding="utf-8") as sheet:
                 sheet.writelines(",".join(map(str, row)) + "\n" for row in rows)
@@ -89,10 +91,13 @@ class Answer:
         if self.code == FOUND:
             return money(re.search(r"^Total +(\S+)$", self.itinerary(), re.M)[1])
 
-    def concerts(self):
-        """Returns each concert's city and date, in order."""
+    def rows(self):
+        """Returns the city and the date of each row of the itinerary."""
         assert self.code == FOUND, self
-        return [(row[1], row[0]) for row in dated_rows(self.itinerary()) if row[1] != "(no concert)"]
+        return [(row[1], row[0]) for row in dated_rows(self.itinerary())]
+
+    def concerts(self):
+        return [(city, date) for city, date in self.rows() if city != NO_CONCERT]
 
     def promised(self):
         """Returns the total for moving each booking that helps by itself."""
@@ -129,7 +134,7 @@ def run(*options, output_mode="w", **variables):
 
 
 def expect_promises_kept(sheets, result, bookings, solve=Sheets.answer):
-    """Frees each booking in turn. That gives the total that was promised, or else changes nothing."""
+    """Frees each booking in turn. That gives the promised total, or else changes nothing."""
     for booking in bookings:
         expected = result.promised().get(booking, result.total())
         assert solve(sheets.without([booking])).total() == expected, booking

@@ -96,7 +96,8 @@ def test_two_contracts_can_hem_in_the_only_date_of_another_hall():
 def test_an_obstacle_at_any_city_or_date_gets_its_whole_answer():
     """No full table could check these, so a listed booking and a drawn one are freed instead."""
     for seed, obstacle in itertools.product([1, 2, 3, 4], OBSTACLES):
-        sheets, rng = may(in_a_row=4) if seed == 4 else summer(), random.Random(f"{obstacle} {seed}")
+        sheets = may(in_a_row=4) if seed == 4 else summer()
+        rng = random.Random(f"{obstacle} {seed}")
         add_obstacle(sheets, obstacle, rng)
         result = answer_in_time(sheets)
         listed = list(result.promised())
