@@ -2,8 +2,10 @@
 
 Cities and dates go by the text that's in the sheets, so a booking is a pair such as
 ("C3", "2027-05-01").
+
+Keep the imports light. A child's peak memory includes its parent's, and slow/peak_memory.py
+measures peaks down to 16 MiB.
 """
-import dataclasses
 import datetime
 import decimal
 import os
@@ -11,6 +13,7 @@ import pathlib
 import re
 import subprocess
 import time
+from collections import namedtuple
 
 FOUND, IMPOSSIBLE, OUTPUT_LOST, TOO_LARGE = 0, 1, 3, 4
 NO_CONCERT = "(no concert)"
@@ -25,13 +28,13 @@ def saved(name):
     return (pathlib.Path(__file__).parent / name).read_text("utf-8")
 
 
-@dataclasses.dataclass
 class Sheets:
     """A tour, for a test to change and then run."""
 
-    halls: dict  # Each cell, by city and then by date.
-    journeys: list  # Each row, starting with the header.
-    options: tuple = ()
+    def __init__(self, halls, journeys, options=()):
+        self.halls = halls  # Each cell, by city and then by date.
+        self.journeys = journeys  # Each row, starting with the header.
+        self.options = options
 
     @staticmethod
     def saved_in(folder, *options):
@@ -54,7 +57,7 @@ class Sheets:
         halls = {city: dict(row) for city, row in self.halls.items()}
         for city, date in bookings:
             halls[city][date] = "free"
-        return dataclasses.replace(self, halls=halls)
+        return Sheets(halls, self.journeys, self.options)
 
     def write(self):
         halls = [["city", *self.dates()]]
@@ -73,14 +76,8 @@ class Sheets:
         return result
 
 
-@dataclasses.dataclass
-class Answer:
-    code: int
-    stdout: str
-    stderr: str
-    seconds: float
-    cpu_seconds: float  # On all threads, outside the kernel.
-    peak_mebibytes: float
+class Answer(namedtuple("Answer", "code stdout stderr seconds cpu_seconds peak_mebibytes")):
+    """What one run printed and took. `cpu_seconds` is on all threads, outside the kernel."""
 
     def itinerary(self):
         return self.stdout.split("\n\n")[0]
