@@ -1,11 +1,7 @@
 import ./model { Best }
-import ./samples { daily }
+import ./samples { FewCities, FewSpare, SmallSize, daily, units }
 import ./tour { Money }
 
-// The second unit is large enough to need wide cells.
-const units: [Money; 2] = [0.01, 30_000_000.01]
-
-type SmallSize = Int where 1 <= it <= 7
 type RangeRows = Int where 1 <= it <= 12
 
 fn summary(found: Itinerary?) -> Best? {
@@ -113,24 +109,20 @@ test "narrow cells needn't hold the cost of a journey that's too slow" {
   expect summary(solve(plan).best) == Best { total: 2, order: daily([0, 2, 1]) }
 }
 
-type FewCities = Int where 1 <= it <= 5
-type FewSpare = Int where 0 <= it <= 3
-
 test "it agrees with trying every choice of dates and order" (
   size: FewCities,
   spare: FewSpare,
   seed: u64,
   rows_per_range: RangeRows,
 ) {
-  plan = samples.with_rest(samples.drawn(size, seed, each(units)), spare, seed)
+  plan = samples.drawn_with_rest(size, spare, seed, each(units))
   solution = solve(plan, rows_per_range)
   expect summary(solution.best) == model.cheapest(plan)
   expect constraints_in(solution) == model.constraints(plan)
 }
 
 test "it agrees when some concerts are ours" (size: FewCities, spare: FewSpare, seed: u64) {
-  plan =
-    samples.with_ours(samples.with_rest(samples.drawn(size, seed, each(units)), spare, seed), seed)
+  plan = samples.drawn_with_ours(size, spare, seed, each(units))
   solution = solve(plan)
   expect summary(solution.best) == model.cheapest(plan)
   expect constraints_in(solution) == model.constraints(plan)

@@ -3,7 +3,7 @@ import random
 import unicode
 import server/scenarios { CommandResult, run_command, start_command, write_file }
 import ./model
-import ./samples
+import ./samples { FewCities, FewSpare, SmallSize }
 import ./tour { Money, Stop }
 
 const example_halls: Str = embed "../examples/halls.csv"
@@ -1264,8 +1264,6 @@ fn expect_printed_rows(plan: Tour) {
   })
 }
 
-type SmallSize = Int where 1 <= it <= 6
-
 // The proofs start after the sheets are read, and stop before the answer is put into words.
 test "from the sheets to the printed rows, it agrees with trying every order" (
   size: SmallSize,
@@ -1274,15 +1272,12 @@ test "from the sheets to the printed rows, it agrees with trying every order" (
   expect_printed_rows(samples.drawn(size, seed, 1234.56))
 }
 
-type FewCities = Int where 1 <= it <= 5
-type FewSpare = Int where 0 <= it <= 3
-
 test "the printed rows agree with trying every choice of dates too" (
   size: FewCities,
   spare: FewSpare,
   seed: u64,
 ) with scenarios {
-  expect_printed_rows(samples.with_rest(samples.drawn(size, seed, 1234.56), spare, seed))
+  expect_printed_rows(samples.drawn_with_rest(size, spare, seed, 1234.56))
 }
 
 test "the printed rows agree when some concerts are ours" (
@@ -1290,6 +1285,5 @@ test "the printed rows agree when some concerts are ours" (
   spare: FewSpare,
   seed: u64,
 ) with scenarios {
-  plan = samples.with_rest(samples.drawn(size, seed, 1234.56), spare, seed)
-  expect_printed_rows(samples.with_ours(plan, seed))
+  expect_printed_rows(samples.drawn_with_ours(size, spare, seed, 1234.56))
 }

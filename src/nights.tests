@@ -1,8 +1,8 @@
 import ./model
-import ./samples
+import ./samples { SmallSize }
 
-type SmallSize = Int where 1 <= it <= 7
-type FewSpare = Int where 0 <= it <= 4
+// With no orders to try, the model can take one more than FewSpare.
+type SomeSpare = Int where 0 <= it <= 4
 
 // Returns the dates of each way to go on from a night.
 fn dates_from(plan: Tour, choices: [List<Night>], concert: Int, night: Night) -> List<List<Int>> {
@@ -16,7 +16,7 @@ fn dates_from(plan: Tour, choices: [List<Night>], concert: Int, night: Night) ->
 
 test "the nights give each choice of dates that keeps the limit, once" (
   size: SmallSize,
-  spare: FewSpare,
+  spare: SomeSpare,
   seed: u64,
 ) {
   plan = samples.with_rest(samples.without_journeys(size), spare, seed)
@@ -27,7 +27,7 @@ test "the nights give each choice of dates that keeps the limit, once" (
 
 test "they skip no date that we've signed for, but the dates aren't blamed for that" (
   size: SmallSize,
-  spare: FewSpare,
+  spare: SomeSpare,
   seed: u64,
 ) {
   plan = samples.with_ours(samples.with_rest(samples.without_journeys(size), spare, seed), seed)

@@ -4,13 +4,12 @@ import ./full_table
 import ./guide { default_cells_per_code, first_landmarks, more_landmarks }
 import ./model
 import ./routes { Route }
-import ./samples
+import ./samples { FewCities, FewSpare, SmallSize, plenty, units }
 import ./savings
 import ./tour { Constraint, Money, Tour }
 
-type SmallSize = Int where 1 <= it <= 7
-
-const plenty = 1 << 30
+// There are enough cities for the bounds to be sharpened twice.
+type SharpenedSize = Int where 8 <= it <= 10
 
 fn expect_agreement(plan: Tour) {
   var search = Search(Fares.of(plan), plenty, plenty, 1)
@@ -26,28 +25,23 @@ fn expect_agreement(plan: Tour) {
 }
 
 test "it agrees with trying every order, even if there's none" (size: SmallSize, seed: u64) {
-  expect_agreement(samples.drawn(size, seed, each(0.01, 30_000_000.01)))
+  expect_agreement(samples.drawn(size, seed, each(units)))
 }
-
-type FewCities = Int where 1 <= it <= 5
-type FewSpare = Int where 0 <= it <= 3
 
 test "it agrees with trying every choice of dates and order" (
   size: FewCities,
   spare: FewSpare,
   seed: u64,
 ) {
-  plan = samples.drawn(size, seed, each(0.01, 30_000_000.01))
-  expect_agreement(samples.with_rest(plan, spare, seed))
+  expect_agreement(samples.drawn_with_rest(size, spare, seed, each(units)))
 }
 
 test "it agrees when some concerts are ours" (size: FewCities, spare: FewSpare, seed: u64) {
-  plan = samples.drawn(size, seed, each(0.01, 30_000_000.01))
-  expect_agreement(samples.with_ours(samples.with_rest(plan, spare, seed), seed))
+  expect_agreement(samples.drawn_with_ours(size, spare, seed, each(units)))
 }
 
 test "it agrees when a leg could skip twelve dates" (seed: u64) {
-  expect_agreement(samples.with_rest(samples.drawn(each(1..=3), seed), 12, seed))
+  expect_agreement(samples.drawn_with_rest(each(1..=3), 12, seed))
 }
 
 test "it still agrees when many journeys are missing" (size: SmallSize, seed: u64) {
@@ -190,10 +184,8 @@ test "a tour's tolls alone can show that it's impossible" {
   expect routes.cheapest(edit search) is none
 }
 
-type MediumSize = Int where 8 <= it <= 10
-
 test "the answers hold when the bounds are sharpened at every chance" (
-  size: MediumSize,
+  size: SharpenedSize,
   seed: u64,
 ) {
   plan = match each(0..3) {
@@ -240,9 +232,7 @@ test "the answers hold around an obstacle, when passes are stopped at every chan
   seed: u64,
 ) {
   set_time_limit(120s)
-  var plan = samples.on_a_map(9, seed)
-  if spare > 0 { plan = samples.with_rest(plan, spare, seed) }
-  plan = samples.with_obstacle(plan, samples.Obstacle.all[seed % 6], seed)
+  plan = samples.drawn_with_obstacle(9, spare, seed)
   expected = full_table.solve(plan)
   var search = Search(Fares.of(plan), plenty, plenty, 1)
   search.setup = 1

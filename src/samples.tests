@@ -1,8 +1,21 @@
-// Tours for the tests.
+// Tours, and the sizes of them, that the tests share.
 import random
 import time
 import ./calendar { Calendar }
 import ./tour { City, Cost, Hours, Journey, Money, Stop, Tour }
+
+// The model can try every order of this many cities.
+pub type SmallSize = Int where 1 <= it <= 7
+
+// It can try every choice of dates too, for this many cities and spare dates.
+pub type FewCities = Int where 1 <= it <= 5
+pub type FewSpare = Int where 0 <= it <= 3
+
+// Units of cost for `drawn`. The second is large enough to need wide cells.
+pub const units: [Money; 2] = [0.01, 30_000_000.01]
+
+// More cells, or more bytes, than a test's search should need.
+pub const plenty = 1 << 30
 
 pub fn day(offset: Int) -> time.Date {
   time.Date { year: 2027, month: 5, day: 1 }.plus_days(offset) else panic("it's before 9999")
@@ -121,6 +134,15 @@ pub fn with_ours(take plan: Tour, seed: u64) -> Tour {
   plan
 }
 
+pub fn drawn_with_rest(size: Int, spare: Int, seed: u64, unit: Cost = 0.01) -> Tour {
+  with_rest(drawn(size, seed, unit), spare, seed)
+}
+
+// The same, with contracts too.
+pub fn drawn_with_ours(size: Int, spare: Int, seed: u64, unit: Cost = 0.01) -> Tour {
+  with_ours(drawn_with_rest(size, spare, seed, unit), seed)
+}
+
 // Each makes some bookings cost far more than any others, or makes the tour impossible.
 pub type Obstacle = overseas | never_free | holidays | date_taken | date_shared | date_hemmed_in
 
@@ -158,6 +180,13 @@ pub fn with_obstacle(take plan: Tour, obstacle: Obstacle, seed: u64) -> Tour {
   }
 
   plan
+}
+
+// Returns a tour on a map with a drawn obstacle, and with rest days if any dates are spare.
+pub fn drawn_with_obstacle(size: Int, spare: Int, seed: u64) -> Tour {
+  plan = on_a_map(size, seed)
+  obstacle = Obstacle.all[seed % u64(Obstacle.all.size)]
+  with_obstacle(if spare == 0 { plan } else { with_rest(plan, spare, seed) }, obstacle, seed)
 }
 
 fn free_only(edit plan: Tour, city: City, date: Int) {

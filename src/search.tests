@@ -1,10 +1,9 @@
 import random
-import ./samples
+import ./samples { FewSpare, plenty }
 import ./tour { Money }
 
 type MediumSize = Int where min_cities_to_prune <= it <= 12
-
-const plenty = 1 << 30
+type Spare = Int where 0 <= it <= tour.max_spare_dates
 
 fn plain_solve(plan: Tour) -> Solution { complete(plan, plenty, none, none) }
 
@@ -19,6 +18,22 @@ fn pruned_answer(plan: Tour, question: Question, pruned_room: Int = plenty) -> P
 }
 
 const no_tour = Priced { best: none, constraints: [] }
+
+fn with_dates_to_choose(spare: Spare, seed: u64) -> Tour {
+  fixed = match seed % 3 {
+    0 => samples.on_a_map(9, seed)
+    1 => samples.drawn(9, seed)
+    else => samples.drawn(9, seed, 1_000_000_000_000)
+  }
+
+  samples.with_rest(fixed, spare, seed)
+}
+
+fn expect_agreement(plan: Tour) {
+  expected = Solution { ..plain_solve(plan), has_enough_dates: nights.are_enough(plan) }
+  expect solve(plan, plenty, 1) == expected
+  expect cheapest(plan, plenty) == expected.best
+}
 
 test "it agrees with the full table on drawn tours" (size: MediumSize, seed: u64) {
   // Costs in the last unit are too large for the tolls to keep up with.
@@ -37,25 +52,6 @@ test "it agrees with the full table on a map, however the layers are divided" (
   for blocks_per_range in [1, 2, default_blocks_per_range] {
     expect solve(plan, plenty, blocks_per_range) == expected
   }
-}
-
-type Spare = Int where 0 <= it <= tour.max_spare_dates
-type FewSpare = Int where 0 <= it <= 3
-
-fn with_dates_to_choose(spare: Spare, seed: u64) -> Tour {
-  fixed = match seed % 3 {
-    0 => samples.on_a_map(9, seed)
-    1 => samples.drawn(9, seed)
-    else => samples.drawn(9, seed, 1_000_000_000_000)
-  }
-
-  samples.with_rest(fixed, spare, seed)
-}
-
-fn expect_agreement(plan: Tour) {
-  expected = Solution { ..plain_solve(plan), has_enough_dates: nights.are_enough(plan) }
-  expect solve(plan, plenty, 1) == expected
-  expect cheapest(plan, plenty) == expected.best
 }
 
 test "it agrees with the full table when there are dates to choose" (spare: Spare, seed: u64) {
@@ -85,10 +81,7 @@ test "signing for the cheapest tour's concerts, one at a time, never changes it"
 
 test "it agrees with the full table when there's an obstacle" (spare: FewSpare, seed: u64) {
   set_time_limit(120s)
-  obstacle = samples.Obstacle.all[seed % 6]
-  plan = samples.on_a_map(9, seed)
-  rested = if spare == 0 { plan } else { samples.with_rest(plan, spare, seed) }
-  expect_agreement(samples.with_obstacle(rested, obstacle, seed))
+  expect_agreement(samples.drawn_with_obstacle(9, spare, seed))
 }
 
 test "halls that can't all be played are found out without the full table" {
@@ -104,7 +97,7 @@ test "a tour on a map needs no full table" {
   expect pruned_answer(plan, :ideal)?.best is not none
 }
 
-test "the full table takes over when every order ties, or a hall is never free" {
+test "the full table takes over when every order ties, whether or not the tour is possible" {
   var plan = samples.connected(11, (_, _) => 10)
   if each(false, true) { plan.halls[3].fill(:booked("repairs")) }
   expect pruned_answer(plan, :priced) is none

@@ -1,8 +1,9 @@
 import random
 import ./model
-import ./samples
+import ./samples { plenty }
 
-const plenty = 1 << 30
+// It takes two cities for bookings to matter together.
+type CrowdedSize = Int where 2 <= it <= 6
 
 // Returns a drawn tour with so many more bookings that they often matter only together.
 fn crowded(size: Int, seed: u64) -> Tour {
@@ -16,19 +17,17 @@ fn crowded(size: Int, seed: u64) -> Tour {
   plan
 }
 
-type SmallSize = Int where 2 <= it <= 6
-
 fn expect_agreement(plan: Tour) {
   found = search.solve(plan, plenty).together
   expect found.map(it => (it.bookings.map(booking => (Int(booking.date), booking.city)), it.total))
     == model.needed_together(plan)
 }
 
-test "the list and its total agree with trying every order" (size: SmallSize, seed: u64) {
+test "the list and its total agree with trying every order" (size: CrowdedSize, seed: u64) {
   expect_agreement(crowded(size, seed))
 }
 
-test "they agree when some concerts are ours" (size: SmallSize, seed: u64) {
+test "they agree when some concerts are ours" (size: CrowdedSize, seed: u64) {
   expect_agreement(samples.with_ours(crowded(size, seed), seed))
 }
 
