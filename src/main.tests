@@ -8,7 +8,12 @@ import ./tour { Money, Stop }
 
 const example_halls: Str = embed "../examples/halls.csv"
 const example_journeys: Str = embed "../examples/journeys.csv"
+const spare_halls: Str = embed "../examples/spare_dates.csv"
+const signed_halls: Str = embed "../examples/signed.csv"
 
+const no_tour_fits = "No tour fits around the concerts that are ours, even with every hall free."
+
+// The machine starts with the example's two sheets, as "halls" and "journeys".
 fn with_tool(scene: fn()) {
   files = [("halls", example_halls), ("journeys", example_journeys)]
   scenarios.run(main, autostart: false, files: files.map(x => (x.0, x.1.bytes)), scene)
@@ -16,6 +21,22 @@ fn with_tool(scene: fn()) {
 
 fn refusal(message: Str) -> CommandResult {
   CommandResult { exit_code: 2, stderr: "tour: {message}\n" }
+}
+
+fn impossible(explanation: Str) -> CommandResult {
+  CommandResult { exit_code: 1, stdout: "The tour is impossible.\n\n{explanation}\n" }
+}
+
+fn warning(city: Str, date: Str, booking: Str) -> Text {
+  "tour: warning: {city} on {date} says \"{booking}\", which is read as a booking\n"
+}
+
+// Returns the rows that start with a date, with single spaces and no thousands marks.
+fn dated_rows(part: Str) -> List<Text> {
+  part.replace(",", "")
+    .lines()
+    .filter(line => line.starts_with("2027-"))
+    .map(line => line.words().list().join(" "))
 }
 
 test "it prints the cheapest itinerary, and what each booking costs" with scenarios {
@@ -52,10 +73,6 @@ test "it says when the tour is impossible" with scenarios {
   })
 }
 
-fn impossible(explanation: Str) -> CommandResult {
-  CommandResult { exit_code: 1, stdout: "The tour is impossible.\n\n{explanation}\n" }
-}
-
 test "it names each city that's in no row of the journeys" with scenarios {
   with_tool(() => {
     write_file("journeys", "from,to,cost,hours\nVienna,Munich,5600,6\nMunich,Paris,9900,999\n")
@@ -77,31 +94,7 @@ test "a city whose only journey is too slow isn't named" with scenarios {
 
 test "it chooses the dates, with or without a limit on concerts in a row" with scenarios {
   with_tool(() => {
-    halls = """
-      city,2027-05-01,2027-05-02,2027-05-03,2027-05-04,2027-05-05,2027-05-06,2027-05-07
-      Vienna,free,Opera,Opera,free,Gala,Gala,Gala
-      Prague,Recital,free,free,Recital,Recital,free,free
-      Berlin,Ballet,free,free,Ballet,Ballet,free,Ballet
-      Munich,free,Gala,free,free,free,Ballet,free
-      Paris,Recital,Recital,Recital,Recital,free,free,free
-      """
-    journeys = """
-      from,to,cost,hours,by
-      Vienna,Prague,4200.00,4.5,coach
-      Vienna,Munich,5100.00,5,coach
-      Vienna,Berlin,8300.00,9,coach
-      Vienna,Paris,21000.00,5.5,air
-      Prague,Berlin,4400.00,4.5,coach
-      Prague,Munich,4750.50,5,coach
-      Prague,Paris,19500.00,5,air
-      Berlin,Munich,6900.00,7.5,coach
-      Berlin,Paris,11800.00,14,coach
-      Berlin,Paris,18500.00,5,air
-      Munich,Paris,9900.00,12.5,coach
-      Munich,Paris,14200.00,6,train
-      """
-    write_file("halls", halls)
-    write_file("journeys", journeys)
+    write_file("halls", spare_halls)
     expected = """
       Date        City               Cost  Hours  Allowed  By
       2027-05-01  (no concert)
@@ -195,17 +188,11 @@ test "bookings that matter together are found within the limit" with scenarios {
       Berlin,Ballet,Ballet,free,Ballet,Ballet
       Munich,Gala,Gala,free,Gala,Gala
       """
-    journeys = """
-      from,to,cost,hours,by
-      Vienna,Prague,4200.00,4.5,coach
-      Vienna,Munich,5100.00,5,coach
-      Vienna,Berlin,8300.00,9,coach
-      Prague,Berlin,4400.00,4.5,coach
-      Prague,Munich,4750.50,5,coach
-      Berlin,Munich,6900.00,7.5,coach
-      """
     write_file("halls", halls)
-    write_file("journeys", journeys)
+    write_file(
+      "journeys",
+      example_journeys.lines().filter(row => not row.contains("Paris")).join("\n"),
+    )
     expected = """
       The tour is impossible.
 
@@ -487,6 +474,32 @@ test "it lists just the bookings that a possible tour needs, to cost the least" 
   })
 }
 
+test "the signed example keeps its concert, with every hall free too" with scenarios {
+  with_tool(() => {
+    write_file("halls", signed_halls)
+    expected = """
+      Date        City               Cost  Hours  Allowed  By
+      2027-05-01  (no concert)
+      2027-05-02  Berlin
+      2027-05-03  Munich         6,900.00    7.5       10  coach
+      2027-05-04  Vienna         5,100.00      5       10  coach
+      2027-05-05  (no concert)
+      2027-05-06  Prague         4,200.00    4.5       34  coach
+      2027-05-07  Paris         19,500.00      5       10  air
+      Total                     35,700.00
+
+      Moving any one of these bookings would make the tour cheaper:
+      Date        City   Booking      Total    Saving
+      2027-05-01  Paris  Recital  29,050.50  6,649.50
+
+      With every hall free, it would cost 23,600.00.
+
+      """
+    expect run_command("halls journeys --both-ways --reserve 14")
+      == CommandResult { stdout: expected }
+  })
+}
+
 test "a concert that's ours stays, though another date would be cheaper" with scenarios {
   with_tool(() => {
     halls = """
@@ -517,15 +530,8 @@ test "a concert that's ours stays, though another date would be cheaper" with sc
 
 test "bookings are priced around a concert that's ours" with scenarios {
   with_tool(() => {
-    halls = """
-      city,2027-05-01,2027-05-02,2027-05-04,2027-05-05,2027-05-08
-      Vienna,free,Philharmonic,Opera gala,free,Festival
-      Prague,Spring festival,free,free,free,free
-      Berlin,free,free,Recording,Recording,free
-      Munich,free,free,free,ours,free
-      Paris,Recital,free,free,free,free
-      """
-    write_file("halls", halls)
+    signed = "Munich,free,free,free,ours,free"
+    write_file("halls", example_halls.replace("Munich,free,Trade fair,free,free,Ballet", signed))
     expected = """
       Date        City         Cost  Hours  Allowed  By
       2027-05-01  Vienna
@@ -700,8 +706,6 @@ test "ties go as usual around a concert that's ours" with scenarios {
   })
 }
 
-const no_tour_fits = "No tour fits around the concerts that are ours, even with every hall free."
-
 test "contracts that conflict, or force too long a run, make the tour impossible" with scenarios {
   rows = each(
     "Rome,ours,free,ours\nPisa,free,free,free",
@@ -737,12 +741,6 @@ test "a tour's only city can be ours once, and isn't blamed for having no journe
     write_file("halls", "city,2027-05-01,2027-05-02\nRome,ours,ours\n")
     expect run_command("halls journeys") == impossible(no_tour_fits)
   })
-}
-
-const signed_halls: Str = embed "../examples/signed.csv"
-
-fn warning(city: Str, date: Str, booking: Str) -> Text {
-  "tour: warning: {city} on {date} says \"{booking}\", which is read as a booking\n"
 }
 
 test "a near miss for ours stays a booking, with a warning" with scenarios {
@@ -1172,14 +1170,6 @@ fn write_sheets(plan: Tour) {
 
   write_file("halls", halls)
   write_file("journeys", journeys)
-}
-
-// Returns the rows that start with a date, with single spaces and no thousands marks.
-fn dated_rows(part: Str) -> List<Text> {
-  part.replace(",", "")
-    .lines()
-    .filter(line => line.starts_with("2027-"))
-    .map(line => line.words().list().join(" "))
 }
 
 fn expected_itinerary(plan: Tour, order: [Stop]) -> List<Text> {
