@@ -80,8 +80,6 @@ proof fn nothing_to_move(fares: Fares) {
   require every free in fares.free { free == fares.cities() }
   claim every rival: Rival {
     if fares.allow(rival) { rival.clash == no_clash }
-  } by {
-    subsets.members_of_first(fares.size)
   }
 }
 
